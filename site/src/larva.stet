@@ -1,0 +1,117 @@
+// A larva's accounts. Light, silk and crawling are all paid for from one reserve, which only midges
+// refill. Other modules can change a Larva only by these methods, so its rules hold whatever they
+// do.
+import ./roof { Spot }
+
+pub const capacity = 1000
+pub const midge_energy = 260
+pub const brightest = 12
+pub const line_count = 3
+pub const shortest_line = 3
+pub const longest_line = 26
+
+pub type Energy = Int where 0 <= it <= capacity
+
+// A lamp burns this much energy each second.
+pub type Brightness = Int where 0 <= it <= brightest
+
+// A line is measured in beads, and each costs one unit of energy. No line is ever lost altogether,
+// so even a dark larva has a chance of a meal.
+pub type Beads = Int where shortest_line <= it <= longest_line
+pub type LineNumber = Int where 0 <= it < line_count
+
+// Where a larva's energy has gone. `spilled` is the part of its meals that it had no room for.
+pub data Spending { light: Size = 0, silk: Size = 0, crawling: Size = 0, spilled: Size = 0 }
+
+// `yolk` is the reserve that it began with.
+pub type Larva {
+  pub readonly spot: Spot,
+  pub readonly reserve: Energy,
+  pub readonly yolk: Energy,
+  pub readonly lamp: Brightness = 0,
+  pub readonly lines: [Beads; line_count] = [shortest_line; line_count],
+  pub readonly meals: Size = 0,
+  pub readonly spent: Spending = Spending {},
+}
+  // No energy appears or vanishes.
+  claim @yolk + @meals * midge_energy
+    == @reserve + @spent.light + @spent.silk + @spent.crawling + @spent.spilled
+  // It can always pay for the light that it's showing, and so an empty larva is dark.
+  claim @lamp <= @reserve
+  claim if @reserve == 0 { @lamp == 0 }
+  // No silk hangs that wasn't paid for, beyond the stubs that it began with.
+  claim @lines[0] + @lines[1] + @lines[2] <= line_count * shortest_line + @spent.silk
+
+pub fn Larva.new(spot: Spot, yolk: Energy) -> Larva { Larva { spot, reserve: yolk, yolk } }
+
+// What's left after setting aside the price of this second's light.
+pub fn Larva.spare(self) -> Int { @reserve - @lamp }
+
+// Pays for the second of light that has just ended, and sets the lamp for the next.
+pub fn Larva.shine(edit self, wanted: Brightness) {
+  claim @reserve == old @reserve - old @lamp and @spent.light == old @spent.light + old @lamp
+  claim @lamp == min(wanted, @reserve)
+  claim @spot == old @spot and @lines == old @lines and @meals == old @meals
+
+  @reserve -= @lamp
+  @spent.light += @lamp
+  @lamp = min(wanted, @reserve)
+}
+
+// Adds a bead to a line, if there's room for one and energy to spare.
+pub fn Larva.spin(edit self, line: LineNumber) {
+  spec added = if old @spare() > 0 and old @lines[line] < longest_line { 1 } else { 0 }
+
+  claim @lines[line] == old @lines[line] + added
+  claim @reserve == old @reserve - added and @spent.silk == old @spent.silk + added
+  claim every other in 0..line_count { other == line or @lines[other] == (old @lines)[other] }
+  claim @spot == old @spot and @lamp == old @lamp and @meals == old @meals
+
+  if @spare() == 0 or @lines[line] == longest_line { return }
+  @lines[line] += 1
+  @reserve -= 1
+  @spent.silk += 1
+}
+
+// Shortens a line to `keep` beads. What was paid for the rest is gone.
+pub fn Larva.cut(edit self, line: LineNumber, keep: Beads) {
+  claim @lines[line] == min(old @lines[line], keep)
+  claim every other in 0..line_count { other == line or @lines[other] == (old @lines)[other] }
+  claim identical(self, Larva { ..old self, lines: @lines })
+
+  @lines[line] = min(@lines[line], keep)
+}
+
+// Moves to another spot, for one unit of energy for each unit of distance. Returns false, and stays
+// where it is, if it can't afford to.
+pub fn Larva.crawl(edit self, to: Spot) -> Bool {
+  spec fare = old @spot.distance_to(to)
+
+  claim result == (fare <= old @spare())
+  claim if result {
+    @spot == to
+      and @reserve == old @reserve - fare
+      and @spent.crawling == old @spent.crawling + fare
+  } else {
+    identical(self, old self)
+  }
+
+  claim @lines == old @lines and @lamp == old @lamp and @meals == old @meals
+
+  distance = @spot.distance_to(to)
+  if distance > @spare() { return false }
+  @spot = to
+  @reserve -= distance
+  @spent.crawling += distance
+  true
+}
+
+pub fn Larva.eat(edit self) {
+  claim @meals == old @meals + 1 and @reserve == min(old @reserve + midge_energy, capacity)
+  claim @spot == old @spot and @lines == old @lines and @lamp == old @lamp
+
+  kept = min(midge_energy, capacity - @reserve)
+  @meals += 1
+  @reserve += kept
+  @spent.spilled += midge_energy - kept
+}

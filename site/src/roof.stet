@@ -1,0 +1,42 @@
+// The shape of the cave, in whole numbers. x runs right and y runs down, from the top left corner.
+
+pub const cave_width = 1760
+pub const cave_height = 1000
+pub const water_level = 720
+
+// Larvae keep this far from the edges of the roof, and stay above the damp walls by the river.
+const margin = 24
+const damp_level = 540
+
+// The lower edge of the roof, which is an arch over the river.
+pub fn arch_y(x: Int) -> Int {
+  from_middle = x - cave_width / 2
+  420 + from_middle * from_middle / 2600
+}
+
+pub fn is_on_roof(x: Int, y: Int) -> Bool {
+  margin <= x <= cave_width - margin and margin <= y <= min(arch_y(x) - margin, damp_level)
+}
+
+// A place where a larva can cling.
+pub type Spot { pub readonly x: Int, pub readonly y: Int } where is_on_roof(x, y)
+
+pub fn Spot.at(x: Int, y: Int) -> Spot? {
+  claim (result is none) == not is_on_roof(x, y)
+  claim if result is some(spot) { spot.x == x and spot.y == y }
+
+  if is_on_roof(x, y) { Spot { x, y } } else { none }
+}
+
+// The distance across or the distance down, whichever is more.
+pub fn Spot.distance_to(self, other: Spot) -> Size {
+  max((other.x - @x).abs(), (other.y - @y).abs())
+}
+
+// The spot that's `stride` nearer to the goal, or none if the straight way there leaves the roof.
+pub fn Spot.toward(self, goal: Spot, stride: Size) -> Spot? {
+  distance = @distance_to(goal)
+  if distance <= stride { return goal }
+
+  Spot.at(@x + (goal.x - @x) * stride / distance, @y + (goal.y - @y) * stride / distance)
+}

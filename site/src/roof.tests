@@ -1,0 +1,15 @@
+import ./helpers { spot }
+
+test "the roof reaches lower at the sides than over the middle of the river" {
+  expect is_on_roof(100, 500) and is_on_roof(880, 390)
+  expect not is_on_roof(880, 500) and not is_on_roof(100, 700) and not is_on_roof(-5, 100)
+}
+
+test "a stride goes straight toward its goal, and doesn't overshoot" {
+  expect spot(100, 100).toward(spot(200, 50), 4) == spot(104, 98)
+  expect spot(100, 100).toward(spot(102, 99), 4) == spot(102, 99)
+}
+
+test "there's no way across the open air under the arch" {
+  expect spot(300, 520).toward(spot(1460, 520), 200) is none
+}
