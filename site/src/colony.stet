@@ -1,0 +1,108 @@
+// All of the larvae, and the register of the midges that they compete for. This is the only way for
+// energy to reach a larva.
+import random { Rng }
+import ./instinct { Memory, Mood, Nature }
+import ./larva { Beads, Energy, Larva, LineNumber }
+import ./roof { Spot }
+
+pub type Glowworm { pub readonly body: Larva, pub readonly memory: Memory }
+
+pub fn Glowworm.mood(self) -> Mood { @memory.mood(@body) }
+
+pub data LineId { owner: Size, number: LineNumber }
+
+// A midge's contact with a line. `moment` says how far through the step it happened, and `along`
+// how far down the line, both in thousandths.
+pub data Touch { line: LineId, moment: Int, along: Int }
+
+// Each midge is known by its place in the order of hatching.
+pub type Colony {
+  pub readonly worms: List<Glowworm> = [],
+  pub readonly flying: Set<Int> = Set(),
+  pub readonly hatched: Size = 0,
+  pub readonly escaped: Size = 0,
+}
+  // Every midge is in the air, has got away, or has been exactly one meal.
+  claim @hatched == @flying.size + @escaped + @worms.sum(worm => worm.body.meals)
+  claim every midge in @flying { midge < @hatched }
+
+pub fn Colony.new() -> Colony { Colony {} }
+
+pub fn Colony.settle(edit self, spot: Spot, yolk: Energy, nature: Nature, waited: Size = 0) {
+  @worms.push(Glowworm { body: Larva(spot, yolk), memory: Memory(nature, waited) })
+}
+
+// The light of all the lamps together.
+pub fn Colony.glow(self) -> Int { @worms.sum(worm => worm.body.lamp) }
+
+// Returns the new midge's number.
+pub fn Colony.hatch(edit self) -> Int {
+  claim @flying.has(result) and not (old @flying).has(result)
+  claim identical(@worms, old @worms)
+
+  @flying.add(@hatched)
+  @hatched += 1
+  @hatched - 1
+}
+
+pub fn Colony.let_escape(edit self, midge: Int) {
+  claim not @flying.has(midge) and identical(@worms, old @worms)
+
+  if @flying.swap_remove(midge) { @escaped += 1 }
+}
+
+// Gives a midge to the owner of the first line that it touched, and returns that touch. The touches
+// may come in any order.
+pub fn Colony.award(edit self, midge: Int, touches: [Touch]) -> Touch? {
+  require touches.all(touch => touch.line.owner < @worms.size)
+
+  claim (result is none) == (touches.is_empty() or not (old @flying).has(midge))
+  claim if result is none { identical(self, old self) }
+  claim @worms.size == old @worms.size
+  claim if result is some(first) {
+    touches.has(first) and touches.all(touch => first.moment <= touch.moment)
+  }
+
+  // The winner eats it and remembers the catch, and it can't be caught again.
+  claim if result is some(first) {
+    @worms[first.line.owner].body.meals == (old @worms)[first.line.owner].body.meals + 1
+      and @worms[first.line.owner].memory.waited == 0
+      and not @flying.has(midge)
+  }
+
+  // No other larva gets a share, or even learns of it.
+  claim if result is some(first) {
+    every other in 0..@worms.size {
+      other == first.line.owner or identical(@worms[other], (old @worms)[other])
+    }
+  }
+
+  first = try touches.min_by(touch => touch.moment)
+  if not @flying.swap_remove(midge) { return none }
+
+  edit winner = @worms[first.line.owner]
+  winner.body.eat()
+  winner.memory.note_catch(winner.body.spot)
+  first
+}
+
+// One second of one larva's life.
+pub fn Colony.live(edit self, id: Size, edit dice: Rng) {
+  require id < @worms.size
+
+  claim @worms.size == old @worms.size
+  claim every other in 0..@worms.size {
+    other == id or identical(@worms[other], (old @worms)[other])
+  }
+
+  edit worm = @worms[id]
+  worm.memory.live(edit worm.body, edit dice)
+}
+
+pub fn Colony.cut(edit self, line: LineId, keep: Beads) {
+  require line.owner < @worms.size
+
+  @worms[line.owner].body.cut(line.number, keep)
+}
+
+pub fn Colony.beads(self, line: LineId) -> Beads { @worms[line.owner].body.lines[line.number] }

@@ -1,0 +1,141 @@
+// How a larva spends its reserve. It knows only its own body and its own catches, since nothing
+// here is given a neighbor or a midge to look at.
+import random { Rng }
+import ./larva { Beads, Brightness, Larva, LineNumber, brightest, line_count }
+import ./roof { Spot }
+
+// For this many seconds after a meal, a larva is content with what it's doing.
+pub const contentment = 14
+
+// Below this reserve, it keeps only a glimmer and spends on nothing else.
+pub const poverty = 45
+
+// It leaves only if it has enough for the journey, and for new lines at the end of it.
+pub const travel_fund = 130
+
+const stride = 5
+const travel_length: Beads = 5
+const fullest = 1000
+
+// Larvae differ in what they try first when they're hungry. `extra_light` is added to a hungry
+// one's lamp, `reach` is how long it spins its longest line, and `patience` is how many seconds it
+// waits for a catch before it gives a spot up.
+pub table Nature | extra_light: Int | reach: Beads | patience: Int {
+  beacon         | 3                | 14           | 75
+  weaver         | 0                | 26           | 90
+  rover          | 1                | 17           | 35
+}
+
+pub type Mood = feasting | luring | spinning | creeping | saving | dark
+
+// `fullness` rises with each meal and then fades. `waited` counts the seconds that it has fished
+// here without a catch, and `goal` is where it's creeping to.
+pub type Memory {
+  pub readonly nature: Nature,
+  pub readonly fullness: Int where 0 <= it <= fullest = 0,
+  pub readonly waited: Size = 0,
+  pub readonly last_catch: Spot? = none,
+  pub readonly goal: Spot? = none,
+}
+  // A larva never abandons a spot until its own lines have stayed empty for all of its patience.
+  claim @goal is none or @waited >= @nature.patience
+
+pub fn Memory.new(nature: Nature, waited: Size = 0) -> Memory { Memory { nature, waited } }
+
+// A catch is the best evidence that a spot is good, so it ends any journey.
+pub fn Memory.note_catch(edit self, at: Spot) {
+  claim @waited == 0 and @goal is none and @last_catch == at and @nature == old @nature
+
+  @fullness = min(@fullness + 300, fullest)
+  @waited = 0
+  @last_catch = at
+  @goal = none
+}
+
+pub fn Memory.mood(self, body: Larva) -> Mood {
+  if body.reserve == 0 { return :dark }
+  if @goal is not none { return :creeping }
+  if body.reserve < poverty { return :saving }
+  if @waited < contentment { return :feasting }
+  if @line_to_spin(body) is not none { :spinning } else { :luring }
+}
+
+// One second of a larva's life.
+pub fn Memory.live(edit self, edit body: Larva, edit dice: Rng) {
+  // Living never feeds a larva, and it glows for exactly as long as it has anything left.
+  claim body.meals == old body.meals and body.reserve <= old body.reserve - old body.lamp
+  claim (body.lamp == 0) == (body.reserve == 0)
+
+  // It stays where the fishing has been good, and wherever it can't afford to leave.
+  claim if old @waited < old @nature.patience { body.spot == old body.spot }
+  claim if old body.reserve == 0 { body.spot == old body.spot and body.lines == old body.lines }
+
+  body.shine(@wanted_light(body))
+  @fullness = @fullness * 39 / 40
+  if @goal is some(goal) {
+    @creep(edit body, goal)
+    return
+  }
+
+  @waited += 1
+  if @waited >= @nature.patience and body.reserve >= travel_fund {
+    @goal = @choose_goal(body.spot, edit dice)
+  } else if body.reserve >= poverty and @line_to_spin(body) is some(line) {
+    body.spin(line)
+  }
+}
+
+// Light is an investment, so a larva that has been eating well makes more of it.
+fn Memory.wanted_light(self, body: Larva) -> Brightness {
+  claim result >= 1
+
+  if @goal is not none or body.reserve < poverty { return 1 }
+
+  hunger = if @waited >= contentment and body.reserve >= travel_fund {
+    @nature.extra_light
+  } else {
+    0
+  }
+
+  min(1 + body.reserve / 170 + @fullness / 140 + hunger, brightest)
+}
+
+// The line that's furthest short of the length that it wants. Hunger makes it want more.
+fn Memory.line_to_spin(self, body: Larva) -> LineNumber? {
+  longest = min(9 + max(@waited - contentment, 0), @nature.reach)
+  var neediest: LineNumber? = none, most_missing = 0
+  for line in 0..line_count {
+    missing = longest * (4 - line) / 4 - body.lines[line]
+    if missing > most_missing { (neediest, most_missing) = (line, missing) }
+  }
+
+  neediest
+}
+
+// It tries somewhere near, or somewhere near its last catch if it has strayed from there and done
+// no better. This is none if that turns out to be off the roof, and it thinks again a second later.
+fn Memory.choose_goal(self, here: Spot, edit dice: Rng) -> Spot? {
+  remembered = @last_catch else here
+  (around, spread) = if remembered != here and dice.below(3) == 0 {
+    (remembered, 20)
+  } else {
+    (here, 70)
+  }
+
+  Spot.at(around.x + dice.between(-spread, spread), around.y + dice.between(-spread, spread))
+}
+
+// It can't drag long lines over the rock, so moving costs it most of its silk as well.
+fn Memory.creep(edit self, edit body: Larva, goal: Spot) {
+  has_moved =
+    body.spot.toward(goal, stride) is some(next) and next != body.spot and body.crawl(next)
+  if has_moved {
+    for line in 0..line_count { body.cut(line, max(body.lines[line] - 3, travel_length)) }
+  }
+
+  // It's still hungry when it arrives, but gives the new spot a fair trial.
+  if not has_moved or body.spot == goal {
+    @goal = none
+    @waited = contentment
+  }
+}
