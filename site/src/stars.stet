@@ -1,0 +1,30 @@
+// A larva as it's seen. Its accounts change once a second, and this follows them smoothly.
+import shading { Vec2, direction, mix, random }
+import ./colony { Glowworm }
+import ./space { step_seconds }
+
+// `at` is where its lamp is, and `heading` points from there to its head. `glow` is in the units of
+// the lamp's brightness, and `seed` runs from 0.0 to 1.0.
+pub data Star { at: Vec2, heading: Vec2, scale: F32, glow: F32, seed: F32 }
+
+pub fn Star.new(id: Int, worm: Glowworm) -> Star {
+  at = space.place_of(worm.body.spot)
+  tilt = random(id + 5000) * 0.7 - 0.35
+  Star {
+    at,
+    heading: direction(tilt) * (if id % 2 == 0 { 1 } else { -1 }),
+    scale: space.scale_at(at),
+    glow: F32(worm.body.lamp),
+    seed: random(id),
+  }
+}
+
+pub fn Star.follow(edit self, worm: Glowworm) {
+  @glow = mix(@glow, F32(worm.body.lamp), step_seconds * 2.5)
+
+  ahead = space.place_of(worm.body.spot) - @at
+  if ahead.length_squared() < 0.01 { return }
+  @at += ahead * (step_seconds * 1.5)
+  @scale = space.scale_at(@at)
+  @heading = (@heading + ahead * (step_seconds * 0.6)).normalize_or_zero()
+}
