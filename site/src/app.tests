@@ -1,5 +1,6 @@
 import shading { Vec2, vec2 }
 import test_tabs { BrowserTab, TestColor, css, open_blank_tab, open_tab, wait }
+import ./thread
 
 with test_tabs
 
@@ -31,6 +32,31 @@ test "each larva's lamp shines blue where it clings, on dark rock" {
   wall = color_in_cave(tab, vec2(60, 690))
   expect 5 < wall.b < 70
   expect color_in_cave(tab, vec2(1040, 690)).b > wall.b + 50
+}
+
+// A larva whose lines hang well clear of anyone else's.
+fn loner_in(world: World) -> Int {
+  world.stars.find_where(star => {
+    star.scale > 1.2
+      and star.glow > 3
+      and world.stars.count(other => (other.at - star.at).length() < 70) == 1
+  }) else panic("every larva has a neighbor")
+}
+
+// The average blue down the lower half of a curve, after it's been moved by `shift`.
+fn blue_along(tab: BrowserTab, curve: thread.Curve, shift: Vec2) -> Int {
+  [4, 5, 6, 7].sum(joint => Int(color_in_cave(tab, curve.joint(joint) + shift).b)) / 4
+}
+
+test "a larva's line hangs below it, and ends where its beads do" {
+  set_time_limit(120s)
+  tab = open_cave()
+  world = World(1)
+  line = world.silk.threads[loner_in(world) * 3].now
+  lit = blue_along(tab, line, Vec2.zero())
+  expect lit > blue_along(tab, line, vec2(4, 0)) + 20
+  expect lit > blue_along(tab, line, vec2(-4, 0)) + 20
+  expect lit > blue_along(tab, line, (line.tip - line.anchor) * 0.7) + 20
 }
 
 test "a browser with no GPU is told so" {

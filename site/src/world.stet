@@ -1,7 +1,9 @@
 // Everything that lives and moves in the cave. Nothing here draws, so tests can run it for minutes.
 import random { Rng }
+import ./air { Air }
 import ./colony { Colony }
 import ./founding
+import ./silk { Silk }
 import ./space { steps_per_second }
 import ./stars { Star }
 
@@ -11,6 +13,8 @@ pub const population = 420
 pub type World {
   pub readonly colony: Colony,
   pub readonly stars: List<Star>,
+  pub readonly silk: Silk,
+  pub readonly air: Air,
   steps: Size = 0,
   dice: Rng,
 }
@@ -25,7 +29,8 @@ pub fn World.new(seed: Int) -> World {
   }
 
   stars = List.filled_by(population, id => Star(id, colony.worms[id]))
-  World { colony, stars, dice }
+  silk = Silk(colony, stars)
+  World { colony, stars, silk, air: Air(), dice }
 }
 
 pub fn World.seconds(self) -> F64 { F64(@steps) / steps_per_second }
@@ -39,4 +44,6 @@ pub fn World.step(edit self) {
   }
 
   for id, edit star in @stars { star.follow(@colony.worms[id]) }
+  @air.step()
+  @silk.swing(@colony, @stars, @air)
 }

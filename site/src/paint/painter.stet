@@ -3,12 +3,12 @@ import browser
 import gpu
 import graphics { Frame, Sampler, Texture }
 import shading { Camera2d, Rgb, Vec2, black, exp, fract, transparent, vec2 }
-import ../space
 import ../world { World }
 import ./lamps
 import ./rock
+import ./stage { Stage, above_water }
+import ./threads
 
-const above_water = Camera2d { top_left: vec2(0, 0), size: vec2(space.width, space.water_y) }
 const plain_sampler = Sampler { repeats: false, mipmaps: false }
 
 // Surveying the rock is slow, so it's done again only when the view changes.
@@ -47,7 +47,6 @@ fn Painter.keep_rock_current(edit self, frame: Frame, view: Camera2d) {
 pub fn Painter.paint(edit self, canvas: HTMLCanvasElement, world: World, view: Camera2d) {
   var frame = Frame.new(canvas)
   @keep_rock_current(frame, view)
-  (time, pixel_size) = (F32(world.seconds()), view.size.y / F32(frame.height))
   stars = gpu.Buffer.of(world.stars)
 
   light = frame.render_to_texture(440, 180, transparent, (edit pass) => {
@@ -55,16 +54,19 @@ pub fn Painter.paint(edit self, canvas: HTMLCanvasElement, world: World, view: C
     lamps.cast_light(edit pass, stars)
   })
 
+  pixel_size = view.size.y / F32(frame.height)
+  stage = Stage { view, pixel_size, time: F32(world.seconds()), light }
   surveyed = @rock
   scene = frame.render_to_texture(frame.width, frame.height, transparent, (edit pass) => {
     pass.camera = view
     pass.fill(pixel => {
       at = pixel.position_2d()
-      rock.color(at, surveyed.sample(pixel.uv), light.sample(at / above_water.size))
+      rock.color(at, surveyed.sample(pixel.uv), stage.light_at(at))
     })
 
-    lamps.draw_bodies(edit pass, stars, time, pixel_size)
-    lamps.draw_lamps(edit pass, stars, time, pixel_size)
+    threads.draw(edit pass, gpu.Buffer.of(threads.strands_of(world)), stage)
+    lamps.draw_bodies(edit pass, stars, stage)
+    lamps.draw_lamps(edit pass, stars, stage)
   })
 
   frame.render_to_screen(black, (edit pass) => {

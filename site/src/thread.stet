@@ -1,0 +1,69 @@
+// One fishing line, as it hangs and swings. The colony says how many beads it has.
+import shading { Vec2, mix, vec2 }
+import ./colony { LineId }
+import ./larva { Beads }
+import ./space { step_seconds }
+import ./stars { Star }
+
+pub const bead_spacing: F32 = 4.4
+
+// A thread is drawn, and is touched, as this many straight pieces.
+pub const piece_count = 8
+
+const gravity: F32 = 330
+const drag: F32 = 1.9
+
+// A thread hangs from `anchor`, bows toward `bend`, and ends at `tip`.
+pub data Curve { anchor: Vec2, bend: Vec2, tip: Vec2 }
+
+// `along` runs from 0.0 at the anchor to 1.0 at the tip.
+pub fn Curve.point(self, along: F32) -> Vec2 {
+  @anchor.mix(@bend, along).mix(@bend.mix(@tip, along), along)
+}
+
+pub fn Curve.joint(self, number: Int) -> Vec2 { @point(F32(number) / F32(piece_count)) }
+
+// `before` is where it was a step ago, which also gives its speed.
+pub type Thread {
+  pub readonly line: LineId,
+  pub readonly now: Curve,
+  pub readonly before: Curve,
+  pub readonly length: F32,
+}
+
+pub fn Thread.new(line: LineId, owner: Star, beads: Beads) -> Thread {
+  (anchor, length) = (anchor_on(owner, line), length_of(beads, owner))
+  hanging = Curve { anchor, bend: anchor + vec2(0, length / 2), tip: anchor + vec2(0, length) }
+  Thread { line, now: hanging, before: hanging, length }
+}
+
+// The lines are spaced out along the larva's body.
+fn anchor_on(owner: Star, line: LineId) -> Vec2 {
+  owner.at + owner.heading * (owner.scale * (0.8 + F32(line.number) * 5.2))
+}
+
+fn length_of(beads: Beads, owner: Star) -> F32 { F32(beads) * bead_spacing * owner.scale }
+
+pub fn Thread.swing(edit self, owner: Star, beads: Beads, wind: Vec2) {
+  @length = mix(@length, length_of(beads, owner), step_seconds * 2)
+
+  // The tip carries the largest drop, so the wind moves it less, and the thread bows.
+  anchor = anchor_on(owner, @line)
+  bend = within(fall(@now.bend, @before.bend, wind * 1.5), anchor, @length / 2)
+  tip = within(fall(@now.tip, @before.tip, wind), bend, @length / 2)
+  @before = @now
+  @now = Curve { anchor, bend, tip }
+}
+
+// Where a drop would be after another step, if nothing held it.
+fn fall(at: Vec2, before: Vec2, wind: Vec2) -> Vec2 {
+  coasting = at - before
+  push = (wind - coasting / step_seconds) * drag + vec2(0, gravity)
+  at + coasting + push * (step_seconds * step_seconds)
+}
+
+// The nearest place to `at` that's within reach of a tether.
+fn within(at: Vec2, tether: Vec2, reach: F32) -> Vec2 {
+  distance = (at - tether).length()
+  if distance <= reach { at } else { tether.mix(at, reach / distance) }
+}
