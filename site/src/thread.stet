@@ -13,6 +13,9 @@ pub const piece_count = 8
 const gravity: F32 = 330
 const drag: F32 = 1.9
 
+// The box around a thread is this much larger than it has to be, to allow for rounding.
+const margin: F32 = 0.5
+
 // A thread hangs from `anchor`, bows toward `bend`, and ends at `tip`.
 pub data Curve { anchor: Vec2, bend: Vec2, tip: Vec2 }
 
@@ -22,6 +25,10 @@ pub fn Curve.point(self, along: F32) -> Vec2 {
 }
 
 pub fn Curve.joint(self, number: Int) -> Vec2 { @point(F32(number) / F32(piece_count)) }
+
+// The corners of a box that the whole curve is inside.
+fn Curve.least(self) -> Vec2 { @anchor.min(@bend).min(@tip) }
+fn Curve.most(self) -> Vec2 { @anchor.max(@bend).max(@tip) }
 
 // `before` is where it was a step ago, which also gives its speed.
 pub type Thread {
@@ -53,6 +60,17 @@ pub fn Thread.swing(edit self, owner: Star, beads: Beads, wind: Vec2) {
   tip = within(fall(@now.tip, @before.tip, wind), bend, @length / 2)
   @before = @now
   @now = Curve { anchor, bend, tip }
+}
+
+// The least and the greatest x that any of it has had during this step.
+pub fn Thread.span(self) -> (F32, F32) {
+  (min(@before.least().x, @now.least().x) - margin, max(@before.most().x, @now.most().x) + margin)
+}
+
+// Whether any of it may have been between these heights during this step.
+pub fn Thread.reaches_between(self, top: F32, bottom: F32) -> Bool {
+  top <= max(@before.most().y, @now.most().y) + margin
+    and bottom >= min(@before.least().y, @now.least().y) - margin
 }
 
 // Where a drop would be after another step, if nothing held it.

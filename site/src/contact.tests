@@ -1,0 +1,65 @@
+import random
+import shading { vec2 }
+import ./colony { LineId }
+import ./stars { Star }
+
+fn star_at(x: F32, y: F32) -> Star {
+  Star { at: vec2(x - 0.8, y), heading: vec2(1, 0), scale: 1, glow: 5, seed: 0 }
+}
+
+// It hangs straight down from (x, y), and is 88 long.
+fn thread_at(owner: Size, x: F32, y: F32) -> Thread {
+  Thread(LineId { owner, number: 0 }, star_at(x, y), 20)
+}
+
+fn touches_of(threads: [Thread], from: Vec2, to: Vec2) -> List<Touch> {
+  var columns = Columns()
+  columns.sort(threads)
+  columns.touches(threads, Move { from, to })
+}
+
+test "touches say when in the move, and where on the thread, they happened" {
+  threads = [thread_at(0, 503, 100), thread_at(1, 501, 120)]
+  [far, near] =
+    touches_of(threads, vec2(500, 150), vec2(504, 150)) else panic("expected two touches")
+  expect near.line.owner == 1 and (near.moment - 250).abs() <= 1 and (near.along - 341).abs() <= 1
+  expect far.line.owner == 0 and (far.moment - 750).abs() <= 1 and (far.along - 568).abs() <= 1
+}
+
+test "passing over, under or beside a thread isn't a touch" {
+  threads = [thread_at(0, 503, 100)]
+  expect touches_of(threads, vec2(500, 99), vec2(506, 99)).is_empty()
+  expect touches_of(threads, vec2(500, 189), vec2(506, 189)).is_empty()
+  expect touches_of(threads, vec2(502.5, 180), vec2(502.5, 110)).is_empty()
+}
+
+test "a thread that's blown across a hovering midge touches it" {
+  var blown = thread_at(0, 500, 100), touch_count = 0
+  for _ in 0..60 {
+    blown.swing(star_at(500, 100), 20, vec2(300, 0))
+    touch_count += touches_of([blown], vec2(515, 160), vec2(515, 160)).size
+  }
+
+  expect touch_count == 1
+}
+
+test "looking in columns finds the same touches as trying every thread" (seed: u16) {
+  var dice = random.new(seed), threads = List<Thread>()
+  for owner in 0..12 {
+    (x, y) = (F32(dice.between(-10, 90)), F32(dice.between(100, 160)))
+    var blown = thread_at(owner, x, y)
+    for _ in 0..dice.below(30) {
+      blown.swing(star_at(x, y), 20, vec2(F32(dice.between(-900, 600)), -200))
+    }
+
+    threads.push(blown)
+  }
+
+  from = vec2(F32(dice.between(-30, 100)), F32(dice.between(90, 250)))
+  to = from + vec2(F32(dice.between(-40, 40)), F32(dice.between(-40, 40)))
+  var everywhere = List<Touch>()
+  for hanging in threads { add_touches(edit everywhere, hanging, Move { from, to }) }
+
+  found = touches_of(threads, from, to)
+  expect found.all(touch => everywhere.has(touch)) and everywhere.all(touch => found.has(touch))
+}
