@@ -59,6 +59,24 @@ test "a larva's line hangs below it, and ends where its beads do" {
   expect lit > blue_along(tab, line, (line.tip - line.anchor) * 0.7) + 20
 }
 
+// Whether anything within a few pixels has a midge's warm color.
+fn is_amber_near(tab: BrowserTab, at: Vec2) -> Bool {
+  [vec2(0, 0), vec2(0, -2), vec2(0, 2), vec2(-2, 0), vec2(2, 0)].any(shift => {
+    color = color_in_cave(tab, at + shift)
+    color.r > 110 and color.r > color.b
+  })
+}
+
+test "midges show as amber sparks, where the world has them" {
+  set_time_limit(120s)
+  tab = open_cave()
+  var world = World(1)
+  for _ in 0..2 { world.step() }
+  for flier in world.swarm.midges[..6] {
+    expect is_amber_near(tab, flier.at) and not is_amber_near(tab, flier.at + vec2(20, 0))
+  }
+}
+
 test "a browser with no GPU is told so" {
   tab = open_tab("/")
   wait(50ms)

@@ -1,11 +1,7 @@
 import random
 import shading { vec2 }
 import ./colony { LineId }
-import ./stars { Star }
-
-fn star_at(x: F32, y: F32) -> Star {
-  Star { at: vec2(x - 0.8, y), heading: vec2(1, 0), scale: 1, glow: 5, seed: 0 }
-}
+import ./helpers { star_at }
 
 // It hangs straight down from (x, y), and is 88 long.
 fn thread_at(owner: Size, x: F32, y: F32) -> Thread {

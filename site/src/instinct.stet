@@ -8,7 +8,7 @@ import ./roof { Spot }
 pub const contentment = 14
 
 // Below this reserve, it keeps only a glimmer and spends on nothing else.
-pub const poverty = 45
+pub const poverty = 70
 
 // It leaves only if it has enough for the journey, and for new lines at the end of it.
 pub const travel_fund = 130
@@ -100,9 +100,10 @@ fn Memory.wanted_light(self, body: Larva) -> Brightness {
   min(1 + body.reserve / 170 + @fullness / 140 + hunger, brightest)
 }
 
-// The line that's furthest short of the length that it wants. Hunger makes it want more.
+// The line that's furthest short of the length that it wants. Hunger makes it want more, and a
+// full larva hardly bothers.
 fn Memory.line_to_spin(self, body: Larva) -> LineNumber? {
-  longest = min(9 + max(@waited - contentment, 0), @nature.reach)
+  longest = min(12 - @fullness / 70 + max(@waited - contentment, 0), @nature.reach)
   var neediest: LineNumber? = none, most_missing = 0
   for line in 0..line_count {
     missing = longest * (4 - line) / 4 - body.lines[line]

@@ -33,7 +33,7 @@ test "a hungry beacon turns up its lamp, and a hungry weaver spins more line" {
   var beacon = Life(:beacon, 900), weaver = Life(:weaver, 900)
   beacon.fast(contentment)
   content_lamp = beacon.body.lamp
-  expect beacon.body.lines[0] <= 9
+  expect beacon.body.lines[0] <= 12
   beacon.fast(1)
   expect beacon.body.lamp > content_lamp
 

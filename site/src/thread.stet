@@ -52,7 +52,7 @@ fn anchor_on(owner: Star, line: LineId) -> Vec2 {
 fn length_of(beads: Beads, owner: Star) -> F32 { F32(beads) * bead_spacing * owner.scale }
 
 pub fn Thread.swing(edit self, owner: Star, beads: Beads, wind: Vec2) {
-  @length = mix(@length, length_of(beads, owner), step_seconds * 2)
+  @length = mix(@length, length_of(beads, owner), step_seconds * 1.3)
 
   // The tip carries the largest drop, so the wind moves it less, and the thread bows.
   anchor = anchor_on(owner, @line)

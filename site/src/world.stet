@@ -1,11 +1,13 @@
 // Everything that lives and moves in the cave. Nothing here draws, so tests can run it for minutes.
 import random { Rng }
+import shading { vec2 }
 import ./air { Air }
 import ./colony { Colony }
 import ./founding
 import ./silk { Silk }
 import ./space { steps_per_second }
 import ./stars { Star }
+import ./swarm { Swarm }
 
 pub const population = 420
 
@@ -15,6 +17,7 @@ pub type World {
   pub readonly stars: List<Star>,
   pub readonly silk: Silk,
   pub readonly air: Air,
+  pub readonly swarm: Swarm,
   steps: Size = 0,
   dice: Rng,
 }
@@ -30,7 +33,15 @@ pub fn World.new(seed: Int) -> World {
 
   stars = List.filled_by(population, id => Star(id, colony.worms[id]))
   silk = Silk(colony, stars)
-  World { colony, stars, silk, air: Air(), dice }
+
+  // Some midges are already on their way up.
+  var midges = Swarm()
+  for _ in 0..50 {
+    at = swarm.hatching_place(0, edit dice) - vec2(0, F32(dice.below(260)))
+    midges.add(edit colony, at, vec2(0, -40))
+  }
+
+  World { colony, stars, silk, air: Air(), swarm: midges, dice }
 }
 
 pub fn World.seconds(self) -> F64 { F64(@steps) / steps_per_second }
@@ -46,4 +57,13 @@ pub fn World.step(edit self) {
   for id, edit star in @stars { star.follow(@colony.worms[id]) }
   @air.step()
   @silk.swing(@colony, @stars, @air)
+  @hatch()
+  @swarm.fly(edit @colony, @silk, @stars, @air, edit @dice)
+}
+
+fn World.hatch(edit self) {
+  if not @dice.chance(swarm.hatch_rate(@colony.glow(), @seconds()) / steps_per_second) { return }
+
+  at = swarm.hatching_place(@seconds(), edit @dice)
+  @swarm.add(edit @colony, at, vec2(0, -20))
 }

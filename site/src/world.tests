@@ -1,3 +1,5 @@
+import ./instinct
+
 fn World.run(edit self, seconds: Int) {
   for _ in 0..seconds * steps_per_second { @step() }
 }
@@ -19,4 +21,18 @@ test "a star keeps up with its larva as it creeps" {
   for id, star in world.stars {
     expect (star.at - space.place_of(world.colony.worms[id].body.spot)).length() < 10
   }
+}
+
+test "left to itself, the colony stays mostly alight, and every way of living goes on" {
+  set_time_limit(4m)
+  var world = World(2)
+  world.run(300)
+  worms = world.colony.worms
+  expect 5 < worms.count(worm => worm.mood() == :dark) < population / 4
+  for mood in instinct.Mood.all { expect worms.any(worm => worm.mood() == mood) }
+
+  // The lines along the arch mustn't take every midge from the larvae overhead.
+  overhead = worms.filter(worm => worm.body.spot.y < 120)
+  expect overhead.count(worm => worm.body.lamp > 0) * 2 > overhead.size
+  expect world.swarm.midges.size == world.colony.flying.size > 20
 }

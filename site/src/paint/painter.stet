@@ -5,6 +5,7 @@ import graphics { Frame, Sampler, Texture }
 import shading { Camera2d, Rgb, Vec2, black, exp, fract, transparent, vec2 }
 import ../world { World }
 import ./lamps
+import ./midges
 import ./rock
 import ./stage { Stage, above_water }
 import ./threads
@@ -67,6 +68,7 @@ pub fn Painter.paint(edit self, canvas: HTMLCanvasElement, world: World, view: C
     threads.draw(edit pass, gpu.Buffer.of(threads.strands_of(world)), stage)
     lamps.draw_bodies(edit pass, stars, stage)
     lamps.draw_lamps(edit pass, stars, stage)
+    midges.draw(edit pass, gpu.Buffer.of(midges.sparks_of(world)), stage)
   })
 
   frame.render_to_screen(black, (edit pass) => {

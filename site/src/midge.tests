@@ -1,0 +1,33 @@
+import random
+import ./helpers { star_at }
+
+// Where each of 300 midges from the middle of the river is after eight seconds.
+fn arrivals(stars: [Star]) -> List<Vec2> {
+  var dice = random.new(1), places = List<Vec2>()
+  for id in 0..300 {
+    var flier = Midge(id, vec2(880, 740), Vec2.zero())
+    for _ in 0..8 * space.steps_per_second { flier.fly(stars, Vec2.zero(), edit dice) }
+    places.push(flier.at)
+  }
+
+  places
+}
+
+fn cluster(x: F32, size: Size, glow: F32) -> List<Star> {
+  List.filled_by(size, k => star_at(x + F32(k % 4) * 6 - 9, 300 + F32(k / 4) * 3, glow))
+}
+
+fn count_near(places: [Vec2], x: F32) -> Int {
+  places.count(at => (at - vec2(x, 310)).length() < 70)
+}
+
+test "a cluster draws midges by its combined glow, even from a few brighter lamps" {
+  places = arrivals(cluster(730, 48, 6) + cluster(1030, 6, 12))
+  (many_dim, few_bright) = (count_near(places, 730), count_near(places, 1030))
+  expect many_dim > few_bright * 3 and few_bright > 10 and many_dim > 120
+}
+
+test "dark larvae draw no midges, however many there are" {
+  places = arrivals(cluster(730, 48, 0) + cluster(1030, 24, 12))
+  expect count_near(places, 730) < 15 and count_near(places, 1030) > 150
+}

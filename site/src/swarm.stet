@@ -1,0 +1,68 @@
+// The midges in the air, and those that have just been caught.
+import math { tau }
+import random { Rng }
+import shading { Vec2, vec2 }
+import ./air { Air }
+import ./colony { Colony, LineId }
+import ./contact { Move }
+import ./larva
+import ./midge { Midge }
+import ./silk { Silk }
+import ./space { step_seconds }
+import ./stars { Star }
+
+// This keeps the page quick, however eagerly the viewer releases them.
+pub const most_midges = 700
+
+pub const haul_seconds: F32 = 2.4
+
+// A midge that's being hauled up a line. It's only for show, since the larva was fed at the touch.
+pub data Morsel { line: LineId, stuck_at: F32, age: F32 = 0 }
+
+pub type Swarm { pub readonly midges: List<Midge> = [], pub readonly morsels: List<Morsel> = [] }
+
+pub fn Swarm.new() -> Swarm { Swarm {} }
+
+pub fn Swarm.add(edit self, edit colony: Colony, at: Vec2, velocity: Vec2) {
+  if @midges.size < most_midges { @midges.push(Midge(colony.hatch(), at, velocity)) }
+}
+
+// How many midges rise from the river in a second. The colony's glow calls up more of them, and the
+// hatch swells and ebbs every minute and a half.
+pub fn hatch_rate(glow: Int, seconds: F64) -> F64 {
+  (6 + F64(glow) / 420) * (1 + (seconds * tau / 90).sin() * 0.45)
+}
+
+// Most of them hatch in one patch of water, which wanders from bank to bank.
+pub fn hatching_place(seconds: F64, edit dice: Rng) -> Vec2 {
+  patch = 0.5 + (seconds * tau / 260).sin() * 0.4
+  across = if dice.chance(0.45) { patch + dice.normal() * 0.06 } else { dice.float() }
+  vec2(F32(across) * space.width, space.water_y + 8 + F32(dice.float().powi(2)) * 150)
+}
+
+pub fn Swarm.fly(
+  edit self,
+  edit colony: Colony,
+  silk: Silk,
+  stars: [Star],
+  air: Air,
+  edit dice: Rng,
+) {
+  for edit morsel in @morsels { morsel.age += step_seconds }
+  @morsels.retain(morsel => morsel.age < haul_seconds)
+
+  for edit flier in @midges {
+    from = flier.at
+    flier.fly(stars, air.wind_at(from), edit dice)
+    if colony.award(flier.id, silk.touches(Move { from, to: flier.at })) is some(touch) {
+      @morsels.push(Morsel { line: touch.line, stuck_at: F32(touch.along) / 1000 })
+
+      // The line is hauled in with the catch, which leaves a gap for the next midge to get through.
+      colony.cut(touch.line, larva.shortest_line)
+    } else if flier.has_left() {
+      colony.let_escape(flier.id)
+    }
+  }
+
+  @midges.retain(flier => colony.flying.has(flier.id))
+}

@@ -1,0 +1,52 @@
+import random
+import ./helpers { spot }
+
+type Corner { colony: Colony, stars: List<Star>, silk: Silk, swarm: Swarm, dice: Rng }
+
+// A bright larva at x = 500, and a dark one whose lines hang to the left of it.
+fn Corner.new() -> Corner {
+  var colony = Colony(), dice = random.new(3)
+  colony.settle(spot(500, 100), 1000, :beacon)
+  colony.settle(spot(490, 100), 0, :weaver)
+  for _ in 0..30 { colony.live(0, edit dice) }
+
+  stars = List.filled_by(2, id => Star(id, colony.worms[id]))
+  Corner { colony, stars, silk: Silk(colony, stars), swarm: Swarm(), dice }
+}
+
+fn Corner.run(edit self, steps: Int) {
+  for _ in 0..steps { @swarm.fly(edit @colony, @silk, @stars, Air(), edit @dice) }
+}
+
+fn Corner.meals(self) -> List<Int> { @colony.worms.map(worm => Int(worm.body.meals)) }
+
+test "a dark larva steals a midge that crosses its line first, in the same step as a neighbor's" {
+  var corner = Corner()
+  corner.swarm.add(edit corner.colony, vec2(485, 108), vec2(3000, 0))
+  corner.run(1)
+  expect corner.meals() == [0, 1] and corner.swarm.midges.is_empty()
+}
+
+test "coming the other way, it feeds the bright one, which hauls in that line alone" {
+  var corner = Corner()
+  [first, second, _] = corner.colony.worms[0].body.lines
+  corner.swarm.add(edit corner.colony, vec2(525, 108), vec2(-3000, 0))
+  corner.run(1)
+  expect corner.meals() == [1, 0]
+  expect corner.colony.worms[0].body.lines == [first, second, larva.shortest_line]
+  expect corner.swarm.morsels.map(morsel => morsel.line) == [LineId { owner: 0, number: 2 }]
+}
+
+test "midges that find no line get away, and the air never holds too many" {
+  var colony = Colony(), midges = Swarm(), dice = random.new(1)
+  silk = Silk(colony, [])
+  for _ in 0..most_midges + 5 { midges.add(edit colony, vec2(800, 700), Vec2.zero()) }
+  expect midges.midges.size == most_midges
+
+  for _ in 0..27 * space.steps_per_second { midges.fly(edit colony, silk, [], Air(), edit dice) }
+  expect midges.midges.is_empty() and colony.escaped == most_midges and colony.flying.size == 0
+}
+
+test "a brighter colony calls up more midges, but even a dark one gets some" (seconds: u16) {
+  expect hatch_rate(2000, F64(seconds)) > hatch_rate(0, F64(seconds)) * 1.5 > 3.0
+}
