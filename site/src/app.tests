@@ -77,6 +77,16 @@ test "midges show as amber sparks, where the world has them" {
   }
 }
 
+test "the river mirrors the brightest lamps, each below its own" {
+  set_time_limit(120s)
+  tab = open_cave()
+  lamps = World(1).stars.filter(star => 350 < star.at.x < 1450).sorted_by(star => -star.glow)
+  images = lamps[..16].map(star => vec2(star.at.x, 720 + (720 - star.at.y) / 2.7))
+  on_images = images.sum(at => Int(color_in_cave(tab, at).b)) / 16
+  beside_them = images.sum(at => Int(color_in_cave(tab, at + vec2(12, 0)).b)) / 16
+  expect on_images > 130 and on_images > beside_them + 35
+}
+
 test "a browser with no GPU is told so" {
   tab = open_tab("/")
   wait(50ms)

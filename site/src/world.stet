@@ -4,6 +4,7 @@ import shading { vec2 }
 import ./air { Air }
 import ./colony { Colony }
 import ./founding
+import ./ripples { Ripple }
 import ./silk { Silk }
 import ./space { steps_per_second }
 import ./stars { Star }
@@ -18,6 +19,7 @@ pub type World {
   pub readonly silk: Silk,
   pub readonly air: Air,
   pub readonly swarm: Swarm,
+  pub readonly ripples: List<Ripple> = [],
   steps: Size = 0,
   dice: Rng,
 }
@@ -57,6 +59,7 @@ pub fn World.step(edit self) {
   for id, edit star in @stars { star.follow(@colony.worms[id]) }
   @air.step()
   @silk.swing(@colony, @stars, @air)
+  ripples.spread(edit @ripples)
   @hatch()
   @swarm.fly(edit @colony, @silk, @stars, @air, edit @dice)
 }
@@ -66,4 +69,5 @@ fn World.hatch(edit self) {
 
   at = swarm.hatching_place(@seconds(), edit @dice)
   @swarm.add(edit @colony, at, vec2(0, -20))
+  @ripples.push(Ripple { at, size: 70 })
 }

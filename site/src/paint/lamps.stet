@@ -50,6 +50,22 @@ pub fn draw_lamps(edit pass: RenderPass, stars: gpu.Buffer<Star>, stage: Stage) 
   )
 }
 
+// The lamps as the river will show them. They're drawn tall, since a reflection is squashed, and
+// taller still because water smears a light toward the viewer.
+pub fn draw_reflections(edit pass: RenderPass, stars: gpu.Buffer<Star>, squash: F32) {
+  pass.draw_quads(
+    stars,
+    :add,
+    star => Quad.rectangle(star.at, vec2(20, 58 * squash), 0),
+    (pixel, star) => {
+      distance = (pixel.uv * 2 - 1).length()
+      core =
+        exp(-distance * distance * 60) * 0.3 + exp(-distance * 4) * (1 - saturate(distance)) * 0.035
+      tint(star).with_alpha(core * star.glow * star.scale)
+    },
+  )
+}
+
 // A larva is a glassy, ringed worm, lit from the lamp in its tail.
 pub fn draw_bodies(edit pass: RenderPass, stars: gpu.Buffer<Star>, stage: Stage) {
   pass.draw_quads(stars, :alpha, body_quad, (pixel, star) => {

@@ -1,21 +1,30 @@
 // Draws the world, pass by pass.
 import browser
 import gpu
-import graphics { Frame, Sampler, Texture }
+import graphics { Frame, RenderPass, Sampler, Texture }
 import shading { Camera2d, Rgb, Vec2, black, exp, fract, transparent, vec2 }
+import ../ripples { Ripple }
+import ../space
+import ../stars { Star }
 import ../world { World }
 import ./lamps
 import ./midges
+import ./river
 import ./rock
 import ./stage { Stage, above_water }
 import ./threads
 
 const plain_sampler = Sampler { repeats: false, mipmaps: false }
 
-// Surveying the rock is slow, so it's done again only when the view changes.
-pub type Painter { rock: Texture, surveyed: Camera2d? = none }
+// Surveying the rock is slow, so it's done again only when the view changes. `whole_rock` is a
+// coarse survey for the reflection, which shows parts of the roof that may be out of view.
+pub type Painter { rock: Texture, whole_rock: Texture, surveyed: Camera2d? = none }
 
-pub fn Painter.new() -> Painter { Painter { rock: blank_texture(1, 1) } }
+pub fn Painter.new() -> Painter {
+  whole_rock = blank_texture(660, 270)
+  survey(whole_rock, above_water)
+  Painter { rock: blank_texture(1, 1), whole_rock }
+}
 
 fn blank_texture(width: graphics.Extent, height: graphics.Extent) -> Texture {
   graphics.create_texture_by_drawing(
@@ -48,32 +57,84 @@ fn Painter.keep_rock_current(edit self, frame: Frame, view: Camera2d) {
 pub fn Painter.paint(edit self, canvas: HTMLCanvasElement, world: World, view: Camera2d) {
   var frame = Frame.new(canvas)
   @keep_rock_current(frame, view)
-  stars = gpu.Buffer.of(world.stars)
-
+  cast = Cast(world)
   light = frame.render_to_texture(440, 180, transparent, (edit pass) => {
     pass.camera = above_water
-    lamps.cast_light(edit pass, stars)
+    lamps.cast_light(edit pass, cast.stars)
   })
 
   pixel_size = view.size.y / F32(frame.height)
   stage = Stage { view, pixel_size, time: F32(world.seconds()), light }
-  surveyed = @rock
+  mirror = frame.render_to_texture(
+    1320,
+    240,
+    transparent,
+    (edit pass) => @draw_mirror(edit pass, cast, stage),
+  )
+  ripples = frame.render_to_texture(1320, 420, transparent, (edit pass) => {
+    pass.camera = river.surface
+    river.draw_ripples(edit pass, cast.ripples)
+  })
+
   scene = frame.render_to_texture(frame.width, frame.height, transparent, (edit pass) => {
     pass.camera = view
-    pass.fill(pixel => {
-      at = pixel.position_2d()
-      rock.color(at, surveyed.sample(pixel.uv), stage.light_at(at))
-    })
-
-    threads.draw(edit pass, gpu.Buffer.of(threads.strands_of(world)), stage)
-    lamps.draw_bodies(edit pass, stars, stage)
-    lamps.draw_lamps(edit pass, stars, stage)
-    midges.draw(edit pass, gpu.Buffer.of(midges.sparks_of(world)), stage)
+    @draw_cave(edit pass, mirror, ripples, stage)
+    cast.draw(edit pass, stage)
   })
 
   frame.render_to_screen(black, (edit pass) => {
     pass.fill(pixel => develop(scene.sample(pixel.uv).rgb(), vec2(pixel.x, pixel.y)))
   })
+}
+
+fn Painter.draw_mirror(self, edit pass: RenderPass, cast: Cast, stage: Stage) {
+  surveyed = @whole_rock
+  pass.camera = above_water
+  pass.fill(
+    pixel => rock.color(
+      pixel.position_2d(),
+      surveyed.sample(pixel.uv),
+      stage.light.sample(pixel.uv),
+    )
+  )
+  lamps.draw_reflections(edit pass, cast.stars, river.squash)
+}
+
+fn Painter.draw_cave(self, edit pass: RenderPass, mirror: Texture, ripples: Texture, stage: Stage) {
+  surveyed = @rock
+  pass.fill(pixel => {
+    at = pixel.position_2d()
+    seen = surveyed.sample(pixel.uv)
+    haze = river.haze(at, stage.time)
+    if at.y < space.water_y { return rock.color(at, seen, stage.light_at(at)) + haze }
+
+    bank = river.bank(at, stage)
+    river.color(at, mirror, ripples, stage).mix(bank.rgb(), bank.a) + haze
+  })
+}
+
+// Everything that moves, as it's sent to the GPU for one frame.
+type Cast {
+  stars: gpu.Buffer<Star>,
+  strands: gpu.Buffer<threads.Strand>,
+  sparks: gpu.Buffer<midges.Spark>,
+  ripples: gpu.Buffer<Ripple>,
+}
+
+fn Cast.new(world: World) -> Cast {
+  Cast {
+    stars: gpu.Buffer.of(world.stars),
+    strands: gpu.Buffer.of(threads.strands_of(world)),
+    sparks: gpu.Buffer.of(midges.sparks_of(world)),
+    ripples: gpu.Buffer.of(world.ripples),
+  }
+}
+
+fn Cast.draw(self, edit pass: RenderPass, stage: Stage) {
+  threads.draw(edit pass, @strands, stage)
+  lamps.draw_bodies(edit pass, @stars, stage)
+  lamps.draw_lamps(edit pass, @stars, stage)
+  midges.draw(edit pass, @sparks, stage)
 }
 
 // Lets bright lights fade gently to white, and adds a fine grain so that the dark has no bands.

@@ -14,11 +14,11 @@ const arches: [Arch; 8] = [
   Arch { crown: 52, shift: -90, span: 5200, scale: 1.5, mist: 0 },
   Arch { crown: 190, shift: 70, span: 3900, scale: 1.15, mist: 0.012 },
   Arch { crown: 310, shift: -50, span: 3100, scale: 0.9, mist: 0.03 },
-  Arch { crown: 412, shift: 0, span: 2300, scale: 0.78, mist: 0.06 },
-  Arch { crown: 478, shift: 70, span: 1500, scale: 0.66, mist: 0.2 },
-  Arch { crown: 540, shift: 130, span: 950, scale: 0.54, mist: 0.36 },
-  Arch { crown: 592, shift: 120, span: 520, scale: 0.42, mist: 0.55 },
-  Arch { crown: 636, shift: 165, span: 250, scale: 0.3, mist: 0.76 },
+  Arch { crown: 412, shift: 0, span: 2300, scale: 0.78, mist: 0.045 },
+  Arch { crown: 478, shift: 70, span: 1500, scale: 0.66, mist: 0.17 },
+  Arch { crown: 540, shift: 130, span: 950, scale: 0.54, mist: 0.31 },
+  Arch { crown: 592, shift: 120, span: 520, scale: 0.42, mist: 0.48 },
+  Arch { crown: 636, shift: 165, span: 250, scale: 0.3, mist: 0.7 },
 ]
 
 const tunnel_mouth = vec2(1040, 700)
@@ -28,7 +28,7 @@ fn spikes(x: F32) -> F32 {
   cell = floor(x).to_int_clamped(-100_000, 100_000)
   from_tip = abs(fract(x) - 0.5) * 2
   taper = 1 - sqrt(from_tip * from_tip + 0.002)
-  random(cell).powi(3) * max(taper, 0).powi(2) * (1.6 - taper * 0.6)
+  random(cell).powi(3) * (smoothstep(0.55, 1, taper) * 0.45 + max(taper, 0).powi(2) * 0.55)
 }
 
 // The height of the arch's lower edge.
@@ -38,6 +38,24 @@ fn Arch.edge(self, x: F32) -> F32 {
   bulges = noise(vec2(along / 150, @crown)) * 44 + noise(vec2(along / 37, @crown)) * 12
   fringe = spikes(along / 67) * 125 + spikes(along / 29) * 62 + spikes(along / 11) * 16
   @crown + from_middle * from_middle / @span + (bulges + fringe - 22) * @scale
+}
+
+// The height of the bank at the arch's feet, with its stalagmites. In midstream it's under water.
+fn Arch.floor(self, x: F32) -> F32 {
+  toward_wall = abs(x - space.width / 2 - @shift) / sqrt((space.water_y - @crown) * @span)
+  along = x / @scale + @crown * 11
+  rubble = noise(vec2(along / 45, @crown)) * 26 + noise(vec2(along / 11, @crown)) * 6
+  mounds = rubble + spikes(along / 83) * 190 + spikes(along / 37) * 70
+  space.water_y + 6 - mounds * @scale * smoothstep(0.4, 0.72, toward_wall)
+}
+
+// How far a place is inside the arch or its bank, and which way the open air is.
+fn Arch.depth_at(self, at: Vec2) -> (F32, Vec2) {
+  (edge, bank) = (@edge(at.x), @floor(at.x))
+  down = vec2((edge - @edge(at.x + 0.25)) * 4, 1).normalize_or_zero()
+  up = vec2((@floor(at.x + 0.25) - bank) * 4, -1).normalize_or_zero()
+  (in_roof, in_bank) = ((edge - at.y) * down.y, (bank - at.y) * up.y)
+  if in_roof > in_bank { (in_roof, down) } else { (in_bank, up) }
 }
 
 // How far the rock stands out toward the viewer. Running water has left it fluted.
@@ -65,9 +83,7 @@ fn Arch.surface(self, at: Vec2, inside: F32, outward: Vec2, shade: F32) -> Rgba 
 pub fn survey(at: Vec2, pixel: F32) -> Rgba {
   var seen = transparent, uncovered: F32 = 1, shade: F32 = 1
   for arch in arches {
-    edge = arch.edge(at.x)
-    outward = vec2((edge - arch.edge(at.x + 0.25)) * 4, 1).normalize_or_zero()
-    inside = (edge - at.y) * outward.y
+    (inside, outward) = arch.depth_at(at)
     cover = saturate(inside / pixel + 0.5) * uncovered
     if cover > 0 { seen += arch.surface(at, inside, outward, shade) * cover }
     uncovered -= cover
@@ -95,6 +111,8 @@ pub fn color(at: Vec2, rock: Rgba, light: Rgba) -> Rgb {
     + rgb(0.0015, 0.003, 0.009)
     + rgb(0.008, 0.024, 0.06) * (rim * (0.3 + daylight * 2))
 
-  mist = rgb(0.002, 0.008, 0.036) + rgb(0.02, 0.13, 0.24) * daylight
+  mist = rgb(0.003, 0.012, 0.06)
+    + rgb(0.012, 0.16, 0.33) * daylight
+    + rgb(0.08, 0.3, 0.22) * daylight.powi(4)
   lit * (rock.r * (1 - rock.a)) + mist * rock.a
 }
