@@ -22,7 +22,10 @@ pub fn Silk.new(colony: Colony, stars: [Star]) -> Silk {
   Silk { threads, columns }
 }
 
-pub fn Silk.thread(self, line: LineId) -> Thread { @threads[line.owner * line_count + line.number] }
+// Where a line is in `threads`.
+pub fn position_of(line: LineId) -> Int { line.owner * line_count + line.number }
+
+pub fn Silk.thread(self, line: LineId) -> Thread { @threads[position_of(line)] }
 
 pub fn Silk.touches(self, move: Move) -> List<Touch> { @columns.touches(@threads, move) }
 
@@ -34,6 +37,16 @@ pub fn Silk.swing(edit self, colony: Colony, stars: [Star], air: Air) {
       air.wind_at(hanging.now.bend),
     )
   }
-
-  @columns.sort(@threads)
 }
+
+// Pulls the tip of one thread and a point on another toward each other, and returns the gap that
+// there was between them.
+pub fn Silk.draw_together(edit self, caught: LineId, holder: LineId, along: F32) -> F32 {
+  gap = @thread(holder).now.point(along) - @thread(caught).now.tip
+  @threads[position_of(caught)].pull(1, gap * 0.6)
+  @threads[position_of(holder)].pull(along, gap * -0.4)
+  gap.length()
+}
+
+// Call this once the threads have all moved, and before asking for touches.
+pub fn Silk.settle(edit self) { @columns.sort(@threads) }

@@ -62,6 +62,14 @@ pub fn Thread.swing(edit self, owner: Star, beads: Beads, wind: Vec2) {
   @now = Curve { anchor, bend, tip }
 }
 
+// Pulls the point at `along`, as far as the thread's length allows.
+pub fn Thread.pull(edit self, along: F32, shift: Vec2) {
+  pulled_tip = @now.tip + shift * along
+  slack_bend = @now.bend + shift * (1 - along) * along
+  @now.bend = within(within(slack_bend, pulled_tip, @length / 2), @now.anchor, @length / 2)
+  @now.tip = within(pulled_tip, @now.bend, @length / 2)
+}
+
 // The least and the greatest x that any of it has had during this step.
 pub fn Thread.span(self) -> (F32, F32) {
   (min(@before.least().x, @now.least().x) - margin, max(@before.most().x, @now.most().x) + margin)

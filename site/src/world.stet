@@ -1,6 +1,6 @@
 // Everything that lives and moves in the cave. Nothing here draws, so tests can run it for minutes.
 import random { Rng }
-import shading { vec2 }
+import shading { Vec2, vec2 }
 import ./air { Air }
 import ./colony { Colony }
 import ./founding
@@ -9,6 +9,7 @@ import ./silk { Silk }
 import ./space { steps_per_second }
 import ./stars { Star }
 import ./swarm { Swarm }
+import ./tangles { Tangles }
 
 pub const population = 420
 
@@ -17,6 +18,7 @@ pub type World {
   pub readonly colony: Colony,
   pub readonly stars: List<Star>,
   pub readonly silk: Silk,
+  pub readonly tangles: Tangles = Tangles(),
   pub readonly air: Air,
   pub readonly swarm: Swarm,
   pub readonly ripples: List<Ripple> = [],
@@ -57,11 +59,28 @@ pub fn World.step(edit self) {
   }
 
   for id, edit star in @stars { star.follow(@colony.worms[id]) }
-  @air.step()
-  @silk.swing(@colony, @stars, @air)
+  @move_air()
+  @move_silk()
   ripples.spread(edit @ripples)
   @hatch()
   @swarm.fly(edit @colony, @silk, @stars, @air, edit @dice)
+}
+
+// Now and then the cave sends a mild draft of its own, from each side in turn.
+fn World.move_air(edit self) {
+  @air.step()
+  interval = 75 * steps_per_second
+  if @steps % interval == interval / 2 {
+    @air.sweep(if @steps / interval % 2 == 0 { 95 } else { -95 })
+  }
+}
+
+fn World.move_silk(edit self) {
+  @silk.swing(@colony, @stars, @air)
+  @tangles.hold(edit @silk, edit @colony, edit @dice)
+  @silk.settle()
+  @tangles.tie(@silk, @air, edit @dice)
+  @tangles.drop_scraps(@air, edit @ripples)
 }
 
 fn World.hatch(edit self) {
@@ -70,4 +89,12 @@ fn World.hatch(edit self) {
   at = swarm.hatching_place(@seconds(), edit @dice)
   @swarm.add(edit @colony, at, vec2(0, -20))
   @ripples.push(Ripple { at, size: 70 })
+}
+
+// ## What the viewer can do
+
+pub fn World.puff(edit self, at: Vec2, velocity: Vec2) { @air.puff(at, velocity) }
+
+pub fn World.send_draft(edit self, is_rightward: Bool) {
+  @air.sweep(if is_rightward { 380 } else { -380 })
 }

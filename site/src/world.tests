@@ -36,3 +36,30 @@ test "left to itself, the colony stays mostly alight, and every way of living go
   expect overhead.count(worm => worm.body.lamp > 0) * 2 > overhead.size
   expect world.swarm.midges.size == world.colony.flying.size > 20
 }
+
+fn World.beads(self) -> Int { @colony.worms.sum(worm => worm.body.lines.sum()) }
+
+test "still air tangles nothing" {
+  var world = World(1)
+  world.run(20)
+  expect world.tangles.knots.is_empty() and world.tangles.scraps.is_empty()
+}
+
+test "a draft knots neighbors' lines together, and they lose them to the river" {
+  var blown = World(1), calm = World(1)
+  blown.send_draft(true)
+  blown.run(8)
+  expect blown.tangles.knots.size > 60
+  for knot in blown.tangles.knots {
+    expect knot.caught.owner != knot.holder.owner
+    held_at = blown.silk.thread(knot.holder).now.point(knot.along)
+    expect (blown.silk.thread(knot.caught).now.tip - held_at).length() < 15
+  }
+
+  blown.run(12)
+  calm.run(20)
+  expect blown.beads() < calm.beads() - 300 and not blown.tangles.scraps.is_empty()
+
+  blown.run(17)
+  expect blown.tangles.knots.is_empty() and blown.tangles.scraps.is_empty()
+}

@@ -1,26 +1,46 @@
 // The fishing lines, strung with drops of glue that catch the light.
 import gpu
 import graphics { RenderPass }
-import shading { Rgb, Vec2, exp, fract, random, rgb, saturate, sin, sqrt, vec2 }
+import shading { Rgb, Vec2, black, exp, fract, random, rgb, saturate, sin, sqrt, vec2 }
+import ../silk
+import ../stars { Star }
 import ../thread { Curve, bead_spacing, piece_count }
 import ../world { World }
 import ./lamps
 import ./stage { Stage }
 
-// A thread, with what it needs to know of its owner.
-pub data Strand { curve: Curve, beads: F32, scale: F32, lamp: Rgb, seed: F32 }
+// Knotted silk clouds over, and turns lilac.
+const clouded = rgb(0.4, 0.2, 0.75)
+
+// A piece of line. `lamp` is its owner's light, and `cloud` rises to 1.0 as it's tangled.
+pub data Strand { curve: Curve, beads: F32, scale: F32, lamp: Rgb, seed: F32, cloud: F32 = 0 }
+
+fn Strand.new(curve: Curve, length: F32, owner: Star, number: Int) -> Strand {
+  Strand {
+    curve,
+    beads: length / (bead_spacing * owner.scale),
+    scale: owner.scale,
+    lamp: lamps.tint(owner) * owner.glow,
+    seed: owner.seed + F32(number) * 0.37,
+  }
+}
 
 pub fn strands_of(world: World) -> List<Strand> {
-  world.silk.threads.map(hanging => {
-    owner = world.stars[hanging.line.owner]
-    Strand {
-      curve: hanging.now,
-      beads: hanging.length / (bead_spacing * owner.scale),
-      scale: owner.scale,
-      lamp: lamps.tint(owner) * owner.glow,
-      seed: owner.seed + F32(hanging.line.number) * 0.37,
-    }
+  var strands = world.silk.threads.map(hanging => {
+    Strand(hanging.now, hanging.length, world.stars[hanging.line.owner], hanging.line.number)
   })
+
+  for knot in world.tangles.knots {
+    strands[silk.position_of(knot.caught)].cloud = 1
+    strands[silk.position_of(knot.holder)].cloud = 0.5
+  }
+
+  for scrap in world.tangles.scraps {
+    falling = Strand(scrap.curve, scrap.length, world.stars[scrap.owner], 0)
+    strands.push(Strand { ..falling, lamp: black, cloud: 0.7 })
+  }
+
+  strands
 }
 
 // A point on a strand. `across` is its distance from the middle, in the cave's units.
@@ -68,5 +88,5 @@ fn Strand.color(self, place: Place, stage: Stage) -> Rgb {
   light = @lamp * (0.1 / (1 + from_lamp * 0.16))
     + rgb(0.025, 0.09, 0.17) * sqrt(max(place.nearby_light, 0))
     + rgb(0.016, 0.026, 0.05)
-  light * (drop * lens * sparkle + silk * (1 - drop))
+  light.mix(clouded, @cloud * 0.8) * (drop * lens * sparkle + silk * (1 - drop))
 }

@@ -1,0 +1,106 @@
+// Threads that a draft has blown across each other stick together, until they have to be cut away.
+import random { Rng }
+import shading { Vec2, vec2 }
+import ./air { Air }
+import ./colony { Colony, LineId }
+import ./contact { Move }
+import ./larva { shortest_line }
+import ./ripples { Ripple }
+import ./silk { Silk }
+import ./space { step_seconds }
+import ./thread { Curve, Thread }
+
+// A thread has to be whipping about at this speed to wrap around another.
+const whipping_speed: F32 = 60
+const chance_of_sticking = 0.11
+
+// A knot that's pulled this far apart tears.
+const most_stretch: F32 = 14
+
+// The tip of `caught` is stuck to `holder`, at `along`.
+pub data Knot { caught: LineId, holder: LineId, along: F32, seconds_left: F32 }
+
+// A piece of line that's falling toward the river, which it will meet at `splash_y`.
+pub data Scrap {
+  curve: Curve,
+  length: F32,
+  owner: Size,
+  splash_y: F32,
+  velocity: Vec2 = Vec2.zero(),
+}
+
+// `stuck` has the `caught` line of each knot.
+pub type Tangles {
+  pub readonly knots: List<Knot> = [],
+  pub readonly scraps: List<Scrap> = [],
+  stuck: Set<LineId> = Set(),
+}
+
+pub fn Tangles.new() -> Tangles { Tangles {} }
+
+pub fn Tangles.tie(edit self, silk: Silk, air: Air, edit dice: Rng) {
+  if air.gusts.is_empty() { return }
+
+  for hanging in silk.threads {
+    whip = Move { from: hanging.before.tip, to: hanging.now.tip }
+    if (whip.to - whip.from).length() < whipping_speed * step_seconds { continue }
+    if @stuck.has(hanging.line) { continue }
+
+    touch =
+      silk.touches(whip).first_where(touch => touch.line.owner != hanging.line.owner) else continue
+    if not dice.chance(chance_of_sticking) { continue }
+    @stuck.add(hanging.line)
+    @knots.push(Knot {
+      caught: hanging.line,
+      holder: touch.line,
+      along: F32(touch.along) / 1000,
+      seconds_left: 9 + F32(dice.float()) * 14,
+    })
+  }
+}
+
+// Holds each knot together. When one tears, or its larvae give up on it, both lose their line.
+pub fn Tangles.hold(edit self, edit silk: Silk, edit colony: Colony, edit dice: Rng) {
+  for edit knot in @knots {
+    gap = silk.draw_together(knot.caught, knot.holder, knot.along)
+    knot.seconds_left = if gap > most_stretch { 0 } else { knot.seconds_left - step_seconds }
+    if knot.seconds_left > 0 { continue }
+
+    _ = @stuck.swap_remove(knot.caught)
+    @scraps.push(scrap_of(silk.thread(knot.caught), edit dice))
+    colony.cut(knot.caught, shortest_line)
+    colony.cut(knot.holder, max(colony.beads(knot.holder) / 2, shortest_line))
+  }
+
+  @knots.retain(knot => knot.seconds_left > 0)
+}
+
+fn scrap_of(cut: Thread, edit dice: Rng) -> Scrap {
+  // What hung overhead falls close to the viewer.
+  splash_y = space.water_y + 10 + max(460 - cut.now.anchor.y, 0) * (0.3 + F32(dice.float()) * 0.2)
+  Scrap { curve: cut.now, length: cut.length, owner: cut.line.owner, splash_y }
+}
+
+pub fn Tangles.drop_scraps(edit self, air: Air, edit ripples: List<Ripple>) {
+  for edit scrap in @scraps {
+    scrap.fall(air.wind_at(scrap.curve.bend))
+    if scrap.has_landed() { ripples.push(Ripple { at: scrap.curve.tip, size: 60 }) }
+  }
+
+  @scraps.retain(scrap => not scrap.has_landed())
+}
+
+// It gathers itself up into a drop as it falls.
+fn Scrap.fall(edit self, wind: Vec2) {
+  @velocity += (wind * 0.5 + vec2(0, 170) - @velocity) * (step_seconds * 0.9)
+  tip = @curve.tip + @velocity * step_seconds
+  shrinking = 1 - step_seconds * 0.45
+  @length *= shrinking
+  @curve = Curve {
+    anchor: tip + (@curve.anchor - @curve.tip) * shrinking,
+    bend: tip + (@curve.bend - @curve.tip) * shrinking,
+    tip,
+  }
+}
+
+fn Scrap.has_landed(self) -> Bool { @curve.tip.y >= @splash_y }
