@@ -5,6 +5,7 @@ import ./roof { Spot }
 
 pub const capacity = 1000
 pub const midge_energy = 260
+pub const bead_price = 3
 pub const brightest = 12
 pub const line_count = 3
 pub const shortest_line = 3
@@ -15,7 +16,7 @@ pub type Energy = Int where 0 <= it <= capacity
 // A lamp burns this much energy each second.
 pub type Brightness = Int where 0 <= it <= brightest
 
-// A line is measured in beads, and each costs one unit of energy. No line is ever lost altogether,
+// A line is measured in beads. No line is ever lost altogether,
 // so even a dark larva has a chance of a meal.
 pub type Beads = Int where shortest_line <= it <= longest_line
 pub type LineNumber = Int where 0 <= it < line_count
@@ -40,7 +41,7 @@ pub type Larva {
   claim @lamp <= @reserve
   claim if @reserve == 0 { @lamp == 0 }
   // No silk hangs that wasn't paid for, beyond the stubs that it began with.
-  claim @lines[0] + @lines[1] + @lines[2] <= line_count * shortest_line + @spent.silk
+  claim (@lines[0] + @lines[1] + @lines[2] - line_count * shortest_line) * bead_price <= @spent.silk
 
 pub fn Larva.new(spot: Spot, yolk: Energy) -> Larva { Larva { spot, reserve: yolk, yolk } }
 
@@ -60,17 +61,18 @@ pub fn Larva.shine(edit self, wanted: Brightness) {
 
 // Adds a bead to a line, if there's room for one and energy to spare.
 pub fn Larva.spin(edit self, line: LineNumber) {
-  spec added = if old @spare() > 0 and old @lines[line] < longest_line { 1 } else { 0 }
+  spec added = if old @spare() >= bead_price and old @lines[line] < longest_line { 1 } else { 0 }
 
   claim @lines[line] == old @lines[line] + added
-  claim @reserve == old @reserve - added and @spent.silk == old @spent.silk + added
+  claim @reserve == old @reserve - added * bead_price
+  claim @spent.silk == old @spent.silk + added * bead_price
   claim every other in 0..line_count { other == line or @lines[other] == (old @lines)[other] }
   claim @spot == old @spot and @lamp == old @lamp and @meals == old @meals
 
-  if @spare() == 0 or @lines[line] == longest_line { return }
+  if @spare() < bead_price or @lines[line] == longest_line { return }
   @lines[line] += 1
-  @reserve -= 1
-  @spent.silk += 1
+  @reserve -= bead_price
+  @spent.silk += bead_price
 }
 
 // Shortens a line to `keep` beads. What was paid for the rest is gone.

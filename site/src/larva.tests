@@ -6,8 +6,8 @@ test "light, silk and crawling draw on the same reserve" {
   larva.shine(5)
   larva.spin(1)
   expect larva.crawl(spot(503, 98))
-  expect larva.reserve == 91
-  expect larva.spent == Spending { light: 5, silk: 1, crawling: 3 }
+  expect larva.reserve == 89
+  expect larva.spent == Spending { light: 5, silk: 3, crawling: 3 }
   expect larva.lines == [3, 4, 3]
 }
 

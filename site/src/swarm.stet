@@ -30,7 +30,7 @@ pub fn Swarm.add(edit self, edit colony: Colony, at: Vec2, velocity: Vec2) {
 // How many midges rise from the river in a second. The colony's glow calls up more of them, and the
 // hatch swells and ebbs every minute and a half.
 pub fn hatch_rate(glow: Int, seconds: F64) -> F64 {
-  (6 + F64(glow) / 420) * (1 + (seconds * tau / 90).sin() * 0.45)
+  (6.8 + F64(glow) / 420) * (1 + (seconds * tau / 90).sin() * 0.45)
 }
 
 // Most of them hatch in one patch of water, which wanders from bank to bank.
