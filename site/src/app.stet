@@ -1,48 +1,52 @@
-// The page: it steps the world 60 times a second, and draws it on each frame.
+// The page, and the loop that runs the world and paints it.
 import browser
 import gpu
 import graphics
-import ./camera
 import ./paint/painter { Painter }
-import ./space
+import ./pointer
+import ./viewer
 import ./world { World }
 
-const step_ms = 1000.0 / space.steps_per_second
+var artist: Painter? = none
+var lacks_gpu = false
 
-var screen: HTMLCanvasElement? = none
-var has_gpu: Bool? = none
-
-// A browser may take its GPU away, as after a long sleep, and then have none for a while.
+// A browser may take its GPU away, as after a long sleep, and then have none for a while. The world
+// isn't on the GPU, so it goes on from where it was.
 task find_gpu {
   loop {
-    @has_gpu = await gpu.start()
-    if @has_gpu == true {
+    @lacks_gpu = not await gpu.start()
+    if not @lacks_gpu {
+      @artist = Painter()
       await gpu.lost()
-      @has_gpu = none
+      @artist = none
     }
 
     await sleep(2s)
   }
 }
 
-task play {
-  run while @has_gpu == true and @screen is some(canvas)
+// Each visit finds a new colony, unless the address names one, as in /?cave=7.
+fn choose_cave() -> Int {
+  (_, named) = Window.address().cut_text("cave=")
+  named?.to_int() else Random.below(1_000_000)
+}
 
-  var world = World(1), painter = Painter()
-  var last_frame = await Window.next_frame(), unspent = step_ms / 4.0
+fn play(canvas: HTMLCanvasElement) {
+  var world = World(choose_cave())
+  var last_frame = await Window.next_frame()
   loop {
     now = await Window.next_frame()
-
-    // Steps are all the same length. A hidden tab gets no frames, so the gap is limited.
-    unspent = min(unspent + now - last_frame, 4.25 * step_ms)
-    last_frame = now
-    while unspent >= step_ms {
-      world.step()
-      unspent -= step_ms
+    if edit @artist is some(painter) {
+      graphics.resize_to_display(canvas, most_pixels: 3_000_000)
+      viewer.advance(
+        edit world,
+        now - last_frame,
+        F32(max(canvas.width, 1)) / F32(max(canvas.height, 1)),
+      )
+      painter.paint(canvas, world, viewer.lens.view())
     }
 
-    graphics.resize_to_display(canvas)
-    painter.paint(canvas, world, camera.whole_view(F32(canvas.width) / F32(max(canvas.height, 1))))
+    last_frame = now
   }
 }
 
@@ -50,9 +54,14 @@ view Page() {
   <main>
     <canvas
       role="img"
-      aria-label="Glowworms on the roof of a cave"
-      on.mount={@screen = element}
+      aria-label="Glowworms shine on the roof of a cave, over a river that reflects them. Tap to release midges, and drag to send a draft."
+      on.mount={await play(element)}
+      on.pointerdown={pointer.press(event)}
+      on.pointermove={pointer.move(event)}
+      on.pointerup={pointer.lift(event)}
+      on.pointercancel={pointer.cancel(event)}
+      on.wheel={pointer.turn_wheel(event)}
     ></canvas>
-    if @has_gpu == false { <p>"This page needs WebGPU."</p> }
+    if @lacks_gpu { <p>"This page needs WebGPU."</p> }
   </main>
 }

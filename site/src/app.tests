@@ -11,7 +11,7 @@ fn open_cave() -> BrowserTab {
   tab = open_blank_tab()
   tab.add_gpu()
   tab.resize(880, 500)
-  tab.visit("/")
+  tab.visit("/?cave=1")
   wait(50ms)
   tab
 }
@@ -61,10 +61,9 @@ test "a larva's line hangs below it, and ends where its beads do" {
 
 // Whether anything within a few pixels has a midge's warm color.
 fn is_amber_near(tab: BrowserTab, at: Vec2) -> Bool {
-  [vec2(0, 0), vec2(0, -2), vec2(0, 2), vec2(-2, 0), vec2(2, 0)].any(shift => {
-    color = color_in_cave(tab, at + shift)
-    color.r > 110 and color.r > color.b
-  })
+  [vec2(0, 0), vec2(0, -2), vec2(0, 2), vec2(-2, 0), vec2(2, 0)].any(
+    shift => is_amber(color_in_cave(tab, at + shift))
+  )
 }
 
 test "midges show as amber sparks, where the world has them" {
@@ -85,6 +84,79 @@ test "the river mirrors the brightest lamps, each below its own" {
   on_images = images.sum(at => Int(color_in_cave(tab, at).b)) / 16
   beside_them = images.sum(at => Int(color_in_cave(tab, at + vec2(12, 0)).b)) / 16
   expect on_images > 130 and on_images > beside_them + 35
+}
+
+// Lets time pass quickly, and then draws the result.
+fn skip(tab: BrowserTab, time: Duration) {
+  tab.set_gpu_drawing(false)
+  wait(time)
+  tab.set_gpu_drawing(true)
+  wait(35ms)
+}
+
+fn point_in_cave(tab: BrowserTab, at: Vec2) {
+  tab.point_at(css("canvas"), F64(at.x) * pixels_per_unit, F64(at.y) * pixels_per_unit)
+}
+
+fn tap_in_cave(tab: BrowserTab, at: Vec2) {
+  point_in_cave(tab, at)
+  tab.pointer_down()
+  tab.pointer_up()
+}
+
+// The colors at 12 by 12 places, which are spread over a box.
+fn colors_around(tab: BrowserTab, center: Vec2, size: Vec2) -> List<TestColor> {
+  List.filled_by(
+    144,
+    k => color_in_cave(tab, center + (vec2(F32(k % 12), F32(k / 12)) / 11 - 0.5) * size),
+  )
+}
+
+fn is_amber(color: TestColor) -> Bool { color.r > 110 and color.r > color.b }
+
+fn is_lilac(color: TestColor) -> Bool { color.b > color.r > color.g and color.r > 60 }
+
+test "a tap on the river lets out a burst of midges, and sends a ring across the water" {
+  set_time_limit(120s)
+  tab = open_cave()
+  at = vec2(1000, 800)
+  expect colors_around(tab, at, vec2(40, 40)).count(is_amber) < 3
+  tap_in_cave(tab, at)
+  skip(tab, 100ms)
+  expect colors_around(tab, at, vec2(40, 40)).count(is_amber) > 15
+
+  calm = colors_around(tab, at + vec2(48, 0), vec2(16, 4)).count(color => color.b > 110)
+  skip(tab, 1100ms)
+  expect colors_around(tab, at + vec2(48, 0), vec2(16, 4)).count(color => color.b > 110) > calm + 15
+}
+
+test "a drag tangles the threads that it passes, which turn lilac, and leaves the rest alone" {
+  set_time_limit(120s)
+  tab = open_cave()
+  (dragged, spared, size) = (vec2(760, 170), vec2(1400, 330), vec2(200, 110))
+  expect colors_around(tab, dragged, size).count(is_lilac) < 2
+
+  tab.set_gpu_drawing(false)
+  point_in_cave(tab, vec2(500, 170))
+  tab.pointer_down()
+  for k in 1..=8 {
+    wait(50ms)
+    point_in_cave(tab, vec2(500 + F32(k) * 50, 170))
+  }
+
+  tab.pointer_up()
+  skip(tab, 1500ms)
+  expect colors_around(tab, dragged, size).count(is_lilac) > 4
+  expect colors_around(tab, spared, size).count(is_lilac) < 2
+}
+
+test "when the GPU is lost and found again, so is the cave" {
+  set_time_limit(120s)
+  tab = open_cave()
+  tab.lose_gpu(missing_for: 1s)
+  wait(2100ms)
+  expect color_in_cave(tab, World(1).stars[0].at).b > 220
+  expect color_in_cave(tab, vec2(1040, 690)).b > color_in_cave(tab, vec2(1040, 450)).b + 50
 }
 
 test "a browser with no GPU is told so" {

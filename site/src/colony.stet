@@ -54,8 +54,6 @@ pub fn Colony.let_escape(edit self, midge: Int) {
 // Gives a midge to the owner of the first line that it touched, and returns that touch. The touches
 // may come in any order.
 pub fn Colony.award(edit self, midge: Int, touches: [Touch]) -> Touch? {
-  require touches.all(touch => touch.line.owner < @worms.size)
-
   claim (result is none) == (touches.is_empty() or not (old @flying).has(midge))
   claim if result is none { identical(self, old self) }
   claim @worms.size == old @worms.size

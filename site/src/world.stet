@@ -1,6 +1,7 @@
 // Everything that lives and moves in the cave. Nothing here draws, so tests can run it for minutes.
+import math { tau }
 import random { Rng }
-import shading { Vec2, vec2 }
+import shading { Vec2, direction, vec2 }
 import ./air { Air }
 import ./colony { Colony }
 import ./founding
@@ -12,6 +13,7 @@ import ./swarm { Swarm }
 import ./tangles { Tangles }
 
 pub const population = 420
+pub const handful = 24
 
 // `stars` has an item for each of the colony's worms, in the same order.
 pub type World {
@@ -92,6 +94,16 @@ fn World.hatch(edit self) {
 }
 
 // ## What the viewer can do
+
+// A handful of midges bursts from a place.
+pub fn World.release_midges(edit self, at: Vec2) {
+  for _ in 0..handful {
+    outward = direction(F32(@dice.float() * tau)) * F32(@dice.between(40, 260))
+    @swarm.add(edit @colony, at, outward)
+  }
+
+  if at.y > space.water_y { @ripples.push(Ripple { at, size: 190 }) }
+}
 
 pub fn World.puff(edit self, at: Vec2, velocity: Vec2) { @air.puff(at, velocity) }
 

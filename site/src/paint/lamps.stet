@@ -78,9 +78,10 @@ pub fn draw_bodies(edit pass: RenderPass, stars: gpu.Buffer<Star>, stage: Stage)
     from_spine = vec2(beyond_ends, across).length() / (1.05 + rings * 0.07 - along * 0.25)
     cover = saturate((1 - from_spine) * star.scale / stage.pixel_size + 0.5)
 
-    flesh = rgb(0.05, 0.04, 0.045) + tint(star) * (star.glow * 0.09 * exp(-along * 2.6))
+    flesh =
+      rgb(0.035, 0.045, 0.07) + tint(star) * (sqrt(max(star.glow, 0)) * 0.3 * exp(-along * 1.7))
     head = smoothstep(0.9, 0.96, along)
-    (flesh * (0.75 + rings * 0.2 + from_spine * 0.5)).mix(rgb(0.06, 0.025, 0.012), head)
+    (flesh * (0.75 + rings * 0.2 + from_spine * 0.5)).mix(rgb(0.07, 0.04, 0.035), head)
       .with_alpha(cover * 0.9)
   })
 }

@@ -62,7 +62,7 @@ pub fn color(at: Vec2, mirror: Texture, ripples: Texture, stage: Stage) -> Rgb {
   reflected = mirror.sample(source / above_water.size).rgb()
 
   // A crest tilts toward the whole roof, and so picks up its general glow.
-  sheen = rgb(0.01, 0.06, 0.16) * (rings.b * 2.2 + saturate(slope.y - 0.25) * 0.1)
+  sheen = rgb(0.01, 0.06, 0.16) * (rings.b * 4 + saturate(slope.y - 0.25) * 0.1)
   reflected * mix(0.62, 0.8, near) + sheen + rgb(0.0005, 0.003, 0.008)
 }
 

@@ -54,7 +54,7 @@ fn Arch.depth_at(self, at: Vec2) -> (F32, Vec2) {
   (edge, bank) = (@edge(at.x), @floor(at.x))
   down = vec2((edge - @edge(at.x + 0.25)) * 4, 1).normalize_or_zero()
   up = vec2((@floor(at.x + 0.25) - bank) * 4, -1).normalize_or_zero()
-  (in_roof, in_bank) = ((edge - at.y) * down.y, (bank - at.y) * up.y)
+  (in_roof, in_bank) = ((edge - at.y) * max(down.y, 0.25), (at.y - bank) * max(-up.y, 0.25))
   if in_roof > in_bank { (in_roof, down) } else { (in_bank, up) }
 }
 
@@ -69,13 +69,20 @@ fn Arch.relief(self, at: Vec2) -> F32 {
   (warp * 22 + flutes * 8 + lumps) * @scale
 }
 
+// Limestone is pocked and grainy, which shows when it's seen from close by.
+fn pitting(on_rock: Vec2) -> F32 {
+  pocks = noise(on_rock.rotate(vec2(0.9, 0.44)) / 11) * 0.6
+    + noise(on_rock.rotate(vec2(0.3, 0.95)) / 4.3) * 0.4
+  0.5 + smoothstep(0.25, 0.6, pocks) * 0.45 + noise(on_rock.rotate(vec2(0.7, -0.7)) / 1.3) * 0.25
+}
+
 // `inside` is the distance to the edge, which lies toward `outward`. The rock curves away there.
 fn Arch.surface(self, at: Vec2, inside: F32, outward: Vec2, shade: F32) -> Rgba {
   here = @relief(at)
   bumps = vec2(here - @relief(at + vec2(0.5, 0)), here - @relief(at + vec2(0, 0.5))) * 2
   slope = bumps + outward * (exp(-max(inside, 0) / (7 * @scale)) * 1.1)
   normal = slope / sqrt(1 + slope.length_squared())
-  rgba(shade * (0.3 + here / @scale / 24), normal.x, normal.y, @mist)
+  rgba(shade * (0.3 + here / @scale / 24) * pitting(at / @scale), normal.x, normal.y, @mist)
 }
 
 // The rock at a place, before it's lit. Red is its paleness, green and blue are the way that it
@@ -101,7 +108,7 @@ pub fn survey(at: Vec2, pixel: F32) -> Rgba {
 // The color of surveyed rock under the lamps' light, which is as `lamps.cast_light` leaves it.
 pub fn color(at: Vec2, rock: Rgba, light: Rgba) -> Rgb {
   normal = rock.gb()
-  lamplight = max(light.r * 0.55 + normal.dot(light.gb()) * 1.5, light.r * 0.08)
+  lamplight = max(light.r * 0.55 + normal.dot(light.gb()) * 2.2, light.r * 0.08)
 
   // A trace of daylight comes up the tunnel, and catches whatever faces it.
   to_mouth = tunnel_mouth - at
