@@ -104,6 +104,19 @@ fn tap_in_cave(tab: BrowserTab, at: Vec2) {
   tab.pointer_up()
 }
 
+// Drags to the right, by 50 units in each stride.
+fn drag_in_cave(tab: BrowserTab, from: Vec2, strides: Int) {
+  tab.set_gpu_drawing(false)
+  point_in_cave(tab, from)
+  tab.pointer_down()
+  for k in 1..=strides {
+    wait(50ms)
+    point_in_cave(tab, from + vec2(F32(k) * 50, 0))
+  }
+
+  tab.pointer_up()
+}
+
 // The colors at 12 by 12 places, which are spread over a box.
 fn colors_around(tab: BrowserTab, center: Vec2, size: Vec2) -> List<TestColor> {
   List.filled_by(
@@ -136,18 +149,21 @@ test "a drag tangles the threads that it passes, which turn lilac, and leaves th
   (dragged, spared, size) = (vec2(760, 170), vec2(1400, 330), vec2(200, 110))
   expect colors_around(tab, dragged, size).count(is_lilac) < 2
 
-  tab.set_gpu_drawing(false)
-  point_in_cave(tab, vec2(500, 170))
-  tab.pointer_down()
-  for k in 1..=8 {
-    wait(50ms)
-    point_in_cave(tab, vec2(500 + F32(k) * 50, 170))
-  }
-
-  tab.pointer_up()
+  drag_in_cave(tab, vec2(500, 170), 8)
   skip(tab, 1500ms)
   expect colors_around(tab, dragged, size).count(is_lilac) > 4
   expect colors_around(tab, spared, size).count(is_lilac) < 2
+}
+
+test "a drag through empty air shows as streaks of spray" {
+  set_time_limit(120s)
+  tab = open_cave()
+  (center, size) = (vec2(400, 620), vec2(110, 110))
+  before = colors_around(tab, center, size).count(color => color.g > 55)
+
+  drag_in_cave(tab, vec2(150, 620), 5)
+  skip(tab, 100ms)
+  expect colors_around(tab, center, size).count(color => color.g > 55) > before + 3
 }
 
 test "when the GPU is lost and found again, so is the cave" {

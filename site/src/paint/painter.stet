@@ -9,6 +9,7 @@ import ../stars { Star }
 import ../world { World }
 import ./lamps
 import ./midges
+import ./motes { Mote }
 import ./river
 import ./rock
 import ./stage { Stage, above_water }
@@ -18,12 +19,12 @@ const plain_sampler = Sampler { repeats: false, mipmaps: false }
 
 // Surveying the rock is slow, so it's done again only when the view changes. `whole_rock` is a
 // coarse survey for the reflection, which shows parts of the roof that may be out of view.
-pub type Painter { rock: Texture, whole_rock: Texture, surveyed: Camera2d? = none }
+pub type Painter { rock: Texture, whole_rock: Texture, surveyed: Camera2d? = none, spray: gpu.Buffer<Mote>, painted_at: F64? = none }
 
 pub fn Painter.new() -> Painter {
   whole_rock = blank_texture(660, 270)
   survey(whole_rock, above_water)
-  Painter { rock: blank_texture(1, 1), whole_rock }
+  Painter { rock: blank_texture(1, 1), whole_rock, spray: motes.scatter() }
 }
 
 fn blank_texture(width: graphics.Extent, height: graphics.Extent) -> Texture {
@@ -54,9 +55,16 @@ fn Painter.keep_rock_current(edit self, frame: Frame, view: Camera2d) {
   @surveyed = view
 }
 
+fn Painter.move_spray(edit self, world: World) {
+  now = world.seconds()
+  motes.drift(edit @spray, gpu.Buffer.of(world.air.gusts), F32(now), F32(now - (@painted_at else now)))
+  @painted_at = now
+}
+
 pub fn Painter.paint(edit self, canvas: HTMLCanvasElement, world: World, view: Camera2d) {
   var frame = Frame.new(canvas)
   @keep_rock_current(frame, view)
+  @move_spray(world)
   cast = Cast(world)
   light = frame.render_to_texture(440, 180, transparent, (edit pass) => {
     pass.camera = above_water
@@ -79,6 +87,7 @@ pub fn Painter.paint(edit self, canvas: HTMLCanvasElement, world: World, view: C
   scene = frame.render_to_texture(frame.width, frame.height, transparent, (edit pass) => {
     pass.camera = view
     @draw_cave(edit pass, mirror, ripples, stage)
+    motes.draw(edit pass, @spray, stage)
     cast.draw(edit pass, stage)
   })
 
