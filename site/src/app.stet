@@ -2,6 +2,7 @@
 import browser
 import gpu
 import graphics
+import ./controls { Controls }
 import ./paint/painter { Painter }
 import ./pointer
 import ./viewer
@@ -51,7 +52,7 @@ fn play(canvas: HTMLCanvasElement) {
 }
 
 view Page() {
-  <main>
+  <main class="dark" on.keydown={controls.press_key(event)}>
     <canvas
       role="img"
       aria-label="Glowworms shine on the roof of a cave, over a river that reflects them. Tap to release midges, and drag to send a draft."
@@ -62,6 +63,10 @@ view Page() {
       on.pointercancel={pointer.cancel(event)}
       on.wheel={pointer.turn_wheel(event)}
     ></canvas>
-    if @lacks_gpu { <p>"This page needs WebGPU."</p> }
+    if @lacks_gpu {
+      <p class="hint" role="alert">"This page needs WebGPU."</p>
+    } else {
+      <Controls/>
+    }
   </main>
 }

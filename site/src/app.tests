@@ -1,24 +1,11 @@
 import shading { Vec2, vec2 }
-import test_tabs { BrowserTab, TestColor, css, open_blank_tab, open_tab, wait }
-import ./thread
+import test_tabs { css, open_tab, wait }
+import ./tabs {
+  blue_along, color_in_cave, colors_around, drag_in_cave, figure, figures, is_amber, is_amber_near,
+  is_lilac, loner_in, open_cave, skip, tap_in_cave,
+}
 
 with test_tabs
-
-// The window has the cave's own shape, so all of the cave shows.
-const pixels_per_unit = 0.5
-
-fn open_cave() -> BrowserTab {
-  tab = open_blank_tab()
-  tab.add_gpu()
-  tab.resize(880, 500)
-  tab.visit("/?cave=1")
-  wait(50ms)
-  tab
-}
-
-fn color_in_cave(tab: BrowserTab, at: Vec2) -> TestColor {
-  tab.color_at(css("canvas"), F64(at.x) * pixels_per_unit, F64(at.y) * pixels_per_unit)
-}
 
 test "each larva's lamp shines blue where it clings, on dark rock" {
   set_time_limit(120s)
@@ -34,20 +21,6 @@ test "each larva's lamp shines blue where it clings, on dark rock" {
   expect color_in_cave(tab, vec2(1040, 690)).b > wall.b + 50
 }
 
-// A larva whose lines hang well clear of anyone else's.
-fn loner_in(world: World) -> Int {
-  world.stars.find_where(star => {
-    star.scale > 1.2
-      and star.glow > 3
-      and world.stars.count(other => (other.at - star.at).length() < 70) == 1
-  }) else panic("every larva has a neighbor")
-}
-
-// The average blue down the lower half of a curve, after it's been moved by `shift`.
-fn blue_along(tab: BrowserTab, curve: thread.Curve, shift: Vec2) -> Int {
-  [4, 5, 6, 7].sum(joint => Int(color_in_cave(tab, curve.joint(joint) + shift).b)) / 4
-}
-
 test "a larva's line hangs below it, and ends where its beads do" {
   set_time_limit(120s)
   tab = open_cave()
@@ -57,13 +30,6 @@ test "a larva's line hangs below it, and ends where its beads do" {
   expect lit > blue_along(tab, line, vec2(4, 0)) + 20
   expect lit > blue_along(tab, line, vec2(-4, 0)) + 20
   expect lit > blue_along(tab, line, (line.tip - line.anchor) * 0.7) + 20
-}
-
-// Whether anything within a few pixels has a midge's warm color.
-fn is_amber_near(tab: BrowserTab, at: Vec2) -> Bool {
-  [vec2(0, 0), vec2(0, -2), vec2(0, 2), vec2(-2, 0), vec2(2, 0)].any(
-    shift => is_amber(color_in_cave(tab, at + shift))
-  )
 }
 
 test "midges show as amber sparks, where the world has them" {
@@ -85,49 +51,6 @@ test "the river mirrors the brightest lamps, each below its own" {
   beside_them = images.sum(at => Int(color_in_cave(tab, at + vec2(12, 0)).b)) / 16
   expect on_images > 130 and on_images > beside_them + 35
 }
-
-// Lets time pass quickly, and then draws the result.
-fn skip(tab: BrowserTab, time: Duration) {
-  tab.set_gpu_drawing(false)
-  wait(time)
-  tab.set_gpu_drawing(true)
-  wait(35ms)
-}
-
-fn point_in_cave(tab: BrowserTab, at: Vec2) {
-  tab.point_at(css("canvas"), F64(at.x) * pixels_per_unit, F64(at.y) * pixels_per_unit)
-}
-
-fn tap_in_cave(tab: BrowserTab, at: Vec2) {
-  point_in_cave(tab, at)
-  tab.pointer_down()
-  tab.pointer_up()
-}
-
-// Drags to the right, by 50 units in each stride.
-fn drag_in_cave(tab: BrowserTab, from: Vec2, strides: Int) {
-  tab.set_gpu_drawing(false)
-  point_in_cave(tab, from)
-  tab.pointer_down()
-  for k in 1..=strides {
-    wait(50ms)
-    point_in_cave(tab, from + vec2(F32(k) * 50, 0))
-  }
-
-  tab.pointer_up()
-}
-
-// The colors at 12 by 12 places, which are spread over a box.
-fn colors_around(tab: BrowserTab, center: Vec2, size: Vec2) -> List<TestColor> {
-  List.filled_by(
-    144,
-    k => color_in_cave(tab, center + (vec2(F32(k % 12), F32(k / 12)) / 11 - 0.5) * size),
-  )
-}
-
-fn is_amber(color: TestColor) -> Bool { color.r > 110 and color.r > color.b }
-
-fn is_lilac(color: TestColor) -> Bool { color.b > color.r > color.g and color.r > 60 }
 
 test "a tap on the river lets out a burst of midges, and sends a ring across the water" {
   set_time_limit(120s)
@@ -164,6 +87,80 @@ test "a drag through empty air shows as streaks of spray" {
   drag_in_cave(tab, vec2(150, 620), 5)
   skip(tab, 100ms)
   expect colors_around(tab, center, size).count(color => color.g > 55) > before + 3
+}
+
+test "the figures count what the world has, and Hurry runs it six times as fast" {
+  set_time_limit(3m)
+  tab = open_cave()
+  expect figures(tab) == ["420 shining", "0 dark", "50 midges", "0 tangles"]
+
+  tab.set_gpu_drawing(false)
+  tab.click("Hurry time")
+  wait(21s)
+  var world = World(1), possible = List<List<Text>>()
+  for step in 0..7580 {
+    world.step()
+    if step < 7550 { continue }
+    dark = world.colony.worms.count(worm => worm.body.lamp == 0)
+    possible.push([
+      "{420 - dark} shining",
+      "{dark} dark",
+      "{world.swarm.midges.size} midges",
+      world.tangles.knots.size.with_noun("tangle", "tangles"),
+    ])
+  }
+
+  expect possible.has(figures(tab)) and figure(tab, 1) > 0
+}
+
+test "the buttons and keys release midges, send drafts and pause, and the hint goes as they do" {
+  set_time_limit(120s)
+  tab = open_cave()
+  tab.set_gpu_drawing(false)
+  expect tab.texts(css(".hint span")) == ["Tap to release midges.", "Drag to send a draft."]
+
+  tab.click("Release midges")
+  wait(20ms)
+  expect 74 <= figure(tab, 2) <= 75
+  expect tab.texts(css(".hint span")) == ["Drag to send a draft."]
+
+  tab.press("d")
+  wait(3s)
+  expect figure(tab, 3) > 30 and tab.count(css(".hint")) == 0
+
+  tab.click("Pause")
+  paused_at = figures(tab)
+  wait(2s)
+  expect figures(tab) == paused_at and tab.attribute("Pause", "aria-pressed") == "true"
+
+  tab.press("m")
+  wait(1s)
+  expect figures(tab) != paused_at and tab.attribute("Pause", "aria-pressed") == "false"
+}
+
+test "the guide explains the cave and lists the keys" {
+  set_time_limit(120s)
+  tab = open_cave()
+  tab.click("About this cave")
+  expect tab.is_visible("Every star is a hungry larva")
+  expect tab.has_text(css("dialog"), "only the owner of the first thread")
+  expect tab.has_text(css("dl.shortcuts"), "Send a draft")
+
+  tab.click("Back to the cave")
+  expect not tab.is_visible("Every star is a hungry larva")
+}
+
+test "the controls fit a phone" {
+  set_time_limit(120s)
+  tab = open_cave()
+  tab.resize(360, 700)
+  tab.press("+")
+  wait(20ms)
+  expect tab.is_visible("See the whole cave")
+  for part in [".tools", ".figures", "h1"] {
+    box = tab.bounding_box(css(part))
+    expect box.x >= 0.0 and box.x + box.width <= 360.0 and box.y + box.height <= 700.0
+  }
 }
 
 test "when the GPU is lost and found again, so is the cave" {

@@ -1,30 +1,57 @@
 // What the viewer has asked for, and what the page has to show them.
 import shading { Vec2, vec2 }
 import ./camera { Camera }
+import ./census { Census }
 import ./space
 import ./world { World }
 
 const step_ms = 1000.0 / space.steps_per_second
 
 // The world belongs to the task that runs it, so the viewer's wishes wait here for the next frame.
-pub type Wish = release(at: Vec2) | puff(at: Vec2, velocity: Vec2)
+pub type Wish = release(at: Vec2) | puff(at: Vec2, velocity: Vec2) | draft
+
+pub table Pace | times: F64 {
+  paused       | 0.0
+  natural      | 1.0
+  hurried      | 6.0
+}
 
 var wishes: List<Wish> = []
 var unspent_ms = step_ms / 4.0
+var next_draft_is_rightward = true
 
 pub var lens = Camera()
+pub var pace = Pace.natural
+pub var counted: Census? = none
+pub var has_released = false
+pub var has_blown = false
 
-pub fn wish_for(wish: Wish) { @wishes.push(wish) }
+// Whoever stirs a paused cave wants to see what happens.
+pub fn wish_for(wish: Wish) {
+  @wishes.push(wish)
+  if @pace == :paused { @pace = :natural }
+  if wish is :release(_) { @has_released = true } else { @has_blown = true }
+}
+
+// Releases midges low in the middle of whatever is in view.
+pub fn release_in_view() { wish_for(:release(@lens.place_at(vec2(0.5, 0.66)))) }
+
+pub fn toggle_pace(other: Pace) {
+  @pace = if @pace == other { :natural } else { other }
+}
 
 pub fn drag_view(from: Vec2, to: Vec2, scale: F32) { @lens.drag(from, to, scale) }
+
+pub fn pull_back() { @lens.pull_back() }
 
 // Brings the world and the view up to date, for a frame that comes this long after the last.
 pub fn advance(edit world: World, elapsed_ms: F64, aspect: F32) {
   for wish in replace(edit @wishes, []) { grant(edit world, wish) }
 
-  // Steps are all the same length. A hidden tab gets no frames, so the gap is limited.
+  // Steps are all the same length. A hidden tab gets no frames, and a slow machine mustn't fall
+  // ever further behind, so there's a limit to how many one frame takes.
   gap_ms = min(elapsed_ms, 4.0 * step_ms)
-  @unspent_ms += gap_ms
+  @unspent_ms += min(gap_ms * @pace.times, 12.0 * step_ms)
   while @unspent_ms >= step_ms {
     world.step()
     @unspent_ms -= step_ms
@@ -32,11 +59,16 @@ pub fn advance(edit world: World, elapsed_ms: F64, aspect: F32) {
 
   @lens.resize(aspect)
   @lens.advance(F32(gap_ms / 1000.0))
+  @counted = Census(world)
 }
 
 fn grant(edit world: World, wish: Wish) {
   match wish {
     :release(at) => world.release_midges(at)
     :puff(at, velocity) => world.puff(at, velocity)
+    :draft => {
+      world.send_draft(@next_draft_is_rightward)
+      @next_draft_is_rightward = not @next_draft_is_rightward
+    }
   }
 }

@@ -63,3 +63,22 @@ test "a draft knots neighbors' lines together, and they lose them to the river" 
   blown.run(17)
   expect blown.tangles.knots.is_empty() and blown.tangles.scraps.is_empty()
 }
+
+test "midges that are released among dark larvae light them again" {
+  set_time_limit(4m)
+  var world = World(1)
+  world.run(200)
+  dark = world.stars.filter(star => star.glow < 0.01)
+  darkest = dark.max_by(star => dark.count(other => (other.at - star.at).length() < 70))
+    else panic("none is dark")
+  dark_before = world.dark_near(darkest.at)
+  world.release_midges(darkest.at + vec2(0, 30))
+  world.run(4)
+  expect dark_before >= 5 and world.dark_near(darkest.at) <= dark_before - 3
+}
+
+fn World.dark_near(self, at: Vec2) -> Int {
+  @colony.worms.count(
+    worm => worm.body.lamp == 0 and (space.place_of(worm.body.spot) - at).length() < 70
+  )
+}

@@ -19,7 +19,13 @@ const plain_sampler = Sampler { repeats: false, mipmaps: false }
 
 // Surveying the rock is slow, so it's done again only when the view changes. `whole_rock` is a
 // coarse survey for the reflection, which shows parts of the roof that may be out of view.
-pub type Painter { rock: Texture, whole_rock: Texture, surveyed: Camera2d? = none, spray: gpu.Buffer<Mote>, painted_at: F64? = none }
+pub type Painter {
+  rock: Texture,
+  whole_rock: Texture,
+  surveyed: Camera2d? = none,
+  spray: gpu.Buffer<Mote>,
+  painted_at: F64? = none,
+}
 
 pub fn Painter.new() -> Painter {
   whole_rock = blank_texture(660, 270)
@@ -57,7 +63,12 @@ fn Painter.keep_rock_current(edit self, frame: Frame, view: Camera2d) {
 
 fn Painter.move_spray(edit self, world: World) {
   now = world.seconds()
-  motes.drift(edit @spray, gpu.Buffer.of(world.air.gusts), F32(now), F32(now - (@painted_at else now)))
+  motes.drift(
+    edit @spray,
+    gpu.Buffer.of(world.air.gusts),
+    F32(now),
+    F32(now - (@painted_at else now)),
+  )
   @painted_at = now
 }
 

@@ -1,0 +1,105 @@
+// The title, the figures, the buttons and the keys.
+import icons { Icon }
+import shading { vec2 }
+import extra/gestures
+import widgets/shortcuts { Command }
+import widgets/tooltips { Tooltips }
+import ./census { Census }
+import ./guide { Guide }
+import ./viewer
+
+pub table Action | label: Str           | short_label: Str | key: Str {
+  release        | "Release midges"     | "Midges"         | "m"
+  draft          | "Send a draft"       | "Draft"          | "d"
+  pull_back      | "See the whole cave" | "Whole cave"     | "0"
+  hurry          | "Hurry time"         | "Hurry"          | "h"
+  pause          | "Pause"              | "Pause"          | "p"
+  explain        | "About this cave"    | "About"          | "?"
+}
+
+const commands: List<Command<Action>> =
+  Action.all.map(id => Command { id, label: id.label, keys: id.key })
+
+var listener = shortcuts.Listener()
+var is_explaining = false
+
+fn perform(action: Action) {
+  match action {
+    :release => viewer.release_in_view()
+    :draft => viewer.wish_for(:draft)
+    :pull_back => viewer.pull_back()
+    :hurry => viewer.toggle_pace(:hurried)
+    :pause => viewer.toggle_pace(:paused)
+    :explain => @is_explaining = true
+  }
+}
+
+pub fn press_key(event: KeyEvent) {
+  if @listener.press(event, commands) is some(action) {
+    perform(action)
+  } else if gestures.key(event, 1000.0, 1000.0) is some(motion) {
+    to = vec2(F32(motion.x), F32(motion.y))
+    from = to - vec2(F32(motion.dx), F32(motion.dy))
+    viewer.drag_view(from / 1000, to / 1000, F32(motion.scale))
+  }
+}
+
+pub view Controls() {
+  live is_close = viewer.lens.is_close()
+
+  <Hint/>
+  <footer>
+    <hgroup>
+      <h1>"A Ceiling of Hungry Stars"</h1>
+      if viewer.counted is some(figures) { <Figures figures={figures}/> }
+    </hgroup>
+    <div class="tools" role="group" aria-label="Controls">
+      if @is_close {
+        <Tool action={:pull_back}><Icon name={icons.zoom_out}/></Tool>
+      }
+      <Tool action={:release}><Icon name={icons.sparkles}/></Tool>
+      <Tool action={:draft}><Icon name={icons.wind}/></Tool>
+      <Tool action={:hurry} is_on={viewer.pace == :hurried}><Icon name={icons.fast_forward}/></Tool>
+      <Tool action={:pause} is_on={viewer.pace == :paused}><Icon name={icons.pause}/></Tool>
+      <Tool action={:explain}><Icon name={icons.info}/></Tool>
+    </div>
+  </footer>
+  <Tooltips/>
+  if @is_explaining {
+    <Guide on.close={@is_explaining = false}><shortcuts.Sheet commands={commands}/></Guide>
+  }
+}
+
+// It names only what the viewer hasn't tried yet.
+view Hint() {
+  if not (viewer.has_released and viewer.has_blown) {
+    <p class="hint">
+      if not viewer.has_released { <span>"Tap to release midges."</span> }
+      if not viewer.has_blown { <span>"Drag to send a draft."</span> }
+    </p>
+  }
+}
+
+view Figures(figures: Census) {
+  <ul class="figures">
+    <li class="lit">"{figures.shining} shining"</li>
+    <li class="unlit">"{figures.dark} dark"</li>
+    <li class="amber">{figures.midges.with_noun("midge", "midges")}</li>
+    <li class="lilac">{figures.tangles.with_noun("tangle", "tangles")}</li>
+  </ul>
+}
+
+// `is_on` is for a button that stays pressed.
+view Tool(action: Action, is_on: Bool? = none, children: view()) {
+  <button
+    class="ghost"
+    aria-label={action.label}
+    aria-pressed={is_on}
+    data-tip={action.label}
+    data-tip-keys={action.key.upper_ascii()}
+    on.click={perform(action)}
+  >
+    children()
+    <span>{action.short_label}</span>
+  </button>
+}

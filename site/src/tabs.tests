@@ -1,0 +1,92 @@
+// Helpers that open the cave in a tab with a GPU, and look at its picture.
+import shading { Vec2, vec2 }
+import test_tabs { BrowserTab, TestColor, css, open_blank_tab, wait }
+import ./thread
+import ./world { World }
+
+// The window has the cave's own shape, so all of the cave shows.
+const pixels_per_unit = 0.5
+
+pub fn open_cave() -> BrowserTab {
+  tab = open_blank_tab()
+  tab.add_gpu()
+  tab.resize(880, 500)
+  tab.visit("/?cave=1")
+  wait(50ms)
+  tab
+}
+
+pub fn color_in_cave(tab: BrowserTab, at: Vec2) -> TestColor {
+  tab.color_at(css("canvas"), F64(at.x) * pixels_per_unit, F64(at.y) * pixels_per_unit)
+}
+
+// A larva whose lines hang well clear of anyone else's.
+pub fn loner_in(world: World) -> Int {
+  world.stars.find_where(star => {
+    star.scale > 1.2
+      and star.glow > 3
+      and world.stars.count(other => (other.at - star.at).length() < 70) == 1
+  }) else panic("every larva has a neighbor")
+}
+
+// The average blue down the lower half of a curve, after it's been moved by `shift`.
+pub fn blue_along(tab: BrowserTab, curve: thread.Curve, shift: Vec2) -> Int {
+  [4, 5, 6, 7].sum(joint => Int(color_in_cave(tab, curve.joint(joint) + shift).b)) / 4
+}
+
+// Whether anything within a few pixels has a midge's warm color.
+pub fn is_amber_near(tab: BrowserTab, at: Vec2) -> Bool {
+  [vec2(0, 0), vec2(0, -2), vec2(0, 2), vec2(-2, 0), vec2(2, 0)].any(
+    shift => is_amber(color_in_cave(tab, at + shift))
+  )
+}
+
+// Lets time pass quickly, and then draws the result.
+pub fn skip(tab: BrowserTab, time: Duration) {
+  tab.set_gpu_drawing(false)
+  wait(time)
+  tab.set_gpu_drawing(true)
+  wait(35ms)
+}
+
+pub fn point_in_cave(tab: BrowserTab, at: Vec2) {
+  tab.point_at(css("canvas"), F64(at.x) * pixels_per_unit, F64(at.y) * pixels_per_unit)
+}
+
+pub fn tap_in_cave(tab: BrowserTab, at: Vec2) {
+  point_in_cave(tab, at)
+  tab.pointer_down()
+  tab.pointer_up()
+}
+
+// Drags to the right, by 50 units in each stride.
+pub fn drag_in_cave(tab: BrowserTab, from: Vec2, strides: Int) {
+  tab.set_gpu_drawing(false)
+  point_in_cave(tab, from)
+  tab.pointer_down()
+  for k in 1..=strides {
+    wait(50ms)
+    point_in_cave(tab, from + vec2(F32(k) * 50, 0))
+  }
+
+  tab.pointer_up()
+}
+
+// The colors at 12 by 12 places, which are spread over a box.
+pub fn colors_around(tab: BrowserTab, center: Vec2, size: Vec2) -> List<TestColor> {
+  List.filled_by(
+    144,
+    k => color_in_cave(tab, center + (vec2(F32(k % 12), F32(k / 12)) / 11 - 0.5) * size),
+  )
+}
+
+pub fn is_amber(color: TestColor) -> Bool { color.r > 110 and color.r > color.b }
+
+pub fn is_lilac(color: TestColor) -> Bool { color.b > color.r > color.g and color.r > 60 }
+
+pub fn figures(tab: BrowserTab) -> List<Text> { tab.texts(css(".figures li")) }
+
+// The number at the start of one of the figures.
+pub fn figure(tab: BrowserTab, position: Int) -> Int {
+  figures(tab)[position].cut(' ').0.to_int() else panic("a figure has no number")
+}
