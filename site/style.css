@@ -25,17 +25,35 @@ h1, h2 { font-weight: 400; letter-spacing: 0.01em; }
 main > footer { bottom: 0; display: flex; flex-wrap: wrap; align-items: end; justify-content: space-between; gap: 0.6rem 1rem; padding: 1rem 1.25rem; background: radial-gradient(32rem 100% at 0 100%, rgb(1 4 12 / 0.9) 45%, transparent); }
 h1 { margin: 0 0 0.2rem; font-size: 1.3rem; color: var(--ink); }
 
-.figures { display: flex; gap: 0.9rem; margin: 0; padding: 0; list-style: none; font-size: 0.8rem; font-variant-numeric: tabular-nums; color: var(--faint-ink); }
-.figures li { margin: 0; white-space: nowrap; }
-.figures li::before { content: ""; display: inline-block; width: 0.45em; height: 0.45em; margin: 0 0.5em 0.12em 0; border-radius: 50%; background: var(--dot); box-shadow: 0 0 6px var(--dot); }
+.legend { display: flex; flex-wrap: wrap; gap: 0 0.9rem; margin: 0; padding: 0; list-style: none; font-size: 0.8rem; font-variant-numeric: tabular-nums; color: var(--faint-ink); }
+.legend li { margin: 0; white-space: nowrap; }
+.legend li::before { content: ""; display: inline-block; width: 0.45em; height: 0.45em; margin: 0 0.5em 0.12em 0; border-radius: 50%; background: var(--dot); box-shadow: 0 0 6px var(--dot); }
 .lit { --dot: var(--lamp); }
 .unlit { --dot: #44566e; }
 .amber { --dot: var(--amber); }
 .lilac { --dot: var(--lilac); }
+.pale { --dot: #e4eefc; }
+.moss { --dot: #7fd6a0; }
 
 .tools { display: flex; padding: 3px; border: 1px solid var(--edge); border-radius: 2rem; background: var(--glass); pointer-events: auto; }
 .tools button { border-radius: 2rem; color: var(--ink); font-size: 0.82rem; font-weight: 400; }
 .tools button[aria-pressed="true"] { color: #02101e; background: var(--lamp); text-shadow: none; }
+
+.larva-card { position: fixed; left: 1.25rem; bottom: 5.25rem; width: 21.5rem; max-height: calc(100dvh - 6rem); overflow: auto; padding: 0.7rem 1rem 0.9rem; border: 1px solid var(--edge); border-radius: 0.9rem; background: var(--glass); backdrop-filter: blur(6px); font-size: 0.82rem; color: var(--ink); }
+.larva-card header { display: flex; align-items: center; justify-content: space-between; }
+.larva-card h2 { margin: 0; font: 1.2rem var(--font-heading); }
+.larva-card p { margin: 0; }
+.habit, .larva-card dt { color: var(--faint-ink); }
+.larva-card .doing { margin-block: 0.4rem; font: italic 1rem var(--font-heading); color: var(--lamp); }
+.larva-card dl { display: block; margin: 0; }
+.larva-card dl > div { display: grid; grid-template-columns: 4rem 1fr; }
+.larva-card dd { display: grid; grid-template-columns: 1fr 2.6rem; align-items: center; margin: 0; text-align: end; font-variant-numeric: tabular-nums; }
+.gauge, .split-bar { display: flex; height: 5px; overflow: hidden; border-radius: 3px; background: var(--edge); }
+.gauge span { background: var(--lamp); transition: width 0.4s; }
+.split-bar { gap: 1px; margin-block: 0.7rem 0.3rem; }
+.split-bar span { background: var(--dot); }
+.larva-card .legend { gap: 0 0.6rem; font-size: 0.74rem; }
+.larva-card .catches { margin-top: 0.5rem; }
 
 dialog { border: 1px solid var(--edge); background: #06101f; }
 dialog h2 { font: 1.5rem var(--font-heading); outline: none; }
@@ -47,5 +65,6 @@ dialog p { color: var(--ink); }
 
 @media (max-width: 44rem) {
   main > footer { flex-direction: column; align-items: center; padding: 0.75rem 0.5rem; text-align: center; background: linear-gradient(transparent, rgb(1 4 12 / 0.75) 45%); }
+  .larva-card { left: 0.5rem; right: 0.5rem; bottom: 7.75rem; width: auto; }
   .figures { justify-content: center; }
 }

@@ -44,7 +44,7 @@ fn play(canvas: HTMLCanvasElement) {
         now - last_frame,
         F32(max(canvas.width, 1)) / F32(max(canvas.height, 1)),
       )
-      painter.paint(canvas, world, viewer.lens.view())
+      painter.paint(canvas, world, viewer.lens.view(), viewer.watched?.id)
     }
 
     last_frame = now

@@ -1,14 +1,15 @@
 import shading { Vec2, vec2 }
 import test_tabs { css, open_tab, wait }
+import ./portrait
 import ./tabs {
   blue_along, color_in_cave, colors_around, drag_in_cave, figure, figures, is_amber, is_amber_near,
-  is_lilac, loner_in, open_cave, skip, tap_in_cave,
+  is_lilac, loner_in, open_cave, pause_after, skip, tap_in_cave, twin,
 }
 
 with test_tabs
 
 test "each larva's lamp shines blue where it clings, on dark rock" {
-  set_time_limit(120s)
+  set_time_limit(10m)
   tab = open_cave()
   stars = World(1).stars
   for star in stars[..12] {
@@ -22,7 +23,7 @@ test "each larva's lamp shines blue where it clings, on dark rock" {
 }
 
 test "a larva's line hangs below it, and ends where its beads do" {
-  set_time_limit(120s)
+  set_time_limit(10m)
   tab = open_cave()
   world = World(1)
   line = world.silk.threads[loner_in(world) * 3].now
@@ -33,17 +34,16 @@ test "a larva's line hangs below it, and ends where its beads do" {
 }
 
 test "midges show as amber sparks, where the world has them" {
-  set_time_limit(120s)
+  set_time_limit(10m)
   tab = open_cave()
-  var world = World(1)
-  for _ in 0..2 { world.step() }
+  world = twin()
   for flier in world.swarm.midges[..6] {
     expect is_amber_near(tab, flier.at) and not is_amber_near(tab, flier.at + vec2(20, 0))
   }
 }
 
 test "the river mirrors the brightest lamps, each below its own" {
-  set_time_limit(120s)
+  set_time_limit(10m)
   tab = open_cave()
   lamps = World(1).stars.filter(star => 350 < star.at.x < 1450).sorted_by(star => -star.glow)
   images = lamps[..16].map(star => vec2(star.at.x, 720 + (720 - star.at.y) / 2.7))
@@ -53,7 +53,7 @@ test "the river mirrors the brightest lamps, each below its own" {
 }
 
 test "a tap on the river lets out a burst of midges, and sends a ring across the water" {
-  set_time_limit(120s)
+  set_time_limit(10m)
   tab = open_cave()
   at = vec2(1000, 800)
   expect colors_around(tab, at, vec2(40, 40)).count(is_amber) < 3
@@ -67,7 +67,7 @@ test "a tap on the river lets out a burst of midges, and sends a ring across the
 }
 
 test "a drag tangles the threads that it passes, which turn lilac, and leaves the rest alone" {
-  set_time_limit(120s)
+  set_time_limit(10m)
   tab = open_cave()
   (dragged, spared, size) = (vec2(760, 170), vec2(1400, 330), vec2(200, 110))
   expect colors_around(tab, dragged, size).count(is_lilac) < 2
@@ -79,7 +79,7 @@ test "a drag tangles the threads that it passes, which turn lilac, and leaves th
 }
 
 test "a drag through empty air shows as streaks of spray" {
-  set_time_limit(120s)
+  set_time_limit(10m)
   tab = open_cave()
   (center, size) = (vec2(400, 620), vec2(110, 110))
   before = colors_around(tab, center, size).count(color => color.g > 55)
@@ -90,31 +90,26 @@ test "a drag through empty air shows as streaks of spray" {
 }
 
 test "the figures count what the world has, and Hurry runs it six times as fast" {
-  set_time_limit(3m)
+  set_time_limit(10m)
   tab = open_cave()
   expect figures(tab) == ["420 shining", "0 dark", "50 midges", "0 tangles"]
 
-  tab.set_gpu_drawing(false)
-  tab.click("Hurry time")
-  wait(21s)
-  var world = World(1), possible = List<List<Text>>()
-  for step in 0..7580 {
-    world.step()
-    if step < 7550 { continue }
-    dark = world.colony.worms.count(worm => worm.body.lamp == 0)
-    possible.push([
+  var world = twin()
+  tab.click("Send a draft")
+  world.send_draft(true)
+  pause_after(tab, edit world, 114)
+  dark = world.colony.worms.count(worm => worm.body.lamp == 0)
+  expect dark > 0
+    and figures(tab) == [
       "{420 - dark} shining",
       "{dark} dark",
       "{world.swarm.midges.size} midges",
       world.tangles.knots.size.with_noun("tangle", "tangles"),
-    ])
-  }
-
-  expect possible.has(figures(tab)) and figure(tab, 1) > 0
+    ]
 }
 
 test "the buttons and keys release midges, send drafts and pause, and the hint goes as they do" {
-  set_time_limit(120s)
+  set_time_limit(10m)
   tab = open_cave()
   tab.set_gpu_drawing(false)
   expect tab.texts(css(".hint span")) == ["Tap to release midges.", "Drag to send a draft."]
@@ -138,8 +133,103 @@ test "the buttons and keys release midges, send drafts and pause, and the hint g
   expect figures(tab) != paused_at and tab.attribute("Pause", "aria-pressed") == "false"
 }
 
+test "a tap on a lamp rings that larva and shows its accounts" {
+  set_time_limit(10m)
+  tab = open_cave()
+  var world = twin()
+  pause_after(tab, edit world, 60)
+  id = world.swarm.lost_by.keys().first_where(loser => {
+    not world.swarm.stolen_by.has(loser)
+      and world.colony.worms[loser].body.meals >= 2
+      and world.stars[loser].scale > 1
+  }) else panic("no larva suits")
+
+  (star, worm) = (world.stars[id], world.colony.worms[id])
+  on_ring = star.at + star.heading * (star.scale * 6) - vec2(0, star.scale * 11 + 8)
+  expect color_in_cave(tab, on_ring).r < 100
+
+  tap_in_cave(tab, star.at)
+  wait(35ms)
+  body = worm.body
+  expect color_in_cave(tab, on_ring).r > 100
+  expect tab.texts(css("aside h2")) == ["Larva {id + 1}"]
+  expect tab.has_text(css("aside .habit"), "A {worm.memory.nature.name},")
+  expect tab.texts(css("aside .doing")) == [portrait.doing(worm.mood())]
+  expect tab.texts(css("aside dt")) == ["Reserve", "Lamp", "Beads"]
+  expect tab.texts(css("aside dd")) == ["{body.reserve}", "{body.lamp}", "{body.lines.sum()}"]
+  expect tab.texts(css("aside li")) == [
+    "{body.spent.light} on light",
+    "{body.spent.silk} on silk",
+    "{body.spent.crawling} on crawling",
+  ]
+  lost = world.swarm.lost_by.get(id) else 0
+  expect tab.texts(css("aside .catches"))
+    == ["It has eaten {body.meals} midges. It stole 0 from its neighbors, and lost {lost} to them."]
+
+  tab.click("Stop watching")
+  wait(35ms)
+  expect tab.count(css("aside")) == 0 and color_in_cave(tab, on_ring).r < 100
+}
+
+test "a dark larva shows a body but no lamp, and a catch flares on its line" {
+  set_time_limit(10m)
+  tab = open_cave()
+  var world = twin()
+  pause_after(tab, edit world, 132)
+  dark = world.stars.filter(
+    star => star.glow < 0.01
+      and world.stars.all(other => other.glow < 0.01 or (other.at - star.at).length() > 25)
+  )
+  expect dark.size > 2
+  for star in dark { expect color_in_cave(tab, star.at).b < 150 }
+
+  // Its body is still there, paler than the rock.
+  body = dark.max_by(star => star.scale) else panic("none is dark")
+  middle = body.at + body.heading * (body.scale * 2.5)
+  expect color_in_cave(tab, middle).r > color_in_cave(tab, middle - vec2(0, 7)).r + 15
+
+  fresh = world.swarm.morsels.filter(morsel => morsel.age < 0.5)
+  expect fresh.size > 2
+  for morsel in fresh {
+    expect color_in_cave(tab, world.silk.thread(morsel.line).now.point(morsel.stuck_at)).r > 170
+  }
+}
+
+test "silk that's cut from a tangle is seen falling to the river" {
+  set_time_limit(10m)
+  tab = open_cave()
+  var world = twin()
+  tab.click("Send a draft")
+  world.send_draft(true)
+  pause_after(tab, edit world, 18)
+  falling =
+    world.tangles.scraps.filter(scrap => 560 < scrap.curve.tip.y < 700 and scrap.length > 10)
+  expect falling.size > 3
+  lit = falling.sum(scrap => Int(color_in_cave(tab, scrap.curve.point(0.8)).r))
+  beside = falling.sum(scrap => Int(color_in_cave(tab, scrap.curve.point(0.8) + vec2(0, -40)).r))
+  expect lit > beside + falling.size * 25
+}
+
+test "Watch flies in to a larva, and Zoom out comes back" {
+  set_time_limit(10m)
+  tab = open_cave()
+  tab.click("Pause")
+  expect not tab.is_visible("Zoom out")
+  tab.click("Watch a larva")
+  skip(tab, 1500ms)
+  number = tab.texts(css("aside h2"))[0].cut(' ').1?.to_int() else panic("no larva is named")
+  star = World(1).stars[number - 1]
+  center = (star.at + vec2(0, 25)).max(vec2(220, 125)).min(vec2(1540, 875))
+  expect color_in_cave(tab, vec2(880, 500) + (star.at - center) * 4).b > 220
+
+  tab.click("Zoom out")
+  skip(tab, 1500ms)
+  expect color_in_cave(tab, star.at).b > 200 and color_in_cave(tab, vec2(1040, 690)).b > 140
+  expect not tab.is_visible("Zoom out")
+}
+
 test "the guide explains the cave and lists the keys" {
-  set_time_limit(120s)
+  set_time_limit(10m)
   tab = open_cave()
   tab.click("About this cave")
   expect tab.is_visible("Every star is a hungry larva")
@@ -151,12 +241,12 @@ test "the guide explains the cave and lists the keys" {
 }
 
 test "the controls fit a phone" {
-  set_time_limit(120s)
+  set_time_limit(10m)
   tab = open_cave()
   tab.resize(360, 700)
   tab.press("+")
   wait(20ms)
-  expect tab.is_visible("See the whole cave")
+  expect tab.is_visible("Zoom out")
   for part in [".tools", ".figures", "h1"] {
     box = tab.bounding_box(css(part))
     expect box.x >= 0.0 and box.x + box.width <= 360.0 and box.y + box.height <= 700.0
@@ -164,7 +254,7 @@ test "the controls fit a phone" {
 }
 
 test "when the GPU is lost and found again, so is the cave" {
-  set_time_limit(120s)
+  set_time_limit(10m)
   tab = open_cave()
   tab.lose_gpu(missing_for: 1s)
   wait(2100ms)

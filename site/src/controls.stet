@@ -4,17 +4,19 @@ import shading { vec2 }
 import extra/gestures
 import widgets/shortcuts { Command }
 import widgets/tooltips { Tooltips }
+import ./card { Card }
 import ./census { Census }
 import ./guide { Guide }
 import ./viewer
 
-pub table Action | label: Str           | short_label: Str | key: Str {
-  release        | "Release midges"     | "Midges"         | "m"
-  draft          | "Send a draft"       | "Draft"          | "d"
-  pull_back      | "See the whole cave" | "Whole cave"     | "0"
-  hurry          | "Hurry time"         | "Hurry"          | "h"
-  pause          | "Pause"              | "Pause"          | "p"
-  explain        | "About this cave"    | "About"          | "?"
+pub table Action | label: Str        | short_label: Str | key: Str {
+  release        | "Release midges"  | "Midges"         | "m"
+  draft          | "Send a draft"    | "Draft"          | "d"
+  visit          | "Watch a larva"   | "Watch"          | "w"
+  pull_back      | "Zoom out"        | "Zoom out"       | "0"
+  hurry          | "Hurry time"      | "Hurry"          | "h"
+  pause          | "Pause"           | "Pause"          | "p"
+  explain        | "About this cave" | "About"          | "?"
 }
 
 const commands: List<Command<Action>> =
@@ -27,6 +29,7 @@ fn perform(action: Action) {
   match action {
     :release => viewer.release_in_view()
     :draft => viewer.wish_for(:draft)
+    :visit => viewer.visit_any_larva()
     :pull_back => viewer.pull_back()
     :hurry => viewer.toggle_pace(:hurried)
     :pause => viewer.toggle_pace(:paused)
@@ -37,6 +40,8 @@ fn perform(action: Action) {
 pub fn press_key(event: KeyEvent) {
   if @listener.press(event, commands) is some(action) {
     perform(action)
+  } else if event.key == "Escape" {
+    viewer.stop_watching()
   } else if gestures.key(event, 1000.0, 1000.0) is some(motion) {
     to = vec2(F32(motion.x), F32(motion.y))
     from = to - vec2(F32(motion.dx), F32(motion.dy))
@@ -47,7 +52,7 @@ pub fn press_key(event: KeyEvent) {
 pub view Controls() {
   live is_close = viewer.lens.is_close()
 
-  <Hint/>
+  if viewer.watched is some(seen) { <Card seen={seen}/> } else { <Hint/> }
   <footer>
     <hgroup>
       <h1>"A Ceiling of Hungry Stars"</h1>
@@ -59,6 +64,7 @@ pub view Controls() {
       }
       <Tool action={:release}><Icon name={icons.sparkles}/></Tool>
       <Tool action={:draft}><Icon name={icons.wind}/></Tool>
+      <Tool action={:visit}><Icon name={icons.eye}/></Tool>
       <Tool action={:hurry} is_on={viewer.pace == :hurried}><Icon name={icons.fast_forward}/></Tool>
       <Tool action={:pause} is_on={viewer.pace == :paused}><Icon name={icons.pause}/></Tool>
       <Tool action={:explain}><Icon name={icons.info}/></Tool>
@@ -81,7 +87,7 @@ view Hint() {
 }
 
 view Figures(figures: Census) {
-  <ul class="figures">
+  <ul class="figures legend">
     <li class="lit">"{figures.shining} shining"</li>
     <li class="unlit">"{figures.dark} dark"</li>
     <li class="amber">{figures.midges.with_noun("midge", "midges")}</li>

@@ -37,6 +37,11 @@ pub fn Midge.presence(self) -> F32 {
 
 pub fn Midge.has_left(self) -> Bool { @age >= lifetime }
 
+// The larva whose lamp it has nearly reached. A catch by any other is a theft.
+pub fn Midge.host(self) -> Size? {
+  if (@goal - @at).length() < 120 { @lure } else { none }
+}
+
 pub fn Midge.fly(edit self, stars: [Star], wind: Vec2, edit dice: Rng) {
   @age += step_seconds
 

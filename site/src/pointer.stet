@@ -1,4 +1,5 @@
-// A tap releases midges and a drag makes a draft. The wheel, two fingers or Shift move the view.
+// A tap releases midges or picks a larva, and a drag makes a draft. The wheel, two fingers or Shift
+// move the view.
 import shading { Vec2, vec2 }
 import extra/gestures { Motion, Pointers }
 import ./viewer
@@ -36,7 +37,11 @@ pub fn move(event: PointerEvent) {
 }
 
 pub fn lift(event: PointerEvent) {
-  if @pointers.lift(event) { viewer.wish_for(:release(in_cave(event))) }
+  if not @pointers.lift(event) { return }
+
+  // Lamps are easier to hit from close by, but must never leave no room to tap between them.
+  pixel_size = viewer.lens.view().size.y / F32(max(event.height, 1.0))
+  viewer.wish_for(:tap(in_cave(event), 2.5 + pixel_size * 3.5))
 }
 
 pub fn cancel(event: PointerEvent) { @pointers.cancel(event) }

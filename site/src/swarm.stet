@@ -19,7 +19,14 @@ pub const haul_seconds: F32 = 2.4
 // A midge that's being hauled up a line. It's only for show, since the larva was fed at the touch.
 pub data Morsel { line: LineId, stuck_at: F32, age: F32 = 0 }
 
-pub type Swarm { pub readonly midges: List<Midge> = [], pub readonly morsels: List<Morsel> = [] }
+// `lost_by` and `stolen_by` count each larva's thefts, for the viewer. The larvae know nothing of
+// them.
+pub type Swarm {
+  pub readonly midges: List<Midge> = [],
+  pub readonly morsels: List<Morsel> = [],
+  pub readonly lost_by: Map<Int, Int> = Map(),
+  pub readonly stolen_by: Map<Int, Int> = Map(),
+}
 
 pub fn Swarm.new() -> Swarm { Swarm {} }
 
@@ -56,6 +63,10 @@ pub fn Swarm.fly(
     flier.fly(stars, air.wind_at(from), edit dice)
     if colony.award(flier.id, silk.touches(Move { from, to: flier.at })) is some(touch) {
       @morsels.push(Morsel { line: touch.line, stuck_at: F32(touch.along) / 1000 })
+      if flier.host() is some(host) and host != touch.line.owner {
+        @lost_by.get_or_insert(host, 0) += 1
+        @stolen_by.get_or_insert(touch.line.owner, 0) += 1
+      }
 
       // The line is hauled in with the catch, which leaves a gap for the next midge to get through.
       colony.cut(touch.line, larva.shortest_line)

@@ -18,21 +18,30 @@ fn Corner.run(edit self, steps: Int) {
   for _ in 0..steps { @swarm.fly(edit @colony, @silk, @stars, Air(), edit @dice) }
 }
 
+fn Corner.lure_to_bright_one(edit self) {
+  for edit flier in @swarm.midges {
+    (flier.lure, flier.goal, flier.attention) = (some(0), @stars[0].at, 5)
+  }
+}
+
 fn Corner.meals(self) -> List<Int> { @colony.worms.map(worm => Int(worm.body.meals)) }
 
 test "a dark larva steals a midge that crosses its line first, in the same step as a neighbor's" {
   var corner = Corner()
   corner.swarm.add(edit corner.colony, vec2(485, 108), vec2(3000, 0))
+  corner.lure_to_bright_one()
   corner.run(1)
   expect corner.meals() == [0, 1] and corner.swarm.midges.is_empty()
+  expect corner.swarm.lost_by.get(0) == 1 and corner.swarm.stolen_by.get(1) == 1
 }
 
 test "coming the other way, it feeds the bright one, which hauls in that line alone" {
   var corner = Corner()
   [first, second, _] = corner.colony.worms[0].body.lines
   corner.swarm.add(edit corner.colony, vec2(525, 108), vec2(-3000, 0))
+  corner.lure_to_bright_one()
   corner.run(1)
-  expect corner.meals() == [1, 0]
+  expect corner.meals() == [1, 0] and corner.swarm.stolen_by.size == 0
   expect corner.colony.worms[0].body.lines == [first, second, larva.shortest_line]
   expect corner.swarm.morsels.map(morsel => morsel.line) == [LineId { owner: 0, number: 2 }]
 }

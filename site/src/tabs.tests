@@ -90,3 +90,23 @@ pub fn figures(tab: BrowserTab) -> List<Text> { tab.texts(css(".figures li")) }
 pub fn figure(tab: BrowserTab, position: Int) -> Int {
   figures(tab)[position].cut(' ').0.to_int() else panic("a figure has no number")
 }
+
+// The same world that a tab has when it has just been opened, which is three frames in.
+pub fn twin() -> World {
+  var world = World(1)
+  for _ in 0..3 { world.step() }
+
+  world
+}
+
+// Hurries the tab on by this many of the cave's seconds, a multiple of six, and pauses it, and does
+// as much to its twin.
+pub fn pause_after(tab: BrowserTab, edit world: World, seconds: Int) {
+  tab.set_gpu_drawing(false)
+  tab.click("Hurry time")
+  wait(1s * seconds / 6)
+  tab.click("Pause")
+  tab.set_gpu_drawing(true)
+  wait(35ms)
+  for _ in 0..seconds * 60 { world.step() }
+}

@@ -2,13 +2,21 @@
 import shading { Vec2, vec2 }
 import ./camera { Camera }
 import ./census { Census }
+import ./portrait { Portrait }
 import ./space
-import ./world { World }
+import ./world { World, population }
 
 const step_ms = 1000.0 / space.steps_per_second
+const visiting_zoom: F32 = 4
 
 // The world belongs to the task that runs it, so the viewer's wishes wait here for the next frame.
-pub type Wish = release(at: Vec2) | puff(at: Vec2, velocity: Vec2) | draft
+// A tap that's within `reach` of a lamp watches that larva, and any other releases midges.
+pub type Wish =
+  | tap(at: Vec2, reach: F32)
+  | release(at: Vec2)
+  | puff(at: Vec2, velocity: Vec2)
+  | draft
+  | visit(id: Size)
 
 pub table Pace | times: F64 {
   paused       | 0.0
@@ -23,18 +31,18 @@ var next_draft_is_rightward = true
 pub var lens = Camera()
 pub var pace = Pace.natural
 pub var counted: Census? = none
+pub var watched: Portrait? = none
 pub var has_released = false
 pub var has_blown = false
 
-// Whoever stirs a paused cave wants to see what happens.
-pub fn wish_for(wish: Wish) {
-  @wishes.push(wish)
-  if @pace == :paused { @pace = :natural }
-  if wish is :release(_) { @has_released = true } else { @has_blown = true }
-}
+pub fn wish_for(wish: Wish) { @wishes.push(wish) }
 
 // Releases midges low in the middle of whatever is in view.
 pub fn release_in_view() { wish_for(:release(@lens.place_at(vec2(0.5, 0.66)))) }
+
+pub fn visit_any_larva() { wish_for(:visit(Random.below(population))) }
+
+pub fn stop_watching() { @watched = none }
 
 pub fn toggle_pace(other: Pace) {
   @pace = if @pace == other { :natural } else { other }
@@ -60,15 +68,48 @@ pub fn advance(edit world: World, elapsed_ms: F64, aspect: F32) {
   @lens.resize(aspect)
   @lens.advance(F32(gap_ms / 1000.0))
   @counted = Census(world)
+  if @watched?.id is some(id) { @watched = Portrait(world, id) }
 }
 
 fn grant(edit world: World, wish: Wish) {
   match wish {
-    :release(at) => world.release_midges(at)
-    :puff(at, velocity) => world.puff(at, velocity)
+    :tap(at, reach) => {
+      id = world.nearest_to(at)
+      if (world.stars[id].at - at).length() <= reach {
+        @watched = Portrait(world, id)
+      } else {
+        release(edit world, at)
+      }
+    }
+    :release(at) => release(edit world, at)
+    :puff(at, velocity) => {
+      world.puff(at, velocity)
+      note_draft()
+    }
     :draft => {
       world.send_draft(@next_draft_is_rightward)
       @next_draft_is_rightward = not @next_draft_is_rightward
+      note_draft()
+    }
+    :visit(id) => {
+      @watched = Portrait(world, id)
+      @lens.glide_to(world.stars[id].at + vec2(0, 25), visiting_zoom)
     }
   }
+}
+
+fn release(edit world: World, at: Vec2) {
+  world.release_midges(at)
+  @has_released = true
+  resume()
+}
+
+fn note_draft() {
+  @has_blown = true
+  resume()
+}
+
+// Whoever stirs a paused cave wants to see what happens.
+fn resume() {
+  if @pace == :paused { @pace = :natural }
 }

@@ -8,6 +8,7 @@ import ../space
 import ../stars { Star }
 import ../world { World }
 import ./lamps
+import ./marks
 import ./midges
 import ./motes { Mote }
 import ./river
@@ -72,7 +73,13 @@ fn Painter.move_spray(edit self, world: World) {
   @painted_at = now
 }
 
-pub fn Painter.paint(edit self, canvas: HTMLCanvasElement, world: World, view: Camera2d) {
+pub fn Painter.paint(
+  edit self,
+  canvas: HTMLCanvasElement,
+  world: World,
+  view: Camera2d,
+  watched: Size?,
+) {
   var frame = Frame.new(canvas)
   @keep_rock_current(frame, view)
   @move_spray(world)
@@ -100,6 +107,7 @@ pub fn Painter.paint(edit self, canvas: HTMLCanvasElement, world: World, view: C
     @draw_cave(edit pass, mirror, ripples, stage)
     motes.draw(edit pass, @spray, stage)
     cast.draw(edit pass, stage)
+    marks.draw_ring(edit pass, world, watched, stage)
   })
 
   frame.render_to_screen(black, (edit pass) => {
