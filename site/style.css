@@ -22,6 +22,10 @@ h1, h2 { font-weight: 400; letter-spacing: 0.01em; }
 
 .hint { top: 73%; display: flex; flex-wrap: wrap; justify-content: center; gap: 0 0.4em; margin: 0; font: italic 1.15rem var(--font-heading); }
 
+.names { position: fixed; inset: 0; margin: 0; padding: 0; overflow: hidden; list-style: none; pointer-events: none; user-select: none; }
+.names li { position: absolute; margin: 0; padding: 0 0.5em; translate: -50% 0; border-radius: 1em; white-space: nowrap; font: italic 0.9rem/1.4 var(--font-heading); letter-spacing: 0.04em; color: #f2e3bd; background: rgb(1 4 12 / 0.55); box-shadow: 0 0 8px 2px rgb(1 4 12 / 0.55); animation: appear 1s; }
+@keyframes appear { from { opacity: 0; } }
+
 main > footer { bottom: 0; display: flex; flex-wrap: wrap; align-items: end; justify-content: space-between; gap: 0.6rem 1rem; padding: 1rem 1.25rem; background: radial-gradient(32rem 100% at 0 100%, rgb(1 4 12 / 0.9) 45%, transparent); }
 h1 { margin: 0 0 0.2rem; font-size: 1.3rem; color: var(--ink); }
 
@@ -59,12 +63,13 @@ dialog { border: 1px solid var(--edge); background: #06101f; }
 dialog h2 { font: 1.5rem var(--font-heading); outline: none; }
 dialog p { color: var(--ink); }
 
-@media (max-width: 70rem) {
+@media (max-width: 74rem) {
   .tools span { display: none; }
 }
 
 @media (max-width: 44rem) {
   main > footer { flex-direction: column; align-items: center; padding: 0.75rem 0.5rem; text-align: center; background: linear-gradient(transparent, rgb(1 4 12 / 0.75) 45%); }
   .larva-card { left: 0.5rem; right: 0.5rem; bottom: 7.75rem; width: auto; }
+  .tools button { padding-inline: 0.7rem; }
   .figures { justify-content: center; }
 }

@@ -3,6 +3,7 @@ import browser
 import gpu
 import graphics
 import ./controls { Controls }
+import ./paint/marks { Mark }
 import ./paint/painter { Painter }
 import ./pointer
 import ./viewer
@@ -32,6 +33,13 @@ fn choose_cave() -> Int {
   named?.to_int() else Random.below(1_000_000)
 }
 
+fn marks_on(world: World) -> List<Mark> {
+  var wanted = if viewer.sky is some(chart) { marks.of_chart(chart, world.stars) } else { [] }
+  if viewer.watched is some(seen) { wanted.push(marks.around(world.stars[seen.id])) }
+
+  wanted
+}
+
 fn play(canvas: HTMLCanvasElement) {
   var world = World(choose_cave())
   var last_frame = await Window.next_frame()
@@ -44,7 +52,7 @@ fn play(canvas: HTMLCanvasElement) {
         now - last_frame,
         F32(max(canvas.width, 1)) / F32(max(canvas.height, 1)),
       )
-      painter.paint(canvas, world, viewer.lens.view(), viewer.watched?.id)
+      painter.paint(canvas, world, viewer.lens.view(), marks_on(world))
     }
 
     last_frame = now

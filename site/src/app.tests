@@ -1,5 +1,6 @@
 import shading { Vec2, vec2 }
 import test_tabs { css, open_tab, wait }
+import ./chart
 import ./portrait
 import ./tabs {
   blue_along, color_in_cave, colors_around, drag_in_cave, figure, figures, is_amber, is_amber_near,
@@ -145,7 +146,7 @@ test "a tap on a lamp rings that larva and shows its accounts" {
   }) else panic("no larva suits")
 
   (star, worm) = (world.stars[id], world.colony.worms[id])
-  on_ring = star.at + star.heading * (star.scale * 6) - vec2(0, star.scale * 11 + 8)
+  on_ring = star.at + star.heading * (star.scale * 6) - vec2(0, star.scale * 11 + 4)
   expect color_in_cave(tab, on_ring).r < 100
 
   tap_in_cave(tab, star.at)
@@ -226,6 +227,31 @@ test "Watch flies in to a larva, and Zoom out comes back" {
   skip(tab, 1500ms)
   expect color_in_cave(tab, star.at).b > 200 and color_in_cave(tab, vec2(1040, 690)).b > 140
   expect not tab.is_visible("Zoom out")
+}
+
+test "the chart joins bright lamps with lines, and names them where they are" {
+  set_time_limit(10m)
+  tab = open_cave()
+  tab.click("Pause")
+  world = twin()
+  var sky = chart.Chart()
+  sky.advance(world.stars, 1)
+  middles = sky.ink.keys().map(link => world.stars[link.from].at.mix(world.stars[link.to].at, 0.5))
+  before = middles.sum(at => Int(color_in_cave(tab, at).r))
+
+  tab.click("Star chart")
+  skip(tab, 1s)
+  expect middles.size > 20
+    and middles.sum(at => Int(color_in_cave(tab, at).r)) > before + middles.size * 50
+  expect tab.texts(css(".names li")) == sky.figures.map(named => named.name)
+  label = tab.bounding_box(css(".names li", text: "The Eel"))
+  expect (label.x + label.width / 2 - F64(sky.figures[0].label_at.x) / 2).abs() < 1.0
+  expect (label.y - F64(sky.figures[0].label_at.y) / 2).abs() < 1.0
+
+  tab.press("c")
+  wait(35ms)
+  expect tab.count(css(".names li")) == 0
+    and middles.sum(at => Int(color_in_cave(tab, at).r)) == before
 }
 
 test "the guide explains the cave and lists the keys" {

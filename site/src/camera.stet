@@ -32,6 +32,8 @@ pub fn Camera.place_at(self, in_window: Vec2) -> Vec2 {
   @view().top_left + in_window * @view().size
 }
 
+pub fn Camera.in_window(self, place: Vec2) -> Vec2 { (place - @view().top_left) / @view().size }
+
 // The nearest shot that shows nothing outside the cave.
 fn Camera.confine(self, shot: Shot) -> Shot {
   zoom = clamp(shot.zoom, 1, closest)

@@ -13,6 +13,7 @@ pub table Action | label: Str        | short_label: Str | key: Str {
   release        | "Release midges"  | "Midges"         | "m"
   draft          | "Send a draft"    | "Draft"          | "d"
   visit          | "Watch a larva"   | "Watch"          | "w"
+  chart          | "Star chart"      | "Chart"          | "c"
   pull_back      | "Zoom out"        | "Zoom out"       | "0"
   hurry          | "Hurry time"      | "Hurry"          | "h"
   pause          | "Pause"           | "Pause"          | "p"
@@ -30,6 +31,7 @@ fn perform(action: Action) {
     :release => viewer.release_in_view()
     :draft => viewer.wish_for(:draft)
     :visit => viewer.visit_any_larva()
+    :chart => viewer.toggle_chart()
     :pull_back => viewer.pull_back()
     :hurry => viewer.toggle_pace(:hurried)
     :pause => viewer.toggle_pace(:paused)
@@ -52,6 +54,7 @@ pub fn press_key(event: KeyEvent) {
 pub view Controls() {
   live is_close = viewer.lens.is_close()
 
+  <Names/>
   if viewer.watched is some(seen) { <Card seen={seen}/> } else { <Hint/> }
   <footer>
     <hgroup>
@@ -65,6 +68,7 @@ pub view Controls() {
       <Tool action={:release}><Icon name={icons.sparkles}/></Tool>
       <Tool action={:draft}><Icon name={icons.wind}/></Tool>
       <Tool action={:visit}><Icon name={icons.eye}/></Tool>
+      <Tool action={:chart} is_on={viewer.sky is not none}><Icon name={icons.waypoints}/></Tool>
       <Tool action={:hurry} is_on={viewer.pace == :hurried}><Icon name={icons.fast_forward}/></Tool>
       <Tool action={:pause} is_on={viewer.pace == :paused}><Icon name={icons.pause}/></Tool>
       <Tool action={:explain}><Icon name={icons.info}/></Tool>
@@ -74,6 +78,18 @@ pub view Controls() {
   if @is_explaining {
     <Guide on.close={@is_explaining = false}><shortcuts.Sheet commands={commands}/></Guide>
   }
+}
+
+// The constellations' names, each over its place in the picture.
+view Names() {
+  sky = viewer.sky else return
+
+  <ul class="names" aria-label="Constellations">
+    for figure in sky.figures {
+      at = viewer.lens.in_window(figure.label_at) * 100
+      <li style.left="{at.x}%" style.top="{at.y}%">{figure.name}</li>
+    }
+  </ul>
 }
 
 // It names only what the viewer hasn't tried yet.

@@ -2,6 +2,7 @@
 import shading { Vec2, vec2 }
 import ./camera { Camera }
 import ./census { Census }
+import ./chart { Chart }
 import ./portrait { Portrait }
 import ./space
 import ./world { World, population }
@@ -32,6 +33,7 @@ pub var lens = Camera()
 pub var pace = Pace.natural
 pub var counted: Census? = none
 pub var watched: Portrait? = none
+pub var sky: Chart? = none
 pub var has_released = false
 pub var has_blown = false
 
@@ -43,6 +45,10 @@ pub fn release_in_view() { wish_for(:release(@lens.place_at(vec2(0.5, 0.66)))) }
 pub fn visit_any_larva() { wish_for(:visit(Random.below(population))) }
 
 pub fn stop_watching() { @watched = none }
+
+pub fn toggle_chart() {
+  @sky = if @sky is none { Chart() } else { none }
+}
 
 pub fn toggle_pace(other: Pace) {
   @pace = if @pace == other { :natural } else { other }
@@ -67,6 +73,7 @@ pub fn advance(edit world: World, elapsed_ms: F64, aspect: F32) {
 
   @lens.resize(aspect)
   @lens.advance(F32(gap_ms / 1000.0))
+  if edit @sky is some(shown) { shown.advance(world.stars, F32(gap_ms / 1000.0)) }
   @counted = Census(world)
   if @watched?.id is some(id) { @watched = Portrait(world, id) }
 }

@@ -8,7 +8,7 @@ import ../space
 import ../stars { Star }
 import ../world { World }
 import ./lamps
-import ./marks
+import ./marks { Mark }
 import ./midges
 import ./motes { Mote }
 import ./river
@@ -78,7 +78,7 @@ pub fn Painter.paint(
   canvas: HTMLCanvasElement,
   world: World,
   view: Camera2d,
-  watched: Size?,
+  notes: [Mark],
 ) {
   var frame = Frame.new(canvas)
   @keep_rock_current(frame, view)
@@ -107,7 +107,7 @@ pub fn Painter.paint(
     @draw_cave(edit pass, mirror, ripples, stage)
     motes.draw(edit pass, @spray, stage)
     cast.draw(edit pass, stage)
-    marks.draw_ring(edit pass, world, watched, stage)
+    marks.draw(edit pass, gpu.Buffer.of(notes), stage)
   })
 
   frame.render_to_screen(black, (edit pass) => {

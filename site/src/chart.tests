@@ -1,0 +1,50 @@
+import ./helpers { star_at }
+
+// Five bright lamps in a row, with a dim one among them and another bright one far away.
+fn row() -> List<Star> {
+  List.filled_by(5, k => star_at(200 + F32(k) * 70, 100, 9))
+    + [star_at(300, 160, 4), star_at(1200, 100, 12)]
+}
+
+fn Chart.watch(edit self, stars: [Star], seconds: Int) {
+  for _ in 0..seconds * 10 { @advance(stars, 0.1) }
+}
+
+fn Chart.drawn(self) -> List<(Size, Size)> {
+  @ink.keys().map(link => (link.from, link.to)).sorted()
+}
+
+test "bright neighbors are joined, and dim or lonely lamps aren't" {
+  var chart = Chart()
+  chart.watch(row(), 2)
+  expect chart.figures.map(figure => figure.name) == ["The Eel"]
+  expect chart.drawn() == [(0, 1), (1, 2), (2, 3), (3, 4)]
+}
+
+test "a constellation keeps its name as it loses a lamp, and goes when too few are left" {
+  var chart = Chart(), stars = row()
+  chart.watch(stars, 2)
+  stars[0].glow = 0
+  chart.watch(stars, 3)
+  expect chart.figures.map(figure => figure.name) == ["The Eel"]
+  expect chart.drawn() == [(1, 2), (2, 3), (3, 4)]
+
+  (stars[1].glow, stars[2].glow) = (0, 0)
+  chart.watch(stars, 3)
+  expect chart.figures.is_empty() and chart.drawn().is_empty()
+}
+
+test "no lamp is in two constellations, and no two share a name" (seed: u16) {
+  var chart = Chart()
+  for round in 0..3 {
+    stars = List.filled_by(150, k => {
+      at = space.random_pair(Int(seed) * 200 + k) * vec2(1700, 500)
+      star_at(at.x, at.y, space.random_pair(k + round * 150).x * 12)
+    })
+
+    chart.advance(stars, 2)
+    members = chart.figures.flat_map(figure => figure.members)
+    expect Set.of(members).size == members.size > 0
+    expect Set.of(chart.figures.map(figure => figure.name)).size == chart.figures.size
+  }
+}
