@@ -2,7 +2,7 @@
 // energy to reach a larva.
 import random { Rng }
 import ./instinct { Memory, Mood, Nature }
-import ./larva { Beads, Energy, Larva, LineNumber }
+import ./larva { Beads, Energy, Larva, LineNumber, capacity, midge_energy }
 import ./roof { Spot }
 
 pub type Glowworm { pub readonly body: Larva, pub readonly memory: Memory }
@@ -66,6 +66,11 @@ pub fn Colony.award(edit self, midge: Int, touches: [Touch]) -> Touch? {
     @worms[first.line.owner].body.meals == (old @worms)[first.line.owner].body.meals + 1
       and @worms[first.line.owner].memory.waited == 0
       and not @flying.has(midge)
+  }
+
+  claim if result is some(first) {
+    @worms[first.line.owner].body.reserve
+      == min((old @worms)[first.line.owner].body.reserve + midge_energy, capacity)
   }
 
   // No other larva gets a share, or even learns of it.

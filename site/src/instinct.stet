@@ -7,7 +7,7 @@ import ./roof { Spot }
 // For this many seconds after a meal, a larva is content with what it's doing.
 pub const contentment = 14
 
-// Below this reserve, it keeps only a glimmer and spends on nothing else.
+// Below this reserve, it keeps only a glimmer and starts nothing new.
 pub const poverty = 70
 
 // It leaves only if it has enough for the journey, and for new lines at the end of it.
@@ -66,7 +66,9 @@ pub fn Memory.live(edit self, edit body: Larva, edit dice: Rng) {
   claim body.meals == old body.meals and body.reserve <= old body.reserve - old body.lamp
   claim (body.lamp == 0) == (body.reserve == 0)
 
-  // It stays where the fishing has been good, and wherever it can't afford to leave.
+  // It stays where the fishing has been good, and wherever it can't afford to leave. Its patience
+  // runs out no faster than time passes.
+  claim @waited <= old @waited + 1 and @last_catch == old @last_catch and @nature == old @nature
   claim if old @waited < old @nature.patience { body.spot == old body.spot }
   claim if old body.reserve == 0 { body.spot == old body.spot and body.lines == old body.lines }
 
