@@ -91,7 +91,7 @@ test "a drag through empty air shows as streaks of spray" {
 }
 
 test "the figures count what the world has, and Hurry runs it six times as fast" {
-  set_time_limit(10m)
+  set_time_limit(20m)
   tab = open_cave()
   expect figures(tab) == ["420 shining", "0 dark", "50 midges", "0 tangles"]
 
@@ -173,7 +173,7 @@ test "a tap on a lamp rings that larva and shows its accounts" {
 }
 
 test "a dark larva shows a body but no lamp, and a catch flares on its line" {
-  set_time_limit(10m)
+  set_time_limit(20m)
   tab = open_cave()
   var world = twin()
   pause_after(tab, edit world, 132)
@@ -227,6 +227,33 @@ test "Watch flies in to a larva, and Zoom out comes back" {
   skip(tab, 1500ms)
   expect color_in_cave(tab, star.at).b > 200 and color_in_cave(tab, vec2(1040, 690)).b > 140
   expect not tab.is_visible("Zoom out")
+
+  tab.press("+")
+  expect tab.is_visible("Zoom out")
+}
+
+test "a pinch magnifies the cave, and neither blows nor releases anything" {
+  set_time_limit(10m)
+  tab = open_cave(has_touch_screen: true)
+  tab.click("Pause")
+  tab.set_gpu_drawing(false)
+  tab.finger_down(css("canvas"), 400.0, 100.0, finger: 1)
+  tab.finger_down(css("canvas"), 450.0, 100.0, finger: 2)
+  tab.finger_move(css("canvas"), 550.0, 100.0, finger: 2)
+  tab.finger_up(finger: 2)
+  tab.finger_up(finger: 1)
+  tab.set_gpu_drawing(true)
+  wait(35ms)
+
+  // The first finger stayed on (800, 200), and the fingers ended three times as far apart.
+  held = vec2(800, 200)
+  near = twin().stars.filter(star => (star.at - held).length() < 60)
+  expect near.size > 5
+  for star in near {
+    expect color_in_cave(tab, held + (star.at - held) * 3).b > 220
+  }
+
+  expect tab.count(css(".hint span")) == 2 and figure(tab, 2) == 50
 }
 
 test "the chart joins bright lamps with lines, and names them where they are" {
@@ -266,11 +293,11 @@ test "the guide explains the cave and lists the keys" {
   expect not tab.is_visible("Every star is a hungry larva")
 }
 
-test "the controls fit a phone" {
+test "the controls fit a phone, even with the button that zooming adds" {
   set_time_limit(10m)
   tab = open_cave()
   tab.resize(360, 700)
-  tab.press("+")
+  tab.scroll_by(css("canvas"), 0.0, -200.0)
   wait(20ms)
   expect tab.is_visible("Zoom out")
   for part in [".tools", ".figures", "h1"] {

@@ -3,7 +3,7 @@ import math { tau }
 import random { Rng }
 import shading { Vec2, vec2 }
 import ./air { Air }
-import ./colony { Colony, LineId }
+import ./colony { Colony, LineId, Touch }
 import ./contact { Move }
 import ./larva
 import ./midge { Midge }
@@ -40,7 +40,7 @@ pub fn hatch_rate(glow: Int, seconds: F64) -> F64 {
   (6.8 + F64(glow) / 420) * (1 + (seconds * tau / 90).sin() * 0.45)
 }
 
-// Most of them hatch in one patch of water, which wanders from bank to bank.
+// Nearly half hatch in one patch of water, which wanders from bank to bank.
 pub fn hatching_place(seconds: F64, edit dice: Rng) -> Vec2 {
   patch = 0.5 + (seconds * tau / 260).sin() * 0.4
   across = if dice.chance(0.45) { patch + dice.normal() * 0.06 } else { dice.float() }
@@ -58,22 +58,27 @@ pub fn Swarm.fly(
   for edit morsel in @morsels { morsel.age += step_seconds }
   @morsels.retain(morsel => morsel.age < haul_seconds)
 
+  var caught = List<(Size?, Touch)>()
   for edit flier in @midges {
     from = flier.at
     flier.fly(stars, air.wind_at(from), edit dice)
     if colony.award(flier.id, silk.touches(Move { from, to: flier.at })) is some(touch) {
-      @morsels.push(Morsel { line: touch.line, stuck_at: F32(touch.along) / 1000 })
-      if flier.host() is some(host) and host != touch.line.owner {
-        @lost_by.get_or_insert(host, 0) += 1
-        @stolen_by.get_or_insert(touch.line.owner, 0) += 1
-      }
-
-      // The line is hauled in with the catch, which leaves a gap for the next midge to get through.
-      colony.cut(touch.line, larva.shortest_line)
+      caught.push((flier.host(), touch))
     } else if flier.has_left() {
       colony.let_escape(flier.id)
     }
   }
 
   @midges.retain(flier => colony.flying.has(flier.id))
+  for (host, touch) in caught { @haul_in(edit colony, touch, host) }
+}
+
+// The line comes up with the catch, which leaves a gap for the next midge to get through.
+fn Swarm.haul_in(edit self, edit colony: Colony, touch: Touch, host: Size?) {
+  colony.cut(touch.line, larva.shortest_line)
+  @morsels.push(Morsel { line: touch.line, stuck_at: F32(touch.along) / 1000 })
+  if host is some(loser) and loser != touch.line.owner {
+    @lost_by.get_or_insert(loser, 0) += 1
+    @stolen_by.get_or_insert(touch.line.owner, 0) += 1
+  }
 }

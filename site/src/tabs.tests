@@ -7,9 +7,10 @@ import ./world { World }
 // The window has the cave's own shape, so all of the cave shows.
 const pixels_per_unit = 0.5
 
-pub fn open_cave() -> BrowserTab {
+pub fn open_cave(has_touch_screen: Bool = false) -> BrowserTab {
   tab = open_blank_tab()
   tab.add_gpu()
+  if has_touch_screen { tab.add_touch_screen() }
   tab.resize(880, 500)
   tab.visit("/?cave=1")
   wait(50ms)
