@@ -96,11 +96,12 @@ test "the figures count what the world has, and Hurry runs it six times as fast"
   expect figures(tab) == ["420 shining", "0 dark", "50 midges", "0 tangles"]
 
   var world = twin()
+  pause_after(tab, edit world, 108)
   tab.click("Send a draft")
   world.send_draft(true)
-  pause_after(tab, edit world, 114)
+  pause_after(tab, edit world, 6)
   dark = world.colony.worms.count(worm => worm.body.lamp == 0)
-  expect dark > 0
+  expect dark > 0 and world.tangles.knots.size > 0
     and figures(tab) == [
       "{420 - dark} shining",
       "{dark} dark",

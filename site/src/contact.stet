@@ -60,14 +60,23 @@ fn Move.at(self, moment: F32) -> Vec2 { @from.mix(@to, moment) }
 
 // When a moving point crosses the line between two others, and how far along that line it is.
 fn crossing(point: Move, upper: Move, lower: Move) -> (F32, F32)? {
-  side_before = (lower.from - upper.from).cross(point.from - upper.from)
-  side_after = (lower.to - upper.to).cross(point.to - upper.to)
-  if (side_before > 0) == (side_after > 0) { return none }
+  began_left = is_left_at(0, point, upper, lower)
+  if is_left_at(1, point, upper, lower) == began_left { return none }
 
-  moment = side_before / (side_before - side_after)
+  // The line turns as the point moves, so the moment is found by halving.
+  var moment: F32 = 0.5, stride: F32 = 0.25
+  for _ in 0..16 {
+    moment += if is_left_at(moment, point, upper, lower) == began_left { stride } else { -stride }
+    stride /= 2
+  }
+
   piece = lower.at(moment) - upper.at(moment)
   along = (point.at(moment) - upper.at(moment)).dot(piece) / piece.length_squared()
 
   // The pieces overlap a little, so that nothing slips through a joint.
   if -0.01 <= along <= 1.01 { (moment, saturate(along)) } else { none }
+}
+
+fn is_left_at(moment: F32, point: Move, upper: Move, lower: Move) -> Bool {
+  (lower.at(moment) - upper.at(moment)).cross(point.at(moment) - upper.at(moment)) > 0
 }

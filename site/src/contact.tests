@@ -59,3 +59,22 @@ test "looking in columns finds the same touches as trying every thread" (seed: u
   found = touches_of(threads, from, to)
   expect found.all(touch => everywhere.has(touch)) and everywhere.all(touch => found.has(touch))
 }
+
+test "nothing gets from one side of a thread to the other untouched" (
+  wind: i8,
+  steps: u8,
+  depth: u8,
+) {
+  var blown = thread_at(0, 500, 100)
+  for _ in 0..steps { blown.swing(star_at(500, 100), 20, vec2(F32(wind) * 2, 0)) }
+
+  lowest = min(blown.before.tip.y, blown.now.tip.y)
+  y = 100 + (lowest - 100) * (F32(depth) + 1) / 257
+  expect lowest <= 100 or not touches_of([blown], vec2(400, y), vec2(600, y)).is_empty()
+}
+
+test "a thread that's turning is still touched just under its anchor" {
+  var blown = thread_at(0, 500, 100)
+  for _ in 0..76 { blown.swing(star_at(500, 100), 20, vec2(122, 0)) }
+  expect not touches_of([blown], vec2(400, 100.25), vec2(600, 100.25)).is_empty()
+}

@@ -82,3 +82,22 @@ fn World.dark_near(self, at: Vec2) -> Int {
     worm => worm.body.lamp == 0 and (space.place_of(worm.body.spot) - at).length() < 70
   )
 }
+
+test "a viewer who never stops tapping and waving breaks nothing" {
+  set_time_limit(4m)
+  var world = World(3), hand = random.new(3)
+  for step in 0..20 * steps_per_second {
+    // A drag can go on outside the window.
+    at = vec2(F32(hand.between(-300, 2100)), F32(hand.between(-300, 1300)))
+    world.puff(at, direction(F32(hand.below(7))) * F32(hand.below(5000)))
+    if step % 5 == 0 { world.release_midges(at) }
+    if step % 200 == 0 { world.send_draft(step % 400 == 0) }
+    world.step()
+  }
+
+  expect world.swarm.midges.size == world.colony.flying.size <= swarm.most_midges
+  expect world.swarm.midges.all(flier => flier.at.is_finite())
+  for hanging in world.silk.threads {
+    expect (hanging.now.tip - hanging.now.anchor).length() <= hanging.length + 0.01
+  }
+}
