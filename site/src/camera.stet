@@ -19,7 +19,7 @@ pub type Camera {
 pub fn Camera.new() -> Camera { Camera {} }
 
 fn Camera.size_at(self, zoom: F32) -> Vec2 {
-  tall = min(space.height, space.width / @aspect)
+  tall = min(space.height, (space.width + space.wings * 2) / @aspect)
   vec2(tall * @aspect, tall) / zoom
 }
 
@@ -34,11 +34,12 @@ pub fn Camera.place_at(self, in_window: Vec2) -> Vec2 {
 
 pub fn Camera.in_window(self, place: Vec2) -> Vec2 { (place - @view().top_left) / @view().size }
 
-// The nearest shot that shows nothing outside the cave.
+// The nearest shot that shows nothing outside the cave, beyond the wings that a wide window needs.
 fn Camera.confine(self, shot: Shot) -> Shot {
   zoom = clamp(shot.zoom, 1, closest)
   half = @size_at(zoom) / 2
-  Shot { center: shot.center.max(half).min(cave_size - half), zoom }
+  wing = vec2(max(@size_at(1).x - space.width, 0) / 2, 0)
+  Shot { center: shot.center.max(half - wing).min(cave_size + wing - half), zoom }
 }
 
 pub fn Camera.resize(edit self, aspect: F32) {

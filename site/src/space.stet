@@ -6,6 +6,9 @@ pub const width = F32(roof.cave_width)
 pub const height = F32(roof.cave_height)
 pub const water_y = F32(roof.water_level)
 
+// Bare rock goes on this far to each side, so that a wide window needn't crop the roof.
+pub const wings: F32 = 280
+
 // The world always moves on by a sixtieth of a second.
 pub const steps_per_second = 60
 pub const step_seconds: F32 = 1.0 / 60.0

@@ -5,16 +5,16 @@ import graphics { RenderPass }
 import shading { Quad, Vec2, direction, rgb, saturate, smoothstep, vec2 }
 import ../air { Gust }
 import ../space
-import ./stage { Stage }
+import ./stage { Stage, above_water }
 
-const mote_count = 2600
+const mote_count = 3400
 
 // Each drifts toward its `home` after a draft, or the drafts would sweep parts of the cave clean.
 pub data Mote { at: Vec2, home: Vec2, velocity: Vec2 = Vec2.zero(), size: F32 }
 
 pub fn scatter() -> gpu.Buffer<Mote> {
   gpu.Buffer.of(List.filled_by(mote_count, k => {
-    home = space.random_pair(k) * vec2(space.width, space.water_y + 120)
+    home = above_water.top_left + space.random_pair(k) * (above_water.size + vec2(0, 120))
     Mote { at: home, home, size: shading.random(k + 90_000) }
   }))
 }

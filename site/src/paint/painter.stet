@@ -29,7 +29,7 @@ pub type Painter {
 }
 
 pub fn Painter.new() -> Painter {
-  whole_rock = blank_texture(660, 270)
+  whole_rock = blank_texture(870, 270)
   survey(whole_rock, above_water)
   Painter { rock: blank_texture(1, 1), whole_rock, spray: motes.scatter() }
 }
@@ -84,7 +84,7 @@ pub fn Painter.paint(
   @keep_rock_current(frame, view)
   @move_spray(world)
   cast = Cast(world)
-  light = frame.render_to_texture(440, 180, transparent, (edit pass) => {
+  light = frame.render_to_texture(580, 180, transparent, (edit pass) => {
     pass.camera = above_water
     lamps.cast_light(edit pass, cast.stars)
   })
@@ -92,12 +92,12 @@ pub fn Painter.paint(
   pixel_size = view.size.y / F32(frame.height)
   stage = Stage { view, pixel_size, time: F32(world.seconds()), light }
   mirror = frame.render_to_texture(
-    1320,
+    1740,
     240,
     transparent,
     (edit pass) => @draw_mirror(edit pass, cast, stage),
   )
-  ripples = frame.render_to_texture(1320, 420, transparent, (edit pass) => {
+  ripples = frame.render_to_texture(1740, 420, transparent, (edit pass) => {
     pass.camera = river.surface
     river.draw_ripples(edit pass, cast.ripples)
   })

@@ -6,11 +6,11 @@ import shading {
 }
 import ../ripples { Ripple, ripple_seconds }
 import ../space { water_y }
-import ./stage { Stage, above_water }
+import ./stage { Stage, above_water, uv_in }
 
 pub const surface = Camera2d {
-  top_left: vec2(0, water_y),
-  size: vec2(space.width, space.height - water_y),
+  top_left: vec2(above_water.top_left.x, water_y),
+  size: vec2(above_water.size.x, space.height - water_y),
 }
 
 // The reflection is this many times shorter than the cave, so that all of the roof shows in it.
@@ -56,10 +56,10 @@ fn swell(at: Vec2, time: F32) -> Vec2 {
 // `mirror` is a picture of `above_water`, and `ripples` is one of `surface`.
 pub fn color(at: Vec2, mirror: Texture, ripples: Texture, stage: Stage) -> Rgb {
   near = nearness(at.y)
-  rings = ripples.sample((at - surface.top_left) / surface.size)
+  rings = ripples.sample(uv_in(surface, at))
   slope = swell(at, stage.time) * (0.55 + near * 0.6) + rings.rg() * 2
   source = vec2(at.x, water_y - (at.y - water_y) * squash) + slope.times(vec2(6.5, 20))
-  reflected = mirror.sample(source / above_water.size).rgb()
+  reflected = mirror.sample(uv_in(above_water, source)).rgb()
 
   // A crest tilts toward the whole roof, and so picks up its general glow.
   sheen = rgb(0.01, 0.06, 0.16) * (rings.b * 4 + saturate(slope.y - 0.25) * 0.1)
@@ -79,7 +79,7 @@ fn bank_y(x: F32) -> F32 {
   boulders = (noise(vec2(x / 85, 3)) - 0.5).abs() * 75
     + noise(vec2(x / 22, 9)) * 9
     + noise(vec2(x / 6, 1)) * 2
-  905 + from_side * from_side / 620 - boulders
+  905 + from_side * max(from_side, 110) / 620 - boulders
 }
 
 // They're nearly black, but their wet tops shine a little.
