@@ -30,6 +30,9 @@ pub fn Spot.at(x: Int, y: Int) -> Spot? {
 
 // The distance across or the distance down, whichever is more.
 pub fn Spot.distance_to(self, other: Spot) -> Size {
+  claim -result <= other.x - @x <= result and -result <= other.y - @y <= result
+  claim result == (other.x - @x).abs() or result == (other.y - @y).abs()
+
   max((other.x - @x).abs(), (other.y - @y).abs())
 }
 
