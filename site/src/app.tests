@@ -4,7 +4,7 @@ import ./chart
 import ./portrait
 import ./tabs {
   blue_along, color_in_cave, colors_around, drag_in_cave, figure, figures, is_amber, is_amber_near,
-  is_lilac, loner_in, open_cave, pause_after, skip, tap_in_cave, twin,
+  lilac_in, loner_in, open_cave, pause_after, skip, tap_in_cave, twin,
 }
 
 with test_tabs
@@ -70,13 +70,13 @@ test "a tap on the river lets out a burst of midges, and sends a ring across the
 test "a drag tangles the threads that it passes, which turn lilac, and leaves the rest alone" {
   set_time_limit(10m)
   tab = open_cave()
-  (dragged, spared, size) = (vec2(760, 170), vec2(1400, 330), vec2(200, 110))
-  expect colors_around(tab, dragged, size).count(is_lilac) < 2
+  (dragged, spared) = (vec2(760, 170), vec2(1400, 330))
+  expect lilac_in(tab, dragged) < 2
 
   drag_in_cave(tab, vec2(500, 170), 8)
   skip(tab, 1500ms)
-  expect colors_around(tab, dragged, size).count(is_lilac) > 4
-  expect colors_around(tab, spared, size).count(is_lilac) < 2
+  expect lilac_in(tab, dragged) > 8
+  expect lilac_in(tab, spared) < 2
 }
 
 test "a drag through empty air shows as streaks of spray" {

@@ -83,7 +83,7 @@ pub fn colors_around(tab: BrowserTab, center: Vec2, size: Vec2) -> List<TestColo
 
 pub fn is_amber(color: TestColor) -> Bool { color.r > 110 and color.r > color.b }
 
-pub fn is_lilac(color: TestColor) -> Bool { color.b > color.r > color.g and color.r > 60 }
+fn is_lilac(color: TestColor) -> Bool { color.b > color.r > color.g and color.r > 60 }
 
 pub fn figures(tab: BrowserTab) -> List<Text> { tab.texts(css(".figures li")) }
 
@@ -110,4 +110,10 @@ pub fn pause_after(tab: BrowserTab, edit world: World, seconds: Int) {
   tab.set_gpu_drawing(true)
   wait(35ms)
   for _ in 0..seconds * 60 { world.step() }
+}
+
+// How many pixels are lilac in six whole rows of a box, which no thread can hang between.
+pub fn lilac_in(tab: BrowserTab, center: Vec2) -> Int {
+  List.filled_by(600, k => center + vec2(F32(k % 100) * 2 - 100, F32(k / 100) * 22 - 55))
+    .count(at => is_lilac(color_in_cave(tab, at)))
 }
