@@ -114,6 +114,7 @@ pub fn pause_after(tab: BrowserTab, edit world: World, seconds: Int) {
 
 // How many pixels are lilac in six whole rows of a box, which no thread can hang between.
 pub fn lilac_in(tab: BrowserTab, center: Vec2) -> Int {
-  List.filled_by(600, k => center + vec2(F32(k % 100) * 2 - 100, F32(k / 100) * 22 - 55))
+  List
+    .filled_by(600, k => center + vec2(F32(k % 100) * 2 - 100, F32(k / 100) * 22 - 55))
     .count(at => is_lilac(color_in_cave(tab, at)))
 }
