@@ -62,6 +62,14 @@ pub fn Memory.mood(self, body: Larva) -> Mood {
 
 // One second of a larva's life.
 pub fn Memory.live(edit self, edit body: Larva, edit dice: Rng) {
+  claim larva.has_paid_for_a_second(old body, body)
+
+  // It never jumps across the roof, and loses silk only by moving.
+  claim (old body.spot).distance_to(body.spot) <= stride
+  claim if body.spot == old body.spot {
+    every line in 0..line_count { body.lines[line] >= (old body.lines)[line] }
+  }
+
   // Living never feeds a larva, and it glows for exactly as long as it has anything left.
   claim body.meals == old body.meals and body.reserve <= old body.reserve - old body.lamp
   claim (body.lamp == 0) == (body.reserve == 0)

@@ -43,16 +43,48 @@ pub type Larva {
   // No silk hangs that wasn't paid for, beyond the stubs that it began with.
   claim (@lines[0] + @lines[1] + @lines[2] - line_count * shortest_line) * bead_price <= @spent.silk
 
-pub fn Larva.new(spot: Spot, yolk: Energy) -> Larva { Larva { spot, reserve: yolk, yolk } }
+pub fn Larva.new(spot: Spot, yolk: Energy) -> Larva {
+  claim result.spot == spot and result.reserve == yolk and result.yolk == yolk
+  claim result.meals == 0 and result.lamp == 0
+
+  Larva { spot, reserve: yolk, yolk }
+}
 
 // What's left after setting aside the price of this second's light.
-pub fn Larva.spare(self) -> Int { @reserve - @lamp }
+pub fn Larva.spare(self) -> Int {
+  claim result + @lamp == @reserve
+
+  @reserve - @lamp
+}
+
+// From one second to the next, it has paid for the light that it showed, for each bead that its
+// lines have gained and for the distance that it has moved. It has paid for nothing else, and
+// nothing has come in.
+pub spec fn has_paid_for_a_second(before: Larva, after: Larva) -> Bool {
+  silk = bead_price * beads_gained(before, after)
+  fare = before.spot.distance_to(after.spot)
+  after.reserve == before.reserve - before.lamp - silk - fare
+    and after.spent.light == before.spent.light + before.lamp
+    and after.spent.silk == before.spent.silk + silk
+    and after.spent.crawling == before.spent.crawling + fare
+    and after.spent.spilled == before.spent.spilled
+    and after.meals == before.meals
+    and after.yolk == before.yolk
+}
+
+// Beads that one line has lost don't make up for those that another has gained.
+pub spec fn beads_gained(before: Larva, after: Larva) -> Int {
+  max(after.lines[0] - before.lines[0], 0)
+    + max(after.lines[1] - before.lines[1], 0)
+    + max(after.lines[2] - before.lines[2], 0)
+}
 
 // Pays for the second of light that has just ended, and sets the lamp for the next.
 pub fn Larva.shine(edit self, wanted: Brightness) {
   claim @reserve == old @reserve - old @lamp and @spent.light == old @spent.light + old @lamp
   claim @lamp == min(wanted, @reserve)
   claim @spot == old @spot and @lines == old @lines and @meals == old @meals
+  claim @yolk == old @yolk and @spent == Spending { ..old @spent, light: @spent.light }
 
   @reserve -= @lamp
   @spent.light += @lamp
@@ -68,6 +100,7 @@ pub fn Larva.spin(edit self, line: LineNumber) {
   claim @spent.silk == old @spent.silk + added * bead_price
   claim every other in 0..line_count { other == line or @lines[other] == (old @lines)[other] }
   claim @spot == old @spot and @lamp == old @lamp and @meals == old @meals
+  claim @yolk == old @yolk and @spent == Spending { ..old @spent, silk: @spent.silk }
 
   if @spare() < bead_price or @lines[line] == longest_line { return }
   @lines[line] += 1
@@ -99,6 +132,7 @@ pub fn Larva.crawl(edit self, to: Spot) -> Bool {
   }
 
   claim @lines == old @lines and @lamp == old @lamp and @meals == old @meals
+  claim @yolk == old @yolk and @spent == Spending { ..old @spent, crawling: @spent.crawling }
 
   distance = @spot.distance_to(to)
   if distance > @spare() { return false }
@@ -111,6 +145,7 @@ pub fn Larva.crawl(edit self, to: Spot) -> Bool {
 pub fn Larva.eat(edit self) {
   claim @meals == old @meals + 1 and @reserve == min(old @reserve + midge_energy, capacity)
   claim @spot == old @spot and @lines == old @lines and @lamp == old @lamp
+  claim @yolk == old @yolk and @spent == Spending { ..old @spent, spilled: @spent.spilled }
 
   kept = min(midge_energy, capacity - @reserve)
   @meals += 1

@@ -38,6 +38,8 @@ pub fn Spot.distance_to(self, other: Spot) -> Size {
 
 // The spot that's `stride` nearer to the goal, or none if the straight way there leaves the roof.
 pub fn Spot.toward(self, goal: Spot, stride: Size) -> Spot? {
+  claim if result is some(next) { @distance_to(next) <= stride }
+
   distance = @distance_to(goal)
   if distance <= stride { return goal }
 

@@ -13,3 +13,9 @@ test "a stride goes straight toward its goal, and doesn't overshoot" {
 test "there's no way across the open air under the arch" {
   expect spot(300, 520).toward(spot(1460, 520), 200) is none
 }
+
+test "each stride gains its whole length on the goal" (across: i8, down: i8, stride: u8) {
+  (from, goal) = (spot(500, 200), spot(500 + Int(across), 200 + Int(down)))
+  next = from.toward(goal, stride) else panic("all of this is roof")
+  expect next.distance_to(goal) == max(from.distance_to(goal) - stride, 0)
+}
