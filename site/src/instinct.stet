@@ -13,6 +13,10 @@ pub const poverty = 70
 // It leaves only if it has enough for the journey, and for new lines at the end of it.
 pub const travel_fund = 130
 
+// It explores this far from where it is, and aims this close to a catch that it's going back to.
+const exploring_range = 70
+const homing_range = 20
+
 const stride = 5
 const travel_length: Beads = 5
 const fullest = 1000
@@ -45,6 +49,7 @@ pub fn Memory.new(nature: Nature, waited: Size = 0) -> Memory { Memory { nature,
 // A catch is the best evidence that a spot is good, so it ends any journey.
 pub fn Memory.note_catch(edit self, at: Spot) {
   claim @waited == 0 and @goal is none and @last_catch == at and @nature == old @nature
+  claim @fullness > old @fullness or @fullness == fullest
 
   @fullness = min(@fullness + 300, fullest)
   @waited = 0
@@ -58,6 +63,11 @@ pub fn Memory.mood(self, body: Larva) -> Mood {
   if body.reserve < poverty { return :saving }
   if @waited < contentment { return :feasting }
   if @line_to_spin(body) is not none { :spinning } else { :luring }
+}
+
+spec fn Memory.is_worth_trying(self, goal: Spot, here: Spot) -> Bool {
+  here.distance_to(goal) <= exploring_range
+    or (@last_catch is some(caught_at) and caught_at.distance_to(goal) <= homing_range)
 }
 
 // One second of a larva's life.
@@ -79,6 +89,12 @@ pub fn Memory.live(edit self, edit body: Larva, edit dice: Rng) {
   claim @waited <= old @waited + 1 and @last_catch == old @last_catch and @nature == old @nature
   claim if old @waited < old @nature.patience { body.spot == old body.spot }
   claim if old body.reserve == 0 { body.spot == old body.spot and body.lines == old body.lines }
+
+  // It keeps to a goal until it stops, and only sets out for somewhere near or somewhere it has
+  // fed.
+  claim if @goal is some(goal) {
+    if old @goal is none { @is_worth_trying(goal, body.spot) } else { old @goal == goal }
+  }
 
   body.shine(@wanted_light(body))
   @fullness = @fullness * 39 / 40
@@ -128,9 +144,9 @@ fn Memory.line_to_spin(self, body: Larva) -> LineNumber? {
 fn Memory.choose_goal(self, here: Spot, edit dice: Rng) -> Spot? {
   remembered = @last_catch else here
   (around, spread) = if remembered != here and dice.below(3) == 0 {
-    (remembered, 20)
+    (remembered, homing_range)
   } else {
-    (here, 70)
+    (here, exploring_range)
   }
 
   Spot.at(around.x + dice.between(-spread, spread), around.y + dice.between(-spread, spread))

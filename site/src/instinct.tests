@@ -81,3 +81,86 @@ test "a starved larva goes dark, and one midge lights it again" (nature: Nature,
   life.fast(1)
   expect life.body.lamp > 1
 }
+
+// Where each of 300 rovers first sets out for, when it has had no luck at (500, 200).
+fn first_goals(last_catch: Spot?) -> List<Spot> {
+  var dice = random.new(1)
+  List.filled_by(300, _ => {
+    var memory = Memory { nature: :rover, waited: Nature.rover.patience, last_catch }
+    var body = Larva(spot(500, 200), 500)
+    memory.live(edit body, edit dice)
+    memory.goal else panic("it stayed")
+  })
+}
+
+fn count_within(goals: [Spot], distance: Int, center: Spot) -> Int {
+  goals.count(goal => goal.distance_to(center) <= distance)
+}
+
+test "a larva that has strayed heads back to its last catch one time in three" {
+  goals = first_goals(spot(650, 150))
+  homing = count_within(goals, 20, spot(650, 150))
+  expect 75 < homing < 125 and count_within(goals, 70, spot(500, 200)) == 300 - homing
+}
+
+test "a larva with no better place to remember explores all around it" {
+  for last_catch in [none, some(spot(500, 200))] {
+    goals = first_goals(last_catch)
+    expect count_within(goals, 70, spot(500, 200)) == 300
+    expect count_within(goals, 20, spot(500, 200)) < 45
+    expect 120 < goals.count(goal => goal.x < 500) < 180
+    expect 120 < goals.count(goal => goal.y < 200) < 180
+  }
+}
+
+// How many of 200 rovers, which began well fed, leave home and later fish there again.
+fn homecomings(has_caught_there: Bool) -> Int {
+  var count = 0
+  for seed in 0..200 {
+    var life = Life(:rover, 1000, u8(seed)), has_strayed = false
+    if has_caught_there { life.eat() }
+    for _ in 0..300 {
+      life.fast(1)
+      distance = life.body.spot.distance_to(spot(500, 200))
+      if distance > 30 { has_strayed = true }
+      if has_strayed and distance <= 20 and life.memory.goal is none {
+        count += 1
+        break
+      }
+    }
+  }
+
+  count
+}
+
+test "larvae creep back to where they've caught something, far more often than by chance" {
+  expect homecomings(has_caught_there: true) > max(homecomings(has_caught_there: false) * 3, 60)
+}
+
+test "a rover gives up soonest and a weaver last, each just as its patience ends" {
+  for (nature, seconds) in [(Nature.rover, 35), (:beacon, 75), (:weaver, 90)] {
+    var life = Life(nature, 1000)
+    life.fast(seconds - 1)
+    expect life.mood() != :creeping
+    life.fast(1)
+    expect life.mood() == :creeping
+  }
+}
+
+test "a larva gives the spot that it arrives at a fair trial" (seed: u8) {
+  var life = Life(:rover, 1000, seed)
+  life.fast(Nature.rover.patience)
+  goal = life.memory.goal else panic("it stayed")
+  life.fast(max(goal.distance_to(life.body.spot).ceil_div(stride), 1))
+  expect life.body.spot == goal and life.memory.goal is none
+
+  life.fast(20)
+  expect life.body.spot == goal and life.memory.goal is none
+}
+
+test "a nearly empty larva keeps a glimmer, and neither spins nor sets out" (nature: Nature) {
+  var life = Life(nature, poverty - 1)
+  life.memory.waited = nature.patience
+  life.fast(60)
+  expect life.mood() == :saving and life.body.spent == larva.Spending { light: 59 }
+}
