@@ -9,6 +9,29 @@ pub type Glowworm { pub readonly body: Larva, pub readonly memory: Memory }
 
 pub fn Glowworm.mood(self) -> Mood { @memory.mood(@body) }
 
+// The rules for one second of life.
+pub spec fn has_lived_a_second(before: Glowworm, after: Glowworm) -> Bool {
+  larva.has_paid_for_a_second(before.body, after.body)
+    and (after.body.lamp == 0) == (after.body.reserve == 0)
+    and after.memory.waited <= before.memory.waited + 1
+    and after.memory.last_catch == before.memory.last_catch
+    and after.memory.nature == before.memory.nature
+    and (before.memory.waited >= before.memory.nature.patience
+      or after.body.spot == before.body.spot)
+}
+
+// What a second does to a larva that has the cave to itself. Only a claim uses this.
+fn lived_alone(worm: Glowworm, dice: Rng) -> Glowworm {
+  var alone = worm, own_dice = dice
+  alone.memory.live(edit alone.body, edit own_dice)
+  alone
+}
+
+// It may have lost silk, and nothing else about it has changed.
+pub spec fn has_only_lost_silk(before: Glowworm, after: Glowworm) -> Bool {
+  larva.has_only_lost_silk(before.body, after.body) and identical(after.memory, before.memory)
+}
+
 pub data LineId { owner: Size, number: LineNumber }
 
 // A midge's contact with a line. `moment` says how far through the step it happened, and `along`
@@ -29,6 +52,10 @@ pub type Colony {
 pub fn Colony.new() -> Colony { Colony {} }
 
 pub fn Colony.settle(edit self, spot: Spot, yolk: Energy, nature: Nature, waited: Size = 0) {
+  claim @worms.size == old @worms.size + 1 and identical(@worms[..old @worms.size], old @worms[..])
+  claim @worms[old @worms.size].body.reserve == yolk and @worms[old @worms.size].body.spot == spot
+  claim identical(self, Colony { ..old self, worms: @worms })
+
   @worms.push(Glowworm { body: Larva(spot, yolk), memory: Memory(nature, waited) })
 }
 
@@ -38,6 +65,11 @@ pub fn Colony.glow(self) -> Int { @worms.sum(worm => worm.body.lamp) }
 // Returns the new midge's number.
 pub fn Colony.hatch(edit self) -> Int {
   claim @flying.has(result) and not (old @flying).has(result)
+  claim every other: Int {
+    other == result or @flying.has(other) == (old @flying).has(other)
+  }
+
+  claim @hatched == old @hatched + 1 and @escaped == old @escaped
   claim identical(@worms, old @worms)
 
   @flying.add(@hatched)
@@ -47,6 +79,11 @@ pub fn Colony.hatch(edit self) -> Int {
 
 pub fn Colony.let_escape(edit self, midge: Int) {
   claim not @flying.has(midge) and identical(@worms, old @worms)
+  claim every other: Int {
+    other == midge or @flying.has(other) == (old @flying).has(other)
+  }
+
+  claim @hatched == old @hatched
 
   if @flying.swap_remove(midge) { @escaped += 1 }
 }
@@ -73,6 +110,20 @@ pub fn Colony.award(edit self, midge: Int, touches: [Touch]) -> Touch? {
       == min((old @worms)[first.line.owner].body.reserve + midge_energy, capacity)
   }
 
+  // It learns that this spot is good, and stops there.
+  claim if result is some(first) {
+    @worms[first.line.owner].body.spot == (old @worms)[first.line.owner].body.spot
+      and @worms[first.line.owner].memory.last_catch == @worms[first.line.owner].body.spot
+      and @worms[first.line.owner].memory.goal is none
+  }
+
+  // The other midges fly on.
+  claim every other: Int {
+    other == midge or @flying.has(other) == (old @flying).has(other)
+  }
+
+  claim @hatched == old @hatched and @escaped == old @escaped
+
   // No other larva gets a share, or even learns of it.
   claim if result is some(first) {
     every other in 0..@worms.size {
@@ -98,12 +149,29 @@ pub fn Colony.live(edit self, id: Size, edit dice: Rng) {
     other == id or identical(@worms[other], (old @worms)[other])
   }
 
+  claim has_lived_a_second((old @worms)[id], @worms[id])
+  claim identical(self, Colony { ..old self, worms: @worms })
+
+  // What it does has nothing to do with its neighbors, or with the midges in the air.
+  claim identical(@worms[id], lived_alone((old @worms)[id], old dice))
+
   edit worm = @worms[id]
   worm.memory.live(edit worm.body, edit dice)
 }
 
+// Shortens one line to `keep` beads, and gives nothing back for them.
 pub fn Colony.cut(edit self, line: LineId, keep: Beads) {
   require line.owner < @worms.size
+
+  claim @worms.size == old @worms.size and identical(self, Colony { ..old self, worms: @worms })
+  claim every id in 0..@worms.size { has_only_lost_silk((old @worms)[id], @worms[id]) }
+  claim every id in 0..@worms.size {
+    every number in 0..larva.line_count {
+      had = (old @worms)[id].body.lines[number]
+      is_cut = id == line.owner and number == line.number
+      @worms[id].body.lines[number] == if is_cut { min(had, keep) } else { had }
+    }
+  }
 
   @worms[line.owner].body.cut(line.number, keep)
 }

@@ -79,6 +79,16 @@ pub spec fn beads_gained(before: Larva, after: Larva) -> Int {
     + max(after.lines[2] - before.lines[2], 0)
 }
 
+pub spec fn has_only_lost_silk(before: Larva, after: Larva) -> Bool {
+  beads_gained(before, after) == 0
+    and after.spot == before.spot
+    and after.reserve == before.reserve
+    and after.yolk == before.yolk
+    and after.lamp == before.lamp
+    and after.meals == before.meals
+    and after.spent == before.spent
+}
+
 // Pays for the second of light that has just ended, and sets the lamp for the next.
 pub fn Larva.shine(edit self, wanted: Brightness) {
   claim @reserve == old @reserve - old @lamp and @spent.light == old @spent.light + old @lamp
