@@ -58,25 +58,63 @@ fn thousandths(fraction: F32) -> Int { (fraction * 1000).to_int_clamped(0, 1000)
 
 fn Move.at(self, moment: F32) -> Vec2 { @from.mix(@to, moment) }
 
-// When a moving point crosses the line between two others, and how far along that line it is.
-fn crossing(point: Move, upper: Move, lower: Move) -> (F32, F32)? {
-  began_left = is_left_at(0, point, upper, lower)
-  if is_left_at(1, point, upper, lower) == began_left { return none }
+// Which side of a piece's line a point is on, as they both move through a step. It's positive on
+// the left, and goes from `start` to `end` along a parabola, which bulges by `bow`.
+data Side { start: F32, end: F32, bow: F32 }
 
-  // The line turns as the point moves, so the moment is found by halving.
-  var moment: F32 = 0.5, stride: F32 = 0.25
+fn Side.new(point: Move, upper: Move, lower: Move) -> Side {
+  (old_piece, old_offset) = (lower.from - upper.from, point.from - upper.from)
+  (new_piece, new_offset) = (lower.to - upper.to, point.to - upper.to)
+  Side {
+    start: old_piece.cross(old_offset),
+    end: new_piece.cross(new_offset),
+    bow: (new_offset - old_offset).cross(new_piece - old_piece),
+  }
+}
+
+fn Side.is_left_at(self, moment: F32) -> Bool {
+  (@start + @bow * moment) * (1 - moment) + @end * moment > 0
+}
+
+// The moment at which the parabola turns back, or the end of the step if it doesn't.
+fn Side.turning_moment(self) -> F32 {
+  if (@end - @start).abs() < @bow.abs() { 0.5 + (@end - @start) / (2 * @bow) } else { 1 }
+}
+
+// When the point changes sides between two moments, which have no turn between them.
+fn Side.change_between(self, early: F32, late: F32) -> F32? {
+  began_left = @is_left_at(early)
+  if @is_left_at(late) == began_left { return none }
+
+  var moment = (early + late) / 2, stride = (late - early) / 4
   for _ in 0..16 {
-    moment += if is_left_at(moment, point, upper, lower) == began_left { stride } else { -stride }
+    moment += if @is_left_at(moment) == began_left { stride } else { -stride }
     stride /= 2
   }
 
+  moment
+}
+
+// When a moving point first crosses the piece between two others, and how far along the piece it
+// is. A piece that's turning can pass the point and have it back on the same side by the end of the
+// step, so the two parts of the step are searched apart.
+fn crossing(point: Move, upper: Move, lower: Move) -> (F32, F32)? {
+  side = Side(point, upper, lower)
+  turn = side.turning_moment()
+  if side.change_between(0, turn) is some(first)
+      and along_at(first, point, upper, lower) is some(along) {
+    return (first, along)
+  }
+
+  second = try side.change_between(turn, 1)
+  (second, try along_at(second, point, upper, lower))
+}
+
+// How far along the piece a point on its line is, or none if it's beyond an end.
+fn along_at(moment: F32, point: Move, upper: Move, lower: Move) -> F32? {
   piece = lower.at(moment) - upper.at(moment)
   along = (point.at(moment) - upper.at(moment)).dot(piece) / piece.length_squared()
 
   // The pieces overlap a little, so that nothing slips through a joint.
-  if -0.01 <= along <= 1.01 { (moment, saturate(along)) } else { none }
-}
-
-fn is_left_at(moment: F32, point: Move, upper: Move, lower: Move) -> Bool {
-  (lower.at(moment) - upper.at(moment)).cross(point.at(moment) - upper.at(moment)) > 0
+  if -0.01 <= along <= 1.01 { saturate(along) } else { none }
 }

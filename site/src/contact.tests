@@ -1,6 +1,7 @@
 import random
 import shading { vec2 }
 import ./colony { LineId }
+import ./crossings
 import ./helpers { star_at }
 
 // It hangs straight down from (x, y), and is 88 long.
@@ -77,4 +78,33 @@ test "a thread that's turning is still touched just under its anchor" {
   var blown = thread_at(0, 500, 100)
   for _ in 0..76 { blown.swing(star_at(500, 100), 20, vec2(122, 0)) }
   expect not touches_of([blown], vec2(400, 100.25), vec2(600, 100.25)).is_empty()
+}
+
+const hovering = Move { from: Vec2.zero(), to: Vec2.zero() }
+
+fn Move.reversed(self) -> Move { Move { from: @to, to: @from } }
+
+// It's in line with the midge when 30 t^2 - 31 t + 4 is 0, and over it only the first time.
+test "a piece that sweeps over a midge, and turns to have it on the same side again, touches it" {
+  upper = Move { from: vec2(-1, -2), to: vec2(3, 1) }
+  lower = Move { from: vec2(-1, 2), to: vec2(9, 2) }
+  expect crossing(hovering, upper, lower) is some((early, _)) and (early - 0.1511).abs() < 0.001
+  expect crossing(hovering, upper.reversed(), lower.reversed()) is some((late, _))
+    and (late - 0.8489).abs() < 0.001
+}
+
+test "a piece is first touched when the slow model says, however it tumbles" (seed: u16) {
+  var dice = random.new(seed)
+  [a, b, c, d] = List.filled_by(4, _ => vec2(F32(dice.normal()), F32(dice.normal())) * 5)
+    else panic("there are four")
+  (upper, lower) = (Move { from: a, to: b }, Move { from: c, to: d })
+  found = crossing(hovering, upper, lower)
+  if crossings.moments_over_origin(upper, lower, 0).first() is some(first) {
+    expect found is some((moment, _)) and moment < first + 0.001
+  }
+
+  if found is some((moment, _)) {
+    expect crossings.moments_over_origin(upper, lower, 0.02)
+      .any(near => (near - moment).abs() < 0.001)
+  }
 }
