@@ -10,8 +10,8 @@ const slices = 400
 // `moment` is how far through the step it happened, from 0.0 to 1.0.
 pub data Crossing { line: LineId, moment: F32 }
 
-// Each piece is taken to run on past its ends by `overhang` of its length, or to stop short of them
-// if that's negative.
+// Each piece, and the step itself, is taken to run on past its ends by `overhang` of its length, or
+// to stop short of them if that's negative.
 pub fn crossings(threads: [Thread], move: Move, overhang: F32) -> List<Crossing> {
   var found = List<Crossing>()
   leeway = (move.to - move.from).length() + 20
@@ -38,9 +38,11 @@ pub fn moments_over_origin(upper: Move, lower: Move, overhang: F32) -> List<F32>
   )
   if least.x > 1 or least.y > 1 or most.x < -1 or most.y < -1 { return [] }
 
+  slice_length = (1 + 2 * overhang) / F32(slices)
   var moments = List<F32>()
   for slice in 0..slices {
-    (start, end) = (F32(slice) / F32(slices), F32(slice + 1) / F32(slices))
+    start = F32(slice) * slice_length - overhang
+    end = F32(slice + 1) * slice_length - overhang
     was = place(upper, start).cross(place(lower, start))
     now = place(upper, end).cross(place(lower, end))
     if (was > 0) == (now > 0) { continue }

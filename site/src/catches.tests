@@ -1,0 +1,132 @@
+// Follows every midge through a whole world, with drafts and knots, beside the slow model of
+// crossings.
+import random { Rng }
+import shading { direction, vec2 }
+import ./colony { LineId }
+import ./contact { Move }
+import ./crossings { Crossing, crossings }
+import ./larva { shortest_line }
+import ./midge { Midge }
+import ./space { steps_per_second }
+import ./thread { Thread }
+import ./world { World }
+
+// Drafts cross from each side in turn, while the viewer waves and releases midges among the lines.
+fn stir(edit world: World, step: Int, edit hand: Rng) {
+  at = vec2(F32(hand.between(0, 1760)), F32(hand.between(30, 500)))
+  if step % 4 == 0 {
+    world.puff(at, direction(F32(hand.below(7))) * F32(hand.below(900)))
+  }
+
+  if step % 10 == 0 { world.release_midges(at) }
+  if step % 300 == 0 { world.send_draft(step % 600 == 0) }
+}
+
+// The world's pieces overlap a little and it rounds, so only these crossings are sure to be
+// touches.
+fn sure_crossings(world: World, move: Move) -> List<Crossing> {
+  crossings(world.silk.threads, move, overhang: -0.001)
+}
+
+fn possible_crossings(world: World, move: Move) -> List<Crossing> {
+  crossings(world.silk.threads, move, overhang: 0.02)
+}
+
+// The move that a midge has just made, which has to be worked out again if it has gone. This is
+// none if it chose a new goal as it went, since that took the world's dice.
+fn last_move(world: World, before: Midge) -> Move? {
+  var ghost = before, dice = random.new(0)
+  ghost.fly(world.stars, world.air.wind_at(before.at), edit dice)
+  if ghost.attention > before.attention { none } else { Move { from: before.at, to: ghost.at } }
+}
+
+// How many catches of each kind have been checked.
+data Tally { catches: Int = 0, contested: Int = 0, on_caught_lines: Int = 0, on_holders: Int = 0 }
+
+fn Tally.check_catch(edit self, world: World, move: Move, winner: LineId) {
+  sure = sure_crossings(world, move)
+  won_at = possible_crossings(world, move).filter(one => one.line == winner).map(one => one.moment)
+  expect won_at.any(moment => sure.all(other => moment < other.moment + 0.002))
+
+  @catches += 1
+  if sure.any(other => other.line.owner != winner.owner) { @contested += 1 }
+  if world.tangles.knots.any(knot => knot.caught == winner) { @on_caught_lines += 1 }
+  if world.tangles.knots.any(knot => knot.holder == winner) { @on_holders += 1 }
+}
+
+fn Tally.check_step(edit self, edit world: World) {
+  fliers = copy world.swarm.midges
+  var meals = world.colony.worms.map(worm => Int(worm.body.meals))
+  escaped = copy world.colony.escaped
+  world.step()
+
+  places = Map.of(world.swarm.midges, flier => (flier.id, flier.at))
+  var winners = world.swarm.morsels.filter(morsel => morsel.age == 0).map(morsel => morsel.line)
+  var leavers = 0
+  for flier in fliers {
+    if places.get(flier.id) is some(to) {
+      expect sure_crossings(world, Move { from: flier.at, to }).is_empty()
+      continue
+    }
+
+    move = last_move(world, flier)
+    is_old = flier.age > 25.9
+    if is_old and (move.map(known => possible_crossings(world, known).is_empty()) else true) {
+      leavers += 1
+      continue
+    }
+
+    // The catches are hauled in the order that the midges hatched.
+    winner = winners.remove(0)
+    if move is some(known) { @check_catch(world, known, winner) }
+    expect world.colony.beads(winner) == shortest_line
+    meals[winner.owner] += 1
+  }
+
+  expect winners.is_empty() and world.colony.escaped == escaped + leavers
+  expect world.colony.worms.map(worm => Int(worm.body.meals)) == meals
+}
+
+test "in drafts and knots, no midge slips through, and each feeds the first thread's owner" {
+  set_time_limit(4m)
+  seed = each(1, 2)
+  var world = World(seed), hand = random.new(seed), tally = Tally {}
+
+  // Hardly any midges outlive a storm, unless they start too far off to reach the lines.
+  world.release_midges(vec2(-3000, 700))
+  for step in 0..30 * steps_per_second {
+    stir(edit world, step, edit hand)
+    tally.check_step(edit world)
+  }
+
+  expect tally.catches > 2000 and tally.contested > 50 and world.colony.escaped > 0
+  expect tally.on_caught_lines > 50 and tally.on_holders > 50
+}
+
+// How far its tip has moved across its own length. An F32 can't place a midge within a tiny move.
+fn sideways_move(hanging: Thread) -> F32 {
+  down = (hanging.now.tip - hanging.now.bend).normalize_or_zero()
+  (hanging.now.tip - hanging.before.tip).cross(down).abs()
+}
+
+test "a line that a knot has just pulled is touched where it now is" {
+  set_time_limit(4m)
+  var world = World(1), hand = random.new(1), probes = 0
+  for step in 0..10 * steps_per_second {
+    stir(edit world, step, edit hand)
+    world.step()
+    for line in world.tangles.knots.flat_map(knot => [knot.caught, knot.holder]) {
+      hanging = world.silk.thread(line)
+      if sideways_move(hanging) < 0.05 { continue }
+
+      at = hanging.before.point(0.999).mix(hanging.now.point(0.999), 0.95)
+      hovering = Move { from: at, to: at }
+      if crossings([hanging], hovering, overhang: -0.001).is_empty() { continue }
+
+      expect world.silk.touches(hovering).any(touch => touch.line == line)
+      probes += 1
+    }
+  }
+
+  expect probes > 10_000
+}
