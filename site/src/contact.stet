@@ -11,6 +11,7 @@ pub data Move { from: Vec2, to: Vec2 }
 
 // For each narrow column of the cave, the threads that reach into it.
 pub type Columns { threads_in: List<List<Int>> }
+  claim @threads_in.size == column_count
 
 pub fn Columns.new() -> Columns {
   Columns { threads_in: List.filled(column_count, List<Int>()) }
@@ -20,17 +21,41 @@ fn column_at(x: F32) -> Int {
   (x * (F32(column_count) / space.width)).to_int_clamped(0, column_count - 1)
 }
 
+// Each thread is listed in every column that it reaches into, as it is now.
+pub spec fn Columns.are_current(self, threads: [Thread]) -> Bool {
+  every number in 0..threads.size { is_listed(@threads_in, number, threads[number]) }
+}
+
+spec fn is_listed(threads_in: [List<Int>], number: Int, hanging: Thread) -> Bool {
+  every column in column_at(hanging.span().0)..=column_at(hanging.span().1) {
+    column < threads_in.size and threads_in[column].has(number)
+  }
+}
+
 pub fn Columns.sort(edit self, threads: [Thread]) {
+  claim @are_current(threads)
+
   for edit column in @threads_in { column.clear() }
 
   for number, hanging in threads {
+    invariant @threads_in.size == column_count
+    invariant every done in 0..number { is_listed(@threads_in, done, threads[done]) }
+
     (left, right) = hanging.span()
-    for column in column_at(left)..=column_at(right) { @threads_in[column].push(number) }
+    for column in column_at(left)..=column_at(right) {
+      invariant @threads_in.size == column_count
+      invariant every done in 0..number { is_listed(@threads_in, done, threads[done]) }
+      invariant every filled in column_at(left)..column { @threads_in[filled].has(number) }
+
+      @threads_in[column].push(number)
+    }
   }
 }
 
 // A thread that's in two of the columns that the move crosses is listed twice.
 pub fn Columns.touches(self, threads: [Thread], move: Move) -> List<Touch> {
+  proved require @are_current(threads)
+
   var found = List<Touch>()
   (top, bottom) = (min(move.from.y, move.to.y), max(move.from.y, move.to.y))
   for column in column_at(min(move.from.x, move.to.x))..=column_at(max(move.from.x, move.to.x)) {

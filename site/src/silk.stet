@@ -27,7 +27,14 @@ pub fn position_of(line: LineId) -> Int { line.owner * line_count + line.number 
 
 pub fn Silk.thread(self, line: LineId) -> Thread { @threads[position_of(line)] }
 
-pub fn Silk.touches(self, move: Move) -> List<Touch> { @columns.touches(@threads, move) }
+// No thread has moved since they were last sorted into columns.
+pub spec fn Silk.is_settled(self) -> Bool { @columns.are_current(@threads) }
+
+pub fn Silk.touches(self, move: Move) -> List<Touch> {
+  proved require @is_settled()
+
+  @columns.touches(@threads, move)
+}
 
 pub fn Silk.swing(edit self, colony: Colony, stars: [Star], air: Air) {
   for edit hanging in @threads {
@@ -49,4 +56,8 @@ pub fn Silk.draw_together(edit self, caught: LineId, holder: LineId, along: F32)
 }
 
 // Call this once the threads have all moved, and before asking for touches.
-pub fn Silk.settle(edit self) { @columns.sort(@threads) }
+pub fn Silk.settle(edit self) {
+  claim @is_settled() and identical(@threads, old @threads)
+
+  @columns.sort(@threads)
+}

@@ -55,6 +55,8 @@ pub fn Swarm.fly(
   air: Air,
   edit dice: Rng,
 ) {
+  proved require silk.is_settled()
+
   for edit morsel in @morsels { morsel.age += step_seconds }
   @morsels.retain(morsel => morsel.age < haul_seconds)
 

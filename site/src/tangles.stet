@@ -39,6 +39,8 @@ pub type Tangles {
 pub fn Tangles.new() -> Tangles { Tangles {} }
 
 pub fn Tangles.tie(edit self, silk: Silk, air: Air, edit dice: Rng) {
+  proved require silk.is_settled()
+
   if air.gusts.is_empty() { return }
 
   for hanging in silk.threads {
