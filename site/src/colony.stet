@@ -27,11 +27,6 @@ fn lived_alone(worm: Glowworm, dice: Rng) -> Glowworm {
   alone
 }
 
-// It may have lost silk, and nothing else about it has changed.
-pub spec fn has_only_lost_silk(before: Glowworm, after: Glowworm) -> Bool {
-  larva.has_only_lost_silk(before.body, after.body) and identical(after.memory, before.memory)
-}
-
 pub data LineId { owner: Size, number: LineNumber }
 
 // A midge's contact with a line. `moment` says how far through the step it happened, and `along`
@@ -48,6 +43,16 @@ pub type Colony {
   // Every midge is in the air, has got away, or has been exactly one meal.
   claim @hatched == @flying.size + @escaped + @worms.sum(worm => worm.body.meals)
   claim every midge in @flying { midge < @hatched }
+
+// Lines may be shorter than they were, and nothing else has changed.
+pub spec fn Colony.has_only_lost_silk(self, before: Colony) -> Bool {
+  identical(self, Colony { ..before, worms: @worms })
+    and @worms.size == before.worms.size
+    and every id in 0..@worms.size {
+      larva.has_only_lost_silk(before.worms[id].body, @worms[id].body)
+        and identical(@worms[id].memory, before.worms[id].memory)
+    }
+}
 
 pub fn Colony.new() -> Colony { Colony {} }
 
@@ -163,8 +168,7 @@ pub fn Colony.live(edit self, id: Size, edit dice: Rng) {
 pub fn Colony.cut(edit self, line: LineId, keep: Beads) {
   require line.owner < @worms.size
 
-  claim @worms.size == old @worms.size and identical(self, Colony { ..old self, worms: @worms })
-  claim every id in 0..@worms.size { has_only_lost_silk((old @worms)[id], @worms[id]) }
+  claim @has_only_lost_silk(old self)
   claim every id in 0..@worms.size {
     every number in 0..larva.line_count {
       had = (old @worms)[id].body.lines[number]

@@ -61,9 +61,36 @@ pub fn Tangles.tie(edit self, silk: Silk, air: Air, edit dice: Rng) {
   }
 }
 
-// Holds each knot together. When one tears, or its larvae give up on it, both lose their line.
+spec fn Knot.joins_same_lines(self, other: Knot) -> Bool {
+  @caught == other.caught and @holder == other.holder
+}
+
+// The caught line is down to its stub, and the holder has lost half, or all but its stub.
+spec fn Knot.is_paid_for(self, before: Colony, after: Colony) -> Bool {
+  @caught.owner < after.worms.size
+    and @holder.owner < after.worms.size
+    and after.worms.size == before.worms.size
+    and after.beads(@caught) == shortest_line
+    and after.beads(@holder) <= max(before.beads(@holder) / 2, shortest_line)
+}
+
+// Holds each knot together. When one tears, or its larvae give up on it, both lose silk.
 pub fn Tangles.hold(edit self, edit silk: Silk, edit colony: Colony, edit dice: Rng) {
-  for edit knot in @knots {
+  // No knot comes undone for nothing.
+  claim every tied in old @knots {
+    @knots.any(kept => kept.joins_same_lines(tied)) or tied.is_paid_for(old colony, colony)
+  }
+
+  // Silk is all that a knot costs.
+  claim colony.has_only_lost_silk(old colony)
+
+  for at, edit knot in @knots {
+    invariant colony.has_only_lost_silk(old colony)
+    invariant every k in 0..@knots.size { @knots[k].joins_same_lines((old @knots)[k]) }
+    invariant every k in 0..at {
+      @knots[k].seconds_left > 0 or (old @knots)[k].is_paid_for(old colony, colony)
+    }
+
     gap = silk.draw_together(knot.caught, knot.holder, knot.along)
     knot.seconds_left = if gap > most_stretch { 0 } else { knot.seconds_left - step_seconds }
     if knot.seconds_left > 0 { continue }

@@ -1,0 +1,78 @@
+import random
+import ./helpers { spot }
+import ./stars { Star }
+
+type Row { colony: Colony, stars: List<Star>, silk: Silk, tangles: Tangles, air: Air, dice: Rng }
+
+// Weavers that hang this far apart, each with lines of 26, 19 and 13 beads.
+fn Row.new(size: Size, spacing: Int) -> Row {
+  var colony = Colony(), dice = random.new(1)
+  for id in 0..size {
+    colony.settle(spot(500 + id * spacing, 100), 900, :weaver)
+    for _ in 0..60 { colony.live(id, edit dice) }
+  }
+
+  stars = List.filled_by(size, id => Star(id, colony.worms[id]))
+  Row { colony, stars, silk: Silk(colony, stars), tangles: Tangles(), air: Air(), dice }
+}
+
+fn Row.run(edit self, steps: Int) {
+  for _ in 0..steps {
+    @air.step()
+    @silk.swing(@colony, @stars, @air)
+    @tangles.hold(edit @silk, edit @colony, edit @dice)
+    @silk.settle()
+    @tangles.tie(@silk, @air, edit @dice)
+  }
+}
+
+// Sticks the tip of the first larva's first line to the tip of the second's.
+fn Row.knot_first_two(edit self, seconds: F32) {
+  (caught, holder) = (LineId { owner: 0, number: 0 }, LineId { owner: 1, number: 0 })
+  @tangles.stuck.add(caught)
+  @tangles.knots.push(Knot { caught, holder, along: 1, seconds_left: seconds })
+}
+
+fn Row.lines(self) -> List<[larva.Beads; 3]> { @colony.worms.map(worm => worm.body.lines) }
+
+test "a knot costs nothing while it holds, and then all of the caught line and half of the holder" {
+  var row = Row(3, spacing: 8)
+  row.knot_first_two(seconds: 1)
+  row.run(59)
+  expect row.tangles.knots.size == 1 and row.lines() == [[26, 19, 13], [26, 19, 13], [26, 19, 13]]
+
+  row.run(2)
+  expect row.tangles.knots.is_empty() and row.lines() == [[3, 19, 13], [13, 19, 13], [26, 19, 13]]
+  expect row.tangles.scraps.map(scrap => scrap.owner) == [0] and row.tangles.stuck.size == 0
+}
+
+test "a knot that's pulled too far apart tears at once, at the same cost" {
+  var row = Row(2, spacing: 40)
+  row.knot_first_two(seconds: 10)
+  row.run(1)
+  expect row.tangles.knots.is_empty() and row.lines() == [[3, 19, 13], [13, 19, 13]]
+}
+
+fn Row.whip(edit self, round: Int) {
+  @air.puff(vec2(520, 190), vec2(if round % 2 == 0 { 500 } else { -500 }, 0))
+  @run(70)
+}
+
+test "a larva's own lines never knot together" {
+  var row = Row(1, spacing: 0)
+  for round in 0..60 {
+    row.whip(round)
+    expect row.tangles.knots.is_empty() and row.tangles.scraps.is_empty()
+  }
+}
+
+test "a line's tip is in one knot at a time, and can be caught again once it's free" {
+  var row = Row(8, spacing: 6)
+  for round in 0..60 {
+    row.whip(round)
+    expect Set.of(row.tangles.knots.map(knot => knot.caught)).size == row.tangles.knots.size
+  }
+
+  // Each knot leaves one scrap, and there are only 24 lines.
+  expect row.tangles.scraps.size > 24
+}
