@@ -1,4 +1,5 @@
 import ./instinct
+import ./larva
 
 fn World.run(edit self, seconds: Int) {
   for _ in 0..seconds * steps_per_second { @step() }
@@ -35,6 +36,44 @@ test "left to itself, the colony stays mostly alight, and every way of living go
   overhead = worms.filter(worm => worm.body.spot.y < 120)
   expect overhead.count(worm => worm.body.lamp > 0) * 2 > overhead.size
   expect world.swarm.midges.size == world.colony.flying.size > 20
+}
+
+// The same cave, once each larva has lit its lamp from a reserve of this size.
+fn world_fed_to(reserve: larva.Energy) -> World {
+  var world = World(1), fed = Colony()
+  for id, worm in world.colony.worms {
+    fed.settle(worm.body.spot, reserve, worm.memory.nature)
+    fed.live(id, edit world.dice)
+  }
+
+  (world.colony, world.swarm) = (fed, Swarm())
+  world
+}
+
+// How many midges hatch in 100 seconds, if the colony and the tide of the hatch stand still.
+fn hatch_of(world: World) -> Int {
+  var still = world
+  for _ in 0..100 * steps_per_second {
+    still.hatch()
+    still.swarm = Swarm()
+  }
+
+  still.colony.hatched
+}
+
+test "each unit of the average lamp calls up one more midge a second" {
+  for (reserve, lamp, expected) in [(0, 0, 680), (400, 3, 980), (1000, 6, 1280)] {
+    world = world_fed_to(reserve)
+    expect world.colony.worms.all(worm => worm.body.lamp == lamp)
+    expect (hatch_of(world) - expected).abs() < 100
+  }
+}
+
+test "as the world runs, more midges rise under a bright colony than under a dark one" {
+  var bright = world_fed_to(1000), dark = world_fed_to(0)
+  bright.run(15)
+  dark.run(15)
+  expect bright.colony.hatched > dark.colony.hatched * 3 / 2 > 100
 }
 
 fn World.beads(self) -> Int { @colony.worms.sum(worm => worm.body.lines.sum()) }
