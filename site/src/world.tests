@@ -38,6 +38,37 @@ test "left to itself, the colony stays mostly alight, and every way of living go
   expect world.swarm.midges.size == world.colony.flying.size > 20
 }
 
+// The fewest lamps that are lit at any whole second, as the world runs.
+fn World.fewest_lit(edit self, seconds: Int) -> Int {
+  var fewest = population
+  for _ in 0..seconds {
+    @run(1)
+    fewest = min(fewest, @colony.worms.count(worm => worm.body.lamp > 0))
+  }
+
+  fewest
+}
+
+test "other caves stay three quarters alight for five minutes too, and some larvae starve in each" {
+  set_time_limit(4m)
+  var world = World(each(0, 4, 7, 17, 999_999, -1))
+  expect population * 3 / 4 < world.fewest_lit(300) < population - 20
+}
+
+// These were among the darkest of caves 0 to 23, and both dip just below three quarters.
+test "a colony doesn't dwindle away over half an hour" {
+  set_time_limit(10m)
+  var world = World(each(4, 17))
+  expect world.fewest_lit(30 * 60) > population * 2 / 3
+}
+
+test "a colony that has gone wholly dark is relit by stray midges" {
+  set_time_limit(4m)
+  var world = world_fed_to(0)
+  world.run(120)
+  expect world.fewest_lit(30) > population / 2
+}
+
 // The same cave, once each larva has lit its lamp from a reserve of this size.
 fn world_fed_to(reserve: larva.Energy) -> World {
   var world = World(1), fed = Colony()
