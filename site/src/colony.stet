@@ -27,6 +27,24 @@ fn lived_alone(worm: Glowworm, dice: Rng) -> Glowworm {
   alone
 }
 
+// The rules for the time between its seconds. It spends nothing and stays where it is, and only a
+// catch of its own can change its reserve or its memory.
+pub spec fn has_only_fished(before: Glowworm, after: Glowworm) -> Bool {
+  (was, is_now) = (before.body, after.body)
+  is_now.spot == was.spot
+    and is_now.lamp == was.lamp
+    and is_now.yolk == was.yolk
+    and is_now.spent.light == was.spent.light
+    and is_now.spent.silk == was.spent.silk
+    and is_now.spent.crawling == was.spent.crawling
+    and larva.beads_gained(was, is_now) == 0
+    and if is_now.meals == was.meals {
+      is_now.reserve == was.reserve and identical(after.memory, before.memory)
+    } else {
+      is_now.meals > was.meals and after.memory.waited == 0 and after.memory.last_catch == was.spot
+    }
+}
+
 pub data LineId { owner: Size, number: LineNumber }
 
 // A midge's contact with a line. `moment` says how far through the step it happened, and `along`
@@ -45,13 +63,18 @@ pub type Colony {
   claim every midge in @flying { midge < @hatched }
 
 // Lines may be shorter than they were, and nothing else has changed.
-pub spec fn Colony.has_only_lost_silk(self, before: Colony) -> Bool {
+pub spec fn Colony.has_only_lost_silk_since(self, before: Colony) -> Bool {
   identical(self, Colony { ..before, worms: @worms })
     and @worms.size == before.worms.size
     and every id in 0..@worms.size {
       larva.has_only_lost_silk(before.worms[id].body, @worms[id].body)
         and identical(@worms[id].memory, before.worms[id].memory)
     }
+}
+
+pub spec fn Colony.has_only_fished_since(self, before: Colony) -> Bool {
+  @worms.size == before.worms.size
+    and every id in 0..@worms.size { has_only_fished(before.worms[id], @worms[id]) }
 }
 
 pub fn Colony.new() -> Colony { Colony {} }
@@ -122,6 +145,8 @@ pub fn Colony.award(edit self, midge: Int, touches: [Touch]) -> Touch? {
       and @worms[first.line.owner].memory.goal is none
   }
 
+  claim @has_only_fished_since(old self)
+
   // The other midges fly on.
   claim every other: Int {
     other == midge or @flying.has(other) == (old @flying).has(other)
@@ -168,7 +193,7 @@ pub fn Colony.live(edit self, id: Size, edit dice: Rng) {
 pub fn Colony.cut(edit self, line: LineId, keep: Beads) {
   require line.owner < @worms.size
 
-  claim @has_only_lost_silk(old self)
+  claim @has_only_lost_silk_since(old self)
   claim every id in 0..@worms.size {
     every number in 0..larva.line_count {
       had = (old @worms)[id].body.lines[number]

@@ -57,11 +57,15 @@ pub fn Swarm.fly(
 ) {
   proved require silk.is_settled()
 
+  claim colony.has_only_fished_since(old colony)
+
   for edit morsel in @morsels { morsel.age += step_seconds }
   @morsels.retain(morsel => morsel.age < haul_seconds)
 
   var caught = List<(Size?, Touch)>()
   for edit flier in @midges {
+    invariant colony.has_only_fished_since(old colony)
+
     from = flier.at
     flier.fly(stars, air.wind_at(from), edit dice)
     if colony.award(flier.id, silk.touches(Move { from, to: flier.at })) is some(touch) {
@@ -72,11 +76,18 @@ pub fn Swarm.fly(
   }
 
   @midges.retain(flier => colony.flying.has(flier.id))
-  for (host, touch) in caught { @haul_in(edit colony, touch, host) }
+  for (host, touch) in caught {
+    invariant colony.has_only_fished_since(old colony)
+
+    @haul_in(edit colony, touch, host)
+  }
 }
 
 // The line comes up with the catch, which leaves a gap for the next midge to get through.
 fn Swarm.haul_in(edit self, edit colony: Colony, touch: Touch, host: Size?) {
+  claim colony.has_only_lost_silk_since(old colony)
+  claim colony.beads(touch.line) == larva.shortest_line
+
   colony.cut(touch.line, larva.shortest_line)
   @morsels.push(Morsel { line: touch.line, stuck_at: F32(touch.along) / 1000 })
   if host is some(loser) and loser != touch.line.owner {

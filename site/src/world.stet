@@ -3,7 +3,7 @@ import math { tau }
 import random { Rng }
 import shading { Vec2, direction, vec2 }
 import ./air { Air }
-import ./colony { Colony }
+import ./colony { Colony, Glowworm, has_lived_a_second, has_only_fished }
 import ./founding
 import ./ripples { Ripple }
 import ./silk { Silk }
@@ -27,6 +27,7 @@ pub type World {
   steps: Size = 0,
   dice: Rng,
 }
+  claim @stars.size == @colony.worms.size == population
 
 pub fn World.new(seed: Int) -> World {
   var dice = random.new(seed)
@@ -62,20 +63,62 @@ pub fn World.nearest_to(self, at: Vec2) -> Size {
   nearest
 }
 
-pub fn World.step(edit self) {
-  @steps += 1
+// Each larva has its own step in the second, so that they don't all change together.
+spec fn is_turn_of(id: Int, step: Int) -> Bool { id % steps_per_second == step % steps_per_second }
 
-  // Each larva has its own step in the second, so that they don't all change together.
-  for id in @steps % steps_per_second..@stars.size by steps_per_second {
-    @colony.live(id, edit @dice)
+pub fn World.step(edit self) {
+  claim @steps == old @steps + 1
+
+  // A larva lives one second of its life in each second, and otherwise only fishes.
+  claim every id in 0..population {
+    (before, after) = ((old @colony.worms)[id], @colony.worms[id])
+    if is_turn_of(id, @steps) {
+      any lived: Glowworm {
+        has_lived_a_second(before, lived) and has_only_fished(lived, after)
+      }
+    } else {
+      has_only_fished(before, after)
+    }
   }
 
+  @steps += 1
+  @take_turns()
+  spec lived_worms = @colony.worms
   for id, edit star in @stars { star.follow(@colony.worms[id]) }
   @move_air()
   @move_silk()
   ripples.spread(edit @ripples)
   @hatch()
   @swarm.fly(edit @colony, @silk, @stars, @air, edit @dice)
+  prove every id in 0..population { has_only_fished(lived_worms[id], @colony.worms[id]) }
+}
+
+spec fn has_had_its_due(before: Glowworm, after: Glowworm, is_due: Bool) -> Bool {
+  opaque
+
+  if is_due { has_lived_a_second(before, after) } else { identical(after, before) }
+}
+
+fn World.take_turns(edit self) {
+  claim every id in 0..population {
+    has_had_its_due((old @colony.worms)[id], @colony.worms[id], is_turn_of(id, @steps))
+  }
+
+  claim identical(self, World { ..old self, colony: @colony, dice: @dice })
+
+  for id in @steps % steps_per_second..@stars.size by steps_per_second {
+    invariant @colony.worms.size == population and is_turn_of(id, @steps)
+    invariant every other in 0..population {
+      has_had_its_due(
+        (old @colony.worms)[other],
+        @colony.worms[other],
+        other < id and is_turn_of(other, @steps),
+      )
+    }
+
+    prove every other in id + 1..id + steps_per_second { not is_turn_of(other, @steps) }
+    @colony.live(id, edit @dice)
+  }
 }
 
 // Now and then the cave sends a mild draft of its own, from each side in turn.
@@ -96,6 +139,8 @@ fn World.move_silk(edit self) {
 }
 
 fn World.hatch(edit self) {
+  claim identical(@colony.worms, old @colony.worms)
+
   if not @dice.chance(swarm.hatch_rate(@colony.glow(), @seconds()) / steps_per_second) { return }
 
   at = swarm.hatching_place(@seconds(), edit @dice)
@@ -107,6 +152,8 @@ fn World.hatch(edit self) {
 
 // A handful of midges bursts from a place.
 pub fn World.release_midges(edit self, at: Vec2) {
+  claim identical(@colony.worms, old @colony.worms)
+
   for _ in 0..handful {
     outward = direction(F32(@dice.float() * tau)) * F32(@dice.between(40, 260))
     @swarm.add(edit @colony, at, outward)
