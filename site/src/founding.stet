@@ -10,7 +10,7 @@ const elbow_room = 11
 
 // Eggs are laid in loose patches, which gives the first constellation its shape.
 pub fn found_colony(population: Size, edit dice: Rng) -> Colony {
-  claim result.worms.size == population
+  claim result.worms.size == population and result.hatched == 0
 
   var colony = Colony()
   pattern = space.random_pair(dice.below(1_000_000)) * 100

@@ -43,6 +43,8 @@ pub fn Midge.host(self) -> Size? {
 }
 
 pub fn Midge.fly(edit self, stars: [Star], wind: Vec2, edit dice: Rng) {
+  claim @id == old @id
+
   @age += step_seconds
 
   // Once it has set off, it keeps to its goal until it gets there.

@@ -27,10 +27,24 @@ pub type Swarm {
   pub readonly lost_by: Map<Int, Int> = Map(),
   pub readonly stolen_by: Map<Int, Int> = Map(),
 }
+  claim @midges.size <= most_midges
+
+// The midges that are seen flying are exactly those that the colony has on its register, once each.
+pub spec fn Swarm.is_registered_in(self, colony: Colony) -> Bool {
+  @midges.all(flier => colony.flying.has(flier.id))
+    and (every id in colony.flying { @midges.any(flier => flier.id == id) })
+    and every later in 0..@midges.size {
+      every earlier in 0..later { @midges[earlier].id != @midges[later].id }
+    }
+}
 
 pub fn Swarm.new() -> Swarm { Swarm {} }
 
 pub fn Swarm.add(edit self, edit colony: Colony, at: Vec2, velocity: Vec2) {
+  claim if (old self).is_registered_in(old colony) { @is_registered_in(colony) }
+  claim @midges.size == min(old @midges.size + 1, most_midges)
+  claim identical(colony.worms, old colony.worms)
+
   if @midges.size < most_midges { @midges.push(Midge(colony.hatch(), at, velocity)) }
 }
 
@@ -58,6 +72,7 @@ pub fn Swarm.fly(
   proved require silk.is_settled()
 
   claim colony.has_only_fished_since(old colony)
+  claim if (old self).is_registered_in(old colony) { @is_registered_in(colony) }
 
   for edit morsel in @morsels { morsel.age += step_seconds }
   @morsels.retain(morsel => morsel.age < haul_seconds)
@@ -65,6 +80,8 @@ pub fn Swarm.fly(
   var caught = List<(Size?, Touch)>()
   for edit flier in @midges {
     invariant colony.has_only_fished_since(old colony)
+    invariant every id in colony.flying { (old colony).flying.has(id) }
+    invariant every k in 0..@midges.size { @midges[k].id == (old @midges)[k].id }
 
     from = flier.at
     flier.fly(stars, air.wind_at(from), edit dice)
@@ -78,6 +95,7 @@ pub fn Swarm.fly(
   @midges.retain(flier => colony.flying.has(flier.id))
   for (host, touch) in caught {
     invariant colony.has_only_fished_since(old colony)
+    invariant if (old self).is_registered_in(old colony) { @is_registered_in(colony) }
 
     @haul_in(edit colony, touch, host)
   }

@@ -28,6 +28,7 @@ pub type World {
   dice: Rng,
 }
   claim @stars.size == @colony.worms.size == population
+  claim @swarm.is_registered_in(@colony)
 
 pub fn World.new(seed: Int) -> World {
   var dice = random.new(seed)
@@ -152,9 +153,12 @@ fn World.hatch(edit self) {
 
 // A handful of midges bursts from a place.
 pub fn World.release_midges(edit self, at: Vec2) {
+  claim @swarm.midges.size == min(old @swarm.midges.size + handful, swarm.most_midges)
   claim identical(@colony.worms, old @colony.worms)
 
-  for _ in 0..handful {
+  for released in 0..handful {
+    invariant @swarm.midges.size == min(old @swarm.midges.size + released, swarm.most_midges)
+
     outward = direction(F32(@dice.float() * tau)) * F32(@dice.between(40, 260))
     @swarm.add(edit @colony, at, outward)
   }
@@ -162,8 +166,14 @@ pub fn World.release_midges(edit self, at: Vec2) {
   if at.y > space.water_y { @ripples.push(Ripple { at, size: 190 }) }
 }
 
-pub fn World.puff(edit self, at: Vec2, velocity: Vec2) { @air.puff(at, velocity) }
+pub fn World.puff(edit self, at: Vec2, velocity: Vec2) {
+  claim identical(@colony, old @colony)
+
+  @air.puff(at, velocity)
+}
 
 pub fn World.send_draft(edit self, is_rightward: Bool) {
+  claim identical(@colony, old @colony)
+
   @air.sweep(if is_rightward { 380 } else { -380 })
 }

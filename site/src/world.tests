@@ -86,6 +86,7 @@ fn hatch_of(world: World) -> Int {
   var still = world
   for _ in 0..100 * steps_per_second {
     still.hatch()
+    for flier in still.swarm.midges { still.colony.let_escape(flier.id) }
     still.swarm = Swarm()
   }
 
