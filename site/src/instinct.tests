@@ -164,3 +164,41 @@ test "a nearly empty larva keeps a glimmer, and neither spins nor sets out" (nat
   life.fast(60)
   expect life.mood() == :saving and life.body.spent == larva.Spending { light: 59 }
 }
+
+// The lamp that a contented weaver sets, with this reserve and this memory of meals.
+fn lamp_for(reserve: Energy, fullness: Int, goal: Spot? = none) -> Int {
+  waited = if goal is none { 0 } else { Nature.weaver.patience }
+  var memory = Memory { nature: :weaver, fullness, waited, goal }, dice = random.new(1)
+  var body = Larva(spot(500, 200), reserve)
+  memory.live(edit body, edit dice)
+  body.lamp
+}
+
+test "the lamp rises with the reserve and with recent meals, but a traveler keeps a glimmer" {
+  expect [100, 400, 700, 1000].map(reserve => lamp_for(reserve, 0)) == [1, 3, 5, 6]
+  expect [0, 300, 600, 1000].map(fullness => lamp_for(1000, fullness)) == [6, 8, 10, 12]
+  expect lamp_for(1000, 1000, goal: spot(600, 200)) == 1
+}
+
+test "a meal is half forgotten in half a minute" {
+  var life = Life(:weaver, 700)
+  life.eat()
+  life.fast(30)
+  expect 120 < life.memory.fullness < 150
+}
+
+test "a larva that's full of midges hardly bothers to spin" {
+  var full = Life(:weaver, 1000), unfed = Life(:weaver, 1000)
+  for _ in 0..4 { full.eat() }
+  full.fast(10)
+  unfed.fast(10)
+  expect full.body.spent.silk == 0 and unfed.body.spent.silk == 30
+}
+
+test "a larva sets out only if it has its travel fund" {
+  reserve = each(travel_fund - 1, travel_fund)
+  var life = Life(:rover, reserve)
+  life.memory.waited = Nature.rover.patience
+  life.fast(1)
+  expect (life.mood() == :creeping) == (reserve == travel_fund)
+}

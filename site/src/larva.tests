@@ -24,6 +24,15 @@ test "a lamp gutters as the reserve runs out, and an empty larva can do nothing"
   expect larva.lines == [3, 3, 3] and larva.spot == spot(500, 100)
 }
 
+test "a line grows from 3 beads to 26, and a midge is worth 260" {
+  var larva = Larva(spot(500, 100), 100)
+  for _ in 0..30 { larva.spin(2) }
+  expect larva.lines == [3, 3, 26] and larva.reserve == 31
+
+  larva.eat()
+  expect larva.reserve == 291
+}
+
 test "a full larva spills what it has no room for" {
   var larva = Larva(spot(500, 100), capacity - 10)
   larva.eat()

@@ -31,3 +31,34 @@ test "dark larvae draw no midges, however many there are" {
   places = arrivals(cluster(730, 48, 0) + cluster(1030, 24, 12))
   expect count_near(places, 730) < 15 and count_near(places, 1030) > 150
 }
+
+test "of two equal clusters, the nearer draws more midges" {
+  places = arrivals(cluster(880, 24, 6) + cluster(1230, 24, 6))
+  (near_ones, far_ones) = (count_near(places, 880), count_near(places, 1230))
+  expect near_ones > far_ones * 3 and far_ones > 5
+}
+
+test "a midge flies up to the roof even when nothing shines" {
+  expect arrivals([]).count(at => at.y < 400) > 250
+}
+
+test "a draft carries a midge along" {
+  var blown = Midge(0, vec2(880, 600), Vec2.zero()), calm = copy blown
+  var dice = random.new(1), same_dice = random.new(1)
+  for _ in 0..space.steps_per_second / 2 {
+    blown.fly([], vec2(-300, 0), edit dice)
+    calm.fly([], Vec2.zero(), edit same_dice)
+  }
+
+  expect blown.at.x < calm.at.x - 50
+}
+
+test "a midge is a lamp's guest only once it's near" {
+  bound = Midge { ..Midge(0, vec2(500, 400), Vec2.zero()), goal: vec2(500, 100), lure: 7 }
+  expect bound.host() is none and Midge { ..bound, at: vec2(500, 200) }.host() == 7
+}
+
+test "some midges stray where nothing shines, even with a lamp in sight" {
+  places = arrivals(cluster(880, 4, 12))
+  expect 60 < count_near(places, 880) < 240
+}

@@ -50,7 +50,7 @@ test "midges that find no line get away, and the air never holds too many" {
   var colony = Colony(), midges = Swarm(), dice = random.new(1)
   silk = Silk(colony, [])
   for _ in 0..most_midges + 5 { midges.add(edit colony, vec2(800, 700), Vec2.zero()) }
-  expect midges.midges.size == most_midges
+  expect midges.midges.size == most_midges == 700
 
   for _ in 0..27 * space.steps_per_second { midges.fly(edit colony, silk, [], Air(), edit dice) }
   expect midges.midges.is_empty() and colony.escaped == most_midges and colony.flying.size == 0
