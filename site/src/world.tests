@@ -24,6 +24,37 @@ test "a star keeps up with its larva as it creeps" {
   }
 }
 
+test "each star glows as its lamp does, and each thread hangs from its larva with its beads" {
+  var world = World(1)
+  world.run(20)
+
+  // The picture lags the accounts, so the larvae are held still while it catches up.
+  for _ in 0..8 * steps_per_second {
+    for id, edit star in world.stars { star.follow(world.colony.worms[id]) }
+    world.move_silk()
+  }
+
+  expect world.silk.threads.size == population * 3
+  for id, worm in world.colony.worms {
+    expect (world.stars[id].glow - F32(worm.body.lamp)).abs() < 0.01
+    spot = space.place_of(worm.body.spot)
+    for number in 0..3 {
+      hanging = world.silk.thread(colony.LineId { owner: id, number })
+      beads = (hanging.now.tip - hanging.now.anchor).length() / (4.4 * space.scale_at(spot))
+      expect hanging.line.owner == id and (hanging.now.anchor - spot).length() < 17
+      expect (beads - F32(worm.body.lines[number])).abs() < 0.2
+    }
+  }
+}
+
+test "an empty larva's star fades to nothing" {
+  var world = world_fed_to(0)
+  world.run(4)
+  for id, star in world.stars {
+    expect (star.glow < 0.01) == (world.colony.worms[id].body.lamp == 0)
+  }
+}
+
 test "left to itself, the colony stays mostly alight, and every way of living goes on" {
   set_time_limit(4m)
   var world = World(2)
@@ -106,6 +137,46 @@ test "as the world runs, more midges rise under a bright colony than under a dar
   bright.run(15)
   dark.run(15)
   expect bright.colony.hatched > dark.colony.hatched * 3 / 2 > 100
+}
+
+test "the world's hatch swells and ebbs as its time passes" {
+  var world = world_fed_to(0)
+  world.steps = 22 * steps_per_second
+  swollen = hatch_of(world)
+  world.steps = 67 * steps_per_second
+  expect swollen > hatch_of(world) * 2
+}
+
+test "the cave sends a mild draft of its own every 75 seconds, from each side in turn" {
+  var world = World(1)
+  for (second, speed) in [(37, 95.0), (112, -95.0)] {
+    (world.steps, world.air) = (second * steps_per_second, Air())
+    world.run(1)
+    expect world.air.gusts.map(gust => F64(gust.velocity.x)) == [speed, speed, speed]
+  }
+}
+
+test "the viewer's drafts and puffs blow the way that they're sent" {
+  is_rightward = each(true, false)
+  way: F32 = if is_rightward { 1 } else { -1 }
+  var swept = World(1), puffed = World(1)
+  swept.send_draft(is_rightward)
+  swept.run(3)
+  expect swept.air.wind_at(vec2(880 + way * 60, 90)).x * way > 300
+
+  puffed.puff(vec2(400, 200), vec2(way * 300, 0))
+  expect puffed.air.wind_at(vec2(400, 200)).x * way > 290
+}
+
+test "a tap finds the nearest lamp, and a handful of midges starts from the very place" {
+  var world = World(1)
+  for at in [vec2(0, 0), vec2(880, 200), vec2(1500, 900)] {
+    distance = (world.stars[world.nearest_to(at)].at - at).length()
+    expect world.stars.all(star => (star.at - at).length() >= distance)
+
+    world.release_midges(at)
+    expect world.swarm.midges.count(flier => flier.at == at) == handful
+  }
 }
 
 fn World.beads(self) -> Int { @colony.worms.sum(worm => worm.body.lines.sum()) }
