@@ -46,16 +46,18 @@ test "a knot costs nothing while it holds, and then all of the caught line and h
   expect row.tangles.scraps.map(scrap => scrap.owner) == [0] and row.tangles.stuck.size == 0
 }
 
-test "a knot draws both of its lines aside" {
-  var row = Row(2, spacing: 8)
-  was = row.silk
+test "a knot draws both of its lines toward each other" {
+  var row = Row(2, spacing: 8), free = Row(2, spacing: 8)
   row.knot_first_two(seconds: 10)
-  row.run(120)
+
+  // Later the tauter line takes the weight of both, and hangs nearly straight again.
+  row.run(10)
+  free.run(10)
   [knot] = row.tangles.knots else panic("the knot has gone")
   (caught, holder) = (row.silk.thread(knot.caught).now.tip, row.silk.thread(knot.holder).now.tip)
   expect (caught - holder).length() < 1
-  expect (caught.x - was.thread(knot.caught).now.tip.x).abs() > 2
-  expect (holder.x - was.thread(knot.holder).now.tip.x).abs() > 2
+  expect caught.x > free.silk.thread(knot.caught).now.tip.x + 3
+  expect holder.x < free.silk.thread(knot.holder).now.tip.x - 2
 }
 
 test "a knot that's pulled too far apart tears at once, at the same cost" {
