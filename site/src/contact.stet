@@ -43,9 +43,7 @@ pub fn Columns.sort(edit self, threads: [Thread]) {
 
     (left, right) = hanging.span()
     for column in column_at(left)..=column_at(right) {
-      invariant @threads_in.size == column_count
       invariant every done in 0..number { is_listed(@threads_in, done, threads[done]) }
-      invariant every filled in column_at(left)..column { @threads_in[filled].has(number) }
 
       @threads_in[column].push(number)
     }

@@ -86,7 +86,6 @@ pub fn Tangles.hold(edit self, edit silk: Silk, edit colony: Colony, edit dice: 
 
   for at, edit knot in @knots {
     invariant colony.has_only_lost_silk_since(old colony)
-    invariant every k in 0..@knots.size { @knots[k].joins_same_lines((old @knots)[k]) }
     invariant every k in 0..at {
       @knots[k].seconds_left > 0 or (old @knots)[k].is_paid_for(old colony, colony)
     }

@@ -117,6 +117,7 @@ fn World.take_turns(edit self) {
       )
     }
 
+    // The loop skips nobody whose turn it is.
     prove every other in id + 1..id + steps_per_second { not is_turn_of(other, @steps) }
     @colony.live(id, edit @dice)
   }
