@@ -16,25 +16,26 @@ Each visit finds a new colony. An address such as `/?cave=7` always starts from 
 
 ## The rules
 
-These are proved:
+These are proved. As with any claim, that says nothing of a call that panics.
 
 - **No energy appears or vanishes.** What a larva began with, plus 260 for each midge that it has eaten, is exactly its reserve, plus what it has spent on light, silk and crawling, plus what it spilled by being full.
-- **Everything is paid for from that reserve.** A second of light costs the lamp's brightness, a bead of line costs 3, and crawling costs the distance, across or down, whichever is more. A larva can't spin or crawl with energy that it doesn't have.
-- **An empty larva is dark,** and can't spin or move. After each second of its life, a larva is lit exactly if it has some energy left.
-- **A midge feeds only the owner of the first thread that it touches.** Given the touches of a step, the earliest wins. Its owner gets the whole meal, up to a full reserve, and no other larva changes at all. Finding the touches is only tested.
-- **Every midge is accounted for.** The number that have hatched is the number in the air, plus those that got away, plus all the larvae's meals. A midge that has been eaten or has got away can't be caught.
-- **A larva judges a spot by its own catches.** A catch ends any journey, and the larva then stays put for as long as its patience lasts. One larva's catch, or a second of its life, leaves every other's memory as it was.
+- **Everything is paid for from that reserve.** In each second, it falls by exactly the lamp's brightness, plus 3 for each bead that a line has gained, plus the distance moved, across or down, whichever is more. A larva can't spin or crawl with energy that it doesn't have, and gets nothing back for silk that it loses.
+- **Each larva lives one second in every 60 steps of the world.** In between it spends nothing, gains no silk and stays where it is. That the page takes 60 steps a second is only tested.
+- **An empty larva is dark,** and can't spin or move. After each second of its life, a larva is lit exactly if it has some energy left. That the picture follows its lamp is only tested.
+- **A midge feeds only the owner of the first thread that it touches.** Given the touches of a step, the earliest wins. Its owner gets the whole meal, up to a full reserve, and no other larva changes at all. Touches are never looked for in a stale index of the threads. The search itself is only tested.
+- **Every midge is accounted for.** The number that have hatched is the number in the air, plus those that got away, plus all the larvae's meals. The midges that the world moves are exactly those that are counted as in the air, and are never more than 700. A midge that has been eaten or has got away can't be caught.
+- **A larva judges a spot by its own catches.** Only its own catches and its own seconds change its memory, and what it does with a second depends on nothing but itself and chance. A catch ends any journey, and the larva then stays put for as long as its patience lasts. It only sets out for somewhere within 70 of where it is, or within 20 of its last catch. That it does set out, and does go back, is only tested.
+- **A knot that comes undone costs both owners silk,** and nothing else. The caught line is cut to its stub of 3 beads, and the holder loses at least half, or all but its stub. That knots form and end, and that they cost no more than this, is only tested.
 
-The types also keep each larva on the roof and each line from 3 to 26 beads long, so even a dark larva has something to fish with.
+The types also keep each larva on the roof and each line from 3 to 26 beads long, so even a dark larva has something to fish with. Indexes and overflow aren't all proved safe, and those that aren't are checked at run time.
 
 These are only tested:
 
-- Each larva is given one second of life for each second that passes.
-- A well-fed larva shines brighter. A hungry *beacon* turns up its lamp, a hungry *weaver* spins longer lines, and a larva that runs out of patience creeps away, which a *rover* does soonest.
+- A midge can't cross a thread without touching it, even if it's the thread that moves or turns. In two caves, for 30 seconds of drafts and knots, every midge is compared with a slow model that tries every thread: none slips through, tangled lines catch, and the first thread's owner is fed. A midge that's caught in the very step when it picks a new lamp is only checked for feeding the line that's hauled in.
+- A well-fed larva shines brighter. A hungry *beacon* turns up its lamp, a hungry *weaver* spins longer lines, and a larva that runs out of patience creeps away, which a *rover* does soonest. One that has strayed from its last catch heads back there one time in three.
 - Midges are drawn by a cluster's combined glow, and not by dark larvae. More hatch when the colony is bright.
-- A midge can't cross a thread without touching it, even if it's the thread that moves.
-- A catch uses up the line that made it. Drafts knot lines together, and a knot costs its owners silk.
-- Left alone for five minutes, the one colony that's tried stays more than three quarters alight.
+- Each thread hangs from its own larva, as long as its beads make it. A catch uses up the line that made it. Drafts knot neighbors' lines together.
+- Left alone, each of the seven colonies that are tried is more than three quarters alight after five minutes. Over a longer time some dip below that, and two of the darkest stay above two thirds for half an hour. A colony that's wholly dark is relit by stray midges.
 - The picture shows lamps, bodies, lines, midges, catches, tangles, falling silk, spray, ripples, reflections and the chart where the world has them, and the page's figures agree with the world's. Those tests run on Chromium's software GPU, so the frame rate on a real one hasn't been measured.
 
 Where the brief was silent: a dark larva doesn't die, and waits for a lucky midge. A tangled line still catches. If a midge touches two lines in the same thousandth of a step, one of them gets all of it. No more than 700 midges fly at once.
@@ -47,6 +48,7 @@ It's all in site/src.
 |-|-|
 | roof, larva, instinct, colony | The rules, in whole numbers, with their claims. Other files can change a larva only through these. |
 | world, founding, stars, thread, silk, contact, midge, swarm, air, tangles, ripples | What moves, sixty steps a second, on the CPU. Start with world.stet. |
+| crossings.tests, catches.tests | The slow model of touches, and the whole world checked against it. |
 | paint/ | The shaders. painter.stet has the passes. There are no images or meshes. |
 | app, viewer, pointer, camera, controls, card, guide, census, portrait, chart | The page, and what it tells the viewer. |
 

@@ -41,6 +41,8 @@ pub fn Tangles.new() -> Tangles { Tangles {} }
 pub fn Tangles.tie(edit self, silk: Silk, air: Air, edit dice: Rng) {
   proved require silk.is_settled()
 
+  claim every k in 0..old @knots.size { k < @knots.size and identical(@knots[k], (old @knots)[k]) }
+
   if air.gusts.is_empty() { return }
 
   for hanging in silk.threads {
@@ -110,6 +112,8 @@ fn scrap_of(cut: Thread, edit dice: Rng) -> Scrap {
 }
 
 pub fn Tangles.drop_scraps(edit self, air: Air, edit ripples: List<Ripple>) {
+  claim identical(@knots, old @knots)
+
   for edit scrap in @scraps {
     scrap.fall(air.wind_at(scrap.curve.bend))
     if scrap.has_landed() { ripples.push(Ripple { at: scrap.curve.tip, size: 60 }) }
