@@ -1,5 +1,5 @@
 import shading { Vec2, vec2 }
-import test_tabs { css, open_tab, wait }
+import test_tabs { BrowserTab, css, open_tab, wait }
 import ./chart
 import ./portrait
 import ./tabs {
@@ -281,6 +281,27 @@ test "the chart joins bright lamps with lines, and names them where they are" {
   wait(35ms)
   expect tab.count(css(".names li")) == 0
     and middles.sum(at => Int(color_in_cave(tab, at).r)) == before
+}
+
+test "an address names its cave whatever else it has, and only by `cave`" {
+  set_time_limit(10m)
+  tab = open_cave()
+  tab.set_gpu_drawing(false)
+  first = eel_at(tab, "/?cave=1")
+  for address in ["/?cave=1&from=a-friend", "/?cave=1#roof", "/?concave=2&cave=1"] {
+    expect eel_at(tab, address) == first
+  }
+
+  expect eel_at(tab, "/?cave=2") != first and eel_at(tab, "/?concave=1") != first
+}
+
+// Where the first constellation is, which tells one colony from another.
+fn eel_at(tab: BrowserTab, address: Str) -> Text {
+  tab.visit(address)
+  wait(50ms)
+  tab.click("Star chart")
+  wait(20ms)
+  tab.attribute(css(".names li", text: "The Eel"), "style") else panic("it has no place")
 }
 
 test "the guide explains the cave and lists the keys" {
