@@ -2,6 +2,7 @@
 import browser
 import gpu
 import graphics
+import router
 import ./controls { Controls }
 import ./paint/marks { Mark }
 import ./paint/painter { Painter }
@@ -28,10 +29,7 @@ task find_gpu {
 }
 
 // Each visit finds a new colony, unless the address names one, as in /?cave=7.
-fn choose_cave() -> Int {
-  (_, named) = Window.address().cut_text("cave=")
-  named?.to_int() else Random.below(1_000_000)
-}
+fn choose_cave() -> Int { router.query("cave")?.to_int() else Random.below(1_000_000) }
 
 fn marks_on(world: World) -> List<Mark> {
   var wanted = if viewer.sky is some(chart) { marks.of_chart(chart, world.stars) } else { [] }
