@@ -1,10 +1,10 @@
 import shading { Vec2, vec2 }
-import test_tabs { BrowserTab, css, open_tab, wait }
+import test_tabs { BoundingBox, BrowserTab, css, open_tab, wait }
 import ./chart
 import ./portrait
 import ./tabs {
-  blue_along, color_in_cave, colors_around, drag_in_cave, figure, figures, is_amber, is_amber_near,
-  lilac_in, loner_in, open_cave, pause_after, skip, tap_in_cave, twin,
+  blue_along, color_in_cave, colors_around, drag_in_cave, eel_in, figure, figures, is_amber,
+  is_amber_near, lilac_in, loner_in, open_cave, pause_after, skip, tap_in_cave, twin,
 }
 
 with test_tabs
@@ -273,7 +273,7 @@ test "the chart joins bright lamps with lines, and names them where they are" {
   expect middles.size > 20
     and middles.sum(at => Int(color_in_cave(tab, at).r)) > before + middles.size * 50
   expect tab.texts(css(".names li")) == sky.figures.map(named => named.name)
-  label = tab.bounding_box(css(".names li", text: "The Eel"))
+  label = eel_in(tab)
   expect (label.x + label.width / 2 - F64(sky.figures[0].label_at.x) / 2).abs() < 1.0
   expect (label.y - F64(sky.figures[0].label_at.y) / 2).abs() < 1.0
 
@@ -295,13 +295,12 @@ test "an address names its cave whatever else it has, and only by `cave`" {
   expect eel_at(tab, "/?cave=2") != first and eel_at(tab, "/?concave=1") != first
 }
 
-// Where the first constellation is, which tells one colony from another.
-fn eel_at(tab: BrowserTab, address: Str) -> Text {
+fn eel_at(tab: BrowserTab, address: Str) -> BoundingBox {
   tab.visit(address)
   wait(50ms)
   tab.click("Star chart")
   wait(20ms)
-  tab.attribute(css(".names li", text: "The Eel"), "style") else panic("it has no place")
+  eel_in(tab)
 }
 
 test "the guide explains the cave and lists the keys" {

@@ -1,5 +1,5 @@
-import test_tabs { BrowserTab, css, wait }
-import ./tabs { open_cave }
+import test_tabs { BoundingBox, BrowserTab, wait }
+import ./tabs { eel_in, open_cave, tap_in_cave, twin }
 
 with test_tabs
 
@@ -9,4 +9,29 @@ test "the keys still zoom after a button has been clicked" {
   tab.click("Pause")
   tab.press("+")
   expect tab.is_visible("Zoom out")
+}
+
+// The views that these keys go through, which end with the whole cave again.
+fn tour(tab: BrowserTab) -> List<BoundingBox> {
+  ["+", "+", "left", "up", "right", "down", "-", "-"].map(key => {
+    tab.press(key)
+    eel_in(tab)
+  })
+}
+
+test "each key moves the view in the same way, whichever button has the focus" {
+  set_time_limit(10m)
+  tab = open_cave()
+  tab.set_gpu_drawing(false)
+  for key in ["p", "c"] { tab.press(key) }
+  tap_in_cave(tab, twin().stars[0].at)
+  wait(35ms)
+  views = tour(tab)
+  for k in 1..views.size { expect views[k] != views[k - 1] }
+
+  buttons = Action.all.filter(action => action != :pull_back).map(action => "{action.label}")
+  for button in buttons + ["Stop watching"] {
+    tab.focus(button)
+    expect tour(tab) == views
+  }
 }

@@ -1,6 +1,6 @@
 // Helpers that open the cave in a tab with a GPU, and look at its picture.
 import shading { Vec2, vec2 }
-import test_tabs { BrowserTab, TestColor, css, open_blank_tab, wait }
+import test_tabs { BoundingBox, BrowserTab, TestColor, css, open_blank_tab, wait }
 import ./thread
 import ./world { World }
 
@@ -90,6 +90,11 @@ pub fn figures(tab: BrowserTab) -> List<Text> { tab.texts(css(".figures li")) }
 // The number at the start of one of the figures.
 pub fn figure(tab: BrowserTab, position: Int) -> Int {
   figures(tab)[position].cut(' ').0.to_int() else panic("a figure has no number")
+}
+
+// Where the first constellation's name is, which tells one colony or one view from another.
+pub fn eel_in(tab: BrowserTab) -> BoundingBox {
+  tab.bounding_box(css(".names li", text: "The Eel"))
 }
 
 // The same world that a tab has when it has just been opened, which is three frames in.
