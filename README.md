@@ -5,7 +5,7 @@ Four hundred and twenty glowworms hang sticky lines from a cave roof, and shine 
 - **Tap** to release midges. They can relight a patch that has gone dark.
 - **Drag** to send a draft. Lines knot into lilac garlands, which are later cut away and fall into the river.
 - **Tap a lamp,** or press Watch, to read one larva's accounts.
-- **Scroll or pinch** to look closer. The arrow keys, two fingers or a drag with Shift move the view.
+- **Scroll or pinch** to look closer, or press `+` and `-`. The arrow keys, two fingers or a drag with Shift move the view.
 - **Chart** names the constellations as they form, and **Hurry** runs time six times as fast. `?` lists the keys.
 
 Each visit finds a new colony. An address such as `/?cave=7` always starts from the same one.

@@ -44,11 +44,17 @@ pub fn press_key(event: KeyEvent) {
     perform(action)
   } else if event.key == "Escape" {
     viewer.stop_watching()
-  } else if gestures.key(event, 1000.0, 1000.0) is some(motion) {
-    to = vec2(F32(motion.x), F32(motion.y))
-    from = to - vec2(F32(motion.dx), F32(motion.dy))
-    viewer.drag_view(from / 1000, to / 1000, F32(motion.scale))
+  } else {
+    move_view(event)
   }
+}
+
+// `gestures.key` leaves a focused control its keys, but no button here has a use for these.
+fn move_view(event: KeyEvent) {
+  motion = gestures.key(KeyEvent { ..event, target_is_self: true }, 1000.0, 1000.0) else return
+  to = vec2(F32(motion.x), F32(motion.y))
+  from = to - vec2(F32(motion.dx), F32(motion.dy))
+  viewer.drag_view(from / 1000, to / 1000, F32(motion.scale))
 }
 
 pub view Controls() {
