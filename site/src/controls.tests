@@ -35,3 +35,11 @@ test "each key moves the view in the same way, whichever button has the focus" {
     expect tour(tab) == views
   }
 }
+
+test "the cave stays paused while P is held" {
+  set_time_limit(10m)
+  tab = open_cave()
+  tab.key_down("p")
+  tab.key_repeat("p")
+  expect tab.attribute("Pause", "aria-pressed") == "true"
+}
