@@ -41,7 +41,7 @@ fn perform(action: Action) {
 
 pub fn press_key(event: KeyEvent) {
   if @listener.press(event, commands) is some(action) {
-    perform(action)
+    if not event.repeat { perform(action) }
   } else if event.key == "Escape" {
     viewer.stop_watching()
   } else {

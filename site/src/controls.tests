@@ -1,4 +1,4 @@
-import test_tabs { BoundingBox, BrowserTab, css, wait }
+import test_tabs { BoundingBox, BrowserTab, wait }
 import ./tabs { eel_in, open_cave, tap_in_cave, twin }
 
 with test_tabs
@@ -44,20 +44,22 @@ test "the cave stays paused while P is held" {
   expect tab.attribute("Pause", "aria-pressed") == "true"
 }
 
+// The guide is left out, since no key reaches the cave once it's open.
 test "a shortcut that's held does nothing more than it did when it was pressed" {
   set_time_limit(10m)
   tab = open_cave()
   tab.set_gpu_drawing(false)
-  for action in Action.all {
+  for action in Action.all.filter(action => action != :explain) {
     tab.key_down(action.key)
     wait(20ms)
 
     // In a paused cave, nothing changes unless a key changes it.
-    if tab.attribute(css("[aria-label=Pause]"), "aria-pressed") == "false" { tab.click("Pause") }
+    if action != :pause { tab.press("p") }
     pressed = tab.screen()
     tab.key_repeat(action.key)
     wait(20ms)
     expect tab.screen() == pressed
     tab.key_up(action.key)
+    tab.press("p")
   }
 }
