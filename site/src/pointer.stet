@@ -10,6 +10,9 @@ const puff_spacing = 22.0
 // Even the slowest drag blows this hard.
 const gentlest: F32 = 170
 
+// A finger and a pen's tip count as this button too.
+const main_button = 0
+
 var pointers = Pointers.new()
 var last_puff: PointerEvent? = none
 
@@ -20,8 +23,11 @@ fn in_window(x: F64, y: F64, event: PointerEvent) -> Vec2 {
 fn in_cave(event: PointerEvent) -> Vec2 { viewer.lens.place_at(in_window(event.x, event.y, event)) }
 
 pub fn press(event: PointerEvent) {
+  if event.button != main_button { return }
   @pointers.press(event)
-  @last_puff = event
+
+  // A second finger makes it a pinch, even if neither has moved yet.
+  @last_puff = if @pointers.count() == 1 { event } else { none }
 }
 
 pub fn move(event: PointerEvent) {
