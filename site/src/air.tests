@@ -27,3 +27,15 @@ test "a draft crosses from one side to the other" {
   air.wait(4)
   expect air.wind_at(vec2(180, 90)).length() < 5 and air.wind_at(vec2(1700, 90)).x > 250
 }
+
+test "a draft still crosses if the viewer waves quickly for a second" {
+  var air = Air()
+  air.sweep(380)
+  for step in 0..space.steps_per_second {
+    air.puff(vec2(F32(step) * 22, 900), vec2(400, 0))
+    air.step()
+  }
+
+  air.wait(4)
+  expect air.wind_at(vec2(1700, 90)).x > 250
+}
