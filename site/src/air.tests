@@ -39,3 +39,28 @@ test "a draft still crosses if the viewer waves quickly for a second" {
   air.wait(4)
   expect air.wind_at(vec2(1700, 90)).x > 250
 }
+
+// Each wave is so many puffs in one step, too low over the river to reach the roof.
+test "waving over the river never changes the wind on the roof" (
+  waves: List<(u8, i16)>,
+  head_start: u8,
+  is_mild: Bool,
+  is_rightward: Bool,
+) {
+  var waved = Air()
+  strength: F32 = if is_mild { 95 } else { 380 }
+  waved.sweep(if is_rightward { strength } else { -strength })
+  for _ in 0..head_start { waved.step() }
+
+  var left_alone = copy waved
+  for (puffs, speed) in waves {
+    for _ in 0..puffs { waved.puff(vec2(880, 900), vec2(F32(speed), 0)) }
+    waved.step()
+    left_alone.step()
+  }
+
+  for k in 0..12 * 3 {
+    at = vec2(F32(k / 3) * 160, F32(k % 3) * 250)
+    expect waved.wind_at(at) == left_alone.wind_at(at)
+  }
+}
