@@ -45,8 +45,13 @@ pub fn Air.wind_at(self, at: Vec2) -> Vec2 {
   vec2(sin(F32(@time) * 0.7 - at.x * 0.006 + at.y * 0.011) * 4, 0) + blowing_at(@gusts, at)
 }
 
+// If there's no room, the gust that's nearest its end goes, which is seldom the oldest.
 fn Air.add(edit self, gust: Gust) {
-  if @gusts.size == most_gusts { _ = @gusts.remove(0) }
+  if @gusts.size == most_gusts {
+    @gusts.sort_by(other => other.age - other.lifetime)
+    _ = @gusts.pop()
+  }
+
   @gusts.push(gust)
 }
 
