@@ -1,8 +1,8 @@
 import random
 import shading { vec2 }
-import ./colony { LineId }
+import ./colony { Colony, LineId }
 import ./crossings
-import ./helpers { star_at }
+import ./helpers { spot, star_at }
 
 // It hangs straight down from (x, y), and is 88 long.
 fn thread_at(owner: Size, x: F32, y: F32) -> Thread {
@@ -107,4 +107,17 @@ test "a piece is first touched when the slow model says, however it tumbles" (se
     expect crossings.moments_over_origin(upper, lower, 0.02)
       .any(near => (near - moment).abs() < 0.001)
   }
+}
+
+// The owner that's fed by a midge that makes this move.
+fn winner(threads: [Thread], from: Vec2, to: Vec2) -> Size? {
+  var neighbors = Colony()
+  for _ in threads { neighbors.settle(spot(500, 100), 0, :weaver) }
+  midge = neighbors.hatch()
+  neighbors.award(midge, touches_of(threads, from, to))?.line.owner
+}
+
+test "of two threads that hang a hair apart, the one that's touched first wins" {
+  threads = [thread_at(0, 501.003, 100), thread_at(1, 501.001, 100)]
+  expect winner(threads, vec2(500, 150), vec2(504, 150)) == 1
 }
