@@ -121,3 +121,20 @@ test "of two threads that hang a hair apart, the one that's touched first wins" 
   threads = [thread_at(0, 501.003, 100), thread_at(1, 501.001, 100)]
   expect winner(threads, vec2(500, 150), vec2(504, 150)) == 1
 }
+
+// The threads are near the cave's edge, where an F32 can tell places this close apart.
+test "the nearer of two threads wins, from either side and however little nearer it is" (
+  place: u8,
+  gap: u8,
+  is_nearer_listed_first: Bool,
+  is_from_left: Bool,
+) {
+  left = 1 + F32(place) / 256
+  right = left + (F32(gap) + 1) / 20_000
+  (near, far) = if is_from_left { (left, right) } else { (right, left) }
+  (first, second) = if is_nearer_listed_first { (near, far) } else { (far, near) }
+  (start, end) = (vec2(0.5, 150), vec2(3.5, 150))
+  threads = [thread_at(0, first, 100), thread_at(1, second, 100)]
+  fed = if is_from_left { winner(threads, start, end) } else { winner(threads, end, start) }
+  expect fed == if is_nearer_listed_first { 0 } else { 1 }
+}
