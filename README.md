@@ -38,7 +38,7 @@ These are only tested:
 - Left alone, each of the seven colonies that are tried is more than three quarters alight after five minutes. Over a longer time some dip below that, and two of the darkest stay above two thirds for half an hour. A colony that's wholly dark is relit by stray midges.
 - The picture shows lamps, bodies, lines, midges, catches, tangles, falling silk, spray, ripples, reflections and the chart where the world has them, and the page's figures agree with the world's. Those tests run on Chromium's software GPU, so the frame rate on a real one hasn't been measured.
 
-Where the brief was silent: a dark larva doesn't die, and waits for a lucky midge. A tangled line still catches. If a midge touches two lines in the same thousandth of a step, one of them gets all of it. No more than 700 midges fly at once.
+Where the brief was silent: a dark larva doesn't die, and waits for a lucky midge. A tangled line still catches. If a midge touches two lines at the same instant, as nearly as F32s can tell, one of them gets all of it. No more than 700 midges fly at once.
 
 ## The code
 

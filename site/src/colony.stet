@@ -47,8 +47,8 @@ pub spec fn has_only_fished(before: Glowworm, after: Glowworm) -> Bool {
 
 pub data LineId { owner: Size, number: LineNumber }
 
-// A midge's contact with a line. `moment` says how far through the step it happened, and `along`
-// how far down the line, both in thousandths.
+// A midge's contact with a line. `moment` says how far through the step it happened, in millionths,
+// and `along` how far down the line, in thousandths.
 pub data Touch { line: LineId, moment: Int, along: Int }
 
 // Each midge is known by its place in the order of hatching.

@@ -73,11 +73,14 @@ fn add_touches(edit found: List<Touch>, hanging: Thread, move: Move) {
     lower = Move { from: hanging.before.joint(piece + 1), to: hanging.now.joint(piece + 1) }
     (moment, down_piece) = crossing(move, upper, lower) else continue
     along = (F32(piece) + down_piece) / F32(piece_count)
-    found.push(Touch { line: hanging.line, moment: thousandths(moment), along: thousandths(along) })
+    found.push(Touch { line: hanging.line, moment: millionths(moment), along: thousandths(along) })
   }
 }
 
 fn thousandths(fraction: F32) -> Int { (fraction * 1000).to_int_clamped(0, 1000) }
+
+// This is finer than the search for a crossing is, so it makes no ties of its own.
+fn millionths(fraction: F32) -> Int { (fraction * 1_000_000).to_int_clamped(0, 1_000_000) }
 
 fn Move.at(self, moment: F32) -> Vec2 { @from.mix(@to, moment) }
 

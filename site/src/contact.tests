@@ -19,8 +19,10 @@ test "touches say when in the move, and where on the thread, they happened" {
   threads = [thread_at(0, 503, 100), thread_at(1, 501, 120)]
   [far, near] =
     touches_of(threads, vec2(500, 150), vec2(504, 150)) else panic("expected two touches")
-  expect near.line.owner == 1 and (near.moment - 250).abs() <= 1 and (near.along - 341).abs() <= 1
-  expect far.line.owner == 0 and (far.moment - 750).abs() <= 1 and (far.along - 568).abs() <= 1
+  expect near.line.owner == 1 and (near.moment - 250_000).abs() <= 20
+  expect (near.along - 341).abs() <= 1
+  expect far.line.owner == 0 and (far.moment - 750_000).abs() <= 20
+  expect (far.along - 568).abs() <= 1
 }
 
 test "passing over, under or beside a thread isn't a touch" {
