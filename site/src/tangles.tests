@@ -90,3 +90,18 @@ test "a line's tip is in one knot at a time, and can be caught again once it's f
   // Each knot leaves one scrap, and there are only 24 lines.
   expect row.tangles.scraps.size > 24
 }
+
+// Whether a midge that flies across the row at this height touches a line.
+fn Row.is_touched(self, line: LineId, y: F32) -> Bool {
+  @silk.touches(Move { from: vec2(450, y), to: vec2(550, y) }).any(touch => touch.line == line)
+}
+
+test "a line that has been cut from a knot catches nothing below its stub" {
+  var row = Row(2, spacing: 8)
+  row.knot_first_two(seconds: 1)
+  row.run(62)
+  expect row.tangles.scraps.size == 1
+
+  cut = LineId { owner: 0, number: 0 }
+  expect row.is_touched(cut, y: 110) and not row.is_touched(cut, y: 130)
+}
