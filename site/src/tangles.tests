@@ -105,3 +105,36 @@ test "a line that has been cut from a knot catches nothing below its stub" {
   cut = LineId { owner: 0, number: 0 }
   expect row.is_touched(cut, y: 110) and not row.is_touched(cut, y: 130)
 }
+
+// All the silk that's hanging or has fallen.
+fn Row.silk_length(self) -> F32 {
+  var total: F32 = 0
+  for hanging in @silk.threads { total += hanging.length }
+  for scrap in @tangles.scraps { total += scrap.length }
+
+  total
+}
+
+test "however lines are knotted and torn, no silk both falls and goes on hanging" {
+  var row = Row(8, spacing: each(3, 6, 14, 25))
+  speed: F32 = each(250, 500)
+  for step in 0..30 * space.steps_per_second {
+    if step % 70 == 0 {
+      row.air.puff(vec2(540, 190), vec2(if step % 140 == 0 { speed } else { -speed }, 0))
+    }
+
+    (length, fallen) = (row.silk_length(), copy row.tangles.scraps.size)
+    row.run(1)
+    expect row.silk_length() < length + 0.01
+
+    // What falls begins where what's left of its line ends.
+    for scrap in row.tangles.scraps[fallen..] {
+      expect row.silk.threads.any(hanging => {
+        hanging.line.owner == scrap.owner
+          and (hanging.now.tip - scrap.curve.anchor).length() < most_stretch
+      })
+    }
+  }
+
+  expect row.tangles.scraps.size > 0
+}
