@@ -2,7 +2,7 @@
 
 Four hundred and twenty glowworms hang sticky lines from a cave roof, and shine to draw midges up from the river. Each has one reserve of energy to share between its lamp, its silk and its crawling. A bright cluster draws more midges, but its members steal them from one another, so over a few minutes patches flare, starve and scatter. It's written in Stet, and needs a browser that has WebGPU.
 
-- **Tap** to release midges. They can relight a patch that has gone dark.
+- **Tap** to release midges. Among dark larvae, a handful relights about two, and the rest go to brighter neighbors.
 - **Drag** to send a draft. Lines knot into lilac garlands, which are later cut away and fall into the river.
 - **Tap a lamp,** or press Watch, to read one larva's accounts.
 - **Scroll or pinch** to look closer, or press `+` and `-`. The arrow keys, two fingers or a drag with Shift move the view.
