@@ -1,10 +1,11 @@
 // All of the colony's threads.
+import shading { Vec2 }
 import ./air { Air }
 import ./colony { Colony, LineId, Touch }
 import ./contact { Columns, Move }
 import ./larva { line_count }
 import ./stars { Star }
-import ./thread { Thread }
+import ./thread { Curve, Thread }
 
 pub type Silk { pub readonly threads: List<Thread>, columns: Columns }
 
@@ -46,13 +47,20 @@ pub fn Silk.swing(edit self, colony: Colony, stars: [Star], air: Air) {
   }
 }
 
-// Pulls the tip of one thread and a point on another toward each other, and returns the gap that
-// there was between them.
-pub fn Silk.draw_together(edit self, caught: LineId, holder: LineId, along: F32) -> F32 {
-  gap = @thread(holder).now.point(along) - @thread(caught).now.tip
+// The way from the tip of one thread to a point on another.
+pub fn Silk.gap(self, caught: LineId, holder: LineId, along: F32) -> Vec2 {
+  @thread(holder).now.point(along) - @thread(caught).now.tip
+}
+
+// Pulls that tip and that point toward each other.
+pub fn Silk.draw_together(edit self, caught: LineId, holder: LineId, along: F32) {
+  gap = @gap(caught, holder, along)
   @threads[position_of(caught)].pull(1, gap * 0.6)
   @threads[position_of(holder)].pull(along, gap * -0.4)
-  gap.length()
+}
+
+pub fn Silk.snip(edit self, line: LineId, stars: [Star]) -> (Curve, F32)? {
+  @threads[position_of(line)].snip(stars[line.owner])
 }
 
 // Call this once the threads have all moved, and before asking for touches.

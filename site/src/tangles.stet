@@ -8,7 +8,8 @@ import ./larva { shortest_line }
 import ./ripples { Ripple }
 import ./silk { Silk }
 import ./space { step_seconds }
-import ./thread { Curve, Thread }
+import ./stars { Star }
+import ./thread { Curve }
 
 // A thread has to be whipping about at this speed to wrap around another.
 const whipping_speed: F32 = 60
@@ -77,7 +78,13 @@ spec fn Knot.is_paid_for(self, before: Colony, after: Colony) -> Bool {
 }
 
 // Holds each knot together. When one tears, or its larvae give up on it, both lose silk.
-pub fn Tangles.hold(edit self, edit silk: Silk, edit colony: Colony, edit dice: Rng) {
+pub fn Tangles.hold(
+  edit self,
+  edit silk: Silk,
+  edit colony: Colony,
+  stars: [Star],
+  edit dice: Rng,
+) {
   // No knot comes undone for nothing.
   claim every tied in old @knots {
     @knots.any(kept => kept.joins_same_lines(tied)) or tied.is_paid_for(old colony, colony)
@@ -92,12 +99,18 @@ pub fn Tangles.hold(edit self, edit silk: Silk, edit colony: Colony, edit dice: 
       @knots[k].seconds_left > 0 or (old @knots)[k].is_paid_for(old colony, colony)
     }
 
-    gap = silk.draw_together(knot.caught, knot.holder, knot.along)
+    gap = silk.gap(knot.caught, knot.holder, knot.along).length()
     knot.seconds_left = if gap > most_stretch { 0 } else { knot.seconds_left - step_seconds }
-    if knot.seconds_left > 0 { continue }
+    if knot.seconds_left > 0 {
+      silk.draw_together(knot.caught, knot.holder, knot.along)
+      continue
+    }
 
     _ = @stuck.swap_remove(knot.caught)
-    @scraps.push(scrap_of(silk.thread(knot.caught), edit dice))
+    if silk.snip(knot.caught, stars) is some((curve, length)) {
+      @scraps.push(scrap_of(curve, length, knot.caught.owner, stars, edit dice))
+    }
+
     colony.cut(knot.caught, shortest_line)
     colony.cut(knot.holder, max(colony.beads(knot.holder) / 2, shortest_line))
   }
@@ -105,10 +118,10 @@ pub fn Tangles.hold(edit self, edit silk: Silk, edit colony: Colony, edit dice: 
   @knots.retain(knot => knot.seconds_left > 0)
 }
 
-fn scrap_of(cut: Thread, edit dice: Rng) -> Scrap {
+fn scrap_of(curve: Curve, length: F32, owner: Size, stars: [Star], edit dice: Rng) -> Scrap {
   // What hung overhead falls close to the viewer.
-  splash_y = space.water_y + 10 + max(460 - cut.now.anchor.y, 0) * (0.3 + F32(dice.float()) * 0.2)
-  Scrap { curve: cut.now, length: cut.length, owner: cut.line.owner, splash_y }
+  splash_y = space.water_y + 10 + max(460 - stars[owner].at.y, 0) * (0.3 + F32(dice.float()) * 0.2)
+  Scrap { curve, length, owner, splash_y }
 }
 
 pub fn Tangles.drop_scraps(edit self, air: Air, edit ripples: List<Ripple>) {

@@ -20,7 +20,7 @@ fn Row.run(edit self, steps: Int) {
   for _ in 0..steps {
     @air.step()
     @silk.swing(@colony, @stars, @air)
-    @tangles.hold(edit @silk, edit @colony, edit @dice)
+    @tangles.hold(edit @silk, edit @colony, @stars, edit @dice)
     @silk.settle()
     @tangles.tie(@silk, @air, edit @dice)
   }
@@ -82,12 +82,15 @@ test "a larva's own lines never knot together" {
 
 test "a line's tip is in one knot at a time, and can be caught again once it's free" {
   var row = Row(8, spacing: 6)
+  spun = copy row.colony
   for round in 0..60 {
+    // Stubs are too short to knot much, so the larvae get their beads back.
+    row.colony = spun
     row.whip(round)
     expect Set.of(row.tangles.knots.map(knot => knot.caught)).size == row.tangles.knots.size
   }
 
-  // Each knot leaves one scrap, and there are only 24 lines.
+  // Each knot leaves one scrap at most, and there are only 24 lines.
   expect row.tangles.scraps.size > 24
 }
 

@@ -1,7 +1,7 @@
 // One fishing line, as it hangs and swings. The colony says how many beads it has.
 import shading { Vec2, mix, vec2 }
 import ./colony { LineId }
-import ./larva { Beads }
+import ./larva { Beads, shortest_line }
 import ./space { step_seconds }
 import ./stars { Star }
 
@@ -25,6 +25,15 @@ pub fn Curve.point(self, along: F32) -> Vec2 {
 }
 
 pub fn Curve.joint(self, number: Int) -> Vec2 { @point(F32(number) / F32(piece_count)) }
+
+// The two parts that it has on either side of a point.
+fn Curve.above(self, along: F32) -> Curve {
+  Curve { anchor: @anchor, bend: @anchor.mix(@bend, along), tip: @point(along) }
+}
+
+fn Curve.below(self, along: F32) -> Curve {
+  Curve { anchor: @point(along), bend: @bend.mix(@tip, along), tip: @tip }
+}
 
 // The corners of a box that the whole curve is inside.
 fn Curve.least(self) -> Vec2 { @anchor.min(@bend).min(@tip) }
@@ -68,6 +77,20 @@ pub fn Thread.pull(edit self, along: F32, shift: Vec2) {
   slack_bend = @now.bend + shift * (1 - along) * along
   @now.bend = within(within(slack_bend, pulled_tip, @length / 2), @now.anchor, @length / 2)
   @now.tip = within(pulled_tip, @now.bend, @length / 2)
+}
+
+// Cuts it back to its stub at once, and returns the part that comes off, with its length. This is
+// none if there isn't half a bead to cut.
+pub fn Thread.snip(edit self, owner: Star) -> (Curve, F32)? {
+  stub = length_of(shortest_line, owner)
+  if @length - stub < bead_spacing * owner.scale / 2 { return none }
+
+  along = stub / @length
+  offcut = (@now.below(along), @length - stub)
+
+  // Where it was a step ago is cut too, or its tip would seem to have swept up the whole line.
+  (@now, @before, @length) = (@now.above(along), @before.above(along), stub)
+  offcut
 }
 
 // The least and the greatest x that any of it has had during this step.

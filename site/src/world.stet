@@ -134,7 +134,7 @@ fn World.move_air(edit self) {
 
 fn World.move_silk(edit self) {
   @silk.swing(@colony, @stars, @air)
-  @tangles.hold(edit @silk, edit @colony, edit @dice)
+  @tangles.hold(edit @silk, edit @colony, @stars, edit @dice)
   @silk.settle()
   @tangles.tie(@silk, @air, edit @dice)
   @tangles.drop_scraps(@air, edit @ripples)
