@@ -38,3 +38,18 @@ test "on a phone that's held sideways, the card fits and leaves its larva in sig
   tab = watching_tab()
   expect is_card_well_placed(tab, 667, 375) and is_card_well_placed(tab, 568, 320)
 }
+
+test "in windows of every shape, the card fits and leaves its larva and the buttons in sight" {
+  set_time_limit(10m)
+  tab = watching_tab()
+  var badly_placed = List<(Int, Int)>()
+  for width in [320, 375, 480, 568, 667, 705, 844, 1200, 1920] {
+    for height in [300, 375, 480, 553, 640, 800, 1080] {
+      // Nothing is as small as this both ways.
+      if width + height < 800 { continue }
+      if not is_card_well_placed(tab, width, height) { badly_placed.push((width, height)) }
+    }
+  }
+
+  expect badly_placed == []
+}
