@@ -1,5 +1,7 @@
-import test_tabs { BoundingBox, BrowserTab, wait }
-import ./tabs { eel_in, open_cave, tap_in_cave, twin }
+import shading { Vec2 }
+import test_tabs { BoundingBox, BrowserTab, css, wait }
+import ./camera { Camera }
+import ./tabs { eel_in, figure, open_cave, tap_in_cave, twin }
 
 with test_tabs
 
@@ -62,4 +64,54 @@ test "a shortcut that's held does nothing more than it did when it was pressed" 
     tab.key_up(action.key)
     tab.press("p")
   }
+}
+
+// Brings a place as near to the middle of the closest view as the keys can.
+fn steer_to(tab: BrowserTab, place: Vec2) -> Camera {
+  var lens = Camera()
+  middle = vec2(0.5, 0.5)
+  for _ in 0..3 {
+    tab.press("+")
+    lens.drag(middle, middle, 2)
+  }
+
+  for (key, way) in [("left", vec2(-1, 0)), ("right", vec2(1, 0)), ("up", vec2(0, -1))] {
+    for _ in 0..40 {
+      if (lens.in_window(place) - middle).dot(way) < 0.1 { break }
+      tab.press(key)
+      lens.drag(middle, middle - way / 10, 1)
+    }
+  }
+
+  lens
+}
+
+fn watched_in(tab: BrowserTab) -> Int? {
+  heading = try tab.texts(css("aside h2")).first()
+  heading.strip_prefix("Larva ")?.to_int().map(number => number - 1)
+}
+
+// The larvae that N goes through, until it comes round again.
+fn round_of_larvae(tab: BrowserTab) -> List<Int> {
+  var seen = List<Int>()
+  loop {
+    tab.press("n")
+    wait(20ms)
+    id = watched_in(tab) else return seen
+    if seen.has(id) { return seen }
+    seen.push(id)
+  }
+}
+
+test "the keys alone can pick out a larva, and tangle its patch" {
+  set_time_limit(10m)
+  tab = open_cave()
+  tab.set_gpu_drawing(false)
+  tab.press("p")
+  _ = steer_to(tab, twin().stars[0].at)
+  expect round_of_larvae(tab).has(0)
+
+  tab.press("b")
+  wait(1s)
+  expect figure(tab, 3) > 0
 }
