@@ -115,3 +115,24 @@ test "the keys alone can pick out a larva, and tangle its patch" {
   wait(1s)
   expect figure(tab, 3) > 0
 }
+
+test "the keys reach every part of the roof, and N goes through all that's in view from the left" {
+  set_time_limit(10m)
+  tab = open_cave()
+  tab.set_gpu_drawing(false)
+  tab.press("p")
+  stars = twin().stars
+  ids = List.filled_by(stars.size, id => id).sorted_by(id => stars[id].at.x)
+  for way in [vec2(-1, 0), vec2(1, 0), vec2(0, 1), vec2(-1, -2), vec2(1, -2)] {
+    farthest = ids.max_by(id => stars[id].at.dot(way)) else panic("there are no larvae")
+    lens = steer_to(tab, stars[farthest].at)
+    in_view = ids.filter(id => {
+      at = lens.in_window(stars[id].at)
+      0 <= at.x <= 1 and 0 <= at.y <= 1
+    })
+
+    expect in_view.has(farthest) and round_of_larvae(tab) == in_view
+    for key in ["escape", "0"] { tab.press(key) }
+    wait(3s)
+  }
+}
