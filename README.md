@@ -6,6 +6,7 @@ Four hundred and twenty glowworms hang sticky lines from a cave roof, and shine 
 - **Drag** to send a draft. Lines knot into lilac garlands, which are later cut away and fall into the river.
 - **Tap a lamp,** or press Watch, to read one larva's accounts.
 - **Scroll or pinch** to look closer, or press `+` and `-`. The arrow keys, two fingers or a drag with Shift move the view.
+- **Without a pointer,** `M` releases midges in the view, `B` blows through it, and `N` goes through its larvae.
 - **Chart** names the constellations as they form, and **Hurry** runs time six times as fast. `?` lists the keys.
 
 Each visit finds a new colony. An address such as `/?cave=7` always starts from the same one.

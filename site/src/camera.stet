@@ -34,6 +34,11 @@ pub fn Camera.place_at(self, in_window: Vec2) -> Vec2 {
 
 pub fn Camera.in_window(self, place: Vec2) -> Vec2 { (place - @view().top_left) / @view().size }
 
+pub fn Camera.shows(self, place: Vec2) -> Bool {
+  at = @in_window(place)
+  0 <= at.x <= 1 and 0 <= at.y <= 1
+}
+
 // The nearest shot that shows nothing outside the cave, beyond the wings that a wide window needs.
 fn Camera.confine(self, shot: Shot) -> Shot {
   zoom = clamp(shot.zoom, 1, closest)

@@ -9,15 +9,18 @@ import ./census { Census }
 import ./guide { Guide }
 import ./viewer
 
-pub table Action | label: Str        | short_label: Str | key: Str {
-  release        | "Release midges"  | "Midges"         | "m"
-  draft          | "Send a draft"    | "Draft"          | "d"
-  visit          | "Watch a larva"   | "Watch"          | "w"
-  chart          | "Star chart"      | "Chart"          | "c"
-  pull_back      | "Zoom out"        | "Zoom out"       | "0"
-  hurry          | "Hurry time"      | "Hurry"          | "h"
-  pause          | "Pause"           | "Pause"          | "p"
-  explain        | "About this cave" | "About"          | "?"
+// `blow` and `watch_next` have no buttons, since they stand in for a drag and a tap.
+pub table Action | label: Str                       | short_label: Str | key: Str {
+  release        | "Release midges"                 | "Midges"         | "m"
+  draft          | "Send a draft"                   | "Draft"          | "d"
+  blow           | "Blow on the middle of the view" | "Blow"           | "b"
+  visit          | "Watch a larva"                  | "Watch"          | "w"
+  watch_next     | "Watch the next larva in view"   | "Next"           | "n"
+  chart          | "Star chart"                     | "Chart"          | "c"
+  pull_back      | "Zoom out"                       | "Zoom out"       | "0"
+  hurry          | "Hurry time"                     | "Hurry"          | "h"
+  pause          | "Pause"                          | "Pause"          | "p"
+  explain        | "About this cave"                | "About"          | "?"
 }
 
 const commands: List<Command<Action>> =
@@ -30,7 +33,9 @@ fn perform(action: Action) {
   match action {
     :release => viewer.release_in_view()
     :draft => viewer.wish_for(:draft)
+    :blow => viewer.blow_in_view()
     :visit => viewer.visit_any_larva()
+    :watch_next => viewer.wish_for(:watch_next)
     :chart => viewer.toggle_chart()
     :pull_back => viewer.pull_back()
     :hurry => viewer.toggle_pace(:hurried)

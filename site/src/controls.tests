@@ -31,7 +31,9 @@ test "each key moves the view in the same way, whichever button has the focus" {
   views = tour(tab)
   for k in 1..views.size { expect views[k] != views[k - 1] }
 
-  buttons = Action.all.filter(action => action != :pull_back).map(action => "{action.label}")
+  buttons =
+    Action.all.filter(action => tab.is_visible(action.label)).map(action => "{action.label}")
+  expect buttons.size == 7
   for button in buttons + ["Stop watching"] {
     tab.focus(button)
     expect tour(tab) == views

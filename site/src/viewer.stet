@@ -9,6 +9,7 @@ import ./world { World, population }
 
 const step_ms = 1000.0 / space.steps_per_second
 const visiting_zoom: F32 = 4
+const breath_speed: F32 = 400
 
 // The world belongs to the task that runs it, so the viewer's wishes wait here for the next frame.
 // A tap that's within `reach` of a lamp watches that larva, and any other releases midges.
@@ -18,6 +19,7 @@ pub type Wish =
   | puff(at: Vec2, velocity: Vec2)
   | draft
   | visit(id: Size)
+  | watch_next
 
 pub table Pace | times: F64 {
   paused       | 0.0
@@ -27,7 +29,7 @@ pub table Pace | times: F64 {
 
 var wishes: List<Wish> = []
 var unspent_ms = step_ms / 4.0
-var next_draft_is_rightward = true
+var last_draft_was_rightward = false
 
 pub var lens = Camera()
 pub var pace = Pace.natural
@@ -41,6 +43,18 @@ pub fn wish_for(wish: Wish) { @wishes.push(wish) }
 
 // Releases midges low in the middle of whatever is in view.
 pub fn release_in_view() { wish_for(:release(@lens.place_at(vec2(0.5, 0.66)))) }
+
+// Blows through the middle of whatever is in view, from each side in turn.
+pub fn blow_in_view() {
+  velocity = vec2(if turn_wind() { breath_speed } else { -breath_speed }, 0)
+  wish_for(:puff(@lens.place_at(vec2(0.5, 0.5)) - velocity / 4, velocity))
+}
+
+// Returns whether this draft is to the right.
+fn turn_wind() -> Bool {
+  @last_draft_was_rightward = not @last_draft_was_rightward
+  @last_draft_was_rightward
+}
 
 pub fn visit_any_larva() { wish_for(:visit(Random.below(population))) }
 
@@ -94,15 +108,26 @@ fn grant(edit world: World, wish: Wish) {
       note_draft()
     }
     :draft => {
-      world.send_draft(@next_draft_is_rightward)
-      @next_draft_is_rightward = not @next_draft_is_rightward
+      world.send_draft(turn_wind())
       note_draft()
     }
     :visit(id) => {
       @watched = Portrait(world, id)
       @lens.glide_to(world.stars[id].at + vec2(0, 25), visiting_zoom)
     }
+    :watch_next => watch_next(world)
   }
+}
+
+// Goes through the larvae that are in view, from left to right and round again.
+fn watch_next(world: World) {
+  in_view = List.filled_by(population, id => Size(id))
+    .filter(id => @lens.shows(world.stars[id].at))
+    .sorted_by(id => world.stars[id].at.x)
+  if in_view.is_empty() { return }
+
+  last = in_view.find_where(id => id == @watched?.id) else -1
+  @watched = Portrait(world, in_view[(last + 1) % in_view.size])
 }
 
 fn release(edit world: World, at: Vec2) {
