@@ -23,10 +23,10 @@ These are proved. As with any claim, that says nothing of a call that panics.
 - **Everything is paid for from that reserve.** In each second, it falls by exactly the lamp's brightness, plus 3 for each bead that a line has gained, plus the distance moved, across or down, whichever is more. A larva can't spin or crawl with energy that it doesn't have, and gets nothing back for silk that it loses.
 - **Each larva lives one second in every 60 steps of the world.** In between it spends nothing, gains no silk and stays where it is. That the page takes 60 steps a second is only tested.
 - **An empty larva is dark,** and can't spin or move. After each second of its life, a larva is lit exactly if it has some energy left. That the picture follows its lamp is only tested.
-- **A midge feeds only the owner of the first thread that it touches.** Given the touches of a step, the earliest wins. Its owner gets the whole meal, up to a full reserve, and no other larva changes at all. Touches are never looked for in a stale index of the threads. The search itself is only tested.
+- **A midge feeds only the owner of the first thread that it touches.** Given the touches of a step, the earliest wins. Its owner gets the whole meal, up to a full reserve, and no other larva changes at all. Touches are never looked for in a stale index of the threads. The search itself is only tested, and so is that each midge's touches are all handed in.
 - **Every midge is accounted for.** The number that have hatched is the number in the air, plus those that got away, plus all the larvae's meals. The midges that the world moves are exactly those that are counted as in the air, and are never more than 700. A midge that has been eaten or has got away can't be caught.
-- **A larva judges a spot by its own catches.** Only its own catches and its own seconds change its memory, and what it does with a second depends on nothing but itself and chance. A catch ends any journey, and the larva then stays put for as long as its patience lasts. It only sets out for somewhere within 70 of where it is, or within 20 of its last catch. That it does set out, and does go back, is only tested.
-- **A knot that comes undone costs both owners silk,** and nothing else. The caught line is cut to its stub of 3 beads, and the holder loses at least half, or all but its stub. That knots form and end, and that they cost no more than this, is only tested.
+- **A larva judges a spot by its own catches.** Only its own catches and its own seconds change its memory, and what it does with a second depends on nothing but itself and chance. A catch ends any journey, and the larva then stays put for as long as its patience lasts. It only sets out for somewhere within 70 of where it is, or within 20 of its last catch, and fishes for at least 20 seconds where it stops. That it does set out, and does go back, is only tested.
+- **A knot that comes undone costs both owners silk,** and nothing else. In their accounts, the caught line is cut to its stub of 3 beads, the holder loses at least half, or all but its stub, and a line that's in no knot loses nothing. That knots form and end, that they cost their own lines no more than this, and that the threads follow the accounts, is only tested.
 
 The types also keep each larva on the roof and each line from 3 to 26 beads long, so even a dark larva has something to fish with. Indexes and overflow aren't all proved safe, and those that aren't are checked at run time.
 

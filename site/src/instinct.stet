@@ -33,7 +33,7 @@ pub table Nature | extra_light: Int | reach: Beads | patience: Int {
 pub type Mood = feasting | luring | spinning | creeping | saving | dark
 
 // `fullness` rises with each meal and then fades. `waited` counts the seconds that it has fished
-// here without a catch, and `goal` is where it's creeping to.
+// here without a catch, from `contentment` if it arrived hungry. `goal` is where it's creeping to.
 pub type Memory {
   pub readonly nature: Nature,
   pub readonly fullness: Int where 0 <= it <= fullest = 0,
@@ -41,7 +41,7 @@ pub type Memory {
   pub readonly last_catch: Spot? = none,
   pub readonly goal: Spot? = none,
 }
-  // A larva never abandons a spot until its own lines have stayed empty for all of its patience.
+  // A larva never abandons a spot until its patience has run out.
   claim @goal is none or @waited >= @nature.patience
 
 pub fn Memory.new(nature: Nature, waited: Size = 0) -> Memory { Memory { nature, waited } }
@@ -95,6 +95,10 @@ pub fn Memory.live(edit self, edit body: Larva, edit dice: Rng) {
   claim if @goal is some(goal) {
     if old @goal is none { @is_worth_trying(goal, body.spot) } else { old @goal == goal }
   }
+
+  // It moves only on a journey, and tries the spot where that ends for at least 20 seconds.
+  claim if old @goal is none { body.spot == old body.spot }
+  claim if old @goal is not none and @goal is none { @waited + 20 <= @nature.patience }
 
   body.shine(@wanted_light(body))
   @fullness = @fullness * 39 / 40

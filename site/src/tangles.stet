@@ -68,6 +68,20 @@ spec fn Knot.joins_same_lines(self, other: Knot) -> Bool {
   @caught == other.caught and @holder == other.holder
 }
 
+// Each line that's in none of these knots has all the beads that it had.
+spec fn spares_free_lines(knots: [Knot], before: Colony, after: Colony) -> Bool {
+  before.worms.size == after.worms.size and every id in 0..after.worms.size {
+    every number in 0..larva.line_count {
+      after.worms[id].body.lines[number] == before.worms[id].body.lines[number]
+        or knots.any(tied => is_line(tied.caught, id, number) or is_line(tied.holder, id, number))
+    }
+  }
+}
+
+spec fn is_line(line: LineId, id: Int, number: Int) -> Bool {
+  line.owner == id and line.number == number
+}
+
 // The caught line is down to its stub, and the holder has lost half, or all but its stub.
 spec fn Knot.is_paid_for(self, before: Colony, after: Colony) -> Bool {
   @caught.owner < after.worms.size
@@ -90,11 +104,13 @@ pub fn Tangles.hold(
     @knots.any(kept => kept.joins_same_lines(tied)) or tied.is_paid_for(old colony, colony)
   }
 
-  // Silk is all that a knot costs.
+  // Silk is all that a knot costs, and only from its own two lines.
   claim colony.has_only_lost_silk_since(old colony)
+  claim spares_free_lines(old @knots, old colony, colony)
 
   for at, edit knot in @knots {
     invariant colony.has_only_lost_silk_since(old colony)
+    invariant spares_free_lines(old @knots, old colony, colony)
     invariant every k in 0..at {
       @knots[k].seconds_left > 0 or (old @knots)[k].is_paid_for(old colony, colony)
     }

@@ -121,7 +121,8 @@ fn grant(edit world: World, wish: Wish) {
 
 // Goes through the larvae that are in view, from left to right and round again.
 fn watch_next(world: World) {
-  in_view = List.filled_by(population, id => Size(id))
+  in_view = List
+    .filled_by(population, id => Size(id))
     .filter(id => @lens.shows(world.stars[id].at))
     .sorted_by(id => world.stars[id].at.x)
   if in_view.is_empty() { return }
