@@ -32,9 +32,9 @@ The types also keep each larva on the roof and each line from 3 to 26 beads long
 
 These are only tested:
 
-- A midge can't cross a thread without touching it, even if it's the thread that moves or turns. In two caves, for 30 seconds of drafts and knots, every midge is compared with a slow model that tries every thread: none slips through, tangled lines catch, and the first thread's owner is fed. A midge that's caught in the very step when it picks a new lamp is only checked for feeding the line that's hauled in.
+- A midge can't cross a thread without touching it, even if it's the thread that moves or turns. In two caves, for 30 seconds of drafts and knots, every midge is compared with a slow model that tries every thread: none slips through, tangled lines catch, and the first thread's owner is fed.
 - A well-fed larva shines brighter. A hungry *beacon* turns up its lamp, a hungry *weaver* spins longer lines, and a larva that runs out of patience creeps away, which a *rover* does soonest. One that has strayed from its last catch heads back there one time in three.
-- Midges are drawn by a cluster's combined glow, and not by dark larvae. More hatch when the colony is bright.
+- Midges are drawn by a cluster's combined glow, and not by dark larvae. In a whole cave, a cluster at its brightest catches over twice what it does at its dimmest, and over a quarter of those catches are thefts. More hatch when the colony is bright.
 - Each thread hangs from its own larva, and comes to the length that its beads make it. A catch uses up the line that made it. Drafts knot neighbors' lines together, and what's cut from a knot falls at once and catches nothing more.
 - Left alone, each of the seven colonies that are tried is more than three quarters alight after five minutes. Over a longer time some dip below that, and two of the darkest stay above two thirds for half an hour. A colony that's wholly dark is relit by stray midges.
 - The picture shows lamps, bodies, lines, midges, catches, tangles, falling silk, spray, ripples, reflections and the chart where the world has them, and the page's figures agree with the world's. Those tests run on Chromium's software GPU, so the frame rate on a real one hasn't been measured.

@@ -8,6 +8,7 @@ import ./crossings { Crossing, crossings }
 import ./larva { shortest_line }
 import ./midge { Midge }
 import ./space { steps_per_second }
+import ./swarm { Swarm }
 import ./thread { Thread }
 import ./world { World }
 
@@ -101,6 +102,36 @@ test "in drafts and knots, no midge slips through, and each feeds the first thre
 
   expect tally.catches > 2000 and tally.contested > 50 and world.colony.escaped > 0
   expect tally.on_caught_lines > 50 and tally.on_holders > 50
+}
+
+// The test above can't work out these moves again, so here each midge has dice of its own.
+test "a midge that's caught in the step when it picks a lamp feeds the first thread's owner too" {
+  set_time_limit(4m)
+  var world = World(1), hand = random.new(1), tally = Tally {}
+  for step in 0..5 * steps_per_second {
+    stir(edit world, step, edit hand)
+    world.step()
+  }
+
+  for seed in 0..2000 {
+    at = world.stars[seed % world.stars.size].at + vec2(F32(hand.between(-15, 15)), 12)
+    var larvae = copy world.colony, alone = Swarm()
+    alone.add(edit larvae, at, direction(F32(hand.below(7))) * 260)
+
+    var ghost = copy alone.midges[0], dice = random.new(seed), same_dice = random.new(seed)
+    ghost.fly(world.stars, world.air.wind_at(at), edit same_dice)
+    alone.fly(edit larvae, world.silk, world.stars, world.air, edit dice)
+    move = Move { from: at, to: ghost.at }
+    if alone.morsels.first() is some(morsel) {
+      tally.check_catch(world, move, morsel.line)
+      owner = morsel.line.owner
+      expect larvae.worms[owner].body.meals == world.colony.worms[owner].body.meals + 1
+    } else {
+      expect sure_crossings(world, move).is_empty()
+    }
+  }
+
+  expect tally.catches > 200 and tally.contested > 20
 }
 
 // How far its tip has moved across its own length. An F32 can't place a midge within a tiny move.

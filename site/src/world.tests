@@ -250,3 +250,27 @@ test "a viewer who never stops tapping and waving breaks nothing" {
     expect (hanging.now.tip - hanging.now.anchor).length() <= hanging.length + 0.01
   }
 }
+
+// The meals and the thefts of the larvae near a place in 40 seconds, if they all show this glow.
+fn takings_at(center: Vec2, glow: F32) -> (Int, Int) {
+  var world = World(1)
+  members =
+    List.filled_by(population, id => id).filter(id => (world.stars[id].at - center).length() < 100)
+  for _ in 0..40 * steps_per_second {
+    for id in members { world.stars[id].glow = glow }
+    world.step()
+  }
+
+  (
+    members.sum(id => world.colony.worms[id].body.meals),
+    members.sum(id => world.swarm.stolen_by.get(id) else 0),
+  )
+}
+
+test "among all the others, a cluster catches more the brighter it is, and steals much of it" {
+  set_time_limit(4m)
+  center = each(vec2(880, 200), vec2(1300, 350))
+  (dim, _) = takings_at(center, glow: 1)
+  (bright, stolen) = takings_at(center, glow: 12)
+  expect bright > dim * 2 > 0 and stolen > bright / 4
+}
