@@ -1,5 +1,5 @@
 import test_tabs { BoundingBox, BrowserTab, css, wait }
-import ./tabs { open_cave }
+import ./tabs { open_cave, pause_after, tap_in_cave, twin }
 
 with test_tabs
 
@@ -52,4 +52,58 @@ test "in windows of every shape, the card fits and leaves its larva and the butt
   }
 
   expect badly_placed == []
+}
+
+// How much of the width of its parent each of these parts takes, in hundredths.
+fn shares_of(tab: BrowserTab, parts: Str, parent: Str) -> List<Int> {
+  whole = tab.bounding_boxes(css(parent))[0].width
+  tab.bounding_boxes(css(parts))
+    .map(box => (box.width * 100.0 / whole).round().to_int_clamped(0, 100))
+}
+
+fn are_near(shown: [Int], wanted: [Int]) -> Bool {
+  shown.size == wanted.size
+    and List.filled_by(shown.size, k => shown[k] - wanted[k]).all(error => error.abs() <= 1)
+}
+
+test "the card counts a thief's thefts, and its bars are as long as its figures" {
+  set_time_limit(10m)
+  tab = open_cave()
+  var world = twin()
+  pause_after(tab, edit world, 42)
+  tab.set_gpu_drawing(false)
+  id = world.swarm.stolen_by.keys().first_where(thief => {
+    not world.swarm.lost_by.has(thief) and world.colony.worms[thief].body.spent.crawling > 20
+  }) else panic("no larva suits")
+
+  tap_in_cave(tab, world.stars[id].at)
+  wait(35ms)
+  (body, stolen) = (world.colony.worms[id].body, world.swarm.stolen_by.get(id) else 0)
+  expect tab.has_text(css("aside .catches"), "It stole {stolen} from its neighbors, and lost 0 to")
+  expect are_near(shares_of(tab, ".gauge span", ".gauge"), [
+    body.reserve / 10,
+    body.lamp * 100 / 12,
+    body.lines.sum() * 100 / 78,
+  ])
+
+  amounts: List<Int> = [body.spent.light, body.spent.silk, body.spent.crawling]
+  expect are_near(
+    shares_of(tab, ".split-bar span", ".split-bar"),
+    amounts.map(amount => amount * 100 / amounts.sum()),
+  )
+}
+
+test "a larva lives as many seconds as the viewer does, on a slow screen or a fast one" {
+  set_time_limit(10m)
+  tab = open_cave()
+  tab.set_gpu_drawing(false)
+  tab.set_frame_rate(each(20, 144))
+
+  // This one's turn comes halfway through each second, so a frame either way doesn't matter.
+  var world = twin()
+  tap_in_cave(tab, world.stars[33].at)
+  wait(4s)
+  for _ in 0..4 * 60 { world.step() }
+  expect tab.texts(css("aside h2")) == ["Larva 34"]
+  expect tab.texts(css("aside li"))[0] == "{world.colony.worms[33].body.spent.light} on light"
 }
