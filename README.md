@@ -15,6 +15,17 @@ Each visit finds a new colony. An address such as `/?cave=7` always starts from 
     stet prove    # proves the claims
     stet test     # runs the tests, which takes some minutes, since the GPU is drawn in software
 
+## Questions for the owner
+
+The brief doesn't settle these, so each is as it was first built.
+
+- **Should a line catch while it's being hauled in?** It does, for the two or three seconds that it takes to come up, which is about one catch in fifty. It could stop being sticky at the first catch, but midges would then be seen to fly through it.
+- **Should a tap do more for a dark patch?** A handful of 24 midges relights about two larvae, since the dark ones draw none. Released midges could linger where they were let go.
+- **Should more midges get away?** Fewer than one in ten thousand does. So a lamp pays by drawing midges from other larvae and by raising the hatch, and hardly ever by saving one from escaping. A shorter life for midges would change that, and darken the colony.
+- **How dark may a colony get?** In three caves that were left for four hours, the fewest alight was 67%, and none was dwindling. Nothing enforces a floor.
+- **What should a tap do when 700 midges are flying?** That's the most there can be, so it releases none, and doesn't say so. The oldest could leave to make room.
+- **Should lamps be harder to hit on a small screen?** On a phone held sideways, two taps in three in the densest patch open a larva's card and release no midges. On a laptop it's one in four.
+
 ## The rules
 
 These are proved. As with any claim, that says nothing of a call that panics.
@@ -37,9 +48,10 @@ These are only tested:
 - Midges are drawn by a cluster's combined glow, and not by dark larvae. In a whole cave, a cluster at its brightest catches over twice what it does at its dimmest, and over a quarter of those catches are thefts. More hatch when the colony is bright.
 - Each thread hangs from its own larva, and comes to the length that its beads make it. A catch uses up the line that made it. Drafts knot neighbors' lines together, and what's cut from a knot falls at once and catches nothing more.
 - Left alone, each of the seven colonies that are tried is more than three quarters alight after five minutes. Over a longer time some dip below that, and two of the darkest stay above two thirds for half an hour. A colony that's wholly dark is relit by stray midges.
+- Only a tap or a drag of one finger or the main button stirs the cave, and waving in one place doesn't change the wind in another. The keys reach the farthest larvae, and work whichever button has the focus. The card stays in the window, and clear of a larva that Watch has centered.
 - The picture shows lamps, bodies, lines, midges, catches, tangles, falling silk, spray, ripples, reflections and the chart where the world has them, and the page's figures agree with the world's. Those tests run on Chromium's software GPU, so the frame rate on a real one hasn't been measured.
 
-Where the brief was silent: a dark larva doesn't die, and waits for a lucky midge. A tangled line still catches. So does one that's being hauled in, for the two or three seconds that it takes to come up. If a midge touches two lines at the same instant, as nearly as F32s can tell, one of them gets all of it. No more than 700 midges fly at once.
+Where the brief was silent: a dark larva doesn't die, and waits for a lucky midge. A tangled line still catches. If a midge touches two lines at the same instant, as nearly as F32s can tell, one of them gets all of it. No more than 40 gusts blow at once, and the one that's nearest its end makes way. A shortcut that's held acts once.
 
 ## The code
 
