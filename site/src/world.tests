@@ -226,6 +226,27 @@ test "midges that are released among dark larvae light them again" {
   expect [1, 2, 3, 4].sum(relit_by_a_handful) >= 3
 }
 
+// The most midges that any one larva has eaten since the world was as it is in `before`.
+fn World.largest_share_since(self, before: World) -> Int {
+  List
+      .filled_by(
+        population,
+        id => Int(@colony.worms[id].body.meals) - before.colony.worms[id].body.meals,
+      )
+      .max()
+    else panic("there are no larvae")
+}
+
+test "a handful that's released right by a line isn't all swallowed by its owner" {
+  set_time_limit(4m)
+  var before = World(1)
+  before.run(200)
+  var fed = copy before
+  fed.release_midges(vec2(1619, 482))
+  fed.run(1)
+  expect fed.largest_share_since(before) <= 8
+}
+
 fn World.dark_near(self, at: Vec2) -> Int {
   @colony.worms.count(
     worm => worm.body.lamp == 0 and (space.place_of(worm.body.spot) - at).length() < 70
