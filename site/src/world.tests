@@ -206,24 +206,36 @@ test "a draft knots neighbors' lines together, and they lose them to the river" 
   expect blown.tangles.knots.is_empty() and blown.tangles.scraps.is_empty()
 }
 
-// How many more larvae in a cave's darkest patch are alight for a handful of midges than without.
-fn relit_by_a_handful(seed: Int) -> Int {
-  var fed = World(seed)
-  fed.run(200)
-  dark = fed.stars.filter(star => star.glow < 0.01)
-  darkest = dark.max_by(star => dark.count(other => (other.at - star.at).length() < 70))
+// What a handful does in five seconds for a cave's darkest patch, which had `dark` dark larvae.
+// `relit` is how many more are alight there than in the same cave left unfed.
+data Feeding { dark: Int, relit: Int, largest_share: Int }
+
+fn feed_darkest_patch(seed: Int) -> Feeding {
+  var before = World(seed)
+  before.run(200)
+  darkest = before.colony.worms
+      .filter(worm => worm.body.lamp == 0)
+      .map(worm => space.place_of(worm.body.spot))
+      .max_by(at => before.dark_near(at))
     else panic("none is dark")
-  var unfed = copy fed
-  fed.release_midges(darkest.at + vec2(0, 30))
-  fed.run(4)
-  unfed.run(4)
-  unfed.dark_near(darkest.at) - fed.dark_near(darkest.at)
+
+  var fed = copy before, unfed = copy before
+  fed.release_midges(darkest + vec2(0, 30))
+  fed.run(5)
+  unfed.run(5)
+  Feeding {
+    dark: before.dark_near(darkest),
+    relit: unfed.dark_near(darkest) - fed.dark_near(darkest),
+    largest_share: fed.largest_share_since(before),
+  }
 }
 
-// Most fly off to brighter neighbors, so a handful lights about two.
 test "midges that are released among dark larvae light them again" {
-  set_time_limit(8m)
-  expect [1, 2, 3, 4].sum(relit_by_a_handful) >= 3
+  set_time_limit(10m)
+  patches = List.filled_by(12, k => feed_darkest_patch(k + 1))
+  expect patches.filter(patch => patch.dark >= 8 and patch.relit < 3) == []
+  expect patches.sum(patch => patch.relit) * 2 >= patches.sum(patch => patch.dark) > 90
+  expect patches.filter(patch => patch.largest_share > 8) == []
 }
 
 // The most midges that any one larva has eaten since the world was as it is in `before`.
@@ -245,6 +257,58 @@ test "a handful that's released right by a line isn't all swallowed by its owner
   fed.release_midges(vec2(1619, 482))
   fed.run(1)
   expect fed.largest_share_since(before) <= 8
+}
+
+test "wherever among the lines a handful is released, no larva snaps up over a third of it" {
+  set_time_limit(4m)
+  seed = each(1, 7)
+  var before = World(seed), hand = random.new(seed)
+  before.run(60)
+  for _ in 0..100 {
+    line = before.silk.threads[hand.below(before.silk.threads.size)].now
+    var fed = copy before
+    fed.release_midges(line.point(F32(hand.float())) + vec2(F32(hand.between(-3, 3)), 0))
+    fed.run(1)
+    expect fed.largest_share_since(before) <= 8
+  }
+}
+
+fn is_in_cave(at: Vec2) -> Bool { 0 <= at.x <= 1760 and 0 <= at.y <= 1000 }
+
+// Where the midges of a handful start.
+fn World.scatter_from(edit self, at: Vec2) -> List<Vec2> {
+  flying = copy @swarm.midges.size
+  @release_midges(at)
+  @swarm.midges[flying..].map(flier => flier.at)
+}
+
+test "a handful at a corner of the cave is 24 midges, and all start inside it" {
+  var world = World(1)
+  for corner in [vec2(0, 0), vec2(1760, 0), vec2(0, 1000), vec2(1760, 1000)] {
+    places = world.scatter_from(corner)
+    expect places.size == 24 and places.all(is_in_cave)
+  }
+}
+
+// A wide window shows bare rock beyond the cave's sides, and that can be tapped too.
+test "a handful starts inside the cave, spread over the 70 around the nearest place to the tap" {
+  var hand = random.new(1)
+  fresh = World(1)
+  for _ in 0..300 {
+    var world = World { ..fresh, dice: random.new(hand.next()) }
+    at = vec2(F32(hand.between(-280, 2040)), F32(hand.between(-10, 1010)))
+    center = at.max(vec2(0, 0)).min(vec2(1760, 1000))
+    places = world.scatter_from(at)
+    expect places.size == 24 and places.all(is_in_cave)
+    expect places.all(place => (place - center).length() <= 70)
+
+    // No part of the patch is left out.
+    for probe in List
+        .filled_by(8, k => center + direction(F32(k) * 0.785) * 55)
+        .filter(is_in_cave) {
+      expect places.any(place => (place - probe).length() < 25)
+    }
+  }
 }
 
 fn World.dark_near(self, at: Vec2) -> Int {
