@@ -2,7 +2,7 @@
 
 Four hundred and twenty glowworms hang sticky lines from a cave roof, and shine to draw midges up from the river. Each has one reserve of energy to share between its lamp, its silk and its crawling. A bright cluster draws more midges, but its members steal them from one another, so over a few minutes patches flare, starve and scatter. It's written in Stet, and needs a browser that has WebGPU.
 
-- **Tap** to release midges. Among dark larvae, a handful relights about two, and the rest go to brighter neighbors.
+- **Tap** to scatter a handful of 24 midges over the patch around you. In a dark patch, that relights about two larvae in three.
 - **Drag** to send a draft. Lines knot into lilac garlands, which are later cut away and fall into the river.
 - **Tap a lamp,** or press Watch, to read one larva's accounts.
 - **Scroll or pinch** to look closer, or press `+` and `-`. The arrow keys, two fingers or a drag with Shift move the view.
@@ -20,7 +20,6 @@ Each visit finds a new colony. An address such as `/?cave=7` always starts from 
 The brief doesn't settle these, so each is as it was first built.
 
 - **Should a line catch while it's being hauled in?** It does, for the two or three seconds that it takes to come up, which is about one catch in fifty. It could stop being sticky at the first catch, but midges would then be seen to fly through it.
-- **Should a tap do more for a dark patch?** A handful of 24 midges relights about two larvae, since the dark ones draw none. Released midges could linger where they were let go.
 - **Should more midges get away?** Fewer than one in ten thousand does. So a lamp pays by drawing midges from other larvae and by raising the hatch, and hardly ever by saving one from escaping. A shorter life for midges would change that, and darken the colony.
 - **How dark may a colony get?** In three caves that were left for four hours, the fewest alight was 67%, and none was dwindling. Nothing enforces a floor.
 - **What should a tap do when 700 midges are flying?** That's the most there can be, so it releases none, and doesn't say so. The oldest could leave to make room.
@@ -46,6 +45,7 @@ These are only tested:
 - A midge can't cross a thread without touching it, even if it's the thread that moves or turns. In two caves, for 30 seconds of drafts and knots, every midge is compared with a slow model that tries every thread: none slips through, tangled lines catch, and the first thread's owner is fed.
 - A well-fed larva shines brighter. A hungry *beacon* turns up its lamp, a hungry *weaver* spins longer lines, and a larva that runs out of patience creeps away, which a *rover* does soonest. One that has strayed from its last catch heads back there one time in three.
 - Midges are drawn by a cluster's combined glow, and not by dark larvae. In a whole cave, a cluster at its brightest catches over twice what it does at its dimmest, and over a quarter of those catches are thefts. More hatch when the colony is bright.
+- A handful starts inside the cave, spread over the 70 around the tap, or around the nearest place to it that's in the cave. In the darkest patches of twelve caves it relights at least half of the dark larvae, and at least three wherever eight were dark, and no larva eats more than eight midges in five seconds.
 - Each thread hangs from its own larva, and comes to the length that its beads make it. A catch uses up the line that made it. Drafts knot neighbors' lines together, and what's cut from a knot falls at once and catches nothing more.
 - Left alone, each of the seven colonies that are tried is more than three quarters alight after five minutes. Over a longer time some dip below that, and two of the darkest stay above two thirds for half an hour. A colony that's wholly dark is relit by stray midges.
 - Only a tap or a drag of one finger or the main button stirs the cave, and waving in one place doesn't change the wind in another. The keys reach the farthest larvae, and work whichever button has the focus. The card stays in the window, and clear of a larva that Watch has centered.

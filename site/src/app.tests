@@ -3,7 +3,7 @@ import test_tabs { BoundingBox, BrowserTab, css, open_tab, wait }
 import ./chart
 import ./portrait
 import ./tabs {
-  blue_along, color_in_cave, colors_around, drag_in_cave, eel_in, figure, figures, is_amber,
+  blue_along, color_in_cave, colors_around, drag_in_cave, eel_in, figure, figures,
   is_amber_near, lilac_in, loner_in, open_cave, pause_after, skip, tap_in_cave, twin,
 }
 
@@ -53,14 +53,18 @@ test "the river mirrors the brightest lamps, each below its own" {
   expect on_images > 130 and on_images > beside_them + 35
 }
 
-test "a tap on the river lets out a burst of midges, and sends a ring across the water" {
+test "a tap on the river scatters a handful of midges, and sends a ring across the water" {
   set_time_limit(10m)
   tab = open_cave()
   at = vec2(1000, 800)
-  expect colors_around(tab, at, vec2(40, 40)).count(is_amber) < 3
+  var world = twin()
+  world.release_midges(at)
+  for _ in 0..8 { world.step() }
+  released = world.swarm.midges.filter(flier => 50 <= flier.id < 74)
+  expect released.count(flier => is_amber_near(tab, flier.at)) < 3
   tap_in_cave(tab, at)
   skip(tab, 100ms)
-  expect colors_around(tab, at, vec2(40, 40)).count(is_amber) > 15
+  expect released.count(flier => is_amber_near(tab, flier.at)) == 24
 
   calm = colors_around(tab, at + vec2(48, 0), vec2(16, 4)).count(color => color.b > 110)
   skip(tab, 1100ms)

@@ -10,7 +10,7 @@ import ./midge { Midge }
 import ./space { steps_per_second }
 import ./swarm { Swarm }
 import ./thread { Thread }
-import ./world { World }
+import ./world { World, add_stray }
 
 // Drafts cross from each side in turn, while the viewer waves and releases midges among the lines.
 fn stir(edit world: World, step: Int, edit hand: Rng) {
@@ -94,7 +94,7 @@ test "in drafts and knots, no midge slips through, and each feeds the first thre
   var world = World(seed), hand = random.new(seed), tally = Tally {}
 
   // Hardly any midges outlive a storm, unless they start too far off to reach the lines.
-  world.release_midges(vec2(-3000, 700))
+  for _ in 0..24 { add_stray(edit world, vec2(-3000, 700)) }
   for step in 0..30 * steps_per_second {
     stir(edit world, step, edit hand)
     tally.check_step(edit world)

@@ -15,6 +15,12 @@ pub const step_seconds: F32 = 1.0 / 60.0
 
 pub fn place_of(spot: Spot) -> Vec2 { vec2(F32(spot.x), F32(spot.y)) }
 
+pub fn nearest_inside(at: Vec2) -> Vec2 { vec2(clamp(at.x, 0, width), clamp(at.y, 0, height)) }
+
+// A place that's a little beyond a wall comes out as far within it, so that places which were apart
+// don't pile up along the wall.
+pub fn mirrored_inside(at: Vec2) -> Vec2 { nearest_inside(at) * 2 - at }
+
 // The roof recedes toward the arch, so whatever clings to it is smaller there than it is overhead.
 pub fn scale_at(at: Vec2) -> F32 {
   from_tunnel = (at - vec2(width / 2, water_y)).times(vec2(0.5, 1)).length()

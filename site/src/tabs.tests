@@ -81,7 +81,7 @@ pub fn colors_around(tab: BrowserTab, center: Vec2, size: Vec2) -> List<TestColo
   )
 }
 
-pub fn is_amber(color: TestColor) -> Bool { color.r > 110 and color.r > color.b }
+fn is_amber(color: TestColor) -> Bool { color.r > 110 and color.r > color.b }
 
 fn is_lilac(color: TestColor) -> Bool { color.b > color.r > color.g and color.r > 60 }
 

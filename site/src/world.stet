@@ -14,6 +14,10 @@ import ./tangles { Tangles }
 
 pub const population = 420
 pub const handful = 24
+const patch_radius: F32 = 70
+
+// Points that each turn this far from the last never line up, like the seeds in a sunflower.
+const golden_angle: F32 = 2.39996
 
 // `stars` has an item for each of the colony's worms, in the same order.
 pub type World {
@@ -152,16 +156,20 @@ fn World.hatch(edit self) {
 
 // ## What the viewer can do
 
-// A handful of midges bursts from a place.
+// A handful of midges starts out evenly spread over the patch around a place. If they were
+// together, the nearest line would get them all.
 pub fn World.release_midges(edit self, at: Vec2) {
   claim @swarm.midges.size == min(old @swarm.midges.size + handful, swarm.most_midges)
   claim identical(@colony.worms, old @colony.worms)
 
+  center = space.nearest_inside(at)
+  turn = F32(@dice.float() * tau)
   for released in 0..handful {
     invariant @swarm.midges.size == min(old @swarm.midges.size + released, swarm.most_midges)
 
-    outward = direction(F32(@dice.float() * tau)) * F32(@dice.between(40, 260))
-    @swarm.add(edit @colony, at, outward)
+    outward = direction(turn + F32(released) * golden_angle)
+    distance = patch_radius * ((F32(released) + 0.5) / F32(handful)).sqrt()
+    @swarm.add(edit @colony, space.mirrored_inside(center + outward * distance), outward * 30)
   }
 
   if at.y > space.water_y { @ripples.push(Ripple { at, size: 190 }) }
