@@ -1,5 +1,7 @@
 import test_tabs { BoundingBox, BrowserTab, css, wait }
-import ./tabs { open_cave, pause_after, tap_in_cave, twin }
+import ./camera { Camera }
+import ./tabs { open_cave, open_window, pause_after, tap_in_cave, twin, watched_in }
+import ./world { World }
 
 with test_tabs
 
@@ -52,6 +54,43 @@ test "in windows of every shape, the card fits and leaves its larva and the butt
   }
 
   expect badly_placed == []
+}
+
+// A tab that's paused in cave 7, with twins of its world and its view.
+type Visit { tab: BrowserTab, world: World, lens: Camera, width: Int, height: Int }
+
+fn Visit.new(width: Int, height: Int) -> Visit {
+  tab = open_window(7, width, height)
+  tab.press("p")
+  var lens = Camera()
+  lens.resize(F32(width) / F32(height))
+  Visit { tab, world: twin(7), lens, width, height }
+}
+
+// The square that a larva's ring fills, and `slack` pixels more on every side. Its lamp is inside.
+fn Visit.ring_of(self, id: Int, slack: F64 = 1.0) -> BoundingBox {
+  star = @world.stars[id]
+  center = @lens.in_window(star.at + star.heading * (star.scale * 6))
+  radius = F64((star.scale * 11 + 4) / @lens.view().size.y) * F64(@height) + slack
+  BoundingBox {
+    x: F64(center.x) * F64(@width) - radius,
+    y: F64(center.y) * F64(@height) - radius,
+    width: radius * 2.0,
+    height: radius * 2.0,
+  }
+}
+
+fn Visit.card(self) -> BoundingBox { @tab.bounding_box(css("aside")) }
+
+test "the card doesn't open over the lamp that was chosen" {
+  set_time_limit(10m)
+  visit = Visit(667, 375)
+  visit.tab.point_at(css("canvas"), 94.0, 174.0)
+  visit.tab.pointer_down()
+  visit.tab.pointer_up()
+  wait(35ms)
+  expect watched_in(visit.tab) == 273
+  expect not visit.card().overlaps(visit.ring_of(273))
 }
 
 // How much of the width of its parent each of these parts takes, in hundredths.

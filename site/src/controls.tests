@@ -1,7 +1,7 @@
 import shading { Vec2 }
 import test_tabs { BoundingBox, BrowserTab, css, wait }
 import ./camera { Camera }
-import ./tabs { eel_in, figure, open_cave, tap_in_cave, twin }
+import ./tabs { eel_in, figure, open_cave, tap_in_cave, twin, watched_in }
 
 with test_tabs
 
@@ -86,11 +86,6 @@ fn steer_to(tab: BrowserTab, place: Vec2) -> Camera {
   }
 
   lens
-}
-
-fn watched_in(tab: BrowserTab) -> Int? {
-  heading = try tab.texts(css("aside h2")).first()
-  heading.strip_prefix("Larva ")?.to_int().map(number => number - 1)
 }
 
 // The larvae that N goes through, until it comes round again.

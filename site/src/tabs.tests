@@ -8,11 +8,17 @@ import ./world { World }
 const pixels_per_unit = 0.5
 
 pub fn open_cave(has_touch_screen: Bool = false) -> BrowserTab {
+  open_window(1, 880, 500, has_touch_screen: has_touch_screen, is_drawing: true)
+}
+
+// Any cave in any window. It isn't drawn unless that's asked for, since drawing is slow.
+pub fn open_window(cave: Int, width: Int, height: Int, has_touch_screen: Bool = false, is_drawing: Bool = false) -> BrowserTab {
   tab = open_blank_tab()
   tab.add_gpu()
   if has_touch_screen { tab.add_touch_screen() }
-  tab.resize(880, 500)
-  tab.visit("/?cave=1")
+  tab.resize(width, height)
+  tab.visit("/?cave={cave}")
+  tab.set_gpu_drawing(is_drawing)
   wait(50ms)
   tab
 }
@@ -92,14 +98,20 @@ pub fn figure(tab: BrowserTab, position: Int) -> Int {
   figures(tab)[position].cut(' ').0.to_int() else panic("a figure has no number")
 }
 
+// The id of the larva whose card is open.
+pub fn watched_in(tab: BrowserTab) -> Int? {
+  heading = try tab.texts(css("aside h2")).first()
+  heading.strip_prefix("Larva ")?.to_int().map(number => number - 1)
+}
+
 // Where the first constellation's name is, which tells one colony or one view from another.
 pub fn eel_in(tab: BrowserTab) -> BoundingBox {
   tab.bounding_box(css(".names li", text: "The Eel"))
 }
 
 // The same world that a tab has when it has just been opened, which is three frames in.
-pub fn twin() -> World {
-  var world = World(1)
+pub fn twin(cave: Int = 1) -> World {
+  var world = World(cave)
   for _ in 0..3 { world.step() }
 
   world
