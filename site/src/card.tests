@@ -1,3 +1,5 @@
+import random
+import shading { vec2 }
 import test_tabs { BoundingBox, BrowserTab, css, wait }
 import ./camera { Camera }
 import ./tabs { open_cave, open_window, pause_after, tap_in_cave, twin, watched_in }
@@ -56,15 +58,15 @@ test "in windows of every shape, the card fits and leaves its larva and the butt
   expect badly_placed == []
 }
 
-// A tab that's paused in cave 7, with twins of its world and its view.
+// A tab that's paused as soon as it opens, with twins of its world and its view.
 type Visit { tab: BrowserTab, world: World, lens: Camera, width: Int, height: Int }
 
-fn Visit.new(width: Int, height: Int) -> Visit {
-  tab = open_window(7, width, height)
+fn Visit.new(width: Int, height: Int, cave: Int = 7) -> Visit {
+  tab = open_window(cave, width, height)
   tab.press("p")
   var lens = Camera()
   lens.resize(F32(width) / F32(height))
-  Visit { tab, world: twin(7), lens, width, height }
+  Visit { tab, world: twin(cave), lens, width, height }
 }
 
 // The square that a larva's ring fills, and `slack` pixels more on every side. Its lamp is inside.
@@ -91,6 +93,147 @@ test "the card doesn't open over the lamp that was chosen" {
   wait(35ms)
   expect watched_in(visit.tab) == 273
   expect not visit.card().overlaps(visit.ring_of(273))
+}
+
+// Lets a frame pass, and checks where the card then is. Returns that place.
+fn Visit.check_card(self) -> BoundingBox {
+  wait(17ms)
+  (box, id) = (@card(), watched_in(@tab) else panic("no card is open"))
+  expect 0.0 <= box.x and box.x + box.width <= F64(@width) and box.width >= 150.0
+  expect 0.0 <= box.y and box.y + box.height <= F64(@height) and box.height >= 90.0
+  expect not box.overlaps(@ring_of(id)) and not box.overlaps(@tab.bounding_box(css(".tools")))
+  box
+}
+
+// Whether the watched larva's ring comes within a few pixels of a box.
+fn Visit.is_ring_near(self, box: BoundingBox) -> Bool {
+  box.overlaps(@ring_of(watched_in(@tab) else panic("no card is open"), slack: 6.0))
+}
+
+fn Visit.resize(edit self, width: Int, height: Int) {
+  @tab.resize(width, height)
+  (@width, @height) = (width, height)
+  @lens.resize(F32(width) / F32(height))
+}
+
+test "as N goes through every larva, the card never covers the ring, and only moves to avoid it" {
+  set_time_limit(10m)
+  (width, height) = each((667, 375), (375, 667), (1200, 720))
+  visit = Visit(width, height)
+  var last: BoundingBox? = none, moves = 0
+  for _ in visit.world.stars.filter(star => visit.lens.shows(star.at)) {
+    visit.tab.press("n")
+    box = visit.check_card()
+    if last is some(was) and was != box {
+      expect visit.is_ring_near(was)
+      moves += 1
+    }
+
+    last = box
+  }
+
+  expect moves > 0
+}
+
+test "the card leaves the leftmost larva in sight, which Watch can't bring to the middle" {
+  set_time_limit(10m)
+  var visit = Visit(375, 667)
+
+  // Watch picks at random, and frames are slow, so this skips the draws that are known to miss.
+  for _ in 0..528 { visit.tab.press("w") }
+  while watched_in(visit.tab) != 339 {
+    visit.tab.press("w")
+    wait(17ms)
+  }
+
+  wait(3s)
+  visit.lens.glide_to(visit.world.stars[339].at + vec2(0, 25), 4)
+  visit.lens.advance(10)
+
+  // Each window is wider than the last, so its view is also the one where Watch comes to rest.
+  for (width, height) in [(375, 667), (1200, 720), (667, 375)] {
+    visit.resize(width, height)
+    expect visit.lens.shows(visit.world.stars[339].at)
+    _ = visit.check_card()
+  }
+}
+
+fn contains(outer: BoundingBox, inner: BoundingBox) -> Bool {
+  outer.x <= inner.x
+    and outer.y <= inner.y
+    and outer.x + outer.width >= inner.x + inner.width
+    and outer.y + outer.height >= inner.y + inner.height
+}
+
+const windows = [
+  (667, 375), (375, 667), (568, 320), (320, 568), (705, 480), (844, 390), (1200, 720),
+]
+
+const view_keys = [
+  ("+", vec2(0, 0), 2.0),
+  ("-", vec2(0, 0), 0.5),
+  ("left", vec2(0.1, 0), 1.0),
+  ("right", vec2(-0.1, 0), 1.0),
+  ("up", vec2(0, 0.1), 1.0),
+  ("up", vec2(0, 0.1), 1.0),
+  ("down", vec2(0, -0.1), 1.0),
+]
+
+test "the card keeps off the ring as the view moves and the window changes, and otherwise stays" {
+  set_time_limit(10m)
+  var visit = Visit(667, 375), hand = random.new(1), moves = 0
+  visit.tab.press("n")
+  var was = visit.check_card()
+  for round in 0..200 {
+    if round % 10 == 9 {
+      (width, height) = windows[hand.below(windows.size)]
+      visit.resize(width, height)
+      was = visit.check_card()
+    }
+
+    (key, shift, scale) = view_keys[hand.below(view_keys.size)]
+    visit.tab.press(key)
+    visit.lens.drag(vec2(0.5, 0.5), shift + 0.5, F32(scale))
+    if hand.chance(0.3) { visit.tab.press("n") }
+
+    // A card that was cramped may grow back where it is.
+    box = visit.check_card()
+    if not contains(box, was) {
+      expect visit.is_ring_near(was)
+      moves += 1
+    }
+
+    was = box
+  }
+
+  expect moves > 10
+}
+
+test "the card gets out of the way of a larva that crawls up to it" {
+  set_time_limit(10m)
+  visit = Visit(667, 375, cave: 1)
+  visit.tab.press("n")
+  wait(17ms)
+  first_place = visit.card()
+  visit.tab.press("escape")
+
+  var later = Visit { ..visit }
+  for _ in 0..36 * 60 { later.world.step() }
+  id = List.filled_by(420, k => k).first_where(k => {
+    not first_place.overlaps(visit.ring_of(k, slack: 6.0))
+      and first_place.overlaps(later.ring_of(k))
+  }) else panic("no larva suits")
+
+  at = visit.lens.in_window(visit.world.stars[id].at)
+  visit.tab.point_at(css("canvas"), F64(at.x) * 667.0, F64(at.y) * 375.0)
+  visit.tab.pointer_down()
+  visit.tab.pointer_up()
+  expect visit.check_card() == first_place and watched_in(visit.tab) == id
+
+  visit.tab.press("h")
+  wait(6s)
+  visit.tab.press("p")
+  expect later.check_card() != first_place
 }
 
 // How much of the width of its parent each of these parts takes, in hundredths.
