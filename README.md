@@ -37,6 +37,7 @@ These are proved. As with any claim, that says nothing of a call that panics.
 - **Every midge is accounted for.** The number that have hatched is the number in the air, plus those that got away, plus all the larvae's meals. The midges that the world moves are exactly those that are counted as in the air, and are never more than 700. A midge that has been eaten or has got away can't be caught.
 - **A larva judges a spot by its own catches.** Only its own catches and its own seconds change its memory, and what it does with a second depends on nothing but itself and chance. A catch ends any journey, and the larva then stays put for as long as its patience lasts. It only sets out for somewhere within 70 of where it is, or within 20 of its last catch, and fishes for at least 20 seconds where it stops. That it does set out, and does go back, is only tested.
 - **A knot that comes undone costs both owners silk,** and nothing else. In their accounts, the caught line is cut to its stub of 3 beads, the holder loses at least half, or all but its stub, and a line that's in no knot loses nothing. That knots form and end, that they cost their own lines no more than this, and that the threads follow the accounts, is only tested.
+- **The card keeps off its larva's ring, and moves only when it has to.** Given the room above the title and buttons, and the square around the ring, the card is wholly in the one and clear of the other. A full-sized card stays put for as long as that holds. When it has to move, it goes where the most of it shows, and one that was cramped may grow back where it is. That the page measures those two rightly in each frame, as the larva crawls, the view moves or the window changes, is only tested.
 
 The types also keep each larva on the roof and each line from 3 to 26 beads long, so even a dark larva has something to fish with. Indexes and overflow aren't all proved safe, and those that aren't are checked at run time.
 
@@ -48,7 +49,7 @@ These are only tested:
 - A handful starts inside the cave, spread over the 70 around the tap, or around the nearest place to it that's in the cave. In the darkest patches of twelve caves it relights at least half of the dark larvae, and at least three wherever eight were dark, and no larva eats more than eight midges in five seconds.
 - Each thread hangs from its own larva, and comes to the length that its beads make it. A catch uses up the line that made it. Drafts knot neighbors' lines together, and what's cut from a knot falls at once and catches nothing more.
 - Left alone, each of the seven colonies that are tried is more than three quarters alight after five minutes. Over a longer time some dip below that, and two of the darkest stay above two thirds for half an hour. A colony that's wholly dark is relit by stray midges.
-- Only a tap or a drag of one finger or the main button stirs the cave, and waving in one place doesn't change the wind in another. The keys reach the farthest larvae, and work whichever button has the focus. The card stays in the window, and clear of a larva that Watch has centered.
+- Only a tap or a drag of one finger or the main button stirs the cave, and waving in one place doesn't change the wind in another. The keys reach the farthest larvae, and work whichever button has the focus.
 - The picture shows lamps, bodies, lines, midges, catches, tangles, falling silk, spray, ripples, reflections and the chart where the world has them, and the page's figures agree with the world's. Those tests run on Chromium's software GPU, so the frame rate on a real one hasn't been measured.
 
 Where the brief was silent: a dark larva doesn't die, and waits for a lucky midge. A tangled line still catches. If a midge touches two lines at the same instant, as nearly as F32s can tell, one of them gets all of it. No more than 40 gusts blow at once, and the one that's nearest its end makes way. A shortcut that's held acts once.
@@ -63,6 +64,6 @@ It's all in site/src.
 | world, founding, stars, thread, silk, contact, midge, swarm, air, tangles, ripples | What moves, sixty steps a second, on the CPU. Start with world.stet. |
 | crossings.tests, catches.tests | The slow model of touches, and the whole world checked against it. |
 | paint/ | The shaders. painter.stet has the passes. There are no images or meshes. |
-| app, viewer, pointer, camera, controls, card, guide, census, portrait, chart | The page, and what it tells the viewer. |
+| app, viewer, pointer, camera, controls, card, placement, guide, census, portrait, chart | The page, and what it tells the viewer. |
 
-The page uses Stet's look, icons, dialog, tooltips, shortcuts and gestures. It leaves extra/zoomable, which scales markup and pans on a drag, because here the shaders redraw the cave at each zoom and a drag is a draft. It leaves toasts too, since the one hint has to stay until it's been followed.
+The page uses Stet's look, icons, dialog, tooltips, shortcuts and gestures. It leaves extra/zoomable, which scales markup and pans on a drag, because here the shaders redraw the cave at each zoom and a drag is a draft. It leaves toasts too, since the one hint has to stay until it's been followed, and widgets/floating, whose box follows its anchor where the card has to stay still.

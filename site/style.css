@@ -43,8 +43,11 @@ h1 { margin: 0 0 0.2rem; font-size: 1.3rem; color: var(--ink); }
 .tools button { border-radius: 2rem; color: var(--ink); font-size: 0.82rem; font-weight: 400; }
 .tools button[aria-pressed="true"] { color: #02101e; background: var(--lamp); text-shadow: none; }
 
-/* The card keeps to the left of a watched larva, or below it on an upright phone. */
-.larva-card { position: fixed; left: 1.25rem; bottom: 5.25rem; width: min(21.5rem, 50vw - 2.5rem); max-height: calc(100dvh - 6rem); overflow: auto; padding: 0.7rem 1rem 0.9rem; border: 1px solid var(--edge); border-radius: 0.9rem; background: var(--glass); backdrop-filter: blur(6px); font-size: 0.82rem; color: var(--ink); }
+/* The card may go anywhere above the footer. At first it takes under half of that, so that it fits on one side of any larva. */
+.card-room { position: absolute; inset: auto 1.25rem 100%; height: calc(100dvh - 100% - 0.5rem); visibility: hidden; }
+.card-home { position: absolute; left: 0; bottom: 0; width: min(21.5rem, 50vw - 2.5rem); height: min(16.25rem, 100%); }
+
+.larva-card { position: fixed; display: grid; align-content: space-between; overflow: auto; padding: 0.7rem 1rem 0.9rem; border: 1px solid var(--edge); border-radius: 0.9rem; background: var(--glass); backdrop-filter: blur(6px); font-size: 0.82rem; color: var(--ink); }
 .larva-card header { display: flex; align-items: center; justify-content: space-between; }
 .larva-card h2 { margin: 0; font: 1.2rem var(--font-heading); }
 .larva-card p { margin: 0; }
@@ -70,11 +73,12 @@ dialog p { color: var(--ink); }
 
 @media (max-width: 44rem) {
   main > footer { flex-direction: column; align-items: center; padding: 0.75rem 0.5rem; text-align: center; background: linear-gradient(transparent, rgb(1 4 12 / 0.75) 45%); }
-  .larva-card { left: 0.5rem; bottom: 7.75rem; width: calc(50vw - 1.75rem); max-height: calc(100dvh - 8.25rem); }
+  .card-room { inset-inline: 0.5rem; }
+  .card-home { width: calc(50vw - 1.75rem); }
   .tools button { padding-inline: 0.7rem; }
   .figures { justify-content: center; }
 }
 
 @media (max-width: 44rem) and (orientation: portrait) {
-  .larva-card { right: 0.5rem; width: auto; max-height: calc(57dvh - 7.75rem); }
+  .card-home { width: 100%; max-height: calc(50% - 2dvh - 5px); }
 }

@@ -3,6 +3,7 @@ import browser
 import gpu
 import graphics
 import router
+import ./card
 import ./controls { Controls }
 import ./paint/marks { Mark }
 import ./paint/painter { Painter }
@@ -31,9 +32,13 @@ task find_gpu {
 // Each visit finds a new colony, unless the address names one, as in /?cave=7.
 fn choose_cave() -> Int { router.query("cave")?.to_int() else Random.below(1_000_000) }
 
+fn ring_on(world: World) -> Mark? {
+  viewer.watched.map(seen => marks.around(world.stars[seen.id]))
+}
+
 fn marks_on(world: World) -> List<Mark> {
   var wanted = if viewer.sky is some(chart) { marks.of_chart(chart, world.stars) } else { [] }
-  if viewer.watched is some(seen) { wanted.push(marks.around(world.stars[seen.id])) }
+  if ring_on(world) is some(ring) { wanted.push(ring) }
 
   wanted
 }
@@ -53,6 +58,7 @@ fn play(canvas: HTMLCanvasElement) {
       painter.paint(canvas, world, viewer.lens.view(), marks_on(world))
     }
 
+    card.keep_clear_of(ring_on(world))
     last_frame = now
   }
 }

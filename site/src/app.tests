@@ -3,8 +3,8 @@ import test_tabs { BoundingBox, BrowserTab, css, open_tab, wait }
 import ./chart
 import ./portrait
 import ./tabs {
-  blue_along, color_in_cave, colors_around, drag_in_cave, eel_in, figure, figures,
-  is_amber_near, lilac_in, loner_in, open_cave, pause_after, skip, tap_in_cave, twin,
+  blue_along, color_in_cave, colors_around, drag_in_cave, eel_in, figure, figures, is_amber_near,
+  lilac_in, loner_in, open_cave, pause_after, skip, tap_in_cave, twin,
 }
 
 with test_tabs

@@ -1,13 +1,67 @@
 // The card that shows how the watched larva is doing.
 import icons { Icon }
+import page
+import shading { Vec2, vec2 }
 import ./larva { Spending, brightest, capacity }
+import ./paint/marks { Mark }
+import ./placement { Box }
 import ./portrait { Portrait }
 import ./viewer
 
+// The card keeps this many pixels from the ring, which allows for the width of its stroke.
+const clearance: F32 = 3
+
+var place: Box? = none
+
+// Call this in each frame, with the ring that it shows.
+pub fn keep_clear_of(ring: Mark?) {
+  @place = if ring is some(shown) { next_place(shown) } else { none }
+}
+
+fn next_place(ring: Mark) -> Box? {
+  (room, home) = (try measure(".card-room"), try measure(".card-home"))
+  window = try measure("canvas")
+  in_pixels = vec2(F32(window.width), F32(window.height))
+  covered = try box_around(
+    viewer.lens.in_window(ring.from - ring.radius) * in_pixels - clearance,
+    viewer.lens.in_window(ring.from + ring.radius) * in_pixels + clearance,
+  )
+  placement.place(@place else home, home, room, covered)
+}
+
+fn measure(selector: Str) -> Box? {
+  rect = try page.rect(selector)
+  Box {
+    left: try rect.x.round().to_int(),
+    top: try rect.y.round().to_int(),
+    width: try rect.width.floor().to_int(),
+    height: try rect.height.floor().to_int(),
+  }
+}
+
+fn box_around(least: Vec2, most: Vec2) -> Box? {
+  (left, top) = (try least.x.floor().to_int(), try least.y.floor().to_int())
+  (right, bottom) = (try most.x.ceil().to_int(), try most.y.ceil().to_int())
+  Box { left, top, width: right - left, height: bottom - top }
+}
+
+// These are never seen. The styles give them the space that the card may use, and its first place.
+pub view Room() {
+  <div class="card-room"><div class="card-home"></div></div>
+}
+
 pub view Card(seen: Portrait) {
+  box = @place else return
   body = seen.body
 
-  <aside class="larva-card" aria-label="The larva that you're watching">
+  <aside
+    class="larva-card"
+    aria-label="The larva that you're watching"
+    style.left="{box.left}px"
+    style.top="{box.top}px"
+    style.width="{box.width}px"
+    style.height="{box.height}px"
+  >
     <header>
       <h2>"Larva {seen.id + 1}"</h2>
       <button class="ghost icon small" aria-label="Stop watching" on.click={viewer.stop_watching()}>

@@ -68,6 +68,7 @@ pub view Controls() {
   <Names/>
   if viewer.watched is some(seen) { <Card seen={seen}/> } else { <Hint/> }
   <footer>
+    <card.Room/>
     <hgroup>
       <h1>"A Ceiling of Hungry Stars"</h1>
       if viewer.counted is some(figures) { <Figures figures={figures}/> }

@@ -12,7 +12,13 @@ pub fn open_cave(has_touch_screen: Bool = false) -> BrowserTab {
 }
 
 // Any cave in any window. It isn't drawn unless that's asked for, since drawing is slow.
-pub fn open_window(cave: Int, width: Int, height: Int, has_touch_screen: Bool = false, is_drawing: Bool = false) -> BrowserTab {
+pub fn open_window(
+  cave: Int,
+  width: Int,
+  height: Int,
+  has_touch_screen: Bool = false,
+  is_drawing: Bool = false,
+) -> BrowserTab {
   tab = open_blank_tab()
   tab.add_gpu()
   if has_touch_screen { tab.add_touch_screen() }
