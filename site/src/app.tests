@@ -4,7 +4,7 @@ import ./chart
 import ./portrait
 import ./tabs {
   blue_along, color_in_cave, colors_around, drag_in_cave, eel_in, figure, figures, is_amber_near,
-  lilac_in, loner_in, open_cave, pause_after, skip, tap_in_cave, twin,
+  lilac_in, loner_in, open_cave, open_window, pause_after, skip, tap_in_cave, twin,
 }
 
 with test_tabs
@@ -330,6 +330,23 @@ test "the controls fit a phone, even with the button that zooming adds" {
     box = tab.bounding_box(css(part))
     expect box.x >= 0.0 and box.x + box.width <= 360.0 and box.y + box.height <= 700.0
   }
+}
+
+test "the hint is all in sight and clear of the title, in windows of every shape" {
+  set_time_limit(10m)
+  tab = open_window(1, 667, 375)
+  var spoiled = List<(Int, Int)>()
+  for width in [667, 320, 375, 568, 705, 844, 1200] {
+    for height in [375, 320, 480, 667, 1080] {
+      // Nothing is as small as this both ways.
+      if width + height < 800 { continue }
+      tab.resize(width, height)
+      (hint, title) = (tab.bounding_box(css(".hint")), tab.bounding_box(css("h1")))
+      if hint.y < 0.0 or hint.y + hint.height > title.y { spoiled.push((width, height)) }
+    }
+  }
+
+  expect spoiled == []
 }
 
 test "when the GPU is lost and found again, so is the cave" {
