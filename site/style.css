@@ -20,7 +20,7 @@ h1, h2 { font-weight: 400; letter-spacing: 0.01em; }
 /* Words lie over the cave without getting in the pointer's way. */
 .hint, main > footer { position: fixed; inset-inline: 0; pointer-events: none; user-select: none; text-shadow: 0 1px 8px #000; }
 
-.hint { top: 73%; display: flex; flex-wrap: wrap; justify-content: center; gap: 0 0.4em; margin: 0; font: italic 1.15rem var(--font-heading); }
+.hint { bottom: max(23%, 8rem); display: flex; flex-wrap: wrap; justify-content: center; gap: 0 0.4em; margin: 0; font: italic 1.15rem var(--font-heading); }
 
 .names { position: fixed; inset: 0; margin: 0; padding: 0; overflow: hidden; list-style: none; pointer-events: none; user-select: none; }
 .names li { position: absolute; margin: 0; padding: 0 0.5em; translate: -50% 0; border-radius: 1em; white-space: nowrap; font: italic 0.9rem/1.4 var(--font-heading); letter-spacing: 0.04em; color: #f2e3bd; background: rgb(1 4 12 / 0.55); box-shadow: 0 0 8px 2px rgb(1 4 12 / 0.55); animation: appear 1s; }
