@@ -15,16 +15,6 @@ Each visit finds a new colony. An address such as `/?cave=7` always starts from 
     stet prove    # proves the claims
     stet test     # runs the tests, which takes some minutes, since the GPU is drawn in software
 
-## Questions for the owner
-
-The brief doesn't settle these, so each is as it was first built.
-
-- **Should a line catch while it's being hauled in?** It does, for the two or three seconds that it takes to come up, which is about one catch in fifty. It could stop being sticky at the first catch, but midges would then be seen to fly through it.
-- **Should more midges get away?** Fewer than one in ten thousand does. So a lamp pays by drawing midges from other larvae and by raising the hatch, and hardly ever by saving one from escaping. A shorter life for midges would change that, and darken the colony.
-- **How dark may a colony get?** In three caves that were left for four hours, the fewest alight was 67%, and none was dwindling. Nothing enforces a floor.
-- **What should a tap do when 700 midges are flying?** That's the most there can be, so it releases none, and doesn't say so. The oldest could leave to make room.
-- **Should lamps be harder to hit on a small screen?** On a phone held sideways, two taps in three in the densest patch open a larva's card and release no midges. On a laptop it's one in four.
-
 ## The rules
 
 These are proved. As with any claim, that says nothing of a call that panics.
@@ -51,6 +41,18 @@ These are only tested:
 - Left alone, each of the seven colonies that are tried is more than three quarters alight after five minutes. Over a longer time some dip below that, and two of the darkest stay above two thirds for half an hour. A colony that's wholly dark is relit by stray midges.
 - Only a tap or a drag of one finger or the main button stirs the cave, and waving in one place doesn't change the wind in another. The keys reach the farthest larvae, and work whichever button has the focus.
 - The picture shows lamps, bodies, lines, midges, catches, tangles, falling silk, spray, ripples, reflections and the chart where the world has them, and the page's figures agree with the world's. Those tests run on Chromium's software GPU, so the frame rate on a real one hasn't been measured.
+
+The owner has decided these:
+
+- **A tap always releases midges,** even right on a lamp.
+- **A hold reads a larva.** A press that stays still for half a second, by mouse or finger and at any pace, watches the nearest lamp within 20 pixels, lit or dark, without waiting for the lift. It releases nothing, and doesn't end a pause. If no lamp is that near, the lift releases midges as a tap does. A press that has become a drag or a pinch is never a hold. The hint names the hold until a larva has been watched.
+- **One press does one thing:** it releases midges, watches a larva, blows, or moves the view. Whichever it does first, it does no other until every finger has lifted.
+- **No more than 700 midges fly.** When that cuts a release short, wholly or partly, the page says "The air is full of midges." until two seconds after the last such release, even with a card open, and a screen reader hears it. The river's own hatching never brings it up.
+- **The card's figures add up exactly.** It shows what a larva began with and the energy of its meals, against its reserve, what it has spent, and what it spilled by being full.
+- **A quiet mark shows each side,** left or right, beyond which there are larvae out of view. The marks take no taps.
+- **A line that's being hauled in still catches.**
+- **Hardly any midges need get away.** Fewer than one in ten thousand does.
+- **Darkness has no floor.** Nothing keeps any share of a colony alight.
 
 Where the brief was silent: a dark larva doesn't die, and waits for a lucky midge. A tangled line still catches. If a midge touches two lines at the same instant, as nearly as F32s can tell, one of them gets all of it. No more than 40 gusts blow at once, and the one that's nearest its end makes way. A shortcut that's held acts once.
 
