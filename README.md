@@ -4,7 +4,7 @@ Four hundred and twenty glowworms hang sticky lines from a cave roof, and shine 
 
 - **Tap** to scatter a handful of 24 midges over the patch around you. In a dark patch, that relights about two larvae in three.
 - **Drag** to send a draft. Lines knot into lilac garlands, which are later cut away and fall into the river.
-- **Tap a lamp,** or press Watch, to read one larva's accounts.
+- **Hold a lamp** for half a second, or press Watch, to read one larva's accounts.
 - **Scroll or pinch** to look closer, or press `+` and `-`. The arrow keys, two fingers or a drag with Shift move the view.
 - **Without a pointer,** `M` releases midges in the view, `B` blows through it, and `N` goes through its larvae.
 - **Chart** names the constellations as they form, and **Hurry** runs time six times as fast. `?` lists the keys.

@@ -14,7 +14,7 @@
 }
 
 html, body { height: 100%; overflow: hidden; color: var(--ink); background: #01040c; }
-canvas { position: fixed; inset: 0; width: 100%; height: 100%; touch-action: none; cursor: crosshair; }
+canvas { position: fixed; inset: 0; width: 100%; height: 100%; touch-action: none; -webkit-user-select: none; user-select: none; cursor: crosshair; }
 h1, h2 { font-weight: 400; letter-spacing: 0.01em; }
 
 /* Words lie over the cave without getting in the pointer's way. */

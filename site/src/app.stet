@@ -67,12 +67,13 @@ view Page() {
   <main class="dark" on.keydown={controls.press_key(event)}>
     <canvas
       role="img"
-      aria-label="Glowworms shine on the roof of a cave, over a river that reflects them. Tap to release midges, and drag to send a draft."
+      aria-label="Glowworms shine on the roof of a cave, over a river that reflects them. Tap to release midges, drag to send a draft, and hold a lamp to read its larva."
       on.mount={await play(element)}
       on.pointerdown={pointer.press(event)}
       on.pointermove={pointer.move(event)}
       on.pointerup={pointer.lift(event)}
       on.pointercancel={pointer.cancel(event)}
+      on.contextmenu={pointer.open_menu(event)}
       on.wheel={pointer.turn_wheel(event)}
     ></canvas>
     if @lacks_gpu {

@@ -3,8 +3,9 @@ import test_tabs { BoundingBox, BrowserTab, css, open_tab, wait }
 import ./chart
 import ./portrait
 import ./tabs {
-  blue_along, color_in_cave, colors_around, drag_in_cave, eel_in, figure, figures, is_amber_near,
-  lilac_in, loner_in, open_cave, open_window, pause_after, skip, tap_in_cave, twin,
+  blue_along, color_in_cave, colors_around, drag_in_cave, eel_in, figure, figures, hints,
+  hold_in_cave, is_amber_near, lilac_in, loner_in, open_cave, open_window, pause_after, skip,
+  tap_in_cave, twin,
 }
 
 with test_tabs
@@ -119,16 +120,19 @@ test "the buttons and keys release midges, send drafts and pause, and the hint g
   set_time_limit(10m)
   tab = open_cave()
   tab.set_gpu_drawing(false)
-  expect tab.texts(css(".hint span")) == ["Tap to release midges.", "Drag to send a draft."]
+  expect tab.texts(css(".hint span")) == hints
 
   tab.click("Release midges")
   wait(20ms)
   expect 74 <= figure(tab, 2) <= 75
-  expect tab.texts(css(".hint span")) == ["Drag to send a draft."]
+  expect tab.texts(css(".hint span")) == hints[1..]
 
   tab.press("d")
   wait(3s)
-  expect figure(tab, 3) > 30 and tab.count(css(".hint")) == 0
+  expect figure(tab, 3) > 30 and tab.texts(css(".hint span")) == hints[2..]
+
+  for key in ["n", "escape"] { tab.press(key) }
+  expect tab.count(css(".hint")) == 0 and tab.count(css("aside")) == 0
 
   tab.click("Pause")
   paused_at = figures(tab)
@@ -140,7 +144,7 @@ test "the buttons and keys release midges, send drafts and pause, and the hint g
   expect figures(tab) != paused_at and tab.attribute("Pause", "aria-pressed") == "false"
 }
 
-test "a tap on a lamp rings that larva and shows its accounts" {
+test "a hold on a lamp rings that larva and shows its accounts" {
   set_time_limit(10m)
   tab = open_cave()
   var world = twin()
@@ -155,8 +159,9 @@ test "a tap on a lamp rings that larva and shows its accounts" {
   on_ring = star.at + star.heading * (star.scale * 6) - vec2(0, star.scale * 11 + 4)
   expect color_in_cave(tab, on_ring).r < 100
 
-  tap_in_cave(tab, star.at)
-  wait(35ms)
+  tab.set_gpu_drawing(false)
+  hold_in_cave(tab, star.at)
+  skip(tab, 0s)
   body = worm.body
   expect color_in_cave(tab, on_ring).r > 100
   expect tab.texts(css("aside h2")) == ["Larva {id + 1}"]
@@ -259,7 +264,7 @@ test "a pinch magnifies the cave, and neither blows nor releases anything" {
     expect color_in_cave(tab, held + (star.at - held) * 3).b > 220
   }
 
-  expect tab.count(css(".hint span")) == 2 and figure(tab, 2) == 50
+  expect tab.texts(css(".hint span")) == hints and figure(tab, 2) == 50
 }
 
 test "the chart joins bright lamps with lines, and names them where they are" {
@@ -313,6 +318,7 @@ test "the guide explains the cave and lists the keys" {
   tab.click("About this cave")
   expect tab.is_visible("Every star is a hungry larva")
   expect tab.has_text(css("dialog"), "only the owner of the first thread")
+  expect tab.has_text(css("dialog"), "hold still for half a second")
   expect tab.has_text(css("dl.shortcuts"), "Send a draft")
 
   tab.click("Back to the cave")

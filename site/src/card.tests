@@ -2,7 +2,9 @@ import random
 import shading { vec2 }
 import test_tabs { BoundingBox, BrowserTab, css, wait }
 import ./camera { Camera }
-import ./tabs { open_cave, open_window, pause_after, tap_in_cave, twin, watched_in }
+import ./tabs {
+  hold, hold_in_cave, open_cave, open_window, pause_after, point_in_cave, twin, watched_in,
+}
 import ./world { World }
 
 with test_tabs
@@ -37,9 +39,7 @@ test "the card doesn't open over the lamp that was chosen" {
   set_time_limit(10m)
   visit = Visit(667, 375)
   visit.tab.point_at(css("canvas"), 94.0, 174.0)
-  visit.tab.pointer_down()
-  visit.tab.pointer_up()
-  wait(35ms)
+  hold(visit.tab)
   expect watched_in(visit.tab) == 273
   expect not visit.card().overlaps(visit.ring_of(273))
 }
@@ -179,9 +179,7 @@ test "the card gets out of the way of a larva that crawls up to it" {
   rover = 316
   at = visit.lens.in_window(visit.world.stars[rover].at)
   visit.tab.point_at(css("canvas"), F64(at.x) * 667.0, F64(at.y) * 375.0)
-  visit.tab.pointer_down()
-  visit.tab.pointer_up()
-  wait(17ms)
+  hold(visit.tab)
   first_place = visit.check_card()
   expect watched_in(visit.tab) == rover
 
@@ -214,8 +212,7 @@ test "the card counts a thief's thefts, and its bars are as long as its figures"
     not world.swarm.lost_by.has(thief) and world.colony.worms[thief].body.spent.crawling > 20
   }) else panic("no larva suits")
 
-  tap_in_cave(tab, world.stars[id].at)
-  wait(35ms)
+  hold_in_cave(tab, world.stars[id].at)
   (body, stolen) = (world.colony.worms[id].body, world.swarm.stolen_by.get(id) else 0)
   expect tab.has_text(css("aside .catches"), "It stole {stolen} from its neighbors, and lost 0 to")
   expect are_near(shares_of(tab, ".gauge span", ".gauge"), [
@@ -239,7 +236,8 @@ test "a larva lives as many seconds as the viewer does, on a slow screen or a fa
 
   // This one's turn comes halfway through each second, so a frame either way doesn't matter.
   var world = twin()
-  tap_in_cave(tab, world.stars[33].at)
+  point_in_cave(tab, world.stars[33].at)
+  tab.pointer_down()
   wait(4s)
   for _ in 0..4 * 60 { world.step() }
   expect tab.texts(css("aside h2")) == ["Larva 34"]

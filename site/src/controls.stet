@@ -9,7 +9,7 @@ import ./census { Census }
 import ./guide { Guide }
 import ./viewer
 
-// `blow` and `watch_next` have no buttons, since they stand in for a drag and a tap.
+// `blow` and `watch_next` have no buttons, since they stand in for a drag and a hold.
 pub table Action | label: Str                       | short_label: Str | key: Str {
   release        | "Release midges"                 | "Midges"         | "m"
   draft          | "Send a draft"                   | "Draft"          | "d"
@@ -106,10 +106,11 @@ view Names() {
 
 // It names only what the viewer hasn't tried yet.
 view Hint() {
-  if not (viewer.has_released and viewer.has_blown) {
+  if not (viewer.has_released and viewer.has_blown and viewer.has_watched) {
     <p class="hint">
       if not viewer.has_released { <span>"Tap to release midges."</span> }
       if not viewer.has_blown { <span>"Drag to send a draft."</span> }
+      if not viewer.has_watched { <span>"Hold a lamp to read its larva."</span> }
     </p>
   }
 }

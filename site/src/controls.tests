@@ -1,7 +1,7 @@
 import shading { Vec2 }
 import test_tabs { BoundingBox, BrowserTab, css, wait }
 import ./camera { Camera }
-import ./tabs { eel_in, figure, open_cave, tap_in_cave, twin, watched_in }
+import ./tabs { eel_in, figure, hold_in_cave, open_cave, twin, watched_in }
 
 with test_tabs
 
@@ -26,8 +26,7 @@ test "each key moves the view in the same way, whichever button has the focus" {
   tab = open_cave()
   tab.set_gpu_drawing(false)
   for key in ["p", "c"] { tab.press(key) }
-  tap_in_cave(tab, twin().stars[0].at)
-  wait(35ms)
+  hold_in_cave(tab, twin().stars[0].at)
   views = tour(tab)
   for k in 1..views.size { expect views[k] != views[k - 1] }
 

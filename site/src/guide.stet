@@ -12,7 +12,7 @@ pub view Guide(on.close, children: view()) {
       "Midges rise from the river toward the brightest clusters, but each feeds only the owner of the first thread that it touches. A larva knows nothing but its own catches. If those dry up, it shines harder or spins longer lines, and in the end it creeps away."
     </p>
     <p>
-      "Tap to feed a dark patch, and drag to tangle a greedy one. Tap right on a lamp to read its larva's accounts. Scroll, pinch or press + and − to zoom, and move around with the arrow keys, two fingers, or a drag with Shift."
+      "Tap to feed a dark patch, and drag to tangle a greedy one. Press on a lamp and hold still for half a second to read its larva's accounts. Scroll, pinch or press + and − to zoom, and move around with the arrow keys, two fingers, or a drag with Shift."
     </p>
     children()
     <footer><button class="primary" on.click={on.close()}>"Back to the cave"</button></footer>

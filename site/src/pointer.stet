@@ -1,5 +1,5 @@
-// A tap releases midges or picks a larva, and a drag makes a draft. The wheel, two fingers or Shift
-// move the view.
+// A tap releases midges, a hold picks a larva, and a drag makes a draft. The wheel, two fingers or
+// Shift move the view.
 import shading { Vec2, vec2 }
 import extra/gestures { Motion, Pointers }
 import ./viewer
@@ -13,8 +13,26 @@ const gentlest: F32 = 170
 // A finger and a pen's tip count as this button too.
 const main_button = 0
 
+// A press that stays still for this long watches the nearest lamp within this many pixels.
+const hold_time = 500ms
+const hold_reach: F32 = 20
+
+type Deed = release | watch | blow | move_view
+
 var pointers = Pointers.new()
 var last_puff: PointerEvent? = none
+
+// How the press began, for as long as it may yet become a hold.
+var still_press: PointerEvent? = none
+
+// A press lasts until every finger has lifted, and does only the first thing that it sets out to.
+var deed: Deed? = none
+
+// Returns false if the press has already done something else.
+fn settle_on(wanted: Deed) -> Bool {
+  if @deed is none { @deed = wanted }
+  @deed == wanted
+}
 
 fn in_window(x: F64, y: F64, event: PointerEvent) -> Vec2 {
   vec2(F32(x / max(event.width, 1.0)), F32(y / max(event.height, 1.0)))
@@ -25,18 +43,36 @@ fn in_cave(event: PointerEvent) -> Vec2 { viewer.lens.place_at(in_window(event.x
 pub fn press(event: PointerEvent) {
   if event.button != main_button { return }
   @pointers.press(event)
+  if @pointers.count() == 1 {
+    (@deed, @last_puff, @still_press) = (none, event, event)
+    time_hold()
+  } else {
+    // A second finger makes it a pinch, even if neither has moved yet.
+    _ = settle_on(:move_view)
+    (@last_puff, @still_press) = (none, none)
+  }
+}
 
-  // A second finger makes it a pinch, even if neither has moved yet.
-  @last_puff = if @pointers.count() == 1 { event } else { none }
+action time_hold() {
+  restart if running
+
+  await sleep(hold_time)
+  complete_hold()
+}
+
+fn complete_hold() {
+  began = @still_press.take() else return
+  pixel_size = viewer.lens.view().size.y / F32(max(began.height, 1.0))
+  if viewer.lamp_within(in_cave(began), hold_reach * pixel_size) is some(id) and settle_on(:watch) {
+    viewer.wish_for(:watch(id))
+  }
 }
 
 pub fn move(event: PointerEvent) {
   motion = @pointers.move(event) else return
+  @still_press = none
   if motion.pointer_count > 1 or event.shift {
-    move_view(motion, event)
-
-    // The last finger to leave a pinch doesn't mean to blow.
-    @last_puff = none
+    if settle_on(:move_view) { move_view(motion, event) }
   } else {
     blow(event)
   }
@@ -45,12 +81,24 @@ pub fn move(event: PointerEvent) {
 pub fn lift(event: PointerEvent) {
   if not @pointers.lift(event) { return }
 
-  // Lamps are easier to hit from close by, but must never leave no room to tap between them.
-  pixel_size = viewer.lens.view().size.y / F32(max(event.height, 1.0))
-  viewer.wish_for(:tap(in_cave(event), 2.5 + pixel_size * 3.5))
+  // A busy page may hear of the lift before its timer has gone off.
+  if @still_press is some(began) and event.time_stamp - began.time_stamp >= F64(hold_time.ms()) {
+    complete_hold()
+  }
+
+  @still_press = none
+  if settle_on(:release) { viewer.wish_for(:release(in_cave(event))) }
 }
 
-pub fn cancel(event: PointerEvent) { @pointers.cancel(event) }
+pub fn cancel(event: PointerEvent) {
+  @pointers.cancel(event)
+  @still_press = none
+}
+
+// Some browsers open their menu under a finger that's held.
+pub fn open_menu(event: PointerEvent) {
+  if event.touch { event.prevent_default() }
+}
 
 pub fn turn_wheel(event: PointerEvent) {
   event.prevent_default()
@@ -65,6 +113,7 @@ fn move_view(motion: Motion, event: PointerEvent) {
 fn blow(event: PointerEvent) {
   last = @last_puff else return
   if (event.x - last.x).hypot(event.y - last.y) < puff_spacing { return }
+  if not settle_on(:blow) { return }
 
   stroke = in_cave(event) - in_cave(last)
   seconds = F32(max(event.time_stamp - last.time_stamp, 8.0) / 1000.0)

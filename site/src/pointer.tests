@@ -1,7 +1,10 @@
 import random { Rng }
 import shading { vec2 }
 import test_tabs { BrowserTab, css, wait }
-import ./tabs { open_cave, tap_in_cave }
+import ./tabs {
+  eel_in, figure, hints, hold, is_paused, open_cave, open_window, pause_after, point_in_cave,
+  tap_in_cave, twin, watched_in,
+}
 
 with test_tabs
 
@@ -10,7 +13,7 @@ const canvas = css("canvas")
 // The hint names whichever of these the viewer hasn't done.
 fn is_unstirred(tab: BrowserTab) -> Bool {
   wait(20ms)
-  tab.texts(css(".hint span")) == ["Tap to release midges.", "Drag to send a draft."]
+  tab.texts(css(".hint span")) == hints
 }
 
 test "a right click is for the browser's menu, and releases no midges" {
@@ -88,5 +91,222 @@ test "only a tap or a drag of one pointer stirs the cave, whatever came before i
   tab.finger_up()
   tap_in_cave(tab, vec2(880, 650))
   wait(20ms)
-  expect tab.count(css(".hint")) == 0 and tab.count(css("aside")) == 0
+  expect tab.texts(css(".hint span")) == hints[2..] and tab.count(css("aside")) == 0
+}
+
+// In this window, larva 274's lamp is at (94, 174).
+fn sideways_phone() -> BrowserTab { open_window(7, 667, 375, has_touch_screen: true) }
+
+test "a tap releases midges even right on a lamp, and opens no card then or later" {
+  set_time_limit(10m)
+  tab = sideways_phone()
+  tab.click("Pause")
+  tab.point_at(canvas, 94.0, 174.0)
+  tab.pointer_down()
+  wait(480ms)
+  tab.pointer_up()
+  wait(17ms)
+
+  // A few of the handful are caught at once.
+  var world = twin(7)
+  world.release_midges(vec2(880, 0) + vec2(94 - 333.5, 174) / 0.375)
+  world.step()
+  expect figure(tab, 2) == world.swarm.midges.size > 70 and not is_paused(tab)
+
+  wait(600ms)
+  expect watched_in(tab) is none
+}
+
+test "a hold watches a lamp before the lift, releases nothing and leaves the cave paused" {
+  set_time_limit(10m)
+  is_finger = each(false, true)
+  tab = sideways_phone()
+  tab.click("Pause")
+  if is_finger {
+    tab.finger_down(canvas, 94.0, 174.0)
+  } else {
+    tab.point_at(canvas, 94.0, 174.0)
+    tab.pointer_down()
+  }
+
+  wait(520ms)
+  expect watched_in(tab) == 273
+
+  if is_finger { tab.finger_up() } else { tab.pointer_up() }
+  wait(35ms)
+  expect watched_in(tab) == 273 and figure(tab, 2) == 50 and is_paused(tab)
+
+  tab.press("escape")
+  expect tab.texts(css(".hint span")) == hints[..2]
+}
+
+test "a hold takes half a second at any pace, and a finger may tremble" {
+  set_time_limit(10m)
+  tab = sideways_phone()
+  for key in ["p", "p", "h"] {
+    tab.press(key)
+    tab.finger_down(canvas, 94.0, 174.0)
+    wait(240ms)
+    tab.finger_move(canvas, 95.0, 175.0)
+    wait(240ms)
+    expect watched_in(tab) is none
+    wait(40ms)
+    expect watched_in(tab) is not none
+    tab.finger_up()
+    tab.press("escape")
+  }
+}
+
+test "a hold finds the nearest lamp within 20 pixels, lit or dark, however close the view is" {
+  set_time_limit(10m)
+  tab = open_cave()
+  var world = twin()
+  pause_after(tab, edit world, 108)
+  tab.set_gpu_drawing(false)
+  tab.set_frame_rate(50)
+  dark = world.colony.worms.find_where(worm => worm.body.lamp == 0) else panic("none is dark")
+  point_in_cave(tab, world.stars[dark].at)
+  hold(tab)
+  expect watched_in(tab) == dark
+
+  // Nothing else is near the places that are just below the lowest lamp in the middle of the cave.
+  lowest = world.stars.filter(star => (star.at.x - 880).abs() < 200).max_by(star => star.at.y)
+    else panic("the middle is bare")
+  for zoom in [1.0, 2.0] {
+    lamp = vec2(440, 250) + (lowest.at - vec2(880, 500)) * F32(zoom / 2.0)
+    for (below, is_found) in [(21.0, false), (19.0, true)] {
+      tab.press("escape")
+      tab.point_at(canvas, F64(lamp.x), F64(lamp.y) + below)
+      tab.pointer_down()
+      wait(520ms)
+      expect watched_in(tab).map(id => world.stars[id].at)
+        == if is_found { lowest.at } else { none }
+
+      // It slips as it lifts, so that no midges end the pause.
+      tab.point_at(canvas, F64(lamp.x) + 15.0, F64(lamp.y) + below)
+      tab.pointer_up()
+    }
+
+    tab.press("+")
+  }
+}
+
+test "a hold that's far from any lamp releases one handful, at the lift" {
+  set_time_limit(10m)
+  tab = sideways_phone()
+  tab.click("Pause")
+  tab.point_at(canvas, 120.0, 290.0)
+  tab.pointer_down()
+  wait(1s)
+  expect figure(tab, 2) == 50 and is_paused(tab)
+
+  tab.pointer_up()
+  wait(17ms)
+  expect 74 <= figure(tab, 2) <= 75 and watched_in(tab) is none
+}
+
+test "a drag from a lamp that comes to rest is only a draft" {
+  set_time_limit(10m)
+  tab = sideways_phone()
+  tab.point_at(canvas, 94.0, 174.0)
+  tab.pointer_down()
+  tab.point_at(canvas, 194.0, 174.0)
+  wait(1s)
+  tab.pointer_up()
+  wait(35ms)
+  expect tab.texts(css(".hint span")) == [hints[0], hints[2]] and watched_in(tab) is none
+}
+
+test "a touch that the browser takes away is neither a hold nor a tap" {
+  set_time_limit(10m)
+  tab = sideways_phone()
+  tab.finger_down(canvas, 94.0, 174.0)
+  tab.cancel_touch()
+  wait(600ms)
+  expect is_unstirred(tab)
+}
+
+type Step = rest | drag | pinch
+
+// What the page shows has been done since it was last paused with this many midges. This puts it
+// back as it was, with the whole cave in view and no card.
+fn undo_deeds(tab: BrowserTab, midges: Int) -> List<Deed> {
+  wait(20ms)
+  var deeds = List<Deed>()
+  if not is_paused(tab) {
+    deeds.push(if figure(tab, 2) > midges + 12 { :release } else { :blow })
+    tab.press("p")
+  }
+
+  if watched_in(tab) is not none {
+    deeds.push(:watch)
+    tab.press("escape")
+  }
+
+  if tab.is_visible("Zoom out") {
+    deeds.push(:move_view)
+    for _ in 0..3 { tab.press("-") }
+  }
+
+  deeds
+}
+
+test "one press does one thing, which is the first that it sets out to do" {
+  set_time_limit(20m)
+  (y, is_on_lamp) = each((174.0, true), (290.0, false))
+  tab = sideways_phone()
+  tab.press("p")
+  for steps in Step.all.flat_map(first => Step.all.map(second => [first, second])) {
+    var x = 94.0, deeds = List<Deed>()
+    tab.finger_down(canvas, x, y)
+    for step in steps {
+      midges = figure(tab, 2)
+      match step {
+        :rest => wait(520ms)
+        :drag => {
+          x += 50.0
+          tab.finger_move(canvas, x, y)
+        }
+        :pinch => {
+          tab.finger_down(canvas, 450.0, 100.0, finger: 2)
+          tab.finger_move(canvas, 600.0, 100.0, finger: 2)
+          tab.finger_up(finger: 2)
+        }
+      }
+
+      deeds += undo_deeds(tab, midges)
+    }
+
+    before_lift = figure(tab, 2)
+    tab.finger_up()
+    deeds += undo_deeds(tab, before_lift)
+    wanted: Deed = match steps.first_where(step => step != :rest or is_on_lamp) {
+      some(:rest) => :watch
+      some(:drag) => :blow
+      some(:pinch) => :move_view
+      none => :release
+    }
+
+    expect not deeds.is_empty() and deeds.filter(done => done != wanted) == []
+  }
+}
+
+test "a drag that has blown doesn't go on to move the view when Shift goes down" {
+  set_time_limit(10m)
+  tab = open_window(1, 880, 500)
+  for key in ["c", "+"] { tab.press(key) }
+  tab.point_at(canvas, 300.0, 200.0)
+  tab.pointer_down()
+  tab.point_at(canvas, 400.0, 200.0)
+  wait(20ms)
+  tab.press("p")
+  before = eel_in(tab)
+  tab.key_down("shift")
+  tab.point_at(canvas, 500.0, 200.0)
+  tab.pointer_up()
+  expect eel_in(tab) == before and tab.texts(css(".hint span")) == [hints[0], hints[2]]
+
+  tab.pointer_down()
+  tab.point_at(canvas, 400.0, 200.0)
+  expect eel_in(tab) != before and is_paused(tab)
 }

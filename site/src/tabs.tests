@@ -72,6 +72,18 @@ pub fn tap_in_cave(tab: BrowserTab, at: Vec2) {
   tab.pointer_up()
 }
 
+// Presses for just over half a second, wherever the pointer is.
+pub fn hold(tab: BrowserTab) {
+  tab.pointer_down()
+  wait(520ms)
+  tab.pointer_up()
+}
+
+pub fn hold_in_cave(tab: BrowserTab, at: Vec2) {
+  point_in_cave(tab, at)
+  hold(tab)
+}
+
 // Drags to the right, by 50 units in each stride.
 pub fn drag_in_cave(tab: BrowserTab, from: Vec2, strides: Int) {
   tab.set_gpu_drawing(false)
@@ -103,6 +115,14 @@ pub fn figures(tab: BrowserTab) -> List<Text> { tab.texts(css(".figures li")) }
 pub fn figure(tab: BrowserTab, position: Int) -> Int {
   figures(tab)[position].cut(' ').0.to_int() else panic("a figure has no number")
 }
+
+pub const hints: List<Text> = [
+  "Tap to release midges.",
+  "Drag to send a draft.",
+  "Hold a lamp to read its larva.",
+]
+
+pub fn is_paused(tab: BrowserTab) -> Bool { tab.attribute("Pause", "aria-pressed") == "true" }
 
 // The id of the larva whose card is open.
 pub fn watched_in(tab: BrowserTab) -> Int? {

@@ -12,12 +12,11 @@ const visiting_zoom: F32 = 4
 const breath_speed: F32 = 400
 
 // The world belongs to the task that runs it, so the viewer's wishes wait here for the next frame.
-// A tap that's within `reach` of a lamp watches that larva, and any other releases midges.
 pub type Wish =
-  | tap(at: Vec2, reach: F32)
   | release(at: Vec2)
   | puff(at: Vec2, velocity: Vec2)
   | draft
+  | watch(id: Size)
   | visit(id: Size)
   | watch_next
 
@@ -31,6 +30,9 @@ var wishes: List<Wish> = []
 var unspent_ms = step_ms / 4.0
 var last_draft_was_rightward = false
 
+// Where each larva's lamp was in the last frame.
+var lamps: List<Vec2> = []
+
 pub var lens = Camera()
 pub var pace = Pace.natural
 pub var counted: Census? = none
@@ -38,6 +40,7 @@ pub var watched: Portrait? = none
 pub var sky: Chart? = none
 pub var has_released = false
 pub var has_blown = false
+pub var has_watched = false
 
 pub fn wish_for(wish: Wish) { @wishes.push(wish) }
 
@@ -57,6 +60,14 @@ fn turn_wind() -> Bool {
 }
 
 pub fn visit_any_larva() { wish_for(:visit(Random.below(population))) }
+
+// The larva whose lamp is nearest to a place, if any is within reach of it.
+pub fn lamp_within(at: Vec2, reach: F32) -> Size? {
+  List
+    .filled_by(@lamps.size, id => Size(id))
+    .filter(id => (@lamps[id] - at).length() <= reach)
+    .min_by(id => (@lamps[id] - at).length())
+}
 
 pub fn stop_watching() { @watched = none }
 
@@ -88,20 +99,13 @@ pub fn advance(edit world: World, elapsed_ms: F64, aspect: F32) {
   @lens.resize(aspect)
   @lens.advance(F32(gap_ms / 1000.0))
   if edit @sky is some(shown) { shown.advance(world.stars, F32(gap_ms / 1000.0)) }
+  @lamps = world.stars.map(star => star.at)
   @counted = Census(world)
   if @watched?.id is some(id) { @watched = Portrait(world, id) }
 }
 
 fn grant(edit world: World, wish: Wish) {
   match wish {
-    :tap(at, reach) => {
-      id = world.nearest_to(at)
-      if (world.stars[id].at - at).length() <= reach {
-        @watched = Portrait(world, id)
-      } else {
-        release(edit world, at)
-      }
-    }
     :release(at) => release(edit world, at)
     :puff(at, velocity) => {
       world.puff(at, velocity)
@@ -111,8 +115,9 @@ fn grant(edit world: World, wish: Wish) {
       world.send_draft(turn_wind())
       note_draft()
     }
+    :watch(id) => watch(world, id)
     :visit(id) => {
-      @watched = Portrait(world, id)
+      watch(world, id)
       @lens.glide_to(world.stars[id].at + vec2(0, 25), visiting_zoom)
     }
     :watch_next => watch_next(world)
@@ -128,7 +133,12 @@ fn watch_next(world: World) {
   if in_view.is_empty() { return }
 
   last = in_view.find_where(id => id == @watched?.id) else -1
-  @watched = Portrait(world, in_view[(last + 1) % in_view.size])
+  watch(world, in_view[(last + 1) % in_view.size])
+}
+
+fn watch(world: World, id: Size) {
+  @watched = Portrait(world, id)
+  @has_watched = true
 }
 
 fn release(edit world: World, at: Vec2) {

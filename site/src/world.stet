@@ -58,16 +58,6 @@ pub fn World.new(seed: Int) -> World {
 
 pub fn World.seconds(self) -> F64 { F64(@steps) / steps_per_second }
 
-// The larva whose lamp is nearest to a place.
-pub fn World.nearest_to(self, at: Vec2) -> Size {
-  var nearest: Size = 0
-  for id, star in @stars {
-    if (star.at - at).length() < (@stars[nearest].at - at).length() { nearest = id }
-  }
-
-  nearest
-}
-
 // Each larva has its own step in the second, so that they don't all change together.
 spec fn is_turn_of(id: Int, step: Int) -> Bool { id % steps_per_second == step % steps_per_second }
 

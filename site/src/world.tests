@@ -173,14 +173,6 @@ test "the viewer's drafts and puffs blow the way that they're sent" {
   expect puffed.air.wind_at(vec2(400, 200)).x * way > 290
 }
 
-test "a tap finds the nearest lamp" {
-  world = World(1)
-  for at in [vec2(0, 0), vec2(880, 200), vec2(1500, 900)] {
-    distance = (world.stars[world.nearest_to(at)].at - at).length()
-    expect world.stars.all(star => (star.at - at).length() >= distance)
-  }
-}
-
 fn World.beads(self) -> Int { @colony.worms.sum(worm => worm.body.lines.sum()) }
 
 test "still air tangles nothing" {
