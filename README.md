@@ -68,4 +68,4 @@ It's all in site/src.
 | paint/ | The shaders. painter.stet has the passes. There are no images or meshes. |
 | app, viewer, pointer, camera, controls, card, placement, guide, census, portrait, chart | The page, and what it tells the viewer. |
 
-The page uses Stet's look, icons, dialog, tooltips, shortcuts and gestures. It leaves extra/zoomable, which scales markup and pans on a drag, because here the shaders redraw the cave at each zoom and a drag is a draft. It leaves toasts too, since the one hint has to stay until it's been followed, and widgets/floating, whose box follows its anchor where the card has to stay still.
+The page uses Stet's look, icons, dialog, tooltips, shortcuts and gestures. It leaves extra/zoomable, which scales markup and pans on a drag, because here the shaders redraw the cave at each zoom and a drag is a draft. It leaves toasts too, since the hint has to stay until it's been followed, and the notice of full air has to be renewed where toasts would pile up. And it leaves widgets/floating, whose box follows its anchor where the card has to stay still.

@@ -29,6 +29,11 @@ h1, h2 { font-weight: 400; letter-spacing: 0.01em; }
 main > footer { bottom: 0; display: flex; flex-wrap: wrap; align-items: end; justify-content: space-between; gap: 0.6rem 1rem; padding: 1rem 1.25rem; background: radial-gradient(32rem 100% at 0 100%, rgb(1 4 12 / 0.9) 45%, transparent); }
 h1 { margin: 0 0 0.2rem; font-size: 1.3rem; color: var(--ink); }
 
+/* The notice lies over the title, where the card never goes. */
+main > footer hgroup { position: relative; }
+.notice { position: absolute; inset: -0.3rem -0.4rem auto; margin: 0; }
+.notice span { display: block; border: 1px solid var(--amber); border-radius: 1rem; text-align: center; font: italic 1.1rem/1.7rem var(--font-heading); color: var(--amber); background: #030a18; }
+
 .legend { display: flex; flex-wrap: wrap; gap: 0 0.9rem; margin: 0; padding: 0; list-style: none; font-size: 0.8rem; font-variant-numeric: tabular-nums; color: var(--faint-ink); }
 .legend li { margin: 0; white-space: nowrap; }
 .legend li::before { content: ""; display: inline-block; width: 0.45em; height: 0.45em; margin: 0 0.5em 0.12em 0; border-radius: 50%; background: var(--dot); box-shadow: 0 0 6px var(--dot); }

@@ -71,6 +71,9 @@ pub view Controls() {
     <card.Room/>
     <hgroup>
       <h1>"A Ceiling of Hungry Stars"</h1>
+      <p class="notice" role="status">
+        if viewer.is_air_full { <span>"The air is full of midges."</span> }
+      </p>
       if viewer.counted is some(figures) { <Figures figures={figures}/> }
     </hgroup>
     <div class="tools" role="group" aria-label="Controls">

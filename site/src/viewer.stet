@@ -41,6 +41,7 @@ pub var sky: Chart? = none
 pub var has_released = false
 pub var has_blown = false
 pub var has_watched = false
+pub var is_air_full = false
 
 pub fn wish_for(wish: Wish) { @wishes.push(wish) }
 
@@ -142,9 +143,17 @@ fn watch(world: World, id: Size) {
 }
 
 fn release(edit world: World, at: Vec2) {
-  world.release_midges(at)
+  if not world.release_midges(at) { note_full_air() }
   @has_released = true
   resume()
+}
+
+action note_full_air() {
+  restart if running
+
+  @is_air_full = true
+  await sleep(2s)
+  @is_air_full = false
 }
 
 fn note_draft() {

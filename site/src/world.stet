@@ -147,11 +147,13 @@ fn World.hatch(edit self) {
 // ## What the viewer can do
 
 // A handful of midges starts out evenly spread over the patch around a place. If they were
-// together, the nearest line would get them all.
-pub fn World.release_midges(edit self, at: Vec2) {
+// together, the nearest line would get them all. Returns false if there wasn't room for them all.
+pub fn World.release_midges(edit self, at: Vec2) -> ignorable Bool {
+  claim result == (@swarm.midges.size == old @swarm.midges.size + handful)
   claim @swarm.midges.size == min(old @swarm.midges.size + handful, swarm.most_midges)
   claim identical(@colony.worms, old @colony.worms)
 
+  has_room = @swarm.midges.size + handful <= swarm.most_midges
   center = space.nearest_inside(at)
   turn = F32(@dice.float() * tau)
   for released in 0..handful {
@@ -163,6 +165,8 @@ pub fn World.release_midges(edit self, at: Vec2) {
   }
 
   if at.y > space.water_y { @ripples.push(Ripple { at, size: 190 }) }
+
+  has_room
 }
 
 pub fn World.puff(edit self, at: Vec2, velocity: Vec2) {

@@ -1,0 +1,64 @@
+import test_tabs { BrowserTab, css, role, wait }
+import ./tabs { figure, open_window }
+
+with test_tabs
+
+fn says_air_is_full(tab: BrowserTab) -> Bool {
+  is_shown = tab.is_visible("The air is full of midges.")
+  expect tab.count(css(".notice[role=status] span")) == if is_shown { 1 } else { 0 }
+  is_shown
+}
+
+// Taps low on the river, from where no midge reaches a line for some seconds.
+fn tap_river(tab: BrowserTab) {
+  tab.point_at(css("canvas"), 60.0, 360.0)
+  tab.pointer_down()
+  tab.pointer_up()
+}
+
+// A cave with exactly this many midges flying.
+fn cave_with(midges: Int) -> BrowserTab {
+  tab = open_window(7, 667, 375)
+  for _ in 0..(midges - 50) / 24 { tap_river(tab) }
+  for _ in 0..300 {
+    wait(16ms)
+    if figure(tab, 2) == midges { return tab }
+  }
+
+  panic("the river never brought it to {midges}")
+}
+
+test "a release that the cap cuts short is announced, until two seconds after the last" {
+  set_time_limit(10m)
+  tab = cave_with(690)
+  expect not says_air_is_full(tab)
+  tap_river(tab)
+  wait(17ms)
+  expect figure(tab, 2) == 700 and says_air_is_full(tab)
+
+  // The two seconds are the viewer's, and an open card doesn't hide it.
+  wait(1s)
+  for key in ["m", "p", "n"] { tab.press(key) }
+  wait(1900ms)
+  expect says_air_is_full(tab)
+  expect not tab.bounding_box(css("aside")).overlaps(tab.bounding_box(css(".notice")))
+  wait(200ms)
+  expect not says_air_is_full(tab)
+}
+
+test "a handful that just fits isn't announced, and nor is a hatch that finds no room" {
+  set_time_limit(10m)
+  tab = cave_with(676)
+  tap_river(tab)
+  wait(17ms)
+  expect figure(tab, 2) == 700
+  for _ in 0..4 {
+    expect not says_air_is_full(tab)
+    wait(250ms)
+  }
+
+  expect figure(tab, 2) == 700
+  tap_river(tab)
+  wait(17ms)
+  expect says_air_is_full(tab)
+}
