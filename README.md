@@ -48,7 +48,7 @@ The owner has decided these:
 - **A hold reads a larva.** A press that stays still for half a second, by mouse or finger and at any pace, watches the nearest lamp within 20 pixels, lit or dark, without waiting for the lift. It releases nothing, and doesn't end a pause. If no lamp is that near, the lift releases midges as a tap does. A press that has become a drag or a pinch is never a hold. The hint names the hold until a larva has been watched.
 - **One press does one thing:** it releases midges, watches a larva, blows, or moves the view. Whichever it does first, it does no other until every finger has lifted.
 - **No more than 700 midges fly.** When that cuts a release short, wholly or partly, the page says "The air is full of midges." until two seconds after the last such release, even with a card open, and a screen reader hears it. The river's own hatching never brings it up.
-- **The card's figures add up exactly.** It shows what a larva began with and the energy of its meals, against its reserve, what it has spent, and what it spilled by being full.
+- **The card's figures add up exactly.** It shows what a larva began with and the energy of its meals, against its reserve, what it has spent, and what it spilled by being full. That the two columns have the same total is proved.
 - **A quiet mark shows each side,** left or right, beyond which there are larvae out of view. The marks take no taps.
 - **A line that's being hauled in still catches.**
 - **Hardly any midges need get away.** Fewer than one in ten thousand does.
@@ -66,6 +66,6 @@ It's all in site/src.
 | world, founding, stars, thread, silk, contact, midge, swarm, air, tangles, ripples | What moves, sixty steps a second, on the CPU. Start with world.stet. |
 | crossings.tests, catches.tests | The slow model of touches, and the whole world checked against it. |
 | paint/ | The shaders. painter.stet has the passes. There are no images or meshes. |
-| app, viewer, pointer, camera, controls, card, placement, guide, census, portrait, chart | The page, and what it tells the viewer. |
+| app, viewer, pointer, camera, controls, card, ledger, placement, guide, census, portrait, chart | The page, and what it tells the viewer. |
 
 The page uses Stet's look, icons, dialog, tooltips, shortcuts and gestures. It leaves extra/zoomable, which scales markup and pans on a drag, because here the shaders redraw the cave at each zoom and a drag is a draft. It leaves toasts too, since the hint has to stay until it's been followed, and the notice of full air has to be renewed where toasts would pile up. And it leaves widgets/floating, whose box follows its anchor where the card has to stay still.

@@ -50,9 +50,9 @@ main > footer hgroup { position: relative; }
 
 /* The card may go anywhere above the footer. At first it takes under half of that, so that it fits on one side of any larva. */
 .card-room { position: absolute; inset: auto 1.25rem 100%; height: calc(100dvh - 100% - 0.5rem); visibility: hidden; }
-.card-home { position: absolute; left: 0; bottom: 0; width: min(21.5rem, 50vw - 2.5rem); height: min(16.25rem, 100%); }
+.card-home { position: absolute; left: 0; bottom: 0; width: min(21.5rem, 50vw - 2.5rem); height: min(20.5rem, 100%); }
 
-.larva-card { position: fixed; display: grid; align-content: space-between; overflow: auto; padding: 0.7rem 1rem 0.9rem; border: 1px solid var(--edge); border-radius: 0.9rem; background: var(--glass); backdrop-filter: blur(6px); font-size: 0.82rem; color: var(--ink); }
+.larva-card { position: fixed; display: grid; grid-template-columns: 100%; align-content: space-between; overflow: auto; padding: 0.7rem 1rem 0.9rem; border: 1px solid var(--edge); border-radius: 0.9rem; background: var(--glass); backdrop-filter: blur(6px); font-size: 0.82rem; color: var(--ink); }
 .larva-card header { display: flex; align-items: center; justify-content: space-between; }
 .larva-card h2 { margin: 0; font: 1.2rem var(--font-heading); }
 .larva-card p { margin: 0; }
@@ -65,7 +65,14 @@ main > footer hgroup { position: relative; }
 .gauge span { background: var(--lamp); transition: width 0.4s; }
 .split-bar { gap: 1px; margin-block: 0.7rem 0.3rem; }
 .split-bar span { background: var(--dot); }
-.larva-card .legend { gap: 0 0.6rem; font-size: 0.74rem; }
+
+/* Two sums side by side, with their totals on one line, unless the card is too narrow. */
+.ledger { display: flex; flex-wrap: wrap; gap: 0.4rem; font-size: 0.74rem; line-height: 1.2; }
+.ledger > span { align-self: end; }
+.ledger .legend { flex: auto; flex-flow: column; font-size: inherit; }
+.ledger .legend:first-child li::before { content: none; }
+.ledger b { display: inline-block; min-width: 3.1em; text-align: end; font-weight: 400; color: var(--ink); }
+.ledger .total { margin-top: auto; padding-top: 2px; border-top: 1px solid var(--edge); color: var(--ink); }
 .larva-card .catches { margin-top: 0.5rem; }
 
 dialog { border: 1px solid var(--edge); background: #06101f; }
@@ -82,6 +89,11 @@ dialog p { color: var(--ink); }
   .card-home { width: calc(50vw - 1.75rem); }
   .tools button { padding-inline: 0.7rem; }
   .figures { justify-content: center; }
+}
+
+/* Where the card has to scroll, its figures come first. */
+@media (max-width: 44rem), (max-height: 26rem) {
+  .habit { order: 1; }
 }
 
 @media (max-width: 44rem) and (orientation: portrait) {

@@ -169,10 +169,17 @@ test "a hold on a lamp rings that larva and shows its accounts" {
   expect tab.texts(css("aside .doing")) == [portrait.doing(worm.mood())]
   expect tab.texts(css("aside dt")) == ["Reserve", "Lamp", "Beads"]
   expect tab.texts(css("aside dd")) == ["{body.reserve}", "{body.lamp}", "{body.lines.sum()}"]
+  total = (body.yolk + body.meals * 260).with_commas()
   expect tab.texts(css("aside li")) == [
+    "{body.yolk} to begin with",
+    "{(body.meals * 260).with_commas()} from meals",
+    "{total} in all",
+    "{body.reserve.with_commas()} in reserve",
     "{body.spent.light} on light",
     "{body.spent.silk} on silk",
     "{body.spent.crawling} on crawling",
+    "{body.spent.spilled} spilled",
+    "{total} in all",
   ]
   lost = world.swarm.lost_by.get(id) else 0
   expect tab.texts(css("aside .catches"))

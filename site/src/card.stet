@@ -2,7 +2,8 @@
 import icons { Icon }
 import page
 import shading { Vec2, vec2 }
-import ./larva { Spending, brightest, capacity }
+import ./larva { Larva, Spending, brightest, capacity }
+import ./ledger { Entry }
 import ./paint/marks { Mark }
 import ./placement { Box }
 import ./portrait { Portrait }
@@ -80,6 +81,11 @@ pub view Card(seen: Portrait) {
       />
     </dl>
     <Spent spent={body.spent}/>
+    <div class="ledger">
+      <Column label="Energy that came in" body={body} entries={ledger.came_in}/>
+      <span>"="</span>
+      <Column label="Energy kept or gone" body={body} entries={ledger.went_to}/>
+    </div>
     <p class="catches">
       "It has eaten {body.meals.with_noun("midge", "midges")}. "
       "It stole {seen.stolen} from its neighbors, and lost {seen.lost} to them."
@@ -103,9 +109,13 @@ view Spent(spent: Spending) {
     <span class="pale" style.flex-grow="{spent.silk}"></span>
     <span class="moss" style.flex-grow="{spent.crawling}"></span>
   </div>
-  <ul class="legend" aria-label="Energy spent">
-    <li class="lit">"{spent.light.with_commas()} on light"</li>
-    <li class="pale">"{spent.silk.with_commas()} on silk"</li>
-    <li class="moss">"{spent.crawling.with_commas()} on crawling"</li>
+}
+
+view Column(label: Str, body: Larva, entries: [Entry]) {
+  <ul class="legend" aria-label={label}>
+    for entry in entries {
+      <li class={entry.dot}><b>{ledger.amount(body, entry).with_commas()}</b>" {entry.words}"</li>
+    }
+    <li class="total"><b>{ledger.total(body, entries).with_commas()}</b>" in all"</li>
   </ul>
 }

@@ -79,6 +79,7 @@ test "in windows of every shape, the card fits and leaves its larva and the butt
       if width + height < 800 { continue }
       visit.resize(width, height)
       expect visit.check_card().height >= 120.0
+      expect not visit.tab.overflows_horizontally(css("aside"))
     }
   }
 }
@@ -228,6 +229,55 @@ test "the card counts a thief's thefts, and its bars are as long as its figures"
   )
 }
 
+test "the card shows what came in, against the reserve and what went out" {
+  set_time_limit(10m)
+  visit = Visit(667, 375)
+  visit.tab.point_at(css("canvas"), 94.0, 174.0)
+  hold(visit.tab)
+  expect visit.tab.texts(css("aside li")) == [
+    "804 to begin with",
+    "0 from meals",
+    "804 in all",
+    "643 in reserve",
+    "101 on light",
+    "60 on silk",
+    "0 on crawling",
+    "0 spilled",
+    "804 in all",
+  ]
+
+  // Even on a phone, the sums can be read without scrolling.
+  for (width, height) in [(667, 375), (375, 667)] {
+    visit.tab.resize(width, height)
+    wait(17ms)
+    expect visit.tab.bounding_boxes(css("aside li")).all(row => contains(visit.card(), row))
+  }
+}
+
+fn numbers_in(tab: BrowserTab, column: Str) -> List<Int> {
+  tab.texts(css("[aria-label='{column}'] b"))
+    .map(shown => shown.replace(",", "").to_int() else panic("{shown} is no number"))
+}
+
+test "a larva that ate more than it had room for shows what it spilled, and its figures add up" {
+  set_time_limit(10m)
+  visit = Visit(667, 375)
+  var world = twin(7)
+  pause_after(visit.tab, edit world, 18)
+  visit.tab.set_gpu_drawing(false)
+  id = world.colony.worms.find_where(worm => worm.body.spent.spilled > 0)
+    else panic("no larva suits")
+  at = visit.lens.in_window(world.stars[id].at)
+  visit.tab.point_at(css("canvas"), F64(at.x) * 667.0, F64(at.y) * 375.0)
+  hold(visit.tab)
+
+  body = world.colony.worms[id].body
+  (came_in, went_to) =
+    (numbers_in(visit.tab, "Energy that came in"), numbers_in(visit.tab, "Energy kept or gone"))
+  expect came_in[1] == body.meals * 260 and went_to[4] == body.spent.spilled
+  expect came_in[..2].sum() == came_in[2] == went_to[5] == went_to[..5].sum()
+}
+
 test "a larva lives as many seconds as the viewer does, on a slow screen or a fast one" {
   set_time_limit(10m)
   tab = open_cave()
@@ -241,5 +291,5 @@ test "a larva lives as many seconds as the viewer does, on a slow screen or a fa
   wait(4s)
   for _ in 0..4 * 60 { world.step() }
   expect tab.texts(css("aside h2")) == ["Larva 34"]
-  expect tab.texts(css("aside li"))[0] == "{world.colony.worms[33].body.spent.light} on light"
+  expect tab.texts(css("aside li.lit")) == ["{world.colony.worms[33].body.spent.light} on light"]
 }
