@@ -26,6 +26,10 @@ h1, h2 { font-weight: 400; letter-spacing: 0.01em; }
 .names li { position: absolute; margin: 0; padding: 0 0.5em; translate: -50% 0; border-radius: 1em; white-space: nowrap; font: italic 0.9rem/1.4 var(--font-heading); letter-spacing: 0.04em; color: #f2e3bd; background: rgb(1 4 12 / 0.55); box-shadow: 0 0 8px 2px rgb(1 4 12 / 0.55); animation: appear 1s; }
 @keyframes appear { from { opacity: 0; } }
 
+.side-mark { position: fixed; top: 30%; display: flex; font-size: 1.25rem; color: var(--ink); opacity: 0.7; filter: drop-shadow(0 0 3px #000); pointer-events: none; }
+.side-mark.left { left: 0; }
+.side-mark.right { right: 0; }
+
 main > footer { bottom: 0; display: flex; flex-wrap: wrap; align-items: end; justify-content: space-between; gap: 0.6rem 1rem; padding: 1rem 1.25rem; background: radial-gradient(32rem 100% at 0 100%, rgb(1 4 12 / 0.9) 45%, transparent); }
 h1 { margin: 0 0 0.2rem; font-size: 1.3rem; color: var(--ink); }
 

@@ -67,6 +67,7 @@ pub view Controls() {
 
   <Names/>
   if viewer.watched is some(seen) { <Card seen={seen}/> } else { <Hint/> }
+  <SideMarks/>
   <footer>
     <card.Room/>
     <hgroup>
@@ -105,6 +106,19 @@ view Names() {
       <li style.left="{at.x}%" style.top="{at.y}%">{figure.name}</li>
     }
   </ul>
+}
+
+view SideMarks() {
+  if viewer.has_larvae_to_left {
+    <div class="side-mark left" role="img" aria-label="More larvae to the left">
+      <Icon name={icons.chevron_left}/>
+    </div>
+  }
+  if viewer.has_larvae_to_right {
+    <div class="side-mark right" role="img" aria-label="More larvae to the right">
+      <Icon name={icons.chevron_right}/>
+    </div>
+  }
 }
 
 // It names only what the viewer hasn't tried yet.

@@ -1,7 +1,7 @@
 import shading { Vec2 }
 import test_tabs { BoundingBox, BrowserTab, css, wait }
 import ./camera { Camera }
-import ./tabs { eel_in, figure, hold_in_cave, open_cave, twin, watched_in }
+import ./tabs { eel_in, figure, hold_in_cave, open_cave, open_window, twin, watched_in }
 
 with test_tabs
 
@@ -130,5 +130,45 @@ test "the keys reach every part of the roof, and N goes through all that's in vi
     expect in_view.has(farthest) and round_of_larvae(tab) == in_view
     for key in ["escape", "0"] { tab.press(key) }
     wait(3s)
+  }
+}
+
+fn marked_sides(tab: BrowserTab) -> (Bool, Bool) {
+  (tab.is_visible(css(".side-mark.left")), tab.is_visible(css(".side-mark.right")))
+}
+
+test "each side that has larvae beyond it is marked" {
+  set_time_limit(10m)
+  tab = open_window(7, 375, 667)
+  expect marked_sides(tab) == (true, true)
+  expect tab.bounding_box(css(".side-mark.left")).x < 5.0
+  expect tab.bounding_box(css(".side-mark.right")).x > 350.0
+
+  for _ in 0..12 { tab.press("left") }
+  expect marked_sides(tab) == (false, true)
+  for _ in 0..24 { tab.press("right") }
+  expect marked_sides(tab) == (true, false)
+
+  tab.resize(880, 500)
+  wait(17ms)
+  expect marked_sides(tab) == (false, false)
+
+  // This hides only bare rock, since no larva is that near to a wall.
+  tab.resize(870, 500)
+  wait(17ms)
+  expect marked_sides(tab) == (false, false)
+  tab.press("+")
+  expect marked_sides(tab) == (true, true)
+}
+
+test "a tap on a side's mark goes through to the cave" {
+  set_time_limit(10m)
+  tab = open_window(7, 375, 667, has_touch_screen: true)
+  for side in [".side-mark.left", ".side-mark.right"] {
+    (mark, before) = (tab.bounding_box(css(side)), figure(tab, 2))
+    tab.finger_down(css("canvas"), mark.x + mark.width / 2.0, mark.y + mark.height / 2.0)
+    tab.finger_up()
+    wait(17ms)
+    expect figure(tab, 2) > before + 15
   }
 }

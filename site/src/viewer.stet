@@ -43,6 +43,9 @@ pub var has_blown = false
 pub var has_watched = false
 pub var is_air_full = false
 
+pub live has_larvae_to_left = @lamps.any(at => @lens.in_window(at).x < 0)
+pub live has_larvae_to_right = @lamps.any(at => @lens.in_window(at).x > 1)
+
 pub fn wish_for(wish: Wish) { @wishes.push(wish) }
 
 // Releases midges low in the middle of whatever is in view.
