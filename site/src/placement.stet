@@ -32,12 +32,15 @@ spec fn Box.has(self, x: Int, y: Int) -> Bool {
   @left <= x < @left + @width and @top <= y < @top + @height
 }
 
-spec fn is_allowed(card: Box, room: Box, ring: Box) -> Bool {
-  card.is_inside(room) and not card.overlaps(ring)
+spec fn Box.encloses(self, other: Box) -> Bool {
+  0 <= other.left - @left <= @width - other.width
+    and 0 <= other.top - @top <= @height - other.height
 }
 
-spec fn is_as_large(card: Box, whole: Box) -> Bool {
-  card.width == whole.width and card.height == whole.height
+spec fn is_allowed(card: Box, room: Box, ring: Box) -> Bool {
+  (across, down) = (ring.left - card.left, ring.top - card.top)
+  room.encloses(card)
+    and not (-ring.width < across < card.width and -ring.height < down < card.height)
 }
 
 // Places a card that was at `was`, somewhere in `room` that's clear of `ring`. `whole` has the size
@@ -51,12 +54,12 @@ pub fn place(was: Box, whole: Box, room: Box, ring: Box) -> Box {
   }
 
   // It only leaves its place when it has to, though a cramped card may grow back where it is.
-  claim if is_allowed(was, room, ring) {
-    if is_as_large(was, whole) { result == was }
+  claim if is_allowed(was, room, ring) and was.width == whole.width and was.height == whole.height {
+    result == was
   }
 
   claim if is_allowed(was, room, ring) and was.width <= whole.width and was.height <= whole.height {
-    was.is_inside(result)
+    result.encloses(was)
   }
 
   // If it can't stay, it goes where the most of it shows.
