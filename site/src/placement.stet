@@ -37,6 +37,12 @@ spec fn Box.encloses(self, other: Box) -> Bool {
     and 0 <= other.top - @top <= @height - other.height
 }
 
+spec fn Box.is_no_larger_than(self, other: Box) -> Bool {
+  @width <= other.width and @height <= other.height
+}
+
+spec fn Box.area(self) -> Int { @width * @height }
+
 spec fn is_allowed(card: Box, room: Box, ring: Box) -> Bool {
   (across, down) = (ring.left - card.left, ring.top - card.top)
   room.encloses(card)
@@ -58,16 +64,12 @@ pub fn place(was: Box, whole: Box, room: Box, ring: Box) -> Box {
     result == was
   }
 
-  claim if is_allowed(was, room, ring) and was.width <= whole.width and was.height <= whole.height {
-    result.encloses(was)
-  }
+  claim if is_allowed(was, room, ring) and was.is_no_larger_than(whole) { result.encloses(was) }
 
   // If it can't stay, it goes where the most of it shows.
   claim result == was or every other: Box {
-    if is_allowed(other, room, ring)
-        and other.width <= whole.width
-        and other.height <= whole.height {
-      other.width * other.height <= result.width * result.height
+    if is_allowed(other, room, ring) and other.is_no_larger_than(whole) {
+      other.area() <= result.area()
     }
   }
 
@@ -81,6 +83,12 @@ pub fn place(was: Box, whole: Box, room: Box, ring: Box) -> Box {
 // The card in each part of the room that's to one side of the ring. It's as far from the ring as it
 // can be, so that it needn't soon move again.
 fn corners(whole: Box, room: Box, ring: Box) -> [Box; 4] {
+  claim every other: Box {
+    if is_allowed(other, room, ring) and other.is_no_larger_than(whole) {
+      result.any(corner => other.is_no_larger_than(corner))
+    }
+  }
+
   (left, right) =
     (ring.left.clamp(room.left, room.right()), ring.right().clamp(room.left, room.right()))
   (top, bottom) =
