@@ -321,7 +321,7 @@ fn eel_at(tab: BrowserTab, address: Str) -> BoundingBox {
 
 test "the guide explains the cave and lists the keys" {
   set_time_limit(10m)
-  tab = open_cave()
+  tab = open_window(1, 880, 500)
   tab.click("About this cave")
   expect tab.is_visible("Every star is a hungry larva")
   expect tab.has_text(css("dialog"), "only the owner of the first thread")

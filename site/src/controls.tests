@@ -7,7 +7,7 @@ with test_tabs
 
 test "the keys still zoom after a button has been clicked" {
   set_time_limit(10m)
-  tab = open_cave()
+  tab = open_window(1, 880, 500)
   tab.click("Pause")
   tab.press("+")
   expect tab.is_visible("Zoom out")
@@ -41,7 +41,7 @@ test "each key moves the view in the same way, whichever button has the focus" {
 
 test "the cave stays paused while P is held" {
   set_time_limit(10m)
-  tab = open_cave()
+  tab = open_window(1, 880, 500)
   tab.key_down("p")
   tab.key_repeat("p")
   expect tab.attribute("Pause", "aria-pressed") == "true"

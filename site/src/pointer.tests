@@ -18,14 +18,14 @@ fn is_unstirred(tab: BrowserTab) -> Bool {
 
 test "a right click is for the browser's menu, and releases no midges" {
   set_time_limit(10m)
-  tab = open_cave()
+  tab = open_window(1, 880, 500)
   tab.right_click(canvas)
   expect is_unstirred(tab)
 }
 
 test "a second finger that only rests on the screen doesn't make the first one blow" {
   set_time_limit(10m)
-  tab = open_cave(has_touch_screen: true)
+  tab = open_window(1, 880, 500, has_touch_screen: true)
   tab.finger_down(canvas, 100.0, 100.0, finger: 1)
   tab.finger_down(canvas, 700.0, 100.0, finger: 2)
   tab.finger_up(finger: 2)
