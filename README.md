@@ -2,7 +2,7 @@
 
 Four hundred and twenty glowworms hang sticky lines from a cave roof, and shine to draw midges up from the river. Each has one reserve of energy to share between its lamp, its silk and its crawling. A bright cluster draws more midges, but its members steal them from one another, so over a few minutes patches flare, starve and scatter. It's written in Stet, and needs a browser that has WebGPU.
 
-- **Tap** to scatter a handful of 24 midges over the patch around you. In a dark patch, that relights about two larvae in three.
+- **Tap** to scatter a handful of 24 midges over the patch around that place. In a dark patch, that relights about two larvae in three.
 - **Drag** to send a draft. Lines knot into lilac garlands, which are later cut away and fall into the river.
 - **Hold a lamp** for half a second, or press Watch, to read one larva's accounts.
 - **Scroll or pinch** to look closer, or press `+` and `-`. The arrow keys, two fingers or a drag with Shift move the view.
@@ -13,7 +13,7 @@ Each visit finds a new colony. An address such as `/?cave=7` always starts from 
 
     stet run      # serves it at http://127.0.0.1:8080
     stet prove    # proves the claims
-    stet test     # runs the tests, which takes some minutes, since the GPU is drawn in software
+    stet test     # runs the tests, which takes up to twenty minutes, since the GPU is drawn in software
 
 ## The rules
 
@@ -33,7 +33,7 @@ The types also keep each larva on the roof and each line from 3 to 26 beads long
 
 These are only tested:
 
-- A midge can't cross a thread without touching it, even if it's the thread that moves or turns. In two caves, for 30 seconds of drafts and knots, every midge is compared with a slow model that tries every thread: none slips through, tangled lines catch, and the first thread's owner is fed.
+- A midge can't cross a thread without touching it, even if it's the thread that moves or turns. In two caves, for 30 seconds of drafts and knots, every midge is compared with a slow model that tries every thread: none slips through, even just after its release, tangled lines catch, and the first thread's owner is fed.
 - A well-fed larva shines brighter. A hungry *beacon* turns up its lamp, a hungry *weaver* spins longer lines, and a larva that runs out of patience creeps away, which a *rover* does soonest. One that has strayed from its last catch heads back there one time in three.
 - Midges are drawn by a cluster's combined glow, and not by dark larvae. In a whole cave, a cluster at its brightest catches over twice what it does at its dimmest, and over a quarter of those catches are thefts. More hatch when the colony is bright.
 - A handful starts inside the cave, spread over the 70 around the tap, or around the nearest place to it that's in the cave. In the darkest patches of twelve caves it relights at least half of the dark larvae, and at least three wherever eight were dark, and no larva eats more than eight midges in five seconds.
@@ -42,19 +42,19 @@ These are only tested:
 - Only a tap or a drag of one finger or the main button stirs the cave, and waving in one place doesn't change the wind in another. The keys reach the farthest larvae, and work whichever button has the focus.
 - The picture shows lamps, bodies, lines, midges, catches, tangles, falling silk, spray, ripples, reflections and the chart where the world has them, and the page's figures agree with the world's. Those tests run on Chromium's software GPU, so the frame rate on a real one hasn't been measured.
 
-The owner has decided these:
+The owner has decided these. Except where a proof is named, the first six are only tested:
 
 - **A tap always releases midges,** even right on a lamp.
 - **A hold reads a larva.** A press that stays still for half a second, by mouse or finger and at any pace, watches the nearest lamp within 20 pixels, lit or dark, without waiting for the lift. It releases nothing, and doesn't end a pause. If no lamp is that near, the lift releases midges as a tap does. A press that has become a drag or a pinch is never a hold. The hint names the hold until a larva has been watched.
 - **One press does one thing:** it releases midges, watches a larva, blows, or moves the view. Whichever it does first, it does no other until every finger has lifted.
-- **No more than 700 midges fly.** When that cuts a release short, wholly or partly, the page says "The air is full of midges." until two seconds after the last such release, even with a card open, and a screen reader hears it. The river's own hatching never brings it up.
+- **No more than 700 midges fly.** When that cuts a release short, wholly or partly, the page says "The air is full of midges." until two seconds after the last such release, even with a card open, and marks it as a status for screen readers. The river's own hatching never brings it up. That a release reports being cut short exactly when it was is proved.
 - **The card's figures add up exactly.** It shows what a larva began with and the energy of its meals, against its reserve, what it has spent, and what it spilled by being full. That the two columns have the same total is proved.
 - **A quiet mark shows each side,** left or right, beyond which there are larvae out of view. The marks take no taps.
 - **A line that's being hauled in still catches.**
 - **Hardly any midges need get away.** Fewer than one in ten thousand does.
 - **Darkness has no floor.** Nothing keeps any share of a colony alight.
 
-Where the brief was silent: a dark larva doesn't die, and waits for a lucky midge. A tangled line still catches. If a midge touches two lines at the same instant, as nearly as F32s can tell, one of them gets all of it. No more than 40 gusts blow at once, and the one that's nearest its end makes way. A shortcut that's held acts once.
+Where the brief was silent: a dark larva doesn't die, and waits for a lucky midge. A tangled line still catches. If a midge touches two lines at the same instant, as nearly as F32s can tell, one of them gets all of it. No more than 40 gusts blow at once, and the one that's nearest its end makes way. A shortcut that's held acts once. On a small screen the card scrolls, with its figures first. It stays where it was when the window changes, unless it has to move.
 
 ## The code
 

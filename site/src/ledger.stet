@@ -1,7 +1,7 @@
 // A larva's energy as the card lists it: where it came from, and where it is now.
 import ./larva { Larva, midge_energy }
 
-// `dot` is the class that colors it, in the list and in the bar of what's been spent.
+// `dot` is the class that gives it the same color as its part of the card's bar.
 pub table Entry | words: Str      | dot: Literal {
   yolk          | "to begin with" | "undotted"
   meals         | "from meals"    | "undotted"
