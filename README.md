@@ -15,6 +15,17 @@ Each visit finds a new colony. An address such as `/?cave=7` always starts from 
     stet prove    # proves the claims
     stet test     # runs the tests, which takes up to twenty minutes, since the GPU is drawn in software
 
+## The life cycle
+
+- **Growth.** What a larva's reserve has no room for becomes growth, up to 1,000. Only the rest is spilled. Growth never pays for light, silk or crawling.
+- **Pupa.** With full growth, a larva pupates at its next second, and hangs in place for 20 seconds. Its lamp is 3, paid from its reserve while that lasts, and draws midges.
+- **Adult.** It then flies for 10 seconds, and spends, draws and eats nothing. In still air it settles on the roof within 100 of where it hung. Drafts carry it up to 300 more, and if that's off the roof, it settles at the nearest place on it.
+- **Eggs.** There it lays three, on the roof within 40, and dies. They share its reserve and growth, and odd units go one each to the first laid. After 15 seconds each is a larva with that share, three stubs, a nature drawn by chance and no memory of a catch. Each takes the next number, and none is reused.
+- **Starving.** A larva that has been dark for 60 seconds on end dies, and its growth is lost. Any meal restarts the count. No other stage starves.
+- **Lines.** A larva that pupates or dies drops its lines, which catch nothing more. Its knots come undone, at the usual cost to the neighbor.
+- **Room.** The cave holds 700 glowworms, counting each pupa or adult as three. A grown larva that would exceed that goes on as a larva until there's room. A colony can die out, and the page goes on.
+- **What the viewer sees.** Pupae are hanging cases, adults pale gnats and eggs pearls, and the figures count each. The hold, `N`, Watch and the side marks cover the living at every stage, and the chart never joins the dead. A card follows one glowworm through its life. When that dies the ring goes, and the card stays and says how it ended.
+
 ## The rules
 
 These are proved. As with any claim, that says nothing of a call that panics.
@@ -54,7 +65,7 @@ The owner has decided these. Except where a proof is named, the first six are on
 - **Hardly any midges need get away.** Fewer than one in ten thousand does.
 - **Darkness has no floor.** Nothing keeps any share of a colony alight.
 
-Where the brief was silent: a dark larva doesn't die, and waits for a lucky midge. A tangled line still catches. If a midge touches two lines at the same instant, as nearly as F32s can tell, one of them gets all of it. No more than 40 gusts blow at once, and the one that's nearest its end makes way. A shortcut that's held acts once. On a small screen the card scrolls, with its figures first. It stays where it was when the window changes, unless it has to move.
+Where the brief was silent: a tangled line still catches. If a midge touches two lines at the same instant, as nearly as F32s can tell, one of them gets all of it. No more than 40 gusts blow at once, and the one that's nearest its end makes way. A shortcut that's held acts once. On a small screen the card scrolls, with its figures first. It stays where it was when the window changes, unless it has to move.
 
 ## The code
 
