@@ -54,7 +54,7 @@ main > footer hgroup { position: relative; }
 
 /* The card may go anywhere above the footer. At first it takes under half of that, so that it fits on one side of any larva. */
 .card-room { position: absolute; inset: auto 1.25rem 100%; height: calc(100dvh - 100% - 0.5rem); visibility: hidden; }
-.card-home { position: absolute; left: 0; bottom: 0; width: min(21.5rem, 50vw - 2.5rem); height: min(20.5rem, 100%); }
+.card-home { position: absolute; left: 0; bottom: 0; width: min(21.5rem, 50vw - 2.5rem); height: min(23.5rem, 100%); }
 
 .larva-card { position: fixed; display: grid; grid-template-columns: 100%; align-content: space-between; overflow: auto; padding: 0.7rem 1rem 0.9rem; border: 1px solid var(--edge); border-radius: 0.9rem; background: var(--glass); backdrop-filter: blur(6px); font-size: 0.82rem; color: var(--ink); }
 .larva-card header { display: flex; align-items: center; justify-content: space-between; }
@@ -95,9 +95,11 @@ dialog p { color: var(--ink); }
   .figures { justify-content: center; }
 }
 
-/* Where the card has to scroll, its figures come first. */
+/* Where the card has to scroll, its sums come first. */
 @media (max-width: 44rem), (max-height: 26rem) {
-  .habit { order: 1; }
+  .larva-card { padding-top: 0.3rem; }
+  .larva-card .doing { margin-block: 0 0.2rem; line-height: 1.2; }
+  .larva-card :is(.split-bar, dl, .catches, .habit) { order: 1; }
 }
 
 @media (max-width: 44rem) and (orientation: portrait) {

@@ -167,14 +167,15 @@ test "a hold on a lamp rings that larva and shows its accounts" {
   expect tab.texts(css("aside h2")) == ["Larva {id + 1}"]
   expect tab.has_text(css("aside .habit"), "A {worm.memory.nature.name},")
   expect tab.texts(css("aside .doing")) == [portrait.doing(worm.mood())]
-  expect tab.texts(css("aside dt")) == ["Reserve", "Lamp", "Beads"]
-  expect tab.texts(css("aside dd")) == ["{body.reserve}", "{body.lamp}", "{body.lines.sum()}"]
+  expect tab.texts(css("aside dt")) == ["Reserve", "Growth", "Lamp", "Beads"]
+  expect tab.texts(css("aside dd")) == ["{body.reserve}", "{body.growth}", "{body.lamp}", "{body.lines.sum()}"]
   total = (body.yolk + body.meals * 260).with_commas()
   expect tab.texts(css("aside li")) == [
     "{body.yolk} to begin with",
     "{(body.meals * 260).with_commas()} from meals",
     "{total} in all",
     "{body.reserve.with_commas()} in reserve",
+    "{body.growth.with_commas()} in growth",
     "{body.spent.light} on light",
     "{body.spent.silk} on silk",
     "{body.spent.crawling} on crawling",

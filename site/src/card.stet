@@ -73,6 +73,7 @@ pub view Card(seen: Portrait) {
     <p class="doing">{portrait.doing(seen.mood)}</p>
     <dl>
       <Gauge label="Reserve" amount={body.reserve} out_of={capacity}/>
+      <Gauge label="Growth" amount={body.growth} out_of={larva.full_growth}/>
       <Gauge label="Lamp" amount={body.lamp} out_of={brightest}/>
       <Gauge
         label="Beads"

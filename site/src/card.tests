@@ -218,6 +218,7 @@ test "the card counts a thief's thefts, and its bars are as long as its figures"
   expect tab.has_text(css("aside .catches"), "It stole {stolen} from its neighbors, and lost 0 to")
   expect are_near(shares_of(tab, ".gauge span", ".gauge"), [
     body.reserve / 10,
+    body.growth / 10,
     body.lamp * 100 / 12,
     body.lines.sum() * 100 / 78,
   ])
@@ -239,6 +240,7 @@ test "the card shows what came in, against the reserve and what went out" {
     "0 from meals",
     "804 in all",
     "643 in reserve",
+    "0 in growth",
     "101 on light",
     "60 on silk",
     "0 on crawling",
@@ -259,11 +261,11 @@ fn numbers_in(tab: BrowserTab, column: Str) -> List<Int> {
     .map(shown => shown.replace(",", "").to_int() else panic("{shown} is no number"))
 }
 
-test "a larva that ate more than it had room for shows what it spilled, and its figures add up" {
+test "a larva that ate more than it had room for shows its growth and spill, which add up" {
   set_time_limit(10m)
   visit = Visit(667, 375)
   var world = twin(7)
-  pause_after(visit.tab, edit world, 18)
+  pause_after(visit.tab, edit world, 60)
   visit.tab.set_gpu_drawing(false)
   id = world.colony.worms.find_where(worm => worm.body.spent.spilled > 0)
     else panic("no larva suits")
@@ -274,8 +276,8 @@ test "a larva that ate more than it had room for shows what it spilled, and its 
   body = world.colony.worms[id].body
   (came_in, went_to) =
     (numbers_in(visit.tab, "Energy that came in"), numbers_in(visit.tab, "Energy kept or gone"))
-  expect came_in[1] == body.meals * 260 and went_to[4] == body.spent.spilled
-  expect came_in[..2].sum() == came_in[2] == went_to[5] == went_to[..5].sum()
+  expect came_in[1] == body.meals * 260 and went_to[1] == 1000 and went_to[5] == body.spent.spilled
+  expect came_in[..2].sum() == came_in[2] == went_to[6] == went_to[..6].sum()
 }
 
 test "a larva lives as many seconds as the viewer does, on a slow screen or a fast one" {

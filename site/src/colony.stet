@@ -39,7 +39,9 @@ pub spec fn has_only_fished(before: Glowworm, after: Glowworm) -> Bool {
     and is_now.spent.crawling == was.spent.crawling
     and larva.beads_gained(was, is_now) == 0
     and if is_now.meals == was.meals {
-      is_now.reserve == was.reserve and identical(after.memory, before.memory)
+      is_now.reserve == was.reserve
+        and is_now.growth == was.growth
+        and identical(after.memory, before.memory)
     } else {
       is_now.meals > was.meals and after.memory.waited == 0 and after.memory.last_catch == was.spot
     }
@@ -136,6 +138,12 @@ pub fn Colony.award(edit self, midge: Int, touches: [Touch]) -> Touch? {
   claim if result is some(first) {
     @worms[first.line.owner].body.reserve
       == min((old @worms)[first.line.owner].body.reserve + midge_energy, capacity)
+  }
+
+  claim if result is some(first) {
+    was = (old @worms)[first.line.owner].body
+    @worms[first.line.owner].body.growth
+      == min(was.growth + max(was.reserve + midge_energy - capacity, 0), larva.full_growth)
   }
 
   // It learns that this spot is good, and stops there.

@@ -4,6 +4,7 @@
 import ./roof { Spot }
 
 pub const capacity = 1000
+pub const full_growth = 1000
 pub const midge_energy = 260
 pub const bead_price = 3
 pub const brightest = 12
@@ -12,6 +13,7 @@ pub const shortest_line = 3
 pub const longest_line = 26
 
 pub type Energy = Int where 0 <= it <= capacity
+pub type Growth = Int where 0 <= it <= full_growth
 
 // A lamp burns this much energy each second.
 pub type Brightness = Int where 0 <= it <= brightest
@@ -24,11 +26,13 @@ pub type LineNumber = Int where 0 <= it < line_count
 // Where a larva's energy has gone. `spilled` is the part of its meals that it had no room for.
 pub data Spending { light: Size = 0, silk: Size = 0, crawling: Size = 0, spilled: Size = 0 }
 
-// `yolk` is the reserve that it began with.
+// `yolk` is the reserve that it began with. `growth` is what its reserve had no room for, and never
+// pays for anything.
 pub type Larva {
   pub readonly spot: Spot,
   pub readonly reserve: Energy,
   pub readonly yolk: Energy,
+  pub readonly growth: Growth = 0,
   pub readonly lamp: Brightness = 0,
   pub readonly lines: [Beads; line_count] = [shortest_line; line_count],
   pub readonly meals: Size = 0,
@@ -36,7 +40,7 @@ pub type Larva {
 }
   // No energy appears or vanishes.
   claim @yolk + @meals * midge_energy
-    == @reserve + @spent.light + @spent.silk + @spent.crawling + @spent.spilled
+    == @reserve + @growth + @spent.light + @spent.silk + @spent.crawling + @spent.spilled
   // It can always pay for the light that it's showing, and so an empty larva is dark.
   claim @lamp <= @reserve
   claim if @reserve == 0 { @lamp == 0 }
@@ -45,7 +49,7 @@ pub type Larva {
 
 pub fn Larva.new(spot: Spot, yolk: Energy) -> Larva {
   claim result.spot == spot and result.reserve == yolk and result.yolk == yolk
-  claim result.meals == 0 and result.lamp == 0
+  claim result.meals == 0 and result.lamp == 0 and result.growth == 0
 
   Larva { spot, reserve: yolk, yolk }
 }
@@ -68,6 +72,7 @@ pub spec fn has_paid_for_a_second(before: Larva, after: Larva) -> Bool {
     and after.spent.silk == before.spent.silk + silk
     and after.spent.crawling == before.spent.crawling + fare
     and after.spent.spilled == before.spent.spilled
+    and after.growth == before.growth
     and after.meals == before.meals
     and after.yolk == before.yolk
 }
@@ -83,6 +88,7 @@ pub spec fn has_only_lost_silk(before: Larva, after: Larva) -> Bool {
   beads_gained(before, after) == 0
     and after.spot == before.spot
     and after.reserve == before.reserve
+    and after.growth == before.growth
     and after.yolk == before.yolk
     and after.lamp == before.lamp
     and after.meals == before.meals
@@ -93,7 +99,10 @@ pub spec fn has_only_lost_silk(before: Larva, after: Larva) -> Bool {
 pub fn Larva.shine(edit self, wanted: Brightness) {
   claim @reserve == old @reserve - old @lamp and @spent.light == old @spent.light + old @lamp
   claim @lamp == min(wanted, @reserve)
-  claim @spot == old @spot and @lines == old @lines and @meals == old @meals
+  claim @spot == old @spot
+    and @lines == old @lines
+    and @meals == old @meals
+    and @growth == old @growth
   claim @yolk == old @yolk and @spent == Spending { ..old @spent, light: @spent.light }
 
   @reserve -= @lamp
@@ -109,7 +118,10 @@ pub fn Larva.spin(edit self, line: LineNumber) {
   claim @reserve == old @reserve - added * bead_price
   claim @spent.silk == old @spent.silk + added * bead_price
   claim every other in 0..line_count { other == line or @lines[other] == (old @lines)[other] }
-  claim @spot == old @spot and @lamp == old @lamp and @meals == old @meals
+  claim @spot == old @spot
+    and @lamp == old @lamp
+    and @meals == old @meals
+    and @growth == old @growth
   claim @yolk == old @yolk and @spent == Spending { ..old @spent, silk: @spent.silk }
 
   if @spare() < bead_price or @lines[line] == longest_line { return }
@@ -141,7 +153,10 @@ pub fn Larva.crawl(edit self, to: Spot) -> Bool {
     identical(self, old self)
   }
 
-  claim @lines == old @lines and @lamp == old @lamp and @meals == old @meals
+  claim @lines == old @lines
+    and @lamp == old @lamp
+    and @meals == old @meals
+    and @growth == old @growth
   claim @yolk == old @yolk and @spent == Spending { ..old @spent, crawling: @spent.crawling }
 
   distance = @spot.distance_to(to)
@@ -154,11 +169,14 @@ pub fn Larva.crawl(edit self, to: Spot) -> Bool {
 
 pub fn Larva.eat(edit self) {
   claim @meals == old @meals + 1 and @reserve == min(old @reserve + midge_energy, capacity)
+  claim @growth == min(old @growth + max(old @reserve + midge_energy - capacity, 0), full_growth)
   claim @spot == old @spot and @lines == old @lines and @lamp == old @lamp
   claim @yolk == old @yolk and @spent == Spending { ..old @spent, spilled: @spent.spilled }
 
   kept = min(midge_energy, capacity - @reserve)
+  grown = min(midge_energy - kept, full_growth - @growth)
   @meals += 1
   @reserve += kept
-  @spent.spilled += midge_energy - kept
+  @growth += grown
+  @spent.spilled += midge_energy - kept - grown
 }

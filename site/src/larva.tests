@@ -33,8 +33,26 @@ test "a line grows from 3 beads to 26, and a midge is worth 260" {
   expect larva.reserve == 291
 }
 
-test "a full larva spills what it has no room for" {
-  var larva = Larva(spot(500, 100), capacity - 10)
+test "what the reserve has no room for becomes growth" {
+  var larva = Larva(spot(500, 100), 900)
   larva.eat()
-  expect larva.reserve == capacity and larva.spent.spilled == midge_energy - 10
+  expect (larva.reserve, larva.growth, larva.spent.spilled) == (1000, 160, 0)
+}
+
+test "a larva spills only what its growth has no room for either" {
+  var larva = Larva(spot(500, 100), 860)
+  for _ in 0..4 { larva.eat() }
+  expect (larva.reserve, larva.growth, larva.spent.spilled) == (1000, 900, 0)
+
+  larva.eat()
+  expect (larva.reserve, larva.growth, larva.spent.spilled) == (1000, 1000, 160)
+}
+
+test "growth pays for no light, silk or crawling" {
+  var larva = Larva(spot(500, 100), 900)
+  larva.eat()
+  for _ in 0..101 { larva.shine(10) }
+  larva.spin(0)
+  expect not larva.crawl(spot(501, 100))
+  expect (larva.reserve, larva.growth, larva.lamp) == (0, 160, 0) and larva.lines == [3, 3, 3]
 }

@@ -6,6 +6,7 @@ pub table Entry | words: Str      | dot: Literal {
   yolk          | "to begin with" | "undotted"
   meals         | "from meals"    | "undotted"
   reserve       | "in reserve"    | "undotted"
+  growth        | "in growth"     | "undotted"
   light         | "on light"      | "lit"
   silk          | "on silk"       | "pale"
   crawling      | "on crawling"   | "moss"
@@ -13,13 +14,14 @@ pub table Entry | words: Str      | dot: Literal {
 }
 
 pub const came_in: List<Entry> = [:yolk, :meals]
-pub const went_to: List<Entry> = [:reserve, :light, :silk, :crawling, :spilled]
+pub const went_to: List<Entry> = [:reserve, :growth, :light, :silk, :crawling, :spilled]
 
 pub fn amount(body: Larva, entry: Entry) -> Int {
   match entry {
     :yolk => body.yolk
     :meals => body.meals * midge_energy
     :reserve => body.reserve
+    :growth => body.growth
     :light => body.spent.light
     :silk => body.spent.silk
     :crawling => body.spent.crawling
