@@ -168,7 +168,8 @@ test "a hold on a lamp rings that larva and shows its accounts" {
   expect tab.has_text(css("aside .habit"), "A {worm.memory.nature.name},")
   expect tab.texts(css("aside .doing")) == [portrait.doing(worm.mood())]
   expect tab.texts(css("aside dt")) == ["Reserve", "Growth", "Lamp", "Beads"]
-  expect tab.texts(css("aside dd")) == ["{body.reserve}", "{body.growth}", "{body.lamp}", "{body.lines.sum()}"]
+  expect tab.texts(css("aside dd"))
+    == ["{body.reserve}", "{body.growth}", "{body.lamp}", "{body.lines.sum()}"]
   total = (body.yolk + body.meals * 260).with_commas()
   expect tab.texts(css("aside li")) == [
     "{body.yolk} to begin with",

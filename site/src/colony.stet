@@ -1,51 +1,10 @@
 // All of the larvae, and the register of the midges that they compete for. This is the only way for
 // energy to reach a larva.
 import random { Rng }
-import ./instinct { Memory, Mood, Nature }
-import ./larva { Beads, Energy, Larva, LineNumber, capacity, midge_energy }
+import ./glowworm { Glowworm, has_lived_a_second, has_only_fished }
+import ./instinct { Nature }
+import ./larva { Beads, Energy, LineNumber, capacity, midge_energy }
 import ./roof { Spot }
-
-pub type Glowworm { pub readonly body: Larva, pub readonly memory: Memory }
-
-pub fn Glowworm.mood(self) -> Mood { @memory.mood(@body) }
-
-// The rules for one second of life.
-pub spec fn has_lived_a_second(before: Glowworm, after: Glowworm) -> Bool {
-  larva.has_paid_for_a_second(before.body, after.body)
-    and (after.body.lamp == 0) == (after.body.reserve == 0)
-    and after.memory.waited <= before.memory.waited + 1
-    and after.memory.last_catch == before.memory.last_catch
-    and after.memory.nature == before.memory.nature
-    and (before.memory.waited >= before.memory.nature.patience
-      or after.body.spot == before.body.spot)
-}
-
-// What a second does to a larva that has the cave to itself. Only a claim uses this.
-fn lived_alone(worm: Glowworm, dice: Rng) -> Glowworm {
-  var alone = worm, own_dice = dice
-  alone.memory.live(edit alone.body, edit own_dice)
-  alone
-}
-
-// The rules for the time between its seconds. It spends nothing and stays where it is, and only a
-// catch of its own can change its reserve or its memory.
-pub spec fn has_only_fished(before: Glowworm, after: Glowworm) -> Bool {
-  (was, is_now) = (before.body, after.body)
-  is_now.spot == was.spot
-    and is_now.lamp == was.lamp
-    and is_now.yolk == was.yolk
-    and is_now.spent.light == was.spent.light
-    and is_now.spent.silk == was.spent.silk
-    and is_now.spent.crawling == was.spent.crawling
-    and larva.beads_gained(was, is_now) == 0
-    and if is_now.meals == was.meals {
-      is_now.reserve == was.reserve
-        and is_now.growth == was.growth
-        and identical(after.memory, before.memory)
-    } else {
-      is_now.meals > was.meals and after.memory.waited == 0 and after.memory.last_catch == was.spot
-    }
-}
 
 pub data LineId { owner: Size, number: LineNumber }
 
@@ -86,7 +45,7 @@ pub fn Colony.settle(edit self, spot: Spot, yolk: Energy, nature: Nature, waited
   claim @worms[old @worms.size].body.reserve == yolk and @worms[old @worms.size].body.spot == spot
   claim identical(self, Colony { ..old self, worms: @worms })
 
-  @worms.push(Glowworm { body: Larva(spot, yolk), memory: Memory(nature, waited) })
+  @worms.push(Glowworm.founder(spot, yolk, nature, waited))
 }
 
 // The light of all the lamps together.
@@ -172,10 +131,15 @@ pub fn Colony.award(edit self, midge: Int, touches: [Touch]) -> Touch? {
   first = try touches.min_by(touch => touch.moment)
   if not @flying.swap_remove(midge) { return none }
 
-  edit winner = @worms[first.line.owner]
-  winner.body.eat()
-  winner.memory.note_catch(winner.body.spot)
+  @worms[first.line.owner].eat()
   first
+}
+
+// What a second does to a larva that has the cave to itself. Only a claim uses this.
+fn lived_alone(worm: Glowworm, dice: Rng) -> Glowworm {
+  var alone = worm, own_dice = dice
+  alone.live(edit own_dice)
+  alone
 }
 
 // One second of one larva's life.
@@ -193,8 +157,7 @@ pub fn Colony.live(edit self, id: Size, edit dice: Rng) {
   // What it does has nothing to do with its neighbors, or with the midges in the air.
   claim identical(@worms[id], lived_alone((old @worms)[id], old dice))
 
-  edit worm = @worms[id]
-  worm.memory.live(edit worm.body, edit dice)
+  @worms[id].live(edit dice)
 }
 
 // Shortens one line to `keep` beads, and gives nothing back for them.
@@ -210,7 +173,7 @@ pub fn Colony.cut(edit self, line: LineId, keep: Beads) {
     }
   }
 
-  @worms[line.owner].body.cut(line.number, keep)
+  @worms[line.owner].cut(line.number, keep)
 }
 
 pub fn Colony.beads(self, line: LineId) -> Beads { @worms[line.owner].body.lines[line.number] }

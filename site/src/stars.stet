@@ -1,6 +1,6 @@
 // A larva as it's seen. Its accounts change once a second, and this follows them smoothly.
 import shading { Vec2, direction, mix, random }
-import ./colony { Glowworm }
+import ./glowworm { Glowworm }
 import ./space { step_seconds }
 
 // `at` is where its lamp is, and `heading` points from there to its head. `glow` is in the units of

@@ -3,8 +3,9 @@ import math { tau }
 import random { Rng }
 import shading { Vec2, direction, vec2 }
 import ./air { Air }
-import ./colony { Colony, Glowworm, has_lived_a_second, has_only_fished }
+import ./colony { Colony }
 import ./founding
+import ./glowworm { Glowworm, has_lived_a_second, has_only_fished }
 import ./ripples { Ripple }
 import ./silk { Silk }
 import ./space { steps_per_second }
