@@ -37,7 +37,7 @@ fn possible_crossings(world: World, move: Move) -> List<Crossing> {
 // none if it chose a new goal as it went, since that took the world's dice.
 fn last_move(world: World, before: Midge) -> Move? {
   var ghost = before, dice = random.new(0)
-  ghost.fly(world.stars, world.air.wind_at(before.at), edit dice)
+  ghost.fly(world.stars, world.colony.living, world.air.wind_at(before.at), edit dice)
   if ghost.attention > before.attention { none } else { Move { from: before.at, to: ghost.at } }
 }
 
@@ -119,7 +119,7 @@ test "a midge that's caught in the step when it picks a lamp feeds the first thr
     alone.add(edit larvae, at, direction(F32(hand.below(7))) * 260)
 
     var ghost = copy alone.midges[0], dice = random.new(seed), same_dice = random.new(seed)
-    ghost.fly(world.stars, world.air.wind_at(at), edit same_dice)
+    ghost.fly(world.stars, world.colony.living, world.air.wind_at(at), edit same_dice)
     alone.fly(edit larvae, world.silk, world.stars, world.air, edit dice)
     move = Move { from: at, to: ghost.at }
     if alone.morsels.first() is some(morsel) {

@@ -4,10 +4,10 @@ import ./world { World }
 pub data Census { shining: Int, dark: Int, midges: Int, tangles: Int }
 
 pub fn Census.new(world: World) -> Census {
-  worms = world.colony.worms
+  larvae = world.colony.living.filter(id => world.colony.worms[id].stage == :larva)
   Census {
-    shining: worms.count(worm => worm.body.lamp > 0),
-    dark: worms.count(worm => worm.body.lamp == 0),
+    shining: larvae.count(id => world.colony.worms[id].body.lamp > 0),
+    dark: larvae.count(id => world.colony.worms[id].body.lamp == 0),
     midges: world.colony.flying.size,
     tangles: world.tangles.knots.size,
   }

@@ -1,5 +1,5 @@
-// All of the larvae, and the register of the midges that they compete for. This is the only way for
-// energy to reach a larva.
+// All of the glowworms, and the register of the midges that they compete for. This is the only way
+// for energy to reach a larva.
 import random { Rng }
 import ./glowworm { Glowworm, has_lived_a_second, has_only_fished }
 import ./instinct { Nature }
@@ -12,9 +12,12 @@ pub data LineId { owner: Size, number: LineNumber }
 // and `along` how far down the line, in thousandths.
 pub data Touch { line: LineId, moment: Int, along: Int }
 
-// Each midge is known by its place in the order of hatching.
+// Each glowworm is known by its place in `worms`, which it keeps when it dies. So whatever is done
+// in every step goes through `living` instead. Each midge is known by its place in the order of
+// hatching.
 pub type Colony {
   pub readonly worms: List<Glowworm> = [],
+  pub readonly living: Set<Size> = Set(),
   pub readonly flying: Set<Int> = Set(),
   pub readonly hatched: Size = 0,
   pub readonly escaped: Size = 0,
@@ -22,6 +25,8 @@ pub type Colony {
   // Every midge is in the air, has got away, or has been exactly one meal.
   claim @hatched == @flying.size + @escaped + @worms.sum(worm => worm.body.meals)
   claim every midge in @flying { midge < @hatched }
+  claim every id in @living { id < @worms.size }
+  claim every id in 0..@worms.size { @living.has(id) == @worms[id].stage.is_alive }
 
 // Lines may be shorter than they were, and nothing else has changed.
 pub spec fn Colony.has_only_lost_silk_since(self, before: Colony) -> Bool {
@@ -30,6 +35,7 @@ pub spec fn Colony.has_only_lost_silk_since(self, before: Colony) -> Bool {
     and every id in 0..@worms.size {
       larva.has_only_lost_silk(before.worms[id].body, @worms[id].body)
         and identical(@worms[id].memory, before.worms[id].memory)
+        and glowworm.is_at_same_point_in_life(before.worms[id], @worms[id])
     }
 }
 
@@ -43,13 +49,17 @@ pub fn Colony.new() -> Colony { Colony {} }
 pub fn Colony.settle(edit self, spot: Spot, yolk: Energy, nature: Nature, waited: Size = 0) {
   claim @worms.size == old @worms.size + 1 and identical(@worms[..old @worms.size], old @worms[..])
   claim @worms[old @worms.size].body.reserve == yolk and @worms[old @worms.size].body.spot == spot
-  claim identical(self, Colony { ..old self, worms: @worms })
+  claim identical(self, Colony { ..old self, worms: @worms, living: @living })
 
+  @living.add(@worms.size)
   @worms.push(Glowworm.founder(spot, yolk, nature, waited))
 }
 
 // The light of all the lamps together.
-pub fn Colony.glow(self) -> Int { @worms.sum(worm => worm.body.lamp) }
+pub fn Colony.glow(self) -> Int { @living.map(id => Int(@worms[id].body.lamp)).sum() }
+
+// Only a living larva has lines.
+pub fn Colony.is_hanging(self, line: LineId) -> Bool { @worms[line.owner].stage == :larva }
 
 // Returns the new midge's number.
 pub fn Colony.hatch(edit self) -> Int {
@@ -78,13 +88,19 @@ pub fn Colony.let_escape(edit self, midge: Int) {
 }
 
 // Gives a midge to the owner of the first line that it touched, and returns that touch. The touches
-// may come in any order.
+// may come in any order, and those of a line that has been dropped count for nothing.
 pub fn Colony.award(edit self, midge: Int, touches: [Touch]) -> Touch? {
-  claim (result is none) == (touches.is_empty() or not (old @flying).has(midge))
+  claim (result is none)
+    == (touches.all(touch => (old @worms)[touch.line.owner].stage != :larva)
+      or not (old @flying).has(midge))
   claim if result is none { identical(self, old self) }
   claim @worms.size == old @worms.size
   claim if result is some(first) {
-    touches.has(first) and touches.all(touch => first.moment <= touch.moment)
+    touches.has(first)
+      and (old @worms)[first.line.owner].stage == :larva
+      and touches.all(
+        touch => (old @worms)[touch.line.owner].stage != :larva or first.moment <= touch.moment
+      )
   }
 
   // The winner eats it and remembers the catch, and it can't be caught again.
@@ -128,7 +144,7 @@ pub fn Colony.award(edit self, midge: Int, touches: [Touch]) -> Touch? {
     }
   }
 
-  first = try touches.min_by(touch => touch.moment)
+  first = try touches.filter(touch => @is_hanging(touch.line)).min_by(touch => touch.moment)
   if not @flying.swap_remove(midge) { return none }
 
   @worms[first.line.owner].eat()
@@ -152,12 +168,13 @@ pub fn Colony.live(edit self, id: Size, edit dice: Rng) {
   }
 
   claim has_lived_a_second((old @worms)[id], @worms[id])
-  claim identical(self, Colony { ..old self, worms: @worms })
+  claim identical(self, Colony { ..old self, worms: @worms, living: @living })
 
   // What it does has nothing to do with its neighbors, or with the midges in the air.
   claim identical(@worms[id], lived_alone((old @worms)[id], old dice))
 
   @worms[id].live(edit dice)
+  if not @worms[id].stage.is_alive { _ = @living.swap_remove(id) }
 }
 
 // Shortens one line to `keep` beads, and gives nothing back for them.

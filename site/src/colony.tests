@@ -1,3 +1,4 @@
+import random
 import ./helpers { spot }
 import ./larva { midge_energy }
 
@@ -47,4 +48,15 @@ test "a midge that touches nothing flies on" {
   midge = colony.hatch()
   expect colony.award(midge, []) is none
   expect colony.flying.has(midge)
+}
+
+test "a dead larva's lines catch nothing, and its meals stay on the register" {
+  var colony = three_neighbors(), dice = random.new(1)
+  _ = colony.award(colony.hatch(), [touch(1, 0)])
+  while colony.living.has(1) { colony.live(1, edit dice) }
+
+  midge = colony.hatch()
+  expect colony.award(midge, [touch(1, 200)]) is none
+  expect colony.award(midge, [touch(1, 200), touch(2, 450)]) == touch(2, 450)
+  expect meals(colony) == [0, 1, 1] and colony.hatched == 2
 }

@@ -23,8 +23,15 @@ pub type Brightness = Int where 0 <= it <= brightest
 pub type Beads = Int where shortest_line <= it <= longest_line
 pub type LineNumber = Int where 0 <= it < line_count
 
-// Where a larva's energy has gone. `spilled` is the part of its meals that it had no room for.
-pub data Spending { light: Size = 0, silk: Size = 0, crawling: Size = 0, spilled: Size = 0 }
+// Where a larva's energy has gone. `spilled` is the part of its meals that it had no room for, and
+// `lost` is the growth that it had when it starved.
+pub data Spending {
+  light: Size = 0,
+  silk: Size = 0,
+  crawling: Size = 0,
+  spilled: Size = 0,
+  lost: Size = 0,
+}
 
 // `yolk` is the reserve that it began with. `growth` is what its reserve had no room for, and never
 // pays for anything.
@@ -40,7 +47,13 @@ pub type Larva {
 }
   // No energy appears or vanishes.
   claim @yolk + @meals * midge_energy
-    == @reserve + @growth + @spent.light + @spent.silk + @spent.crawling + @spent.spilled
+    == @reserve
+      + @growth
+      + @spent.light
+      + @spent.silk
+      + @spent.crawling
+      + @spent.spilled
+      + @spent.lost
   // It can always pay for the light that it's showing, and so an empty larva is dark.
   claim @lamp <= @reserve
   claim if @reserve == 0 { @lamp == 0 }
@@ -72,6 +85,7 @@ pub spec fn has_paid_for_a_second(before: Larva, after: Larva) -> Bool {
     and after.spent.silk == before.spent.silk + silk
     and after.spent.crawling == before.spent.crawling + fare
     and after.spent.spilled == before.spent.spilled
+    and after.spent.lost == before.spent.lost
     and after.growth == before.growth
     and after.meals == before.meals
     and after.yolk == before.yolk
@@ -179,4 +193,20 @@ pub fn Larva.eat(edit self) {
   @reserve += kept
   @growth += grown
   @spent.spilled += midge_energy - kept - grown
+}
+
+// Its accounts have no line shorter than a stub, so that's what they show once it has none.
+pub fn Larva.drop_lines(edit self) {
+  claim identical(self, Larva { ..old self, lines: [shortest_line; line_count] })
+
+  @lines = [shortest_line; line_count]
+}
+
+pub fn Larva.lose_growth(edit self) {
+  claim @growth == 0 and @spent.lost == old @spent.lost + old @growth
+  claim identical(self, Larva { ..old self, growth: @growth, spent: @spent })
+  claim @spent == Spending { ..old @spent, lost: @spent.lost }
+
+  @spent.lost += @growth
+  @growth = 0
 }

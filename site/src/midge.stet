@@ -42,14 +42,15 @@ pub fn Midge.host(self) -> Size? {
   if (@goal - @at).length() < 120 { @lure } else { none }
 }
 
-pub fn Midge.fly(edit self, stars: [Star], wind: Vec2, edit dice: Rng) {
+// `living` says which of the stars are still there.
+pub fn Midge.fly(edit self, stars: [Star], living: Set<Size>, wind: Vec2, edit dice: Rng) {
   claim @id == old @id
 
   @age += step_seconds
 
   // Once it has set off, it keeps to its goal until it gets there.
   if @age < 1 or @dazzle() > 0 { @attention -= step_seconds }
-  if @attention <= 0 { @choose_goal(stars, edit dice) }
+  if @attention <= 0 { @choose_goal(stars, living, edit dice) }
 
   wanted = @course() + @flutter() + wind
   @velocity += (wanted - @velocity) * (step_seconds * 3.5)
@@ -80,16 +81,18 @@ fn Midge.flutter(self) -> Vec2 {
 
 // Each lamp's chance goes with how bright it looks, so a cluster draws midges by its combined glow.
 // From over the water, the whole height of the roof looks equally far.
-fn Midge.choose_goal(edit self, stars: [Star], edit dice: Rng) {
+fn Midge.choose_goal(edit self, stars: [Star], living: Set<Size>, edit dice: Rng) {
   @attention = attention_span * (0.6 + F32(dice.float()) * 0.8)
   foreshortening = vec2(1, 1 - @openness()) / near
-  var pulls = stars.map(star => {
+  lamps = living.keys().filter(id => stars[id].stage.has_lamp)
+  var pulls = lamps.map(id => {
+    star = stars[id]
     F64(star.glow * star.scale / (1 + (star.at - @at).times(foreshortening).length_squared()))
   })
 
   pulls.push(pull_of_the_dark)
-  if dice.weighted(pulls) is some(choice) and stars.get(choice) is some(star) {
-    (@goal, @lure) = (star.at, Size.of(choice))
+  if dice.weighted(pulls) is some(choice) and lamps.get(choice) is some(id) {
+    (@goal, @lure) = (stars[id].at, id)
   } else {
     x = (@at.x + F32(dice.between(-300, 300))).clamp(30, space.width - 30)
     (@goal, @lure) = (vec2(x, F32(dice.between(30, 330))), none)

@@ -4,9 +4,10 @@ import ./helpers { star_at }
 // Where each of 300 midges from the middle of the river is after eight seconds.
 fn arrivals(stars: [Star]) -> List<Vec2> {
   var dice = random.new(1), places = List<Vec2>()
+  living = Set.of(List.filled_by(stars.size, id => Size(id)))
   for id in 0..300 {
     var flier = Midge(id, vec2(880, 740), Vec2.zero())
-    for _ in 0..8 * space.steps_per_second { flier.fly(stars, Vec2.zero(), edit dice) }
+    for _ in 0..8 * space.steps_per_second { flier.fly(stars, living, Vec2.zero(), edit dice) }
     places.push(flier.at)
   }
 
@@ -46,8 +47,8 @@ test "a draft carries a midge along" {
   var blown = Midge(0, vec2(880, 600), Vec2.zero()), calm = copy blown
   var dice = random.new(1), same_dice = random.new(1)
   for _ in 0..space.steps_per_second / 2 {
-    blown.fly([], vec2(-300, 0), edit dice)
-    calm.fly([], Vec2.zero(), edit same_dice)
+    blown.fly([], Set(), vec2(-300, 0), edit dice)
+    calm.fly([], Set(), Vec2.zero(), edit same_dice)
   }
 
   expect blown.at.x < calm.at.x - 50

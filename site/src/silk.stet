@@ -1,4 +1,4 @@
-// All of the colony's threads.
+// All of the living larvae's threads.
 import shading { Vec2 }
 import ./air { Air }
 import ./colony { Colony, LineId, Touch }
@@ -7,6 +7,7 @@ import ./larva { line_count }
 import ./stars { Star }
 import ./thread { Curve, Thread }
 
+// The threads are in the order of their owners.
 pub type Silk { pub readonly threads: List<Thread>, columns: Columns }
 
 pub fn Silk.new(colony: Colony, stars: [Star]) -> Silk {
@@ -23,10 +24,27 @@ pub fn Silk.new(colony: Colony, stars: [Star]) -> Silk {
   Silk { threads, columns }
 }
 
-// Where a line is in `threads`.
-pub fn position_of(line: LineId) -> Int { line.owner * line_count + line.number }
+// Where a line is in `threads`, or would be.
+pub fn Silk.position_of(self, line: LineId) -> Int {
+  @threads.partition_point(hanging => hanging.line.owner < line.owner) + line.number
+}
 
-pub fn Silk.thread(self, line: LineId) -> Thread { @threads[position_of(line)] }
+// This is none if the line has been dropped.
+pub fn Silk.find(self, line: LineId) -> Thread? {
+  hanging = try @threads.get(@position_of(line))
+  if hanging.line == line { hanging } else { none }
+}
+
+pub fn Silk.thread(self, line: LineId) -> Thread { @find(line) else panic("it has been dropped") }
+
+// Takes down the threads whose owners are no longer larvae, and returns them.
+pub fn Silk.drop_lines(edit self, colony: Colony) -> List<Thread> {
+  claim every hanging in @threads { colony.worms[hanging.line.owner].stage == :larva }
+
+  dropped = @threads.filter(hanging => not colony.is_hanging(hanging.line))
+  if not dropped.is_empty() { @threads.retain(hanging => colony.is_hanging(hanging.line)) }
+  dropped
+}
 
 // No thread has moved since they were last sorted into columns.
 pub spec fn Silk.is_settled(self) -> Bool { @columns.are_current(@threads) }
@@ -55,12 +73,12 @@ pub fn Silk.gap(self, caught: LineId, holder: LineId, along: F32) -> Vec2 {
 // Pulls that tip and that point toward each other.
 pub fn Silk.draw_together(edit self, caught: LineId, holder: LineId, along: F32) {
   gap = @gap(caught, holder, along)
-  @threads[position_of(caught)].pull(1, gap * 0.6)
-  @threads[position_of(holder)].pull(along, gap * -0.4)
+  @threads[@position_of(caught)].pull(1, gap * 0.6)
+  @threads[@position_of(holder)].pull(along, gap * -0.4)
 }
 
 pub fn Silk.snip(edit self, line: LineId, stars: [Star]) -> (Curve, F32)? {
-  @threads[position_of(line)].snip(stars[line.owner])
+  @threads[@position_of(line)].snip(stars[line.owner])
 }
 
 // Call this once the threads have all moved, and before asking for touches.

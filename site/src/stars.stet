@@ -1,11 +1,24 @@
-// A larva as it's seen. Its accounts change once a second, and this follows them smoothly.
-import shading { Vec2, direction, mix, random }
-import ./glowworm { Glowworm }
+// A glowworm as it's seen. Its accounts change once a second, and this follows them smoothly.
+import shading { Vec2, direction, mix, random, saturate }
+import ./glowworm { Glowworm, Stage }
 import ./space { step_seconds }
+
+const fading_seconds: F32 = 1.5
+
+// How strongly each of its forms shows, from 0.0 to 1.0.
+pub data Forms { larva: F32 = 0 }
 
 // `at` is where its lamp is, and `heading` points from there to its head. `glow` is in the units of
 // the lamp's brightness, and `seed` runs from 0.0 to 1.0.
-pub data Star { at: Vec2, heading: Vec2, scale: F32, glow: F32, seed: F32 }
+pub data Star {
+  at: Vec2,
+  heading: Vec2,
+  scale: F32,
+  glow: F32,
+  seed: F32,
+  stage: Stage = :larva,
+  forms: Forms = Forms { larva: 1 },
+}
 
 pub fn Star.new(id: Int, worm: Glowworm) -> Star {
   at = space.place_of(worm.body.spot)
@@ -19,12 +32,20 @@ pub fn Star.new(id: Int, worm: Glowworm) -> Star {
   }
 }
 
+pub fn Star.has_faded_away(self) -> Bool { not @stage.is_alive and @forms == Forms {} }
+
 pub fn Star.follow(edit self, worm: Glowworm) {
   @glow = mix(@glow, F32(worm.body.lamp), step_seconds * 2.5)
+  @stage = worm.stage
+  @forms = Forms { larva: fade(@forms.larva, @stage == :larva) }
 
   ahead = space.place_of(worm.body.spot) - @at
   if ahead.length_squared() < 0.01 { return }
   @at += ahead * (step_seconds * 1.5)
   @scale = space.scale_at(@at)
   @heading = (@heading + ahead * (step_seconds * 0.6)).normalize_or_zero()
+}
+
+fn fade(strength: F32, is_wanted: Bool) -> F32 {
+  saturate(strength + (if is_wanted { step_seconds } else { -step_seconds }) / fading_seconds)
 }

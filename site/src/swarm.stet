@@ -10,6 +10,7 @@ import ./midge { Midge }
 import ./silk { Silk }
 import ./space { step_seconds }
 import ./stars { Star }
+import ./thread { Curve }
 
 // This keeps the page quick, however eagerly the viewer releases them.
 pub const most_midges = 700
@@ -17,7 +18,8 @@ pub const most_midges = 700
 pub const haul_seconds: F32 = 2.4
 
 // A midge that's being hauled up a line. It's only for show, since the larva was fed at the touch.
-pub data Morsel { line: LineId, stuck_at: F32, age: F32 = 0 }
+// `curve` is where the line last hung, since the meal may be its owner's last.
+pub data Morsel { line: LineId, curve: Curve, stuck_at: F32, age: F32 = 0 }
 
 // `lost_by` and `stolen_by` count each larva's thefts, for the viewer. The larvae know nothing of
 // them.
@@ -74,7 +76,11 @@ pub fn Swarm.fly(
   claim colony.has_only_fished_since(old colony)
   claim if (old self).is_registered_in(old colony) { @is_registered_in(colony) }
 
-  for edit morsel in @morsels { morsel.age += step_seconds }
+  for edit morsel in @morsels {
+    morsel.age += step_seconds
+    if silk.find(morsel.line) is some(hanging) { morsel.curve = hanging.now }
+  }
+
   @morsels.retain(morsel => morsel.age < haul_seconds)
 
   var caught = List<(Size?, Touch)>()
@@ -84,7 +90,7 @@ pub fn Swarm.fly(
     invariant every k in 0..@midges.size { @midges[k].id == (old @midges)[k].id }
 
     from = flier.at
-    flier.fly(stars, air.wind_at(from), edit dice)
+    flier.fly(stars, colony.living, air.wind_at(from), edit dice)
     if colony.award(flier.id, silk.touches(Move { from, to: flier.at })) is some(touch) {
       caught.push((flier.host(), touch))
     } else if flier.has_left() {
@@ -97,18 +103,20 @@ pub fn Swarm.fly(
     invariant colony.has_only_fished_since(old colony)
     invariant if (old self).is_registered_in(old colony) { @is_registered_in(colony) }
 
-    @haul_in(edit colony, touch, host)
+    @haul_in(edit colony, touch, silk.thread(touch.line).now, host)
   }
 }
 
 // The line comes up with the catch, which leaves a gap for the next midge to get through.
-fn Swarm.haul_in(edit self, edit colony: Colony, touch: Touch, host: Size?) {
+fn Swarm.haul_in(edit self, edit colony: Colony, touch: Touch, curve: Curve, host: Size?) {
   claim colony.has_only_lost_silk_since(old colony)
   claim colony.beads(touch.line) == larva.shortest_line
 
   colony.cut(touch.line, larva.shortest_line)
-  @morsels.push(Morsel { line: touch.line, stuck_at: F32(touch.along) / 1000 })
-  if host is some(loser) and loser != touch.line.owner {
+  @morsels.push(Morsel { line: touch.line, curve, stuck_at: F32(touch.along) / 1000 })
+
+  // It's only a theft from a larva that could still have caught it.
+  if host is some(loser) and loser != touch.line.owner and colony.worms[loser].stage == :larva {
     @lost_by.get_or_insert(loser, 0) += 1
     @stolen_by.get_or_insert(touch.line.owner, 0) += 1
   }

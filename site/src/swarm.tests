@@ -65,3 +65,14 @@ test "the hatch swells and ebbs every minute and a half" {
     expect (hatch_rate(1344, seconds) - rate).abs() < 0.001
   }
 }
+
+test "a midge flies through where a dead larva's lines hung, and nothing is stolen from the dead" {
+  var corner = Corner()
+  while corner.colony.living.has(0) { corner.colony.live(0, edit corner.dice) }
+  _ = corner.silk.drop_lines(corner.colony)
+  corner.silk.settle()
+  corner.swarm.add(edit corner.colony, vec2(525, 108), vec2(-3000, 0))
+  corner.lure_to_bright_one()
+  corner.run(1)
+  expect corner.meals() == [0, 1] and corner.swarm.lost_by.size == 0
+}

@@ -9,7 +9,7 @@ import ./ripples { Ripple }
 import ./silk { Silk }
 import ./space { step_seconds }
 import ./stars { Star }
-import ./thread { Curve }
+import ./thread { Curve, Thread }
 
 // A thread has to be whipping about at this speed to wrap around another.
 const whipping_speed: F32 = 60
@@ -27,6 +27,7 @@ pub data Scrap {
   length: F32,
   owner: Size,
   splash_y: F32,
+  was_knotted: Bool = true,
   velocity: Vec2 = Vec2.zero(),
 }
 
@@ -91,7 +92,8 @@ spec fn Knot.is_paid_for(self, before: Colony, after: Colony) -> Bool {
     and after.beads(@holder) <= max(before.beads(@holder) / 2, shortest_line)
 }
 
-// Holds each knot together. When one tears, or its larvae give up on it, both lose silk.
+// Holds each knot together. When one tears, or its larvae give up on it, or one of them drops its
+// lines, both lose silk.
 pub fn Tangles.hold(
   edit self,
   edit silk: Silk,
@@ -102,6 +104,12 @@ pub fn Tangles.hold(
   // No knot comes undone for nothing.
   claim every tied in old @knots {
     @knots.any(kept => kept.joins_same_lines(tied)) or tied.is_paid_for(old colony, colony)
+  }
+
+  // None outlasts either of its larvae.
+  claim every kept in @knots {
+    colony.worms[kept.caught.owner].stage == :larva
+      and colony.worms[kept.holder.owner].stage == :larva
   }
 
   // Silk is all that a knot costs, and only from its own two lines.
@@ -116,7 +124,9 @@ pub fn Tangles.hold(
     }
 
     gap = silk.gap(knot.caught, knot.holder, knot.along).length()
-    knot.seconds_left = if gap > most_stretch { 0 } else { knot.seconds_left - step_seconds }
+    can_hold =
+      gap <= most_stretch and colony.is_hanging(knot.caught) and colony.is_hanging(knot.holder)
+    knot.seconds_left = if can_hold { knot.seconds_left - step_seconds } else { 0 }
     if knot.seconds_left > 0 {
       silk.draw_together(knot.caught, knot.holder, knot.along)
       continue
@@ -132,6 +142,15 @@ pub fn Tangles.hold(
   }
 
   @knots.retain(knot => knot.seconds_left > 0)
+}
+
+pub fn Tangles.let_fall(edit self, dropped: [Thread], stars: [Star], edit dice: Rng) {
+  claim identical(@knots, old @knots)
+
+  for loose in dropped {
+    scrap = scrap_of(loose.now, loose.length, loose.line.owner, stars, edit dice)
+    @scraps.push(Scrap { ..scrap, was_knotted: false })
+  }
 }
 
 fn scrap_of(curve: Curve, length: F32, owner: Size, stars: [Star], edit dice: Rng) -> Scrap {

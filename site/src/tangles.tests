@@ -21,6 +21,7 @@ fn Row.run(edit self, steps: Int) {
     @air.step()
     @silk.swing(@colony, @stars, @air)
     @tangles.hold(edit @silk, edit @colony, @stars, edit @dice)
+    @tangles.let_fall(@silk.drop_lines(@colony), @stars, edit @dice)
     @silk.settle()
     @tangles.tie(@silk, @air, edit @dice)
   }
@@ -140,4 +141,23 @@ test "however lines are knotted and torn, no silk both falls and goes on hanging
   }
 
   expect row.tangles.scraps.size > 0
+}
+
+test "a larva that dies drops its lines, and its knot costs the neighbor what it always does" {
+  (dying, neighbor, lines_left) = each((0, 1, [13, 19, 13]), (1, 0, [3, 19, 13]))
+  var row = Row(2, spacing: 8)
+  row.knot_first_two(seconds: 10)
+  row.run(10)
+  while row.colony.living.has(dying) { row.colony.live(dying, edit row.dice) }
+  expect row.tangles.knots.size == 1
+
+  row.run(1)
+  expect row.tangles.knots.is_empty() and row.tangles.stuck.size == 0
+  expect row.lines()[neighbor] == lines_left
+  expect row.silk.threads.map(hanging => hanging.line.owner) == [neighbor, neighbor, neighbor]
+  expect row.tangles.scraps.count(scrap => scrap.owner == dying and not scrap.was_knotted) == 3
+  for number in 0..3 {
+    expect not row.is_touched(LineId { owner: dying, number }, y: 110)
+    expect row.is_touched(LineId { owner: neighbor, number }, y: 110)
+  }
 }

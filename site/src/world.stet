@@ -20,10 +20,12 @@ const patch_radius: F32 = 70
 // Points that each turn this far from the last never line up, like the seeds in a sunflower.
 const golden_angle: F32 = 2.39996
 
-// `stars` has an item for each of the colony's worms, in the same order.
+// `stars` has an item for each of the colony's worms, in the same order. `seen` says which of them
+// are alive, or have yet to fade away.
 pub type World {
   pub readonly colony: Colony,
   pub readonly stars: List<Star>,
+  pub readonly seen: List<Size>,
   pub readonly silk: Silk,
   pub readonly tangles: Tangles = Tangles(),
   pub readonly air: Air,
@@ -54,7 +56,8 @@ pub fn World.new(seed: Int) -> World {
     midges.add(edit colony, at, vec2(0, -40))
   }
 
-  World { colony, stars, silk, air: Air(), swarm: midges, dice }
+  seen = List.filled_by(population, id => Size(id))
+  World { colony, stars, seen, silk, air: Air(), swarm: midges, dice }
 }
 
 pub fn World.seconds(self) -> F64 { F64(@steps) / steps_per_second }
@@ -80,7 +83,7 @@ pub fn World.step(edit self) {
   @steps += 1
   @take_turns()
   spec lived_worms = @colony.worms
-  for id, edit star in @stars { star.follow(@colony.worms[id]) }
+  @move_stars()
   @move_air()
   @move_silk()
   ripples.spread(edit @ripples)
@@ -118,6 +121,11 @@ fn World.take_turns(edit self) {
   }
 }
 
+fn World.move_stars(edit self) {
+  for id in @seen { @stars[id].follow(@colony.worms[id]) }
+  @seen.retain(id => not @stars[id].has_faded_away())
+}
+
 // Now and then the cave sends a mild draft of its own, from each side in turn.
 fn World.move_air(edit self) {
   @air.step()
@@ -130,6 +138,7 @@ fn World.move_air(edit self) {
 fn World.move_silk(edit self) {
   @silk.swing(@colony, @stars, @air)
   @tangles.hold(edit @silk, edit @colony, @stars, edit @dice)
+  @tangles.let_fall(@silk.drop_lines(@colony), @stars, edit @dice)
   @silk.settle()
   @tangles.tie(@silk, @air, edit @dice)
   @tangles.drop_scraps(@air, edit @ripples)

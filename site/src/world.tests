@@ -5,6 +5,8 @@ fn World.run(edit self, seconds: Int) {
   for _ in 0..seconds * steps_per_second { @step() }
 }
 
+fn is_dark(worm: Glowworm) -> Bool { worm.stage == :larva and worm.body.lamp == 0 }
+
 // A midge that starts at this very place, which needn't be in the cave.
 pub fn add_stray(edit world: World, at: Vec2) {
   world.swarm.add(edit world.colony, at, Vec2.zero())
@@ -65,7 +67,7 @@ test "left to itself, the colony stays mostly alight, and every way of living go
   var world = World(2)
   world.run(300)
   worms = world.colony.worms
-  expect 5 < worms.count(worm => worm.mood() == :dark) < population / 4
+  expect 5 < worms.count(is_dark) < population / 4
   for mood in instinct.Mood.all { expect worms.any(worm => worm.mood() == mood) }
 
   // The lines along the arch mustn't take every midge from the larvae overhead.
@@ -88,21 +90,34 @@ fn World.fewest_lit(edit self, seconds: Int) -> Int {
 test "other caves stay three quarters alight for five minutes too, and some larvae starve in each" {
   set_time_limit(4m)
   var world = World(each(0, 4, 7, 17, 999_999, -1))
-  expect population * 3 / 4 < world.fewest_lit(300) < population - 20
+  fewest = world.fewest_lit(300)
+  expect world.colony.living.size * 3 / 4 < fewest < population - 20
 }
 
 // These were among the darkest of caves 0 to 23, and both dip just below three quarters.
-test "a colony doesn't dwindle away over half an hour" {
+test "most of a colony's survivors stay alight over half an hour" {
   set_time_limit(10m)
   var world = World(each(4, 17))
-  expect world.fewest_lit(30 * 60) > population * 2 / 3
+  fewest = world.fewest_lit(30 * 60)
+  expect fewest > world.colony.living.size * 2 / 3
 }
 
-test "a colony that has gone wholly dark is relit by stray midges" {
+test "in a colony that has gone wholly dark, stray midges relight some, and the rest fade away" {
   set_time_limit(4m)
   var world = world_fed_to(0)
-  world.run(120)
-  expect world.fewest_lit(30) > population / 2
+  world.run(58)
+  expect world.colony.living.size == population
+
+  world.run(4)
+  for id, worm in world.colony.worms {
+    is_fed = worm.body.meals > 0
+    expect (worm.stage == :starved) == not is_fed
+    expect world.seen.has(id) == is_fed
+    expect world.silk.threads.count(hanging => hanging.line.owner == id)
+      == if is_fed { 3 } else { 0 }
+  }
+
+  expect world.fewest_lit(30) > population / 4
 }
 
 // The same cave, once each larva has lit its lamp from a reserve of this size.
@@ -207,8 +222,7 @@ data Feeding { dark: Int, relit: Int, largest_share: Int }
 fn feed_darkest_patch(seed: Int) -> Feeding {
   var before = World(seed)
   before.run(200)
-  darkest = before.colony.worms
-      .filter(worm => worm.body.lamp == 0)
+  darkest = before.colony.worms.filter(is_dark)
       .map(worm => space.place_of(worm.body.spot))
       .max_by(at => before.dark_near(at))
     else panic("none is dark")
@@ -226,7 +240,7 @@ fn feed_darkest_patch(seed: Int) -> Feeding {
 
 test "midges that are released among dark larvae light them again" {
   set_time_limit(10m)
-  patches = List.filled_by(12, k => feed_darkest_patch(k + 1))
+  patches = List.filled_by(16, k => feed_darkest_patch(k + 1))
   expect patches.filter(patch => patch.dark >= 8 and patch.relit < 3) == []
   expect patches.sum(patch => patch.relit) * 2 >= patches.sum(patch => patch.dark) > 90
   expect patches.filter(patch => patch.largest_share > 8) == []
@@ -307,9 +321,7 @@ test "a handful starts inside the cave, spread over the 70 around the nearest pl
 }
 
 fn World.dark_near(self, at: Vec2) -> Int {
-  @colony.worms.count(
-    worm => worm.body.lamp == 0 and (space.place_of(worm.body.spot) - at).length() < 70
-  )
+  @colony.worms.count(worm => is_dark(worm) and (space.place_of(worm.body.spot) - at).length() < 70)
 }
 
 test "a viewer who never stops tapping and waving breaks nothing" {

@@ -82,7 +82,7 @@ pub fn draw_bodies(edit pass: RenderPass, stars: gpu.Buffer<Star>, stage: Stage)
       rgb(0.035, 0.045, 0.07) + tint(star) * (sqrt(max(star.glow, 0)) * 0.3 * exp(-along * 1.7))
     head = smoothstep(0.9, 0.96, along)
     (flesh * (0.75 + rings * 0.2 + from_spine * 0.5)).mix(rgb(0.07, 0.04, 0.035), head)
-      .with_alpha(cover * 0.9)
+      .with_alpha(cover * 0.9 * star.forms.larva)
   })
 }
 

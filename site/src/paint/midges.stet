@@ -23,15 +23,15 @@ pub fn sparks_of(world: World) -> List<Spark> {
     phase: flier.age * 47,
   })
 
-  flying + world.swarm.morsels.map(morsel => caught_spark(morsel, world))
+  flying + world.swarm.morsels.map(morsel => caught_spark(morsel))
 }
 
 // It struggles where it stuck, and is then drawn up the line and swallowed.
-fn caught_spark(morsel: Morsel, world: World) -> Spark {
+fn caught_spark(morsel: Morsel) -> Spark {
   progress = morsel.age / haul_seconds
   along = morsel.stuck_at * smoothstep(0.9, 0.25, progress)
   struggle = vec2(sin(morsel.age * 38) * (1 - progress) * 0.7, 0)
-  at = world.silk.thread(morsel.line).now.point(along) + struggle
+  at = morsel.curve.point(along) + struggle
   Spark {
     at,
     trail: Vec2.zero(),

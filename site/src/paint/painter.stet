@@ -151,7 +151,7 @@ type Cast {
 
 fn Cast.new(world: World) -> Cast {
   Cast {
-    stars: gpu.Buffer.of(world.stars),
+    stars: gpu.Buffer.of(world.seen.map(id => world.stars[id])),
     strands: gpu.Buffer.of(threads.strands_of(world)),
     sparks: gpu.Buffer.of(midges.sparks_of(world)),
     ripples: gpu.Buffer.of(world.ripples),

@@ -2,7 +2,6 @@
 import gpu
 import graphics { RenderPass }
 import shading { Rgb, Vec2, black, exp, fract, random, rgb, saturate, sin, sqrt, vec2 }
-import ../silk
 import ../stars { Star }
 import ../thread { Curve, bead_spacing, piece_count }
 import ../world { World }
@@ -31,13 +30,13 @@ pub fn strands_of(world: World) -> List<Strand> {
   })
 
   for knot in world.tangles.knots {
-    strands[silk.position_of(knot.caught)].cloud = 1
-    strands[silk.position_of(knot.holder)].cloud = 0.5
+    strands[world.silk.position_of(knot.caught)].cloud = 1
+    strands[world.silk.position_of(knot.holder)].cloud = 0.5
   }
 
   for scrap in world.tangles.scraps {
     falling = Strand(scrap.curve, scrap.length, world.stars[scrap.owner], 0)
-    strands.push(Strand { ..falling, lamp: black, cloud: 0.7 })
+    strands.push(Strand { ..falling, lamp: black, cloud: if scrap.was_knotted { 0.7 } else { 0 } })
   }
 
   strands
