@@ -33,7 +33,8 @@ task find_gpu {
 fn choose_cave() -> Int { router.query("cave")?.to_int() else Random.below(1_000_000) }
 
 fn ring_on(world: World) -> Mark? {
-  viewer.watched.map(seen => marks.around(world.stars[seen.id]))
+  seen = try viewer.watched
+  if seen.worm.stage.is_alive { marks.around(world.stars[seen.id]) } else { none }
 }
 
 fn marks_on(world: World) -> List<Mark> {

@@ -105,7 +105,7 @@ test "the figures count what the world has, and Hurry runs it six times as fast"
   tab.click("Send a draft")
   world.send_draft(true)
   pause_after(tab, edit world, 6)
-  dark = world.colony.worms.count(worm => worm.body.lamp == 0)
+  dark = world.colony.worms.count(worm => worm.stage == :larva and worm.body.lamp == 0)
   expect dark > 0
     and world.tangles.knots.size > 0
     and figures(tab) == [

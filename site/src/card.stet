@@ -1,4 +1,4 @@
-// The card that shows how the watched larva is doing.
+// The card that shows how the watched glowworm is doing.
 import icons { Icon }
 import page
 import shading { Vec2, vec2 }
@@ -14,20 +14,24 @@ const clearance: F32 = 3
 
 var place: Box? = none
 
-// Call this in each frame, with the ring that it shows.
+// Call this in each frame, with the ring that it shows. The dead have a card but no ring.
 pub fn keep_clear_of(ring: Mark?) {
-  @place = if ring is some(shown) { next_place(shown) } else { none }
+  @place = if viewer.watched is none { none } else { next_place(ring) }
 }
 
-fn next_place(ring: Mark) -> Box? {
+fn next_place(ring: Mark?) -> Box? {
   (room, home) = (try measure(".card-room"), try measure(".card-home"))
+  covered = if ring is some(shown) { try square_around(shown) } else { Box { ..room, width: 0 } }
+  placement.place(@place else home, home, room, covered)
+}
+
+fn square_around(ring: Mark) -> Box? {
   window = try measure("canvas")
   in_pixels = vec2(F32(window.width), F32(window.height))
-  covered = try box_around(
+  box_around(
     viewer.lens.in_window(ring.from - ring.radius) * in_pixels - clearance,
     viewer.lens.in_window(ring.from + ring.radius) * in_pixels + clearance,
   )
-  placement.place(@place else home, home, room, covered)
 }
 
 fn measure(selector: Str) -> Box? {
@@ -53,31 +57,31 @@ pub view Room() {
 
 pub view Card(seen: Portrait) {
   box = @place else return
-  body = seen.body
+  (stage, body) = (seen.worm.stage, seen.worm.body)
 
   <aside
     class="larva-card"
-    aria-label="The larva that you're watching"
+    aria-label="The glowworm that you're watching"
     style.left="{box.left}px"
     style.top="{box.top}px"
     style.width="{box.width}px"
     style.height="{box.height}px"
   >
     <header>
-      <h2>"Larva {seen.id + 1}"</h2>
+      <h2>{seen.title()}</h2>
       <button class="ghost icon small" aria-label="Stop watching" on.click={viewer.stop_watching()}>
         <Icon name={icons.x}/>
       </button>
     </header>
-    <p class="habit">{portrait.habit(seen.nature)}</p>
-    <p class="doing">{portrait.doing(seen.mood)}</p>
+    <p class="habit">{portrait.habit(seen.worm.memory.nature)}</p>
+    <p class="doing">{seen.news()}</p>
     <dl>
       <Gauge label="Reserve" amount={body.reserve} out_of={capacity}/>
       <Gauge label="Growth" amount={body.growth} out_of={larva.full_growth}/>
       <Gauge label="Lamp" amount={body.lamp} out_of={brightest}/>
       <Gauge
         label="Beads"
-        amount={body.lines.sum()}
+        amount={if stage == :larva { body.lines.sum() } else { 0 }}
         out_of={larva.longest_line * larva.line_count}
       />
     </dl>
@@ -85,7 +89,7 @@ pub view Card(seen: Portrait) {
     <div class="ledger">
       <Column label="Energy that came in" body={body} entries={ledger.came_in}/>
       <span>"="</span>
-      <Column label="Energy kept or gone" body={body} entries={ledger.went_to}/>
+      <Column label="Energy kept or gone" body={body} entries={ledger.went_to(stage)}/>
     </div>
     <p class="catches">
       "It has eaten {body.meals.with_noun("midge", "midges")}. "

@@ -40,7 +40,8 @@ pub fn Chart.new() -> Chart { Chart {} }
 
 pub fn Chart.advance(edit self, stars: [Star], seconds: F32) {
   @until_review -= seconds
-  if @until_review <= 0 {
+  has_lost_a_lamp = @figures.any(figure => figure.members.any(id => not stars[id].stage.has_lamp))
+  if @until_review <= 0 or has_lost_a_lamp {
     @review(stars)
     @until_review = 1.5
   }
@@ -51,20 +52,26 @@ pub fn Chart.advance(edit self, stars: [Star], seconds: F32) {
   }
 
   @ink.retain((link, strength) => strength > 0 or @links.has(link))
+
+  // There's no fading for a link to the dead.
+  @ink.retain((link, _) => stars[link.from].stage.is_alive and stars[link.to].stage.is_alive)
   for edit figure in @figures {
     figure.label_at = figure.label_at.mix(label_place(figure.members, stars), saturate(seconds * 2))
   }
 }
 
+fn shines(star: Star, least: F32) -> Bool { star.stage.has_lamp and star.glow >= least }
+
 fn Chart.review(edit self, stars: [Star]) {
   for edit figure in @figures {
-    figure.members.retain(id => stars[id].glow >= bright_enough_to_stay)
+    figure.members.retain(id => shines(stars[id], bright_enough_to_stay))
     figure.members = join_up(figure.members, stars).0
   }
 
   @figures.retain(figure => figure.members.size >= fewest_members)
-  var bright =
-    List.filled_by(stars.size, id => Size(id)).filter(id => stars[id].glow >= bright_enough_to_join)
+  var bright = List
+    .filled_by(stars.size, id => Size(id))
+    .filter(id => shines(stars[id], bright_enough_to_join))
   bright.sort_by(id => -stars[id].glow)
   for position in 0..@figures.size {
     @figures[position].members = @gather(copy @figures[position].members, bright, stars)

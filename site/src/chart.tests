@@ -48,3 +48,14 @@ test "no lamp is in two constellations, and no two share a name" (seed: u16) {
     expect Set.of(chart.figures.map(figure => figure.name)).size == chart.figures.size
   }
 }
+
+test "the dead are never joined, even in the frame when they die, or with a glow that lingers" {
+  var chart = Chart(), stars = row()
+  chart.watch(stars, 2)
+  stars[0].stage = :starved
+  for _ in 0..30 {
+    chart.advance(stars, 0.1)
+    expect chart.drawn() == [(1, 2), (2, 3), (3, 4)]
+    expect chart.figures.flat_map(figure => figure.members).sorted() == [1, 2, 3, 4]
+  }
+}

@@ -34,7 +34,7 @@ fn perform(action: Action) {
     :release => viewer.release_in_view()
     :draft => viewer.wish_for(:draft)
     :blow => viewer.blow_in_view()
-    :visit => viewer.visit_any_larva()
+    :visit => viewer.wish_for(:visit_any)
     :watch_next => viewer.wish_for(:watch_next)
     :chart => viewer.toggle_chart()
     :pull_back => viewer.pull_back()

@@ -7,7 +7,7 @@ fn Glowworm.pass(edit self, seconds: Int) {
 }
 
 // A larva with growth of 160, which has been dark for this many seconds.
-fn dark_for(seconds: Int) -> Glowworm {
+pub fn dark_for(seconds: Int) -> Glowworm {
   var worm = Glowworm.founder(spot(500, 200), 900, :weaver, 0)
   worm.eat()
   while worm.body.reserve > 0 { worm.pass(1) }

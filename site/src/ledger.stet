@@ -1,4 +1,5 @@
-// A larva's energy as the card lists it: where it came from, and where it is now.
+// A glowworm's energy as the card lists it: where it came from, and where it is now.
+import ./glowworm { Glowworm, Stage }
 import ./larva { Larva, midge_energy }
 
 // `dot` is the class that gives it the same color as its part of the card's bar.
@@ -11,10 +12,18 @@ pub table Entry | words: Str      | dot: Literal {
   silk          | "on silk"       | "pale"
   crawling      | "on crawling"   | "moss"
   spilled       | "spilled"       | "undotted"
+  lost          | "lost"          | "undotted"
 }
 
 pub const came_in: List<Entry> = [:yolk, :meals]
-pub const went_to: List<Entry> = [:reserve, :growth, :light, :silk, :crawling, :spilled]
+const in_life: List<Entry> = [:reserve, :growth, :light, :silk, :crawling, :spilled]
+
+pub fn went_to(stage: Stage) -> List<Entry> {
+  match stage {
+    :starved => in_life + [:lost]
+    else => in_life
+  }
+}
 
 pub fn amount(body: Larva, entry: Entry) -> Int {
   match entry {
@@ -26,9 +35,12 @@ pub fn amount(body: Larva, entry: Entry) -> Int {
     :silk => body.spent.silk
     :crawling => body.spent.crawling
     :spilled => body.spent.spilled
+    :lost => body.spent.lost
   }
 }
 
 pub fn total(body: Larva, entries: [Entry]) -> Int { entries.sum(entry => amount(body, entry)) }
 
-pub proof fn adds_up(body: Larva) { claim total(body, came_in) == total(body, went_to) }
+pub proof fn adds_up(worm: Glowworm) {
+  claim total(worm.body, came_in) == total(worm.body, went_to(worm.stage))
+}

@@ -63,7 +63,8 @@ action time_hold() {
 fn complete_hold() {
   began = @still_press.take() else return
   pixel_size = viewer.lens.view().size.y / F32(max(began.height, 1.0))
-  if viewer.lamp_within(in_cave(began), hold_reach * pixel_size) is some(id) and settle_on(:watch) {
+  if viewer.glowworm_within(in_cave(began), hold_reach * pixel_size) is some(id)
+      and settle_on(:watch) {
     viewer.wish_for(:watch(id))
   }
 }

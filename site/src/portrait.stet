@@ -1,23 +1,32 @@
-// One larva's story, for the viewer who's watching it.
+// One glowworm's story, for the viewer who's watching it.
+import ./glowworm { Glowworm, Stage }
 import ./instinct { Mood, Nature }
-import ./larva { Larva }
 import ./world { World }
 
 // `lost` counts the midges that came to its lamp and were taken by a neighbor, and `stolen` those
 // that it took in the same way.
-pub data Portrait { id: Size, nature: Nature, mood: Mood, body: Larva, lost: Int, stolen: Int }
+pub data Portrait { id: Size, worm: Glowworm, lost: Int, stolen: Int }
 
 pub fn Portrait.new(world: World, id: Size) -> Portrait {
-  worm = world.colony.worms[id]
   Portrait {
     id,
-    nature: worm.memory.nature,
-    mood: worm.mood(),
-    body: worm.body,
+    worm: world.colony.worms[id],
     lost: world.swarm.lost_by.get(id) else 0,
     stolen: world.swarm.stolen_by.get(id) else 0,
   }
 }
+
+pub fn Portrait.title(self) -> Text { "{noun(@worm.stage)} {@id + 1}" }
+
+// What it's doing, or how it ended.
+pub fn Portrait.news(self) -> Text {
+  match @worm.stage {
+    :larva => doing(@worm.mood())
+    :starved => "It starved in the dark"
+  }
+}
+
+table noun(stage: Stage) -> Str { :larva or :starved => "Larva" }
 
 pub table habit(nature: Nature) -> Str {
   :beacon => "A beacon, which shines harder when it's hungry."

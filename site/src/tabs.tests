@@ -124,10 +124,10 @@ pub const hints: List<Text> = [
 
 pub fn is_paused(tab: BrowserTab) -> Bool { tab.attribute("Pause", "aria-pressed") == "true" }
 
-// The id of the larva whose card is open.
+// The id of the glowworm whose card is open.
 pub fn watched_in(tab: BrowserTab) -> Int? {
   heading = try tab.texts(css("aside h2")).first()
-  heading.strip_prefix("Larva ")?.to_int().map(number => number - 1)
+  heading.cut(' ').1?.to_int().map(number => number - 1)
 }
 
 // Where the first constellation's name is, which tells one colony or one view from another.

@@ -5,7 +5,7 @@ import ./census { Census }
 import ./chart { Chart }
 import ./portrait { Portrait }
 import ./space
-import ./world { World, population }
+import ./world { World }
 
 const step_ms = 1000.0 / space.steps_per_second
 const visiting_zoom: F32 = 4
@@ -17,7 +17,7 @@ pub type Wish =
   | puff(at: Vec2, velocity: Vec2)
   | draft
   | watch(id: Size)
-  | visit(id: Size)
+  | visit_any
   | watch_next
 
 pub table Pace | times: F64 {
@@ -26,12 +26,14 @@ pub table Pace | times: F64 {
   hurried      | 6.0
 }
 
+data Sighting { id: Size, at: Vec2 }
+
 var wishes: List<Wish> = []
 var unspent_ms = step_ms / 4.0
 var last_draft_was_rightward = false
 
-// Where each larva's lamp was in the last frame.
-var lamps: List<Vec2> = []
+// Where each living glowworm was in the last frame.
+var sightings: List<Sighting> = []
 
 pub var lens = Camera()
 pub var pace = Pace.natural
@@ -43,8 +45,8 @@ pub var has_blown = false
 pub var has_watched = false
 pub var is_air_full = false
 
-pub live has_larvae_to_left = @lamps.any(at => @lens.in_window(at).x < 0)
-pub live has_larvae_to_right = @lamps.any(at => @lens.in_window(at).x > 1)
+pub live has_larvae_to_left = @sightings.any(one => @lens.in_window(one.at).x < 0)
+pub live has_larvae_to_right = @sightings.any(one => @lens.in_window(one.at).x > 1)
 
 pub fn wish_for(wish: Wish) { @wishes.push(wish) }
 
@@ -63,14 +65,10 @@ fn turn_wind() -> Bool {
   @last_draft_was_rightward
 }
 
-pub fn visit_any_larva() { wish_for(:visit(Random.below(population))) }
-
-// The larva whose lamp is nearest to a place, if any is within reach of it.
-pub fn lamp_within(at: Vec2, reach: F32) -> Size? {
-  List
-    .filled_by(@lamps.size, id => Size(id))
-    .filter(id => (@lamps[id] - at).length() <= reach)
-    .min_by(id => (@lamps[id] - at).length())
+// The living glowworm that's nearest to a place, if any is within reach of it.
+pub fn glowworm_within(at: Vec2, reach: F32) -> Size? {
+  nearest = try @sightings.min_by(one => (one.at - at).length())
+  if (nearest.at - at).length() <= reach { nearest.id } else { none }
 }
 
 pub fn stop_watching() { @watched = none }
@@ -103,7 +101,7 @@ pub fn advance(edit world: World, elapsed_ms: F64, aspect: F32) {
   @lens.resize(aspect)
   @lens.advance(F32(gap_ms / 1000.0))
   if edit @sky is some(shown) { shown.advance(world.stars, F32(gap_ms / 1000.0)) }
-  @lamps = world.stars.map(star => star.at)
+  @sightings = world.colony.living.map(id => Sighting { id, at: world.stars[id].at })
   @counted = Census(world)
   if @watched?.id is some(id) { @watched = Portrait(world, id) }
 }
@@ -120,18 +118,23 @@ fn grant(edit world: World, wish: Wish) {
       note_draft()
     }
     :watch(id) => watch(world, id)
-    :visit(id) => {
-      watch(world, id)
-      @lens.glide_to(world.stars[id].at + vec2(0, 25), visiting_zoom)
-    }
+    :visit_any => visit_any(world)
     :watch_next => watch_next(world)
   }
 }
 
-// Goes through the larvae that are in view, from left to right and round again.
+fn visit_any(world: World) {
+  living = world.colony.living
+  if living.is_empty() { return }
+
+  id = living.key_at(Random.below(living.size))
+  watch(world, id)
+  @lens.glide_to(world.stars[id].at + vec2(0, 25), visiting_zoom)
+}
+
+// Goes through the glowworms that are in view, from left to right and round again.
 fn watch_next(world: World) {
-  in_view = List
-    .filled_by(population, id => Size(id))
+  in_view = world.colony.living.keys()
     .filter(id => @lens.shows(world.stars[id].at))
     .sorted_by(id => world.stars[id].at.x)
   if in_view.is_empty() { return }
