@@ -60,6 +60,7 @@ fn Tally.check_step(edit self, edit world: World) {
   var meals = world.colony.worms.map(worm => Int(worm.body.meals))
   escaped = copy world.colony.escaped
   world.step()
+  meals.grow_by(world.colony.worms.size - meals.size, 0)
 
   places = Map.of(world.swarm.midges, flier => (flier.id, flier.at))
   var winners = world.swarm.morsels.filter(morsel => morsel.age == 0).map(morsel => morsel.line)

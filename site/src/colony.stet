@@ -1,10 +1,12 @@
 // All of the glowworms, and the register of the midges that they compete for. This is the only way
 // for energy to reach a larva.
 import random { Rng }
-import ./glowworm { Glowworm, has_lived_a_second, has_only_fished }
-import ./instinct { Nature }
-import ./larva { Beads, Energy, LineNumber, capacity, midge_energy }
+import ./glowworm { Glowworm, Stage, has_lived_a_second, has_only_fished }
+import ./instinct { Memory, Nature }
+import ./larva { Beads, Energy, Larva, LineNumber, capacity, midge_energy }
 import ./roof { Spot }
+
+pub const most_glowworms = 700
 
 pub data LineId { owner: Size, number: LineNumber }
 
@@ -18,6 +20,7 @@ pub data Touch { line: LineId, moment: Int, along: Int }
 pub type Colony {
   pub readonly worms: List<Glowworm> = [],
   pub readonly living: Set<Size> = Set(),
+  pub readonly places_taken: Size = 0,
   pub readonly flying: Set<Int> = Set(),
   pub readonly hatched: Size = 0,
   pub readonly escaped: Size = 0,
@@ -27,6 +30,7 @@ pub type Colony {
   claim every midge in @flying { midge < @hatched }
   claim every id in @living { id < @worms.size }
   claim every id in 0..@worms.size { @living.has(id) == @worms[id].stage.is_alive }
+  claim @places_taken == @worms.sum(worm => worm.stage.places) <= 700
 
 // Lines may be shorter than they were, and nothing else has changed.
 pub spec fn Colony.has_only_lost_silk_since(self, before: Colony) -> Bool {
@@ -47,11 +51,19 @@ pub spec fn Colony.has_only_fished_since(self, before: Colony) -> Bool {
 pub fn Colony.new() -> Colony { Colony {} }
 
 pub fn Colony.settle(edit self, spot: Spot, yolk: Energy, nature: Nature, waited: Size = 0) {
+  require @places_taken < most_glowworms
+
   claim @worms.size == old @worms.size + 1 and identical(@worms[..old @worms.size], old @worms[..])
   claim @worms[old @worms.size].body.reserve == yolk and @worms[old @worms.size].body.spot == spot
-  claim identical(self, Colony { ..old self, worms: @worms, living: @living })
+  claim identical(self, Colony {
+    ..old self,
+    worms: @worms,
+    living: @living,
+    places_taken: @places_taken,
+  })
 
   @living.add(@worms.size)
+  @places_taken += Stage.larva.places
   @worms.push(Glowworm.founder(spot, yolk, nature, waited))
 }
 
@@ -152,28 +164,58 @@ pub fn Colony.award(edit self, midge: Int, touches: [Touch]) -> Touch? {
 }
 
 // What a second does to a larva that has the cave to itself. Only a claim uses this.
-fn lived_alone(worm: Glowworm, dice: Rng) -> Glowworm {
-  var alone = worm, own_dice = dice
-  alone.live(edit own_dice)
-  alone
+fn lived_alone(worm: Glowworm, dice: Rng) -> (Larva, Memory) {
+  var body = worm.body, memory = worm.memory, own_dice = dice
+  memory.live(edit body, edit own_dice)
+  (body, memory)
 }
 
-// One second of one larva's life.
+// One second of one glowworm's life.
 pub fn Colony.live(edit self, id: Size, edit dice: Rng) {
   require id < @worms.size
 
-  claim @worms.size == old @worms.size
-  claim every other in 0..@worms.size {
+  spec was = (old @worms)[id]
+
+  claim has_lived_a_second(was, @worms[id], has_room: old @places_taken + 2 <= 700)
+  claim every other in 0..old @worms.size {
     other == id or identical(@worms[other], (old @worms)[other])
   }
 
-  claim has_lived_a_second((old @worms)[id], @worms[id])
-  claim identical(self, Colony { ..old self, worms: @worms, living: @living })
+  claim identical(self, Colony {
+    ..old self,
+    worms: @worms,
+    living: @living,
+    places_taken: @places_taken,
+  })
 
-  // What it does has nothing to do with its neighbors, or with the midges in the air.
-  claim identical(@worms[id], lived_alone((old @worms)[id], old dice))
+  // Eggs come only from an adult that has just died, and take the next numbers.
+  claim if was.stage == :adult and @worms[id].stage == :bred {
+    @worms.size == old @worms.size + 3
+      and @worms[id].first_egg == old @worms.size
+      and glowworm.is_clutch_of(@worms[id], id, @worms[old @worms.size..])
+  } else {
+    @worms.size == old @worms.size
+  }
 
-  @worms[id].live(edit dice)
+  // What a larva does has nothing to do with its neighbors, or with the midges in the air.
+  claim if was.stage == :larva and @worms[id].stage == :larva {
+    identical((@worms[id].body, @worms[id].memory), lived_alone(was, old dice))
+  }
+
+  has_room = @places_taken - Stage.larva.places + Stage.pupa.places <= most_glowworms
+  @places_taken -= @worms[id].stage.places
+  if @worms[id].is_about_to_lay() {
+    first_egg = copy @worms.size
+    for egg in @worms[id].lay(id, first_egg, edit dice) {
+      @living.add(@worms.size)
+      @places_taken += egg.stage.places
+      @worms.push(egg)
+    }
+  } else {
+    @worms[id].live(has_room, edit dice)
+  }
+
+  @places_taken += @worms[id].stage.places
   if not @worms[id].stage.is_alive { _ = @living.swap_remove(id) }
 }
 

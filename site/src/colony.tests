@@ -1,4 +1,5 @@
 import random
+import ./glowworm { turn_up_lamp }
 import ./helpers { spot }
 import ./larva { midge_energy }
 
@@ -59,4 +60,39 @@ test "a dead larva's lines catch nothing, and its meals stay on the register" {
   expect colony.award(midge, [touch(1, 200)]) is none
   expect colony.award(midge, [touch(1, 200), touch(2, 450)]) == touch(2, 450)
   expect meals(colony) == [0, 1, 1] and colony.hatched == 2
+}
+
+// Feeds a larva until it has full growth, so that it can begin as a pupa with a reserve of 990.
+pub fn fatten(edit colony: Colony, id: Size) {
+  turn_up_lamp(edit colony.worms[id])
+  while colony.worms[id].body.growth < 1000 { _ = colony.award(colony.hatch(), [touch(id, 0)]) }
+}
+
+test "with 698 in the cave, one grown larva pupates, and another waits until two have starved" {
+  var colony = Colony(), dice = random.new(1)
+  for _ in 0..698 { colony.settle(spot(500, 200), 100, :weaver) }
+  for id in 0..2 {
+    fatten(edit colony, id)
+    colony.live(id, edit dice)
+  }
+
+  expect (colony.worms[0].stage, colony.worms[1].stage, colony.places_taken) == (:pupa, :larva, 700)
+
+  was = copy colony.worms[1].body
+  expect colony.award(colony.hatch(), [touch(0, 0), touch(1, 500)]) == touch(1, 500)
+  expect colony.worms[1].body.spent.spilled == was.spent.spilled + was.reserve + 260 - 1000
+
+  for (starving, stage) in [(2, Stage.larva), (3, :pupa)] {
+    while colony.living.has(starving) { colony.live(starving, edit dice) }
+    colony.live(1, edit dice)
+    expect colony.worms[1].stage == stage
+  }
+
+  // The room for their eggs was kept for them, and no number of the dead is used again.
+  for id in 0..2 {
+    while colony.living.has(id) { colony.live(id, edit dice) }
+  }
+
+  expect colony.living.size == colony.places_taken == 700
+  expect colony.worms[698..].map(egg => egg.parent) == [0, 0, 0, 1, 1, 1]
 }

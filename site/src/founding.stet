@@ -1,7 +1,7 @@
 // The colony that the viewer finds on arriving.
 import random { Rng }
 import shading { noise, smoothstep }
-import ./colony { Colony }
+import ./colony { Colony, most_glowworms }
 import ./instinct { Nature }
 import ./roof { Spot }
 import ./space
@@ -10,6 +10,8 @@ const elbow_room = 11
 
 // Eggs are laid in loose patches, which gives the first constellation its shape.
 pub fn found_colony(population: Size, edit dice: Rng) -> Colony {
+  require population <= most_glowworms
+
   claim result.worms.size == population and result.hatched == 0
 
   var colony = Colony()

@@ -100,7 +100,7 @@ pub fn Memory.live(edit self, edit body: Larva, edit dice: Rng) {
   claim if old @goal is none { body.spot == old body.spot }
   claim if old @goal is not none and @goal is none { @waited + 20 <= @nature.patience }
 
-  body.shine(@wanted_light(body))
+  @shine(edit body)
   @fullness = @fullness * 39 / 40
   if @goal is some(goal) {
     @creep(edit body, goal)
@@ -114,6 +114,8 @@ pub fn Memory.live(edit self, edit body: Larva, edit dice: Rng) {
     body.spin(line)
   }
 }
+
+pub fn Memory.shine(self, edit body: Larva) { body.shine(@wanted_light(body)) }
 
 // Light is an investment, so a larva that has been eating well makes more of it.
 fn Memory.wanted_light(self, body: Larva) -> Brightness {

@@ -23,14 +23,15 @@ pub type Brightness = Int where 0 <= it <= brightest
 pub type Beads = Int where shortest_line <= it <= longest_line
 pub type LineNumber = Int where 0 <= it < line_count
 
-// Where a larva's energy has gone. `spilled` is the part of its meals that it had no room for, and
-// `lost` is the growth that it had when it starved.
+// Where a larva's energy has gone. `spilled` is the part of its meals that it had no room for,
+// `lost` is the growth that it had when it starved, and `passed_on` is what its eggs got.
 pub data Spending {
   light: Size = 0,
   silk: Size = 0,
   crawling: Size = 0,
   spilled: Size = 0,
   lost: Size = 0,
+  passed_on: Size = 0,
 }
 
 // `yolk` is the reserve that it began with. `growth` is what its reserve had no room for, and never
@@ -54,6 +55,7 @@ pub type Larva {
       + @spent.crawling
       + @spent.spilled
       + @spent.lost
+      + @spent.passed_on
   // It can always pay for the light that it's showing, and so an empty larva is dark.
   claim @lamp <= @reserve
   claim if @reserve == 0 { @lamp == 0 }
@@ -86,6 +88,7 @@ pub spec fn has_paid_for_a_second(before: Larva, after: Larva) -> Bool {
     and after.spent.crawling == before.spent.crawling + fare
     and after.spent.spilled == before.spent.spilled
     and after.spent.lost == before.spent.lost
+    and after.spent.passed_on == before.spent.passed_on
     and after.growth == before.growth
     and after.meals == before.meals
     and after.yolk == before.yolk
@@ -209,4 +212,14 @@ pub fn Larva.lose_growth(edit self) {
 
   @spent.lost += @growth
   @growth = 0
+}
+
+// Gives up all of its reserve and its growth.
+pub fn Larva.pass_on(edit self) {
+  claim @spent.passed_on == old @spent.passed_on + old @reserve + old @growth
+  claim identical(self, Larva { ..old self, reserve: 0, growth: 0, lamp: 0, spent: @spent })
+  claim @spent == Spending { ..old @spent, passed_on: @spent.passed_on }
+
+  @spent.passed_on += Int(@reserve) + @growth
+  (@reserve, @growth, @lamp) = (0, 0, 0)
 }

@@ -13,6 +13,7 @@ pub table Entry | words: Str      | dot: Literal {
   crawling      | "on crawling"   | "moss"
   spilled       | "spilled"       | "undotted"
   lost          | "lost"          | "undotted"
+  passed_on     | "passed on"     | "undotted"
 }
 
 pub const came_in: List<Entry> = [:yolk, :meals]
@@ -21,6 +22,7 @@ const in_life: List<Entry> = [:reserve, :growth, :light, :silk, :crawling, :spil
 pub fn went_to(stage: Stage) -> List<Entry> {
   match stage {
     :starved => in_life + [:lost]
+    :bred => in_life + [:passed_on]
     else => in_life
   }
 }
@@ -36,6 +38,7 @@ pub fn amount(body: Larva, entry: Entry) -> Int {
     :crawling => body.spent.crawling
     :spilled => body.spent.spilled
     :lost => body.spent.lost
+    :passed_on => body.spent.passed_on
   }
 }
 

@@ -63,3 +63,10 @@ test "some midges stray where nothing shines, even with a lamp in sight" {
   places = arrivals(cluster(880, 4, 12))
   expect 60 < count_near(places, 880) < 240
 }
+
+test "a pupa's lamp draws midges, but an adult draws none, even while its glow is fading" {
+  pupae = cluster(1030, 24, 3).map(star => Star { ..star, stage: :pupa })
+  adults = cluster(730, 48, 3).map(star => Star { ..star, stage: :adult })
+  expect arrivals(pupae) == arrivals(cluster(1030, 24, 3))
+  expect arrivals(pupae + adults) == arrivals(pupae) and count_near(arrivals(pupae), 1030) > 100
+}

@@ -21,12 +21,24 @@ pub fn Portrait.title(self) -> Text { "{noun(@worm.stage)} {@id + 1}" }
 // What it's doing, or how it ended.
 pub fn Portrait.news(self) -> Text {
   match @worm.stage {
+    :egg => "Waiting to hatch"
     :larva => doing(@worm.mood())
+    :pupa => "Hanging in its case"
+    :adult => "Flying, to lay its eggs"
     :starved => "It starved in the dark"
+    :bred => {
+      first = (@worm.first_egg else panic("it laid none")) + 1
+      "It laid {first}, {first + 1} and {first + 2}, and died"
+    }
   }
 }
 
-table noun(stage: Stage) -> Str { :larva or :starved => "Larva" }
+table noun(stage: Stage) -> Str {
+  :egg               => "Egg"
+  :larva or :starved => "Larva"
+  :pupa              => "Pupa"
+  :adult or :bred    => "Adult"
+}
 
 pub table habit(nature: Nature) -> Str {
   :beacon => "A beacon, which shines harder when it's hungry."

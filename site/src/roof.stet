@@ -1,4 +1,5 @@
 // The shape of the cave, in whole numbers. x runs right and y runs down, from the top left corner.
+import random { Rng }
 
 pub const cave_width = 1760
 pub const cave_height = 1000
@@ -44,4 +45,20 @@ pub fn Spot.toward(self, goal: Spot, stride: Size) -> Spot? {
   if distance <= stride { return goal }
 
   Spot.at(@x + (goal.x - @x) * stride / distance, @y + (goal.y - @y) * stride / distance)
+}
+
+// In a straight line, and so also across and down.
+pub spec fn Spot.is_within(self, reach: Int, other: Spot) -> Bool {
+  (other.x - @x) * (other.x - @x) + (other.y - @y) * (other.y - @y) <= reach * reach
+}
+
+// Any spot that's within reach of this one, each as likely as another.
+pub fn Spot.pick_within(self, reach: Size, edit dice: Rng) -> Spot {
+  claim @is_within(reach, result)
+
+  loop {
+    (across, down) = (dice.between(-reach, reach), dice.between(-reach, reach))
+    if across * across + down * down > reach * reach { continue }
+    if Spot.at(@x + across, @y + down) is some(found) { return found }
+  }
 }

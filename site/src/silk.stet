@@ -11,17 +11,18 @@ import ./thread { Curve, Thread }
 pub type Silk { pub readonly threads: List<Thread>, columns: Columns }
 
 pub fn Silk.new(colony: Colony, stars: [Star]) -> Silk {
-  var threads = List<Thread>()
-  for owner, star in stars {
-    for number in 0..line_count {
-      line = LineId { owner, number }
-      threads.push(Thread(line, star, colony.beads(line)))
-    }
-  }
+  var silk = Silk { threads: [], columns: Columns() }
+  for owner, star in stars { silk.let_down(owner, star, colony) }
+  silk.settle()
+  silk
+}
 
-  var columns = Columns()
-  columns.sort(threads)
-  Silk { threads, columns }
+// Hangs the threads of a larva that has none yet.
+pub fn Silk.let_down(edit self, owner: Size, star: Star, colony: Colony) {
+  for number in 0..line_count {
+    line = LineId { owner, number }
+    @threads.insert(@position_of(line), Thread(line, star, colony.beads(line)))
+  }
 }
 
 // Where a line is in `threads`, or would be.

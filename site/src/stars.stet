@@ -6,7 +6,7 @@ import ./space { step_seconds }
 const fading_seconds: F32 = 1.5
 
 // How strongly each of its forms shows, from 0.0 to 1.0.
-pub data Forms { larva: F32 = 0 }
+pub data Forms { egg: F32 = 0, larva: F32 = 0, pupa: F32 = 0, adult: F32 = 0 }
 
 // `at` is where its lamp is, and `heading` points from there to its head. `glow` is in the units of
 // the lamp's brightness, and `seed` runs from 0.0 to 1.0.
@@ -29,6 +29,10 @@ pub fn Star.new(id: Int, worm: Glowworm) -> Star {
     scale: space.scale_at(at),
     glow: F32(worm.body.lamp),
     seed: random(id),
+    stage: worm.stage,
+
+    // The founders are there from the start, and an egg fades in.
+    forms: Forms { larva: if worm.stage == :larva { 1 } else { 0 } },
   }
 }
 
@@ -37,9 +41,14 @@ pub fn Star.has_faded_away(self) -> Bool { not @stage.is_alive and @forms == For
 pub fn Star.follow(edit self, worm: Glowworm) {
   @glow = mix(@glow, F32(worm.body.lamp), step_seconds * 2.5)
   @stage = worm.stage
-  @forms = Forms { larva: fade(@forms.larva, @stage == :larva) }
+  @forms = Forms {
+    egg: fade(@forms.egg, @stage == :egg),
+    larva: fade(@forms.larva, @stage == :larva),
+    pupa: fade(@forms.pupa, @stage == :pupa),
+    adult: fade(@forms.adult, @stage == :adult),
+  }
 
-  ahead = space.place_of(worm.body.spot) - @at
+  ahead = space.place_of(if @stage is :adult | :bred { worm.nest } else { worm.body.spot }) - @at
   if ahead.length_squared() < 0.01 { return }
   @at += ahead * (step_seconds * 1.5)
   @scale = space.scale_at(@at)

@@ -13,6 +13,7 @@ import ./stars { Star }
 import ./swarm { Swarm }
 import ./tangles { Tangles }
 
+// Each cave opens with this many larvae.
 pub const population = 420
 pub const handful = 24
 const patch_radius: F32 = 70
@@ -34,7 +35,7 @@ pub type World {
   steps: Size = 0,
   dice: Rng,
 }
-  claim @stars.size == @colony.worms.size == population
+  claim @stars.size == @colony.worms.size
   claim @swarm.is_registered_in(@colony)
 
 pub fn World.new(seed: Int) -> World {
@@ -62,18 +63,22 @@ pub fn World.new(seed: Int) -> World {
 
 pub fn World.seconds(self) -> F64 { F64(@steps) / steps_per_second }
 
-// Each larva has its own step in the second, so that they don't all change together.
-spec fn is_turn_of(id: Int, step: Int) -> Bool { id % steps_per_second == step % steps_per_second }
+// Each glowworm has its own step in the second, so that they don't all change together. An egg
+// keeps its parent's, so that its seconds count from the moment when it was laid.
+fn is_turn_of(id: Size, worm: Glowworm, step: Size) -> Bool {
+  timekeeper = if worm.stage == :egg { worm.parent else id } else { id }
+  timekeeper % steps_per_second == step % steps_per_second
+}
 
 pub fn World.step(edit self) {
   claim @steps == old @steps + 1
 
-  // A larva lives one second of its life in each second, and otherwise only fishes.
-  claim every id in 0..population {
+  // A glowworm lives one second of its life in each second, and otherwise only fishes.
+  claim every id in 0..old @colony.worms.size {
     (before, after) = ((old @colony.worms)[id], @colony.worms[id])
-    if is_turn_of(id, @steps) {
+    if is_turn_of(id, before, @steps) {
       any lived: Glowworm {
-        has_lived_a_second(before, lived) and has_only_fished(lived, after)
+        has_lived_some_second(before, lived) and has_only_fished(lived, after)
       }
     } else {
       has_only_fished(before, after)
@@ -89,40 +94,54 @@ pub fn World.step(edit self) {
   ripples.spread(edit @ripples)
   @hatch()
   @swarm.fly(edit @colony, @silk, @stars, @air, edit @dice)
-  prove every id in 0..population { has_only_fished(lived_worms[id], @colony.worms[id]) }
+  prove every id in 0..lived_worms.size { has_only_fished(lived_worms[id], @colony.worms[id]) }
+}
+
+// Whether there's room for a pupa depends on those whose turns came earlier in the step.
+spec fn has_lived_some_second(before: Glowworm, after: Glowworm) -> Bool {
+  opaque
+
+  has_lived_a_second(before, after, has_room: true)
+    or has_lived_a_second(before, after, has_room: false)
 }
 
 spec fn has_had_its_due(before: Glowworm, after: Glowworm, is_due: Bool) -> Bool {
   opaque
 
-  if is_due { has_lived_a_second(before, after) } else { identical(after, before) }
+  if is_due { has_lived_some_second(before, after) } else { identical(after, before) }
 }
 
 fn World.take_turns(edit self) {
-  claim every id in 0..population {
-    has_had_its_due((old @colony.worms)[id], @colony.worms[id], is_turn_of(id, @steps))
+  claim every id in 0..old @colony.worms.size {
+    before = (old @colony.worms)[id]
+    has_had_its_due(before, @colony.worms[id], is_turn_of(id, before, @steps))
   }
 
-  claim identical(self, World { ..old self, colony: @colony, dice: @dice })
+  claim identical(self, World {
+    ..old self,
+    colony: @colony,
+    stars: @stars,
+    seen: @seen,
+    dice: @dice,
+  })
 
-  for id in @steps % steps_per_second..@stars.size by steps_per_second {
-    invariant @colony.worms.size == population and is_turn_of(id, @steps)
-    invariant every other in 0..population {
-      has_had_its_due(
-        (old @colony.worms)[other],
-        @colony.worms[other],
-        other < id and is_turn_of(other, @steps),
-      )
-    }
+  due = @colony.living.filter(id => is_turn_of(id, @colony.worms[id], @steps))
+  for id in due { @colony.live(id, edit @dice) }
 
-    // The loop skips nobody whose turn it is.
-    prove every other in id + 1..id + steps_per_second { not is_turn_of(other, @steps) }
-    @colony.live(id, edit @dice)
+  for egg in @stars.size..@colony.worms.size {
+    @stars.push(Star(egg, @colony.worms[egg]))
+    @seen.push(egg)
   }
 }
 
 fn World.move_stars(edit self) {
-  for id in @seen { @stars[id].follow(@colony.worms[id]) }
+  for id in @seen {
+    edit star = @stars[id]
+    was_egg = star.stage == :egg
+    star.follow(@colony.worms[id])
+    if was_egg and star.stage == :larva { @silk.let_down(id, star, @colony) }
+  }
+
   @seen.retain(id => not @stars[id].has_faded_away())
 }
 

@@ -1,3 +1,4 @@
+import ./colony { fatten }
 import ./instinct
 import ./larva
 
@@ -66,7 +67,7 @@ test "left to itself, the colony stays mostly alight, and every way of living go
   set_time_limit(4m)
   var world = World(2)
   world.run(300)
-  worms = world.colony.worms
+  worms = world.colony.worms.filter(worm => worm.stage == :larva)
   expect 5 < worms.count(is_dark) < population / 4
   for mood in instinct.Mood.all { expect worms.any(worm => worm.mood() == mood) }
 
@@ -81,7 +82,7 @@ fn World.fewest_lit(edit self, seconds: Int) -> Int {
   var fewest = population
   for _ in 0..seconds {
     @run(1)
-    fewest = min(fewest, @colony.worms.count(worm => worm.body.lamp > 0))
+    fewest = min(fewest, @colony.worms.count(worm => worm.stage == :larva and worm.body.lamp > 0))
   }
 
   fewest
@@ -90,16 +91,14 @@ fn World.fewest_lit(edit self, seconds: Int) -> Int {
 test "other caves stay three quarters alight for five minutes too, and some larvae starve in each" {
   set_time_limit(4m)
   var world = World(each(0, 4, 7, 17, 999_999, -1))
-  fewest = world.fewest_lit(300)
-  expect world.colony.living.size * 3 / 4 < fewest < population - 20
+  expect population * 3 / 4 < world.fewest_lit(300) < population - 20
 }
 
 // These were among the darkest of caves 0 to 23, and both dip just below three quarters.
-test "most of a colony's survivors stay alight over half an hour" {
+test "a colony doesn't dwindle away over half an hour" {
   set_time_limit(10m)
   var world = World(each(4, 17))
-  fewest = world.fewest_lit(30 * 60)
-  expect fewest > world.colony.living.size * 2 / 3
+  expect world.fewest_lit(30 * 60) > population * 2 / 3
 }
 
 test "in a colony that has gone wholly dark, stray midges relight some, and the rest fade away" {
@@ -250,7 +249,7 @@ test "midges that are released among dark larvae light them again" {
 fn World.largest_share_since(self, before: World) -> Int {
   List
       .filled_by(
-        population,
+        before.colony.worms.size,
         id => Int(@colony.worms[id].body.meals) - before.colony.worms[id].body.meals,
       )
       .max()
@@ -365,4 +364,14 @@ test "among all the others, a cluster catches more the brighter it is, and steal
   (dim, _) = takings_at(center, glow: 1)
   (bright, stolen) = takings_at(center, glow: 12)
   expect bright > dim * 2 > 0 and stolen > bright / 4
+}
+
+// Cave 7, in the step when its larva nearest to a place has pupated, with a reserve of 990.
+pub fn with_pupa_near(at: Vec2) -> (World, Size) {
+  var world = World(7)
+  id = world.seen.min_by(id => (world.stars[id].at - at).length()) else panic("there are no larvae")
+  while not is_turn_of(id, world.colony.worms[id], world.steps + 1) { world.step() }
+  fatten(edit world.colony, id)
+  world.step()
+  (world, id)
 }
