@@ -1,7 +1,7 @@
 // All of the glowworms, and the register of the midges that they compete for. This is the only way
 // for energy to reach a larva.
 import random { Rng }
-import ./glowworm { Glowworm, Stage, has_lived_a_second, has_only_fished }
+import ./glowworm { Drift, Glowworm, Stage, has_lived_a_second, has_only_fished }
 import ./instinct { Memory, Nature }
 import ./larva { Beads, Energy, Larva, LineNumber, capacity, midge_energy }
 import ./roof { Spot }
@@ -170,8 +170,8 @@ fn lived_alone(worm: Glowworm, dice: Rng) -> (Larva, Memory) {
   (body, memory)
 }
 
-// One second of one glowworm's life.
-pub fn Colony.live(edit self, id: Size, edit dice: Rng) {
+// One second of one glowworm's life. `drift` matters only to an adult.
+pub fn Colony.live(edit self, id: Size, edit dice: Rng, drift: Drift = Drift {}) {
   require id < @worms.size
 
   spec was = (old @worms)[id]
@@ -192,6 +192,7 @@ pub fn Colony.live(edit self, id: Size, edit dice: Rng) {
   claim if was.stage == :adult and @worms[id].stage == :bred {
     @worms.size == old @worms.size + 3
       and @worms[id].first_egg == old @worms.size
+      and glowworm.has_settled(was, @worms[id], drift)
       and glowworm.is_clutch_of(@worms[id], id, @worms[old @worms.size..])
   } else {
     @worms.size == old @worms.size
@@ -206,7 +207,7 @@ pub fn Colony.live(edit self, id: Size, edit dice: Rng) {
   @places_taken -= @worms[id].stage.places
   if @worms[id].is_about_to_lay() {
     first_egg = copy @worms.size
-    for egg in @worms[id].lay(id, first_egg, edit dice) {
+    for egg in @worms[id].lay(id, first_egg, drift, edit dice) {
       @living.add(@worms.size)
       @places_taken += egg.stage.places
       @worms.push(egg)

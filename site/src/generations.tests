@@ -1,6 +1,7 @@
 // The life cycle, in whole caves.
 import shading { Vec2, vec2 }
 import ./glowworm { Glowworm, Stage }
+import ./roof { Spot }
 import ./space { place_of, steps_per_second }
 import ./world { World, with_pupa_near }
 
@@ -42,4 +43,66 @@ test "a pupa is an adult in 20 seconds and lays in 10 more, and its eggs hatch i
   expect stages_of(world, eggs) == [:larva, :larva, :larva]
   expect eggs.map(egg => Int(world.colony.worms[egg].body.reserve)) == [644, 643, 643]
   expect eggs.all(egg => world.colony.worms[egg].parent == id and threads_of(world, egg) == 3)
+}
+
+fn run(edit world: World, seconds: Int) {
+  for _ in 0..seconds * steps_per_second { world.step() }
+}
+
+// Runs until an adult has laid, and returns where it settled. It's seen to fly all the way there.
+fn follow_flight(edit world: World, id: Size, stir: fn(edit World)) -> Vec2 {
+  while world.colony.worms[id].stage.is_alive {
+    stir(edit world)
+    was_at = copy world.stars[id].at
+    world.step()
+    at = world.stars[id].at
+    expect (at - was_at).length() < 8 and 0 < at.x < 1760 and 0 < at.y < 1000
+  }
+
+  parent = world.colony.worms[id]
+  eggs = world.colony.worms.filter(egg => egg.parent == id)
+  expect eggs.size == 3 and eggs.all(egg => distance(egg.body.spot, parent.nest) <= 40)
+  expect (world.stars[id].at - place_of(parent.nest)).length() < 1
+  place_of(parent.nest)
+}
+
+fn distance(from: Spot, to: Spot) -> F32 { (place_of(to) - place_of(from)).length() }
+
+test "a draft carries an adult downwind, by up to 300" {
+  (is_rightward, way) = each((true, F32(1)), (false, F32(-1)))
+  var (calm, id) = with_pupa_near(vec2(880, each(60, 200, 370)))
+  run(edit calm, 20)
+  hung_at = place_of(calm.colony.worms[id].body.spot)
+  var blown = copy calm
+  blown.send_draft(is_rightward)
+
+  (calm_nest, blown_nest) =
+    (follow_flight(edit calm, id, (edit _) => {}), follow_flight(edit blown, id, (edit _) => {}))
+  expect (calm_nest - hung_at).length() <= 100
+  expect 200 < (blown_nest.x - calm_nest.x) * way <= 300 and (blown_nest - hung_at).length() <= 400
+}
+
+test "however hard and long the viewer blows, an adult is carried only 300" {
+  var (world, id) = with_pupa_near(vec2(880, 200))
+  run(edit world, 20)
+  goal = place_of(world.colony.worms[id].nest)
+  nest =
+    follow_flight(edit world, id, (edit cave) => cave.puff(copy cave.stars[id].at, vec2(900, 0)))
+  expect (nest - goal - vec2(300, 0)).length() <= 1
+}
+
+test "an adult that's blown against the right wall still lays three eggs on the roof" {
+  var (world, id) = with_pupa_near(vec2(1736, 200))
+  run(edit world, 20)
+  goal = copy world.colony.worms[id].nest
+  world.send_draft(true)
+  expect follow_flight(edit world, id, (edit _) => {}) == vec2(1736, F32(goal.y))
+}
+
+test "an adult that's blown down over the river comes back to the edge of the roof" {
+  var (world, id) = with_pupa_near(vec2(880, 396))
+  run(edit world, 20)
+  nest =
+    follow_flight(edit world, id, (edit cave) => cave.puff(copy cave.stars[id].at, vec2(0, 400)))
+  expect 396 <= nest.y < 405
 }

@@ -17,6 +17,14 @@ const starving_seconds = 60
 const flying_range = 100
 const laying_range = 40
 
+pub const most_drift = 300
+
+type Shift = Int where -most_drift <= it <= most_drift
+
+// How far drafts have carried an adult.
+pub data Drift { across: Shift = 0, down: Shift = 0 }
+  where across * across + down * down <= most_drift * most_drift
+
 // `places` is how much of the cave's room it takes, which includes that for any eggs to come.
 pub table Stage | is_alive: Bool | has_lamp: Bool | places: Size {
   egg           | true           | false          | 1
@@ -214,18 +222,29 @@ fn Glowworm.live_as_pupa(edit self, edit dice: Rng) {
   }
 }
 
+pub fn Glowworm.landing_place(self, drift: Drift) -> Spot {
+  Spot.nearest_to(@nest.x + drift.across, @nest.y + drift.down)
+}
+
+pub spec fn has_settled(before: Glowworm, after: Glowworm, drift: Drift) -> Bool {
+  after.nest.is_nearest_to(before.nest.x + drift.across, before.nest.y + drift.down)
+}
+
 // An adult settles, shares all that it has among its eggs, and dies.
 pub fn Glowworm.lay(
   edit self,
   id: Size,
   first_egg: Size,
+  drift: Drift,
   edit dice: Rng,
 ) -> [Glowworm; clutch_size] {
   proved require @is_about_to_lay()
 
   claim every has_room: Bool { has_lived_a_second(old self, self, has_room) }
   claim @first_egg == first_egg and is_clutch_of(self, id, result)
+  claim has_settled(old self, self, drift)
 
+  @nest = @landing_place(drift)
   @body.pass_on()
   (@stage, @seconds, @first_egg) = (:bred, 0, first_egg)
   [@egg(0, id, edit dice), @egg(1, id, edit dice), @egg(2, id, edit dice)]

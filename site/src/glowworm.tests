@@ -72,7 +72,7 @@ test "a grown larva pupates at its next second, hangs for 20 with a lamp of 3, a
 pub fn family() -> (Glowworm, [Glowworm; 3]) {
   var worm = grown(), dice = random.new(1)
   worm.pass(30)
-  eggs = worm.lay(0, 1, edit dice)
+  eggs = worm.lay(0, 1, Drift {}, edit dice)
   (worm, eggs)
 }
 
@@ -104,7 +104,7 @@ test "a larva that waited for room until it was dark can still breed, and its pu
   worm.pass(20)
   expect worm.stage == :pupa and worm.body.lamp == 0
   worm.pass(10)
-  expect worm.lay(0, 1, edit dice).map(egg => Int(egg.body.yolk)) == [334, 333, 333]
+  expect worm.lay(0, 1, Drift {}, edit dice).map(egg => Int(egg.body.yolk)) == [334, 333, 333]
 }
 
 test "chance sends adults every way, and gives their eggs every nature" {
@@ -114,7 +114,7 @@ test "chance sends adults every way, and gives their eggs every nature" {
   for _ in 0..300 {
     var worm = copy pupa
     for _ in 0..10 { worm.live(true, edit dice) }
-    eggs.extend(worm.lay(0, 1, edit dice))
+    eggs.extend(worm.lay(0, 1, Drift {}, edit dice))
   }
 
   for nature in Nature.all {

@@ -15,8 +15,10 @@ pub fn arch_y(x: Int) -> Int {
   420 + from_middle * from_middle / 2600
 }
 
+fn lowest_y(x: Int) -> Int { min(arch_y(x) - margin, damp_level) }
+
 pub fn is_on_roof(x: Int, y: Int) -> Bool {
-  margin <= x <= cave_width - margin and margin <= y <= min(arch_y(x) - margin, damp_level)
+  margin <= x <= cave_width - margin and margin <= y <= lowest_y(x)
 }
 
 // A place where a larva can cling.
@@ -47,9 +49,36 @@ pub fn Spot.toward(self, goal: Spot, stride: Size) -> Spot? {
   Spot.at(@x + (goal.x - @x) * stride / distance, @y + (goal.y - @y) * stride / distance)
 }
 
-// In a straight line, and so also across and down.
+// The square of the distance in a straight line.
+pub spec fn Spot.squared_distance_to(self, x: Int, y: Int) -> Int {
+  (x - @x) * (x - @x) + (y - @y) * (y - @y)
+}
+
 pub spec fn Spot.is_within(self, reach: Int, other: Spot) -> Bool {
-  (other.x - @x) * (other.x - @x) + (other.y - @y) * (other.y - @y) <= reach * reach
+  @squared_distance_to(other.x, other.y) <= reach * reach
+}
+
+pub spec fn Spot.is_nearest_to(self, x: Int, y: Int) -> Bool {
+  every other: Spot {
+    @squared_distance_to(x, y) <= other.squared_distance_to(x, y)
+  }
+}
+
+pub fn Spot.nearest_to(x: Int, y: Int) -> Spot {
+  claim result.is_nearest_to(x, y)
+
+  if Spot.at(x, y) is some(there) { return there }
+
+  var nearest = Spot { x: margin, y: margin }
+  for column in margin..=cave_width - margin {
+    other = Spot { x: column, y: y.clamp(margin, lowest_y(column)) }
+    if (other.x - x).pow(2) + (other.y - y).pow(2)
+        < (nearest.x - x).pow(2) + (nearest.y - y).pow(2) {
+      nearest = other
+    }
+  }
+
+  nearest
 }
 
 // Any spot that's within reach of this one, each as likely as another.

@@ -19,3 +19,10 @@ test "each stride gains its whole length on the goal" (across: i8, down: i8, str
   next = from.toward(goal, stride) else panic("all of this is roof")
   expect next.distance_to(goal) == max(from.distance_to(goal) - stride, 0)
 }
+
+test "the nearest place on the roof is straight in from a wall, and up and aside from the arch" {
+  expect Spot.nearest_to(500, 200) == spot(500, 200)
+  expect Spot.nearest_to(2000, 200) == spot(1736, 200) and Spot.nearest_to(-50, -50) == spot(24, 24)
+  expect Spot.nearest_to(880, 600) == spot(880, 396) and Spot.nearest_to(100, 800) == spot(100, 540)
+  expect Spot.nearest_to(500, 600).x < 470
+}

@@ -1,9 +1,14 @@
 // A glowworm as it's seen. Its accounts change once a second, and this follows them smoothly.
 import shading { Vec2, direction, mix, random, saturate }
+import ./air { Air }
+import ./flight { Flight }
 import ./glowworm { Glowworm, Stage }
 import ./space { step_seconds }
 
 const fading_seconds: F32 = 1.5
+
+// An adult flies out from the roof toward the viewer, so it looks this large wherever it is.
+const adult_scale: F32 = 1.45
 
 // How strongly each of its forms shows, from 0.0 to 1.0.
 pub data Forms { egg: F32 = 0, larva: F32 = 0, pupa: F32 = 0, adult: F32 = 0 }
@@ -18,6 +23,7 @@ pub data Star {
   seed: F32,
   stage: Stage = :larva,
   forms: Forms = Forms { larva: 1 },
+  flight: Flight = Flight {},
 }
 
 pub fn Star.new(id: Int, worm: Glowworm) -> Star {
@@ -38,7 +44,7 @@ pub fn Star.new(id: Int, worm: Glowworm) -> Star {
 
 pub fn Star.has_faded_away(self) -> Bool { not @stage.is_alive and @forms == Forms {} }
 
-pub fn Star.follow(edit self, worm: Glowworm) {
+pub fn Star.follow(edit self, worm: Glowworm, air: Air) {
   @glow = mix(@glow, F32(worm.body.lamp), step_seconds * 2.5)
   @stage = worm.stage
   @forms = Forms {
@@ -48,7 +54,17 @@ pub fn Star.follow(edit self, worm: Glowworm) {
     adult: fade(@forms.adult, @stage == :adult),
   }
 
-  ahead = space.place_of(if @stage is :adult | :bred { worm.nest } else { worm.body.spot }) - @at
+  if @stage == :adult { @fly(worm, air) } else if @stage != :bred { @creep(worm) }
+}
+
+fn Star.fly(edit self, worm: Glowworm, air: Air) {
+  @flight.advance(@at, air)
+  @at = @flight.place(worm, @seed)
+  @scale = mix(@scale, adult_scale, step_seconds * 2)
+}
+
+fn Star.creep(edit self, worm: Glowworm) {
+  ahead = space.place_of(worm.body.spot) - @at
   if ahead.length_squared() < 0.01 { return }
   @at += ahead * (step_seconds * 1.5)
   @scale = space.scale_at(@at)

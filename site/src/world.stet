@@ -126,7 +126,9 @@ fn World.take_turns(edit self) {
   })
 
   due = @colony.living.filter(id => is_turn_of(id, @colony.worms[id], @steps))
-  for id in due { @colony.live(id, edit @dice) }
+  for id in due {
+    @colony.live(id, edit @dice, drift: @stars[id].flight.drift())
+  }
 
   for egg in @stars.size..@colony.worms.size {
     @stars.push(Star(egg, @colony.worms[egg]))
@@ -138,7 +140,7 @@ fn World.move_stars(edit self) {
   for id in @seen {
     edit star = @stars[id]
     was_egg = star.stage == :egg
-    star.follow(@colony.worms[id])
+    star.follow(@colony.worms[id], @air)
     if was_egg and star.stage == :larva { @silk.let_down(id, star, @colony) }
   }
 

@@ -38,7 +38,7 @@ test "each star glows as its lamp does, and each thread hangs from its larva wit
 
   // The picture lags the accounts, so the larvae are held still while it catches up.
   for _ in 0..8 * steps_per_second {
-    for id, edit star in world.stars { star.follow(world.colony.worms[id]) }
+    for id, edit star in world.stars { star.follow(world.colony.worms[id], world.air) }
     world.move_silk()
   }
 
