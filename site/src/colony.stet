@@ -21,6 +21,8 @@ pub type Colony {
   pub readonly worms: List<Glowworm> = [],
   pub readonly living: Set<Size> = Set(),
   pub readonly places_taken: Size = 0,
+  pub readonly founders: Size = 0,
+  pub readonly endowment: Size = 0,
   pub readonly flying: Set<Int> = Set(),
   pub readonly hatched: Size = 0,
   pub readonly escaped: Size = 0,
@@ -28,9 +30,38 @@ pub type Colony {
   // Every midge is in the air, has got away, or has been exactly one meal.
   claim @hatched == @flying.size + @escaped + @worms.sum(worm => worm.body.meals)
   claim every midge in @flying { midge < @hatched }
+  // No energy appears or vanishes across generations. `endowment` is what the founders began with.
+  claim @endowment + midge_energy * @worms.sum(worm => worm.body.meals)
+    == @worms.sum(held) + @worms.sum(used_up)
+  // Every glowworm is a founder or one of the three eggs of an adult, and is alive or dead.
+  claim @founders + 3 * @worms.count(worm => worm.stage == :bred)
+    == @living.size + @worms.count(worm => not worm.stage.is_alive)
   claim every id in @living { id < @worms.size }
   claim every id in 0..@worms.size { @living.has(id) == @worms[id].stage.is_alive }
-  claim @places_taken == @worms.sum(worm => worm.stage.places) <= 700
+  // There's always room for the eggs that are on their way.
+  claim @living.size <= @places_taken <= 700 and @places_taken == @worms.sum(places)
+
+spec fn held(worm: Glowworm) -> Int {
+  if worm.stage.is_alive { worm.body.reserve + worm.body.growth } else { 0 }
+}
+
+// What a parent passed on isn't here, since its eggs have it.
+spec fn used_up(worm: Glowworm) -> Int {
+  spent = worm.body.spent
+  spent.light + spent.silk + spent.crawling + spent.spilled + spent.lost
+}
+
+spec fn places(worm: Glowworm) -> Int {
+  match worm.stage {
+    :egg | :larva => 1
+    :pupa | :adult => 3
+    :starved | :bred => 0
+  }
+}
+
+pub spec fn Colony.has_same_founding_as(self, other: Colony) -> Bool {
+  @founders == other.founders and @endowment == other.endowment
+}
 
 // Lines may be shorter than they were, and nothing else has changed.
 pub spec fn Colony.has_only_lost_silk_since(self, before: Colony) -> Bool {
@@ -44,7 +75,8 @@ pub spec fn Colony.has_only_lost_silk_since(self, before: Colony) -> Bool {
 }
 
 pub spec fn Colony.has_only_fished_since(self, before: Colony) -> Bool {
-  @worms.size == before.worms.size
+  @has_same_founding_as(before)
+    and @worms.size == before.worms.size
     and every id in 0..@worms.size { has_only_fished(before.worms[id], @worms[id]) }
 }
 
@@ -55,13 +87,12 @@ pub fn Colony.settle(edit self, spot: Spot, yolk: Energy, nature: Nature, waited
 
   claim @worms.size == old @worms.size + 1 and identical(@worms[..old @worms.size], old @worms[..])
   claim @worms[old @worms.size].body.reserve == yolk and @worms[old @worms.size].body.spot == spot
-  claim identical(self, Colony {
-    ..old self,
-    worms: @worms,
-    living: @living,
-    places_taken: @places_taken,
-  })
+  claim @founders == old @founders + 1 and @endowment == old @endowment + yolk
+  claim @places_taken == old @places_taken + 1
+  claim identical(@flying, old @flying) and @hatched == old @hatched and @escaped == old @escaped
 
+  @founders += 1
+  @endowment += yolk
   @living.add(@worms.size)
   @places_taken += Stage.larva.places
   @worms.push(Glowworm.founder(spot, yolk, nature, waited))

@@ -1,5 +1,7 @@
 // The life cycle, in whole caves.
+import random
 import shading { Vec2, vec2 }
+import ./colony { LineId }
 import ./glowworm { Glowworm, Stage }
 import ./roof { Spot }
 import ./space { place_of, steps_per_second }
@@ -105,4 +107,91 @@ test "an adult that's blown down over the river comes back to the edge of the ro
   nest =
     follow_flight(edit world, id, (edit cave) => cave.puff(copy cave.stars[id].at, vec2(0, 400)))
   expect 396 <= nest.y < 405
+}
+
+fn larvae_of(world: World) -> List<Glowworm> {
+  world.colony.worms.filter(worm => worm.stage == :larva)
+}
+
+fn shining_in(world: World) -> Int { larvae_of(world).count(worm => worm.body.lamp > 0) }
+
+fn larvae_near(world: World, at: Vec2) -> Int {
+  larvae_of(world).count(worm => (place_of(worm.body.spot) - at).length() <= 150)
+}
+
+test "a patch that's fed for five minutes has twice as many larvae as it would have had" {
+  set_time_limit(4m)
+  patch = vec2(1330, 90)
+  var fed = World(7), unfed = World(7)
+  for _ in 0..30 {
+    fed.release_midges(patch)
+    run(edit fed, 10)
+  }
+
+  run(edit fed, 60)
+  run(edit unfed, 360)
+  expect larvae_near(fed, patch) >= larvae_near(unfed, patch) * 2 > 0
+}
+
+test "left alone for ten minutes, a cave keeps 300 shining while many pupate and many starve" {
+  set_time_limit(4m)
+  var world = World(each(1, 2, 3))
+  for _ in 0..10 {
+    run(edit world, 60)
+    expect shining_in(world) >= 300
+  }
+
+  expect world.colony.worms.count(worm => worm.stage is :pupa | :adult | :bred) >= 80
+  expect world.colony.worms.count(worm => worm.stage == :starved) >= 60
+}
+
+test "cave 7 keeps 300 shining for half an hour" {
+  set_time_limit(10m)
+  var world = World(7)
+  for _ in 0..30 {
+    run(edit world, 60)
+    expect shining_in(world) >= 300
+  }
+}
+
+// What's drawn, and what can catch, is kept apart from the colony's accounts, and has to agree.
+fn check_scene(world: World) {
+  worms = world.colony.worms
+  ids = List.filled_by(worms.size, id => Size(id))
+  larvae = ids.filter(id => worms[id].stage == :larva)
+  expect world.silk.threads.map(hanging => hanging.line)
+    == larvae.flat_map(owner => [0, 1, 2].map(number => LineId { owner, number }))
+  expect world.seen.filter(id => worms[id].stage.is_alive)
+    == ids.filter(id => worms[id].stage.is_alive)
+  expect world.seen.size < world.colony.living.size + 50
+  expect world.seen.all(id => world.stars[id].stage == worms[id].stage)
+}
+
+test "feeding one side without end fills the cave as the other starves, and all is accounted for" {
+  set_time_limit(10m)
+  var world = World(5), hand = random.new(5), seconds_full = 0
+  endowment = world.colony.worms.sum(worm => worm.body.yolk)
+  for second in 0..240 {
+    for _ in 0..4 {
+      world.release_midges(vec2(F32(hand.below(800)), F32(hand.below(500))))
+    }
+
+    if second % 20 == 0 { world.send_draft(second % 40 == 0) }
+    run(edit world, 1)
+    check_scene(world)
+    expect world.colony.living.size <= 700
+    if world.colony.places_taken >= 699 { seconds_full += 1 }
+  }
+
+  expect seconds_full > 60 and world.colony.worms.count(worm => worm.stage == :starved) > 0
+  expect endowment + 260 * (world.colony.hatched - world.colony.flying.size - world.colony.escaped)
+    == world.colony.worms.map(worm => worm.body).sum(body => {
+      body.reserve
+        + body.growth
+        + body.spent.light
+        + body.spent.silk
+        + body.spent.crawling
+        + body.spent.spilled
+        + body.spent.lost
+    })
 }

@@ -35,7 +35,7 @@ pub type World {
   steps: Size = 0,
   dice: Rng,
 }
-  claim @stars.size == @colony.worms.size
+  claim @stars.size == @colony.worms.size and @colony.founders == 420
   claim @swarm.is_registered_in(@colony)
 
 pub fn World.new(seed: Int) -> World {
@@ -71,7 +71,7 @@ fn is_turn_of(id: Size, worm: Glowworm, step: Size) -> Bool {
 }
 
 pub fn World.step(edit self) {
-  claim @steps == old @steps + 1
+  claim @steps == old @steps + 1 and @colony.has_same_founding_as(old @colony)
 
   // A glowworm lives one second of its life in each second, and otherwise only fishes.
   claim every id in 0..old @colony.worms.size {

@@ -375,3 +375,22 @@ pub fn with_pupa_near(at: Vec2) -> (World, Size) {
   world.step()
   (world, id)
 }
+
+test "the world goes on when its colony has died out" {
+  var world = World(1)
+  world.send_draft(true)
+  world.run(4)
+  expect not world.tangles.knots.is_empty() and not world.swarm.morsels.is_empty()
+
+  // No midge comes while their lives pass.
+  for id in 0..population {
+    while world.colony.living.has(id) { world.colony.live(id, edit world.dice) }
+  }
+
+  world.release_midges(vec2(880, 200))
+  world.send_draft(false)
+  world.run(40)
+  expect world.seen.is_empty() and world.silk.threads.is_empty()
+  expect world.tangles.knots.is_empty() and world.tangles.scraps.is_empty()
+  expect world.colony.escaped > 100 and not world.swarm.midges.is_empty()
+}
