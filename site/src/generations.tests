@@ -5,6 +5,7 @@ import ./colony { LineId }
 import ./glowworm { Glowworm, Stage }
 import ./roof { Spot }
 import ./space { place_of, steps_per_second }
+import ./stars
 import ./world { World, with_pupa_near }
 
 fn stages_of(world: World, ids: [Int]) -> List<Stage> {
@@ -194,4 +195,32 @@ test "feeding one side without end fills the cave as the other starves, and all 
         + body.spent.spilled
         + body.spent.lost
     })
+}
+
+fn strengths_of(world: World, id: Int) -> List<F32> {
+  forms = world.stars.get(id)?.forms else stars.Forms {}
+  [forms.egg, forms.larva, forms.pupa, forms.adult]
+}
+
+test "each stage fades into the next, an egg fades in, and the dead fade away" {
+  var (world, id) = with_pupa_near(vec2(880, 200))
+  for (seconds, parent, young) in [
+    (19, [0, 0, 1, 0], [0, 0, 0, 0]),
+    (10, [0, 0, 0, 1], [0, 0, 0, 0]),
+    (3, [0, 0, 0, 0], [1, 0, 0, 0]),
+    (15, [0, 0, 0, 0], [0, 1, 0, 0]),
+  ] {
+    for _ in 0..seconds * steps_per_second {
+      before = strengths_of(world, id) + strengths_of(world, 420)
+      world.step()
+      for form, strength in strengths_of(world, id) + strengths_of(world, 420) {
+        expect (strength - before[form]).abs() < 0.02
+      }
+    }
+
+    expect strengths_of(world, id) == parent.map(whole => F32(whole))
+    expect strengths_of(world, 420) == young.map(whole => F32(whole))
+  }
+
+  expect not world.seen.has(id)
 }

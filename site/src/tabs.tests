@@ -1,6 +1,7 @@
 // Helpers that open the cave in a tab with a GPU, and look at its picture.
 import shading { Vec2, vec2 }
 import test_tabs { BoundingBox, BrowserTab, TestColor, css, open_blank_tab, wait }
+import ./camera { Camera }
 import ./thread
 import ./world { World }
 
@@ -160,4 +161,12 @@ pub fn lilac_in(tab: BrowserTab, center: Vec2) -> Int {
   List
     .filled_by(600, k => center + vec2(F32(k % 100) * 2 - 100, F32(k / 100) * 22 - 55))
     .count(at => is_lilac(color_in_cave(tab, at)))
+}
+
+// Fills the air of a paused cave, so that some larvae pupate in the first few seconds.
+pub fn feast(tab: BrowserTab, edit world: World, lens: Camera = Camera()) {
+  for _ in 0..20 {
+    tab.press("m")
+    world.release_midges(lens.place_at(vec2(0.5, 0.66)))
+  }
 }

@@ -16,9 +16,10 @@ fn Mark.ring(center: Vec2, radius: F32, strength: F32) -> Mark {
   Mark { from: center, to: center + shading.vec2(0.01, 0), radius, strength }
 }
 
-// A ring around the larva that's being watched.
+// A ring around the glowworm that's being watched. Only a larva's body lies to one side of its
+// lamp.
 pub fn around(star: Star) -> Mark {
-  Mark.ring(star.at + star.heading * (star.scale * 6), star.scale * 11 + 4, 1)
+  Mark.ring(star.at + star.heading * (star.scale * 6 * star.forms.larva), star.scale * 11 + 4, 1)
 }
 
 // The lines of the constellations, which stop short of the lamps that they join.

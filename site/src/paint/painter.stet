@@ -7,6 +7,7 @@ import ../ripples { Ripple }
 import ../space
 import ../stars { Star }
 import ../world { World }
+import ./forms
 import ./lamps
 import ./marks { Mark }
 import ./midges
@@ -144,14 +145,17 @@ fn Painter.draw_cave(self, edit pass: RenderPass, mirror: Texture, ripples: Text
 // Everything that moves, as it's sent to the GPU for one frame.
 type Cast {
   stars: gpu.Buffer<Star>,
+  other_forms: gpu.Buffer<Star>,
   strands: gpu.Buffer<threads.Strand>,
   sparks: gpu.Buffer<midges.Spark>,
   ripples: gpu.Buffer<Ripple>,
 }
 
 fn Cast.new(world: World) -> Cast {
+  stars = world.seen.map(id => world.stars[id])
   Cast {
-    stars: gpu.Buffer.of(world.seen.map(id => world.stars[id])),
+    stars: gpu.Buffer.of(stars),
+    other_forms: gpu.Buffer.of(stars.filter(forms.shows)),
     strands: gpu.Buffer.of(threads.strands_of(world)),
     sparks: gpu.Buffer.of(midges.sparks_of(world)),
     ripples: gpu.Buffer.of(world.ripples),
@@ -161,8 +165,10 @@ fn Cast.new(world: World) -> Cast {
 fn Cast.draw(self, edit pass: RenderPass, stage: Stage) {
   threads.draw(edit pass, @strands, stage)
   lamps.draw_bodies(edit pass, @stars, stage)
+  forms.draw_clinging(edit pass, @other_forms, stage)
   lamps.draw_lamps(edit pass, @stars, stage)
   midges.draw(edit pass, @sparks, stage)
+  forms.draw_flying(edit pass, @other_forms, stage)
 }
 
 // Lets bright lights fade gently to white, and adds a fine grain so that the dark has no bands.

@@ -12,7 +12,15 @@ import ./stage { Stage }
 const clouded = rgb(0.4, 0.2, 0.75)
 
 // A piece of line. `lamp` is its owner's light, and `cloud` rises to 1.0 as it's tangled.
-pub data Strand { curve: Curve, beads: F32, scale: F32, lamp: Rgb, seed: F32, cloud: F32 = 0 }
+pub data Strand {
+  curve: Curve,
+  beads: F32,
+  scale: F32,
+  lamp: Rgb,
+  seed: F32,
+  cloud: F32 = 0,
+  strength: F32 = 1,
+}
 
 fn Strand.new(curve: Curve, length: F32, owner: Star, number: Int) -> Strand {
   Strand {
@@ -26,7 +34,12 @@ fn Strand.new(curve: Curve, length: F32, owner: Star, number: Int) -> Strand {
 
 pub fn strands_of(world: World) -> List<Strand> {
   var strands = world.silk.threads.map(hanging => {
-    Strand(hanging.now, hanging.length, world.stars[hanging.line.owner], hanging.line.number)
+    // A hatchling's stubs fade in with it.
+    owner = world.stars[hanging.line.owner]
+    Strand {
+      ..Strand(hanging.now, hanging.length, owner, hanging.line.number),
+      strength: owner.forms.larva,
+    }
   })
 
   for knot in world.tangles.knots {
@@ -87,5 +100,5 @@ fn Strand.color(self, place: Place, stage: Stage) -> Rgb {
   light = @lamp * (0.1 / (1 + from_lamp * 0.16))
     + rgb(0.025, 0.09, 0.17) * sqrt(max(place.nearby_light, 0))
     + rgb(0.016, 0.026, 0.05)
-  light.mix(clouded, @cloud * 0.8) * (drop * lens * sparkle + silk * (1 - drop))
+  light.mix(clouded, @cloud * 0.8) * (drop * lens * sparkle + silk * (1 - drop)) * @strength
 }
