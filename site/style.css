@@ -20,7 +20,7 @@ h1, h2 { font-weight: 400; letter-spacing: 0.01em; }
 /* Words lie over the cave without getting in the pointer's way. */
 .hint, main > footer { position: fixed; inset-inline: 0; pointer-events: none; user-select: none; text-shadow: 0 1px 8px #000; }
 
-.hint { bottom: max(23%, 8rem); display: flex; flex-wrap: wrap; justify-content: center; gap: 0 0.4em; margin: 0; font: italic 1.15rem var(--font-heading); }
+.hint { bottom: max(23%, 9.25rem); display: flex; flex-wrap: wrap; justify-content: center; gap: 0 0.4em; margin: 0; font: italic 1.15rem var(--font-heading); }
 
 .names { position: fixed; inset: 0; margin: 0; padding: 0; overflow: hidden; list-style: none; pointer-events: none; user-select: none; }
 .names li { position: absolute; margin: 0; padding: 0 0.5em; translate: -50% 0; border-radius: 1em; white-space: nowrap; font: italic 0.9rem/1.4 var(--font-heading); letter-spacing: 0.04em; color: #f2e3bd; background: rgb(1 4 12 / 0.55); box-shadow: 0 0 8px 2px rgb(1 4 12 / 0.55); animation: appear 1s; }
@@ -47,6 +47,7 @@ main > footer hgroup { position: relative; }
 .lilac { --dot: var(--lilac); }
 .pale { --dot: #e4eefc; }
 .moss { --dot: #7fd6a0; }
+.pearl { --dot: #f0d5e4; }
 
 .tools { display: flex; padding: 3px; border: 1px solid var(--edge); border-radius: 2rem; background: var(--glass); pointer-events: auto; }
 .tools button { border-radius: 2rem; color: var(--ink); font-size: 0.82rem; font-weight: 400; }
@@ -57,10 +58,10 @@ main > footer hgroup { position: relative; }
 .card-home { position: absolute; left: 0; bottom: 0; width: min(21.5rem, 50vw - 2.5rem); height: min(23.5rem, 100%); }
 
 .larva-card { position: fixed; display: grid; grid-template-columns: 100%; align-content: space-between; overflow: auto; padding: 0.7rem 1rem 0.9rem; border: 1px solid var(--edge); border-radius: 0.9rem; background: var(--glass); backdrop-filter: blur(6px); font-size: 0.82rem; color: var(--ink); }
-.larva-card header { display: flex; align-items: center; justify-content: space-between; }
-.larva-card h2 { margin: 0; font: 1.2rem var(--font-heading); }
+.larva-card header { display: flex; align-items: center; gap: 0.5rem; }
+.larva-card h2 { margin: 0 auto 0 0; white-space: nowrap; font: 1.2rem var(--font-heading); }
 .larva-card p { margin: 0; }
-.habit, .larva-card dt { color: var(--faint-ink); }
+.habit, .parent, .larva-card dt { color: var(--faint-ink); }
 .larva-card .doing { margin-block: 0.4rem; font: italic 1rem var(--font-heading); color: var(--lamp); }
 .larva-card dl { display: block; margin: 0; }
 .larva-card dl > div { display: grid; grid-template-columns: 4rem 1fr; }
@@ -92,14 +93,20 @@ dialog p { color: var(--ink); }
   .card-room { inset-inline: 0.5rem; }
   .card-home { width: calc(50vw - 1.75rem); }
   .tools button { padding-inline: 0.7rem; }
-  .figures { justify-content: center; }
+  .figures .legend { justify-content: center; }
+}
+
+/* A phone on its side has the width for all the figures in one row, and no height to spare. */
+@media (min-width: 40rem) and (max-width: 44rem) {
+  .figures { display: flex; gap: 0.9rem; }
 }
 
 /* Where the card has to scroll, its sums come first. */
 @media (max-width: 44rem), (max-height: 26rem) {
   .larva-card { padding-top: 0.3rem; }
   .larva-card .doing { margin-block: 0 0.2rem; line-height: 1.2; }
-  .larva-card :is(.split-bar, dl, .catches, .habit) { order: 1; }
+  .larva-card :is(.split-bar, dl, .catches) { order: 1; }
+  .habit { order: 2; }
 }
 
 @media (max-width: 44rem) and (orientation: portrait) {

@@ -1,6 +1,7 @@
 import shading { Vec2, vec2 }
 import test_tabs { BoundingBox, BrowserTab, css, open_tab, wait }
 import ./chart
+import ./glowworm { Stage }
 import ./portrait
 import ./tabs {
   blue_along, color_in_cave, colors_around, drag_in_cave, eel_in, figure, figures, hints,
@@ -98,7 +99,8 @@ test "a drag through empty air shows as streaks of spray" {
 test "the figures count what the world has, and Hurry runs it six times as fast" {
   set_time_limit(20m)
   tab = open_cave()
-  expect figures(tab) == ["420 shining", "0 dark", "50 midges", "0 tangles"]
+  expect figures(tab)
+    == ["420 shining", "0 dark", "50 midges", "0 tangles", "0 pupae", "0 adults", "0 eggs"]
 
   var world = twin()
   pause_after(tab, edit world, 108)
@@ -106,13 +108,22 @@ test "the figures count what the world has, and Hurry runs it six times as fast"
   world.send_draft(true)
   pause_after(tab, edit world, 6)
   dark = world.colony.worms.count(worm => worm.stage == :larva and worm.body.lamp == 0)
+  [larvae, pupae, adults, eggs] = [Stage.larva, :pupa, :adult, :egg].map(
+    stage => world.colony.worms.count(worm => worm.stage == stage)
+  ) else panic("there are four")
+
+  // No two of these are the same, so they can't be mixed up unseen.
+  expect Set.of([0, dark, pupae, adults, eggs]).size == 5
   expect dark > 0
     and world.tangles.knots.size > 0
     and figures(tab) == [
-      "{420 - dark} shining",
+      "{larvae - dark} shining",
       "{dark} dark",
       "{world.swarm.midges.size} midges",
       world.tangles.knots.size.with_noun("tangle", "tangles"),
+      pupae.with_noun("pupa", "pupae"),
+      adults.with_noun("adult", "adults"),
+      eggs.with_noun("egg", "eggs"),
     ]
 }
 
@@ -327,6 +338,7 @@ test "the guide explains the cave and lists the keys" {
   tab.click("About this cave")
   expect tab.is_visible("Every star is a hungry larva")
   expect tab.has_text(css("dialog"), "only the owner of the first thread")
+  expect tab.has_text(css("dialog"), "lays three eggs and dies")
   expect tab.has_text(css("dialog"), "hold still for half a second")
   expect tab.has_text(css("dl.shortcuts"), "Send a draft")
 

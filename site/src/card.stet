@@ -69,11 +69,14 @@ pub view Card(seen: Portrait) {
   >
     <header>
       <h2>{seen.title()}</h2>
+      if seen.worm.parent is some(parent) { <p class="parent">"Child of {parent + 1}"</p> }
       <button class="ghost icon small" aria-label="Stop watching" on.click={viewer.stop_watching()}>
         <Icon name={icons.x}/>
       </button>
     </header>
-    <p class="habit">{portrait.habit(seen.worm.memory.nature)}</p>
+    if stage != :egg {
+      <p class="habit">{portrait.habit(seen.worm.memory.nature)}</p>
+    }
     <p class="doing">{seen.news()}</p>
     <dl>
       <Gauge label="Reserve" amount={body.reserve} out_of={capacity}/>

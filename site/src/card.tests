@@ -1,9 +1,10 @@
 import random
-import shading { vec2 }
+import shading { Vec2, vec2 }
 import test_tabs { BoundingBox, BrowserTab, css, wait }
 import ./camera { Camera }
 import ./tabs {
-  hold, hold_in_cave, open_cave, open_window, pause_after, point_in_cave, twin, watched_in,
+  feast, figures, hold, hold_in_cave, open_cave, open_window, pause_after, point_in_cave, twin,
+  watched_in,
 }
 import ./world { World }
 
@@ -23,7 +24,7 @@ fn Visit.new(width: Int, height: Int, cave: Int = 7) -> Visit {
 // The square that a larva's ring fills, and `slack` pixels more on every side. Its lamp is inside.
 fn Visit.ring_of(self, id: Int, slack: F64 = 1.0) -> BoundingBox {
   star = @world.stars[id]
-  center = @lens.in_window(star.at + star.heading * (star.scale * 6))
+  center = @lens.in_window(star.at + star.heading * (star.scale * 6 * star.forms.larva))
   radius = F64((star.scale * 11 + 4) / @lens.view().size.y) * F64(@height) + slack
   BoundingBox {
     x: F64(center.x) * F64(@width) - radius,
@@ -294,4 +295,81 @@ test "a larva lives as many seconds as the viewer does, on a slow screen or a fa
   for _ in 0..4 * 60 { world.step() }
   expect tab.texts(css("aside h2")) == ["Larva 34"]
   expect tab.texts(css("aside li.lit")) == ["{world.colony.worms[33].body.spent.light} on light"]
+}
+
+test "cave 7 opens with 420 shining, and no pupae, adults or eggs" {
+  set_time_limit(10m)
+  shown = figures(Visit(375, 667).tab)
+  expect shown[..2] == ["420 shining", "0 dark"] and shown[4..] == ["0 pupae", "0 adults", "0 eggs"]
+}
+
+fn Visit.hold_on(self, id: Int) {
+  at = @lens.in_window(@world.stars[id].at)
+  @tab.point_at(css("canvas"), F64(at.x) * F64(@width), F64(at.y) * F64(@height))
+  hold(@tab)
+  expect watched_in(@tab) == id
+}
+
+// Zooms in as far as Watch does, with a place in the middle of the card's room, where it's most in
+// the way.
+fn Visit.close_in_on(edit self, place: Vec2) {
+  middle = vec2(0.5, 0.5)
+  for _ in 0..2 {
+    @tab.press("+")
+    @lens.drag(middle, middle, 2)
+  }
+
+  for (key, way) in [("left", vec2(-1, 0)), ("right", vec2(1, 0)), ("up", vec2(0, -1))] {
+    for _ in 0..40 {
+      if (@lens.in_window(place) - vec2(0.5, 0.4)).dot(way) < 0.05 { break }
+      @tab.press(key)
+      @lens.drag(middle, middle - way / 10, 1)
+    }
+  }
+}
+
+fn Visit.check_sums_and_figures(self) {
+  card = @card()
+  expect @tab.bounding_boxes(css("aside li")).all(row => contains(card, row))
+
+  window = BoundingBox { x: 0.0, y: 0.0, width: F64(@width), height: F64(@height) }
+  shown = @tab.bounding_boxes(css(".figures li"))
+  expect shown.size == 7 and shown.all(box => contains(window, box) and not box.overlaps(card))
+}
+
+test "on a phone, the card follows a pupa until it has laid, off its ring and with its sums in sight" {
+  set_time_limit(20m)
+  (width, height) = each((375, 667), (667, 375))
+  var visit = Visit(width, height)
+  feast(visit.tab, edit visit.world, copy visit.lens)
+  pause_after(visit.tab, edit visit.world, 24)
+  visit.tab.set_gpu_drawing(false)
+  id = visit.world.seen
+      .filter(id => visit.world.stars[id].stage == :pupa)
+      .min_by(id => (visit.world.stars[id].at.x - 880).abs())
+    else panic("none has pupated")
+  visit.hold_on(id)
+  visit.close_in_on(copy visit.world.stars[id].at)
+
+  var titles = List<Text>()
+  visit.tab.press("h")
+  while visit.world.colony.living.has(id) {
+    _ = visit.check_card()
+    visit.check_sums_and_figures()
+    titles.extend(visit.tab.texts(css("aside h2")))
+    wait(50ms)
+    for _ in 0..18 { visit.world.step() }
+  }
+
+  visit.tab.press("p")
+  visit.check_sums_and_figures()
+  expect Set.of(titles).keys() == ["Pupa {id + 1}", "Adult {id + 1}"]
+
+  parent = copy visit.world.colony.worms[id]
+  egg = visit.world.colony.worms.find_where(worm => worm.parent == id) else panic("it laid none")
+  expect visit.tab.texts(css("aside .doing"))
+    == ["It laid eggs {egg + 1}, {egg + 2} and {egg + 3}, and died"]
+  went_to = numbers_in(visit.tab, "Energy kept or gone")
+  expect visit.tab.has_text(css("aside"), "{parent.body.spent.passed_on.with_commas()} passed on")
+  expect went_to[..7].sum() == went_to[7] == numbers_in(visit.tab, "Energy that came in")[2]
 }

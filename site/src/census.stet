@@ -1,13 +1,25 @@
 // The figures that the page shows for the whole cave.
 import ./world { World }
 
-pub data Census { shining: Int, dark: Int, midges: Int, tangles: Int }
+// Only larvae are counted as shining or dark.
+pub data Census {
+  shining: Int,
+  dark: Int,
+  pupae: Int,
+  adults: Int,
+  eggs: Int,
+  midges: Int,
+  tangles: Int,
+}
 
 pub fn Census.new(world: World) -> Census {
-  larvae = world.colony.living.filter(id => world.colony.worms[id].stage == :larva)
+  (worms, living) = (world.colony.worms, world.colony.living)
   Census {
-    shining: larvae.count(id => world.colony.worms[id].body.lamp > 0),
-    dark: larvae.count(id => world.colony.worms[id].body.lamp == 0),
+    shining: living.count(id => worms[id].stage == :larva and worms[id].body.lamp > 0),
+    dark: living.count(id => worms[id].stage == :larva and worms[id].body.lamp == 0),
+    pupae: living.count(id => worms[id].stage == :pupa),
+    adults: living.count(id => worms[id].stage == :adult),
+    eggs: living.count(id => worms[id].stage == :egg),
     midges: world.colony.flying.size,
     tangles: world.tangles.knots.size,
   }

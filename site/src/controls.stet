@@ -133,12 +133,19 @@ view Hint() {
 }
 
 view Figures(figures: Census) {
-  <ul class="figures legend">
-    <li class="lit">"{figures.shining} shining"</li>
-    <li class="unlit">"{figures.dark} dark"</li>
-    <li class="amber">{figures.midges.with_noun("midge", "midges")}</li>
-    <li class="lilac">{figures.tangles.with_noun("tangle", "tangles")}</li>
-  </ul>
+  <div class="figures">
+    <ul class="legend">
+      <li class="lit">"{figures.shining} shining"</li>
+      <li class="unlit">"{figures.dark} dark"</li>
+      <li class="amber">{figures.midges.with_noun("midge", "midges")}</li>
+      <li class="lilac">{figures.tangles.with_noun("tangle", "tangles")}</li>
+    </ul>
+    <ul class="legend">
+      <li class="moss">{figures.pupae.with_noun("pupa", "pupae")}</li>
+      <li class="pale">{figures.adults.with_noun("adult", "adults")}</li>
+      <li class="pearl">{figures.eggs.with_noun("egg", "eggs")}</li>
+    </ul>
+  </div>
 }
 
 // `is_on` is for a button that stays pressed.

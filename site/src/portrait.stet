@@ -28,7 +28,7 @@ pub fn Portrait.news(self) -> Text {
     :starved => "It starved in the dark"
     :bred => {
       first = (@worm.first_egg else panic("it laid none")) + 1
-      "It laid {first}, {first + 1} and {first + 2}, and died"
+      "It laid eggs {first}, {first + 1} and {first + 2}, and died"
     }
   }
 }
