@@ -2,8 +2,8 @@
 // for energy to reach a larva.
 import random { Rng }
 import ./glowworm { Drift, Glowworm, Stage, has_lived_a_second, has_only_fished }
-import ./instinct { Memory, Nature }
-import ./larva { Beads, Energy, Larva, LineNumber, capacity, midge_energy }
+import ./instinct { Nature }
+import ./larva { Beads, Energy, LineNumber, capacity, midge_energy }
 import ./roof { Spot }
 
 pub const most_glowworms = 700
@@ -38,8 +38,9 @@ pub type Colony {
     == @living.size + @worms.count(worm => not worm.stage.is_alive)
   claim every id in @living { id < @worms.size }
   claim every id in 0..@worms.size { @living.has(id) == @worms[id].stage.is_alive }
-  // There's always room for the eggs that are on their way.
-  claim @living.size <= @places_taken <= 700 and @places_taken == @worms.sum(places)
+  // The cave holds 700, counting each pupa or adult as three.
+  claim @places_taken == @living.size + 2 * @worms.count(worm => worm.stage is :pupa | :adult)
+  claim @living.size <= @places_taken <= 700
 
 spec fn held(worm: Glowworm) -> Int {
   if worm.stage.is_alive { worm.body.reserve + worm.body.growth } else { 0 }
@@ -49,14 +50,6 @@ spec fn held(worm: Glowworm) -> Int {
 spec fn used_up(worm: Glowworm) -> Int {
   spent = worm.body.spent
   spent.light + spent.silk + spent.crawling + spent.spilled + spent.lost
-}
-
-spec fn places(worm: Glowworm) -> Int {
-  match worm.stage {
-    :egg | :larva => 1
-    :pupa | :adult => 3
-    :starved | :bred => 0
-  }
 }
 
 pub spec fn Colony.has_same_founding_as(self, other: Colony) -> Bool {
@@ -194,13 +187,6 @@ pub fn Colony.award(edit self, midge: Int, touches: [Touch]) -> Touch? {
   first
 }
 
-// What a second does to a larva that has the cave to itself. Only a claim uses this.
-fn lived_alone(worm: Glowworm, dice: Rng) -> (Larva, Memory) {
-  var body = worm.body, memory = worm.memory, own_dice = dice
-  memory.live(edit body, edit own_dice)
-  (body, memory)
-}
-
 // One second of one glowworm's life. `drift` matters only to an adult.
 pub fn Colony.live(edit self, id: Size, edit dice: Rng, drift: Drift = Drift {}) {
   require id < @worms.size
@@ -231,24 +217,45 @@ pub fn Colony.live(edit self, id: Size, edit dice: Rng, drift: Drift = Drift {})
 
   // What a larva does has nothing to do with its neighbors, or with the midges in the air.
   claim if was.stage == :larva and @worms[id].stage == :larva {
-    identical((@worms[id].body, @worms[id].memory), lived_alone(was, old dice))
+    identical((@worms[id].body, @worms[id].memory), glowworm.lived_alone(was, old dice))
   }
 
-  has_room = @places_taken - Stage.larva.places + Stage.pupa.places <= most_glowworms
-  @places_taken -= @worms[id].stage.places
   if @worms[id].is_about_to_lay() {
-    first_egg = copy @worms.size
-    for egg in @worms[id].lay(id, first_egg, drift, edit dice) {
-      @living.add(@worms.size)
-      @places_taken += egg.stage.places
-      @worms.push(egg)
-    }
-  } else {
-    @worms[id].live(has_room, edit dice)
+    @lay(id, drift, edit dice)
+    return
   }
 
-  @places_taken += @worms[id].stage.places
+  others = @places_taken - @worms[id].stage.places
+  @worms[id].live(has_room: others + Stage.pupa.places <= most_glowworms, edit dice)
+  @places_taken = others + @worms[id].stage.places
   if not @worms[id].stage.is_alive { _ = @living.swap_remove(id) }
+}
+
+// The eggs take the places that their parent has kept for them.
+fn Colony.lay(edit self, id: Size, drift: Drift, edit dice: Rng) {
+  proved require id < @worms.size and @worms[id].is_about_to_lay()
+
+  spec was = (old @worms)[id]
+
+  claim @worms.size == old @worms.size + 3 and @worms[id].first_egg == old @worms.size
+  claim every has_room: Bool { has_lived_a_second(was, @worms[id], has_room) }
+  claim glowworm.has_settled(was, @worms[id], drift)
+  claim glowworm.is_clutch_of(@worms[id], id, @worms[old @worms.size..])
+  claim every other in 0..old @worms.size {
+    other == id or identical(@worms[other], (old @worms)[other])
+  }
+
+  claim identical(self, Colony { ..old self, worms: @worms, living: @living })
+
+  first_egg = copy @worms.size
+  [first, second, third] = @worms[id].lay(id, first_egg, drift, edit dice)
+  _ = @living.swap_remove(id)
+  @worms.push(first)
+  @worms.push(second)
+  @worms.push(third)
+  @living.add(first_egg)
+  @living.add(first_egg + 1)
+  @living.add(first_egg + 2)
 }
 
 // Shortens one line to `keep` beads, and gives nothing back for them.

@@ -152,6 +152,7 @@ pub spec fn has_only_fished(before: Glowworm, after: Glowworm) -> Bool {
     } else {
       before.stage == :larva
         and is_now.meals > was.meals
+        and is_now.reserve > 0
         and after.memory.waited == 0
         and after.memory.last_catch == was.spot
     }
@@ -165,6 +166,13 @@ pub spec fn is_at_same_point_in_life(before: Glowworm, after: Glowworm) -> Bool 
     and after.first_egg == before.first_egg
 }
 
+// What a second does to a larva that has the cave to itself. Only a claim uses this.
+pub fn lived_alone(worm: Glowworm, dice: Rng) -> (Larva, Memory) {
+  var body = worm.body, memory = worm.memory, own_dice = dice
+  memory.live(edit body, edit own_dice)
+  (body, memory)
+}
+
 // ## Living
 
 // Any second of its life but an adult's last, which is `lay`.
@@ -172,6 +180,9 @@ pub fn Glowworm.live(edit self, has_room: Bool, edit dice: Rng) {
   proved require not @is_about_to_lay()
 
   claim has_lived_a_second(old self, self, has_room)
+  claim if old @stage == :larva and @stage == :larva {
+    identical((@body, @memory), lived_alone(old self, old dice))
+  }
 
   match @stage {
     :egg => @live_as_egg()

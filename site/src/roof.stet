@@ -18,6 +18,8 @@ pub fn arch_y(x: Int) -> Int {
 fn lowest_y(x: Int) -> Int { min(arch_y(x) - margin, damp_level) }
 
 pub fn is_on_roof(x: Int, y: Int) -> Bool {
+  claim never panics
+
   margin <= x <= cave_width - margin and margin <= y <= lowest_y(x)
 }
 
@@ -70,16 +72,29 @@ pub fn Spot.nearest_to(x: Int, y: Int) -> Spot {
   if Spot.at(x, y) is some(there) { return there }
 
   var nearest = Spot { x: margin, y: margin }
-  for column in margin..=cave_width - margin {
-    other = Spot { x: column, y: y.clamp(margin, lowest_y(column)) }
-    if (other.x - x).pow(2) + (other.y - y).pow(2)
-        < (nearest.x - x).pow(2) + (nearest.y - y).pow(2) {
-      nearest = other
+  for column in margin..cave_width - margin + 1 {
+    invariant every other: Spot {
+      other.x >= column or nearest.squared_distance_to(x, y) <= other.squared_distance_to(x, y)
     }
+
+    best = Spot.nearest_in(column, y)
+    if best.remoteness(x, y) < nearest.remoteness(x, y) { nearest = best }
   }
 
   nearest
 }
+
+fn Spot.nearest_in(column: Int, y: Int) -> Spot {
+  require margin <= column <= cave_width - margin
+
+  claim every other: Spot {
+    other.x != column or (y - result.y) * (y - result.y) <= (y - other.y) * (y - other.y)
+  }
+
+  Spot { x: column, y: y.clamp(margin, lowest_y(column)) }
+}
+
+fn Spot.remoteness(self, x: Int, y: Int) -> Int { (x - @x) * (x - @x) + (y - @y) * (y - @y) }
 
 // Any spot that's within reach of this one, each as likely as another.
 pub fn Spot.pick_within(self, reach: Size, edit dice: Rng) -> Spot {

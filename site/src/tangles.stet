@@ -69,6 +69,11 @@ spec fn Knot.joins_same_lines(self, other: Knot) -> Bool {
   @caught == other.caught and @holder == other.holder
 }
 
+spec fn Knot.joins_larvae(self, colony: Colony) -> Bool {
+  colony.worms.get(@caught.owner)?.stage == :larva
+    and colony.worms.get(@holder.owner)?.stage == :larva
+}
+
 // Each line that's in none of these knots has all the beads that it had.
 spec fn spares_free_lines(knots: [Knot], before: Colony, after: Colony) -> Bool {
   before.worms.size == after.worms.size and every id in 0..after.worms.size {
@@ -107,10 +112,7 @@ pub fn Tangles.hold(
   }
 
   // None outlasts either of its larvae.
-  claim every kept in @knots {
-    colony.worms[kept.caught.owner].stage == :larva
-      and colony.worms[kept.holder.owner].stage == :larva
-  }
+  claim every kept in @knots { kept.joins_larvae(colony) }
 
   // Silk is all that a knot costs, and only from its own two lines.
   claim colony.has_only_lost_silk_since(old colony)
@@ -121,6 +123,10 @@ pub fn Tangles.hold(
     invariant spares_free_lines(old @knots, old colony, colony)
     invariant every k in 0..at {
       @knots[k].seconds_left > 0 or (old @knots)[k].is_paid_for(old colony, colony)
+    }
+
+    invariant every k in 0..at {
+      not (@knots[k].seconds_left > 0) or @knots[k].joins_larvae(old colony)
     }
 
     gap = silk.gap(knot.caught, knot.holder, knot.along).length()

@@ -47,7 +47,7 @@ pub fn World.new(seed: Int) -> World {
     for id in 0..population { colony.live(id, edit dice) }
   }
 
-  stars = List.filled_by(population, id => Star(id, colony.worms[id]))
+  stars = List.filled_by(colony.worms.size, id => Star(id, colony.worms[id]))
   silk = Silk(colony, stars)
 
   // Some midges are already on their way up.
@@ -57,7 +57,7 @@ pub fn World.new(seed: Int) -> World {
     midges.add(edit colony, at, vec2(0, -40))
   }
 
-  seen = List.filled_by(population, id => Size(id))
+  seen = List.filled_by(stars.size, id => Size(id))
   World { colony, stars, seen, silk, air: Air(), swarm: midges, dice }
 }
 
@@ -65,9 +65,17 @@ pub fn World.seconds(self) -> F64 { F64(@steps) / steps_per_second }
 
 // Each glowworm has its own step in the second, so that they don't all change together. An egg
 // keeps its parent's, so that its seconds count from the moment when it was laid.
-fn is_turn_of(id: Size, worm: Glowworm, step: Size) -> Bool {
+fn turn_of(id: Size, worm: Glowworm) -> Int {
   timekeeper = if worm.stage == :egg { worm.parent else id } else { id }
-  timekeeper % steps_per_second == step % steps_per_second
+  timekeeper % steps_per_second
+}
+
+spec fn is_turn_of(id: Int, worm: Glowworm, step: Int) -> Bool {
+  if worm.stage == :egg and worm.parent is some(parent) {
+    parent % 60 == step % 60
+  } else {
+    id % 60 == step % 60
+  }
 }
 
 pub fn World.step(edit self) {
@@ -117,6 +125,7 @@ fn World.take_turns(edit self) {
     has_had_its_due(before, @colony.worms[id], is_turn_of(id, before, @steps))
   }
 
+  claim @colony.worms.size >= old @colony.worms.size and @colony.has_same_founding_as(old @colony)
   claim identical(self, World {
     ..old self,
     colony: @colony,
@@ -125,12 +134,25 @@ fn World.take_turns(edit self) {
     dice: @dice,
   })
 
-  due = @colony.living.filter(id => is_turn_of(id, @colony.worms[id], @steps))
+  due = @colony.living.filter(id => turn_of(id, @colony.worms[id]) == @steps % steps_per_second)
   for id in due {
+    invariant @colony.worms.size >= old @colony.worms.size
+      and @colony.has_same_founding_as(old @colony)
+    invariant @swarm.is_registered_in(@colony)
+    invariant every other in 0..old @colony.worms.size {
+      has_had_its_due(
+        (old @colony.worms)[other],
+        @colony.worms[other],
+        due.has(other) and not _rest.has(other),
+      )
+    }
+
     @colony.live(id, edit @dice, drift: @stars[id].flight.drift())
   }
 
   for egg in @stars.size..@colony.worms.size {
+    invariant @stars.size == egg
+
     @stars.push(Star(egg, @colony.worms[egg]))
     @seen.push(egg)
   }

@@ -370,7 +370,7 @@ test "among all the others, a cluster catches more the brighter it is, and steal
 pub fn with_pupa_near(at: Vec2) -> (World, Size) {
   var world = World(7)
   id = world.seen.min_by(id => (world.stars[id].at - at).length()) else panic("there are no larvae")
-  while not is_turn_of(id, world.colony.worms[id], world.steps + 1) { world.step() }
+  while turn_of(id, world.colony.worms[id]) != (world.steps + 1) % 60 { world.step() }
   fatten(edit world.colony, id)
   world.step()
   (world, id)
