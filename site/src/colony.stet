@@ -249,6 +249,12 @@ fn Colony.lay(edit self, id: Size, drift: Drift, edit dice: Rng) {
 
   first_egg = copy @worms.size
   [first, second, third] = @worms[id].lay(id, first_egg, drift, edit dice)
+
+  // All that the parent held is now held by its eggs, and none of it has been used up.
+  prove held(first) + held(second) + held(third) == held(was) and held(@worms[id]) == 0
+  prove used_up(first) + used_up(second) + used_up(third) == 0
+    and used_up(@worms[id]) == used_up(was)
+
   _ = @living.swap_remove(id)
   @worms.push(first)
   @worms.push(second)

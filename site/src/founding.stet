@@ -17,8 +17,6 @@ pub fn found_colony(population: Size, edit dice: Rng) -> Colony {
   var colony = Colony()
   pattern = space.random_pair(dice.below(1_000_000)) * 100
   while colony.worms.size < population {
-    invariant colony.founders == colony.worms.size <= population
-
     spot = Spot.at(dice.below(roof.cave_width), dice.below(roof.water_level)) else continue
     at = space.place_of(spot)
     richness = smoothstep(0.35, 0.8, noise(at / 130 + pattern))

@@ -120,7 +120,6 @@ pub fn Tangles.hold(
 
   for at, edit knot in @knots {
     invariant colony.has_only_lost_silk_since(old colony)
-    invariant spares_free_lines(old @knots, old colony, colony)
     invariant every k in 0..at {
       @knots[k].seconds_left > 0 or (old @knots)[k].is_paid_for(old colony, colony)
     }

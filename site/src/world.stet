@@ -135,6 +135,17 @@ fn World.take_turns(edit self) {
   })
 
   due = @colony.living.filter(id => turn_of(id, @colony.worms[id]) == @steps % steps_per_second)
+
+  // Only the dead miss their turns, and a second would change nothing for them.
+  prove every id in 0..@colony.worms.size {
+    worm = @colony.worms[id]
+    if worm.stage.is_alive {
+      due.has(id) == is_turn_of(id, worm, @steps)
+    } else {
+      not due.has(id) and has_lived_some_second(worm, worm)
+    }
+  }
+
   for id in due {
     invariant @colony.worms.size >= old @colony.worms.size
       and @colony.has_same_founding_as(old @colony)
