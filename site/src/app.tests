@@ -209,7 +209,8 @@ test "a dark larva shows a body but no lamp, and a catch flares on its line" {
   var world = twin()
   pause_after(tab, edit world, 132)
   dark = world.stars.filter(
-    star => star.glow < 0.01
+    star => star.stage == :larva
+      and star.glow < 0.01
       and world.stars.all(other => other.glow < 0.01 or (other.at - star.at).length() > 25)
   )
   expect dark.size > 2

@@ -148,6 +148,7 @@ pub spec fn has_only_fished(before: Glowworm, after: Glowworm) -> Bool {
     and if is_now.meals == was.meals {
       is_now.reserve == was.reserve
         and is_now.growth == was.growth
+        and is_now.spent == was.spent
         and identical(after.memory, before.memory)
     } else {
       before.stage == :larva
