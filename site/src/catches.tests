@@ -42,14 +42,23 @@ fn last_move(world: World, before: Midge) -> Move? {
 }
 
 // How many catches of each kind have been checked.
-data Tally { catches: Int = 0, contested: Int = 0, on_caught_lines: Int = 0, on_holders: Int = 0 }
+data Tally {
+  catches: Int = 0,
+  contested: Int = 0,
+  on_caught_lines: Int = 0,
+  on_holders: Int = 0,
+  by_hatchlings: Int = 0,
+}
 
 fn Tally.check_catch(edit self, world: World, move: Move, winner: LineId) {
   sure = sure_crossings(world, move)
   won_at = possible_crossings(world, move).filter(one => one.line == winner).map(one => one.moment)
   expect won_at.any(moment => sure.all(other => moment < other.moment + 0.002))
 
+  expect world.colony.worms[winner.owner].stage == :larva
+
   @catches += 1
+  if winner.owner >= 420 { @by_hatchlings += 1 }
   if sure.any(other => other.line.owner != winner.owner) { @contested += 1 }
   if world.tangles.knots.any(knot => knot.caught == winner) { @on_caught_lines += 1 }
   if world.tangles.knots.any(knot => knot.holder == winner) { @on_holders += 1 }
@@ -91,8 +100,9 @@ fn Tally.check_step(edit self, edit world: World) {
 
 test "in drafts and knots, no midge slips through, and each feeds the first thread's owner" {
   set_time_limit(4m)
-  seed = each(1, 2)
+  (seed, age) = each((1, 0), (2, 0), (3, 300))
   var world = World(seed), hand = random.new(seed), tally = Tally {}
+  for _ in 0..age * steps_per_second { world.step() }
 
   // Hardly any midges outlive a storm, unless they start too far off to reach the lines.
   for _ in 0..24 { add_stray(edit world, vec2(-3000, 700)) }
@@ -103,6 +113,7 @@ test "in drafts and knots, no midge slips through, and each feeds the first thre
 
   expect tally.catches > 2000 and tally.contested > 50 and world.colony.escaped > 0
   expect tally.on_caught_lines > 50 and tally.on_holders > 50
+  expect age == 0 or tally.by_hatchlings > 200
 }
 
 // The test above can't work out these moves again, so here each midge has dice of its own.

@@ -33,8 +33,9 @@ test "a star keeps up with its larva as it creeps" {
 }
 
 test "each star glows as its lamp does, and each thread hangs from its larva with its beads" {
+  set_time_limit(4m)
   var world = World(1)
-  world.run(20)
+  world.run(each(20, 300))
 
   // The picture lags the accounts, so the larvae are held still while it catches up.
   for _ in 0..8 * steps_per_second {
@@ -42,9 +43,11 @@ test "each star glows as its lamp does, and each thread hangs from its larva wit
     world.move_silk()
   }
 
-  expect world.silk.threads.size == population * 3
+  expect world.silk.threads.size == world.colony.worms.count(worm => worm.stage == :larva) * 3
   for id, worm in world.colony.worms {
     expect (world.stars[id].glow - F32(worm.body.lamp)).abs() < 0.01
+    if worm.stage != :larva { continue }
+
     spot = space.place_of(worm.body.spot)
     for number in 0..3 {
       hanging = world.silk.thread(colony.LineId { owner: id, number })
@@ -94,7 +97,7 @@ test "other caves stay three quarters alight for five minutes too, and some larv
   expect population * 3 / 4 < world.fewest_lit(300) < population - 20
 }
 
-// These were among the darkest of caves 0 to 23, and both dip just below three quarters.
+// These were among the darkest of caves 0 to 23, before larvae could breed.
 test "a colony doesn't dwindle away over half an hour" {
   set_time_limit(10m)
   var world = World(each(4, 17))
@@ -239,7 +242,7 @@ fn feed_darkest_patch(seed: Int) -> Feeding {
 
 test "midges that are released among dark larvae light them again" {
   set_time_limit(10m)
-  patches = List.filled_by(16, k => feed_darkest_patch(k + 1))
+  patches = List.filled_by(20, k => feed_darkest_patch(k + 1))
   expect patches.filter(patch => patch.dark >= 8 and patch.relit < 3) == []
   expect patches.sum(patch => patch.relit) * 2 >= patches.sum(patch => patch.dark) > 90
   expect patches.filter(patch => patch.largest_share > 8) == []
