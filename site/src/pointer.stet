@@ -1,8 +1,8 @@
-// A tap releases midges, a hold picks a larva, and a drag makes a draft. The wheel, two fingers or
-// Shift move the view.
+// A tap releases midges, a hold picks a glowworm, and a drag makes a draft. The wheel, two fingers
+// or Shift move the view.
 import shading { Vec2, vec2 }
 import extra/gestures { Motion, Pointers }
-import ./viewer
+import ./viewer { Sighting }
 
 // A drag makes a puff each time it has gone this many pixels.
 const puff_spacing = 22.0
@@ -13,7 +13,7 @@ const gentlest: F32 = 170
 // A finger and a pen's tip count as this button too.
 const main_button = 0
 
-// A press that stays still for this long watches the nearest lamp within this many pixels.
+// A press that stays still for this long watches the nearest glowworm within this many pixels.
 const hold_time = 500ms
 const hold_reach: F32 = 20
 
@@ -24,6 +24,9 @@ var last_puff: PointerEvent? = none
 
 // How the press began, for as long as it may yet become a hold.
 var still_press: PointerEvent? = none
+
+// What was under the press as it began, since an adult doesn't wait for the hold.
+var first_pressed: Sighting? = none
 
 // A press lasts until every finger has lifted, and does only the first thing that it sets out to.
 var deed: Deed? = none
@@ -45,6 +48,7 @@ pub fn press(event: PointerEvent) {
   @pointers.press(event)
   if @pointers.count() == 1 {
     (@deed, @last_puff, @still_press) = (none, event, event)
+    @first_pressed = glowworm_under(event)
     time_hold()
   } else {
     // A second finger makes it a pinch, even if neither has moved yet.
@@ -60,13 +64,20 @@ action time_hold() {
   complete_hold()
 }
 
+fn glowworm_under(event: PointerEvent) -> Sighting? {
+  pixel_size = viewer.lens.view().size.y / F32(max(event.height, 1.0))
+  viewer.glowworm_within(in_cave(event), hold_reach * pixel_size)
+}
+
 fn complete_hold() {
   began = @still_press.take() else return
-  pixel_size = viewer.lens.view().size.y / F32(max(began.height, 1.0))
-  if viewer.glowworm_within(in_cave(began), hold_reach * pixel_size) is some(id)
-      and settle_on(:watch) {
-    viewer.wish_for(:watch(id))
+  chosen = if @first_pressed is some(one) and one.is_flying and viewer.is_alive(one.id) {
+    one
+  } else {
+    glowworm_under(began) else return
   }
+
+  if settle_on(:watch) { viewer.wish_for(:watch(chosen.id)) }
 }
 
 pub fn move(event: PointerEvent) {
