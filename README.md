@@ -1,19 +1,19 @@
 # A Ceiling of Hungry Stars
 
-Four hundred and twenty glowworms hang sticky lines from a cave roof, and shine to draw midges up from the river. Each has one reserve of energy to share between its lamp, its silk and its crawling. A bright cluster draws more midges, but its members steal them from one another, so over a few minutes patches flare, starve and scatter. It's written in Stet, and needs a browser that has WebGPU.
+Four hundred and twenty glowworms hang sticky lines from a cave roof, and shine to draw midges up from the river. Each has one reserve of energy to share between its lamp, its silk and its crawling. A bright cluster draws more midges, but its members steal them from one another, so over a few minutes patches flare and scatter. Stars multiply where they're fed, and vanish where they starve. It's written in Stet, and needs a browser that has WebGPU.
 
 - **Tap** to scatter a handful of 24 midges over the patch around that place. In a dark patch, that relights about two larvae in three.
-- **Drag** to send a draft. Lines knot into lilac garlands, which are later cut away and fall into the river.
-- **Hold a lamp** for half a second, or press Watch, to read one larva's accounts.
+- **Drag** to send a draft. Lines knot into lilac garlands, which are later cut away and fall into the river. A draft also carries adults off, to lay on other rock.
+- **Hold a glowworm** for half a second, or press Watch, to read its accounts.
 - **Scroll or pinch** to look closer, or press `+` and `-`. The arrow keys, two fingers or a drag with Shift move the view.
-- **Without a pointer,** `M` releases midges in the view, `B` blows through it, and `N` goes through its larvae.
+- **Without a pointer,** `M` releases midges in the view, `B` blows through it, and `N` goes through its glowworms.
 - **Chart** names the constellations as they form, and **Hurry** runs time six times as fast. `?` lists the keys.
 
 Each visit finds a new colony. An address such as `/?cave=7` always starts from the same one.
 
     stet run      # serves it at http://127.0.0.1:8080
     stet prove    # proves the claims
-    stet test     # runs the tests, which takes up to twenty minutes, since the GPU is drawn in software
+    stet test     # runs the tests, which takes up to half an hour, since the GPU is drawn in software
 
 ## The life cycle
 
@@ -30,42 +30,59 @@ Each visit finds a new colony. An address such as `/?cave=7` always starts from 
 
 These are proved. As with any claim, that says nothing of a call that panics.
 
-- **No energy appears or vanishes.** What a larva began with, plus 260 for each midge that it has eaten, is exactly its reserve, plus what it has spent on light, silk and crawling, plus what it spilled by being full.
-- **Everything is paid for from that reserve.** In each second, it falls by exactly the lamp's brightness, plus 3 for each bead that a line has gained, plus the distance moved, across or down, whichever is more. A larva can't spin or crawl with energy that it doesn't have, and gets nothing back for silk that it loses.
-- **Each larva lives one second in every 60 steps of the world.** In between it spends nothing, gains no silk and stays where it is. That the page takes 60 steps a second is only tested.
+- **No energy appears or vanishes.** What a glowworm began with, plus 260 for each midge that it has eaten, is exactly its reserve and its growth, plus what it has spent on light, silk and crawling, plus what it spilled, lost or passed on. Across generations, what the founders began with, plus 260 for every meal, is exactly what the living hold, plus all that the living and the dead have spent, spilled or lost.
+- **Every glowworm is accounted for.** 420, plus three eggs for each adult that has laid, is the living plus the dead. The living are never more than 700, even with each pupa or adult counted as three. Eggs take the next three numbers, and the dead keep theirs and never change again.
+- **Each stage lasts and costs just what the life cycle says.** A grown larva pupates exactly when there's room, and a larva starves exactly at its 60th dark second. An adult settles at the place on the roof that's nearest to its goal plus its drift, where the goal is within 100 of where it hung and the drift is at most 300. Its eggs are within 40 of there, with the shares above, and spend and remember nothing until they hatch. That drafts make the drift, and that goals and natures are left to chance, is only tested.
+- **Everything is paid for from the reserve.** In each second, a larva's falls by exactly the lamp's brightness, plus 3 for each bead that a line has gained, plus the distance moved, across or down, whichever is more. A larva can't spin or crawl with energy that it doesn't have, and gets nothing back for silk that it loses. Its growth pays for none of it.
+- **Each glowworm lives one second in every 60 steps of the world.** An egg keeps its parent's beat, and takes up its own when it hatches, so a hatchling's first second may be short, as a founder's is. In between it spends nothing, gains no silk and keeps its spot and its stage. That the page takes 60 steps a second is only tested.
 - **An empty larva is dark,** and can't spin or move. After each second of its life, a larva is lit exactly if it has some energy left. That the picture follows its lamp is only tested.
-- **A midge feeds only the owner of the first thread that it touches.** Given the touches of a step, the earliest wins. Its owner gets the whole meal, up to a full reserve, and no other larva changes at all. Touches are never looked for in a stale index of the threads. The search itself is only tested, and so is that each midge's touches are all handed in.
-- **Every midge is accounted for.** The number that have hatched is the number in the air, plus those that got away, plus all the larvae's meals. The midges that the world moves are exactly those that are counted as in the air, and are never more than 700. A midge that has been eaten or has got away can't be caught.
-- **A larva judges a spot by its own catches.** Only its own catches and its own seconds change its memory, and what it does with a second depends on nothing but itself and chance. A catch ends any journey, and the larva then stays put for as long as its patience lasts. It only sets out for somewhere within 70 of where it is, or within 20 of its last catch, and fishes for at least 20 seconds where it stops. That it does set out, and does go back, is only tested.
-- **A knot that comes undone costs both owners silk,** and nothing else. In their accounts, the caught line is cut to its stub of 3 beads, the holder loses at least half, or all but its stub, and a line that's in no knot loses nothing. That knots form and end, that they cost their own lines no more than this, and that the threads follow the accounts, is only tested.
-- **The card keeps off its larva's ring, and moves only when it has to.** Given the room above the title and buttons, and the square around the ring, the card is wholly in the one and clear of the other. A full-sized card stays put for as long as that holds. When it has to move, it goes where the most of it shows, and one that was cramped may grow back where it is. That the page measures those two rightly in each frame, as the larva crawls, the view moves or the window changes, is only tested.
+- **A midge feeds only the living larva whose thread it touches first.** Given the touches of a step, the earliest on a living larva's line wins. Its owner gets the whole meal, up to a full reserve and then full growth, and no other glowworm changes at all. Touches are never looked for in a stale index of the threads. The search itself is only tested, and so is that each midge's touches are all handed in.
+- **Every midge is accounted for.** The number that have hatched is the number in the air, plus those that got away, plus all the meals of the living and the dead. The midges that the world moves are exactly those that are counted as in the air, and are never more than 700. A midge that has been eaten or has got away can't be caught.
+- **A larva judges a spot by its own catches.** Only its own catches and its own seconds change its memory, and unless it pupates or starves, what it does with a second depends on nothing but itself and chance. A catch ends any journey, and the larva then stays put for as long as its patience lasts. It only sets out for somewhere within 70 of where it is, or within 20 of its last catch, and fishes for at least 20 seconds where it stops. That it does set out, and does go back, is only tested.
+- **A knot that comes undone costs both owners silk,** and nothing else. In their accounts, the caught line is cut to its stub of 3 beads, the holder loses at least half, or all but its stub, and a line that's in no knot loses nothing. When knots are held, one whose larva has pupated or died comes undone. That knots form and otherwise end, that they cost their own lines no more than this, and that the threads follow the accounts, is only tested.
+- **The card keeps off its glowworm's ring, and moves only when it has to.** Given the room above the title and buttons, and the square around the ring, the card is wholly in the one and clear of the other. A full-sized card stays put for as long as that holds. When it has to move, it goes where the most of it shows, and one that was cramped may grow back where it is. That the page measures those two rightly in each frame, as the glowworm crawls or flies, the view moves or the window changes, is only tested.
 
-The types also keep each larva on the roof and each line from 3 to 26 beads long, so even a dark larva has something to fish with. Indexes and overflow aren't all proved safe, and those that aren't are checked at run time.
+The types also keep each larva, pupa and egg on the roof and each line from 3 to 26 beads long, so even a dark larva has something to fish with. Indexes and overflow aren't all proved safe, and those that aren't are checked at run time.
 
 These are only tested:
 
-- A midge can't cross a thread without touching it, even if it's the thread that moves or turns. In two caves, for 30 seconds of drafts and knots, every midge is compared with a slow model that tries every thread: none slips through, even just after its release, tangled lines catch, and the first thread's owner is fed.
+- A midge can't cross a thread without touching it, even if it's the thread that moves or turns. In three caves, one of them five minutes old, for 30 seconds of drafts and knots, every midge is compared with a slow model that tries every thread: none slips through, even just after its release, tangled lines catch, and the first thread's owner is fed.
 - A well-fed larva shines brighter. A hungry *beacon* turns up its lamp, a hungry *weaver* spins longer lines, and a larva that runs out of patience creeps away, which a *rover* does soonest. One that has strayed from its last catch heads back there one time in three.
-- Midges are drawn by a cluster's combined glow, and not by dark larvae. In a whole cave, a cluster at its brightest catches over twice what it does at its dimmest, and over a quarter of those catches are thefts. More hatch when the colony is bright.
-- A handful starts inside the cave, spread over the 70 around the tap, or around the nearest place to it that's in the cave. In the darkest patches of twelve caves it relights at least half of the dark larvae, and at least three wherever eight were dark, and no larva eats more than eight midges in five seconds.
-- Each thread hangs from its own larva, and comes to the length that its beads make it. A catch uses up the line that made it. Drafts knot neighbors' lines together, and what's cut from a knot falls at once and catches nothing more.
-- Left alone, each of the seven colonies that are tried is more than three quarters alight after five minutes. Over a longer time some dip below that, and two of the darkest stay above two thirds for half an hour. A colony that's wholly dark is relit by stray midges.
+- Midges are drawn by a cluster's combined glow, pupae included, and not by dark larvae or adults. In a whole cave, a cluster at its brightest catches over twice what it does at its dimmest, and over a quarter of those catches are thefts. More hatch when the colony is bright.
+- A handful starts inside the cave, spread over the 70 around the tap, or around the nearest place to it that's in the cave. In the darkest patches of twenty caves it relights at least half of the dark larvae, and at least three wherever eight were dark, and no larva eats more than eight midges in five seconds.
+- Each thread hangs from its own larva, and comes to the length that its beads make it. A catch uses up the line that made it. Drafts knot neighbors' lines together, and what's cut from a knot falls at once and catches nothing more. So do the lines of a larva that pupates or dies, and a hatchling gets three new ones.
+- In the middle of the roof, a draft that's sent as an adult takes off carries it 200 to 300 downwind, and one that's blown against a wall or over the river still lays on the roof. The adult is seen to fly all the way to where it lays.
+- Left alone, each of the seven colonies that are tried keeps over 315 larvae shining for five minutes, and two of them keep over 280 for half an hour. Caves 1, 2 and 3 have 300 shining at every minute of ten, while at least 80 pupate and 60 starve in each, and cave 7 has for half an hour. In a colony that's wholly dark, stray midges relight over a quarter, and those that get none die. The world goes on when all have died.
+- A sparse patch of cave 7 that's fed for five minutes has at least twice the larvae that it would have had.
+- On a phone, either way up, the card follows a pupa until it has laid, with its sums and all of the cave's figures in sight. A starved larva's card is the same two minutes later.
 - Only a tap or a drag of one finger or the main button stirs the cave, and waving in one place doesn't change the wind in another. The keys reach the farthest larvae, and work whichever button has the focus.
-- The picture shows lamps, bodies, lines, midges, catches, tangles, falling silk, spray, ripples, reflections and the chart where the world has them, and the page's figures agree with the world's. Those tests run on Chromium's software GPU, so the frame rate on a real one hasn't been measured.
+- The picture shows lamps, bodies, cases, gnats, pearls, lines, midges, catches, tangles, falling silk, spray, ripples, reflections and the chart where the world has them, and the page's figures agree with the world's. Those tests run on Chromium's software GPU, so the frame rate on a real one hasn't been measured.
 
 The owner has decided these. Except where a proof is named, the first six are only tested:
 
 - **A tap always releases midges,** even right on a lamp.
-- **A hold reads a larva.** A press that stays still for half a second, by mouse or finger and at any pace, watches the nearest lamp within 20 pixels, lit or dark, without waiting for the lift. It releases nothing, and doesn't end a pause. If no lamp is that near, the lift releases midges as a tap does. A press that has become a drag or a pinch is never a hold. The hint names the hold until a larva has been watched.
+- **A hold reads a larva.** A press that stays still for half a second, by mouse or finger and at any pace, watches the nearest living glowworm within 20 pixels, at any stage, without waiting for the lift. It releases nothing, and doesn't end a pause. If none is that near, the lift releases midges as a tap does. A press that has become a drag or a pinch is never a hold. The hint names the hold until a larva has been watched.
 - **One press does one thing:** it releases midges, watches a larva, blows, or moves the view. Whichever it does first, it does no other until every finger has lifted.
 - **No more than 700 midges fly.** When that cuts a release short, wholly or partly, the page says "The air is full of midges." until two seconds after the last such release, even with a card open, and marks it as a status for screen readers. The river's own hatching never brings it up. That a release reports being cut short exactly when it was is proved.
-- **The card's figures add up exactly.** It shows what a larva began with and the energy of its meals, against its reserve, what it has spent, and what it spilled by being full. That the two columns have the same total is proved.
-- **A quiet mark shows each side,** left or right, beyond which there are larvae out of view. The marks take no taps.
+- **The card's figures add up exactly.** It shows what a glowworm began with and the energy of its meals, against its reserve and growth, what it has spent and spilled, and once it's dead, what it lost or passed on. That the two columns have the same total is proved.
+- **A quiet mark shows each side,** left or right, beyond which there are living glowworms out of view. The marks take no taps.
 - **A line that's being hauled in still catches.**
 - **Hardly any midges need get away.** Fewer than one in ten thousand does.
 - **Darkness has no floor.** Nothing keeps any share of a colony alight.
 
-Where the brief was silent: a tangled line still catches. If a midge touches two lines at the same instant, as nearly as F32s can tell, one of them gets all of it. No more than 40 gusts blow at once, and the one that's nearest its end makes way. A shortcut that's held acts once. On a small screen the card scrolls, with its figures first. It stays where it was when the window changes, unless it has to move.
+Where the brief was silent: a tangled line still catches. If a midge touches two lines at the same instant, as nearly as F32s can tell, one of them gets all of it. No more than 40 gusts blow at once, and the one that's nearest its end makes way. A shortcut that's held acts once. On a small screen the card scrolls, with its sums first. It stays where it was when the window changes, unless it has to move.
+
+Where the life cycle was silent:
+
+- Its distances are straight lines. The nearest place on the arch can be a little farther from where an adult hung than the place that it was blown to.
+- An adult goes along at half a draft's speed. The cave's own mild drafts carry it too, but its slow breathing counts as still air.
+- A grown larva whose room comes in its 60th dark second starves.
+- A hatchling lights its lamp at once, and starts out hungry. An egg's card doesn't give its nature.
+- A catch is a theft only from a living larva, so a pupa loses nothing to its neighbors.
+- The chart joins larvae and pupae, and lets go of an adult as it takes off.
+- A hold that begins on an adult watches it, even though it has flown on by the time the half second is up.
+- With no glowworm alive, Watch and `N` do nothing.
+- The accounts of the dead are kept until the page is closed. They aren't moved or drawn, so they don't slow the world.
 
 ## The code
 
@@ -73,9 +90,10 @@ It's all in site/src.
 
 | Files | What they have |
 |-|-|
-| roof, larva, instinct, colony | The rules, in whole numbers, with their claims. Other files can change a larva only through these. |
-| world, founding, stars, thread, silk, contact, midge, swarm, air, tangles, ripples | What moves, sixty steps a second, on the CPU. Start with world.stet. |
+| roof, larva, instinct, glowworm, colony | The rules, in whole numbers, with their claims. Other files can change a glowworm only through these. glowworm.stet has the life cycle. |
+| world, founding, stars, flight, thread, silk, contact, midge, swarm, air, tangles, ripples | What moves, sixty steps a second, on the CPU. Start with world.stet. |
 | crossings.tests, catches.tests | The slow model of touches, and the whole world checked against it. |
+| generations.tests, stages.tests | The life cycle in whole caves, and on the page. |
 | paint/ | The shaders. painter.stet has the passes. There are no images or meshes. |
 | app, viewer, pointer, camera, controls, card, ledger, placement, guide, census, portrait, chart | The page, and what it tells the viewer. |
 
