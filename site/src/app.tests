@@ -103,7 +103,7 @@ test "the figures count what the world has, and Hurry runs it six times as fast"
     == ["420 shining", "0 dark", "50 midges", "0 tangles", "0 pupae", "0 adults", "0 eggs"]
 
   var world = twin()
-  pause_after(tab, edit world, 108)
+  pause_after(tab, edit world, 120)
   tab.click("Send a draft")
   world.send_draft(true)
   pause_after(tab, edit world, 6)
