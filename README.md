@@ -5,6 +5,7 @@ Four hundred and twenty glowworms hang sticky lines from a cave roof, and shine 
 - **Tap** to scatter a handful of 24 midges over the patch around that place. In a dark patch, that relights about two larvae in three.
 - **Drag** to send a draft. Lines knot into lilac garlands, which are later cut away and fall into the river. A draft also carries adults off, to lay on other rock.
 - **Hold a glowworm** for half a second, or press Watch, to read its accounts.
+- **Feed,** on a larva's card, or `F`, sends one midge to that larva.
 - **Scroll or pinch** to look closer, or press `+` and `-`. The arrow keys, two fingers or a drag with Shift move the view.
 - **Without a pointer,** `M` releases midges in the view, `B` blows through it, and `N` goes through its glowworms.
 - **Chart** names the constellations as they form, and **Hurry** runs time six times as fast. `?` lists the keys.
@@ -25,6 +26,16 @@ Each visit finds a new colony. An address such as `/?cave=7` always starts from 
 - **Lines.** A larva that pupates or dies drops its lines, which catch nothing more. Its knots come undone, at the usual cost to the neighbor.
 - **Room.** The cave holds 700 glowworms, counting each pupa or adult as three. A grown larva that would exceed that goes on as a larva until there's room. A colony can die out, and the page goes on.
 - **What the viewer sees.** Pupae are hanging cases, adults pale gnats and eggs pearls, and the figures count each. The hold, `N`, Watch and the side marks cover the living at every stage, and the chart never joins the dead. A card follows one glowworm through its life. When that dies the ring goes, and the card stays and says how it ended.
+
+## Feeding one larva
+
+- **A press releases one midge,** meant for the watched larva. It starts inside the cave, 20 to 35 from the nearest of that larva's lines.
+- **It heeds no lamp,** and flies to those lines, however they sway, shorten or move. In still air it gets there in half a second to two seconds, whether the larva is lit or dark.
+- **It's a midge like any other:** it's drawn and counted, drafts push it, it lives as long, and it makes a meal of 260 for the owner of the first thread that it touches. So it looks for a way between the neighbors' lines, but can't pass through one.
+- **It keeps to its larva** when the card is closed or another is watched. If that larva pupates or starves first, it flies on as an ordinary midge.
+- **Only a living larva's card has the button.** Otherwise `F` does nothing. On a phone, the button and the sums show without scrolling.
+- **Feeding ends a pause,** and leaves the hint as it was. With 700 midges in the air it releases nothing, and the page says that the air is full.
+- **A cave in which Feed is never used** runs exactly as it would without it.
 
 ## The rules
 
