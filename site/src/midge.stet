@@ -1,12 +1,19 @@
-// A midge, which flies toward light and can't see silk.
+// A midge, which flies toward light and can't see silk, unless the viewer meant it for one larva.
 import random { Rng }
 import shading { Vec2, clamp, cos, mix, sin, smoothstep, vec2 }
+import ./air { Air }
+import ./approach
+import ./colony { Colony }
+import ./silk { Silk }
 import ./space { step_seconds }
 import ./stars { Star }
 
 const speed: F32 = 74
 const lifetime: F32 = 26
 const attention_span: F32 = 3.5
+
+// One that's meant for a larva hurries if it wouldn't be there by this age.
+const due_age: F32 = 1.2
 
 // A lamp this far away is half as tempting as the same one close by.
 const near: F32 = 170
@@ -15,7 +22,8 @@ const near: F32 = 170
 const pull_of_the_dark: F64 = 55
 
 // `id` is its number in the colony's register. It's flying toward `goal`, which is the lamp of the
-// larva `lure` if it has one, and it will think again in `attention` seconds.
+// larva `lure` if it has one, and it will think again in `attention` seconds. While it's
+// `meant_for` a larva, that's its lure, and its goal is on one of that larva's lines.
 pub data Midge {
   id: Int,
   at: Vec2,
@@ -24,10 +32,17 @@ pub data Midge {
   lure: Size? = none,
   attention: F32 = 0,
   age: F32 = 0,
+  meant_for: Size? = none,
 }
 
 pub fn Midge.new(id: Int, at: Vec2, velocity: Vec2) -> Midge {
   Midge { id, at, velocity, goal: at }
+}
+
+pub fn Midge.for_larva(id: Int, owner: Size, silk: Silk) -> Midge {
+  way = approach.first_way(silk, owner)
+  velocity = (way.to - way.from).normalize_or_zero() * approach.speed
+  Midge { id, at: way.from, velocity, goal: way.to, lure: owner, meant_for: owner }
 }
 
 // It fades in as it hatches, and out as it finds a crack to leave by.
@@ -42,6 +57,27 @@ pub fn Midge.host(self) -> Size? {
   if (@goal - @at).length() < 120 { @lure } else { none }
 }
 
+pub fn Midge.advance(edit self, colony: Colony, silk: Silk, stars: [Star], weather: Air, edit dice: Rng) {
+  claim @id == old @id
+
+  if @meant_for is some(owner) and colony.worms[owner].stage == :larva {
+    // The cave's slow breathing counts as still air.
+    @seek(approach.next_goal(silk, owner, @at), air.blowing_at(weather.gusts, @at))
+  } else {
+    @meant_for = none
+    @fly(stars, colony.living, weather.wind_at(@at), edit dice)
+  }
+}
+
+// It doesn't flutter, and turns quickly, since a line is a small thing to hit.
+fn Midge.seek(edit self, goal: Vec2, draft: Vec2) {
+  @age += step_seconds
+  @goal = goal
+  ahead = goal - @at
+  haste = clamp(ahead.length() / max(due_age - @age, 0.4), approach.speed, speed)
+  @steer(ahead.normalize_or_zero() * haste + draft, agility: 12)
+}
+
 // `living` says which of the stars are still there.
 pub fn Midge.fly(edit self, stars: [Star], living: Set<Size>, wind: Vec2, edit dice: Rng) {
   claim @id == old @id
@@ -52,8 +88,11 @@ pub fn Midge.fly(edit self, stars: [Star], living: Set<Size>, wind: Vec2, edit d
   if @age < 1 or @dazzle() > 0 { @attention -= step_seconds }
   if @attention <= 0 { @choose_goal(stars, living, edit dice) }
 
-  wanted = @course() + @flutter() + wind
-  @velocity += (wanted - @velocity) * (step_seconds * 3.5)
+  @steer(@course() + @flutter() + wind)
+}
+
+fn Midge.steer(edit self, wanted: Vec2, agility: F32 = 3.5) {
+  @velocity += (wanted - @velocity) * (step_seconds * agility)
   @at += @velocity * step_seconds
   @at.y = min(@at.y, space.height)
 }

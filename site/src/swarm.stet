@@ -50,6 +50,15 @@ pub fn Swarm.add(edit self, edit colony: Colony, at: Vec2, velocity: Vec2) {
   if @midges.size < most_midges { @midges.push(Midge(colony.hatch(), at, velocity)) }
 }
 
+pub fn Swarm.add_for(edit self, edit colony: Colony, owner: Size, silk: Silk) {
+  proved require @midges.size < most_midges
+
+  claim if (old self).is_registered_in(old colony) { @is_registered_in(colony) }
+  claim identical(colony.worms, old colony.worms)
+
+  @midges.push(Midge.for_larva(colony.hatch(), owner, silk))
+}
+
 // How many midges rise from the river in a second. The colony's glow calls up more of them, and the
 // hatch swells and ebbs every minute and a half.
 pub fn hatch_rate(glow: Int, seconds: F64) -> F64 {
@@ -90,7 +99,7 @@ pub fn Swarm.fly(
     invariant every k in 0..@midges.size { @midges[k].id == (old @midges)[k].id }
 
     from = flier.at
-    flier.fly(stars, colony.living, air.wind_at(from), edit dice)
+    flier.advance(colony, silk, stars, air, edit dice)
     if colony.award(flier.id, silk.touches(Move { from, to: flier.at })) is some(touch) {
       caught.push((flier.host(), touch))
     } else if flier.has_left() {

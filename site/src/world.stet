@@ -233,6 +233,17 @@ pub fn World.release_midges(edit self, at: Vec2) -> ignorable Bool {
   has_room
 }
 
+pub type FeedOutcome = released | air_is_full | not_a_larva
+
+// Releases one midge that's meant for a larva.
+pub fn World.feed(edit self, id: Size) -> ignorable FeedOutcome {
+  if @colony.worms[id].stage != :larva { return :not_a_larva }
+  if @swarm.midges.size == swarm.most_midges { return :air_is_full }
+
+  @swarm.add_for(edit @colony, id, @silk)
+  :released
+}
+
 pub fn World.puff(edit self, at: Vec2, velocity: Vec2) {
   claim identical(@colony, old @colony)
 

@@ -369,6 +369,8 @@ test "among all the others, a cluster catches more the brighter it is, and steal
   expect bright > dim * 2 > 0 and stolen > bright / 4
 }
 
+pub fn grow_up(edit world: World, id: Size) { fatten(edit world.colony, id) }
+
 // Cave 7, in the step when its larva nearest to a place has pupated, with a reserve of 990.
 pub fn with_pupa_near(at: Vec2) -> (World, Size) {
   var world = World(7)

@@ -1,0 +1,191 @@
+// Feeding one larva, in whole caves. The page numbers glowworms from 1, and these ids are from 0.
+import random
+import shading { Vec2, direction, vec2 }
+import ./colony { LineId }
+import ./glowworm { Stage }
+import ./helpers { spot }
+import ./midge { Midge }
+import ./space { steps_per_second }
+import ./world { World, add_stray, grow_up, with_pupa_near }
+
+fn run(edit world: World, seconds: F64) {
+  for _ in 0..(seconds * steps_per_second).round().to_int_clamped(0, 1_000_000) { world.step() }
+}
+
+fn cave_after(seconds: F64, cave: Int = 7) -> World {
+  var world = World(cave)
+  run(edit world, seconds)
+  world
+}
+
+// Feeds a larva, and returns the one midge that this adds.
+fn feed(edit world: World, id: Size) -> Midge {
+  before = copy world.swarm.midges
+  expect world.feed(id) == :released
+  expect world.swarm.midges.size == world.colony.flying.size == before.size + 1
+  world.swarm.midges[before.size]
+}
+
+fn find(world: World, sent: Midge) -> Midge? {
+  world.swarm.midges.first_where(flier => flier.id == sent.id)
+}
+
+fn gap_to_lines(world: World, owner: Size, at: Vec2) -> F32 {
+  curves = [0, 1, 2].map(number => world.silk.thread(LineId { owner, number }).now)
+  curves
+      .flat_map(curve => List.filled_by(101, k => (curve.point(F32(k) / 100) - at).length()))
+      .min()
+    else panic("it has lines")
+}
+
+fn larvae_in(world: World) -> List<Size> {
+  world.colony.living.keys().filter(id => world.colony.worms[id].stage == :larva)
+}
+
+test "larva 242 of cave 7 has its midge after a quarter of a second, and within two" {
+  var world = World(7)
+  body = copy world.colony.worms[241].body
+  expect (body.spot, body.reserve, body.meals) == (spot(610, 24), 474, 0)
+
+  sent = feed(edit world, 241)
+  expect 20 <= gap_to_lines(world, 241, sent.at) <= 35
+  run(edit world, 0.25)
+  expect world.colony.worms[241].body.meals == 0
+  run(edit world, 1.75)
+  expect world.colony.worms[241].body.meals == 1 and find(world, sent) is none
+}
+
+test "five midges that are on their way at once all get there, as the lines are hauled in" {
+  var world = World(7)
+  for _ in 0..5 {
+    _ = feed(edit world, 241)
+    run(edit world, 0.1)
+  }
+
+  expect world.swarm.midges.count(flier => flier.meant_for == 241) == 5
+  run(edit world, 1.9)
+  expect world.colony.worms[241].body.meals == 5
+}
+
+test "larva 373 of cave 7 starves 218.2 seconds in, unless it's fed in time" {
+  var alone = cave_after(215.0), saved = copy alone
+  expect alone.colony.worms[372].body.spot == spot(1597, 34)
+  _ = feed(edit saved, 372)
+  run(edit saved, 4.0)
+  expect saved.colony.worms[372].stage == :larva and saved.colony.worms[372].body.lamp > 0
+
+  run(edit alone, 3.0)
+  var too_late = copy alone
+  sent = feed(edit too_late, 372)
+  run(edit alone, 0.18)
+  expect alone.colony.worms[372].stage == :larva
+
+  run(edit alone, 0.02)
+  run(edit too_late, 0.2)
+  expect alone.colony.worms[372].stage == :starved and too_late.colony.worms[372].body.meals == 0
+  expect too_late.colony.worms[372] == alone.colony.worms[372]
+  check_flies_on(too_late, sent)
+}
+
+// It has chosen a lamp or a place to stray to, and goes on just as another midge would from there.
+fn check_flies_on(world: World, sent: Midge) {
+  var freed = find(world, sent) else panic("it has gone"), dice = random.new(1)
+  expect freed.meant_for is none and freed.attention > 0 and freed.goal != sent.goal
+
+  var ordinary = copy freed, same_dice = random.new(1)
+  for _ in 0..10 * steps_per_second {
+    ordinary.fly(world.stars, world.colony.living, world.air.wind_at(ordinary.at), edit same_dice)
+    freed.advance(world.colony, world.silk, world.stars, world.air, edit dice)
+  }
+
+  expect freed == ordinary
+}
+
+test "a midge whose larva pupates first flies on as an ordinary one" {
+  var world = World(7)
+  sent = feed(edit world, 241)
+  grow_up(edit world, 241)
+  run(edit world, 0.1)
+  expect world.colony.worms[241].stage == :pupa
+  check_flies_on(world, sent)
+}
+
+test "only a larva can be fed" {
+  var (world, id) = with_pupa_near(vec2(880, 200))
+  for (seconds, fed, stage) in [
+    (0.0, id, Stage.pupa),
+    (21.0, id, Stage.adult),
+    (10.0, id, Stage.bred),
+    (0.0, 420, :egg),
+  ] {
+    run(edit world, seconds)
+    before = copy world.swarm.midges
+    expect world.colony.worms[fed].stage == stage and world.feed(fed) == :not_a_larva
+    expect world.swarm.midges == before
+  }
+}
+
+test "the 700th midge can be fed to a larva, but not the 701st" {
+  var world = World(7)
+  while world.swarm.midges.size < 699 { add_stray(edit world, vec2(880, 900)) }
+  _ = feed(edit world, 241)
+  expect world.feed(241) == :air_is_full and world.colony.flying.size == 700
+}
+
+test "a draft pushes it, and once that has passed it comes back to its larva" {
+  var calm = World(7)
+  sent = feed(edit calm, 241)
+  var blown = copy calm
+  blown.puff(sent.at, vec2(0, -170))
+  run(edit calm, 0.25)
+  run(edit blown, 0.25)
+  expect (find(blown, sent)?.at.y else 1000) < (find(calm, sent)?.at.y else 0) - 20
+
+  run(edit blown, 3.0)
+  expect find(blown, sent) is none and blown.colony.worms[241].body.meals == 1
+}
+
+test "one that's kept from its larva gets away after 26 seconds, as any midge does" {
+  var world = World(7)
+  sent = feed(edit world, 241)
+  var steps = 0
+  while find(world, sent) is some(flier) {
+    world.puff(copy flier.at, vec2(0, -170))
+    world.step()
+    steps += 1
+  }
+
+  expect (steps - 26 * steps_per_second).abs() <= 1 and world.colony.escaped == 1
+}
+
+test "for every larva it starts inside the cave, 20 to 35 from the nearest line, even in a storm" {
+  set_time_limit(4m)
+  var world = cave_after(each(0.0, 300.0), cave: 3), hand = random.new(1)
+  for round in 0..3 {
+    for id in larvae_in(world) {
+      at = Midge.for_larva(0, id, world.silk).at
+      expect 0 < at.x < 1760 and 0 < at.y < 1000 and 20 <= gap_to_lines(world, id, at) <= 35
+    }
+
+    world.send_draft(round == 0)
+    for _ in 0..5 * steps_per_second {
+      at = vec2(F32(hand.below(1760)), F32(hand.below(500)))
+      world.puff(at, direction(F32(hand.below(7))) * 900)
+      world.step()
+    }
+  }
+}
+
+// The last four figures were read from the program as it was before it had Feed.
+test "left alone for ten minutes, cave 7 is just as it was before larvae could be fed" {
+  set_time_limit(4m)
+  world = cave_after(600.0)
+  worms = world.colony.worms
+  expect [Stage.larva, :pupa, :adult, :egg, :starved].map(
+    stage => worms.count(worm => worm.stage == stage)
+  ) == [513, 10, 5, 15, 163]
+  expect worms.sum(worm => worm.body.meals) == 7228
+  expect worms.sum(worm => worm.body.reserve) == 240_028
+  expect world.swarm.stolen_by.values().sum() == 2567
+  expect world.swarm.midges.size == 64 and world.swarm.midges[0].at == vec2(452.72885, 332.38116)
+}
