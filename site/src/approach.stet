@@ -1,4 +1,5 @@
-// How a midge that's meant for one larva gets to its lines.
+// How a midge that's meant for one larva gets to its lines. It feeds the owner of the first thread
+// that it touches, as any midge does, so it has to find a way between the neighbors'.
 import math { tau }
 import shading { Vec2, direction, saturate, vec2 }
 import ./colony { LineId }
@@ -18,7 +19,18 @@ const wall_gap: F32 = 5
 // It sets out for this much of the top of a line, which hardly moves when the rest is hauled in.
 const top_length: F32 = 12
 
+// If the way there closes, it can make for these points farther down.
+const lower_points: [F32; 3] = [0.4, 0.65, 0.9]
+
+// It tries starting in this many directions from each point that it might make for.
 const bearing_count = 48
+
+// It looks at the neighbors' lines that are this near, and likes to pass them by this much.
+const sight: F32 = 60
+const berth: F32 = 3
+
+// It would rather not start with farther than this to fly.
+const longest_way: F32 = 40
 
 // No line is expected to keep its course for longer than this many seconds.
 const foresight: F32 = 1.2
@@ -31,6 +43,21 @@ fn Segment.distance_to(self, at: Vec2) -> F32 {
   span = @to - @from
   along = saturate((at - @from).dot(span) / max(span.length_squared(), 0.0001))
   (@from + span * along - at).length()
+}
+
+fn Segment.divides(self, other: Segment) -> Bool {
+  span = @to - @from
+  span.cross(other.from - @from) * span.cross(other.to - @from) < 0
+}
+
+// This is negative if they cross.
+fn Segment.gap_to(self, other: Segment) -> F32 {
+  if @divides(other) and other.divides(self) { return -1 }
+
+  min(
+    min(@distance_to(other.from), @distance_to(other.to)),
+    min(other.distance_to(@from), other.distance_to(@to)),
+  )
 }
 
 // How far ahead a midge looks, if it's to fly all the way along this.
@@ -56,6 +83,43 @@ fn Aim.way_from(self, from: Vec2) -> Segment {
   Segment { from, to: @at + @velocity * Segment { from, to: @at }.seconds() }
 }
 
+// A piece of a neighbor's line.
+data Hazard { piece: Segment, velocity: Vec2 }
+
+fn hazards_near(at: Vec2, silk: Silk, owner: Size) -> List<Hazard> {
+  var found = List<Hazard>()
+  for hanging in silk.threads {
+    (left, right) = hanging.span()
+    if hanging.line.owner == owner or right < at.x - sight or at.x + sight < left { continue }
+    if not hanging.reaches_between(at.y - sight, at.y + sight) { continue }
+
+    for number in 0..piece_count {
+      piece = piece_of(hanging, number)
+      if piece.distance_to(at) > sight { continue }
+      middle = (F32(number) + 0.5) / F32(piece_count)
+      found.push(Hazard { piece, velocity: velocity_of(hanging, middle) })
+    }
+  }
+
+  found
+}
+
+// By how much a way will miss the nearest hazard, up to a full berth.
+fn room_on(way: Segment, hazards: [Hazard]) -> F32 {
+  seconds = way.seconds()
+  var room = berth
+  for hazard in hazards {
+    as_seen_from_it = Segment { ..way, to: way.to - hazard.velocity * seconds }
+    room = min(room, as_seen_from_it.gap_to(hazard.piece))
+    if room < 0 { break }
+  }
+
+  room
+}
+
+// Of two ways that have as much room, the shorter is better.
+fn merit(way: Segment, hazards: [Hazard]) -> F32 { room_on(way, hazards) - way.length() * 0.01 }
+
 fn lines_of(silk: Silk, owner: Size) -> List<Thread> {
   List.filled_by(line_count, number => silk.thread(LineId { owner, number }))
 }
@@ -69,16 +133,21 @@ fn aims_at_top(hanging: Thread) -> List<Aim> {
 pub fn first_way(silk: Silk, owner: Size) -> Segment {
   lines = lines_of(silk, owner)
   pieces = lines.flat_map(hanging => List.filled_by(piece_count, piece => piece_of(hanging, piece)))
-  lines.flat_map(aims_at_top)
+  hazards = hazards_near(lines[1].now.anchor, silk, owner)
+  lines
+      .flat_map(aims_at_top)
       .flat_map(aim => {
         List.filled_by(bearing_count, k => aim.way_from(back_off(aim.at, bearing(k), pieces)))
       })
       .filter(way => is_in_plain_sight(way.from))
-      .min_by(way => way.length())
+      .max_by(way => merit(way, hazards) - max(way.length() - longest_way, 0))
     else panic("there's always room straight below an anchor")
 }
 
-fn bearing(number: Int) -> Vec2 { direction(F32(number) * tau / F32(bearing_count)) }
+// Most are steep, since the gaps between hanging lines run up and down.
+fn bearing(number: Int) -> Vec2 {
+  direction(F32(number) * tau / F32(bearing_count)).times(vec2(1, 3)).normalize_or_zero()
+}
 
 // The first place in one direction that's far enough from every piece. No stride is long enough to
 // take it too far from the nearest.
@@ -96,8 +165,25 @@ fn is_in_plain_sight(at: Vec2) -> Bool {
   wall_gap <= at.x <= space.width - wall_gap and wall_gap <= at.y
 }
 
-// What a midge that's on its way to this larva makes for now.
-pub fn next_goal(silk: Silk, owner: Size, from: Vec2) -> Vec2 {
-  ways = lines_of(silk, owner).flat_map(aims_at_top).map(aim => aim.way_from(from))
-  ways.min_by(way => way.length())?.to else panic("a larva has lines")
+// The point that's about level with a midge, which can then cross the line and not follow it.
+fn aim_beside(hanging: Thread, from: Vec2) -> Aim {
+  down = hanging.now.tip - hanging.now.anchor
+  along = (from - hanging.now.anchor).dot(down) / max(down.length_squared(), 0.0001)
+  Aim(hanging, along.clamp(0.1, 0.9))
+}
+
+// What a midge that's on its way to this larva makes for now. The older it is, the less it will go
+// out of its way, or it might waver between two goals for ever.
+pub fn next_goal(silk: Silk, owner: Size, from: Vec2, age: F32) -> Vec2 {
+  hazards = hazards_near(from, silk, owner)
+  aims = lines_of(silk, owner).flat_map(hanging => {
+    aims_at_top(hanging)
+      + [aim_beside(hanging, from)]
+      + lower_points.map(along => Aim(hanging, along))
+  })
+
+  impatience = min(age * age, 2) * 0.1
+  ways = aims.map(aim => aim.way_from(from))
+  ways.max_by(way => merit(way, hazards) - way.length() * impatience)?.to
+    else panic("a larva has lines")
 }

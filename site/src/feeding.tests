@@ -176,6 +176,61 @@ test "for every larva it starts inside the cave, 20 to 35 from the nearest line,
   }
 }
 
+// What became of some midges. `steps` has the time that each took, of those that fed their larva.
+data Deliveries { steps: List<Int> = [], stolen: Int = 0 }
+
+// Feeds one larva this many times, a fifth of a second apart, in a copy of the cave.
+fn Deliveries.follow(edit self, cave: World, id: Size, presses: Int) {
+  var world = copy cave, flying = List<Midge>(), step = 0
+  while world.colony.worms[id].stage == :larva and (step < presses * 12 or not flying.is_empty()) {
+    if step < presses * 12 and step % 12 == 0 { flying.push(feed(edit world, id)) }
+    world.step()
+    step += 1
+
+    var meals = world.swarm.morsels.count(morsel => morsel.age == 0 and morsel.line.owner == id)
+    for gone in flying.filter(sent => find(world, sent) is none) {
+      if meals > 0 {
+        @steps.push((gone.age * 60).round().to_int_clamped(0, 9999) + 1)
+      } else {
+        @stolen += 1
+      }
+
+      meals -= 1
+    }
+
+    flying = flying.filter_map(sent => find(world, sent))
+  }
+}
+
+fn deliveries_to(world: World, ids: [Size], presses: Int) -> Deliveries {
+  var all = Deliveries {}
+  for id in ids { all.follow(world, id, presses) }
+  expect all.steps.size + all.stolen > ids.size * presses * 9 / 10
+  expect all.steps.filter(steps => not 30 <= steps <= 120) == []
+  all
+}
+
+// The rest lose it to a line that closes the way, mostly as a larva starts or stops creeping.
+test "in still air, at least 49 larvae in 50 get their midge, in half a second to two seconds" {
+  set_time_limit(10m)
+  world = cave_after(each(0.0, 215.0, 600.0))
+  expect deliveries_to(world, larvae_in(world), presses: 1).stolen * 50 <= larvae_in(world).size
+}
+
+test "each dark larva of cave 7 gets its midge" {
+  set_time_limit(10m)
+  world = cave_after(each(215.0, 300.0))
+  dark = larvae_in(world).filter(id => world.colony.worms[id].body.lamp == 0)
+  expect dark.size > 20 and deliveries_to(world, dark, presses: 1).stolen == 0
+}
+
+test "midges that follow each other closely are on time too, though each catch hauls in a line" {
+  set_time_limit(10m)
+  world = cave_after(215.0)
+  some_larvae = larvae_in(world).filter(id => id % 4 == 0)
+  expect deliveries_to(world, some_larvae, presses: 5).stolen * 50 <= some_larvae.size * 5
+}
+
 // The last four figures were read from the program as it was before it had Feed.
 test "left alone for ten minutes, cave 7 is just as it was before larvae could be fed" {
   set_time_limit(4m)

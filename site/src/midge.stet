@@ -13,7 +13,7 @@ const lifetime: F32 = 26
 const attention_span: F32 = 3.5
 
 // One that's meant for a larva hurries if it wouldn't be there by this age.
-const due_age: F32 = 1.2
+const due_age: F32 = 1.4
 
 // A lamp this far away is half as tempting as the same one close by.
 const near: F32 = 170
@@ -57,12 +57,19 @@ pub fn Midge.host(self) -> Size? {
   if (@goal - @at).length() < 120 { @lure } else { none }
 }
 
-pub fn Midge.advance(edit self, colony: Colony, silk: Silk, stars: [Star], weather: Air, edit dice: Rng) {
+pub fn Midge.advance(
+  edit self,
+  colony: Colony,
+  silk: Silk,
+  stars: [Star],
+  weather: Air,
+  edit dice: Rng,
+) {
   claim @id == old @id
 
   if @meant_for is some(owner) and colony.worms[owner].stage == :larva {
     // The cave's slow breathing counts as still air.
-    @seek(approach.next_goal(silk, owner, @at), air.blowing_at(weather.gusts, @at))
+    @seek(approach.next_goal(silk, owner, @at, @age), air.blowing_at(weather.gusts, @at))
   } else {
     @meant_for = none
     @fly(stars, colony.living, weather.wind_at(@at), edit dice)

@@ -76,3 +76,26 @@ test "a midge flies through where a dead larva's lines hung, and nothing is stol
   corner.run(1)
   expect corner.meals() == [0, 1] and corner.swarm.lost_by.size == 0
 }
+
+test "a midge that's meant for one larva feeds a neighbor whose line it touches first, as a theft" {
+  var corner = Corner()
+  corner.swarm.add_for(edit corner.colony, 0, corner.silk)
+  (corner.swarm.midges[0].at, corner.swarm.midges[0].velocity) = (vec2(470, 108), vec2(3000, 0))
+  corner.run(1)
+  expect corner.meals() == [0, 1] and corner.swarm.midges.is_empty()
+  expect corner.swarm.lost_by.get(0) == 1 and corner.swarm.stolen_by.get(1) == 1
+}
+
+test "a midge that's meant for a dark larva heeds no lamp, and flies the same way to a lit one" {
+  var corner = Corner()
+  corner.swarm.add_for(edit corner.colony, 1, corner.silk)
+  var swapped = copy corner
+  (swapped.stars[0].glow, swapped.stars[1].glow) = (0, 12)
+  for _ in 0..2 * space.steps_per_second {
+    corner.run(1)
+    swapped.run(1)
+    expect corner.swarm.midges == swapped.swarm.midges
+  }
+
+  expect corner.meals() == [0, 1] and corner.swarm.stolen_by.size == 0
+}
