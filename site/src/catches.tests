@@ -37,7 +37,7 @@ fn possible_crossings(world: World, move: Move) -> List<Crossing> {
 // none if it chose a new goal as it went, since that took the world's dice.
 fn last_move(world: World, before: Midge) -> Move? {
   var ghost = before, dice = random.new(0)
-  ghost.fly(world.stars, world.colony.living, world.air.wind_at(before.at), edit dice)
+  ghost.advance(world.colony, world.silk, world.stars, world.air, edit dice)
   if ghost.attention > before.attention { none } else { Move { from: before.at, to: ghost.at } }
 }
 
@@ -48,6 +48,8 @@ data Tally {
   on_caught_lines: Int = 0,
   on_holders: Int = 0,
   by_hatchlings: Int = 0,
+  as_meant: Int = 0,
+  meant_for_others: Int = 0,
 }
 
 fn Tally.check_catch(edit self, world: World, move: Move, winner: LineId) {
@@ -92,6 +94,9 @@ fn Tally.check_step(edit self, edit world: World) {
     if move is some(known) { @check_catch(world, known, winner) }
     expect world.colony.beads(winner) == shortest_line
     meals[winner.owner] += 1
+    if flier.meant_for is some(owner) {
+      if owner == winner.owner { @as_meant += 1 } else { @meant_for_others += 1 }
+    }
   }
 
   expect winners.is_empty() and world.colony.escaped == escaped + leavers
@@ -116,7 +121,19 @@ test "in drafts and knots, no midge slips through, and each feeds the first thre
   expect age == 0 or tally.by_hatchlings > 200
 }
 
-// The test above can't work out these moves again, so here each midge has dice of its own.
+test "a midge that's meant for one larva slips through no thread either, in still air or a storm" {
+  set_time_limit(4m)
+  var world = World(4), hand = random.new(4), tally = Tally {}
+  for step in 0..20 * steps_per_second {
+    if step >= 10 * steps_per_second { stir(edit world, step, edit hand) }
+    if step % 2 == 0 { world.feed(hand.below(420)) }
+    tally.check_step(edit world)
+  }
+
+  expect tally.as_meant > 250 and tally.meant_for_others > 50
+}
+
+// The tests above can't work out these moves again, so here each midge has dice of its own.
 test "a midge that's caught in the step when it picks a lamp feeds the first thread's owner too" {
   set_time_limit(4m)
   var world = World(1), hand = random.new(1), tally = Tally {}
