@@ -59,7 +59,10 @@ main > footer hgroup { position: relative; }
 
 .larva-card { position: fixed; display: grid; grid-template-columns: 100%; align-content: space-between; overflow: auto; padding: 0.7rem 1rem 0.9rem; border: 1px solid var(--edge); border-radius: 0.9rem; background: var(--glass); backdrop-filter: blur(6px); font-size: 0.82rem; color: var(--ink); }
 .larva-card header { display: flex; align-items: center; gap: 0.5rem; }
-.larva-card h2 { margin: 0 auto 0 0; white-space: nowrap; font: 1.2rem var(--font-heading); }
+.larva-card hgroup { flex: 1; display: flex; flex-flow: row wrap; align-items: baseline; gap: 0 0.5rem; margin: 0; white-space: nowrap; line-height: 1; }
+.larva-card h2 { margin: 0 auto 0 0; font: 1.2rem/1 var(--font-heading); }
+.larva-card .parent { font-size: inherit; }
+.larva-card .feed { flex: none; border: 1px solid var(--amber); border-radius: 1rem; color: var(--amber); touch-action: manipulation; }
 .larva-card p { margin: 0; }
 .habit, .parent, .larva-card dt { color: var(--faint-ink); }
 .larva-card .doing { margin-block: 0.4rem; font: italic 1rem var(--font-heading); color: var(--lamp); }

@@ -68,8 +68,20 @@ pub view Card(seen: Portrait) {
     style.height="{box.height}px"
   >
     <header>
-      <h2>{seen.title()}</h2>
-      if seen.worm.parent is some(parent) { <p class="parent">"Child of {parent + 1}"</p> }
+      <hgroup>
+        <h2>{seen.title()}</h2>
+        if seen.worm.parent is some(parent) { <p class="parent">"Child of {parent + 1}"</p> }
+      </hgroup>
+      if stage == :larva {
+        <button
+          class="feed small"
+          data-tip="Send it a midge"
+          data-tip-keys="F"
+          on.click={viewer.feed_watched()}
+        >
+          "Feed"
+        </button>
+      }
       <button class="ghost icon small" aria-label="Stop watching" on.click={viewer.stop_watching()}>
         <Icon name={icons.x}/>
       </button>

@@ -3,8 +3,8 @@ import shading { Vec2, vec2 }
 import test_tabs { BoundingBox, BrowserTab, css, wait }
 import ./camera { Camera }
 import ./tabs {
-  feast, figures, hold, hold_in_cave, open_cave, open_window, pause_after, point_in_cave, twin,
-  watched_in,
+  feast, figure, figures, hold, hold_in_cave, numbers_in, open_cave, open_window, pause_after,
+  point_in_cave, twin, watched_in,
 }
 import ./world { World }
 
@@ -13,8 +13,8 @@ with test_tabs
 // A tab that's paused as soon as it opens, with twins of its world and its view.
 type Visit { tab: BrowserTab, world: World, lens: Camera, width: Int, height: Int }
 
-fn Visit.new(width: Int, height: Int, cave: Int = 7) -> Visit {
-  tab = open_window(cave, width, height)
+fn Visit.new(width: Int, height: Int, cave: Int = 7, has_touch_screen: Bool = false) -> Visit {
+  tab = open_window(cave, width, height, has_touch_screen: has_touch_screen)
   tab.press("p")
   var lens = Camera()
   lens.resize(F32(width) / F32(height))
@@ -257,11 +257,6 @@ test "the card shows what came in, against the reserve and what went out" {
   }
 }
 
-fn numbers_in(tab: BrowserTab, column: Str) -> List<Int> {
-  tab.texts(css("[aria-label='{column}'] b"))
-    .map(shown => shown.replace(",", "").to_int() else panic("{shown} is no number"))
-}
-
 test "a larva that ate more than it had room for shows its growth and spill, which add up" {
   set_time_limit(10m)
   visit = Visit(667, 375)
@@ -372,4 +367,35 @@ test "on a phone, the card follows a pupa until it has laid, off its ring and wi
   went_to = numbers_in(visit.tab, "Energy kept or gone")
   expect visit.tab.has_text(css("aside"), "{parent.body.spent.passed_on.with_commas()} passed on")
   expect went_to[..7].sum() == went_to[7] == numbers_in(visit.tab, "Energy that came in")[2]
+}
+
+test "on a phone, each hatchling's card shows its buttons and sums, and a tap on Feed is one midge" {
+  set_time_limit(20m)
+  (width, height) = each((375, 667), (667, 375))
+  var visit = Visit(width, height, has_touch_screen: true)
+  feast(visit.tab, edit visit.world, copy visit.lens)
+  pause_after(visit.tab, edit visit.world, 66)
+  visit.tab.set_gpu_drawing(false)
+  hatchlings = visit.world.seen.filter(id => {
+    star = visit.world.stars[id]
+    id >= 420 and star.stage == :larva and visit.lens.shows(star.at)
+  })
+
+  expect hatchlings.size >= 5
+  var unseen = Set.of(hatchlings.map(id => Int(id)))
+  while not unseen.is_empty() {
+    visit.tab.press("n")
+    if not unseen.swap_remove(watched_in(visit.tab) else panic("no card is open")) { continue }
+
+    card = visit.check_card()
+    visit.check_sums_and_figures()
+    parts = visit.tab.bounding_boxes(css("aside :is(h2, .parent, button)"))
+    expect parts.size == 4 and parts.all(part => contains(card, part))
+  }
+
+  // The twin says how many the river adds meanwhile.
+  visit.tab.tap("Feed")
+  wait(100ms)
+  for _ in 0..6 { visit.world.step() }
+  expect figure(visit.tab, 2) == visit.world.swarm.midges.size + 1
 }

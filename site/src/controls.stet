@@ -9,13 +9,15 @@ import ./census { Census }
 import ./guide { Guide }
 import ./viewer
 
-// `blow` and `watch_next` have no buttons, since they stand in for a drag and a hold.
+// `blow` and `watch_next` have no buttons, since they stand in for a drag and a hold. The button
+// for `feed` is on the card.
 pub table Action | label: Str                       | short_label: Str | key: Str {
   release        | "Release midges"                 | "Midges"         | "m"
   draft          | "Send a draft"                   | "Draft"          | "d"
   blow           | "Blow on the middle of the view" | "Blow"           | "b"
   visit          | "Watch a larva"                  | "Watch"          | "w"
   watch_next     | "Watch the next larva in view"   | "Next"           | "n"
+  feed           | "Feed the watched larva"         | "Feed"           | "f"
   chart          | "Star chart"                     | "Chart"          | "c"
   pull_back      | "Zoom out"                       | "Zoom out"       | "0"
   hurry          | "Hurry time"                     | "Hurry"          | "h"
@@ -36,6 +38,7 @@ fn perform(action: Action) {
     :blow => viewer.blow_in_view()
     :visit => viewer.wish_for(:visit_any)
     :watch_next => viewer.wish_for(:watch_next)
+    :feed => viewer.feed_watched()
     :chart => viewer.toggle_chart()
     :pull_back => viewer.pull_back()
     :hurry => viewer.toggle_pace(:hurried)

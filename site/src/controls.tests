@@ -33,7 +33,7 @@ test "each key moves the view in the same way, whichever button has the focus" {
   buttons =
     Action.all.filter(action => tab.is_visible(action.label)).map(action => "{action.label}")
   expect buttons.size == 7
-  for button in buttons + ["Stop watching"] {
+  for button in buttons + ["Feed", "Stop watching"] {
     tab.focus(button)
     expect tour(tab) == views
   }

@@ -15,7 +15,7 @@ pub view Guide(on.close, children: view()) {
       "What its reserve has no room for becomes growth. A fully grown larva hangs as a pupa for 20 seconds, flies as a pale adult for 10, lays three eggs and dies. The eggs share all that it had, and hatch after 15 seconds. So stars multiply where they're fed, up to the 700 that the cave holds, and a draft can carry an adult off to sow bare rock."
     </p>
     <p>
-      "Tap to feed a dark patch, and drag to tangle a greedy one. Press on any glowworm and hold still for half a second to read its accounts. Scroll, pinch or press + and − to zoom, and move around with the arrow keys, two fingers, or a drag with Shift."
+      "Tap to feed a dark patch, and drag to tangle a greedy one. Press on any glowworm and hold still for half a second to read its accounts. To save or raise one larva, press Feed on its card: that sends it a midge of its own, though a neighbor's line can still catch it on the way. Scroll, pinch or press + and − to zoom, and move around with the arrow keys, two fingers, or a drag with Shift."
     </p>
     children()
     <footer><button class="primary" on.click={on.close()}>"Back to the cave"</button></footer>

@@ -131,6 +131,12 @@ pub fn watched_in(tab: BrowserTab) -> Int? {
   heading.cut(' ').1?.to_int().map(number => number - 1)
 }
 
+// The figures in one of the card's two sums, which end with its total.
+pub fn numbers_in(tab: BrowserTab, column: Str) -> List<Int> {
+  tab.texts(css("[aria-label='{column}'] b"))
+    .map(shown => shown.replace(",", "").to_int() else panic("{shown} is no number"))
+}
+
 // Where the first constellation's name is, which tells one colony or one view from another.
 pub fn eel_in(tab: BrowserTab) -> BoundingBox {
   tab.bounding_box(css(".names li", text: "The Eel"))

@@ -14,6 +14,7 @@ const breath_speed: F32 = 400
 // The world belongs to the task that runs it, so the viewer's wishes wait here for the next frame.
 pub type Wish =
   | release(at: Vec2)
+  | feed(id: Size)
   | puff(at: Vec2, velocity: Vec2)
   | draft
   | watch(id: Size)
@@ -52,6 +53,11 @@ pub fn wish_for(wish: Wish) { @wishes.push(wish) }
 
 // Releases midges low in the middle of whatever is in view.
 pub fn release_in_view() { wish_for(:release(@lens.place_at(vec2(0.5, 0.66)))) }
+
+// The wish names the glowworm, since its card may have closed by the next frame.
+pub fn feed_watched() {
+  if @watched?.id is some(id) { wish_for(:feed(id)) }
+}
 
 // Blows through the middle of whatever is in view, from each side in turn.
 pub fn blow_in_view() {
@@ -116,6 +122,7 @@ pub fn advance(edit world: World, elapsed_ms: F64, aspect: F32) {
 fn grant(edit world: World, wish: Wish) {
   match wish {
     :release(at) => release(edit world, at)
+    :feed(id) => feed(edit world, id)
     :puff(at, velocity) => {
       world.puff(at, velocity)
       note_draft()
@@ -158,6 +165,16 @@ fn watch(world: World, id: Size) {
 fn release(edit world: World, at: Vec2) {
   if not world.release_midges(at) { note_full_air() }
   @has_released = true
+  resume()
+}
+
+fn feed(edit world: World, id: Size) {
+  match world.feed(id) {
+    :released => {}
+    :air_is_full => note_full_air()
+    :not_a_larva => return
+  }
+
   resume()
 }
 

@@ -1,5 +1,5 @@
 import test_tabs { BrowserTab, css, role, wait }
-import ./tabs { figure, open_window }
+import ./tabs { figure, is_paused, open_window }
 
 with test_tabs
 
@@ -61,4 +61,19 @@ test "a handful that just fits isn't announced, and nor is a hatch that finds no
   tap_river(tab)
   wait(17ms)
   expect says_air_is_full(tab)
+}
+
+test "Feed adds the 700th midge and says nothing, but then says that the air is full" {
+  set_time_limit(10m)
+  tab = cave_with(699)
+  for key in ["p", "n"] { tab.press(key) }
+  expect figure(tab, 2) == 699
+  tab.click("Feed")
+  wait(17ms)
+  expect figure(tab, 2) == 700 and not says_air_is_full(tab)
+
+  tab.press("p")
+  tab.click("Feed")
+  wait(17ms)
+  expect figure(tab, 2) == 700 and says_air_is_full(tab) and not is_paused(tab)
 }
