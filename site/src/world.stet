@@ -237,6 +237,22 @@ pub type FeedOutcome = released | air_is_full | not_a_larva
 
 // Releases one midge that's meant for a larva.
 pub fn World.feed(edit self, id: Size) -> ignorable FeedOutcome {
+  spec is_larva = (old @colony.worms)[id].stage == :larva
+  spec flying = old @swarm.midges.size
+
+  claim (result == :released) == (is_larva and flying < 700)
+  claim (result == :air_is_full) == (is_larva and flying == 700)
+  claim if result == :released {
+    @swarm.midges.size == flying + 1
+      and @swarm.midges[flying].meant_for == id
+      and identical(@swarm.midges[..flying], old @swarm.midges[..])
+  } else {
+    identical(self, old self)
+  }
+
+  // No glowworm gains anything until a line is touched.
+  claim identical(@colony.worms, old @colony.worms)
+
   if @colony.worms[id].stage != :larva { return :not_a_larva }
   if @swarm.midges.size == swarm.most_midges { return :air_is_full }
 
