@@ -31,9 +31,9 @@ Each visit finds a new colony. An address such as `/?cave=7` always starts from 
 
 - **A press releases one midge,** meant for the watched larva. It starts inside the cave, 20 to 35 from the nearest of that larva's lines.
 - **It heeds no lamp,** and flies to those lines, however they sway, shorten or move. In still air it gets there in half a second to two seconds, whether the larva is lit or dark.
-- **It's a midge like any other:** it's drawn and counted, drafts push it, it lives as long, and it makes a meal of 260 for the owner of the first thread that it touches. So it looks for a way between the neighbors' lines, but can't pass through one.
+- **It's a midge like any other:** it's drawn and counted, drafts push it, it lives as long, and it makes a meal of 260 for the owner of the first thread that it touches. So it looks for a way between the neighbors' lines, but can't pass through one. Where one closes the way, that neighbor gets the meal: about one press in a hundred in still air, one in fifteen while knots are left from a strong draft, and far more in a draft itself, even one of the cave's own.
 - **It keeps to its larva** when the card is closed or another is watched. If that larva pupates or starves first, it flies on as an ordinary midge.
-- **Only a living larva's card has the button.** Otherwise `F` does nothing. On a phone, the button and the sums show without scrolling.
+- **Only a living larva's card has the button.** Otherwise `F` does nothing. On a phone of 375 by 667, either way up, the button and the sums show without scrolling.
 - **Feeding ends a pause,** and leaves the hint as it was. With 700 midges in the air it releases nothing, and the page says that the air is full.
 - **A cave in which Feed is never used** runs exactly as it would without it.
 
@@ -49,6 +49,7 @@ These are proved. As with any claim, that says nothing of a call that panics.
 - **An empty larva is dark,** and can't spin or move. After each second of its life, a larva is lit exactly if it has some energy left. That the picture follows its lamp is only tested.
 - **A midge feeds only the living larva whose thread it touches first.** Given the touches of a step, the earliest on a living larva's line wins. Its owner gets the whole meal, up to a full reserve and then full growth, and no other glowworm changes at all. Touches are never looked for in a stale index of the threads. The search itself is only tested, and so is that each midge's touches are all handed in.
 - **Every midge is accounted for.** The number that have hatched is the number in the air, plus those that got away, plus all the meals of the living and the dead. The midges that the world moves are exactly those that are counted as in the air, and are never more than 700. A midge that has been eaten or has got away can't be caught.
+- **Feeding a living larva adds exactly one midge,** meant for that larva, unless 700 are flying. Then, or for any other glowworm, the world doesn't change at all, and the answer says why. The press itself changes no glowworm and no other midge. Each time that a midge moves, it stays meant for its larva exactly if that's still a living larva, and never comes to be meant for another. Where it starts, how it flies, and that the button and `F` feed the watched larva once, are only tested.
 - **A larva judges a spot by its own catches.** Only its own catches and its own seconds change its memory, and unless it pupates or starves, what it does with a second depends on nothing but itself and chance. A catch ends any journey, and the larva then stays put for as long as its patience lasts. It only sets out for somewhere within 70 of where it is, or within 20 of its last catch, and fishes for at least 20 seconds where it stops. That it does set out, and does go back, is only tested.
 - **A knot that comes undone costs both owners silk,** and nothing else. In their accounts, the caught line is cut to its stub of 3 beads, the holder loses at least half, or all but its stub, and a line that's in no knot loses nothing. When knots are held, one whose larva has pupated or died comes undone. That knots form and otherwise end, that they cost their own lines no more than this, and that the threads follow the accounts, is only tested.
 - **The card keeps off its glowworm's ring, and moves only when it has to.** Given the room above the title and buttons, and the square around the ring, the card is wholly in the one and clear of the other. A full-sized card stays put for as long as that holds. When it has to move, it goes where the most of it shows, and one that was cramped may grow back where it is. That the page measures those two rightly in each frame, as the glowworm crawls or flies, the view moves or the window changes, is only tested.
@@ -57,15 +58,17 @@ The types also keep each larva, pupa and egg on the roof and each line from 3 to
 
 These are only tested:
 
-- A midge can't cross a thread without touching it, even if it's the thread that moves or turns. In three caves, one of them five minutes old, for 30 seconds of drafts and knots, every midge is compared with a slow model that tries every thread: none slips through, even just after its release, tangled lines catch, and the first thread's owner is fed.
+- A midge can't cross a thread without touching it, even if it's the thread that moves or turns. In three caves, one of them five minutes old, for 30 seconds of drafts and knots, every midge is compared with a slow model that tries every thread: none slips through, even just after its release, tangled lines catch, and the first thread's owner is fed. In a fourth, so are midges that are meant for one larva.
 - A well-fed larva shines brighter. A hungry *beacon* turns up its lamp, a hungry *weaver* spins longer lines, and a larva that runs out of patience creeps away, which a *rover* does soonest. One that has strayed from its last catch heads back there one time in three.
 - Midges are drawn by a cluster's combined glow, pupae included, and not by dark larvae or adults. In a whole cave, a cluster at its brightest catches over twice what it does at its dimmest, and over a quarter of those catches are thefts. More hatch when the colony is bright.
 - A handful starts inside the cave, spread over the 70 around the tap, or around the nearest place to it that's in the cave. In the darkest patches of twenty caves it relights at least half of the dark larvae, and at least three wherever eight were dark, and no larva eats more than eight midges in five seconds.
+- For every larva of a cave, even in a storm, a fed midge starts inside the cave and 20 to 35 from the nearest line. At three moments of still air in cave 7, at least 49 larvae in 50 get theirs, each in half a second to two seconds, and at two moments every dark larva does. Five in a second are on time too, and lamps make no difference. Among knots, a few take longer.
+- Left alone for ten minutes, cave 7 has the same counts, meals, reserves and thefts as it had before there was Feed.
 - Each thread hangs from its own larva, and comes to the length that its beads make it. A catch uses up the line that made it. Drafts knot neighbors' lines together, and what's cut from a knot falls at once and catches nothing more. So do the lines of a larva that pupates or dies, and a hatchling gets three new ones.
 - In the middle of the roof, a draft that's sent as an adult takes off carries it 200 to 300 downwind, and one that's blown against a wall or over the river still lays on the roof. The adult is seen to fly all the way to where it lays.
 - Left alone, each of the seven colonies that are tried keeps over 315 larvae shining for five minutes, and two of them keep over 280 for half an hour. Caves 1, 2 and 3 have 300 shining at every minute of ten, while at least 80 pupate and 60 starve in each, and cave 7 has for half an hour. In a colony that's wholly dark, stray midges relight over a quarter, and those that get none die. The world goes on when all have died.
 - A sparse patch of cave 7 that's fed for five minutes has at least twice the larvae that it would have had.
-- On a phone, either way up, the card follows a pupa until it has laid, with its sums and all of the cave's figures in sight. A starved larva's card is the same two minutes later.
+- On a phone, either way up, the card follows a pupa until it has laid, with its sums and all of the cave's figures in sight. A starved larva's card is the same two minutes later. At 375 by 667 and 667 by 375, a hatchling's card shows its parent, both buttons and its sums.
 - Only a tap or a drag of one finger or the main button stirs the cave, and waving in one place doesn't change the wind in another. The keys reach the farthest larvae, and work whichever button has the focus.
 - The picture shows lamps, bodies, cases, gnats, pearls, lines, midges, catches, tangles, falling silk, spray, ripples, reflections and the chart where the world has them, and the page's figures agree with the world's. Those tests run on Chromium's software GPU, so the frame rate on a real one hasn't been measured.
 
@@ -95,6 +98,13 @@ Where the life cycle was silent:
 - With no glowworm alive, Watch and `N` do nothing.
 - The accounts of the dead are kept until the page is closed. They aren't moved or drawn, so they don't slow the world.
 
+Where feeding was silent:
+
+- A neighbor that catches a fed midge near its larva has stolen it, and both cards say so.
+- A fed midge doesn't flutter. As for an adult, the cave's own mild drafts push it, but its slow breathing counts as still air. If it's blown away, it flies back.
+- It starts where the way looks clearest, which in a crowd is often above the larva.
+- Feed ends a pause even when the air is full, as a tap does.
+
 ## The code
 
 It's all in site/src.
@@ -102,9 +112,10 @@ It's all in site/src.
 | Files | What they have |
 |-|-|
 | roof, larva, instinct, glowworm, colony | The rules, in whole numbers, with their claims. Other files can change a glowworm only through these. glowworm.stet has the life cycle. |
-| world, founding, stars, flight, thread, silk, contact, midge, swarm, air, tangles, ripples | What moves, sixty steps a second, on the CPU. Start with world.stet. |
+| world, founding, stars, flight, thread, silk, contact, midge, approach, swarm, air, tangles, ripples | What moves, sixty steps a second, on the CPU. Start with world.stet. |
 | crossings.tests, catches.tests | The slow model of touches, and the whole world checked against it. |
 | generations.tests, stages.tests | The life cycle in whole caves, and on the page. |
+| feeding.tests, feed_button.tests | Feeding one larva in whole caves, and on the page. |
 | paint/ | The shaders. painter.stet has the passes. There are no images or meshes. |
 | app, viewer, pointer, camera, controls, card, ledger, placement, guide, census, portrait, chart | The page, and what it tells the viewer. |
 
