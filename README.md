@@ -39,22 +39,28 @@ Each visit finds a new colony. An address such as `/?cave=7` always starts from 
 
 ## The rules
 
-These are proved. As with any claim, that says nothing of a call that panics.
+These are proved, apart from the parts that say otherwise. They share three limits:
+
+- Most are about the cave's accounts: its whole numbers of energy, beads, places and midges. That the picture and the threads follow the accounts, and that the page takes 60 steps a second, is only tested.
+- That a tap, a button or a key does the right thing, and only that, is only tested too.
+- They don't rule out a crash. Some indexes and sums are only checked as the program runs.
+
+The proved rules:
 
 - **No energy appears or vanishes.** What a glowworm began with, plus 260 for each midge that it has eaten, is exactly its reserve and its growth, plus what it has spent on light, silk and crawling, plus what it spilled, lost or passed on. Across generations, what the founders began with, plus 260 for every meal, is exactly what the living hold, plus all that the living and the dead have spent, spilled or lost.
-- **Every glowworm is accounted for.** 420, plus three eggs for each adult that has laid, is the living plus the dead. The living are never more than 700, even with each pupa or adult counted as three. Eggs take the next three numbers, and the dead keep theirs and never change again.
-- **Each stage lasts and costs just what the life cycle says.** A grown larva pupates exactly when there's room, and a larva starves exactly at its 60th dark second. An adult settles at the place on the roof that's nearest to its goal plus its drift, where the goal is within 100 of where it hung and the drift is at most 300. Its eggs are within 40 of there, with the shares above, and spend and remember nothing until they hatch. That drafts make the drift, and that goals and natures are left to chance, is only tested.
-- **Everything is paid for from the reserve.** In each second, a larva's falls by exactly the lamp's brightness, plus 3 for each bead that a line has gained, plus the distance moved, across or down, whichever is more. A larva can't spin or crawl with energy that it doesn't have, and gets nothing back for silk that it loses. Its growth pays for none of it.
-- **Each glowworm lives one second in every 60 steps of the world.** An egg keeps its parent's beat, and takes up its own when it hatches, so a hatchling's first second may be short, as a founder's is. In between it spends nothing, gains no silk and keeps its spot and its stage. That the page takes 60 steps a second is only tested.
-- **An empty larva is dark,** and can't spin or move. After each second of its life, a larva is lit exactly if it has some energy left. That the picture follows its lamp is only tested.
-- **A midge feeds only the living larva whose thread it touches first.** Given the touches of a step, the earliest on a living larva's line wins. Its owner gets the whole meal, up to a full reserve and then full growth, and no other glowworm changes at all. Touches are never looked for in a stale index of the threads. The search itself is only tested, and so is that each midge's touches are all handed in.
-- **Every midge is accounted for.** The number that have hatched is the number in the air, plus those that got away, plus all the meals of the living and the dead. The midges that the world moves are exactly those that are counted as in the air, and are never more than 700. A midge that has been eaten or has got away can't be caught.
-- **Feeding a living larva adds exactly one midge,** meant for that larva, unless 700 are flying. Then, or for any other glowworm, the world doesn't change at all, and the answer says why. The press itself changes no glowworm and no other midge. Each time that a midge moves, it stays meant for its larva exactly if that's still a living larva, and never comes to be meant for another. Where it starts, how it flies, and that the button and `F` feed the watched larva once, are only tested.
-- **A larva judges a spot by its own catches.** Only its own catches and its own seconds change its memory, and unless it pupates or starves, what it does with a second depends on nothing but itself and chance. A catch ends any journey, and the larva then stays put for as long as its patience lasts. It only sets out for somewhere within 70 of where it is, or within 20 of its last catch, and fishes for at least 20 seconds where it stops. That it does set out, and does go back, is only tested.
-- **A knot that comes undone costs both owners silk,** and nothing else. In their accounts, the caught line is cut to its stub of 3 beads, the holder loses at least half, or all but its stub, and a line that's in no knot loses nothing. When knots are held, one whose larva has pupated or died comes undone. That knots form and otherwise end, that they cost their own lines no more than this, and that the threads follow the accounts, is only tested.
-- **The card keeps off its glowworm's ring, and moves only when it has to.** Given the room above the title and buttons, and the square around the ring, the card is wholly in the one and clear of the other. A full-sized card stays put for as long as that holds. When it has to move, it goes where the most of it shows, and one that was cramped may grow back where it is. That the page measures those two rightly in each frame, as the glowworm crawls or flies, the view moves or the window changes, is only tested.
-
-The types also keep each larva, pupa and egg on the roof and each line from 3 to 26 beads long, so even a dark larva has something to fish with. Indexes and overflow aren't all proved safe, and those that aren't are checked at run time.
+- **Every glowworm is accounted for.** The 420 founders, plus three eggs for each adult that has laid, are the living plus the dead. The living are never more than 700, even with each pupa or adult counted as three. Eggs take the next three numbers, and the dead keep theirs and never change again.
+- **Each stage lasts and costs just what the life cycle says.** A larva starves at its 60th dark second. Otherwise, a grown one pupates at its first second with room. Eggs get the shares above, and spend and remember nothing until they hatch.
+- **An adult lays near where it hung.** It makes for a place within 100, is carried at most 300 from there, and settles at the nearest place on the roof. Its eggs are within 40 of that. That it's drafts that carry it, and that chance picks the place and the eggs' natures, is only tested.
+- **Everything is paid for from the reserve.** Each second costs a larva exactly its lamp's brightness, plus 3 for each bead that it spins, plus the distance that it moves, across or down, whichever is more. It can't spend energy that it doesn't have, and gets nothing back for silk that it loses. Its growth pays for none of it.
+- **Each glowworm lives one second in every 60 steps of the world.** In between it spends nothing, gains no silk and keeps its spot and its stage. Only a larva's very first second may be shorter.
+- **An empty larva is dark,** and can't spin or move. After each second of its life, a larva is lit exactly if it has some energy left.
+- **A midge feeds only the living larva whose thread it touches first.** Of the touches that were found, the earliest on a living larva's line wins. That larva gets the whole meal, up to a full reserve and then full growth, and no other glowworm changes. Finding the touches, and when each happened, is only tested.
+- **Every midge is accounted for.** Each one that has hatched or been released is in the air, has got away, or has been exactly one meal. No more than 700 are in the air. One that has been eaten or has got away can't be caught.
+- **Feeding a living larva adds exactly one midge,** meant for that larva, and changes no glowworm and no other midge. With 700 flying, or for any other glowworm, it changes nothing in the cave. The midge's steering keeps to that larva until it pupates or starves, and never switches to another. Where the midge starts and how it flies are only tested, and it doesn't always get there.
+- **A larva judges a spot by its own catches.** No other larva's catch changes its memory. Until it pupates or starves, what it does depends only on itself and chance. A catch ends any journey, and it then stays put for as long as its patience lasts. It only sets out for somewhere within 70 of where it is, or within 20 of its last catch, across and down. It fishes for at least 20 seconds where it stops. That it ever sets out, or goes back, is only tested.
+- **A knot that comes undone costs both owners silk,** and nothing else. The line whose tip was stuck is cut to its stub of 3 beads. The other loses at least half, or all but its stub, and lines outside the knots lose nothing. Each time that the knots are checked, any whose larva has pupated or died comes undone. That they're checked in every step, how they form and otherwise end, and that the other line loses no more than half, are only tested.
+- **The card keeps off its glowworm's ring, and moves only when it has to.** It stays above the title and buttons, and shrinks if that's the only way to keep clear. A full-sized card stays put until it's in the way or no longer fits, and then goes where the most of it shows. One that has shrunk may grow back where it is. Measuring the ring and the window, and that the card is still large enough to read, are only tested.
+- **Each larva, pupa and egg is on the roof,** and each line is from 3 to 26 beads long, so even a dark larva has something to fish with. Wherever that isn't proved, it's checked as the program runs.
 
 These are only tested:
 
@@ -77,8 +83,8 @@ The owner has decided these. Except where a proof is named, the first six are on
 - **A tap always releases midges,** even right on a lamp.
 - **A hold reads a larva.** A press that stays still for half a second, by mouse or finger and at any pace, watches the nearest living glowworm within 20 pixels, at any stage, without waiting for the lift. It releases nothing, and doesn't end a pause. If none is that near, the lift releases midges as a tap does. A press that has become a drag or a pinch is never a hold. The hint names the hold until a larva has been watched.
 - **One press does one thing:** it releases midges, watches a larva, blows, or moves the view. Whichever it does first, it does no other until every finger has lifted.
-- **No more than 700 midges fly.** When that cuts a release short, wholly or partly, the page says "The air is full of midges." until two seconds after the last such release, even with a card open, and marks it as a status for screen readers. The river's own hatching never brings it up. That a release reports being cut short exactly when it was is proved.
-- **The card's figures add up exactly.** It shows what a glowworm began with and the energy of its meals, against its reserve and growth, what it has spent and spilled, and once it's dead, what it lost or passed on. That the two columns have the same total is proved.
+- **No more than 700 midges fly.** When that cuts a release short, wholly or partly, the page says "The air is full of midges." until two seconds after the last such release, even with a card open, and marks it as a status for screen readers. The river's own hatching never brings it up. It's proved that a handful is 24 midges, or as many as fit, and that the cave knows when some didn't. Showing the notice is only tested.
+- **The card's figures add up exactly.** It shows what a glowworm began with and the energy of its meals, against its reserve and growth, what it has spent and spilled, and once it's dead, what it lost or passed on. It's proved that the two columns have the same total. Showing them is only tested.
 - **A quiet mark shows each side,** left or right, beyond which there are living glowworms out of view. The marks take no taps.
 - **A line that's being hauled in still catches.**
 - **Hardly any midges need get away.** Fewer than one in ten thousand does.
