@@ -3,8 +3,8 @@ import shading { Vec2, vec2 }
 import test_tabs { BoundingBox, BrowserTab, css, wait }
 import ./camera { Camera }
 import ./tabs {
-  feast, figure, figures, hold, hold_in_cave, numbers_in, open_cave, open_window, pause_after,
-  point_in_cave, twin, watched_in,
+  contains, feast, figure, figures, hold, hold_in_cave, numbers_in, open_cave, open_paused,
+  pause_after, point_in_cave, twin, watched_in,
 }
 import ./world { World }
 
@@ -14,8 +14,7 @@ with test_tabs
 type Visit { tab: BrowserTab, world: World, lens: Camera, width: Int, height: Int }
 
 fn Visit.new(width: Int, height: Int, cave: Int = 7, has_touch_screen: Bool = false) -> Visit {
-  tab = open_window(cave, width, height, has_touch_screen: has_touch_screen)
-  tab.press("p")
+  tab = open_paused(cave, width, height, has_touch_screen: has_touch_screen)
   var lens = Camera()
   lens.resize(F32(width) / F32(height))
   Visit { tab, world: twin(cave), lens, width, height }
@@ -119,13 +118,6 @@ test "the card leaves the leftmost larva in sight, which Watch can't bring to th
     expect visit.lens.shows(visit.world.stars[339].at)
     _ = visit.check_card()
   }
-}
-
-fn contains(outer: BoundingBox, inner: BoundingBox) -> Bool {
-  outer.x <= inner.x
-    and outer.y <= inner.y
-    and outer.x + outer.width >= inner.x + inner.width
-    and outer.y + outer.height >= inner.y + inner.height
 }
 
 const windows = [

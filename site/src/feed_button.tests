@@ -1,19 +1,12 @@
 // Feeding one larva, on the page. The page numbers glowworms from 1, and these ids are from 0.
 import test_tabs { BrowserTab, css, wait }
 import ./tabs {
-  figure, hints, hold_in_cave, is_amber_near, is_paused, numbers_in, open_window, pause_after, skip,
+  figure, hints, hold_in_cave, is_amber_near, is_paused, numbers_in, open_paused, pause_after, skip,
   twin, watched_in,
 }
 import ./world { World }
 
 with test_tabs
-
-// Cave 7, paused as soon as it opens.
-fn open_paused() -> BrowserTab {
-  tab = open_window(7, 880, 500)
-  tab.press("p")
-  tab
-}
 
 fn watch(tab: BrowserTab, world: World, id: Int) {
   tab.set_gpu_drawing(false)
@@ -34,7 +27,7 @@ fn pass(tab: BrowserTab, edit world: World, seconds: Int) {
 
 test "Feed ends a pause and sends larva 242 one midge, which is drawn, and is then in its sums" {
   set_time_limit(10m)
-  tab = open_paused()
+  tab = open_paused(7, 880, 500)
   var world = twin(7)
   watch(tab, world, 241)
   expect tab.texts(css("aside h2")) == ["Larva 242"]
@@ -70,7 +63,7 @@ test "Feed ends a pause and sends larva 242 one midge, which is drawn, and is th
 
 test "five presses of F all reach larva 242, whatever is watched after the last, and keep the hint" {
   set_time_limit(10m)
-  tab = open_paused()
+  tab = open_paused(7, 880, 500)
   watch(tab, twin(7), 241)
   for press in 0..5 {
     if press > 0 { wait(1s) }
@@ -90,7 +83,7 @@ test "five presses of F all reach larva 242, whatever is watched after the last,
 test "larva 373 is saved by a midge at 215 seconds, but starves with one on its way at 218" {
   set_time_limit(20m)
   (fed_at, is_saved) = each((215, true), (218, false))
-  tab = open_paused()
+  tab = open_paused(7, 880, 500)
   var world = twin(7)
   pass(tab, edit world, fed_at)
   watch(tab, world, 372)
@@ -114,7 +107,7 @@ fn check_cannot_feed(tab: BrowserTab) {
 
 test "only a living larva's card has the button, and otherwise F does nothing" {
   set_time_limit(20m)
-  tab = open_paused()
+  tab = open_paused(7, 880, 500)
   var world = twin(7)
   check_cannot_feed(tab)
 

@@ -30,6 +30,38 @@ pub fn open_window(
   tab
 }
 
+// A cave that's paused as soon as it opens.
+pub fn open_paused(
+  cave: Int,
+  width: Int,
+  height: Int,
+  has_touch_screen: Bool = false,
+) -> BrowserTab {
+  tab = open_window(cave, width, height, has_touch_screen: has_touch_screen)
+  tab.press("p")
+  tab
+}
+
+// Presses a pixel of the window for this long, whatever is there.
+pub fn press_pixel(tab: BrowserTab, x: F64, y: F64, is_finger: Bool, time: Duration = 0s) {
+  if is_finger {
+    tab.finger_down(css("body"), x, y)
+  } else {
+    tab.point_at(css("body"), x, y)
+    tab.pointer_down()
+  }
+
+  wait(time)
+  if is_finger { tab.finger_up() } else { tab.pointer_up() }
+}
+
+pub fn contains(outer: BoundingBox, inner: BoundingBox) -> Bool {
+  outer.x <= inner.x
+    and outer.y <= inner.y
+    and outer.x + outer.width >= inner.x + inner.width
+    and outer.y + outer.height >= inner.y + inner.height
+}
+
 pub fn color_in_cave(tab: BrowserTab, at: Vec2) -> TestColor {
   tab.color_at(css("canvas"), F64(at.x) * pixels_per_unit, F64(at.y) * pixels_per_unit)
 }

@@ -1,0 +1,62 @@
+// The bar's buttons stay where they are.
+import test_tabs { BoundingBox, BrowserTab, css, wait }
+import ./tabs { contains, figure, is_paused, open_paused, press_pixel, watched_in }
+
+with test_tabs
+
+fn buttons_in(tab: BrowserTab) -> List<BoundingBox> { tab.bounding_boxes(css(".tools button")) }
+
+// Taps one pixel twice, a second apart. It's this far from the left edge of a button.
+fn tap_twice(tab: BrowserTab, button: BoundingBox, across: F64, is_finger: Bool) {
+  for _ in 0..2 {
+    press_pixel(tab, button.x + across, button.y + button.height / 2.0, is_finger)
+    wait(1s)
+  }
+}
+
+fn is_unstirred(tab: BrowserTab) -> Bool {
+  is_paused(tab) and figure(tab, 2) == 50 and figure(tab, 3) == 0
+}
+
+test "a second tap on Watch at (148, 629) shows another larva, and sends no draft" {
+  set_time_limit(10m)
+  tab = open_paused(7, 375, 667, has_touch_screen: true)
+  var seen = Set<Int>()
+  for _ in 0..2 {
+    press_pixel(tab, 148.0, 629.0, true)
+    wait(1s)
+    expect is_unstirred(tab)
+    seen.add(watched_in(tab) else panic("no card is open"))
+  }
+
+  expect seen.size == 2
+}
+
+test "two taps at either edge of Watch only watch, and two on Zoom out only zoom out" {
+  set_time_limit(20m)
+  (width, height, is_finger) =
+    each((375, 667, true), (320, 568, true), (390, 844, true), (667, 375, true), (1200, 720, false))
+  tab = open_paused(7, width, height, has_touch_screen: is_finger)
+  tab.set_frame_rate(15)
+
+  // The chart's names are at the same heights in the widest view, whichever side of the cave it's
+  // on.
+  tab.press("c")
+  wait(100ms)
+  (buttons, widest) = (buttons_in(tab), tab.bounding_boxes(css(".names li")))
+  window = BoundingBox { x: 0.0, y: 0.0, width: F64(width), height: F64(height) }
+  for is_left in [true, false] {
+    watch = tab.bounding_box("Watch a larva")
+    tap_twice(tab, watch, if is_left { 2.0 } else { watch.width - 2.0 }, is_finger)
+    wait(4s)
+    expect watched_in(tab) is not none and is_unstirred(tab)
+    expect buttons_in(tab) == buttons and contains(window, tab.bounding_box(css(".tools")))
+
+    zoom_out = tab.bounding_box("Zoom out")
+    tap_twice(tab, zoom_out, if is_left { 2.0 } else { zoom_out.width - 2.0 }, is_finger)
+    wait(1s)
+    expect is_unstirred(tab) and buttons_in(tab) == buttons
+    expect tab.bounding_boxes(css(".names li")).map(name => name.y) == widest.map(name => name.y)
+    tab.press("escape")
+  }
+}
