@@ -1,5 +1,7 @@
 // The bar's buttons stay where they are.
+import random
 import test_tabs { BoundingBox, BrowserTab, css, wait }
+import ./controls { Action }
 import ./tabs { contains, figure, is_paused, open_paused, press_pixel, watched_in }
 
 with test_tabs
@@ -58,5 +60,41 @@ test "two taps at either edge of Watch only watch, and two on Zoom out only zoom
     expect is_unstirred(tab) and buttons_in(tab) == buttons
     expect tab.bounding_boxes(css(".names li")).map(name => name.y) == widest.map(name => name.y)
     tab.press("escape")
+  }
+}
+
+// There's a window on each side of each width at which the styles change.
+const windows = [
+  (320, 568), (375, 667), (639, 320), (640, 360), (704, 480), (705, 480), (1184, 720), (1185, 720),
+]
+
+test "whatever the viewer does, and whatever the cave does, no button of the bar moves" {
+  set_time_limit(20m)
+  has_touch_screen = each(false, true)
+  tab = open_paused(7, 375, 667, has_touch_screen: has_touch_screen)
+  tab.set_frame_rate(15)
+  places = windows.map(((width, height)) => {
+    tab.resize(width, height)
+    buttons_in(tab)
+  })
+
+  var keys = Action.all.map(action => "{action.key}") + ["+", "-", "left", "escape", "m", "m", "m"]
+  var hand = random.new(if has_touch_screen { 1 } else { 2 })
+  for k, (width, height) in windows {
+    tab.resize(width, height)
+    hand.shuffle(edit keys)
+    for key in keys {
+      tab.press(key)
+      wait(70ms)
+      expect buttons_in(tab) == places[k]
+      if key == Action.explain.key { tab.press("escape") }
+    }
+  }
+
+  // The figures beside the bar have grown longer meanwhile.
+  expect figure(tab, 2) >= 100 and figure(tab, 3) >= 100
+  for k, (width, height) in windows {
+    tab.resize(width, height)
+    expect buttons_in(tab) == places[k]
   }
 }
