@@ -7,6 +7,7 @@ Four hundred and twenty glowworms hang sticky lines from a cave roof, and shine 
 - **Hold a glowworm** for half a second, or press Watch, to read its accounts.
 - **Feed,** on a larva's card, or `F`, sends one midge to that larva.
 - **Scroll or pinch** to look closer, or press `+` and `-`. The arrow keys, two fingers or a drag with Shift move the view.
+- **Zoom out** goes back to the widest view, and is dimmed while the view is there.
 - **Without a pointer,** `M` releases midges in the view, `B` blows through it, and `N` goes through its glowworms.
 - **Chart** names the constellations as they form, and **Hurry** runs time six times as fast. `?` lists the keys.
 
@@ -78,8 +79,9 @@ These are only tested:
 - Only a tap or a drag of one finger or the main button stirs the cave, and waving in one place doesn't change the wind in another. The keys reach the farthest larvae, and work whichever button has the focus.
 - The picture shows lamps, bodies, cases, gnats, pearls, lines, midges, catches, tangles, falling silk, spray, ripples, reflections and the chart where the world has them, and the page's figures agree with the world's. Those tests run on Chromium's software GPU, so the frame rate on a real one hasn't been measured.
 
-The owner has decided these. Except where a proof is named, the first six are only tested:
+The owner has decided these. Except where a proof is named, all but the last three are only tested:
 
+- **No button of the bar moves,** unless the window changes. So none ever comes or goes.
 - **A tap always releases midges,** even right on a lamp.
 - **A hold reads a larva.** A press that stays still for half a second, by mouse or finger and at any pace, watches the nearest living glowworm within 20 pixels, at any stage, without waiting for the lift. It releases nothing, and doesn't end a pause. If none is that near, the lift releases midges as a tap does. A press that has become a drag or a pinch is never a hold. The hint names the hold until a larva has been watched.
 - **One press does one thing:** it releases midges, watches a larva, blows, or moves the view. Whichever it does first, it does no other until every finger has lifted.

@@ -30,7 +30,8 @@ h1, h2 { font-weight: 400; letter-spacing: 0.01em; }
 .side-mark.left { left: 0; }
 .side-mark.right { right: 0; }
 
-main > footer { bottom: 0; display: flex; flex-wrap: wrap; align-items: end; justify-content: space-between; gap: 0.6rem 1rem; padding: 1rem 1.25rem; background: radial-gradient(32rem 100% at 0 100%, rgb(1 4 12 / 0.9) 45%, transparent); }
+/* The footer never wraps, so that longer figures can't move the buttons. */
+main > footer { bottom: 0; display: flex; align-items: end; justify-content: space-between; gap: 0.6rem 1rem; padding: 1rem 1.25rem; background: radial-gradient(32rem 100% at 0 100%, rgb(1 4 12 / 0.9) 45%, transparent); }
 h1 { margin: 0 0 0.2rem; font-size: 1.3rem; color: var(--ink); }
 
 /* The notice lies over the title, where the card never goes. */
@@ -49,7 +50,7 @@ main > footer hgroup { position: relative; }
 .moss { --dot: #7fd6a0; }
 .pearl { --dot: #f0d5e4; }
 
-.tools { display: flex; padding: 3px; border: 1px solid var(--edge); border-radius: 2rem; background: var(--glass); pointer-events: auto; }
+.tools { flex: none; display: flex; padding: 3px; border: 1px solid var(--edge); border-radius: 2rem; background: var(--glass); pointer-events: auto; }
 .tools button { border-radius: 2rem; color: var(--ink); font-size: 0.82rem; font-weight: 400; }
 .tools button[aria-pressed="true"] { color: #02101e; background: var(--lamp); text-shadow: none; }
 

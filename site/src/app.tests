@@ -247,7 +247,7 @@ test "Watch flies in to a larva, and Zoom out comes back" {
   set_time_limit(10m)
   tab = open_cave()
   tab.click("Pause")
-  expect not tab.is_visible("Zoom out")
+  expect tab.is_disabled("Zoom out")
   tab.click("Watch a larva")
   skip(tab, 1500ms)
   number = tab.texts(css("aside h2"))[0].cut(' ').1?.to_int() else panic("no larva is named")
@@ -258,10 +258,10 @@ test "Watch flies in to a larva, and Zoom out comes back" {
   tab.click("Zoom out")
   skip(tab, 1500ms)
   expect color_in_cave(tab, star.at).b > 200 and color_in_cave(tab, vec2(1040, 690)).b > 140
-  expect not tab.is_visible("Zoom out")
+  expect tab.is_disabled("Zoom out")
 
   tab.press("+")
-  expect tab.is_visible("Zoom out")
+  expect tab.is_enabled("Zoom out")
 }
 
 test "a pinch magnifies the cave, and neither blows nor releases anything" {
@@ -349,13 +349,13 @@ test "the guide explains the cave and lists the keys" {
   expect not tab.is_visible("Every star is a hungry larva")
 }
 
-test "the controls fit a phone, even with the button that zooming adds" {
+test "the controls fit a phone, even when it has zoomed in" {
   set_time_limit(10m)
   tab = open_cave()
   tab.resize(360, 700)
   tab.scroll_by(css("canvas"), 0.0, -200.0)
   wait(20ms)
-  expect tab.is_visible("Zoom out")
+  expect tab.is_enabled("Zoom out")
   for part in [".tools", ".figures", "h1"] {
     box = tab.bounding_box(css(part))
     expect box.x >= 0.0 and box.x + box.width <= 360.0 and box.y + box.height <= 700.0

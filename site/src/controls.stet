@@ -80,13 +80,12 @@ pub view Controls() {
       </p>
       if viewer.counted is some(figures) { <Figures figures={figures}/> }
     </hgroup>
+    // Every button is always here, since one that came or went would move the others.
     <div class="tools" role="group" aria-label="Controls">
-      if @is_close {
-        <Tool action={:pull_back}><Icon name={icons.zoom_out}/></Tool>
-      }
       <Tool action={:release}><Icon name={icons.sparkles}/></Tool>
       <Tool action={:draft}><Icon name={icons.wind}/></Tool>
       <Tool action={:visit}><Icon name={icons.eye}/></Tool>
+      <Tool action={:pull_back} is_idle={not @is_close}><Icon name={icons.zoom_out}/></Tool>
       <Tool action={:chart} is_on={viewer.sky is not none}><Icon name={icons.waypoints}/></Tool>
       <Tool action={:hurry} is_on={viewer.pace == :hurried}><Icon name={icons.fast_forward}/></Tool>
       <Tool action={:pause} is_on={viewer.pace == :paused}><Icon name={icons.pause}/></Tool>
@@ -151,12 +150,14 @@ view Figures(figures: Census) {
   </div>
 }
 
-// `is_on` is for a button that stays pressed.
-view Tool(action: Action, is_on: Bool? = none, children: view()) {
+// `is_on` is for a button that stays pressed. One that `is_idle` has nothing to do just now. It's
+// dimmed but not `disabled`, so that it keeps the focus and a phone doesn't give its taps away.
+view Tool(action: Action, is_on: Bool? = none, is_idle: Bool = false, children: view()) {
   <button
     class="ghost"
     aria-label={action.label}
     aria-pressed={is_on}
+    aria-disabled={is_idle}
     data-tip={action.label}
     data-tip-keys={action.key.upper_ascii()}
     on.click={perform(action)}

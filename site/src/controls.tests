@@ -10,7 +10,7 @@ test "the keys still zoom after a button has been clicked" {
   tab = open_window(1, 880, 500)
   tab.click("Pause")
   tab.press("+")
-  expect tab.is_visible("Zoom out")
+  expect tab.is_enabled("Zoom out")
 }
 
 // The views that these keys go through, which end with the whole cave again.
@@ -32,7 +32,7 @@ test "each key moves the view in the same way, whichever button has the focus" {
 
   buttons =
     Action.all.filter(action => tab.is_visible(action.label)).map(action => "{action.label}")
-  expect buttons.size == 7
+  expect buttons.size == 8
   for button in buttons + ["Feed", "Stop watching"] {
     tab.focus(button)
     expect tour(tab) == views

@@ -244,7 +244,7 @@ fn undo_deeds(tab: BrowserTab, midges: Int) -> List<Deed> {
     tab.press("escape")
   }
 
-  if tab.is_visible("Zoom out") {
+  if tab.is_enabled("Zoom out") {
     deeds.push(:move_view)
     for _ in 0..3 { tab.press("-") }
   }
