@@ -2,8 +2,8 @@ import random { Rng }
 import shading { vec2 }
 import test_tabs { BrowserTab, css, wait }
 import ./tabs {
-  eel_in, figure, hints, hold, is_paused, open_cave, open_window, pause_after, point_in_cave,
-  tap_in_cave, twin, watched_in,
+  eel_in, figure, hints, hold, is_paused, open_cave, open_paused, open_window, pause_after,
+  point_in_cave, press_pixel, tap_in_cave, twin, watched_in,
 }
 
 with test_tabs
@@ -190,6 +190,32 @@ test "a hold finds the nearest lamp within 20 pixels, lit or dark, however close
 
     tab.press("+")
   }
+}
+
+test "a hold on larva 2 in the closest view opens its card, though it creeps away" {
+  set_time_limit(10m)
+  tab = open_paused(7, 1760, 1000)
+
+  // A test's wheel can only zoom about the middle, so this pinches about the lamp.
+  tab.finger_down(canvas, 329.0, 380.0, finger: 1)
+  tab.finger_down(canvas, 379.0, 380.0, finger: 2)
+  tab.finger_move(canvas, 679.0, 380.0, finger: 2)
+  for finger in [2, 1] { tab.finger_up(finger: finger) }
+  tab.press("p")
+  press_pixel(tab, 329.0, 380.0, false, time: 600ms)
+  expect tab.texts(css("aside h2")) == ["Larva 2"]
+  tab.press("escape")
+  wait(17ms)
+  expect tab.texts(css(".hint span")) == hints[..2]
+}
+
+test "with Hurry, a hold opens the card of the larva that it began on, and not a neighbor's" {
+  set_time_limit(10m)
+  (x, y, title) = each((296.0, 426.0, "Larva 39"), (1549.0, 445.0, "Larva 11"))
+  tab = open_paused(7, 1760, 1000)
+  tab.press("h")
+  press_pixel(tab, x, y, false, time: 600ms)
+  expect tab.texts(css("aside h2")) == [title]
 }
 
 test "a hold that's far from any lamp releases one handful, at the lift" {
