@@ -83,7 +83,7 @@ The owner has decided these. Except where a proof is named, all but the last thr
 
 - **No button of the bar moves,** unless the window changes. So none ever comes or goes.
 - **A tap always releases midges,** even right on a lamp.
-- **A hold reads a larva.** A press that stays still for half a second, by mouse or finger and at any pace, watches the nearest living glowworm within 20 pixels, at any stage, without waiting for the lift. It releases nothing, and doesn't end a pause. If none is that near, the lift releases midges as a tap does. A press that has become a drag or a pinch is never a hold. The hint names the hold until a larva has been watched.
+- **A hold reads a larva.** A press that stays still for half a second, by mouse or finger and at any pace, watches the living glowworm that was nearest when it began, within 20 pixels, however that or the view has moved since. It works at any stage, doesn't wait for the lift, releases nothing, and doesn't end a pause. If none was that near, or that one has died, it takes the nearest within 20 pixels when the half second is up. If there's none then either, the lift releases midges as a tap does. A press that has become a drag or a pinch is never a hold. The hint names the hold until a larva has been watched.
 - **One press does one thing:** it releases midges, watches a larva, blows, or moves the view. Whichever it does first, it does no other until every finger has lifted.
 - **No more than 700 midges fly.** When that cuts a release short, wholly or partly, the page says "The air is full of midges." until two seconds after the last such release, even with a card open, and marks it as a status for screen readers. The river's own hatching never brings it up. It's proved that a handful is 24 midges, or as many as fit, and that the cave knows when some didn't. Showing the notice is only tested.
 - **The card's figures add up exactly.** It shows what a glowworm began with and the energy of its meals, against its reserve and growth, what it has spent and spilled, and once it's dead, what it lost or passed on. It's proved that the two columns have the same total. Showing them is only tested.
@@ -102,7 +102,6 @@ Where the life cycle was silent:
 - A hatchling lights its lamp at once, and starts out hungry. An egg's card doesn't give its nature.
 - A catch is a theft only from a living larva, so a pupa loses nothing to its neighbors.
 - The chart joins larvae and pupae, and lets go of an adult as it takes off.
-- A hold that begins on an adult watches it, even though it has flown on by the time the half second is up.
 - With no glowworm alive, Watch and `N` do nothing.
 - The accounts of the dead are kept until the page is closed. They aren't moved or drawn, so they don't slow the world.
 

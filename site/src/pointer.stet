@@ -2,7 +2,7 @@
 // or Shift move the view.
 import shading { Vec2, vec2 }
 import extra/gestures { Motion, Pointers }
-import ./viewer { Sighting }
+import ./viewer
 
 // A drag makes a puff each time it has gone this many pixels.
 const puff_spacing = 22.0
@@ -25,8 +25,9 @@ var last_puff: PointerEvent? = none
 // How the press began, for as long as it may yet become a hold.
 var still_press: PointerEvent? = none
 
-// What was under the press as it began, since an adult doesn't wait for the hold.
-var first_pressed: Sighting? = none
+// The glowworm that was under the press as it began. It may move during a hold, and so may the
+// view.
+var first_pressed: Size? = none
 
 // A press lasts until every finger has lifted, and does only the first thing that it sets out to.
 var deed: Deed? = none
@@ -64,20 +65,20 @@ action time_hold() {
   complete_hold()
 }
 
-fn glowworm_under(event: PointerEvent) -> Sighting? {
+fn glowworm_under(event: PointerEvent) -> Size? {
   pixel_size = viewer.lens.view().size.y / F32(max(event.height, 1.0))
   viewer.glowworm_within(in_cave(event), hold_reach * pixel_size)
 }
 
 fn complete_hold() {
   began = @still_press.take() else return
-  chosen = if @first_pressed is some(one) and one.is_flying and viewer.is_alive(one.id) {
-    one
+  chosen = if @first_pressed is some(id) and viewer.is_alive(id) {
+    id
   } else {
     glowworm_under(began) else return
   }
 
-  if settle_on(:watch) { viewer.wish_for(:watch(chosen.id)) }
+  if settle_on(:watch) { viewer.wish_for(:watch(chosen)) }
 }
 
 pub fn move(event: PointerEvent) {

@@ -27,7 +27,7 @@ pub table Pace | times: F64 {
   hurried      | 6.0
 }
 
-pub data Sighting { id: Size, at: Vec2, is_flying: Bool }
+data Sighting { id: Size, at: Vec2 }
 
 var wishes: List<Wish> = []
 var unspent_ms = step_ms / 4.0
@@ -72,9 +72,9 @@ fn turn_wind() -> Bool {
 }
 
 // The living glowworm that's nearest to a place, if any is within reach of it.
-pub fn glowworm_within(at: Vec2, reach: F32) -> Sighting? {
+pub fn glowworm_within(at: Vec2, reach: F32) -> Size? {
   nearest = try @sightings.min_by(one => (one.at - at).length())
-  if (nearest.at - at).length() <= reach { nearest } else { none }
+  if (nearest.at - at).length() <= reach { nearest.id } else { none }
 }
 
 pub fn is_alive(id: Size) -> Bool { @sightings.any(one => one.id == id) }
@@ -109,11 +109,7 @@ pub fn advance(edit world: World, elapsed_ms: F64, aspect: F32) {
   @lens.resize(aspect)
   @lens.advance(F32(gap_ms / 1000.0))
   if edit @sky is some(shown) { shown.advance(world.stars, F32(gap_ms / 1000.0)) }
-  @sightings = world.colony.living.map(id => Sighting {
-    id,
-    at: world.stars[id].at,
-    is_flying: world.stars[id].stage == :adult,
-  })
+  @sightings = world.colony.living.map(id => Sighting { id, at: world.stars[id].at })
 
   @counted = Census(world)
   if @watched?.id is some(id) { @watched = Portrait(world, id) }
