@@ -218,6 +218,27 @@ test "with Hurry, a hold opens the card of the larva that it began on, and not a
   expect tab.texts(css("aside h2")) == [title]
 }
 
+test "a card that opens under a held finger isn't pressed by the lift, but is by the next tap" {
+  set_time_limit(10m)
+  time = each(600ms, 1500ms)
+  (x, y, button) = each((277.0, 290.0, "Feed"), (322.0, 289.0, "Stop watching"))
+  tab = open_paused(9, 375, 667, has_touch_screen: true)
+  if button == "Feed" { tab.press("right") }
+  press_pixel(tab, x, y, true, time: time)
+  wait(35ms)
+  expect tab.texts(css("aside h2")) == ["Larva 264"] and is_paused(tab) and figure(tab, 2) == 50
+
+  tab.tap(button)
+  wait(17ms)
+  if button == "Feed" {
+    var world = twin(9)
+    world.step()
+    expect figure(tab, 2) == world.swarm.midges.size + 1 and not is_paused(tab)
+  } else {
+    expect watched_in(tab) is none and is_paused(tab)
+  }
+}
+
 test "a hold that's far from any lamp releases one handful, at the lift" {
   set_time_limit(10m)
   tab = sideways_phone()
