@@ -1,6 +1,7 @@
 import random { Rng }
 import shading { vec2 }
 import test_tabs { BrowserTab, css, wait }
+import ./camera { Camera }
 import ./tabs {
   eel_in, figure, hints, hold, is_paused, open_cave, open_paused, open_window, pause_after,
   point_in_cave, press_pixel, tap_in_cave, twin, watched_in,
@@ -336,6 +337,73 @@ test "one press does one thing, which is the first that it sets out to do" {
     }
 
     expect not deeds.is_empty() and deeds.filter(done => done != wanted) == []
+  }
+}
+
+// A button takes the focus when it's pressed, whatever else it does.
+fn is_any_button_pressed(tab: BrowserTab) -> Bool { tab.count(css("button:focus")) > 0 }
+
+test "a press that begins on the cave presses no button that appears under it, however long it is" {
+  set_time_limit(20m)
+  is_finger = each(true, false)
+  tab = open_paused(9, 375, 667, has_touch_screen: is_finger)
+  tab.set_frame_rate(20)
+  var world = twin(9), lens = Camera()
+  lens.resize(F32(375) / 667)
+  tab.press("n")
+  for button in tab.bounding_boxes(css("aside button")) {
+    (x, y) = ((button.x + button.width / 2.0).floor(), (button.y + button.height / 2.0).floor())
+    for time in [50ms, 450ms, 550ms, 1500ms] {
+      tab.press("escape")
+      if is_finger {
+        tab.finger_down(canvas, x, y)
+      } else {
+        tab.point_at(canvas, x, y)
+        tab.pointer_down()
+      }
+
+      tab.press("n")
+      wait(time)
+      expect tab.bounding_boxes(css("aside button")).has(button)
+      if is_finger { tab.finger_up() } else { tab.pointer_up() }
+      wait(50ms)
+      expect watched_in(tab) is not none and not is_any_button_pressed(tab)
+
+      // It has either watched a larva, or released one handful and nothing more.
+      expect time >= 500ms or not is_paused(tab)
+      if not is_paused(tab) {
+        tab.press("p")
+        world.release_midges(lens.place_at(vec2(F32(x / 375.0), F32(y / 667.0))))
+        for _ in 0..3 { world.step() }
+      }
+
+      expect figure(tab, 2) == world.swarm.midges.size
+    }
+  }
+
+  tab.click("Feed")
+  expect is_any_button_pressed(tab)
+}
+
+test "a press that begins on the cave presses no button that it slides onto" {
+  set_time_limit(10m)
+  is_finger = each(true, false)
+  tab = open_paused(9, 375, 667, has_touch_screen: is_finger)
+  tab.press("n")
+  for button in tab.bounding_boxes(css("button")) {
+    (x, y) = (button.x + button.width / 2.0, button.y + button.height / 2.0)
+    if is_finger {
+      tab.finger_down(canvas, x, 550.0)
+      tab.finger_move(canvas, x, y)
+      tab.finger_up()
+    } else {
+      tab.point_at(canvas, x, 550.0)
+      tab.pointer_down()
+      tab.point_at(canvas, x, y)
+      tab.pointer_up()
+    }
+
+    expect watched_in(tab) is not none and not is_any_button_pressed(tab)
   }
 }
 
