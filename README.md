@@ -84,7 +84,7 @@ The owner has decided these. Except where a proof is named, all but the last thr
 - **No button of the bar moves,** unless the window changes. So none ever comes or goes.
 - **A tap always releases midges,** even right on a lamp.
 - **A hold reads a larva.** A press that stays still for half a second, by mouse or finger and at any pace, watches the living glowworm that was nearest when it began, within 20 pixels, however that or the view has moved since. It works at any stage, doesn't wait for the lift, releases nothing, and doesn't end a pause. If none was that near, or that one has died, it takes the nearest within 20 pixels when the half second is up. If there's none then either, the lift releases midges as a tap does. A press that has become a drag or a pinch is never a hold. The hint names the hold until a larva has been watched.
-- **One press does one thing:** it releases midges, watches a larva, blows, or moves the view. Whichever it does first, it does no other until every finger has lifted.
+- **One press does one thing:** it releases midges, watches a larva, blows, or moves the view. Whichever it does first, it does no other until every finger has lifted. A press that begins on the cave never presses a button, even one that has appeared under it.
 - **No more than 700 midges fly.** When that cuts a release short, wholly or partly, the page says "The air is full of midges." until two seconds after the last such release, even with a card open, and marks it as a status for screen readers. The river's own hatching never brings it up. It's proved that a handful is 24 midges, or as many as fit, and that the cave knows when some didn't. Showing the notice is only tested.
 - **The card's figures add up exactly.** It shows what a glowworm began with and the energy of its meals, against its reserve and growth, what it has spent and spilled, and once it's dead, what it lost or passed on. It's proved that the two columns have the same total. Showing them is only tested.
 - **A quiet mark shows each side,** left or right, beyond which there are living glowworms out of view. The marks take no taps.
