@@ -391,3 +391,52 @@ test "on a phone, each hatchling's card shows its buttons and sums, and a tap on
   for _ in 0..6 { visit.world.step() }
   expect figure(visit.tab, 2) == visit.world.swarm.midges.size + 1
 }
+
+fn Visit.is_card_at_foot(self) -> Bool {
+  contains(@card(), @tab.bounding_box(css("aside .habit")))
+    and not contains(@card(), @tab.bounding_box(css("aside h2")))
+}
+
+fn Visit.shows_top_of_card(self) -> Bool {
+  card = @card()
+  @tab.bounding_boxes(css("aside :is(h2, .parent, .doing, button, li)"))
+    .all(part => contains(card, part))
+}
+
+// A glowworm other than the watched one, whose lamp can be pressed without touching the card.
+fn Visit.one_in_the_open(self) -> Int {
+  (card, watched) = (@card(), watched_in(@tab))
+  @world.colony.living.keys().first_where(id => {
+    at = @lens.in_window(@world.stars[id].at)
+    id != watched and 0.1 < at.x < 0.9 and 0.1 < at.y < 0.6 and not card.overlaps(@ring_of(id))
+  }) else panic("none is in the open")
+}
+
+test "a card that's scrolled to its foot stays there, but the next larva's opens at its top" {
+  set_time_limit(20m)
+  (width, height) = each((375, 667), (667, 375))
+  var visit = Visit(width, height, has_touch_screen: true)
+  visit.tab.set_frame_rate(20)
+  visit.tab.press("n")
+  for way in ["hold", "N", "Watch", "Watch"] {
+    visit.tab.scroll_by(css("aside"), 0.0, 1000.0)
+    expect visit.is_card_at_foot()
+    visit.tab.press("p")
+    wait(5s)
+    visit.tab.press("p")
+    for _ in 0..5 * 60 { visit.world.step() }
+    expect visit.is_card_at_foot()
+
+    last = watched_in(visit.tab)
+    match way {
+      "hold" => visit.hold_on(visit.one_in_the_open())
+      "N" => visit.tab.press("n")
+      else => visit.tab.tap("Watch a larva")
+    }
+
+    expect watched_in(visit.tab) != last and visit.tab.is_visible("Feed")
+    expect visit.shows_top_of_card()
+    wait(2s)
+    expect visit.shows_top_of_card()
+  }
+}
