@@ -4,7 +4,7 @@ import test_tabs { BoundingBox, BrowserTab, css, wait }
 import ./camera { Camera }
 import ./tabs {
   contains, feast, figure, figures, hold, hold_in_cave, numbers_in, open_cave, open_paused,
-  pause_after, point_in_cave, twin, watched_in,
+  pause_after, point_in_cave, press_pixel, twin, watched_in,
 }
 import ./world { World }
 
@@ -439,4 +439,53 @@ test "a card that's scrolled to its foot stays there, but the next larva's opens
     wait(2s)
     expect visit.shows_top_of_card()
   }
+}
+
+fn Visit.header_depth(self) -> F64 { @tab.bounding_box(css("aside header")).y - @card().y }
+
+test "whatever the viewer does, a card scrolls to its top just when it shows another glowworm" {
+  set_time_limit(20m)
+  visit = Visit(375, 667, has_touch_screen: true)
+  tab = visit.tab
+  tab.set_frame_rate(20)
+  tab.press("n")
+  at_top = visit.header_depth()
+  var hand = random.new(1), changes = 0, stays = 0
+  for _ in 0..60 {
+    tab.scroll_by(css("aside"), 0.0, -1000.0)
+    tab.scroll_by(css("aside"), 0.0, F64(hand.between(10, 60)))
+    (last, scrolled) = (watched_in(tab), visit.header_depth())
+    expect scrolled < at_top
+    match hand.below(6) {
+      0 => tab.tap("Watch a larva")
+      1 => tab.press("n")
+      2 => press_pixel(
+        tab,
+        150.0,
+        if visit.card().y > 150.0 { 100.0 } else { 260.0 },
+        true,
+        time: 550ms,
+      )
+      else => tab.press(["f", "m", "d", "c", "h", "p", "0", "left", "right"][hand.below(9)])
+    }
+
+    wait(150ms)
+    if watched_in(tab) == last {
+      expect (visit.header_depth() - scrolled).abs() < 1.0
+      stays += 1
+    } else {
+      expect visit.header_depth() == at_top
+      changes += 1
+    }
+  }
+
+  expect changes >= 15 and stays >= 15
+}
+
+test "a button of the card keeps the focus when N shows another larva" {
+  set_time_limit(10m)
+  tab = Visit(375, 667).tab
+  tab.press("n")
+  tab.press_in("Feed", "n")
+  expect tab.is_focused("Feed")
 }
