@@ -87,6 +87,7 @@ The owner has decided these. Except where a proof is named, all but the last thr
 - **One press does one thing:** it releases midges, watches a larva, blows, or moves the view. Whichever it does first, it does no other until every finger has lifted. A press that begins on the cave never presses a button, even one that has appeared under it.
 - **No more than 700 midges fly.** When that cuts a release short, wholly or partly, the page says "The air is full of midges." until two seconds after the last such release, even with a card open, and marks it as a status for screen readers. The river's own hatching never brings it up. It's proved that a handful is 24 midges, or as many as fit, and that the cave knows when some didn't. Showing the notice is only tested.
 - **The card's figures add up exactly.** It shows what a glowworm began with and the energy of its meals, against its reserve and growth, what it has spent and spilled, and once it's dead, what it lost or passed on. It's proved that the two columns have the same total. Showing them is only tested.
+- **Another glowworm's card opens at its top,** however it's picked. While the card shows the same one, it stays where it was scrolled.
 - **A quiet mark shows each side,** left or right, beyond which there are living glowworms out of view. The marks take no taps.
 - **A line that's being hauled in still catches.**
 - **Hardly any midges need get away.** Fewer than one in ten thousand does.

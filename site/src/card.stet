@@ -56,10 +56,18 @@ pub view Room() {
 }
 
 pub view Card(seen: Portrait) {
+  // A `key` would start each glowworm's card at its top too, but its buttons would lose the focus.
+  task start_at_top {
+    restart on seen.id
+
+    Window.scroll("larva-card", 0, 0)
+  }
+
   box = @place else return
   (stage, body) = (seen.worm.stage, seen.worm.body)
 
   <aside
+    id="larva-card"
     class="larva-card"
     aria-label="The glowworm that you're watching"
     style.left="{box.left}px"
