@@ -4,6 +4,7 @@ import shading { Vec2, vec2 }
 import test_tabs { BrowserTab, css, wait }
 import ./camera { Camera }
 import ./glowworm { Glowworm }
+import ./portrait { Portrait }
 import ./tabs { contains, hold_in_cave, open_paused, tap_in_cave, twin, watched_in }
 import ./world { World }
 
@@ -102,4 +103,58 @@ test "in a full cave, a grown larva's card says that it's waiting, except while 
   tab.tap("Feed")
   wait(2s)
   expect says(tab, waiting)
+}
+
+// The rule, as it looks from outside the cave: a larva that's grown when its second comes, and is
+// still a larva afterward, has found no room.
+type Onlooker { world: World, steps: Int = 0, refused: Set<Size> = Set() }
+
+fn Onlooker.check_card(self, id: Size) {
+  (worm, news) = (@world.colony.worms[id], Portrait(@world, id).news())
+  if worm.stage != :larva {
+    expect news != waiting
+  } else if worm.body.reserve == 0 {
+    expect news == dark
+  } else {
+    expect news == if @refused.has(id) { waiting } else { portrait.doing(worm.mood()) }
+  }
+}
+
+fn Onlooker.grown(self) -> List<Size> {
+  @world.colony.living.keys().filter(id => is_grown(@world.colony.worms[id]))
+}
+
+// Checks the cards of the grown after every step, and everyone's at the end.
+fn Onlooker.watch_a_second(edit self) {
+  for _ in 0..60 {
+    grown = @grown()
+    @world.step()
+    @steps += 1
+    for id in grown {
+      if id % 60 == @steps % 60 and @world.colony.worms[id].stage == :larva { @refused.add(id) }
+      @check_card(id)
+    }
+  }
+
+  for id in 0..@world.colony.worms.size { @check_card(id) }
+}
+
+test "as a cave fills and empties, a card says that it's waiting for just as long as it is" {
+  set_time_limit(10m)
+  var onlooker = Onlooker { world: World(7) }, hand = random.new(1)
+  for second in 0..480 {
+    if second < 120 { onlooker.world.release_midges(somewhere_on_roof(edit hand)) }
+    onlooker.watch_a_second()
+  }
+
+  endings = onlooker.refused.map(id => onlooker.world.colony.worms[id].stage)
+  expect endings.has(:larva) and endings.has(:bred) and endings.has(:starved)
+}
+
+test "left alone for ten minutes, cave 7 always has room, and no card says otherwise" {
+  set_time_limit(10m)
+  var onlooker = Onlooker { world: World(7) }
+  for _ in 0..600 { onlooker.watch_a_second() }
+
+  expect onlooker.refused.is_empty() and onlooker.world.colony.worms[202].stage == :bred
 }
