@@ -25,7 +25,7 @@ Each visit finds a new colony. An address such as `/?cave=7` always starts from 
 - **Eggs.** There it lays three, on the roof within 40, and dies. They share its reserve and growth, and odd units go one each to the first laid. After 15 seconds each is a larva with that share, three stubs, a nature drawn by chance and no memory of a catch. Each takes the next number, and none is reused.
 - **Starving.** A larva that has been dark for 60 seconds on end dies, and its growth is lost. Any meal restarts the count. No other stage starves.
 - **Lines.** A larva that pupates or dies drops its lines, which catch nothing more. Its knots come undone, at the usual cost to the neighbor.
-- **Room.** The cave holds 700 glowworms, counting each pupa or adult as three. A grown larva that would exceed that goes on as a larva until there's room. A colony can die out, and the page goes on.
+- **Room.** The cave holds 700 glowworms, counting each pupa or adult as three. A grown larva that would exceed that goes on as a larva until there's room. From the first second at which it finds none, its card says "Fully grown, and waiting for room", except while it's dark, since it can still starve. A colony can die out, and the page goes on.
 - **What the viewer sees.** Pupae are hanging cases, adults pale gnats and eggs pearls, and the figures count each. The hold, `N`, Watch and the side marks cover the living at every stage, and the chart never joins the dead. A card follows one glowworm through its life. When that dies the ring goes, and the card stays and says how it ended.
 
 ## Feeding one larva

@@ -37,18 +37,20 @@ pub table Stage | is_alive: Bool | has_lamp: Bool | places: Size {
 
 // `body` has its accounts, at every stage. `seconds` is how long it has been at this stage, or for
 // a larva, how long it has been dark. `nest` is where an adult is making for, and then where it
-// laid.
+// laid. `is_waiting_for_room` says that it would have pupated at its last second, but found none.
 pub type Glowworm {
   pub readonly body: Larva,
   pub readonly memory: Memory,
   pub readonly stage: Stage = :larva,
   pub readonly seconds: Size = 0,
+  pub readonly is_waiting_for_room: Bool = false,
   pub readonly nest: Spot,
   pub readonly parent: Size? = none,
   pub readonly first_egg: Size? = none,
 }
   claim if @stage == :egg { @seconds < 15 and @is_untouched() }
   claim if @stage == :larva { @seconds < 60 }
+  claim if @is_waiting_for_room { @stage == :larva and @body.growth == 1000 }
   claim if @stage == :pupa { @seconds < 20 and @body.lamp == min(3, @body.reserve) }
   claim if @stage == :adult { @seconds < 10 and @body.spot.is_within(100, @nest) }
   claim if @stage != :larva { @body.lines == [shortest_line; line_count] }
@@ -74,6 +76,8 @@ pub spec fn has_lived_a_second(before: Glowworm, after: Glowworm, has_room: Bool
   after.parent == before.parent
     and is_now.yolk == was.yolk
     and is_now.meals == was.meals
+    and after.is_waiting_for_room
+      == (before.stage == :larva and was.growth == 1000 and not has_room and after.stage == :larva)
     and match before.stage {
       :egg => is_timed(before, after, 15, :larva)
         and has_only_shone(before, after)
@@ -162,6 +166,7 @@ pub spec fn has_only_fished(before: Glowworm, after: Glowworm) -> Bool {
 pub spec fn is_at_same_point_in_life(before: Glowworm, after: Glowworm) -> Bool {
   after.stage == before.stage
     and after.seconds == before.seconds
+    and after.is_waiting_for_room == before.is_waiting_for_room
     and after.nest == before.nest
     and after.parent == before.parent
     and after.first_egg == before.first_egg
@@ -207,18 +212,21 @@ fn Glowworm.live_as_egg(edit self) {
 fn Glowworm.live_as_larva(edit self, has_room: Bool, edit dice: Rng) {
   proved require @stage == :larva
 
+  is_grown = @body.growth == larva.full_growth
   @seconds = if @body.reserve == 0 { @seconds + 1 } else { 0 }
   if @seconds == starving_seconds {
     @body.drop_lines()
     @body.lose_growth()
     (@stage, @seconds) = (:starved, 0)
-  } else if @body.growth == larva.full_growth and has_room {
+  } else if is_grown and has_room {
     @body.drop_lines()
     @body.shine(pupa_lamp)
     (@stage, @seconds) = (:pupa, 0)
   } else {
     @memory.live(edit @body, edit dice)
   }
+
+  @is_waiting_for_room = is_grown and @stage == :larva
 }
 
 fn Glowworm.live_as_pupa(edit self, edit dice: Rng) {

@@ -20,8 +20,16 @@ pub fn Portrait.title(self) -> Text { "{noun(@worm.stage)} {@id + 1}" }
 
 // What it's doing, or how it ended.
 pub fn Portrait.news(self) -> Text {
+  claim (result == "Fully grown, and waiting for room")
+    == (@worm.is_waiting_for_room and @worm.body.reserve > 0)
+  claim if @worm.stage == :larva and @worm.body.reserve == 0 {
+    result == "Dark, until a midge comes"
+  }
+
   match @worm.stage {
     :egg => "Waiting to hatch"
+    :larva if @worm.is_waiting_for_room and @worm.mood() != :dark =>
+      "Fully grown, and waiting for room"
     :larva => doing(@worm.mood())
     :pupa => "Hanging in its case"
     :adult => "Flying, to lay its eggs"

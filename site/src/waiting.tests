@@ -86,12 +86,6 @@ test "in a full cave, a grown larva's card says that it's waiting, except while 
     }
   }
 
-  (lucky, until_room) = first_to(world, queue, worm => worm.stage == :pupa)
-  watch(tab, world, lucky)
-  expect says(tab, waiting)
-  hurry(tab, edit world, until_room)
-  expect says(tab, "Hanging in its case")
-
   (unlucky, until_dark) = first_to(world, queue, worm => is_grown(worm) and worm.body.reserve == 0)
   watch(tab, world, unlucky)
   for _ in 0..until_dark {
@@ -102,6 +96,19 @@ test "in a full cave, a grown larva's card says that it's waiting, except while 
   expect says(tab, dark)
   tab.tap("Feed")
   wait(2s)
+  tab.press("p")
+  world.feed(unlucky)
+  run(edit world, 2)
+  expect says(tab, waiting)
+
+  (lucky, until_room) = first_to(world, queue, worm => worm.stage == :pupa)
+  watch(tab, world, lucky)
+  expect says(tab, waiting)
+  hurry(tab, edit world, until_room)
+  expect says(tab, "Hanging in its case")
+
+  // That place has been taken, so the rest wait on.
+  watch(tab, world, fattest)
   expect says(tab, waiting)
 }
 
