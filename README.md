@@ -51,6 +51,7 @@ The proved rules:
 - **No energy appears or vanishes.** What a glowworm began with, plus 260 for each midge that it has eaten, is exactly its reserve and its growth, plus what it has spent on light, silk and crawling, plus what it spilled, lost or passed on. Across generations, what the founders began with, plus 260 for every meal, is exactly what the living hold, plus all that the living and the dead have spent, spilled or lost.
 - **Every glowworm is accounted for.** The 420 founders, plus three eggs for each adult that has laid, are the living plus the dead. The living are never more than 700, even with each pupa or adult counted as three. Eggs take the next three numbers, and the dead keep theirs and never change again.
 - **Each stage lasts and costs just what the life cycle says.** A larva starves at its 60th dark second. Otherwise, a grown one pupates at its first second with room. Eggs get the shares above, and spend and remember nothing until they hatch.
+- **A card says that its larva is waiting for room exactly when it is:** from the first second at which it's grown and finds none, until it pupates or starves. While its reserve is empty, the card says that it's dark instead. This is proved of the words that are chosen for the card, and showing them is only tested.
 - **An adult lays near where it hung.** It makes for a place within 100, is carried at most 300 from there, and settles at the nearest place on the roof. Its eggs are within 40 of that. That it's drafts that carry it, and that chance picks the place and the eggs' natures, is only tested.
 - **Everything is paid for from the reserve.** Each second costs a larva exactly its lamp's brightness, plus 3 for each bead that it spins, plus the distance that it moves, across or down, whichever is more. It can't spend energy that it doesn't have, and gets nothing back for silk that it loses. Its growth pays for none of it.
 - **Each glowworm lives one second in every 60 steps of the world.** In between it spends nothing, gains no silk and keeps its spot and its stage. Only a larva's very first second may be shorter.
@@ -75,11 +76,11 @@ These are only tested:
 - In the middle of the roof, a draft that's sent as an adult takes off carries it 200 to 300 downwind, and one that's blown against a wall or over the river still lays on the roof. The adult is seen to fly all the way to where it lays.
 - Left alone, each of the seven colonies that are tried keeps over 315 larvae shining for five minutes, and two of them keep over 280 for half an hour. Caves 1, 2 and 3 have 300 shining at every minute of ten, while at least 80 pupate and 60 starve in each, and cave 7 has for half an hour. In a colony that's wholly dark, stray midges relight over a quarter, and those that get none die. The world goes on when all have died.
 - A sparse patch of cave 7 that's fed for five minutes has at least twice the larvae that it would have had.
-- On a phone, either way up, the card follows a pupa until it has laid, with its sums and all of the cave's figures in sight. A starved larva's card is the same two minutes later. At 375 by 667 and 667 by 375, a hatchling's card shows its parent, both buttons and its sums.
+- On a phone, either way up, the card follows a pupa until it has laid, with its sums and all of the cave's figures in sight. A starved larva's card is the same two minutes later. At 375 by 667 and 667 by 375, a hatchling's card shows its parent, both buttons and its sums, and a waiting larva's shows its buttons and sums too.
 - Only a tap or a drag of one finger or the main button stirs the cave, and waving in one place doesn't change the wind in another. The keys reach the farthest larvae, and work whichever button has the focus.
 - The picture shows lamps, bodies, cases, gnats, pearls, lines, midges, catches, tangles, falling silk, spray, ripples, reflections and the chart where the world has them, and the page's figures agree with the world's. Those tests run on Chromium's software GPU, so the frame rate on a real one hasn't been measured.
 
-The owner has decided these. Except where a proof is named, all but the last three are only tested:
+The owner has decided these. Except where a proof is named, those down to the quiet mark are only tested:
 
 - **No button of the bar moves,** unless the window changes. So none ever comes or goes.
 - **A tap always releases midges,** even right on a lamp.
@@ -92,6 +93,9 @@ The owner has decided these. Except where a proof is named, all but the last thr
 - **A line that's being hauled in still catches.**
 - **Hardly any midges need get away.** Fewer than one in ten thousand does.
 - **Darkness has no floor.** Nothing keeps any share of a colony alight.
+- **A fed midge needn't arrive.** It doesn't fight drafts, even the cave's own, or get past knots, and a neighbor may take it.
+- **At 568 by 320, the card's sums may need scrolling.**
+- **Taps made while the GPU is away** take effect when it comes back.
 
 Where the brief was silent: a tangled line still catches. If a midge touches two lines at the same instant, as nearly as F32s can tell, one of them gets all of it. No more than 40 gusts blow at once, and the one that's nearest its end makes way. A shortcut that's held acts once. On a small screen the card scrolls, with its sums first. It stays where it was when the window changes, unless it has to move.
 
@@ -106,7 +110,7 @@ Where the life cycle was silent:
 - With no glowworm alive, Watch and `N` do nothing.
 - The accounts of the dead are kept until the page is closed. They aren't moved or drawn, so they don't slow the world.
 
-Where feeding was silent:
+Where feeding was silent, these were chosen, and the owner has let them stand:
 
 - A neighbor that catches a fed midge near its larva has stolen it, and both cards say so.
 - A fed midge doesn't flutter. As for an adult, the cave's own mild drafts push it, but its slow breathing counts as still air. If it's blown away, it flies back.
@@ -124,6 +128,8 @@ It's all in site/src.
 | crossings.tests, catches.tests | The slow model of touches, and the whole world checked against it. |
 | generations.tests, stages.tests | The life cycle in whole caves, and on the page. |
 | feeding.tests, feed_button.tests | Feeding one larva in whole caves, and on the page. |
+| waiting.tests | Waiting for room, in whole caves and on the page. |
+| bar.tests, hold.tests | That the bar's buttons stay put, and which glowworm a hold picks when things move. |
 | paint/ | The shaders. painter.stet has the passes. There are no images or meshes. |
 | app, viewer, pointer, camera, controls, card, ledger, placement, guide, census, portrait, chart | The page, and what it tells the viewer. |
 
