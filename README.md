@@ -15,7 +15,7 @@ Each visit finds a new colony. An address such as `/?cave=7` always starts from 
 
     stet run      # serves it at http://127.0.0.1:8080
     stet prove    # proves the claims
-    stet test     # runs the tests, which takes up to half an hour, since the GPU is drawn in software
+    stet test     # runs the tests, which takes up to 40 minutes, since the GPU is drawn in software
 
 ## The life cycle
 
