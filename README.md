@@ -82,7 +82,7 @@ These are only tested:
 
 The owner has decided these. Except where a proof is named, those down to the quiet mark are only tested:
 
-- **No button of the bar moves,** unless the window changes. So none ever comes or goes.
+- **No button of the bar moves,** unless the window changes. So none ever comes or goes. That's only about the bar: a second tap where the card's close button was is a tap on the cave, and one where About was lands on the guide or its backdrop.
 - **A tap always releases midges,** even right on a lamp.
 - **A hold reads a larva.** A press that stays still for half a second, by mouse or finger and at any pace, watches the living glowworm that was nearest when it began, within 20 pixels, however that or the view has moved since. It works at any stage, doesn't wait for the lift, releases nothing, and doesn't end a pause. If none was that near, or that one has died, it takes the nearest within 20 pixels when the half second is up. If there's none then either, the lift releases midges as a tap does. A press that has become a drag or a pinch is never a hold. The hint names the hold until a larva has been watched.
 - **One press does one thing:** it releases midges, watches a larva, blows, or moves the view. Whichever it does first, it does no other until every finger has lifted. A press that begins on the cave never presses a button, even one that has appeared under it.
