@@ -2,6 +2,7 @@
 // crossings.
 import random { Rng }
 import shading { direction, vec2 }
+import ./caves { cave_after }
 import ./colony { LineId }
 import ./contact { Move }
 import ./crossings { Crossing, crossings }
@@ -105,9 +106,8 @@ fn Tally.check_step(edit self, edit world: World) {
 
 test "in drafts and knots, no midge slips through, and each feeds the first thread's owner" {
   set_time_limit(4m)
-  (seed, age) = each((1, 0), (2, 0), (3, 300))
-  var world = World(seed), hand = random.new(seed), tally = Tally {}
-  for _ in 0..age * steps_per_second { world.step() }
+  (seed, age) = each((1, 0s), (2, 0s), (3, 300s))
+  var world = cave_after(age, cave: seed), hand = random.new(seed), tally = Tally {}
 
   // Hardly any midges outlive a storm, unless they start too far off to reach the lines.
   for _ in 0..24 { add_stray(edit world, vec2(-3000, 700)) }
@@ -118,7 +118,7 @@ test "in drafts and knots, no midge slips through, and each feeds the first thre
 
   expect tally.catches > 2000 and tally.contested > 50 and world.colony.escaped > 0
   expect tally.on_caught_lines > 50 and tally.on_holders > 50
-  expect age == 0 or tally.by_hatchlings > 200
+  expect age == 0s or tally.by_hatchlings > 200
 }
 
 test "a midge that's meant for one larva slips through no thread either, in still air or a storm" {

@@ -1,22 +1,13 @@
 // Feeding one larva, in whole caves. The page numbers glowworms from 1, and these ids are from 0.
 import random
 import shading { Vec2, direction, vec2 }
+import ./caves { cave_after, count_at, dark_in, larvae_in, run }
 import ./colony { LineId }
 import ./glowworm { Stage }
 import ./helpers { spot }
 import ./midge { Midge }
 import ./space { steps_per_second }
 import ./world { World, add_stray, grow_up, with_pupa_near }
-
-fn run(edit world: World, seconds: F64) {
-  for _ in 0..(seconds * steps_per_second).round().to_int_clamped(0, 1_000_000) { world.step() }
-}
-
-fn cave_after(seconds: F64, cave: Int = 7) -> World {
-  var world = World(cave)
-  run(edit world, seconds)
-  world
-}
 
 // Feeds a larva, and returns the one midge that this adds.
 fn feed(edit world: World, id: Size) -> Midge {
@@ -38,10 +29,6 @@ fn gap_to_lines(world: World, owner: Size, at: Vec2) -> F32 {
     else panic("it has lines")
 }
 
-fn larvae_in(world: World) -> List<Size> {
-  world.colony.living.keys().filter(id => world.colony.worms[id].stage == :larva)
-}
-
 test "larva 242 of cave 7 has its midge after a quarter of a second, and within two" {
   var world = World(7)
   body = copy world.colony.worms[241].body
@@ -49,9 +36,9 @@ test "larva 242 of cave 7 has its midge after a quarter of a second, and within 
 
   sent = feed(edit world, 241)
   expect 20 <= gap_to_lines(world, 241, sent.at) <= 35
-  run(edit world, 0.25)
+  run(edit world, 250ms)
   expect world.colony.worms[241].body.meals == 0
-  run(edit world, 1.75)
+  run(edit world, 1750ms)
   expect world.colony.worms[241].body.meals == 1 and find(world, sent) is none
 }
 
@@ -59,29 +46,29 @@ test "five midges that are on their way at once all get there, as the lines are 
   var world = World(7)
   for _ in 0..5 {
     _ = feed(edit world, 241)
-    run(edit world, 0.1)
+    run(edit world, 100ms)
   }
 
   expect world.swarm.midges.count(flier => flier.meant_for == 241) == 5
-  run(edit world, 1.9)
+  run(edit world, 1900ms)
   expect world.colony.worms[241].body.meals == 5
 }
 
 test "larva 373 of cave 7 starves 218.2 seconds in, unless it's fed in time" {
-  var alone = cave_after(215.0), saved = copy alone
+  var alone = cave_after(215s), saved = copy alone
   expect alone.colony.worms[372].body.spot == spot(1597, 34)
   _ = feed(edit saved, 372)
-  run(edit saved, 4.0)
+  run(edit saved, 4s)
   expect saved.colony.worms[372].stage == :larva and saved.colony.worms[372].body.lamp > 0
 
-  run(edit alone, 3.0)
+  run(edit alone, 3s)
   var too_late = copy alone
   sent = feed(edit too_late, 372)
-  run(edit alone, 0.18)
+  run(edit alone, 180ms)
   expect alone.colony.worms[372].stage == :larva
 
-  run(edit alone, 0.02)
-  run(edit too_late, 0.2)
+  run(edit alone, 20ms)
+  run(edit too_late, 200ms)
   expect alone.colony.worms[372].stage == :starved and too_late.colony.worms[372].body.meals == 0
   expect too_late.colony.worms[372] == alone.colony.worms[372]
   check_flies_on(too_late, sent)
@@ -105,20 +92,20 @@ test "a midge whose larva pupates first flies on as an ordinary one" {
   var world = World(7)
   sent = feed(edit world, 241)
   grow_up(edit world, 241)
-  run(edit world, 0.1)
+  run(edit world, 100ms)
   expect world.colony.worms[241].stage == :pupa
   check_flies_on(world, sent)
 }
 
 test "only a larva can be fed" {
   var (world, id) = with_pupa_near(vec2(880, 200))
-  for (seconds, fed, stage) in [
-    (0.0, id, Stage.pupa),
-    (21.0, id, Stage.adult),
-    (10.0, id, Stage.bred),
-    (0.0, 420, :egg),
+  for (time, fed, stage) in [
+    (0s, id, Stage.pupa),
+    (21s, id, Stage.adult),
+    (10s, id, Stage.bred),
+    (0s, 420, Stage.egg),
   ] {
-    run(edit world, seconds)
+    run(edit world, time)
     before = copy world.swarm.midges
     expect world.colony.worms[fed].stage == stage and world.feed(fed) == :not_a_larva
     expect world.swarm.midges == before
@@ -137,11 +124,11 @@ test "a draft pushes it, and once that has passed it comes back to its larva" {
   sent = feed(edit calm, 241)
   var blown = copy calm
   blown.puff(sent.at, vec2(0, -170))
-  run(edit calm, 0.25)
-  run(edit blown, 0.25)
+  run(edit calm, 250ms)
+  run(edit blown, 250ms)
   expect (find(blown, sent)?.at.y else 1000) < (find(calm, sent)?.at.y else 0) - 20
 
-  run(edit blown, 3.0)
+  run(edit blown, 3s)
   expect find(blown, sent) is none and blown.colony.worms[241].body.meals == 1
 }
 
@@ -160,7 +147,7 @@ test "one that's kept from its larva gets away after 26 seconds, as any midge do
 
 test "for every larva it starts inside the cave, 20 to 35 from the nearest line, even in a storm" {
   set_time_limit(4m)
-  var world = cave_after(each(0.0, 300.0), cave: 3), hand = random.new(1)
+  var world = cave_after(each(0s, 300s), cave: 3), hand = random.new(1)
   for round in 0..3 {
     for id in larvae_in(world) {
       at = Midge.for_larva(0, id, world.silk).at
@@ -213,20 +200,20 @@ fn deliveries_to(world: World, ids: [Size], presses: Int) -> Deliveries {
 // The rest lose it to a line that closes the way, mostly as a larva starts or stops creeping.
 test "in still air, at least 49 larvae in 50 get their midge, in half a second to two seconds" {
   set_time_limit(10m)
-  world = cave_after(each(0.0, 215.0, 600.0))
+  world = cave_after(each(0s, 215s, 600s))
   expect deliveries_to(world, larvae_in(world), presses: 1).stolen * 50 <= larvae_in(world).size
 }
 
 test "each dark larva of cave 7 gets its midge" {
   set_time_limit(10m)
-  world = cave_after(each(215.0, 300.0))
-  dark = larvae_in(world).filter(id => world.colony.worms[id].body.lamp == 0)
+  world = cave_after(each(215s, 300s))
+  dark = dark_in(world)
   expect dark.size > 20 and deliveries_to(world, dark, presses: 1).stolen == 0
 }
 
 test "midges that follow each other closely are on time too, though each catch hauls in a line" {
   set_time_limit(10m)
-  world = cave_after(215.0)
+  world = cave_after(215s)
   some_larvae = larvae_in(world).filter(id => id % 4 == 0)
   expect deliveries_to(world, some_larvae, presses: 5).stolen * 50 <= some_larvae.size * 5
 }
@@ -234,11 +221,10 @@ test "midges that follow each other closely are on time too, though each catch h
 // The last four figures were read from the program as it was before it had Feed.
 test "left alone for ten minutes, cave 7 is just as it was before larvae could be fed" {
   set_time_limit(4m)
-  world = cave_after(600.0)
+  world = cave_after(600s)
   worms = world.colony.worms
-  expect [Stage.larva, :pupa, :adult, :egg, :starved].map(
-    stage => worms.count(worm => worm.stage == stage)
-  ) == [513, 10, 5, 15, 163]
+  expect [Stage.larva, :pupa, :adult, :egg, :starved].map(stage => count_at(world, stage))
+    == [513, 10, 5, 15, 163]
   expect worms.sum(worm => worm.body.meals) == 7228
   expect worms.sum(worm => worm.body.reserve) == 240_028
   expect world.swarm.stolen_by.values().sum() == 2567

@@ -1,6 +1,7 @@
 // The life cycle, in whole caves.
 import random
 import shading { Vec2, vec2 }
+import ./caves { count_at, larvae_in, run, shining_in }
 import ./colony { LineId }
 import ./glowworm { Glowworm, Stage }
 import ./roof { Spot }
@@ -48,10 +49,6 @@ test "a pupa is an adult in 20 seconds and lays in 10 more, and its eggs hatch i
   expect eggs.all(egg => world.colony.worms[egg].parent == id and threads_of(world, egg) == 3)
 }
 
-fn run(edit world: World, seconds: Int) {
-  for _ in 0..seconds * steps_per_second { world.step() }
-}
-
 // Runs until an adult has laid, and returns where it settled. It's seen to fly all the way there.
 fn follow_flight(edit world: World, id: Size, stir: fn(edit World)) -> Vec2 {
   while world.colony.worms[id].stage.is_alive {
@@ -74,7 +71,7 @@ fn distance(from: Spot, to: Spot) -> F32 { (place_of(to) - place_of(from)).lengt
 test "a draft carries an adult downwind, by up to 300" {
   (is_rightward, way) = each((true, F32(1)), (false, F32(-1)))
   var (calm, id) = with_pupa_near(vec2(880, each(60, 200, 370)))
-  run(edit calm, 20)
+  run(edit calm, 20s)
   hung_at = place_of(calm.colony.worms[id].body.spot)
   var blown = copy calm
   blown.send_draft(is_rightward)
@@ -87,7 +84,7 @@ test "a draft carries an adult downwind, by up to 300" {
 
 test "however hard and long the viewer blows, an adult is carried only 300" {
   var (world, id) = with_pupa_near(vec2(880, 200))
-  run(edit world, 20)
+  run(edit world, 20s)
   goal = place_of(world.colony.worms[id].nest)
   nest =
     follow_flight(edit world, id, (edit cave) => cave.puff(copy cave.stars[id].at, vec2(900, 0)))
@@ -96,7 +93,7 @@ test "however hard and long the viewer blows, an adult is carried only 300" {
 
 test "an adult that's blown against the right wall still lays three eggs on the roof" {
   var (world, id) = with_pupa_near(vec2(1736, 200))
-  run(edit world, 20)
+  run(edit world, 20s)
   goal = copy world.colony.worms[id].nest
   world.send_draft(true)
   expect follow_flight(edit world, id, (edit _) => {}) == vec2(1736, F32(goal.y))
@@ -104,20 +101,14 @@ test "an adult that's blown against the right wall still lays three eggs on the 
 
 test "an adult that's blown down over the river comes back to the edge of the roof" {
   var (world, id) = with_pupa_near(vec2(880, 396))
-  run(edit world, 20)
+  run(edit world, 20s)
   nest =
     follow_flight(edit world, id, (edit cave) => cave.puff(copy cave.stars[id].at, vec2(0, 400)))
   expect 396 <= nest.y < 405
 }
 
-fn larvae_of(world: World) -> List<Glowworm> {
-  world.colony.worms.filter(worm => worm.stage == :larva)
-}
-
-fn shining_in(world: World) -> Int { larvae_of(world).count(worm => worm.body.lamp > 0) }
-
 fn larvae_near(world: World, at: Vec2) -> Int {
-  larvae_of(world).count(worm => (place_of(worm.body.spot) - at).length() <= 150)
+  larvae_in(world).count(id => (place_of(world.colony.worms[id].body.spot) - at).length() <= 150)
 }
 
 test "a patch that's fed for five minutes has twice as many larvae as it would have had" {
@@ -126,11 +117,11 @@ test "a patch that's fed for five minutes has twice as many larvae as it would h
   var fed = World(7), unfed = World(7)
   for _ in 0..30 {
     fed.release_midges(patch)
-    run(edit fed, 10)
+    run(edit fed, 10s)
   }
 
-  run(edit fed, 60)
-  run(edit unfed, 360)
+  run(edit fed, 60s)
+  run(edit unfed, 360s)
   expect larvae_near(fed, patch) >= larvae_near(unfed, patch) * 2 > 0
 }
 
@@ -138,20 +129,20 @@ test "left alone for ten minutes, a cave keeps 300 shining while many pupate and
   set_time_limit(4m)
   var world = World(each(1, 2, 3))
   for _ in 0..10 {
-    run(edit world, 60)
-    expect shining_in(world) >= 300
+    run(edit world, 60s)
+    expect shining_in(world).size >= 300
   }
 
   expect world.colony.worms.count(worm => worm.stage is :pupa | :adult | :bred) >= 80
-  expect world.colony.worms.count(worm => worm.stage == :starved) >= 60
+  expect count_at(world, :starved) >= 60
 }
 
 test "cave 7 keeps 300 shining for half an hour" {
   set_time_limit(10m)
   var world = World(7)
   for _ in 0..30 {
-    run(edit world, 60)
-    expect shining_in(world) >= 300
+    run(edit world, 60s)
+    expect shining_in(world).size >= 300
   }
 }
 
@@ -178,13 +169,13 @@ test "feeding one side without end fills the cave as the other starves, and all 
     }
 
     if second % 20 == 0 { world.send_draft(second % 40 == 0) }
-    run(edit world, 1)
+    run(edit world, 1s)
     check_scene(world)
     expect world.colony.living.size <= 700
     if world.colony.places_taken >= 699 { seconds_full += 1 }
   }
 
-  expect seconds_full > 60 and world.colony.worms.count(worm => worm.stage == :starved) > 0
+  expect seconds_full > 60 and count_at(world, :starved) > 0
   expect endowment + 260 * (world.colony.hatched - world.colony.flying.size - world.colony.escaped)
     == world.colony.worms.map(worm => worm.body).sum(body => {
       body.reserve

@@ -3,6 +3,7 @@ import random { Rng }
 import shading { Vec2, vec2 }
 import test_tabs { BrowserTab, css, wait }
 import ./camera { Camera }
+import ./caves { run }
 import ./glowworm { Glowworm }
 import ./portrait { Portrait }
 import ./tabs { contains, hold_in_cave, open_paused, tap_in_cave, twin, watched_in }
@@ -18,22 +19,18 @@ fn somewhere_on_roof(edit hand: Rng) -> Vec2 {
 
 fn is_grown(worm: Glowworm) -> Bool { worm.stage == :larva and worm.body.growth == 1000 }
 
-fn run(edit world: World, seconds: Int) {
-  for _ in 0..seconds * 60 { world.step() }
-}
-
 // At 20 frames a second, Hurry takes 12 steps in each. The tab is paused before and after.
 fn hurry(tab: BrowserTab, edit world: World, seconds: Int) {
   tab.press("h")
   wait(250ms * seconds)
   tab.press("p")
-  run(edit world, seconds)
+  run(edit world, 1s * seconds)
 }
 
 // The first of some grown larvae to come to something, and how many seconds that takes.
 fn first_to(take world: World, ids: [Size], has_come: fn(Glowworm) -> Bool) -> (Size, Int) {
   for second in 1..=600 {
-    run(edit world, 1)
+    run(edit world, 1s)
     if ids.first_where(id => has_come(world.colony.worms[id])) is some(id) { return (id, second) }
   }
 
@@ -61,7 +58,7 @@ test "in a full cave, a grown larva's card says that it's waiting, except while 
     tap_in_cave(tab, at)
     world.release_midges(Camera().place_at(at / vec2(1760, 1000)))
     wait(250ms)
-    run(edit world, 1)
+    run(edit world, 1s)
   }
 
   tab.press("p")
@@ -98,7 +95,7 @@ test "in a full cave, a grown larva's card says that it's waiting, except while 
   wait(2s)
   tab.press("p")
   world.feed(unlucky)
-  run(edit world, 2)
+  run(edit world, 2s)
   expect says(tab, waiting)
 
   (lucky, until_room) = first_to(world, queue, worm => worm.stage == :pupa)

@@ -1,12 +1,7 @@
+import ./caves { dark_in, larvae_in, run, shining_in }
 import ./colony { fatten }
 import ./instinct
 import ./larva
-
-fn World.run(edit self, seconds: Int) {
-  for _ in 0..seconds * steps_per_second { @step() }
-}
-
-fn is_dark(worm: Glowworm) -> Bool { worm.stage == :larva and worm.body.lamp == 0 }
 
 // A midge that starts at this very place, which needn't be in the cave.
 pub fn add_stray(edit world: World, at: Vec2) {
@@ -16,7 +11,7 @@ pub fn add_stray(edit world: World, at: Vec2) {
 test "every larva pays for its light once a second" {
   var world = World(1)
   before = world.colony
-  world.run(1)
+  run(edit world, 1s)
   for id, worm in world.colony.worms {
     was = before.worms[id].body
     expect worm.body.spent.light == was.spent.light + was.lamp
@@ -25,7 +20,7 @@ test "every larva pays for its light once a second" {
 
 test "a star keeps up with its larva as it creeps" {
   var world = World(1)
-  world.run(10)
+  run(edit world, 10s)
   expect world.colony.worms.any(worm => worm.body.spent.crawling > 30)
   for id, star in world.stars {
     expect (star.at - space.place_of(world.colony.worms[id].body.spot)).length() < 10
@@ -35,7 +30,7 @@ test "a star keeps up with its larva as it creeps" {
 test "each star glows as its lamp does, and each thread hangs from its larva with its beads" {
   set_time_limit(4m)
   var world = World(1)
-  world.run(each(20, 300))
+  run(edit world, each(20s, 300s))
 
   // The picture lags the accounts, so the larvae are held still while it catches up.
   for _ in 0..8 * steps_per_second {
@@ -43,7 +38,7 @@ test "each star glows as its lamp does, and each thread hangs from its larva wit
     world.move_silk()
   }
 
-  expect world.silk.threads.size == world.colony.worms.count(worm => worm.stage == :larva) * 3
+  expect world.silk.threads.size == larvae_in(world).size * 3
   for id, worm in world.colony.worms {
     expect (world.stars[id].glow - F32(worm.body.lamp)).abs() < 0.01
     if worm.stage != :larva { continue }
@@ -60,7 +55,7 @@ test "each star glows as its lamp does, and each thread hangs from its larva wit
 
 test "an empty larva's star fades to nothing" {
   var world = world_fed_to(0)
-  world.run(4)
+  run(edit world, 4s)
   for id, star in world.stars {
     expect (star.glow < 0.01) == (world.colony.worms[id].body.lamp == 0)
   }
@@ -69,9 +64,9 @@ test "an empty larva's star fades to nothing" {
 test "left to itself, the colony stays mostly alight, and every way of living goes on" {
   set_time_limit(4m)
   var world = World(2)
-  world.run(300)
-  worms = world.colony.worms.filter(worm => worm.stage == :larva)
-  expect 5 < worms.count(is_dark) < population / 4
+  run(edit world, 300s)
+  worms = larvae_in(world).map(id => world.colony.worms[id])
+  expect 5 < dark_in(world).size < population / 4
   for mood in instinct.Mood.all { expect worms.any(worm => worm.mood() == mood) }
 
   // The lines along the arch mustn't take every midge from the larvae overhead.
@@ -84,8 +79,8 @@ test "left to itself, the colony stays mostly alight, and every way of living go
 fn World.fewest_lit(edit self, seconds: Int) -> Int {
   var fewest = population
   for _ in 0..seconds {
-    @run(1)
-    fewest = min(fewest, @colony.worms.count(worm => worm.stage == :larva and worm.body.lamp > 0))
+    run(edit self, 1s)
+    fewest = min(fewest, shining_in(self).size)
   }
 
   fewest
@@ -107,10 +102,10 @@ test "a colony doesn't dwindle away over half an hour" {
 test "in a colony that has gone wholly dark, stray midges relight some, and the rest fade away" {
   set_time_limit(4m)
   var world = world_fed_to(0)
-  world.run(58)
+  run(edit world, 58s)
   expect world.colony.living.size == population
 
-  world.run(4)
+  run(edit world, 4s)
   for id, worm in world.colony.worms {
     is_fed = worm.body.meals > 0
     expect (worm.stage == :starved) == not is_fed
@@ -156,8 +151,8 @@ test "each unit of the average lamp calls up one more midge a second" {
 
 test "as the world runs, more midges rise under a bright colony than under a dark one" {
   var bright = world_fed_to(1000), dark = world_fed_to(0)
-  bright.run(15)
-  dark.run(15)
+  run(edit bright, 15s)
+  run(edit dark, 15s)
   expect bright.colony.hatched > dark.colony.hatched * 3 / 2 > 100
 }
 
@@ -173,7 +168,7 @@ test "the cave sends a mild draft of its own every 75 seconds, from each side in
   var world = World(1)
   for (second, speed) in [(37, 95.0), (112, -95.0)] {
     (world.steps, world.air) = (second * steps_per_second, Air())
-    world.run(1)
+    run(edit world, 1s)
     expect world.air.gusts.map(gust => F64(gust.velocity.x)) == [speed, speed, speed]
   }
 }
@@ -183,7 +178,7 @@ test "the viewer's drafts and puffs blow the way that they're sent" {
   way: F32 = if is_rightward { 1 } else { -1 }
   var swept = World(1), puffed = World(1)
   swept.send_draft(is_rightward)
-  swept.run(3)
+  run(edit swept, 3s)
   expect swept.air.wind_at(vec2(880 + way * 60, 90)).x * way > 300
 
   puffed.puff(vec2(400, 200), vec2(way * 300, 0))
@@ -194,14 +189,14 @@ fn World.beads(self) -> Int { @colony.worms.sum(worm => worm.body.lines.sum()) }
 
 test "still air tangles nothing" {
   var world = World(1)
-  world.run(20)
+  run(edit world, 20s)
   expect world.tangles.knots.is_empty() and world.tangles.scraps.is_empty()
 }
 
 test "a draft knots neighbors' lines together, and they lose them to the river" {
   var blown = World(1), calm = World(1)
   blown.send_draft(true)
-  blown.run(8)
+  run(edit blown, 8s)
   expect blown.tangles.knots.size > 60
   for knot in blown.tangles.knots {
     expect knot.caught.owner != knot.holder.owner
@@ -209,11 +204,11 @@ test "a draft knots neighbors' lines together, and they lose them to the river" 
     expect (blown.silk.thread(knot.caught).now.tip - held_at).length() < 15
   }
 
-  blown.run(12)
-  calm.run(20)
+  run(edit blown, 12s)
+  run(edit calm, 20s)
   expect blown.beads() < calm.beads() - 300 and not blown.tangles.scraps.is_empty()
 
-  blown.run(17)
+  run(edit blown, 17s)
   expect blown.tangles.knots.is_empty() and blown.tangles.scraps.is_empty()
 }
 
@@ -223,16 +218,17 @@ data Feeding { dark: Int, relit: Int, largest_share: Int }
 
 fn feed_darkest_patch(seed: Int) -> Feeding {
   var before = World(seed)
-  before.run(200)
-  darkest = before.colony.worms.filter(is_dark)
-      .map(worm => space.place_of(worm.body.spot))
+  run(edit before, 200s)
+  darkest = dark_in(before)
+      .sorted()
+      .map(id => space.place_of(before.colony.worms[id].body.spot))
       .max_by(at => before.dark_near(at))
     else panic("none is dark")
 
   var fed = copy before, unfed = copy before
   fed.release_midges(darkest + vec2(0, 30))
-  fed.run(5)
-  unfed.run(5)
+  run(edit fed, 5s)
+  run(edit unfed, 5s)
   Feeding {
     dark: before.dark_near(darkest),
     relit: unfed.dark_near(darkest) - fed.dark_near(darkest),
@@ -262,10 +258,10 @@ fn World.largest_share_since(self, before: World) -> Int {
 test "a handful that's released right by a line isn't all swallowed by its owner" {
   set_time_limit(4m)
   var before = World(1)
-  before.run(200)
+  run(edit before, 200s)
   var fed = copy before
   fed.release_midges(vec2(1619, 482))
-  fed.run(1)
+  run(edit fed, 1s)
   expect fed.largest_share_since(before) <= 8
 }
 
@@ -274,12 +270,12 @@ test "wherever a handful is released, no larva snaps up over a third of it in ha
   set_time_limit(4m)
   seed = each(1, 7)
   var before = World(seed), hand = random.new(seed)
-  before.run(60)
+  run(edit before, 60s)
   for _ in 0..100 {
     line = before.silk.threads[hand.below(before.silk.threads.size)].now
     var fed = copy before
     fed.release_midges(line.point(F32(hand.float())) + vec2(F32(hand.between(-3, 3)), 0))
-    for _ in 0..steps_per_second / 2 { fed.step() }
+    run(edit fed, 500ms)
     expect fed.largest_share_since(before) <= 8
   }
 }
@@ -323,7 +319,7 @@ test "a handful starts inside the cave, spread over the 70 around the nearest pl
 }
 
 fn World.dark_near(self, at: Vec2) -> Int {
-  @colony.worms.count(worm => is_dark(worm) and (space.place_of(worm.body.spot) - at).length() < 70)
+  dark_in(self).count(id => (space.place_of(@colony.worms[id].body.spot) - at).length() < 70)
 }
 
 test "a viewer who never stops tapping and waving breaks nothing" {
@@ -384,7 +380,7 @@ pub fn with_pupa_near(at: Vec2) -> (World, Size) {
 test "the world goes on when its colony has died out" {
   var world = World(1)
   world.send_draft(true)
-  world.run(4)
+  run(edit world, 4s)
   expect not world.tangles.knots.is_empty() and not world.swarm.morsels.is_empty()
 
   // No midge comes while their lives pass.
@@ -394,7 +390,7 @@ test "the world goes on when its colony has died out" {
 
   world.release_midges(vec2(880, 200))
   world.send_draft(false)
-  world.run(40)
+  run(edit world, 40s)
   expect world.seen.is_empty() and world.silk.threads.is_empty()
   expect world.tangles.knots.is_empty() and world.tangles.scraps.is_empty()
   expect world.colony.escaped > 100 and not world.swarm.midges.is_empty()
