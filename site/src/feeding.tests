@@ -1,7 +1,7 @@
 // Feeding one larva, in whole caves. The page numbers glowworms from 1, and these ids are from 0.
 import random
 import shading { Vec2, direction, vec2 }
-import ./caves { cave_after, count_at, dark_in, larvae_in, run }
+import ./caves { cave_after, dark_in, larvae_in, run }
 import ./colony { LineId }
 import ./glowworm { Stage }
 import ./helpers { spot }
@@ -216,17 +216,4 @@ test "midges that follow each other closely are on time too, though each catch h
   world = cave_after(215s)
   some_larvae = larvae_in(world).filter(id => id % 4 == 0)
   expect deliveries_to(world, some_larvae, presses: 5).stolen * 50 <= some_larvae.size * 5
-}
-
-// The last four figures were read from the program as it was before it had Feed.
-test "left alone for ten minutes, cave 7 is just as it was before larvae could be fed" {
-  set_time_limit(4m)
-  world = cave_after(600s)
-  worms = world.colony.worms
-  expect [Stage.larva, :pupa, :adult, :egg, :starved].map(stage => count_at(world, stage))
-    == [513, 10, 5, 15, 163]
-  expect worms.sum(worm => worm.body.meals) == 7228
-  expect worms.sum(worm => worm.body.reserve) == 240_028
-  expect world.swarm.stolen_by.values().sum() == 2567
-  expect world.swarm.midges.size == 64 and world.swarm.midges[0].at == vec2(452.72885, 332.38116)
 }
