@@ -2,7 +2,7 @@
 // crossings.
 import random { Rng }
 import shading { direction, vec2 }
-import ./caves { cave_after }
+import ./caves { add_stray, cave_after }
 import ./colony { LineId }
 import ./contact { Move }
 import ./crossings { Crossing, crossings }
@@ -11,7 +11,7 @@ import ./midge { Midge }
 import ./space { steps_per_second }
 import ./swarm { Swarm }
 import ./thread { Thread }
-import ./world { World, add_stray }
+import ./world { World }
 
 // Drafts cross from each side in turn, while the viewer waves and releases midges among the lines.
 fn stir(edit world: World, step: Int, edit hand: Rng) {

@@ -1,7 +1,9 @@
 // Helpers and fixtures for tests that run a whole cave, without a page.
+import shading { Vec2 }
 import ./glowworm { Stage }
+import ./helpers { fatten }
 import ./space { steps_per_second }
-import ./world { World }
+import ./world { World, edit_parts }
 
 // Runs a cave for this much of its own time, to the nearest step.
 pub fn run(edit world: World, time: Duration) {
@@ -28,4 +30,30 @@ pub fn dark_in(world: World) -> List<Size> {
 
 pub fn shining_in(world: World) -> List<Size> {
   larvae_in(world).filter(id => world.colony.worms[id].body.lamp > 0)
+}
+
+// ## Fixtures
+
+// A midge that starts at this very place, which needn't be in the cave.
+pub fn add_stray(edit world: World, at: Vec2) {
+  edit_parts(
+    edit world,
+    (edit colony, edit swarm, edit _) => swarm.add(edit colony, at, Vec2.zero()),
+  )
+}
+
+pub fn grow_up(edit world: World, id: Size) {
+  edit_parts(edit world, (edit colony, edit _, edit _) => fatten(edit colony, id))
+}
+
+// Cave 7, in the step when its larva nearest to a place has pupated, with a reserve of 990.
+pub fn with_pupa_near(at: Vec2) -> (World, Size) {
+  var world = World(7)
+  id = world.seen.min_by(id => (world.stars[id].at - at).length()) else panic("there are no larvae")
+
+  // It's fed in the last step before its turn.
+  for _ in 0..(id + 59) % 60 { world.step() }
+  grow_up(edit world, id)
+  world.step()
+  (world, id)
 }

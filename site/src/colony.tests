@@ -1,7 +1,11 @@
 import random
-import ./glowworm { turn_up_lamp }
-import ./helpers { spot }
+import ./helpers { fatten, live_out, meals_in, spot, touch }
 import ./larva { midge_energy }
+
+// Only this file may write a colony's fields, so the fixtures in helpers.tests come through here.
+pub fn edit_worm(edit colony: Colony, id: Size, change: fn(edit Glowworm)) {
+  change(edit colony.worms[id])
+}
 
 fn three_neighbors() -> Colony {
   var colony = Colony()
@@ -11,12 +15,6 @@ fn three_neighbors() -> Colony {
 
   colony
 }
-
-fn touch(owner: Size, moment: Int) -> Touch {
-  Touch { line: LineId { owner, number: 0 }, moment, along: 500 }
-}
-
-fn meals(colony: Colony) -> List<Int> { colony.worms.map(worm => Int(worm.body.meals)) }
 
 test "only the owner of the first line eats, and only it remembers a catch" {
   var colony = three_neighbors()
@@ -30,7 +28,7 @@ test "a midge that touches two lines at once is still one meal" {
   var colony = three_neighbors()
   midge = colony.hatch()
   _ = colony.award(midge, [touch(2, 300), touch(0, 300)])
-  expect meals(colony) == [0, 0, 1]
+  expect meals_in(colony) == [0, 0, 1]
 }
 
 test "a midge that has been eaten, has escaped or never hatched feeds nobody" {
@@ -41,7 +39,7 @@ test "a midge that has been eaten, has escaped or never hatched feeds nobody" {
   colony.let_escape(escaped)
   for midge in [eaten, escaped, 99] { expect colony.award(midge, [touch(1, 0)]) is none }
 
-  expect meals(colony) == [1, 0, 0] and colony.escaped == 1
+  expect meals_in(colony) == [1, 0, 0] and colony.escaped == 1
 }
 
 test "a midge that touches nothing flies on" {
@@ -54,18 +52,12 @@ test "a midge that touches nothing flies on" {
 test "a dead larva's lines catch nothing, and its meals stay on the register" {
   var colony = three_neighbors(), dice = random.new(1)
   _ = colony.award(colony.hatch(), [touch(1, 0)])
-  while colony.living.has(1) { colony.live(1, edit dice) }
+  live_out(edit colony, 1, edit dice)
 
   midge = colony.hatch()
   expect colony.award(midge, [touch(1, 200)]) is none
   expect colony.award(midge, [touch(1, 200), touch(2, 450)]) == touch(2, 450)
-  expect meals(colony) == [0, 1, 1] and colony.hatched == 2
-}
-
-// Feeds a larva until it has full growth, so that it can begin as a pupa with a reserve of 990.
-pub fn fatten(edit colony: Colony, id: Size) {
-  turn_up_lamp(edit colony.worms[id])
-  while colony.worms[id].body.growth < 1000 { _ = colony.award(colony.hatch(), [touch(id, 0)]) }
+  expect meals_in(colony) == [0, 1, 1] and colony.hatched == 2
 }
 
 test "with 698 in the cave, one grown larva pupates, and another waits until two have starved" {
@@ -83,15 +75,13 @@ test "with 698 in the cave, one grown larva pupates, and another waits until two
   expect colony.worms[1].body.spent.spilled == was.spent.spilled + was.reserve + 260 - 1000
 
   for (starving, stage) in [(2, Stage.larva), (3, :pupa)] {
-    while colony.living.has(starving) { colony.live(starving, edit dice) }
+    live_out(edit colony, starving, edit dice)
     colony.live(1, edit dice)
     expect colony.worms[1].stage == stage
   }
 
   // The room for their eggs was kept for them, and no number of the dead is used again.
-  for id in 0..2 {
-    while colony.living.has(id) { colony.live(id, edit dice) }
-  }
+  for id in 0..2 { live_out(edit colony, id, edit dice) }
 
   expect colony.living.size == colony.places_taken == 700
   expect colony.worms[698..].map(egg => egg.parent) == [0, 0, 0, 1, 1, 1]

@@ -1,13 +1,13 @@
 // Feeding one larva, in whole caves. The page numbers glowworms from 1, and these ids are from 0.
 import random
 import shading { Vec2, direction, vec2 }
-import ./caves { cave_after, dark_in, larvae_in, run }
+import ./caves { add_stray, cave_after, dark_in, grow_up, larvae_in, run, with_pupa_near }
 import ./colony { LineId }
 import ./glowworm { Stage }
 import ./helpers { spot }
 import ./midge { Midge }
 import ./space { steps_per_second }
-import ./world { World, add_stray, grow_up, with_pupa_near }
+import ./world { World }
 
 // Feeds a larva, and returns the one midge that this adds.
 fn feed(edit world: World, id: Size) -> Midge {

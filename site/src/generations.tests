@@ -1,13 +1,13 @@
 // The life cycle, in whole caves.
 import random
 import shading { Vec2, vec2 }
-import ./caves { count_at, larvae_in, run, shining_in }
+import ./caves { count_at, larvae_in, run, shining_in, with_pupa_near }
 import ./colony { LineId }
 import ./glowworm { Glowworm, Stage }
 import ./roof { Spot }
 import ./space { place_of, steps_per_second }
 import ./stars
-import ./world { World, with_pupa_near }
+import ./world { World }
 
 fn stages_of(world: World, ids: [Int]) -> List<Stage> {
   ids.map(id => world.colony.worms[id].stage)

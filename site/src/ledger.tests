@@ -1,4 +1,4 @@
-import ./glowworm { dark_for, family }
+import ./helpers { dark_for, family }
 
 fn listed(worm: Glowworm, entries: [Entry]) -> List<Text> {
   entries.map(entry => "{amount(worm.body, entry)} {entry.words}")

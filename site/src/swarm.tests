@@ -1,5 +1,5 @@
 import random
-import ./helpers { spot }
+import ./helpers { live_out, meals_in, spot }
 
 type Corner { colony: Colony, stars: List<Star>, silk: Silk, swarm: Swarm, dice: Rng }
 
@@ -24,14 +24,12 @@ fn Corner.lure_to_bright_one(edit self) {
   }
 }
 
-fn Corner.meals(self) -> List<Int> { @colony.worms.map(worm => Int(worm.body.meals)) }
-
 test "a dark larva steals a midge that crosses its line first, in the same step as a neighbor's" {
   var corner = Corner()
   corner.swarm.add(edit corner.colony, vec2(485, 108), vec2(3000, 0))
   corner.lure_to_bright_one()
   corner.run(1)
-  expect corner.meals() == [0, 1] and corner.swarm.midges.is_empty()
+  expect meals_in(corner.colony) == [0, 1] and corner.swarm.midges.is_empty()
   expect corner.swarm.lost_by.get(0) == 1 and corner.swarm.stolen_by.get(1) == 1
 }
 
@@ -41,7 +39,7 @@ test "coming the other way, it feeds the bright one, which hauls in that line al
   corner.swarm.add(edit corner.colony, vec2(525, 108), vec2(-3000, 0))
   corner.lure_to_bright_one()
   corner.run(1)
-  expect corner.meals() == [1, 0] and corner.swarm.stolen_by.size == 0
+  expect meals_in(corner.colony) == [1, 0] and corner.swarm.stolen_by.size == 0
   expect corner.colony.worms[0].body.lines == [first, second, larva.shortest_line]
   expect corner.swarm.morsels.map(morsel => morsel.line) == [LineId { owner: 0, number: 2 }]
 }
@@ -68,13 +66,13 @@ test "the hatch swells and ebbs every minute and a half" {
 
 test "a midge flies through where a dead larva's lines hung, and nothing is stolen from the dead" {
   var corner = Corner()
-  while corner.colony.living.has(0) { corner.colony.live(0, edit corner.dice) }
+  live_out(edit corner.colony, 0, edit corner.dice)
   _ = corner.silk.drop_lines(corner.colony)
   corner.silk.settle()
   corner.swarm.add(edit corner.colony, vec2(525, 108), vec2(-3000, 0))
   corner.lure_to_bright_one()
   corner.run(1)
-  expect corner.meals() == [0, 1] and corner.swarm.lost_by.size == 0
+  expect meals_in(corner.colony) == [0, 1] and corner.swarm.lost_by.size == 0
 }
 
 test "a midge that's meant for one larva feeds a neighbor whose line it touches first, as a theft" {
@@ -82,7 +80,7 @@ test "a midge that's meant for one larva feeds a neighbor whose line it touches 
   corner.swarm.add_for(edit corner.colony, 0, corner.silk)
   (corner.swarm.midges[0].at, corner.swarm.midges[0].velocity) = (vec2(470, 108), vec2(3000, 0))
   corner.run(1)
-  expect corner.meals() == [0, 1] and corner.swarm.midges.is_empty()
+  expect meals_in(corner.colony) == [0, 1] and corner.swarm.midges.is_empty()
   expect corner.swarm.lost_by.get(0) == 1 and corner.swarm.stolen_by.get(1) == 1
 }
 
@@ -97,5 +95,5 @@ test "a midge that's meant for a dark larva heeds no lamp, and flies the same wa
     expect corner.swarm.midges == swapped.swarm.midges
   }
 
-  expect corner.meals() == [0, 1] and corner.swarm.stolen_by.size == 0
+  expect meals_in(corner.colony) == [0, 1] and corner.swarm.stolen_by.size == 0
 }

@@ -1,5 +1,5 @@
 import random
-import ./helpers { spot }
+import ./helpers { live_out, spot }
 import ./stars { Star }
 
 type Row { colony: Colony, stars: List<Star>, silk: Silk, tangles: Tangles, air: Air, dice: Rng }
@@ -148,7 +148,7 @@ test "a larva that dies drops its lines, and its knot costs the neighbor what it
   var row = Row(2, spacing: 8)
   row.knot_first_two(seconds: 10)
   row.run(10)
-  while row.colony.living.has(dying) { row.colony.live(dying, edit row.dice) }
+  live_out(edit row.colony, dying, edit row.dice)
   expect row.tangles.knots.size == 1
 
   row.run(1)

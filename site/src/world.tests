@@ -1,11 +1,11 @@
 import ./caves { dark_in, larvae_in, run, shining_in }
-import ./colony { fatten }
+import ./helpers { live_out }
 import ./instinct
 import ./larva
 
-// A midge that starts at this very place, which needn't be in the cave.
-pub fn add_stray(edit world: World, at: Vec2) {
-  world.swarm.add(edit world.colony, at, Vec2.zero())
+// Only this file may write a world's fields, so the fixtures in caves.tests come through here.
+pub fn edit_parts(edit world: World, change: fn(edit Colony, edit Swarm, edit Rng)) {
+  change(edit world.colony, edit world.swarm, edit world.dice)
 }
 
 test "every larva pays for its light once a second" {
@@ -365,29 +365,13 @@ test "among all the others, a cluster catches more the brighter it is, and steal
   expect bright > dim * 2 > 0 and stolen > bright / 4
 }
 
-pub fn grow_up(edit world: World, id: Size) { fatten(edit world.colony, id) }
-
-// Cave 7, in the step when its larva nearest to a place has pupated, with a reserve of 990.
-pub fn with_pupa_near(at: Vec2) -> (World, Size) {
-  var world = World(7)
-  id = world.seen.min_by(id => (world.stars[id].at - at).length()) else panic("there are no larvae")
-  while turn_of(id, world.colony.worms[id]) != (world.steps + 1) % 60 { world.step() }
-  fatten(edit world.colony, id)
-  world.step()
-  (world, id)
-}
-
 test "the world goes on when its colony has died out" {
   var world = World(1)
   world.send_draft(true)
   run(edit world, 4s)
   expect not world.tangles.knots.is_empty() and not world.swarm.morsels.is_empty()
 
-  // No midge comes while their lives pass.
-  for id in 0..population {
-    while world.colony.living.has(id) { world.colony.live(id, edit world.dice) }
-  }
-
+  for id in 0..population { live_out(edit world.colony, id, edit world.dice) }
   world.release_midges(vec2(880, 200))
   world.send_draft(false)
   run(edit world, 40s)
