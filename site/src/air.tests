@@ -1,3 +1,6 @@
+import ./caves { run }
+import ./world { World }
+
 fn Air.wait(edit self, seconds: Int) {
   for _ in 0..seconds * space.steps_per_second { @step() }
 }
@@ -63,4 +66,16 @@ test "waving over the river never changes the wind on the roof" (
     at = vec2(F32(k / 3) * 160, F32(k % 3) * 250)
     expect waved.wind_at(at) == left_alone.wind_at(at)
   }
+}
+
+test "the viewer's drafts and puffs blow the way that they're sent" {
+  is_rightward = each(true, false)
+  way: F32 = if is_rightward { 1 } else { -1 }
+  var swept = World(1), puffed = World(1)
+  swept.send_draft(is_rightward)
+  run(edit swept, 3s)
+  expect swept.air.wind_at(vec2(880 + way * 60, 90)).x * way > 300
+
+  puffed.puff(vec2(400, 200), vec2(way * 300, 0))
+  expect puffed.air.wind_at(vec2(400, 200)).x * way > 290
 }

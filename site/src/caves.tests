@@ -1,8 +1,12 @@
 // Helpers and fixtures for tests that run a whole cave, without a page.
+import random
 import shading { Vec2 }
+import ./colony { Colony }
 import ./glowworm { Stage }
 import ./helpers { fatten }
+import ./larva { Energy }
 import ./space { steps_per_second }
+import ./swarm { Swarm }
 import ./world { World, edit_parts }
 
 // Runs a cave for this much of its own time, to the nearest step.
@@ -40,6 +44,27 @@ pub fn add_stray(edit world: World, at: Vec2) {
     edit world,
     (edit colony, edit swarm, edit _) => swarm.add(edit colony, at, Vec2.zero()),
   )
+}
+
+pub fn with_other_dice(take world: World, seed: u64) -> World {
+  edit_parts(edit world, (edit _, edit _, edit dice) => { dice = random.new(seed) })
+  world
+}
+
+// Cave 1 with no midges, once each larva has lit its lamp from a reserve of this size.
+pub fn world_fed_to(reserve: Energy) -> World {
+  var world = World(1)
+  edit_parts(edit world, (edit colony, edit swarm, edit dice) => {
+    var fed = Colony()
+    for id, worm in colony.worms {
+      fed.settle(worm.body.spot, reserve, worm.memory.nature)
+      fed.live(id, edit dice)
+    }
+
+    (colony, swarm) = (fed, Swarm())
+  })
+
+  world
 }
 
 pub fn grow_up(edit world: World, id: Size) {

@@ -1,6 +1,8 @@
 import random
+import ./caves { run }
 import ./helpers { live_out, spot }
 import ./stars { Star }
+import ./world { World }
 
 type Row { colony: Colony, stars: List<Star>, silk: Silk, tangles: Tangles, air: Air, dice: Rng }
 
@@ -160,4 +162,33 @@ test "a larva that dies drops its lines, and its knot costs the neighbor what it
     expect not row.is_touched(LineId { owner: dying, number }, y: 110)
     expect row.is_touched(LineId { owner: neighbor, number }, y: 110)
   }
+}
+
+// ## In a whole cave
+
+fn beads_in(world: World) -> Int { world.colony.worms.sum(worm => worm.body.lines.sum()) }
+
+test "still air tangles nothing" {
+  var world = World(1)
+  run(edit world, 20s)
+  expect world.tangles.knots.is_empty() and world.tangles.scraps.is_empty()
+}
+
+test "a draft knots neighbors' lines together, and they lose them to the river" {
+  var blown = World(1), calm = World(1)
+  blown.send_draft(true)
+  run(edit blown, 8s)
+  expect blown.tangles.knots.size > 60
+  for knot in blown.tangles.knots {
+    expect knot.caught.owner != knot.holder.owner
+    held_at = blown.silk.thread(knot.holder).now.point(knot.along)
+    expect (blown.silk.thread(knot.caught).now.tip - held_at).length() < 15
+  }
+
+  run(edit blown, 12s)
+  run(edit calm, 20s)
+  expect beads_in(blown) < beads_in(calm) - 300 and not blown.tangles.scraps.is_empty()
+
+  run(edit blown, 17s)
+  expect blown.tangles.knots.is_empty() and blown.tangles.scraps.is_empty()
 }

@@ -1,7 +1,5 @@
-import ./caves { dark_in, larvae_in, run, shining_in }
+import ./caves { larvae_in, run, world_fed_to }
 import ./helpers { live_out }
-import ./instinct
-import ./larva
 
 // Only this file may write a world's fields, so the fixtures in caves.tests come through here.
 pub fn edit_parts(edit world: World, change: fn(edit Colony, edit Swarm, edit Rng)) {
@@ -61,74 +59,6 @@ test "an empty larva's star fades to nothing" {
   }
 }
 
-test "left to itself, the colony stays mostly alight, and every way of living goes on" {
-  set_time_limit(4m)
-  var world = World(2)
-  run(edit world, 300s)
-  worms = larvae_in(world).map(id => world.colony.worms[id])
-  expect 5 < dark_in(world).size < population / 4
-  for mood in instinct.Mood.all { expect worms.any(worm => worm.mood() == mood) }
-
-  // The lines along the arch mustn't take every midge from the larvae overhead.
-  overhead = worms.filter(worm => worm.body.spot.y < 120)
-  expect overhead.count(worm => worm.body.lamp > 0) * 2 > overhead.size
-  expect world.swarm.midges.size == world.colony.flying.size > 20
-}
-
-// The fewest lamps that are lit at any whole second, as the world runs.
-fn World.fewest_lit(edit self, seconds: Int) -> Int {
-  var fewest = population
-  for _ in 0..seconds {
-    run(edit self, 1s)
-    fewest = min(fewest, shining_in(self).size)
-  }
-
-  fewest
-}
-
-test "other caves stay three quarters alight for five minutes too, and some larvae starve in each" {
-  set_time_limit(4m)
-  var world = World(each(0, 4, 7, 17, 999_999, -1))
-  expect population * 3 / 4 < world.fewest_lit(300) < population - 20
-}
-
-// These were among the darkest of caves 0 to 23, before larvae could breed.
-test "a colony doesn't dwindle away over half an hour" {
-  set_time_limit(10m)
-  var world = World(each(4, 17))
-  expect world.fewest_lit(30 * 60) > population * 2 / 3
-}
-
-test "in a colony that has gone wholly dark, stray midges relight some, and the rest fade away" {
-  set_time_limit(4m)
-  var world = world_fed_to(0)
-  run(edit world, 58s)
-  expect world.colony.living.size == population
-
-  run(edit world, 4s)
-  for id, worm in world.colony.worms {
-    is_fed = worm.body.meals > 0
-    expect (worm.stage == :starved) == not is_fed
-    expect world.seen.has(id) == is_fed
-    expect world.silk.threads.count(hanging => hanging.line.owner == id)
-      == if is_fed { 3 } else { 0 }
-  }
-
-  expect world.fewest_lit(30) > population / 4
-}
-
-// The same cave, once each larva has lit its lamp from a reserve of this size.
-fn world_fed_to(reserve: larva.Energy) -> World {
-  var world = World(1), fed = Colony()
-  for id, worm in world.colony.worms {
-    fed.settle(worm.body.spot, reserve, worm.memory.nature)
-    fed.live(id, edit world.dice)
-  }
-
-  (world.colony, world.swarm) = (fed, Swarm())
-  world
-}
-
 // How many midges hatch in 100 seconds, if the colony and the tide of the hatch stand still.
 fn hatch_of(world: World) -> Int {
   var still = world
@@ -171,155 +101,6 @@ test "the cave sends a mild draft of its own every 75 seconds, from each side in
     run(edit world, 1s)
     expect world.air.gusts.map(gust => F64(gust.velocity.x)) == [speed, speed, speed]
   }
-}
-
-test "the viewer's drafts and puffs blow the way that they're sent" {
-  is_rightward = each(true, false)
-  way: F32 = if is_rightward { 1 } else { -1 }
-  var swept = World(1), puffed = World(1)
-  swept.send_draft(is_rightward)
-  run(edit swept, 3s)
-  expect swept.air.wind_at(vec2(880 + way * 60, 90)).x * way > 300
-
-  puffed.puff(vec2(400, 200), vec2(way * 300, 0))
-  expect puffed.air.wind_at(vec2(400, 200)).x * way > 290
-}
-
-fn World.beads(self) -> Int { @colony.worms.sum(worm => worm.body.lines.sum()) }
-
-test "still air tangles nothing" {
-  var world = World(1)
-  run(edit world, 20s)
-  expect world.tangles.knots.is_empty() and world.tangles.scraps.is_empty()
-}
-
-test "a draft knots neighbors' lines together, and they lose them to the river" {
-  var blown = World(1), calm = World(1)
-  blown.send_draft(true)
-  run(edit blown, 8s)
-  expect blown.tangles.knots.size > 60
-  for knot in blown.tangles.knots {
-    expect knot.caught.owner != knot.holder.owner
-    held_at = blown.silk.thread(knot.holder).now.point(knot.along)
-    expect (blown.silk.thread(knot.caught).now.tip - held_at).length() < 15
-  }
-
-  run(edit blown, 12s)
-  run(edit calm, 20s)
-  expect blown.beads() < calm.beads() - 300 and not blown.tangles.scraps.is_empty()
-
-  run(edit blown, 17s)
-  expect blown.tangles.knots.is_empty() and blown.tangles.scraps.is_empty()
-}
-
-// What a handful does in five seconds for a cave's darkest patch, which had `dark` dark larvae.
-// `relit` is how many more are alight there than in the same cave left unfed.
-data Feeding { dark: Int, relit: Int, largest_share: Int }
-
-fn feed_darkest_patch(seed: Int) -> Feeding {
-  var before = World(seed)
-  run(edit before, 200s)
-  darkest = dark_in(before)
-      .sorted()
-      .map(id => space.place_of(before.colony.worms[id].body.spot))
-      .max_by(at => before.dark_near(at))
-    else panic("none is dark")
-
-  var fed = copy before, unfed = copy before
-  fed.release_midges(darkest + vec2(0, 30))
-  run(edit fed, 5s)
-  run(edit unfed, 5s)
-  Feeding {
-    dark: before.dark_near(darkest),
-    relit: unfed.dark_near(darkest) - fed.dark_near(darkest),
-    largest_share: fed.largest_share_since(before),
-  }
-}
-
-test "midges that are released among dark larvae light them again" {
-  set_time_limit(10m)
-  patches = List.filled_by(20, k => feed_darkest_patch(k + 1))
-  expect patches.filter(patch => patch.dark >= 8 and patch.relit < 3) == []
-  expect patches.sum(patch => patch.relit) * 2 >= patches.sum(patch => patch.dark) > 90
-  expect patches.filter(patch => patch.largest_share > 8) == []
-}
-
-// The most midges that any one larva has eaten since the world was as it is in `before`.
-fn World.largest_share_since(self, before: World) -> Int {
-  List
-      .filled_by(
-        before.colony.worms.size,
-        id => Int(@colony.worms[id].body.meals) - before.colony.worms[id].body.meals,
-      )
-      .max()
-    else panic("there are no larvae")
-}
-
-test "a handful that's released right by a line isn't all swallowed by its owner" {
-  set_time_limit(4m)
-  var before = World(1)
-  run(edit before, 200s)
-  var fed = copy before
-  fed.release_midges(vec2(1619, 482))
-  run(edit fed, 1s)
-  expect fed.largest_share_since(before) <= 8
-}
-
-// Given longer, a lit larva that has much of the patch to itself fairly draws in more.
-test "wherever a handful is released, no larva snaps up over a third of it in half a second" {
-  set_time_limit(4m)
-  seed = each(1, 7)
-  var before = World(seed), hand = random.new(seed)
-  run(edit before, 60s)
-  for _ in 0..100 {
-    line = before.silk.threads[hand.below(before.silk.threads.size)].now
-    var fed = copy before
-    fed.release_midges(line.point(F32(hand.float())) + vec2(F32(hand.between(-3, 3)), 0))
-    run(edit fed, 500ms)
-    expect fed.largest_share_since(before) <= 8
-  }
-}
-
-fn is_in_cave(at: Vec2) -> Bool { 0 <= at.x <= 1760 and 0 <= at.y <= 1000 }
-
-// Where the midges of a handful start.
-fn World.scatter_from(edit self, at: Vec2) -> List<Vec2> {
-  flying = copy @swarm.midges.size
-  @release_midges(at)
-  @swarm.midges[flying..].map(flier => flier.at)
-}
-
-test "a handful at a corner of the cave is 24 midges, and all start inside it" {
-  var world = World(1)
-  for corner in [vec2(0, 0), vec2(1760, 0), vec2(0, 1000), vec2(1760, 1000)] {
-    places = world.scatter_from(corner)
-    expect places.size == 24 and places.all(is_in_cave)
-  }
-}
-
-// A wide window shows bare rock beyond the cave's sides, and that can be tapped too.
-test "a handful starts inside the cave, spread over the 70 around the nearest place to the tap" {
-  var hand = random.new(1)
-  fresh = World(1)
-  for _ in 0..300 {
-    var world = World { ..fresh, dice: random.new(hand.next()) }
-    at = vec2(F32(hand.between(-280, 2040)), F32(hand.between(-10, 1010)))
-    center = at.max(vec2(0, 0)).min(vec2(1760, 1000))
-    places = world.scatter_from(at)
-    expect places.size == 24 and places.all(is_in_cave)
-    expect places.all(place => (place - center).length() <= 70)
-
-    // No part of the patch is left out.
-    for probe in List
-        .filled_by(8, k => center + direction(F32(k) * 0.785) * 55)
-        .filter(is_in_cave) {
-      expect places.any(place => (place - probe).length() < 25)
-    }
-  }
-}
-
-fn World.dark_near(self, at: Vec2) -> Int {
-  dark_in(self).count(id => (space.place_of(@colony.worms[id].body.spot) - at).length() < 70)
 }
 
 test "a viewer who never stops tapping and waving breaks nothing" {

@@ -1,7 +1,7 @@
 // The life cycle, in whole caves.
 import random
 import shading { Vec2, vec2 }
-import ./caves { count_at, larvae_in, run, shining_in, with_pupa_near }
+import ./caves { count_at, run, with_pupa_near }
 import ./colony { LineId }
 import ./glowworm { Glowworm, Stage }
 import ./roof { Spot }
@@ -105,45 +105,6 @@ test "an adult that's blown down over the river comes back to the edge of the ro
   nest =
     follow_flight(edit world, id, (edit cave) => cave.puff(copy cave.stars[id].at, vec2(0, 400)))
   expect 396 <= nest.y < 405
-}
-
-fn larvae_near(world: World, at: Vec2) -> Int {
-  larvae_in(world).count(id => (place_of(world.colony.worms[id].body.spot) - at).length() <= 150)
-}
-
-test "a patch that's fed for five minutes has twice as many larvae as it would have had" {
-  set_time_limit(4m)
-  patch = vec2(1330, 90)
-  var fed = World(7), unfed = World(7)
-  for _ in 0..30 {
-    fed.release_midges(patch)
-    run(edit fed, 10s)
-  }
-
-  run(edit fed, 60s)
-  run(edit unfed, 360s)
-  expect larvae_near(fed, patch) >= larvae_near(unfed, patch) * 2 > 0
-}
-
-test "left alone for ten minutes, a cave keeps 300 shining while many pupate and many starve" {
-  set_time_limit(4m)
-  var world = World(each(1, 2, 3))
-  for _ in 0..10 {
-    run(edit world, 60s)
-    expect shining_in(world).size >= 300
-  }
-
-  expect world.colony.worms.count(worm => worm.stage is :pupa | :adult | :bred) >= 80
-  expect count_at(world, :starved) >= 60
-}
-
-test "cave 7 keeps 300 shining for half an hour" {
-  set_time_limit(10m)
-  var world = World(7)
-  for _ in 0..30 {
-    run(edit world, 60s)
-    expect shining_in(world).size >= 300
-  }
 }
 
 // What's drawn, and what can catch, is kept apart from the colony's accounts, and has to agree.
