@@ -90,7 +90,7 @@ fn Tally.check_step(edit self, edit world: World) {
       continue
     }
 
-    // The catches are hauled in the order that the midges hatched.
+    // The catches are hauled in the order that the midges were registered.
     winner = winners.remove(0)
     if move is some(known) { @check_catch(world, known, winner) }
     expect world.colony.beads(winner) == shortest_line

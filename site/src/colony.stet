@@ -15,8 +15,8 @@ pub data LineId { owner: Size, number: LineNumber }
 pub data Touch { line: LineId, moment: Int, along: Int }
 
 // Each glowworm is known by its place in `worms`, which it keeps when it dies. So whatever is done
-// in every step goes through `living` instead. Each midge is known by its place in the order of
-// hatching.
+// in every step goes through `living` instead. Each midge is known by its place in the register,
+// whether it rose from the river or the viewer released it.
 pub type Colony {
   pub readonly worms: List<Glowworm> = [],
   pub readonly living: Set<Size> = Set(),
@@ -24,12 +24,12 @@ pub type Colony {
   pub readonly founders: Size = 0,
   pub readonly endowment: Size = 0,
   pub readonly flying: Set<Int> = Set(),
-  pub readonly hatched: Size = 0,
+  pub readonly registered: Size = 0,
   pub readonly escaped: Size = 0,
 }
   // Every midge is in the air, has got away, or has been exactly one meal.
-  claim @hatched == @flying.size + @escaped + @worms.sum(worm => worm.body.meals)
-  claim every midge in @flying { midge < @hatched }
+  claim @registered == @flying.size + @escaped + @worms.sum(worm => worm.body.meals)
+  claim every midge in @flying { midge < @registered }
   // No energy appears or vanishes across generations. `endowment` is what the founders began with.
   claim @endowment + midge_energy * @worms.sum(worm => worm.body.meals)
     == @worms.sum(held) + @worms.sum(used_up)
@@ -82,7 +82,9 @@ pub fn Colony.settle(edit self, spot: Spot, yolk: Energy, nature: Nature, waited
   claim @worms[old @worms.size].body.reserve == yolk and @worms[old @worms.size].body.spot == spot
   claim @founders == old @founders + 1 and @endowment == old @endowment + yolk
   claim @places_taken == old @places_taken + 1
-  claim identical(@flying, old @flying) and @hatched == old @hatched and @escaped == old @escaped
+  claim identical(@flying, old @flying)
+    and @registered == old @registered
+    and @escaped == old @escaped
 
   @founders += 1
   @endowment += yolk
@@ -98,18 +100,18 @@ pub fn Colony.glow(self) -> Int { @living.map(id => Int(@worms[id].body.lamp)).s
 pub fn Colony.is_hanging(self, line: LineId) -> Bool { @worms[line.owner].stage == :larva }
 
 // Returns the new midge's number.
-pub fn Colony.hatch(edit self) -> Int {
+pub fn Colony.register_midge(edit self) -> Int {
   claim @flying.has(result) and not (old @flying).has(result)
   claim every other: Int {
     other == result or @flying.has(other) == (old @flying).has(other)
   }
 
-  claim @hatched == old @hatched + 1 and @escaped == old @escaped
+  claim @registered == old @registered + 1 and @escaped == old @escaped
   claim identical(@worms, old @worms)
 
-  @flying.add(@hatched)
-  @hatched += 1
-  @hatched - 1
+  @flying.add(@registered)
+  @registered += 1
+  @registered - 1
 }
 
 pub fn Colony.let_escape(edit self, midge: Int) {
@@ -118,7 +120,7 @@ pub fn Colony.let_escape(edit self, midge: Int) {
     other == midge or @flying.has(other) == (old @flying).has(other)
   }
 
-  claim @hatched == old @hatched
+  claim @registered == old @registered
 
   if @flying.swap_remove(midge) { @escaped += 1 }
 }
@@ -171,7 +173,7 @@ pub fn Colony.award(edit self, midge: Int, touches: [Touch]) -> Touch? {
     other == midge or @flying.has(other) == (old @flying).has(other)
   }
 
-  claim @hatched == old @hatched and @escaped == old @escaped
+  claim @registered == old @registered and @escaped == old @escaped
 
   // No other larva gets a share, or even learns of it.
   claim if result is some(first) {

@@ -18,7 +18,7 @@ fn three_neighbors() -> Colony {
 
 test "only the owner of the first line eats, and only it remembers a catch" {
   var colony = three_neighbors()
-  midge = colony.hatch()
+  midge = colony.register_midge()
   expect colony.award(midge, [touch(0, 700), touch(1, 200), touch(2, 450)]) == touch(1, 200)
   expect colony.worms.map(worm => Int(worm.body.reserve)) == [100, 100 + midge_energy, 100]
   expect colony.worms.map(worm => Int(worm.memory.waited)) == [20, 0, 20]
@@ -26,15 +26,15 @@ test "only the owner of the first line eats, and only it remembers a catch" {
 
 test "a midge that touches two lines at once is still one meal" {
   var colony = three_neighbors()
-  midge = colony.hatch()
+  midge = colony.register_midge()
   _ = colony.award(midge, [touch(2, 300), touch(0, 300)])
   expect meals_in(colony) == [0, 0, 1]
 }
 
-test "a midge that has been eaten, has escaped or never hatched feeds nobody" {
+test "a midge that has been eaten, has escaped or was never registered feeds nobody" {
   var colony = three_neighbors()
-  eaten = colony.hatch()
-  escaped = colony.hatch()
+  eaten = colony.register_midge()
+  escaped = colony.register_midge()
   _ = colony.award(eaten, [touch(0, 0)])
   colony.let_escape(escaped)
   for midge in [eaten, escaped, 99] { expect colony.award(midge, [touch(1, 0)]) is none }
@@ -44,20 +44,20 @@ test "a midge that has been eaten, has escaped or never hatched feeds nobody" {
 
 test "a midge that touches nothing flies on" {
   var colony = three_neighbors()
-  midge = colony.hatch()
+  midge = colony.register_midge()
   expect colony.award(midge, []) is none
   expect colony.flying.has(midge)
 }
 
 test "a dead larva's lines catch nothing, and its meals stay on the register" {
   var colony = three_neighbors(), dice = random.new(1)
-  _ = colony.award(colony.hatch(), [touch(1, 0)])
+  _ = colony.award(colony.register_midge(), [touch(1, 0)])
   live_out(edit colony, 1, edit dice)
 
-  midge = colony.hatch()
+  midge = colony.register_midge()
   expect colony.award(midge, [touch(1, 200)]) is none
   expect colony.award(midge, [touch(1, 200), touch(2, 450)]) == touch(2, 450)
-  expect meals_in(colony) == [0, 1, 1] and colony.hatched == 2
+  expect meals_in(colony) == [0, 1, 1] and colony.registered == 2
 }
 
 test "with 698 in the cave, one grown larva pupates, and another waits until two have starved" {
@@ -71,7 +71,7 @@ test "with 698 in the cave, one grown larva pupates, and another waits until two
   expect (colony.worms[0].stage, colony.worms[1].stage, colony.places_taken) == (:pupa, :larva, 700)
 
   was = copy colony.worms[1].body
-  expect colony.award(colony.hatch(), [touch(0, 0), touch(1, 500)]) == touch(1, 500)
+  expect colony.award(colony.register_midge(), [touch(0, 0), touch(1, 500)]) == touch(1, 500)
   expect colony.worms[1].body.spent.spilled == was.spent.spilled + was.reserve + 260 - 1000
 
   for (starving, stage) in [(2, Stage.larva), (3, :pupa)] {

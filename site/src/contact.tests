@@ -115,7 +115,7 @@ test "a piece is first touched when the slow model says, however it tumbles" (se
 fn winner(threads: [Thread], from: Vec2, to: Vec2) -> Size? {
   var neighbors = Colony()
   for _ in threads { neighbors.settle(spot(500, 100), 0, :weaver) }
-  midge = neighbors.hatch()
+  midge = neighbors.register_midge()
   neighbors.award(midge, touches_of(threads, from, to))?.line.owner
 }
 

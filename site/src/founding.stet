@@ -8,11 +8,11 @@ import ./space
 
 const elbow_room = 11
 
-// Eggs are laid in loose patches, which gives the first constellation its shape.
+// The founders settle in loose patches, which gives the first constellation its shape.
 pub fn found_colony(population: Size, edit dice: Rng) -> Colony {
   require population <= most_glowworms
 
-  claim result.worms.size == population and result.founders == population and result.hatched == 0
+  claim result.worms.size == population and result.founders == population and result.registered == 0
 
   var colony = Colony()
   pattern = space.random_pair(dice.below(1_000_000)) * 100

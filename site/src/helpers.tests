@@ -61,7 +61,9 @@ pub fn family() -> (Glowworm, [Glowworm; 3]) {
 // Feeds a larva until it has full growth, so that it can begin as a pupa with a reserve of 990.
 pub fn fatten(edit colony: Colony, id: Size) {
   edit_worm(edit colony, id, (edit worm) => turn_up_lamp(edit worm))
-  while colony.worms[id].body.growth < 1000 { _ = colony.award(colony.hatch(), [touch(id, 0)]) }
+  while colony.worms[id].body.growth < 1000 {
+    _ = colony.award(colony.register_midge(), [touch(id, 0)])
+  }
 }
 
 // No midge comes while the rest of its life passes, and no other glowworm's does.

@@ -137,7 +137,8 @@ test "feeding one side without end fills the cave as the other starves, and all 
   }
 
   expect seconds_full > 60 and count_at(world, :starved) > 0
-  expect endowment + 260 * (world.colony.hatched - world.colony.flying.size - world.colony.escaped)
+  expect endowment
+      + 260 * (world.colony.registered - world.colony.flying.size - world.colony.escaped)
     == world.colony.worms.map(worm => worm.body).sum(body => {
       body.reserve
         + body.growth

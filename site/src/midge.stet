@@ -45,7 +45,7 @@ pub fn Midge.for_larva(id: Int, owner: Size, silk: Silk) -> Midge {
   Midge { id, at: way.from, velocity, goal: way.to, lure: owner, meant_for: owner }
 }
 
-// It fades in as it hatches, and out as it finds a crack to leave by.
+// It fades in as it sets out, and out as it finds a crack to leave by.
 pub fn Midge.presence(self) -> F32 {
   smoothstep(-0.1, 0.2, @age) * smoothstep(lifetime, lifetime - 2, @age)
 }

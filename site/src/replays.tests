@@ -22,7 +22,7 @@ fn takings_of(world: World) -> (Int, Int, Int) {
 }
 
 fn have_hardly_any_escaped(world: World) -> Bool {
-  world.colony.escaped * 1000 < world.colony.hatched
+  world.colony.escaped * 1000 < world.colony.registered
 }
 
 test "cave 7, left alone for ten minutes" {

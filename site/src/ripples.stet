@@ -1,4 +1,4 @@
-// Rings on the river, where a midge has hatched or something has fallen in.
+// Rings on the river, where a midge has risen or something has fallen in.
 import shading { Vec2 }
 import ./space
 

@@ -47,7 +47,7 @@ pub fn Swarm.add(edit self, edit colony: Colony, at: Vec2, velocity: Vec2) {
   claim @midges.size == min(old @midges.size + 1, most_midges)
   claim identical(colony.worms, old colony.worms)
 
-  if @midges.size < most_midges { @midges.push(Midge(colony.hatch(), at, velocity)) }
+  if @midges.size < most_midges { @midges.push(Midge(colony.register_midge(), at, velocity)) }
 }
 
 pub fn Swarm.add_for(edit self, edit colony: Colony, owner: Size, silk: Silk) {
@@ -56,17 +56,17 @@ pub fn Swarm.add_for(edit self, edit colony: Colony, owner: Size, silk: Silk) {
   claim if (old self).is_registered_in(old colony) { @is_registered_in(colony) }
   claim identical(colony.worms, old colony.worms)
 
-  @midges.push(Midge.for_larva(colony.hatch(), owner, silk))
+  @midges.push(Midge.for_larva(colony.register_midge(), owner, silk))
 }
 
 // How many midges rise from the river in a second. The colony's glow calls up more of them, and the
-// hatch swells and ebbs every minute and a half.
-pub fn hatch_rate(glow: Int, seconds: F64) -> F64 {
+// rate swells and ebbs every minute and a half.
+pub fn rising_rate(glow: Int, seconds: F64) -> F64 {
   (6.8 + F64(glow) / 420) * (1 + (seconds * tau / 90).sin() * 0.45)
 }
 
-// Nearly half hatch in one patch of water, which wanders from bank to bank.
-pub fn hatching_place(seconds: F64, edit dice: Rng) -> Vec2 {
+// Nearly half rise from one patch of water, which wanders from bank to bank.
+pub fn rising_place(seconds: F64, edit dice: Rng) -> Vec2 {
   patch = 0.5 + (seconds * tau / 260).sin() * 0.4
   across = if dice.chance(0.45) { patch + dice.normal() * 0.06 } else { dice.float() }
   vec2(F32(across) * space.width, space.water_y + 8 + F32(dice.float().powi(2)) * 150)

@@ -55,12 +55,12 @@ test "midges that find no line get away, and the air never holds too many" {
 }
 
 test "a brighter colony calls up more midges, but even a dark one gets some" (seconds: u16) {
-  expect hatch_rate(2000, F64(seconds)) > hatch_rate(0, F64(seconds)) * 1.5 > 3.0
+  expect rising_rate(2000, F64(seconds)) > rising_rate(0, F64(seconds)) * 1.5 > 3.0
 }
 
-test "the hatch swells and ebbs every minute and a half" {
+test "the rise of midges swells and ebbs every minute and a half" {
   for (seconds, rate) in [(0.0, 10.0), (22.5, 14.5), (67.5, 5.5), (90.0, 10.0)] {
-    expect (hatch_rate(1344, seconds) - rate).abs() < 0.001
+    expect (rising_rate(1344, seconds) - rate).abs() < 0.001
   }
 }
 

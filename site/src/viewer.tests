@@ -46,7 +46,7 @@ test "a release that the cap cuts short is announced, until two seconds after th
   expect not says_air_is_full(tab)
 }
 
-test "a handful that just fits isn't announced, and nor is a hatch that finds no room" {
+test "a handful that just fits isn't announced, and nor is the river's midge that finds no room" {
   set_time_limit(10m)
   tab = cave_with(676)
   tap_river(tab)

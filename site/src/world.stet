@@ -53,7 +53,7 @@ pub fn World.new(seed: Int) -> World {
   // Some midges are already on their way up.
   var midges = Swarm()
   for _ in 0..50 {
-    at = swarm.hatching_place(0, edit dice) - vec2(0, F32(dice.below(260)))
+    at = swarm.rising_place(0, edit dice) - vec2(0, F32(dice.below(260)))
     midges.add(edit colony, at, vec2(0, -40))
   }
 
@@ -100,7 +100,7 @@ pub fn World.step(edit self) {
   @move_air()
   @move_silk()
   ripples.spread(edit @ripples)
-  @hatch()
+  @raise_midge()
   @swarm.fly(edit @colony, @silk, @stars, @air, edit @dice)
   prove every id in 0..lived_worms.size { has_only_fished(lived_worms[id], @colony.worms[id]) }
 }
@@ -198,12 +198,13 @@ fn World.move_silk(edit self) {
   @tangles.drop_scraps(@air, edit @ripples)
 }
 
-fn World.hatch(edit self) {
+// Now and then, one rises from the river.
+fn World.raise_midge(edit self) {
   claim identical(@colony.worms, old @colony.worms)
 
-  if not @dice.chance(swarm.hatch_rate(@colony.glow(), @seconds()) / steps_per_second) { return }
+  if not @dice.chance(swarm.rising_rate(@colony.glow(), @seconds()) / steps_per_second) { return }
 
-  at = swarm.hatching_place(@seconds(), edit @dice)
+  at = swarm.rising_place(@seconds(), edit @dice)
   @swarm.add(edit @colony, at, vec2(0, -20))
   @ripples.push(Ripple { at, size: 70 })
 }

@@ -59,23 +59,23 @@ test "an empty larva's star fades to nothing" {
   }
 }
 
-// How many midges hatch in 100 seconds, if the colony and the tide of the hatch stand still.
-fn hatch_of(world: World) -> Int {
+// How many midges rise in 100 seconds, if the colony and the time stand still.
+fn midges_raised_by(world: World) -> Int {
   var still = world
   for _ in 0..100 * steps_per_second {
-    still.hatch()
+    still.raise_midge()
     for flier in still.swarm.midges { still.colony.let_escape(flier.id) }
     still.swarm = Swarm()
   }
 
-  still.colony.hatched
+  still.colony.registered
 }
 
 test "each unit of the average lamp calls up one more midge a second" {
   for (reserve, lamp, expected) in [(0, 0, 680), (400, 3, 980), (1000, 6, 1280)] {
     world = world_fed_to(reserve)
     expect world.colony.worms.all(worm => worm.body.lamp == lamp)
-    expect (hatch_of(world) - expected).abs() < 100
+    expect (midges_raised_by(world) - expected).abs() < 100
   }
 }
 
@@ -83,15 +83,15 @@ test "as the world runs, more midges rise under a bright colony than under a dar
   var bright = world_fed_to(1000), dark = world_fed_to(0)
   run(edit bright, 15s)
   run(edit dark, 15s)
-  expect bright.colony.hatched > dark.colony.hatched * 3 / 2 > 100
+  expect bright.colony.registered > dark.colony.registered * 3 / 2 > 100
 }
 
-test "the world's hatch swells and ebbs as its time passes" {
+test "the rise of midges swells and ebbs as the world's time passes" {
   var world = world_fed_to(0)
   world.steps = 22 * steps_per_second
-  swollen = hatch_of(world)
+  swollen = midges_raised_by(world)
   world.steps = 67 * steps_per_second
-  expect swollen > hatch_of(world) * 2
+  expect swollen > midges_raised_by(world) * 2
 }
 
 test "the cave sends a mild draft of its own every 75 seconds, from each side in turn" {
