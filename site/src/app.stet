@@ -77,7 +77,7 @@ view Page() {
       // Left to itself, a browser makes a touch into a click or a long press on whatever is under
       // the finger by then, which may be a card that has just opened.
       on.touchstart={event.prevent_default()}
-      on.contextmenu={pointer.open_menu(event)}
+      on.contextmenu={pointer.keep_menu_shut(event)}
       on.wheel={pointer.turn_wheel(event)}
     ></canvas>
     if @lacks_gpu {

@@ -160,7 +160,7 @@ test "a hold on a lamp rings that larva and shows its accounts" {
   tab = open_cave()
   var world = twin()
   pause_after(tab, edit world, 60)
-  id = world.swarm.lost_by.keys().first_where(loser => {
+  id = world.swarm.stolen_from.keys().first_where(loser => {
     not world.swarm.stolen_by.has(loser)
       and world.colony.worms[loser].body.meals >= 2
       and world.stars[loser].scale > 1
@@ -194,7 +194,7 @@ test "a hold on a lamp rings that larva and shows its accounts" {
     "{body.spent.spilled} spilled",
     "{total} in all",
   ]
-  lost = world.swarm.lost_by.get(id) else 0
+  lost = world.swarm.stolen_from.get(id) else 0
   expect tab.texts(css("aside .catches"))
     == ["It has eaten {body.meals} midges. It stole 0 from its neighbors, and lost {lost} to them."]
 
@@ -302,10 +302,10 @@ test "the chart joins bright lamps with lines, and names them where they are" {
   skip(tab, 1s)
   expect middles.size > 20
     and middles.sum(at => Int(color_in_cave(tab, at).r)) > before + middles.size * 50
-  expect tab.texts(css(".names li")) == sky.figures.map(named => named.name)
+  expect tab.texts(css(".names li")) == sky.constellations.map(named => named.name)
   label = eel_in(tab)
-  expect (label.x + label.width / 2 - F64(sky.figures[0].label_at.x) / 2).abs() < 1.0
-  expect (label.y - F64(sky.figures[0].label_at.y) / 2).abs() < 1.0
+  expect (label.x + label.width / 2 - F64(sky.constellations[0].label_at.x) / 2).abs() < 1.0
+  expect (label.y - F64(sky.constellations[0].label_at.y) / 2).abs() < 1.0
 
   tab.press("c")
   wait(35ms)

@@ -116,7 +116,7 @@ pub view Card(seen: Portrait) {
     </div>
     <p class="catches">
       "It has eaten {body.meals.with_noun("midge", "midges")}. "
-      "It stole {seen.stolen} from its neighbors, and lost {seen.lost} to them."
+      "It stole {seen.stolen_by} from its neighbors, and lost {seen.stolen_from} to them."
     </p>
   </aside>
 }

@@ -203,7 +203,7 @@ test "the card counts a thief's thefts, and its bars are as long as its figures"
   pause_after(tab, edit world, 42)
   tab.set_gpu_drawing(false)
   id = world.swarm.stolen_by.keys().first_where(thief => {
-    not world.swarm.lost_by.has(thief) and world.colony.worms[thief].body.spent.crawling > 20
+    not world.swarm.stolen_from.has(thief) and world.colony.worms[thief].body.spent.crawling > 20
   }) else panic("no larva suits")
 
   hold_in_cave(tab, world.stars[id].at)

@@ -17,7 +17,7 @@ const bright_enough_to_stay: F32 = 2.5
 
 const shortest_link: F32 = 48
 const longest_link: F32 = 125
-const gap_between_figures: F32 = 85
+const gap_between_constellations: F32 = 85
 const most_members = 7
 
 // One that has fewer members than this isn't drawn.
@@ -29,7 +29,7 @@ pub data Constellation { key name: Text, members: List<Size>, label_at: Vec2 }
 
 // `ink` has each link that's showing, and how strongly.
 pub type Chart {
-  pub readonly figures: List<Constellation> = [],
+  pub readonly constellations: List<Constellation> = [],
   pub readonly ink: Map<Link, F32> = Map(),
   links: Set<Link> = Set(),
   names_used: Size = 0,
@@ -40,7 +40,9 @@ pub fn Chart.new() -> Chart { Chart {} }
 
 pub fn Chart.advance(edit self, stars: [Star], seconds: F32) {
   @until_review -= seconds
-  has_lost_a_lamp = @figures.any(figure => figure.members.any(id => not stars[id].stage.has_lamp))
+  has_lost_a_lamp = @constellations.any(
+    constellation => constellation.members.any(id => not stars[id].stage.has_lamp)
+  )
   if @until_review <= 0 or has_lost_a_lamp {
     @review(stars)
     @until_review = 1.5
@@ -55,43 +57,51 @@ pub fn Chart.advance(edit self, stars: [Star], seconds: F32) {
 
   // There's no fading for a link to the dead.
   @ink.retain((link, _) => stars[link.from].stage.is_alive and stars[link.to].stage.is_alive)
-  for edit figure in @figures {
-    figure.label_at = figure.label_at.mix(label_place(figure.members, stars), saturate(seconds * 2))
+  for edit constellation in @constellations {
+    constellation.label_at =
+      constellation.label_at.mix(label_place(constellation.members, stars), saturate(seconds * 2))
   }
 }
 
 fn shines(star: Star, least: F32) -> Bool { star.stage.has_lamp and star.glow >= least }
 
 fn Chart.review(edit self, stars: [Star]) {
-  for edit figure in @figures {
-    figure.members.retain(id => shines(stars[id], bright_enough_to_stay))
-    figure.members = join_up(figure.members, stars).0
+  for edit constellation in @constellations {
+    constellation.members.retain(id => shines(stars[id], bright_enough_to_stay))
+    constellation.members = join_up(constellation.members, stars).0
   }
 
-  @figures.retain(figure => figure.members.size >= fewest_members)
+  @constellations.retain(constellation => constellation.members.size >= fewest_members)
   var bright = List
     .filled_by(stars.size, id => Size(id))
     .filter(id => shines(stars[id], bright_enough_to_join))
   bright.sort_by(id => -stars[id].glow)
-  for position in 0..@figures.size {
-    @figures[position].members = @gather(copy @figures[position].members, bright, stars)
+  for position in 0..@constellations.size {
+    @constellations[position].members =
+      @gather(copy @constellations[position].members, bright, stars)
   }
 
   for id in bright { @try_to_found(id, bright, stars) }
 
-  @links = Set.of(@figures.flat_map(figure => join_up(figure.members, stars).1))
+  @links =
+    Set.of(@constellations.flat_map(constellation => join_up(constellation.members, stars).1))
 }
 
 fn Chart.try_to_found(edit self, founder: Size, bright: [Size], stars: [Star]) {
-  if @figures.size == names.size or not @is_clear(founder, [], stars) { return }
+  if @constellations.size == names.size or not @is_clear(founder, [], stars) { return }
 
   members = @gather([founder], bright, stars)
   if members.size <= fewest_members { return }
 
-  while @figures.any(figure => figure.name == names[@names_used % names.size]) { @names_used += 1 }
+  while @constellations.any(
+    constellation => constellation.name == names[@names_used % names.size]
+  ) {
+    @names_used += 1
+  }
+
   name = names[@names_used % names.size]
   @names_used += 1
-  @figures.push(Constellation { name, members, label_at: label_place(members, stars) })
+  @constellations.push(Constellation { name, members, label_at: label_place(members, stars) })
 }
 
 // These members, and any bright lamps that there's room to add to them.
@@ -110,9 +120,9 @@ fn Chart.gather(self, take members: List<Size>, bright: [Size], stars: [Star]) -
 
 // Whether a lamp is well away from every constellation but its own.
 fn Chart.is_clear(self, id: Size, own: [Size], stars: [Star]) -> Bool {
-  @figures.all(
-    figure => own.has(figure.members[0])
-      or distance_to(figure.members, id, stars) >= gap_between_figures
+  @constellations.all(
+    constellation => own.has(constellation.members[0])
+      or distance_to(constellation.members, id, stars) >= gap_between_constellations
   )
 }
 

@@ -17,7 +17,7 @@ fn Chart.drawn(self) -> List<(Size, Size)> {
 test "bright neighbors are joined, and dim or lonely lamps aren't" {
   var chart = Chart()
   chart.watch(row(), 2)
-  expect chart.figures.map(figure => figure.name) == ["The Eel"]
+  expect chart.constellations.map(constellation => constellation.name) == ["The Eel"]
   expect chart.drawn() == [(0, 1), (1, 2), (2, 3), (3, 4)]
 }
 
@@ -26,12 +26,12 @@ test "a constellation keeps its name as it loses a lamp, and goes when too few a
   chart.watch(stars, 2)
   stars[0].glow = 0
   chart.watch(stars, 3)
-  expect chart.figures.map(figure => figure.name) == ["The Eel"]
+  expect chart.constellations.map(constellation => constellation.name) == ["The Eel"]
   expect chart.drawn() == [(1, 2), (2, 3), (3, 4)]
 
   (stars[1].glow, stars[2].glow) = (0, 0)
   chart.watch(stars, 3)
-  expect chart.figures.is_empty() and chart.drawn().is_empty()
+  expect chart.constellations.is_empty() and chart.drawn().is_empty()
 }
 
 test "no lamp is in two constellations, and no two share a name" (seed: u16) {
@@ -43,9 +43,10 @@ test "no lamp is in two constellations, and no two share a name" (seed: u16) {
     })
 
     chart.advance(stars, 2)
-    members = chart.figures.flat_map(figure => figure.members)
+    members = chart.constellations.flat_map(constellation => constellation.members)
     expect Set.of(members).size == members.size > 0
-    expect Set.of(chart.figures.map(figure => figure.name)).size == chart.figures.size
+    expect Set.of(chart.constellations.map(constellation => constellation.name)).size
+      == chart.constellations.size
   }
 }
 
@@ -56,6 +57,7 @@ test "the dead are never joined, even in the frame when they die, or with a glow
   for _ in 0..30 {
     chart.advance(stars, 0.1)
     expect chart.drawn() == [(1, 2), (2, 3), (3, 4)]
-    expect chart.figures.flat_map(figure => figure.members).sorted() == [1, 2, 3, 4]
+    expect chart.constellations.flat_map(constellation => constellation.members).sorted()
+      == [1, 2, 3, 4]
   }
 }

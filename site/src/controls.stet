@@ -103,20 +103,20 @@ view Names() {
   sky = viewer.sky else return
 
   <ul class="names" aria-label="Constellations">
-    for figure in sky.figures {
-      at = viewer.lens.in_window(figure.label_at) * 100
-      <li style.left="{at.x}%" style.top="{at.y}%">{figure.name}</li>
+    for constellation in sky.constellations {
+      at = viewer.lens.in_window(constellation.label_at) * 100
+      <li style.left="{at.x}%" style.top="{at.y}%">{constellation.name}</li>
     }
   </ul>
 }
 
 view SideMarks() {
-  if viewer.has_larvae_to_left {
+  if viewer.has_glowworms_to_left {
     <div class="side-mark left" role="img" aria-label="More larvae to the left">
       <Icon name={icons.chevron_left}/>
     </div>
   }
-  if viewer.has_larvae_to_right {
+  if viewer.has_glowworms_to_right {
     <div class="side-mark right" role="img" aria-label="More larvae to the right">
       <Icon name={icons.chevron_right}/>
     </div>

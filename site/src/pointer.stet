@@ -109,7 +109,7 @@ pub fn cancel(event: PointerEvent) {
 }
 
 // Some browsers open their menu under a finger that's held.
-pub fn open_menu(event: PointerEvent) {
+pub fn keep_menu_shut(event: PointerEvent) {
   if event.touch { event.prevent_default() }
 }
 

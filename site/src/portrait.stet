@@ -3,16 +3,16 @@ import ./glowworm { Glowworm, Stage }
 import ./instinct { Mood, Nature }
 import ./world { World }
 
-// `lost` counts the midges that came to its lamp and were taken by a neighbor, and `stolen` those
-// that it took in the same way.
-pub data Portrait { id: Size, worm: Glowworm, lost: Int, stolen: Int }
+// `stolen_from` counts the midges that came to its lamp and were taken by a neighbor, and
+// `stolen_by` those that it took in the same way.
+pub data Portrait { id: Size, worm: Glowworm, stolen_from: Int, stolen_by: Int }
 
 pub fn Portrait.new(world: World, id: Size) -> Portrait {
   Portrait {
     id,
     worm: world.colony.worms[id],
-    lost: world.swarm.lost_by.get(id) else 0,
-    stolen: world.swarm.stolen_by.get(id) else 0,
+    stolen_from: world.swarm.stolen_from.get(id) else 0,
+    stolen_by: world.swarm.stolen_by.get(id) else 0,
   }
 }
 

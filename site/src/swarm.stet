@@ -21,12 +21,12 @@ pub const haul_seconds: F32 = 2.4
 // `curve` is where the line last hung, since the meal may be its owner's last.
 pub data Morsel { line: LineId, curve: Curve, stuck_at: F32, age: F32 = 0 }
 
-// `lost_by` and `stolen_by` count each larva's thefts, for the viewer. The larvae know nothing of
-// them.
+// `stolen_from` and `stolen_by` count each larva's thefts, for the viewer. The larvae know nothing
+// of them.
 pub type Swarm {
   pub readonly midges: List<Midge> = [],
   pub readonly morsels: List<Morsel> = [],
-  pub readonly lost_by: Map<Int, Int> = Map(),
+  pub readonly stolen_from: Map<Int, Int> = Map(),
   pub readonly stolen_by: Map<Int, Int> = Map(),
 }
   claim @midges.size <= most_midges
@@ -126,7 +126,7 @@ fn Swarm.haul_in(edit self, edit colony: Colony, touch: Touch, curve: Curve, hos
 
   // It's only a theft from a larva that could still have caught it.
   if host is some(loser) and loser != touch.line.owner and colony.worms[loser].stage == :larva {
-    @lost_by.get_or_insert(loser, 0) += 1
+    @stolen_from.get_or_insert(loser, 0) += 1
     @stolen_by.get_or_insert(touch.line.owner, 0) += 1
   }
 }

@@ -30,7 +30,7 @@ test "a dark larva steals a midge that crosses its line first, in the same step 
   corner.lure_to_bright_one()
   corner.run(1)
   expect meals_in(corner.colony) == [0, 1] and corner.swarm.midges.is_empty()
-  expect corner.swarm.lost_by.get(0) == 1 and corner.swarm.stolen_by.get(1) == 1
+  expect corner.swarm.stolen_from.get(0) == 1 and corner.swarm.stolen_by.get(1) == 1
 }
 
 test "coming the other way, it feeds the bright one, which hauls in that line alone" {
@@ -72,7 +72,7 @@ test "a midge flies through where a dead larva's lines hung, and nothing is stol
   corner.swarm.add(edit corner.colony, vec2(525, 108), vec2(-3000, 0))
   corner.lure_to_bright_one()
   corner.run(1)
-  expect meals_in(corner.colony) == [0, 1] and corner.swarm.lost_by.size == 0
+  expect meals_in(corner.colony) == [0, 1] and corner.swarm.stolen_from.size == 0
 }
 
 test "a midge that's meant for one larva feeds a neighbor whose line it touches first, as a theft" {
@@ -81,7 +81,7 @@ test "a midge that's meant for one larva feeds a neighbor whose line it touches 
   (corner.swarm.midges[0].at, corner.swarm.midges[0].velocity) = (vec2(470, 108), vec2(3000, 0))
   corner.run(1)
   expect meals_in(corner.colony) == [0, 1] and corner.swarm.midges.is_empty()
-  expect corner.swarm.lost_by.get(0) == 1 and corner.swarm.stolen_by.get(1) == 1
+  expect corner.swarm.stolen_from.get(0) == 1 and corner.swarm.stolen_by.get(1) == 1
 }
 
 test "a midge that's meant for a dark larva heeds no lamp, and flies the same way to a lit one" {

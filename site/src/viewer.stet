@@ -46,8 +46,8 @@ pub var has_blown = false
 pub var has_watched = false
 pub var is_air_full = false
 
-pub live has_larvae_to_left = @sightings.any(one => @lens.in_window(one.at).x < 0)
-pub live has_larvae_to_right = @sightings.any(one => @lens.in_window(one.at).x > 1)
+pub live has_glowworms_to_left = @sightings.any(one => @lens.in_window(one.at).x < 0)
+pub live has_glowworms_to_right = @sightings.any(one => @lens.in_window(one.at).x > 1)
 
 pub fn wish_for(wish: Wish) { @wishes.push(wish) }
 

@@ -4,7 +4,7 @@ import graphics { RenderPass }
 import shading { Quad, Rgba, Vec2, exp, rgb, saturate, sin, smoothstep, sqrt, vec2 }
 import ../stars { Star }
 import ./lamps
-import ./stage { Stage }
+import ./setting { Setting }
 
 // No form reaches farther than this from its star, at a scale of 1.0.
 const reach: F32 = 13
@@ -13,20 +13,20 @@ const reach: F32 = 13
 pub fn shows(star: Star) -> Bool { star.forms.egg + star.forms.pupa + star.forms.adult > 0 }
 
 // Eggs and cases cling to the rock, behind the lamps.
-pub fn draw_clinging(edit pass: RenderPass, stars: gpu.Buffer<Star>, stage: Stage) {
+pub fn draw_clinging(edit pass: RenderPass, stars: gpu.Buffer<Star>, setting: Setting) {
   pass.draw_quads(
     stars,
     :alpha,
     star => quad_of(star),
     (pixel, star) => {
-      (at, blur) = ((pixel.position_2d() - star.at) / star.scale, stage.pixel_size / star.scale)
-      if star.forms.egg > 0 { pearl(star, at, blur) } else { case(star, at, blur, stage.time) }
+      (at, blur) = ((pixel.position_2d() - star.at) / star.scale, setting.pixel_size / star.scale)
+      if star.forms.egg > 0 { pearl(star, at, blur) } else { case(star, at, blur, setting.time) }
     },
   )
 }
 
 // Adults fly in front of everything.
-pub fn draw_flying(edit pass: RenderPass, stars: gpu.Buffer<Star>, stage: Stage) {
+pub fn draw_flying(edit pass: RenderPass, stars: gpu.Buffer<Star>, setting: Setting) {
   pass.draw_quads(
     stars,
     :alpha,
@@ -35,8 +35,8 @@ pub fn draw_flying(edit pass: RenderPass, stars: gpu.Buffer<Star>, stage: Stage)
       gnat(
         star,
         (pixel.position_2d() - star.at) / star.scale,
-        stage.pixel_size / star.scale,
-        stage.time,
+        setting.pixel_size / star.scale,
+        setting.time,
       )
     },
   )

@@ -3,7 +3,7 @@ import gpu
 import graphics { RenderPass }
 import shading { Quad, Rgb, Rgba, Vec2, exp, rgb, rgba, saturate, sin, smoothstep, sqrt, vec2 }
 import ../stars { Star }
-import ./stage { Stage }
+import ./setting { Setting }
 
 const light_reach: F32 = 120
 const halo_radius: F32 = 34
@@ -33,18 +33,18 @@ pub fn tint(star: Star) -> Rgb {
 }
 
 // No lamp is drawn much smaller than a pixel, or it could fall between them.
-pub fn draw_lamps(edit pass: RenderPass, stars: gpu.Buffer<Star>, stage: Stage) {
+pub fn draw_lamps(edit pass: RenderPass, stars: gpu.Buffer<Star>, setting: Setting) {
   pass.draw_quads(
     stars,
     :add,
     star => Quad.square(star.at, halo_radius * star.scale),
     (pixel, star) => {
       distance = (pixel.position_2d() - star.at).length() / star.scale
-      radius = max(0.95 + star.glow * 0.1, stage.pixel_size * 0.8 / star.scale)
+      radius = max(0.95 + star.glow * 0.1, setting.pixel_size * 0.8 / star.scale)
       core = exp(-(distance / radius).powi(2)) * 2.6 * sqrt(max(star.glow, 0))
       halo =
         star.glow * 0.3 / (1 + distance * distance / 3.5) * smoothstep(halo_radius, 6, distance)
-      breath = 1 + sin(stage.time * (0.6 + star.seed) + star.seed * 90) * 0.13
+      breath = 1 + sin(setting.time * (0.6 + star.seed) + star.seed * 90) * 0.13
       (tint(star) * (core + halo) + rgb(0.1, 0.1, 0.06) * core).with_alpha(breath)
     },
   )
@@ -67,16 +67,16 @@ pub fn draw_reflections(edit pass: RenderPass, stars: gpu.Buffer<Star>, squash: 
 }
 
 // A larva is a glassy, ringed worm, lit from the lamp in its tail.
-pub fn draw_bodies(edit pass: RenderPass, stars: gpu.Buffer<Star>, stage: Stage) {
+pub fn draw_bodies(edit pass: RenderPass, stars: gpu.Buffer<Star>, setting: Setting) {
   pass.draw_quads(stars, :alpha, body_quad, (pixel, star) => {
     // `along` runs from 0.0 at the tail to 1.0 at the head.
     along = pixel.uv.x * 1.2 - 0.1
-    wriggle = sin(along * 6 - stage.time * 0.9 + star.seed * 40) * saturate(along) * 0.75
+    wriggle = sin(along * 6 - setting.time * 0.9 + star.seed * 40) * saturate(along) * 0.75
     across = pixel.uv.y * 6 - 3 - wriggle
     beyond_ends = (along - saturate(along)) * body_length
     rings = sin(along * 58)
     from_spine = vec2(beyond_ends, across).length() / (1.05 + rings * 0.07 - along * 0.25)
-    cover = saturate((1 - from_spine) * star.scale / stage.pixel_size + 0.5)
+    cover = saturate((1 - from_spine) * star.scale / setting.pixel_size + 0.5)
 
     flesh =
       rgb(0.035, 0.045, 0.07) + tint(star) * (sqrt(max(star.glow, 0)) * 0.3 * exp(-along * 1.7))

@@ -4,7 +4,7 @@ import graphics { RenderPass }
 import shading { Quad, Vec2, rgb, saturate }
 import ../chart { Chart }
 import ../stars { Star }
-import ./stage { Stage }
+import ./setting { Setting }
 
 const chalk = rgb(0.9, 0.78, 0.5)
 
@@ -35,16 +35,16 @@ pub fn of_chart(sky: Chart, stars: [Star]) -> List<Mark> {
   marks
 }
 
-pub fn draw(edit pass: RenderPass, marks: gpu.Buffer<Mark>, stage: Stage) {
-  half_width = stage.view.size.y / 1800
+pub fn draw(edit pass: RenderPass, marks: gpu.Buffer<Mark>, setting: Setting) {
+  half_width = setting.view.size.y / 1800
   pass.draw_quads(
     marks,
     :add,
-    mark => Quad.stroke(mark.from, mark.to, mark.radius + half_width + stage.pixel_size * 2),
+    mark => Quad.stroke(mark.from, mark.to, mark.radius + half_width + setting.pixel_size * 2),
     (pixel, mark) => {
       (offset, line) = (pixel.position_2d() - mark.from, mark.to - mark.from)
       from_line = (offset - line * saturate(offset.dot(line) / line.length_squared())).length()
-      cover = saturate((half_width - (from_line - mark.radius).abs()) / stage.pixel_size + 0.6)
+      cover = saturate((half_width - (from_line - mark.radius).abs()) / setting.pixel_size + 0.6)
       chalk.with_alpha(cover * mark.strength)
     },
   )

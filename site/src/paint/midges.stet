@@ -5,7 +5,7 @@ import shading { Quad, Rgb, Vec2, exp, rgb, saturate, sin, smoothstep, vec2 }
 import ../space
 import ../swarm { Morsel, haul_seconds }
 import ../world { World }
-import ./stage { Stage }
+import ./setting { Setting }
 
 const amber = rgb(1, 0.5, 0.1)
 const reach: F32 = 11
@@ -42,18 +42,18 @@ fn caught_spark(morsel: Morsel) -> Spark {
   }
 }
 
-pub fn draw(edit pass: RenderPass, sparks: gpu.Buffer<Spark>, stage: Stage) {
+pub fn draw(edit pass: RenderPass, sparks: gpu.Buffer<Spark>, setting: Setting) {
   pass.draw_quads(
     sparks,
     :add,
     spark => Quad.stroke(spark.at, spark.at + spark.trail + vec2(0, 0.01), reach * spark.size),
-    (pixel, spark) => spark.color(pixel.position_2d(), stage).with_alpha(spark.strength),
+    (pixel, spark) => spark.color(pixel.position_2d(), setting).with_alpha(spark.strength),
   )
 }
 
-fn Spark.color(self, at: Vec2, stage: Stage) -> Rgb {
+fn Spark.color(self, at: Vec2, setting: Setting) -> Rgb {
   offset = (at - @at) / @size
-  radius = max(0.8, stage.pixel_size * 0.75 / @size)
+  radius = max(0.8, setting.pixel_size * 0.75 / @size)
   body = exp(-offset.times(vec2(1.15, 0.8)).length_squared() / (radius * radius)) * 2.6
 
   // The two wings are mirror images, so the distance across needs no sign.

@@ -5,7 +5,7 @@ import graphics { RenderPass }
 import shading { Quad, Vec2, direction, rgb, saturate, smoothstep, vec2 }
 import ../air { Gust }
 import ../space
-import ./stage { Stage, above_water }
+import ./setting { Setting, above_water }
 
 const mote_count = 3400
 
@@ -31,8 +31,8 @@ pub fn drift(edit motes: gpu.Buffer<Mote>, gusts: gpu.Buffer<Gust>, time: F32, s
   })
 }
 
-pub fn draw(edit pass: RenderPass, motes: gpu.Buffer<Mote>, stage: Stage) {
-  radius = max(stage.pixel_size, 0.55)
+pub fn draw(edit pass: RenderPass, motes: gpu.Buffer<Mote>, setting: Setting) {
+  radius = max(setting.pixel_size, 0.55)
   pass.draw_quads(
     motes,
     :add,
@@ -40,7 +40,7 @@ pub fn draw(edit pass: RenderPass, motes: gpu.Buffer<Mote>, stage: Stage) {
     (pixel, mote) => {
       shape = smoothstep(1, 0.1, (pixel.uv * 2 - 1).length())
       stirred = smoothstep(35, 200, mote.velocity.length())
-      lit = 0.03 + min(stage.light_at(mote.at).r, 1) * 0.16
+      lit = 0.03 + min(setting.light_at(mote.at).r, 1) * 0.16
       rgb(0.25, 0.6, 1).with_alpha(shape * mote.size * (lit * mote.size + stirred * 0.3))
     },
   )

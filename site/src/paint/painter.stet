@@ -14,7 +14,7 @@ import ./midges
 import ./motes { Mote }
 import ./river
 import ./rock
-import ./stage { Stage, above_water }
+import ./setting { Setting, above_water }
 import ./threads
 
 const plain_sampler = Sampler { repeats: false, mipmaps: false }
@@ -91,12 +91,12 @@ pub fn Painter.paint(
   })
 
   pixel_size = view.size.y / F32(frame.height)
-  stage = Stage { view, pixel_size, time: F32(world.seconds()), light }
+  setting = Setting { view, pixel_size, time: F32(world.seconds()), light }
   mirror = frame.render_to_texture(
     1740,
     240,
     transparent,
-    (edit pass) => @draw_mirror(edit pass, cast, stage),
+    (edit pass) => @draw_mirror(edit pass, cast, setting),
   )
   ripples = frame.render_to_texture(1740, 420, transparent, (edit pass) => {
     pass.camera = river.surface
@@ -105,10 +105,10 @@ pub fn Painter.paint(
 
   scene = frame.render_to_texture(frame.width, frame.height, transparent, (edit pass) => {
     pass.camera = view
-    @draw_cave(edit pass, mirror, ripples, stage)
-    motes.draw(edit pass, @spray, stage)
-    cast.draw(edit pass, stage)
-    marks.draw(edit pass, gpu.Buffer.of(notes), stage)
+    @draw_cave(edit pass, mirror, ripples, setting)
+    motes.draw(edit pass, @spray, setting)
+    cast.draw(edit pass, setting)
+    marks.draw(edit pass, gpu.Buffer.of(notes), setting)
   })
 
   frame.render_to_screen(black, (edit pass) => {
@@ -116,29 +116,35 @@ pub fn Painter.paint(
   })
 }
 
-fn Painter.draw_mirror(self, edit pass: RenderPass, cast: Cast, stage: Stage) {
+fn Painter.draw_mirror(self, edit pass: RenderPass, cast: Cast, setting: Setting) {
   surveyed = @whole_rock
   pass.camera = above_water
   pass.fill(
     pixel => rock.color(
       pixel.position_2d(),
       surveyed.sample(pixel.uv),
-      stage.light.sample(pixel.uv),
+      setting.light.sample(pixel.uv),
     )
   )
   lamps.draw_reflections(edit pass, cast.stars, river.squash)
 }
 
-fn Painter.draw_cave(self, edit pass: RenderPass, mirror: Texture, ripples: Texture, stage: Stage) {
+fn Painter.draw_cave(
+  self,
+  edit pass: RenderPass,
+  mirror: Texture,
+  ripples: Texture,
+  setting: Setting,
+) {
   surveyed = @rock
   pass.fill(pixel => {
     at = pixel.position_2d()
     seen = surveyed.sample(pixel.uv)
-    haze = river.haze(at, stage.time)
-    if at.y < space.water_y { return rock.color(at, seen, stage.light_at(at)) + haze }
+    haze = river.haze(at, setting.time)
+    if at.y < space.water_y { return rock.color(at, seen, setting.light_at(at)) + haze }
 
-    bank = river.bank(at, stage)
-    river.color(at, mirror, ripples, stage).mix(bank.rgb(), bank.a) + haze
+    bank = river.bank(at, setting)
+    river.color(at, mirror, ripples, setting).mix(bank.rgb(), bank.a) + haze
   })
 }
 
@@ -162,13 +168,13 @@ fn Cast.new(world: World) -> Cast {
   }
 }
 
-fn Cast.draw(self, edit pass: RenderPass, stage: Stage) {
-  threads.draw(edit pass, @strands, stage)
-  lamps.draw_bodies(edit pass, @stars, stage)
-  forms.draw_clinging(edit pass, @other_forms, stage)
-  lamps.draw_lamps(edit pass, @stars, stage)
-  midges.draw(edit pass, @sparks, stage)
-  forms.draw_flying(edit pass, @other_forms, stage)
+fn Cast.draw(self, edit pass: RenderPass, setting: Setting) {
+  threads.draw(edit pass, @strands, setting)
+  lamps.draw_bodies(edit pass, @stars, setting)
+  forms.draw_clinging(edit pass, @other_forms, setting)
+  lamps.draw_lamps(edit pass, @stars, setting)
+  midges.draw(edit pass, @sparks, setting)
+  forms.draw_flying(edit pass, @other_forms, setting)
 }
 
 // Lets bright lights fade gently to white, and adds a fine grain so that the dark has no bands.

@@ -6,7 +6,7 @@ import shading {
 }
 import ../ripples { Ripple, ripple_seconds }
 import ../space { water_y }
-import ./stage { Stage, above_water, uv_in }
+import ./setting { Setting, above_water, uv_in }
 
 pub const surface = Camera2d {
   top_left: vec2(above_water.top_left.x, water_y),
@@ -54,10 +54,10 @@ fn swell(at: Vec2, time: F32) -> Vec2 {
 }
 
 // `mirror` is a picture of `above_water`, and `ripples` is one of `surface`.
-pub fn color(at: Vec2, mirror: Texture, ripples: Texture, stage: Stage) -> Rgb {
+pub fn color(at: Vec2, mirror: Texture, ripples: Texture, setting: Setting) -> Rgb {
   near = nearness(at.y)
   rings = ripples.sample(uv_in(surface, at))
-  slope = swell(at, stage.time) * (0.55 + near * 0.6) + rings.rg() * 2
+  slope = swell(at, setting.time) * (0.55 + near * 0.6) + rings.rg() * 2
   source = vec2(at.x, water_y - (at.y - water_y) * squash) + slope.times(vec2(6.5, 20))
   reflected = mirror.sample(uv_in(above_water, source)).rgb()
 
@@ -83,10 +83,10 @@ fn bank_y(x: F32) -> F32 {
 }
 
 // They're nearly black, but their wet tops shine a little.
-pub fn bank(at: Vec2, stage: Stage) -> Rgba {
+pub fn bank(at: Vec2, setting: Setting) -> Rgba {
   depth = at.y - bank_y(at.x)
   wetness = noise(at.rotate(vec2(0.9, 0.4)) / 7) * noise(at / 31)
   shine =
     rgb(0.004, 0.022, 0.06) * (exp(-max(depth, 0) / 2) * 0.7 + exp(-max(depth, 0) / 24) * wetness)
-  (rgb(0.0006, 0.0012, 0.0035) + shine).with_alpha(saturate(depth / stage.pixel_size + 0.5))
+  (rgb(0.0006, 0.0012, 0.0035) + shine).with_alpha(saturate(depth / setting.pixel_size + 0.5))
 }

@@ -6,7 +6,7 @@ import ../stars { Star }
 import ../thread { Curve, bead_spacing, piece_count }
 import ../world { World }
 import ./lamps
-import ./stage { Stage }
+import ./setting { Setting }
 
 // Knotted silk clouds over, and turns lilac.
 const clouded = rgb(0.4, 0.2, 0.75)
@@ -58,7 +58,7 @@ pub fn strands_of(world: World) -> List<Strand> {
 // A point on a strand. `across` is its distance from the middle, in the cave's units.
 data Place { along: F32, across: F32, nearby_light: F32 }
 
-pub fn draw(edit pass: RenderPass, strands: gpu.Buffer<Strand>, stage: Stage) {
+pub fn draw(edit pass: RenderPass, strands: gpu.Buffer<Strand>, setting: Setting) {
   pass.draw(
     :triangle_strip,
     (piece_count + 1) * 2,
@@ -67,11 +67,11 @@ pub fn draw(edit pass: RenderPass, strands: gpu.Buffer<Strand>, stage: Stage) {
     (corner, number) => {
       strand = strands.items()[number]
       along = F32(corner / 2) / F32(piece_count)
-      across = (F32(corner % 2) * 2 - 1) * (1.3 * strand.scale + stage.pixel_size * 1.5)
+      across = (F32(corner % 2) * 2 - 1) * (1.3 * strand.scale + setting.pixel_size * 1.5)
       at = strand.curve.point(along) + strand.sideways(along) * across
-      (stage.view.project(at), Place { along, across, nearby_light: stage.light_at(at).r })
+      (setting.view.project(at), Place { along, across, nearby_light: setting.light_at(at).r })
     },
-    (_, place, number) => strands.items()[number].color(place, stage).opaque(),
+    (_, place, number) => strands.items()[number].color(place, setting).opaque(),
   )
 }
 
@@ -79,7 +79,7 @@ fn Strand.sideways(self, along: F32) -> Vec2 {
   (@curve.point(along + 0.05) - @curve.point(along - 0.05)).normalize_or_zero().perpendicular()
 }
 
-fn Strand.color(self, place: Place, stage: Stage) -> Rgb {
+fn Strand.color(self, place: Place, setting: Setting) -> Rgb {
   // Beads are counted from the tip, since new ones are added at the top.
   from_tip = (1 - place.along) * @beads
   bead = from_tip.to_int_clamped(0, 99)
@@ -88,14 +88,15 @@ fn Strand.color(self, place: Place, stage: Stage) -> Rgb {
   offset = vec2(place.across, (fract(from_tip) - 0.3 - luck * 0.4) * bead_spacing * @scale * 0.75)
 
   // Anything finer than a pixel is drawn wider and fainter, so that it doesn't flicker.
-  blurred = max(radius, stage.pixel_size * 0.6)
-  drop = saturate((blurred - offset.length()) / stage.pixel_size + 0.5) * (radius / blurred).powi(2)
-  silk = saturate(1 - place.across.abs() / max(stage.pixel_size, 0.2))
-    * min(0.2 * @scale / stage.pixel_size, 0.6)
+  blurred = max(radius, setting.pixel_size * 0.6)
+  drop =
+    saturate((blurred - offset.length()) / setting.pixel_size + 0.5) * (radius / blurred).powi(2)
+  silk = saturate(1 - place.across.abs() / max(setting.pixel_size, 0.2))
+    * min(0.2 * @scale / setting.pixel_size, 0.6)
 
   // Each drop is a lens, which gathers the light from above into a spot near its bottom.
   lens = 0.55 + exp(-((offset / blurred - vec2(0, -0.35)).length_squared() * 4)) * 1.3
-  sparkle = 1 + saturate(sin(stage.time * (0.5 + luck) + luck * 700)).powi(24) * 2.5
+  sparkle = 1 + saturate(sin(setting.time * (0.5 + luck) + luck * 700)).powi(24) * 2.5
   from_lamp = place.along * @beads
   light = @lamp * (0.1 / (1 + from_lamp * 0.16))
     + rgb(0.025, 0.09, 0.17) * sqrt(max(place.nearby_light, 0))

@@ -10,9 +10,9 @@ pub const above_water = Camera2d {
 
 // `pixel_size` is in the cave's units. `light` covers `above_water`, as `lamps.cast_light` fills
 // it.
-pub data Stage { view: Camera2d, pixel_size: F32, time: F32, light: Texture }
+pub data Setting { view: Camera2d, pixel_size: F32, time: F32, light: Texture }
 
-pub fn Stage.light_at(self, at: Vec2) -> Rgba { @light.sample(uv_in(above_water, at)) }
+pub fn Setting.light_at(self, at: Vec2) -> Rgba { @light.sample(uv_in(above_water, at)) }
 
 // Where a place is in a picture that shows this area.
 pub fn uv_in(area: Camera2d, at: Vec2) -> Vec2 { (at - area.top_left) / area.size }
