@@ -235,8 +235,7 @@ test "silk that's cut from a tangle is seen falling to the river" {
   tab.click("Send a draft")
   world.send_draft(true)
   pause_after(tab, edit world, 18)
-  falling =
-    world.tangles.scraps.filter(scrap => 560 < scrap.curve.tip.y < 700 and scrap.length > 10)
+  falling = world.scraps.filter(scrap => 560 < scrap.curve.tip.y < 700 and scrap.length > 10)
   expect falling.size > 3
   lit = falling.sum(scrap => Int(color_in_cave(tab, scrap.curve.point(0.8)).r))
   beside = falling.sum(scrap => Int(color_in_cave(tab, scrap.curve.point(0.8) + vec2(0, -40)).r))

@@ -5,7 +5,7 @@ import ./colony { Colony, LineId, Touch }
 import ./contact { Columns, Move }
 import ./larva { line_count }
 import ./stars { Star }
-import ./thread { Curve, Thread }
+import ./thread { Offcut, Thread }
 
 // The threads are in the order of their owners.
 pub type Silk { pub readonly threads: List<Thread>, columns: Columns }
@@ -39,12 +39,12 @@ pub fn Silk.find(self, line: LineId) -> Thread? {
 pub fn Silk.thread(self, line: LineId) -> Thread { @find(line) else panic("it has been dropped") }
 
 // Takes down the threads whose owners are no longer larvae, and returns them.
-pub fn Silk.drop_lines(edit self, colony: Colony) -> List<Thread> {
+pub fn Silk.drop_lines(edit self, colony: Colony) -> List<Offcut> {
   claim every hanging in @threads { colony.worms[hanging.line.owner].stage == :larva }
 
   dropped = @threads.filter(hanging => not colony.is_hanging(hanging.line))
   if not dropped.is_empty() { @threads.retain(hanging => colony.is_hanging(hanging.line)) }
-  dropped
+  dropped.map(loose => loose.as_offcut())
 }
 
 // No thread has moved since they were last sorted into columns.
@@ -78,7 +78,7 @@ pub fn Silk.draw_together(edit self, caught: LineId, holder: LineId, along: F32)
   @threads[@position_of(holder)].pull(along, gap * -0.4)
 }
 
-pub fn Silk.snip(edit self, line: LineId, stars: [Star]) -> (Curve, F32)? {
+pub fn Silk.snip(edit self, line: LineId, stars: [Star]) -> Offcut? {
   @threads[@position_of(line)].snip(stars[line.owner])
 }
 

@@ -1,15 +1,13 @@
 // Threads that a draft has blown across each other stick together, until they have to be cut away.
 import random { Rng }
-import shading { Vec2, vec2 }
 import ./air { Air }
 import ./colony { Colony, LineId }
 import ./contact { Move }
 import ./larva { shortest_line }
-import ./ripples { Ripple }
 import ./silk { Silk }
 import ./space { step_seconds }
 import ./stars { Star }
-import ./thread { Curve, Thread }
+import ./thread { Offcut }
 
 // A thread has to be whipping about at this speed to wrap around another.
 const whipping_speed: F32 = 60
@@ -21,22 +19,8 @@ const most_stretch: F32 = 14
 // The tip of `caught` is stuck to `holder`, at `along`.
 pub data Knot { caught: LineId, holder: LineId, along: F32, seconds_left: F32 }
 
-// A piece of line that's falling toward the river, which it will meet at `splash_y`.
-pub data Scrap {
-  curve: Curve,
-  length: F32,
-  owner: Size,
-  splash_y: F32,
-  was_knotted: Bool = true,
-  velocity: Vec2 = Vec2.zero(),
-}
-
 // `stuck` has the `caught` line of each knot.
-pub type Tangles {
-  pub readonly knots: List<Knot> = [],
-  pub readonly scraps: List<Scrap> = [],
-  stuck: Set<LineId> = Set(),
-}
+pub type Tangles { pub readonly knots: List<Knot> = [], stuck: Set<LineId> = Set() }
 
 pub fn Tangles.new() -> Tangles { Tangles {} }
 
@@ -98,14 +82,13 @@ spec fn Knot.is_paid_for(self, before: Colony, after: Colony) -> Bool {
 }
 
 // Holds each knot together. When one tears, or its larvae give up on it, or one of them drops its
-// lines, both lose silk.
+// lines, both lose silk. Returns what was cut off.
 pub fn Tangles.hold(
   edit self,
   edit silk: Silk,
   edit colony: Colony,
   stars: [Star],
-  edit dice: Rng,
-) {
+) -> List<Offcut> {
   // No knot comes undone for nothing.
   claim every tied in old @knots {
     @knots.any(kept => kept.joins_same_lines(tied)) or tied.is_paid_for(old colony, colony)
@@ -118,6 +101,7 @@ pub fn Tangles.hold(
   claim colony.has_only_lost_silk_since(old colony)
   claim spares_free_lines(old @knots, old colony, colony)
 
+  var offcuts = List<Offcut>()
   for at, edit knot in @knots {
     invariant colony.has_only_lost_silk_since(old colony)
     invariant every k in 0..at {
@@ -138,54 +122,11 @@ pub fn Tangles.hold(
     }
 
     _ = @stuck.swap_remove(knot.caught)
-    if silk.snip(knot.caught, stars) is some((curve, length)) {
-      @scraps.push(scrap_of(curve, length, knot.caught.owner, stars, edit dice))
-    }
-
+    if silk.snip(knot.caught, stars) is some(loose) { offcuts.push(loose) }
     colony.cut(knot.caught, shortest_line)
     colony.cut(knot.holder, max(colony.beads(knot.holder) / 2, shortest_line))
   }
 
   @knots.retain(knot => knot.seconds_left > 0)
+  offcuts
 }
-
-pub fn Tangles.let_fall(edit self, dropped: [Thread], stars: [Star], edit dice: Rng) {
-  claim identical(@knots, old @knots)
-
-  for loose in dropped {
-    scrap = scrap_of(loose.now, loose.length, loose.line.owner, stars, edit dice)
-    @scraps.push(Scrap { ..scrap, was_knotted: false })
-  }
-}
-
-fn scrap_of(curve: Curve, length: F32, owner: Size, stars: [Star], edit dice: Rng) -> Scrap {
-  // What hung overhead falls close to the viewer.
-  splash_y = space.water_y + 10 + max(460 - stars[owner].at.y, 0) * (0.3 + F32(dice.float()) * 0.2)
-  Scrap { curve, length, owner, splash_y }
-}
-
-pub fn Tangles.drop_scraps(edit self, air: Air, edit ripples: List<Ripple>) {
-  claim identical(@knots, old @knots)
-
-  for edit scrap in @scraps {
-    scrap.fall(air.wind_at(scrap.curve.bend))
-    if scrap.has_landed() { ripples.push(Ripple { at: scrap.curve.tip, size: 60 }) }
-  }
-
-  @scraps.retain(scrap => not scrap.has_landed())
-}
-
-// It gathers itself up into a drop as it falls.
-fn Scrap.fall(edit self, wind: Vec2) {
-  @velocity += (wind * 0.5 + vec2(0, 170) - @velocity) * (step_seconds * 0.9)
-  tip = @curve.tip + @velocity * step_seconds
-  shrinking = 1 - step_seconds * 0.45
-  @length *= shrinking
-  @curve = Curve {
-    anchor: tip + (@curve.anchor - @curve.tip) * shrinking,
-    bend: tip + (@curve.bend - @curve.tip) * shrinking,
-    tip,
-  }
-}
-
-fn Scrap.has_landed(self) -> Bool { @curve.tip.y >= @splash_y }

@@ -1,10 +1,20 @@
 import random
+import shading { vec2 }
 import ./caves { run }
 import ./helpers { live_out, spot }
+import ./scraps { Scrap }
 import ./stars { Star }
 import ./world { World }
 
-type Row { colony: Colony, stars: List<Star>, silk: Silk, tangles: Tangles, air: Air, dice: Rng }
+type Row {
+  colony: Colony,
+  stars: List<Star>,
+  silk: Silk,
+  tangles: Tangles,
+  scraps: List<Scrap> = [],
+  air: Air,
+  dice: Rng,
+}
 
 // Weavers that hang this far apart, each with lines of 26, 19 and 13 beads.
 fn Row.new(size: Size, spacing: Int) -> Row {
@@ -22,8 +32,9 @@ fn Row.run(edit self, steps: Int) {
   for _ in 0..steps {
     @air.step()
     @silk.swing(@colony, @stars, @air)
-    @tangles.hold(edit @silk, edit @colony, @stars, edit @dice)
-    @tangles.let_fall(@silk.drop_lines(@colony), @stars, edit @dice)
+    cut_off = @tangles.hold(edit @silk, edit @colony, @stars)
+    scraps.add(edit @scraps, cut_off, :knot, @stars, edit @dice)
+    scraps.add(edit @scraps, @silk.drop_lines(@colony), :dropped_line, @stars, edit @dice)
     @silk.settle()
     @tangles.tie(@silk, @air, edit @dice)
   }
@@ -46,7 +57,7 @@ test "a knot costs nothing while it holds, and then all of the caught line and h
 
   row.run(2)
   expect row.tangles.knots.is_empty() and row.lines() == [[3, 19, 13], [13, 19, 13], [26, 19, 13]]
-  expect row.tangles.scraps.map(scrap => scrap.owner) == [0] and row.tangles.stuck.size == 0
+  expect row.scraps.map(scrap => scrap.owner) == [0] and row.tangles.stuck.size == 0
 }
 
 test "a knot draws both of its lines toward each other" {
@@ -79,7 +90,7 @@ test "a larva's own lines never knot together" {
   var row = Row(1, spacing: 0)
   for round in 0..60 {
     row.whip(round)
-    expect row.tangles.knots.is_empty() and row.tangles.scraps.is_empty()
+    expect row.tangles.knots.is_empty() and row.scraps.is_empty()
   }
 }
 
@@ -94,7 +105,7 @@ test "a line's tip is in one knot at a time, and can be caught again once it's f
   }
 
   // Each knot leaves one scrap at most, and there are only 24 lines.
-  expect row.tangles.scraps.size > 24
+  expect row.scraps.size > 24
 }
 
 // Whether a midge that flies across the row at this height touches a line.
@@ -106,7 +117,7 @@ test "a line that has been cut from a knot catches nothing below its stub" {
   var row = Row(2, spacing: 8)
   row.knot_first_two(seconds: 1)
   row.run(62)
-  expect row.tangles.scraps.size == 1
+  expect row.scraps.size == 1
 
   cut = LineId { owner: 0, number: 0 }
   expect row.is_touched(cut, y: 110) and not row.is_touched(cut, y: 130)
@@ -116,7 +127,7 @@ test "a line that has been cut from a knot catches nothing below its stub" {
 fn Row.silk_length(self) -> F32 {
   var total: F32 = 0
   for hanging in @silk.threads { total += hanging.length }
-  for scrap in @tangles.scraps { total += scrap.length }
+  for scrap in @scraps { total += scrap.length }
 
   total
 }
@@ -129,12 +140,12 @@ test "however lines are knotted and torn, no silk both falls and goes on hanging
       row.air.puff(vec2(540, 190), vec2(if step % 140 == 0 { speed } else { -speed }, 0))
     }
 
-    (length, fallen) = (row.silk_length(), copy row.tangles.scraps.size)
+    (length, fallen) = (row.silk_length(), copy row.scraps.size)
     row.run(1)
     expect row.silk_length() < length + 0.01
 
     // What falls begins where what's left of its line ends.
-    for scrap in row.tangles.scraps[fallen..] {
+    for scrap in row.scraps[fallen..] {
       expect row.silk.threads.any(hanging => {
         hanging.line.owner == scrap.owner
           and (hanging.now.tip - scrap.curve.anchor).length() < most_stretch
@@ -142,7 +153,7 @@ test "however lines are knotted and torn, no silk both falls and goes on hanging
     }
   }
 
-  expect row.tangles.scraps.size > 0
+  expect row.scraps.size > 0
 }
 
 test "a larva that dies drops its lines, and its knot costs the neighbor what it always does" {
@@ -157,7 +168,7 @@ test "a larva that dies drops its lines, and its knot costs the neighbor what it
   expect row.tangles.knots.is_empty() and row.tangles.stuck.size == 0
   expect row.lines()[neighbor] == lines_left
   expect row.silk.threads.map(hanging => hanging.line.owner) == [neighbor, neighbor, neighbor]
-  expect row.tangles.scraps.count(scrap => scrap.owner == dying and not scrap.was_knotted) == 3
+  expect row.scraps.count(scrap => scrap.owner == dying and scrap.origin == :dropped_line) == 3
   for number in 0..3 {
     expect not row.is_touched(LineId { owner: dying, number }, y: 110)
     expect row.is_touched(LineId { owner: neighbor, number }, y: 110)
@@ -171,7 +182,7 @@ fn beads_in(world: World) -> Int { world.colony.worms.sum(worm => worm.body.line
 test "still air tangles nothing" {
   var world = World(1)
   run(edit world, 20s)
-  expect world.tangles.knots.is_empty() and world.tangles.scraps.is_empty()
+  expect world.tangles.knots.is_empty() and world.scraps.is_empty()
 }
 
 test "a draft knots neighbors' lines together, and they lose them to the river" {
@@ -187,8 +198,8 @@ test "a draft knots neighbors' lines together, and they lose them to the river" 
 
   run(edit blown, 12s)
   run(edit calm, 20s)
-  expect beads_in(blown) < beads_in(calm) - 300 and not blown.tangles.scraps.is_empty()
+  expect beads_in(blown) < beads_in(calm) - 300 and not blown.scraps.is_empty()
 
   run(edit blown, 17s)
-  expect blown.tangles.knots.is_empty() and blown.tangles.scraps.is_empty()
+  expect blown.tangles.knots.is_empty() and blown.scraps.is_empty()
 }

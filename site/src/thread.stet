@@ -39,6 +39,9 @@ fn Curve.below(self, along: F32) -> Curve {
 fn Curve.least(self) -> Vec2 { @anchor.min(@bend).min(@tip) }
 fn Curve.most(self) -> Vec2 { @anchor.max(@bend).max(@tip) }
 
+// A length of thread that has come off its larva.
+pub data Offcut { owner: Size, curve: Curve, length: F32 }
+
 // `before` is where it was a step ago, which also gives its speed.
 pub type Thread {
   pub readonly line: LineId,
@@ -79,18 +82,22 @@ pub fn Thread.pull(edit self, along: F32, shift: Vec2) {
   @now.tip = within(pulled_tip, @now.bend, @length / 2)
 }
 
-// Cuts it back to its stub at once, and returns the part that comes off, with its length. This is
-// none if there isn't half a bead to cut.
-pub fn Thread.snip(edit self, owner: Star) -> (Curve, F32)? {
+// Cuts it back to its stub at once, and returns the part that comes off. This is none if there
+// isn't half a bead to cut.
+pub fn Thread.snip(edit self, owner: Star) -> Offcut? {
   stub = length_of(shortest_line, owner)
   if @length - stub < bead_spacing * owner.scale / 2 { return none }
 
   along = stub / @length
-  offcut = (@now.below(along), @length - stub)
+  offcut = Offcut { owner: @line.owner, curve: @now.below(along), length: @length - stub }
 
   // Where it was a step ago is cut too, or its tip would seem to have swept up the whole line.
   (@now, @before, @length) = (@now.above(along), @before.above(along), stub)
   offcut
+}
+
+pub fn Thread.as_offcut(self) -> Offcut {
+  Offcut { owner: @line.owner, curve: @now, length: @length }
 }
 
 // The least and the greatest x that any of it has had during this step.

@@ -7,6 +7,7 @@ import ./colony { Colony }
 import ./founding
 import ./glowworm { Glowworm, has_lived_a_second, has_only_fished }
 import ./ripples { Ripple }
+import ./scraps { Scrap }
 import ./silk { Silk }
 import ./space { steps_per_second }
 import ./stars { Star }
@@ -29,6 +30,7 @@ pub type World {
   pub readonly seen: List<Size>,
   pub readonly silk: Silk,
   pub readonly tangles: Tangles = Tangles(),
+  pub readonly scraps: List<Scrap> = [],
   pub readonly air: Air,
   pub readonly swarm: Swarm,
   pub readonly ripples: List<Ripple> = [],
@@ -191,11 +193,12 @@ fn World.move_air(edit self) {
 
 fn World.move_silk(edit self) {
   @silk.swing(@colony, @stars, @air)
-  @tangles.hold(edit @silk, edit @colony, @stars, edit @dice)
-  @tangles.let_fall(@silk.drop_lines(@colony), @stars, edit @dice)
+  cut_off = @tangles.hold(edit @silk, edit @colony, @stars)
+  scraps.add(edit @scraps, cut_off, :knot, @stars, edit @dice)
+  scraps.add(edit @scraps, @silk.drop_lines(@colony), :dropped_line, @stars, edit @dice)
   @silk.settle()
   @tangles.tie(@silk, @air, edit @dice)
-  @tangles.drop_scraps(@air, edit @ripples)
+  scraps.fall(edit @scraps, @air, edit @ripples)
 }
 
 // Now and then, one rises from the river.

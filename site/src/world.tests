@@ -157,6 +157,6 @@ test "the world goes on when its colony has died out" {
   world.send_draft(false)
   run(edit world, 40s)
   expect world.seen.is_empty() and world.silk.threads.is_empty()
-  expect world.tangles.knots.is_empty() and world.tangles.scraps.is_empty()
+  expect world.tangles.knots.is_empty() and world.scraps.is_empty()
   expect world.colony.escaped > 100 and not world.swarm.midges.is_empty()
 }

@@ -47,9 +47,13 @@ pub fn strands_of(world: World) -> List<Strand> {
     strands[world.silk.position_of(knot.holder)].cloud = 0.5
   }
 
-  for scrap in world.tangles.scraps {
+  for scrap in world.scraps {
     falling = Strand(scrap.curve, scrap.length, world.stars[scrap.owner], 0)
-    strands.push(Strand { ..falling, lamp: black, cloud: if scrap.was_knotted { 0.7 } else { 0 } })
+    strands.push(Strand {
+      ..falling,
+      lamp: black,
+      cloud: if scrap.origin == :knot { 0.7 } else { 0 },
+    })
   }
 
   strands
