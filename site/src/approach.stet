@@ -2,8 +2,8 @@
 // that it touches, as any midge does, so it has to find a way between the neighbors'.
 import math { tau }
 import shading { Vec2, direction, saturate, vec2 }
+import ./body { line_count }
 import ./colony { LineId }
-import ./larva { line_count }
 import ./silk { Silk }
 import ./space { step_seconds }
 import ./thread { Thread, piece_count }

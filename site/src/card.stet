@@ -2,7 +2,7 @@
 import icons { Icon }
 import page
 import shading { Vec2, vec2 }
-import ./larva { Larva, Spending, brightest, capacity }
+import ./body { Body, Spending, brightest, capacity, full_growth, line_count, longest_line }
 import ./ledger { Entry }
 import ./paint/marks { Mark }
 import ./placement { Box }
@@ -100,12 +100,12 @@ pub view Card(seen: Portrait) {
     <p class="doing">{seen.news()}</p>
     <dl>
       <Gauge label="Reserve" amount={body.reserve} out_of={capacity}/>
-      <Gauge label="Growth" amount={body.growth} out_of={larva.full_growth}/>
+      <Gauge label="Growth" amount={body.growth} out_of={full_growth}/>
       <Gauge label="Lamp" amount={body.lamp} out_of={brightest}/>
       <Gauge
         label="Beads"
         amount={if stage == :larva { body.lines.sum() } else { 0 }}
-        out_of={larva.longest_line * larva.line_count}
+        out_of={longest_line * line_count}
       />
     </dl>
     <Spent spent={body.spent}/>
@@ -139,7 +139,7 @@ view Spent(spent: Spending) {
   </div>
 }
 
-view Column(label: Str, body: Larva, entries: [Entry]) {
+view Column(label: Str, body: Body, entries: [Entry]) {
   <ul class="legend" aria-label={label}>
     for entry in entries {
       <li class={entry.dot}><b>{ledger.amount(body, entry).with_commas()}</b>" {entry.words}"</li>

@@ -2,11 +2,11 @@
 // crossings.
 import random { Rng }
 import shading { direction, vec2 }
+import ./body { shortest_line }
 import ./caves { add_stray, cave_after }
 import ./colony { LineId }
 import ./contact { Move }
 import ./crossings { Crossing, crossings }
-import ./larva { shortest_line }
 import ./midge { Midge }
 import ./space { steps_per_second }
 import ./swarm { Swarm }

@@ -1,10 +1,10 @@
 // Helpers and fixtures for tests that run a whole cave, without a page.
 import random
 import shading { Vec2 }
+import ./body { Energy }
 import ./colony { Colony }
 import ./glowworm { Stage }
 import ./helpers { fatten }
-import ./larva { Energy }
 import ./space { steps_per_second }
 import ./swarm { Swarm }
 import ./world { World, edit_parts }

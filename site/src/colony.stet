@@ -1,9 +1,11 @@
 // All of the glowworms, and the register of the midges that they compete for. This is the only way
 // for energy to reach a larva.
 import random { Rng }
+import ./body {
+  Beads, Energy, LineNumber, capacity, full_growth, has_only_lost_silk, line_count, midge_energy,
+}
 import ./glowworm { Drift, Glowworm, Stage, has_lived_a_second, has_only_fished }
 import ./instinct { Nature }
-import ./larva { Beads, Energy, LineNumber, capacity, midge_energy }
 import ./roof { Spot }
 
 pub const most_glowworms = 700
@@ -61,7 +63,7 @@ pub spec fn Colony.has_only_lost_silk_since(self, before: Colony) -> Bool {
   identical(self, Colony { ..before, worms: @worms })
     and @worms.size == before.worms.size
     and every id in 0..@worms.size {
-      larva.has_only_lost_silk(before.worms[id].body, @worms[id].body)
+      has_only_lost_silk(before.worms[id].body, @worms[id].body)
         and identical(@worms[id].memory, before.worms[id].memory)
         and glowworm.is_at_same_point_in_life(before.worms[id], @worms[id])
     }
@@ -156,7 +158,7 @@ pub fn Colony.award(edit self, midge: Int, touches: [Touch]) -> Touch? {
   claim if result is some(first) {
     was = (old @worms)[first.line.owner].body
     @worms[first.line.owner].body.growth
-      == min(was.growth + max(was.reserve + midge_energy - capacity, 0), larva.full_growth)
+      == min(was.growth + max(was.reserve + midge_energy - capacity, 0), full_growth)
   }
 
   // It learns that this spot is good, and stops there.
@@ -272,7 +274,7 @@ pub fn Colony.cut(edit self, line: LineId, keep: Beads) {
 
   claim @has_only_lost_silk_since(old self)
   claim every id in 0..@worms.size {
-    every number in 0..larva.line_count {
+    every number in 0..line_count {
       had = (old @worms)[id].body.lines[number]
       is_cut = id == line.owner and number == line.number
       @worms[id].body.lines[number] == if is_cut { min(had, keep) } else { had }

@@ -1,6 +1,6 @@
 import random
+import ./body { midge_energy }
 import ./helpers { fatten, live_out, meals_in, spot, touch }
-import ./larva { midge_energy }
 
 // Only this file may write a colony's fields, so the fixtures in helpers.tests come through here.
 pub fn edit_worm(edit colony: Colony, id: Size, change: fn(edit Glowworm)) {

@@ -1,7 +1,10 @@
 // One glowworm's life, from its first second to its last.
 import random { Rng }
+import ./body {
+  Beads, Body, Energy, LineNumber, Spending, beads_gained, full_growth, has_paid_for_a_second,
+  line_count, shortest_line,
+}
 import ./instinct { Memory, Mood, Nature }
-import ./larva { Beads, Energy, Larva, LineNumber, Spending, line_count, shortest_line }
 import ./roof { Spot }
 
 pub const clutch_size = 3
@@ -39,7 +42,7 @@ pub table Stage | is_alive: Bool | has_lamp: Bool | places: Size {
 // a larva, how long it has been dark. `nest` is where an adult is making for, and then where it
 // laid. `is_waiting_for_room` says that it would have pupated at its last second, but found none.
 pub type Glowworm {
-  pub readonly body: Larva,
+  pub readonly body: Body,
   pub readonly memory: Memory,
   pub readonly stage: Stage = :larva,
   pub readonly seconds: Size = 0,
@@ -61,7 +64,7 @@ pub type Glowworm {
   claim (@stage == :bred) == (@first_egg is not none)
 
 pub fn Glowworm.founder(spot: Spot, yolk: Energy, nature: Nature, waited: Size) -> Glowworm {
-  Glowworm { body: Larva(spot, yolk), memory: Memory(nature, waited), nest: spot }
+  Glowworm { body: Body(spot, yolk), memory: Memory(nature, waited), nest: spot }
 }
 
 pub fn Glowworm.mood(self) -> Mood { @memory.mood(@body) }
@@ -111,7 +114,7 @@ spec fn is_timed(before: Glowworm, after: Glowworm, seconds: Int, next: Stage) -
 
 // It has stayed in place, and paid for the light that it showed, if any, and for nothing else.
 spec fn has_only_shone(before: Glowworm, after: Glowworm) -> Bool {
-  larva.has_paid_for_a_second(before.body, after.body)
+  has_paid_for_a_second(before.body, after.body)
     and after.body.spot == before.body.spot
     and after.body.lines == [shortest_line; line_count]
     and identical(after.memory, before.memory)
@@ -128,7 +131,7 @@ spec fn Glowworm.is_untouched(self) -> Bool {
 spec fn has_lived_as_larva(before: Glowworm, after: Glowworm) -> Bool {
   after.stage == :larva
     and after.seconds == (if before.body.reserve == 0 { before.seconds + 1 } else { 0 })
-    and larva.has_paid_for_a_second(before.body, after.body)
+    and has_paid_for_a_second(before.body, after.body)
     and (after.body.lamp == 0) == (after.body.reserve == 0)
     and after.memory.waited <= before.memory.waited + 1
     and after.memory.last_catch == before.memory.last_catch
@@ -148,7 +151,7 @@ pub spec fn has_only_fished(before: Glowworm, after: Glowworm) -> Bool {
     and is_now.spent.light == was.spent.light
     and is_now.spent.silk == was.spent.silk
     and is_now.spent.crawling == was.spent.crawling
-    and larva.beads_gained(was, is_now) == 0
+    and beads_gained(was, is_now) == 0
     and if is_now.meals == was.meals {
       is_now.reserve == was.reserve
         and is_now.growth == was.growth
@@ -173,7 +176,7 @@ pub spec fn is_at_same_point_in_life(before: Glowworm, after: Glowworm) -> Bool 
 }
 
 // What a second does to a larva that has the cave to itself. Only a claim uses this.
-pub fn lived_alone(worm: Glowworm, dice: Rng) -> (Larva, Memory) {
+pub fn lived_alone(worm: Glowworm, dice: Rng) -> (Body, Memory) {
   var body = worm.body, memory = worm.memory, own_dice = dice
   memory.live(edit body, edit own_dice)
   (body, memory)
@@ -212,7 +215,7 @@ fn Glowworm.live_as_egg(edit self) {
 fn Glowworm.live_as_larva(edit self, has_room: Bool, edit dice: Rng) {
   proved require @stage == :larva
 
-  is_grown = @body.growth == larva.full_growth
+  is_grown = @body.growth == full_growth
   @seconds = if @body.reserve == 0 { @seconds + 1 } else { 0 }
   if @seconds == starving_seconds {
     @body.drop_lines()
@@ -275,7 +278,7 @@ fn Glowworm.egg(self, order: Size, id: Size, edit dice: Rng) -> Glowworm {
   share = (@body.spent.passed_on + clutch_size - 1 - order) / clutch_size
   spot = @nest.pick_within(laying_range, edit dice)
   memory = Memory(Nature.all[dice.below(Nature.all.size)], waited: instinct.contentment)
-  Glowworm { body: Larva(spot, share), memory, stage: :egg, nest: spot, parent: id }
+  Glowworm { body: Body(spot, share), memory, stage: :egg, nest: spot, parent: id }
 }
 
 // Three new eggs near the nest have all that was passed on. Odd units have gone to the first laid.

@@ -2,7 +2,7 @@ import random
 import ./helpers { dark_for, family, grown, live_for, spot }
 
 // Only this file may write a glowworm's fields, so the fixtures in helpers.tests come through here.
-pub fn edit_body(edit worm: Glowworm, change: fn(edit Larva)) { change(edit worm.body) }
+pub fn edit_body(edit worm: Glowworm, change: fn(edit Body)) { change(edit worm.body) }
 
 test "a larva dies when it has been dark for 60 seconds, and its growth is lost" {
   var worm = dark_for(59)

@@ -1,7 +1,7 @@
 // How a larva spends its reserve. It knows only its own body and its own catches, since nothing
 // here is given a neighbor or a midge to look at.
 import random { Rng }
-import ./larva { Beads, Brightness, Larva, LineNumber, brightest, line_count }
+import ./body { Beads, Body, Brightness, LineNumber, brightest, has_paid_for_a_second, line_count }
 import ./roof { Spot }
 
 // For this many seconds after a meal, a larva is content with what it's doing.
@@ -57,7 +57,7 @@ pub fn Memory.note_catch(edit self, at: Spot) {
   @goal = none
 }
 
-pub fn Memory.mood(self, body: Larva) -> Mood {
+pub fn Memory.mood(self, body: Body) -> Mood {
   if body.reserve == 0 { return :dark }
   if @goal is not none { return :creeping }
   if body.reserve < poverty { return :saving }
@@ -71,8 +71,8 @@ spec fn Memory.is_worth_trying(self, goal: Spot, here: Spot) -> Bool {
 }
 
 // One second of a larva's life.
-pub fn Memory.live(edit self, edit body: Larva, edit dice: Rng) {
-  claim larva.has_paid_for_a_second(old body, body)
+pub fn Memory.live(edit self, edit body: Body, edit dice: Rng) {
+  claim has_paid_for_a_second(old body, body)
 
   // It never jumps across the roof, and loses silk only by moving.
   claim (old body.spot).distance_to(body.spot) <= stride
@@ -115,10 +115,10 @@ pub fn Memory.live(edit self, edit body: Larva, edit dice: Rng) {
   }
 }
 
-pub fn Memory.shine(self, edit body: Larva) { body.shine(@wanted_light(body)) }
+pub fn Memory.shine(self, edit body: Body) { body.shine(@wanted_light(body)) }
 
 // Light is an investment, so a larva that has been eating well makes more of it.
-fn Memory.wanted_light(self, body: Larva) -> Brightness {
+fn Memory.wanted_light(self, body: Body) -> Brightness {
   claim result >= 1
 
   if @goal is not none or body.reserve < poverty { return 1 }
@@ -134,7 +134,7 @@ fn Memory.wanted_light(self, body: Larva) -> Brightness {
 
 // The line that's furthest short of the length that it wants. Hunger makes it want more, and a
 // full larva hardly bothers.
-fn Memory.line_to_spin(self, body: Larva) -> LineNumber? {
+fn Memory.line_to_spin(self, body: Body) -> LineNumber? {
   longest = min(12 - @fullness / 70 + max(@waited - contentment, 0), @nature.reach)
   var neediest: LineNumber? = none, most_missing = 0
   for line in 0..line_count {
@@ -159,7 +159,7 @@ fn Memory.choose_goal(self, here: Spot, edit dice: Rng) -> Spot? {
 }
 
 // It can't drag long lines over the rock, so moving costs it most of its silk as well.
-fn Memory.creep(edit self, edit body: Larva, goal: Spot) {
+fn Memory.creep(edit self, edit body: Body, goal: Spot) {
   has_moved =
     body.spot.toward(goal, stride) is some(next) and next != body.spot and body.crawl(next)
   if has_moved {

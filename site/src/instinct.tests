@@ -1,11 +1,11 @@
 import random
+import ./body { Energy, Spending }
 import ./helpers { spot }
-import ./larva { Energy }
 
-type Life { memory: Memory, body: Larva, dice: Rng }
+type Life { memory: Memory, body: Body, dice: Rng }
 
 fn Life.new(nature: Nature, yolk: Energy, seed: u8 = 1) -> Life {
-  Life { memory: Memory(nature), body: Larva(spot(500, 200), yolk), dice: random.new(seed) }
+  Life { memory: Memory(nature), body: Body(spot(500, 200), yolk), dice: random.new(seed) }
 }
 
 fn Life.fast(edit self, seconds: Int) {
@@ -87,7 +87,7 @@ fn first_goals(last_catch: Spot?) -> List<Spot> {
   var dice = random.new(1)
   List.filled_by(300, _ => {
     var memory = Memory { nature: :rover, waited: Nature.rover.patience, last_catch }
-    var body = Larva(spot(500, 200), 500)
+    var body = Body(spot(500, 200), 500)
     memory.live(edit body, edit dice)
     memory.goal else panic("it stayed")
   })
@@ -162,14 +162,14 @@ test "a nearly empty larva keeps a glimmer, and neither spins nor sets out" (nat
   var life = Life(nature, poverty - 1)
   life.memory.waited = nature.patience
   life.fast(60)
-  expect life.mood() == :saving and life.body.spent == larva.Spending { light: 59 }
+  expect life.mood() == :saving and life.body.spent == Spending { light: 59 }
 }
 
 // The lamp that a contented weaver sets, with this reserve and this memory of meals.
 fn lamp_for(reserve: Energy, fullness: Int, goal: Spot? = none) -> Int {
   waited = if goal is none { 0 } else { Nature.weaver.patience }
   var memory = Memory { nature: :weaver, fullness, waited, goal }, dice = random.new(1)
-  var body = Larva(spot(500, 200), reserve)
+  var body = Body(spot(500, 200), reserve)
   memory.live(edit body, edit dice)
   body.lamp
 }

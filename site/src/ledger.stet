@@ -1,6 +1,6 @@
 // A glowworm's energy as the card lists it: where it came from, and where it is now.
+import ./body { Body, midge_energy }
 import ./glowworm { Glowworm, Stage }
-import ./larva { Larva, midge_energy }
 
 // `dot` is the class that gives it the same color as its part of the card's bar.
 pub table Entry | words: Str      | dot: Literal {
@@ -27,7 +27,7 @@ pub fn went_to(stage: Stage) -> List<Entry> {
   }
 }
 
-pub fn amount(body: Larva, entry: Entry) -> Int {
+pub fn amount(body: Body, entry: Entry) -> Int {
   match entry {
     :yolk => body.yolk
     :meals => body.meals * midge_energy
@@ -42,7 +42,7 @@ pub fn amount(body: Larva, entry: Entry) -> Int {
   }
 }
 
-pub fn total(body: Larva, entries: [Entry]) -> Int { entries.sum(entry => amount(body, entry)) }
+pub fn total(body: Body, entries: [Entry]) -> Int { entries.sum(entry => amount(body, entry)) }
 
 pub proof fn adds_up(worm: Glowworm) {
   claim total(worm.body, came_in) == total(worm.body, went_to(worm.stage))

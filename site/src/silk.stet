@@ -1,9 +1,9 @@
 // All of the living larvae's threads.
 import shading { Vec2 }
 import ./air { Air }
+import ./body { line_count }
 import ./colony { Colony, LineId, Touch }
 import ./contact { Columns, Move }
-import ./larva { line_count }
 import ./stars { Star }
 import ./thread { Offcut, Thread }
 

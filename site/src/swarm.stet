@@ -3,9 +3,9 @@ import math { tau }
 import random { Rng }
 import shading { Vec2, vec2 }
 import ./air { Air }
+import ./body { shortest_line }
 import ./colony { Colony, LineId, Touch }
 import ./contact { Move }
-import ./larva
 import ./midge { Midge }
 import ./silk { Silk }
 import ./space { step_seconds }
@@ -119,9 +119,9 @@ pub fn Swarm.fly(
 // The line comes up with the catch, which leaves a gap for the next midge to get through.
 fn Swarm.haul_in(edit self, edit colony: Colony, touch: Touch, curve: Curve, host: Size?) {
   claim colony.has_only_lost_silk_since(old colony)
-  claim colony.beads(touch.line) == larva.shortest_line
+  claim colony.beads(touch.line) == shortest_line
 
-  colony.cut(touch.line, larva.shortest_line)
+  colony.cut(touch.line, shortest_line)
   @morsels.push(Morsel { line: touch.line, curve, stuck_at: F32(touch.along) / 1000 })
 
   // It's only a theft from a larva that could still have caught it.

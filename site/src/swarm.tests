@@ -1,4 +1,5 @@
 import random
+import ./body { shortest_line }
 import ./helpers { live_out, meals_in, spot }
 
 type Corner { colony: Colony, stars: List<Star>, silk: Silk, swarm: Swarm, dice: Rng }
@@ -40,7 +41,7 @@ test "coming the other way, it feeds the bright one, which hauls in that line al
   corner.lure_to_bright_one()
   corner.run(1)
   expect meals_in(corner.colony) == [1, 0] and corner.swarm.stolen_by.size == 0
-  expect corner.colony.worms[0].body.lines == [first, second, larva.shortest_line]
+  expect corner.colony.worms[0].body.lines == [first, second, shortest_line]
   expect corner.swarm.morsels.map(morsel => morsel.line) == [LineId { owner: 0, number: 2 }]
 }
 

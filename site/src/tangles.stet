@@ -1,9 +1,9 @@
 // Threads that a draft has blown across each other stick together, until they have to be cut away.
 import random { Rng }
 import ./air { Air }
+import ./body { line_count, shortest_line }
 import ./colony { Colony, LineId }
 import ./contact { Move }
-import ./larva { shortest_line }
 import ./silk { Silk }
 import ./space { step_seconds }
 import ./stars { Star }
@@ -61,7 +61,7 @@ spec fn Knot.joins_larvae(self, colony: Colony) -> Bool {
 // Each line that's in none of these knots has all the beads that it had.
 spec fn spares_free_lines(knots: [Knot], before: Colony, after: Colony) -> Bool {
   before.worms.size == after.worms.size and every id in 0..after.worms.size {
-    every number in 0..larva.line_count {
+    every number in 0..line_count {
       after.worms[id].body.lines[number] == before.worms[id].body.lines[number]
         or knots.any(tied => is_line(tied.caught, id, number) or is_line(tied.holder, id, number))
     }

@@ -1,5 +1,6 @@
 import random
 import shading { vec2 }
+import ./body { Beads }
 import ./caves { run }
 import ./helpers { live_out, spot }
 import ./scraps { Scrap }
@@ -47,7 +48,7 @@ fn Row.knot_first_two(edit self, seconds: F32) {
   @tangles.knots.push(Knot { caught, holder, along: 1, seconds_left: seconds })
 }
 
-fn Row.lines(self) -> List<[larva.Beads; 3]> { @colony.worms.map(worm => worm.body.lines) }
+fn Row.lines(self) -> List<[Beads; 3]> { @colony.worms.map(worm => worm.body.lines) }
 
 test "a knot costs nothing while it holds, and then all of the caught line and half of the holder" {
   var row = Row(3, spacing: 8)

@@ -1,7 +1,7 @@
 // One fishing line, as it hangs and swings. The colony says how many beads it has.
 import shading { Vec2, mix, vec2 }
+import ./body { Beads, shortest_line }
 import ./colony { LineId }
-import ./larva { Beads, shortest_line }
 import ./space { step_seconds }
 import ./stars { Star }
 

@@ -1,6 +1,6 @@
-// A larva's accounts. Light, silk and crawling are all paid for from one reserve, which only midges
-// refill. Other modules can change a Larva only by these methods, so its rules hold whatever they
-// do.
+// A glowworm's body and its accounts, which it keeps from the egg until after it has died. Light,
+// silk and crawling are all paid for from one reserve, which only midges refill. Other modules can
+// change a Body only by these methods, so its rules hold whatever they do.
 import ./roof { Spot }
 
 pub const capacity = 1000
@@ -23,7 +23,7 @@ pub type Brightness = Int where 0 <= it <= brightest
 pub type Beads = Int where shortest_line <= it <= longest_line
 pub type LineNumber = Int where 0 <= it < line_count
 
-// Where a larva's energy has gone. `spilled` is the part of its meals that it had no room for,
+// Where a glowworm's energy has gone. `spilled` is the part of its meals that it had no room for,
 // `lost` is the growth that it had when it starved, and `passed_on` is what its eggs got.
 pub data Spending {
   light: Size = 0,
@@ -35,8 +35,8 @@ pub data Spending {
 }
 
 // `yolk` is the reserve that it began with. `growth` is what its reserve had no room for, and never
-// pays for anything.
-pub type Larva {
+// pays for anything. Only a larva has `lines`, and at any other stage they read as stubs.
+pub type Body {
   pub readonly spot: Spot,
   pub readonly reserve: Energy,
   pub readonly yolk: Energy,
@@ -62,15 +62,15 @@ pub type Larva {
   // No silk hangs that wasn't paid for, beyond the stubs that it began with.
   claim (@lines[0] + @lines[1] + @lines[2] - line_count * shortest_line) * bead_price <= @spent.silk
 
-pub fn Larva.new(spot: Spot, yolk: Energy) -> Larva {
+pub fn Body.new(spot: Spot, yolk: Energy) -> Body {
   claim result.spot == spot and result.reserve == yolk and result.yolk == yolk
   claim result.meals == 0 and result.lamp == 0 and result.growth == 0
 
-  Larva { spot, reserve: yolk, yolk }
+  Body { spot, reserve: yolk, yolk }
 }
 
 // What's left after setting aside the price of this second's light.
-pub fn Larva.spare(self) -> Int {
+pub fn Body.spare(self) -> Int {
   claim result + @lamp == @reserve
 
   @reserve - @lamp
@@ -79,7 +79,7 @@ pub fn Larva.spare(self) -> Int {
 // From one second to the next, it has paid for the light that it showed, for each bead that its
 // lines have gained and for the distance that it has moved. It has paid for nothing else, and
 // nothing has come in.
-pub spec fn has_paid_for_a_second(before: Larva, after: Larva) -> Bool {
+pub spec fn has_paid_for_a_second(before: Body, after: Body) -> Bool {
   silk = bead_price * beads_gained(before, after)
   fare = before.spot.distance_to(after.spot)
   after.reserve == before.reserve - before.lamp - silk - fare
@@ -95,13 +95,13 @@ pub spec fn has_paid_for_a_second(before: Larva, after: Larva) -> Bool {
 }
 
 // Beads that one line has lost don't make up for those that another has gained.
-pub spec fn beads_gained(before: Larva, after: Larva) -> Int {
+pub spec fn beads_gained(before: Body, after: Body) -> Int {
   max(after.lines[0] - before.lines[0], 0)
     + max(after.lines[1] - before.lines[1], 0)
     + max(after.lines[2] - before.lines[2], 0)
 }
 
-pub spec fn has_only_lost_silk(before: Larva, after: Larva) -> Bool {
+pub spec fn has_only_lost_silk(before: Body, after: Body) -> Bool {
   beads_gained(before, after) == 0
     and after.spot == before.spot
     and after.reserve == before.reserve
@@ -113,7 +113,7 @@ pub spec fn has_only_lost_silk(before: Larva, after: Larva) -> Bool {
 }
 
 // Pays for the second of light that has just ended, and sets the lamp for the next.
-pub fn Larva.shine(edit self, wanted: Brightness) {
+pub fn Body.shine(edit self, wanted: Brightness) {
   claim @reserve == old @reserve - old @lamp and @spent.light == old @spent.light + old @lamp
   claim @lamp == min(wanted, @reserve)
   claim @spot == old @spot
@@ -128,7 +128,7 @@ pub fn Larva.shine(edit self, wanted: Brightness) {
 }
 
 // Adds a bead to a line, if there's room for one and energy to spare.
-pub fn Larva.spin(edit self, line: LineNumber) {
+pub fn Body.spin(edit self, line: LineNumber) {
   spec added = if old @spare() >= bead_price and old @lines[line] < longest_line { 1 } else { 0 }
 
   claim @lines[line] == old @lines[line] + added
@@ -148,17 +148,17 @@ pub fn Larva.spin(edit self, line: LineNumber) {
 }
 
 // Shortens a line to `keep` beads. What was paid for the rest is gone.
-pub fn Larva.cut(edit self, line: LineNumber, keep: Beads) {
+pub fn Body.cut(edit self, line: LineNumber, keep: Beads) {
   claim @lines[line] == min(old @lines[line], keep)
   claim every other in 0..line_count { other == line or @lines[other] == (old @lines)[other] }
-  claim identical(self, Larva { ..old self, lines: @lines })
+  claim identical(self, Body { ..old self, lines: @lines })
 
   @lines[line] = min(@lines[line], keep)
 }
 
 // Moves to another spot, for one unit of energy for each unit of distance. Returns false, and stays
 // where it is, if it can't afford to.
-pub fn Larva.crawl(edit self, to: Spot) -> Bool {
+pub fn Body.crawl(edit self, to: Spot) -> Bool {
   spec fare = old @spot.distance_to(to)
 
   claim result == (fare <= old @spare())
@@ -184,7 +184,7 @@ pub fn Larva.crawl(edit self, to: Spot) -> Bool {
   true
 }
 
-pub fn Larva.eat(edit self) {
+pub fn Body.eat(edit self) {
   claim @meals == old @meals + 1 and @reserve == min(old @reserve + midge_energy, capacity)
   claim @growth == min(old @growth + max(old @reserve + midge_energy - capacity, 0), full_growth)
   claim @spot == old @spot and @lines == old @lines and @lamp == old @lamp
@@ -199,15 +199,15 @@ pub fn Larva.eat(edit self) {
 }
 
 // Its accounts have no line shorter than a stub, so that's what they show once it has none.
-pub fn Larva.drop_lines(edit self) {
-  claim identical(self, Larva { ..old self, lines: [shortest_line; line_count] })
+pub fn Body.drop_lines(edit self) {
+  claim identical(self, Body { ..old self, lines: [shortest_line; line_count] })
 
   @lines = [shortest_line; line_count]
 }
 
-pub fn Larva.lose_growth(edit self) {
+pub fn Body.lose_growth(edit self) {
   claim @growth == 0 and @spent.lost == old @spent.lost + old @growth
-  claim identical(self, Larva { ..old self, growth: @growth, spent: @spent })
+  claim identical(self, Body { ..old self, growth: @growth, spent: @spent })
   claim @spent == Spending { ..old @spent, lost: @spent.lost }
 
   @spent.lost += @growth
@@ -215,9 +215,9 @@ pub fn Larva.lose_growth(edit self) {
 }
 
 // Gives up all of its reserve and its growth.
-pub fn Larva.pass_on(edit self) {
+pub fn Body.pass_on(edit self) {
   claim @spent.passed_on == old @spent.passed_on + old @reserve + old @growth
-  claim identical(self, Larva { ..old self, reserve: 0, growth: 0, lamp: 0, spent: @spent })
+  claim identical(self, Body { ..old self, reserve: 0, growth: 0, lamp: 0, spent: @spent })
   claim @spent == Spending { ..old @spent, passed_on: @spent.passed_on }
 
   @spent.passed_on += Int(@reserve) + @growth
