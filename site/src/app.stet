@@ -34,7 +34,7 @@ fn choose_cave() -> Int { router.query("cave")?.to_int() else Random.below(1_000
 
 fn ring_on(world: World) -> Mark? {
   seen = try viewer.watched
-  if seen.worm.stage.is_alive { marks.around(world.stars[seen.id]) } else { none }
+  if seen.worm.stage().is_alive { marks.around(world.stars[seen.id]) } else { none }
 }
 
 fn marks_on(world: World) -> List<Mark> {

@@ -107,9 +107,9 @@ test "the figures count what the world has, and Hurry runs it six times as fast"
   tab.click("Send a draft")
   world.send_draft(true)
   pause_after(tab, edit world, 6)
-  dark = world.colony.worms.count(worm => worm.stage == :larva and worm.body.lamp == 0)
+  dark = world.colony.worms.count(worm => worm.stage() == :larva and worm.body.lamp == 0)
   [larvae, pupae, adults, eggs] = [Stage.larva, :pupa, :adult, :egg].map(
-    stage => world.colony.worms.count(worm => worm.stage == stage)
+    stage => world.colony.worms.count(worm => worm.stage() == stage)
   ) else panic("there are four")
 
   // No two of these are the same, so they can't be mixed up unseen.

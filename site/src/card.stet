@@ -64,7 +64,7 @@ pub view Card(seen: Portrait) {
   }
 
   box = @place else return
-  (stage, body) = (seen.worm.stage, seen.worm.body)
+  (stage, body) = (seen.worm.stage(), seen.worm.body)
 
   <aside
     id="larva-card"

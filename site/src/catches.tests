@@ -58,7 +58,7 @@ fn Tally.check_catch(edit self, world: World, move: Move, winner: LineId) {
   won_at = possible_crossings(world, move).filter(one => one.line == winner).map(one => one.moment)
   expect won_at.any(moment => sure.all(other => moment < other.moment + 0.002))
 
-  expect world.colony.worms[winner.owner].stage == :larva
+  expect world.colony.worms[winner.owner].stage() == :larva
 
   @catches += 1
   if winner.owner >= 420 { @by_hatchlings += 1 }

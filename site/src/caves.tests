@@ -21,11 +21,11 @@ pub fn cave_after(time: Duration, cave: Int = 7) -> World {
 }
 
 pub fn count_at(world: World, stage: Stage) -> Int {
-  world.colony.worms.count(worm => worm.stage == stage)
+  world.colony.worms.count(worm => worm.stage() == stage)
 }
 
 pub fn larvae_in(world: World) -> List<Size> {
-  world.colony.living.keys().filter(id => world.colony.worms[id].stage == :larva)
+  world.colony.living.keys().filter(id => world.colony.worms[id].stage() == :larva)
 }
 
 pub fn dark_in(world: World) -> List<Size> {

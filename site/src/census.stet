@@ -15,11 +15,11 @@ pub data Census {
 pub fn Census.new(world: World) -> Census {
   (worms, living) = (world.colony.worms, world.colony.living)
   Census {
-    shining: living.count(id => worms[id].stage == :larva and worms[id].body.lamp > 0),
-    dark: living.count(id => worms[id].stage == :larva and worms[id].body.lamp == 0),
-    pupae: living.count(id => worms[id].stage == :pupa),
-    adults: living.count(id => worms[id].stage == :adult),
-    eggs: living.count(id => worms[id].stage == :egg),
+    shining: living.count(id => worms[id].stage() == :larva and worms[id].body.lamp > 0),
+    dark: living.count(id => worms[id].stage() == :larva and worms[id].body.lamp == 0),
+    pupae: living.count(id => worms[id].stage() == :pupa),
+    adults: living.count(id => worms[id].stage() == :adult),
+    eggs: living.count(id => worms[id].stage() == :egg),
     midges: world.colony.flying.size,
     tangles: world.tangles.knots.size,
   }

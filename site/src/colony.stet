@@ -36,16 +36,16 @@ pub type Colony {
   claim @endowment + midge_energy * @worms.sum(worm => worm.body.meals)
     == @worms.sum(held) + @worms.sum(used_up)
   // Every glowworm is a founder or one of the three eggs of an adult, and is alive or dead.
-  claim @founders + 3 * @worms.count(worm => worm.stage == :bred)
-    == @living.size + @worms.count(worm => not worm.stage.is_alive)
+  claim @founders + 3 * @worms.count(worm => worm.stage() == :bred)
+    == @living.size + @worms.count(worm => not worm.stage().is_alive)
   claim every id in @living { id < @worms.size }
-  claim every id in 0..@worms.size { @living.has(id) == @worms[id].stage.is_alive }
+  claim every id in 0..@worms.size { @living.has(id) == @worms[id].stage().is_alive }
   // The cave holds 700, counting each pupa or adult as three.
-  claim @places_taken == @living.size + 2 * @worms.count(worm => worm.stage is :pupa | :adult)
+  claim @places_taken == @living.size + 2 * @worms.count(worm => worm.stage() is :pupa | :adult)
   claim @living.size <= @places_taken <= 700
 
 spec fn held(worm: Glowworm) -> Int {
-  if worm.stage.is_alive { worm.body.reserve + worm.body.growth } else { 0 }
+  if worm.stage().is_alive { worm.body.reserve + worm.body.growth } else { 0 }
 }
 
 // What a parent passed on isn't here, since its eggs have it.
@@ -99,7 +99,7 @@ pub fn Colony.settle(edit self, spot: Spot, yolk: Energy, nature: Nature, waited
 pub fn Colony.glow(self) -> Int { @living.map(id => Int(@worms[id].body.lamp)).sum() }
 
 // Only a living larva has lines.
-pub fn Colony.is_hanging(self, line: LineId) -> Bool { @worms[line.owner].stage == :larva }
+pub fn Colony.is_hanging(self, line: LineId) -> Bool { @worms[line.owner].stage() == :larva }
 
 // Returns the new midge's number.
 pub fn Colony.register_midge(edit self) -> Int {
@@ -131,15 +131,15 @@ pub fn Colony.let_escape(edit self, midge: Int) {
 // may come in any order, and those of a line that has been dropped count for nothing.
 pub fn Colony.award(edit self, midge: Int, touches: [Touch]) -> Touch? {
   claim (result is none)
-    == (touches.all(touch => (old @worms)[touch.line.owner].stage != :larva)
+    == (touches.all(touch => (old @worms)[touch.line.owner].stage() != :larva)
       or not (old @flying).has(midge))
   claim if result is none { identical(self, old self) }
   claim @worms.size == old @worms.size
   claim if result is some(first) {
     touches.has(first)
-      and (old @worms)[first.line.owner].stage == :larva
+      and (old @worms)[first.line.owner].stage() == :larva
       and touches.all(
-        touch => (old @worms)[touch.line.owner].stage != :larva or first.moment <= touch.moment
+        touch => (old @worms)[touch.line.owner].stage() != :larva or first.moment <= touch.moment
       )
   }
 
@@ -210,9 +210,9 @@ pub fn Colony.live(edit self, id: Size, edit dice: Rng, drift: Drift = Drift {})
   })
 
   // Eggs come only from an adult that has just died, and take the next numbers.
-  claim if was.stage == :adult and @worms[id].stage == :bred {
+  claim if was.stage() == :adult and @worms[id].stage() == :bred {
     @worms.size == old @worms.size + 3
-      and @worms[id].first_egg == old @worms.size
+      and @worms[id].has_first_egg(old @worms.size)
       and glowworm.has_settled(was, @worms[id], drift)
       and glowworm.is_clutch_of(@worms[id], id, @worms[old @worms.size..])
   } else {
@@ -220,7 +220,7 @@ pub fn Colony.live(edit self, id: Size, edit dice: Rng, drift: Drift = Drift {})
   }
 
   // What a larva does has nothing to do with its neighbors, or with the midges in the air.
-  claim if was.stage == :larva and @worms[id].stage == :larva {
+  claim if was.stage() == :larva and @worms[id].stage() == :larva {
     identical((@worms[id].body, @worms[id].memory), glowworm.lived_alone(was, old dice))
   }
 
@@ -229,10 +229,10 @@ pub fn Colony.live(edit self, id: Size, edit dice: Rng, drift: Drift = Drift {})
     return
   }
 
-  others = @places_taken - @worms[id].stage.places
+  others = @places_taken - @worms[id].stage().places
   @worms[id].live(has_room: others + Stage.pupa.places <= most_glowworms, edit dice)
-  @places_taken = others + @worms[id].stage.places
-  if not @worms[id].stage.is_alive { _ = @living.swap_remove(id) }
+  @places_taken = others + @worms[id].stage().places
+  if not @worms[id].stage().is_alive { _ = @living.swap_remove(id) }
 }
 
 // The eggs take the places that their parent has kept for them.
@@ -241,7 +241,7 @@ fn Colony.lay(edit self, id: Size, drift: Drift, edit dice: Rng) {
 
   spec was = (old @worms)[id]
 
-  claim @worms.size == old @worms.size + 3 and @worms[id].first_egg == old @worms.size
+  claim @worms.size == old @worms.size + 3 and @worms[id].has_first_egg(old @worms.size)
   claim every has_room: Bool { has_lived_a_second(was, @worms[id], has_room) }
   claim glowworm.has_settled(was, @worms[id], drift)
   claim glowworm.is_clutch_of(@worms[id], id, @worms[old @worms.size..])

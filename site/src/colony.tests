@@ -68,7 +68,8 @@ test "with 698 in the cave, one grown larva pupates, and another waits until two
     colony.live(id, edit dice)
   }
 
-  expect (colony.worms[0].stage, colony.worms[1].stage, colony.places_taken) == (:pupa, :larva, 700)
+  expect (colony.worms[0].stage(), colony.worms[1].stage(), colony.places_taken)
+    == (:pupa, :larva, 700)
 
   was = copy colony.worms[1].body
   expect colony.award(colony.register_midge(), [touch(0, 0), touch(1, 500)]) == touch(1, 500)
@@ -77,7 +78,7 @@ test "with 698 in the cave, one grown larva pupates, and another waits until two
   for (starving, stage) in [(2, Stage.larva), (3, :pupa)] {
     live_out(edit colony, starving, edit dice)
     colony.live(1, edit dice)
-    expect colony.worms[1].stage == stage
+    expect colony.worms[1].stage() == stage
   }
 
   // The room for their eggs was kept for them, and no number of the dead is used again.

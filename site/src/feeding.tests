@@ -59,17 +59,17 @@ test "larva 373 of cave 7 starves 218.2 seconds in, unless it's fed in time" {
   expect alone.colony.worms[372].body.spot == spot(1597, 34)
   _ = feed(edit saved, 372)
   run(edit saved, 4s)
-  expect saved.colony.worms[372].stage == :larva and saved.colony.worms[372].body.lamp > 0
+  expect saved.colony.worms[372].stage() == :larva and saved.colony.worms[372].body.lamp > 0
 
   run(edit alone, 3s)
   var too_late = copy alone
   sent = feed(edit too_late, 372)
   run(edit alone, 180ms)
-  expect alone.colony.worms[372].stage == :larva
+  expect alone.colony.worms[372].stage() == :larva
 
   run(edit alone, 20ms)
   run(edit too_late, 200ms)
-  expect alone.colony.worms[372].stage == :starved and too_late.colony.worms[372].body.meals == 0
+  expect alone.colony.worms[372].stage() == :starved and too_late.colony.worms[372].body.meals == 0
   expect too_late.colony.worms[372] == alone.colony.worms[372]
   check_flies_on(too_late, sent)
 }
@@ -93,7 +93,7 @@ test "a midge whose larva pupates first flies on as an ordinary one" {
   sent = feed(edit world, 241)
   grow_up(edit world, 241)
   run(edit world, 100ms)
-  expect world.colony.worms[241].stage == :pupa
+  expect world.colony.worms[241].stage() == :pupa
   check_flies_on(world, sent)
 }
 
@@ -107,7 +107,7 @@ test "only a larva can be fed" {
   ] {
     run(edit world, time)
     before = copy world.swarm.midges
-    expect world.colony.worms[fed].stage == stage and world.feed(fed) == :not_a_larva
+    expect world.colony.worms[fed].stage() == stage and world.feed(fed) == :not_a_larva
     expect world.swarm.midges == before
   }
 }
@@ -169,7 +169,8 @@ data Deliveries { steps: List<Int> = [], stolen: Int = 0 }
 // Feeds one larva this many times, a fifth of a second apart, in a copy of the cave.
 fn Deliveries.follow(edit self, cave: World, id: Size, presses: Int) {
   var world = copy cave, flying = List<Midge>(), step = 0
-  while world.colony.worms[id].stage == :larva and (step < presses * 12 or not flying.is_empty()) {
+  while world.colony.worms[id].stage() == :larva
+      and (step < presses * 12 or not flying.is_empty()) {
     if step < presses * 12 and step % 12 == 0 { flying.push(feed(edit world, id)) }
     world.step()
     step += 1

@@ -2,7 +2,8 @@
 import math { pi }
 import shading { Vec2, direction, sin, smoothstep, vec2 }
 import ./air { Air }
-import ./glowworm { Drift, Glowworm, adult_seconds, most_drift }
+import ./glowworm { Drift, adult_seconds, most_drift }
+import ./roof { Spot }
 import ./space { place_of, step_seconds }
 
 // It struggles against a draft, and so goes along at this much of its speed.
@@ -31,10 +32,10 @@ fn whole(distance: F32) -> Int {
 }
 
 // It circles on its way, and if it has been blown off the roof, it turns back as its time runs out.
-pub fn Flight.place(self, adult: Glowworm, seed: F32) -> Vec2 {
+pub fn Flight.place(self, hung_at: Spot, goal: Spot, seed: F32) -> Vec2 {
   progress = @seconds / adult_seconds
-  blown = place_of(adult.body.spot).mix(place_of(adult.nest), smoothstep(0, 1, progress)) + @carried
-  settling = blown.mix(place_of(adult.landing_place(@drift())), smoothstep(0.7, 1, progress))
+  blown = place_of(hung_at).mix(place_of(goal), smoothstep(0, 1, progress)) + @carried
+  settling = blown.mix(place_of(@drift().landing_place(goal)), smoothstep(0.7, 1, progress))
   circling = direction(@seconds * (1.5 + seed) + seed * 60) * (sin(progress * pi) * circling_radius)
   (settling + circling).max(vec2(clearance, clearance))
     .min(vec2(space.width, space.height) - clearance)

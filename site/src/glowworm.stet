@@ -28,6 +28,11 @@ type Shift = Int where -most_drift <= it <= most_drift
 pub data Drift { across: Shift = 0, down: Shift = 0 }
   where across * across + down * down <= most_drift * most_drift
 
+// Where an adult that made for this goal comes down.
+pub fn Drift.landing_place(self, goal: Spot) -> Spot {
+  Spot.nearest_to(goal.x + @across, goal.y + @down)
+}
+
 // `places` is how much of the cave's room it takes, which includes that for any eggs to come.
 pub table Stage | is_alive: Bool | has_lamp: Bool | places: Size {
   egg           | true           | false          | 1
@@ -38,38 +43,58 @@ pub table Stage | is_alive: Bool | has_lamp: Bool | places: Size {
   bred          | false          | false          | 0
 }
 
-// `body` has its accounts, at every stage. `seconds` is how long it has been at this stage, or for
-// a larva, how long it has been dark. `nest` is where an adult is making for, and then where it
-// laid. `is_waiting_for_room` says that it would have pupated at its last second, but found none.
+// Where a glowworm is in its life, with what only that stage has. An `age` is how many seconds it
+// has been at its stage. A larva `is_waiting_for_room` if it would have pupated at its last second,
+// but found none. An adult makes for its `goal`, and drafts may carry it to another `nest`.
+pub type Life =
+  | egg(age: Size)
+  | larva(dark_seconds: Size, is_waiting_for_room: Bool)
+  | pupa(age: Size)
+  | adult(age: Size, goal: Spot)
+  | starved
+  | bred(nest: Spot, first_egg: Size)
+
+const new_larva = Life.larva(0, false)
+
 pub type Glowworm {
   pub readonly body: Body,
   pub readonly memory: Memory,
-  pub readonly stage: Stage = :larva,
-  pub readonly seconds: Size = 0,
-  pub readonly is_waiting_for_room: Bool = false,
-  pub readonly nest: Spot,
+  pub readonly life: Life,
   pub readonly parent: Size? = none,
-  pub readonly first_egg: Size? = none,
 }
-  claim if @stage == :egg { @seconds < 15 and @is_untouched() }
-  claim if @stage == :larva { @seconds < 60 }
-  claim if @is_waiting_for_room { @stage == :larva and @body.growth == 1000 }
-  claim if @stage == :pupa { @seconds < 20 and @body.lamp == min(3, @body.reserve) }
-  claim if @stage == :adult { @seconds < 10 and @body.spot.is_within(100, @nest) }
-  claim if @stage != :larva { @body.lines == [shortest_line; line_count] }
-  claim if not @stage.has_lamp { @body.lamp == 0 }
-  claim if not @stage.is_alive { @body.reserve == 0 and @body.growth == 0 }
-  claim if @stage != :starved { @body.spent.lost == 0 }
-  claim if @stage != :bred { @body.spent.passed_on == 0 }
-  claim (@stage == :bred) == (@first_egg is not none)
+  claim if @life is :egg(age) { age < 15 and @is_untouched() }
+  claim if @life is :larva(dark_seconds, _) { dark_seconds < 60 }
+  claim if @life is :larva(_, true) { @body.growth == 1000 }
+  claim if @life is :pupa(age) { age < 20 and @body.lamp == min(3, @body.reserve) }
+  claim if @life is :adult(age, goal) { age < 10 and @body.spot.is_within(100, goal) }
+  claim if @stage() != :larva { @body.lines == [shortest_line; line_count] }
+  claim if not @stage().has_lamp { @body.lamp == 0 }
+  claim if not @stage().is_alive { @body.reserve == 0 and @body.growth == 0 }
+  claim if @stage() != :starved { @body.spent.lost == 0 }
+  claim if @stage() != :bred { @body.spent.passed_on == 0 }
 
 pub fn Glowworm.founder(spot: Spot, yolk: Energy, nature: Nature, waited: Size) -> Glowworm {
-  Glowworm { body: Body(spot, yolk), memory: Memory(nature, waited), nest: spot }
+  Glowworm { body: Body(spot, yolk), memory: Memory(nature, waited), life: new_larva }
+}
+
+pub fn Glowworm.stage(self) -> Stage {
+  match @life {
+    :egg(_) => :egg
+    :larva(_, _) => :larva
+    :pupa(_) => :pupa
+    :adult(_, _) => :adult
+    :starved => :starved
+    :bred(_, _) => :bred
+  }
 }
 
 pub fn Glowworm.mood(self) -> Mood { @memory.mood(@body) }
 
-pub fn Glowworm.is_about_to_lay(self) -> Bool { @stage == :adult and @seconds + 1 == adult_seconds }
+pub fn Glowworm.is_waiting_for_room(self) -> Bool { @life is :larva(_, true) }
+
+pub fn Glowworm.is_about_to_lay(self) -> Bool {
+  @life is :adult(age, _) and age + 1 == adult_seconds
+}
 
 // ## The rules
 
@@ -79,37 +104,41 @@ pub spec fn has_lived_a_second(before: Glowworm, after: Glowworm, has_room: Bool
   after.parent == before.parent
     and is_now.yolk == was.yolk
     and is_now.meals == was.meals
-    and after.is_waiting_for_room
-      == (before.stage == :larva and was.growth == 1000 and not has_room and after.stage == :larva)
-    and match before.stage {
-      :egg => is_timed(before, after, 15, :larva)
-        and has_only_shone(before, after)
-        and (after.stage == :egg or (is_now.lamp == 0) == (is_now.reserve == 0))
-      // Only a meal can refill a reserve, so one that's empty has been for the whole second.
-      :larva => if was.reserve == 0 and before.seconds + 1 == 60 {
-        after.stage == :starved and is_now.spent == Spending { ..was.spent, lost: was.growth }
-      } else if was.growth == 1000 and has_room {
-        after.stage == :pupa and after.seconds == 0 and has_only_shone(before, after)
-      } else {
-        has_lived_as_larva(before, after)
-      }
-      :pupa => is_timed(before, after, 20, :adult) and has_only_shone(before, after)
-      :adult => is_timed(before, after, 10, :bred)
-        and if after.stage == :bred {
-          is_now.spent == Spending { ..was.spent, passed_on: was.reserve + was.growth }
+    and match before.life {
+      :egg(age) => has_only_shone(before, after)
+        and if age + 1 == 15 {
+          after.life is :larva(0, false) and (is_now.lamp == 0) == (is_now.reserve == 0)
         } else {
-          identical(is_now, was) and after.nest == before.nest
+          after.life is :egg(older) and older == age + 1
         }
-      :starved | :bred => identical(after, before)
+      // Only a meal can refill a reserve, so one that's empty has been for the whole second.
+      :larva(dark_seconds, _) => if was.reserve == 0 and dark_seconds + 1 == 60 {
+        after.life is :starved and is_now.spent == Spending { ..was.spent, lost: was.growth }
+      } else if was.growth == 1000 and has_room {
+        after.life is :pupa(0) and has_only_shone(before, after)
+      } else {
+        after.life is :larva(now_dark, is_waiting)
+          and now_dark == (if was.reserve == 0 { dark_seconds + 1 } else { 0 })
+          and is_waiting == (was.growth == 1000 and not has_room)
+          and has_lived_as_larva(before, after)
+      }
+      :pupa(age) => has_only_shone(before, after)
+        and if age + 1 == 20 {
+          after.life is :adult(0, _)
+        } else {
+          after.life is :pupa(older) and older == age + 1
+        }
+      :adult(age, goal) => if age + 1 == 10 {
+        after.life is :bred(_, _)
+          and is_now.spent == Spending { ..was.spent, passed_on: was.reserve + was.growth }
+      } else {
+        after.life is :adult(older, same_goal)
+          and older == age + 1
+          and same_goal == goal
+          and identical(is_now, was)
+      }
+      :starved | :bred(_, _) => identical(after, before)
     }
-}
-
-spec fn is_timed(before: Glowworm, after: Glowworm, seconds: Int, next: Stage) -> Bool {
-  if before.seconds + 1 == seconds {
-    after.stage == next and after.seconds == 0
-  } else {
-    after.stage == before.stage and after.seconds == before.seconds + 1
-  }
 }
 
 // It has stayed in place, and paid for the light that it showed, if any, and for nothing else.
@@ -129,9 +158,7 @@ spec fn Glowworm.is_untouched(self) -> Bool {
 }
 
 spec fn has_lived_as_larva(before: Glowworm, after: Glowworm) -> Bool {
-  after.stage == :larva
-    and after.seconds == (if before.body.reserve == 0 { before.seconds + 1 } else { 0 })
-    and has_paid_for_a_second(before.body, after.body)
+  has_paid_for_a_second(before.body, after.body)
     and (after.body.lamp == 0) == (after.body.reserve == 0)
     and after.memory.waited <= before.memory.waited + 1
     and after.memory.last_catch == before.memory.last_catch
@@ -158,7 +185,7 @@ pub spec fn has_only_fished(before: Glowworm, after: Glowworm) -> Bool {
         and is_now.spent == was.spent
         and identical(after.memory, before.memory)
     } else {
-      before.stage == :larva
+      before.stage() == :larva
         and is_now.meals > was.meals
         and is_now.reserve > 0
         and after.memory.waited == 0
@@ -167,12 +194,7 @@ pub spec fn has_only_fished(before: Glowworm, after: Glowworm) -> Bool {
 }
 
 pub spec fn is_at_same_point_in_life(before: Glowworm, after: Glowworm) -> Bool {
-  after.stage == before.stage
-    and after.seconds == before.seconds
-    and after.is_waiting_for_room == before.is_waiting_for_room
-    and after.nest == before.nest
-    and after.parent == before.parent
-    and after.first_egg == before.first_egg
+  after.life == before.life and after.parent == before.parent
 }
 
 // What a second does to a larva that has the cave to itself. Only a claim uses this.
@@ -189,68 +211,70 @@ pub fn Glowworm.live(edit self, has_room: Bool, edit dice: Rng) {
   proved require not @is_about_to_lay()
 
   claim has_lived_a_second(old self, self, has_room)
-  claim if old @stage == :larva and @stage == :larva {
+  claim if old @stage() == :larva and @stage() == :larva {
     identical((@body, @memory), lived_alone(old self, old dice))
   }
 
-  match @stage {
-    :egg => @live_as_egg()
-    :larva => @live_as_larva(has_room, edit dice)
-    :pupa => @live_as_pupa(edit dice)
-    :adult => @seconds += 1
-    :starved | :bred => {}
+  match copy @life {
+    :egg(age) => @live_as_egg(age)
+    :larva(dark_seconds, _) => @live_as_larva(dark_seconds, has_room, edit dice)
+    :pupa(age) => @live_as_pupa(age, edit dice)
+    :adult(age, goal) => @life = :adult(age + 1, goal)
+    :starved | :bred(_, _) => {}
   }
 }
 
-fn Glowworm.live_as_egg(edit self) {
-  proved require @stage == :egg
+fn Glowworm.live_as_egg(edit self, age: Size) {
+  proved require @life == :egg(age)
 
-  @seconds += 1
-  if @seconds < egg_seconds { return }
-
-  @memory.shine(edit @body)
-  (@stage, @seconds) = (:larva, 0)
+  if age + 1 < egg_seconds {
+    @life = :egg(age + 1)
+  } else {
+    @memory.shine(edit @body)
+    @life = new_larva
+  }
 }
 
-fn Glowworm.live_as_larva(edit self, has_room: Bool, edit dice: Rng) {
-  proved require @stage == :larva
+fn Glowworm.live_as_larva(edit self, dark_seconds: Size, has_room: Bool, edit dice: Rng) {
+  proved require @life == :larva(dark_seconds, @is_waiting_for_room())
 
   is_grown = @body.growth == full_growth
-  @seconds = if @body.reserve == 0 { @seconds + 1 } else { 0 }
-  if @seconds == starving_seconds {
+  now_dark = if @body.reserve == 0 { dark_seconds + 1 } else { 0 }
+  if now_dark == starving_seconds {
     @body.drop_lines()
     @body.lose_growth()
-    (@stage, @seconds) = (:starved, 0)
+    @life = :starved
   } else if is_grown and has_room {
     @body.drop_lines()
     @body.shine(pupa_lamp)
-    (@stage, @seconds) = (:pupa, 0)
+    @life = :pupa(0)
   } else {
     @memory.live(edit @body, edit dice)
+    @life = :larva(now_dark, is_waiting_for_room: is_grown)
   }
-
-  @is_waiting_for_room = is_grown and @stage == :larva
 }
 
-fn Glowworm.live_as_pupa(edit self, edit dice: Rng) {
-  proved require @stage == :pupa
+fn Glowworm.live_as_pupa(edit self, age: Size, edit dice: Rng) {
+  proved require @life == :pupa(age)
 
-  @seconds += 1
-  if @seconds < pupa_seconds {
+  if age + 1 < pupa_seconds {
     @body.shine(pupa_lamp)
+    @life = :pupa(age + 1)
   } else {
     @body.shine(0)
-    @nest = @body.spot.pick_within(flying_range, edit dice)
-    (@stage, @seconds) = (:adult, 0)
+    @life = :adult(0, goal: @body.spot.pick_within(flying_range, edit dice))
   }
 }
 
-pub fn Glowworm.landing_place(self, drift: Drift) -> Spot {
-  Spot.nearest_to(@nest.x + drift.across, @nest.y + drift.down)
+// An adult has laid at the nearest place on the roof to where it was carried.
+pub spec fn has_settled(before: Glowworm, after: Glowworm, drift: Drift) -> Bool {
+  before.life is :adult(_, goal)
+    and after.life is :bred(nest, _)
+    and nest.is_nearest_to(goal.x + drift.across, goal.y + drift.down)
 }
 
-pub spec fn has_settled(before: Glowworm, after: Glowworm, drift: Drift) -> Bool {
-  after.nest.is_nearest_to(before.nest.x + drift.across, before.nest.y + drift.down)
+pub spec fn Glowworm.has_first_egg(self, id: Int) -> Bool {
+  @life is :bred(_, first_egg) and first_egg == id
 }
 
 // An adult settles, shares all that it has among its eggs, and dies.
@@ -264,38 +288,37 @@ pub fn Glowworm.lay(
   proved require @is_about_to_lay()
 
   claim every has_room: Bool { has_lived_a_second(old self, self, has_room) }
-  claim @first_egg == first_egg and is_clutch_of(self, id, result)
+  claim @has_first_egg(first_egg) and is_clutch_of(self, id, result)
   claim has_settled(old self, self, drift)
 
-  @nest = @landing_place(drift)
+  :adult(_, goal) = @life else panic("only an adult lays")
+  nest = drift.landing_place(goal)
   @body.pass_on()
-  (@stage, @seconds, @first_egg) = (:bred, 0, first_egg)
-  [@egg(0, id, edit dice), @egg(1, id, edit dice), @egg(2, id, edit dice)]
+  @life = :bred(nest, first_egg)
+  [@egg(0, id, nest, edit dice), @egg(1, id, nest, edit dice), @egg(2, id, nest, edit dice)]
 }
 
 // It will hatch hungry, since it has never had a meal to be content with.
-fn Glowworm.egg(self, order: Size, id: Size, edit dice: Rng) -> Glowworm {
+fn Glowworm.egg(self, order: Size, id: Size, nest: Spot, edit dice: Rng) -> Glowworm {
   share = (@body.spent.passed_on + clutch_size - 1 - order) / clutch_size
-  spot = @nest.pick_within(laying_range, edit dice)
+  spot = nest.pick_within(laying_range, edit dice)
   memory = Memory(Nature.all[dice.below(Nature.all.size)], waited: instinct.contentment)
-  Glowworm { body: Body(spot, share), memory, stage: :egg, nest: spot, parent: id }
+  Glowworm { body: Body(spot, share), memory, life: :egg(0), parent: id }
 }
 
 // Three new eggs near the nest have all that was passed on. Odd units have gone to the first laid.
 pub spec fn is_clutch_of(parent: Glowworm, id: Int, eggs: [Glowworm]) -> Bool {
-  eggs.size == 3
+  parent.life is :bred(nest, _)
+    and eggs.size == 3
     and eggs[0].body.yolk + eggs[1].body.yolk + eggs[2].body.yolk == parent.body.spent.passed_on
     and eggs[2].body.yolk <= eggs[1].body.yolk <= eggs[0].body.yolk <= eggs[2].body.yolk + 1
     and every egg in eggs {
-      egg.stage == :egg
-        and egg.seconds == 0
-        and egg.parent == id
-        and parent.nest.is_within(40, egg.body.spot)
+      egg.life is :egg(0) and egg.parent == id and nest.is_within(40, egg.body.spot)
     }
 }
 
 pub fn Glowworm.eat(edit self) {
-  proved require @stage == :larva
+  proved require @stage() == :larva
 
   @body.eat()
   @memory.note_catch(@body.spot)

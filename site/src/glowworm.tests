@@ -6,10 +6,10 @@ pub fn edit_body(edit worm: Glowworm, change: fn(edit Body)) { change(edit worm.
 
 test "a larva dies when it has been dark for 60 seconds, and its growth is lost" {
   var worm = dark_for(59)
-  expect (worm.stage, worm.body.growth, worm.body.spent.lost) == (:larva, 160, 0)
+  expect (worm.stage(), worm.body.growth, worm.body.spent.lost) == (:larva, 160, 0)
 
   live_for(edit worm, 1)
-  expect (worm.stage, worm.body.growth, worm.body.spent.lost) == (:starved, 0, 160)
+  expect (worm.stage(), worm.body.growth, worm.body.spent.lost) == (:starved, 0, 160)
 
   dead = copy worm
   live_for(edit worm, 120)
@@ -23,9 +23,9 @@ test "a meal in the last second saves it, and restarts the count" {
 
   while worm.body.reserve > 0 { live_for(edit worm, 1) }
   live_for(edit worm, 59)
-  expect worm.stage == :larva
+  expect worm.stage() == :larva
   live_for(edit worm, 1)
-  expect worm.stage == :starved
+  expect worm.stage() == :starved
 }
 
 test "a grown larva pupates at its next second, hangs for 20 with a lamp of 3, and flies for 10" {
@@ -33,14 +33,14 @@ test "a grown larva pupates at its next second, hangs for 20 with a lamp of 3, a
   expect worm.body.lines != [3, 3, 3]
   for second in 0..20 {
     live_for(edit worm, 1)
-    expect (worm.stage, worm.body.lamp, worm.body.reserve) == (:pupa, 3, 990 - second * 3)
+    expect (worm.stage(), worm.body.lamp, worm.body.reserve) == (:pupa, 3, 990 - second * 3)
     expect worm.body.spot == spot(500, 200) and worm.body.lines == [3, 3, 3]
   }
 
   for _ in 0..10 {
     expect not worm.is_about_to_lay()
     live_for(edit worm, 1)
-    expect (worm.stage, worm.body.lamp, worm.body.reserve) == (:adult, 0, 930)
+    expect (worm.stage(), worm.body.lamp, worm.body.reserve) == (:adult, 0, 930)
   }
 
   expect worm.is_about_to_lay()
@@ -48,14 +48,14 @@ test "a grown larva pupates at its next second, hangs for 20 with a lamp of 3, a
 
 test "eggs share all that their parent had, and after 15 seconds are lit larvae with no past" {
   (parent, eggs) = family()
-  expect parent.stage == :bred and parent.body.spent.passed_on == 1930
+  expect parent.stage() == :bred and parent.body.spent.passed_on == 1930
   for order, share in [644, 643, 643] {
     var young = copy eggs[order]
     live_for(edit young, 14)
-    expect (young.stage, young.body.lamp, young.body.reserve) == (:egg, 0, share)
+    expect (young.stage(), young.body.lamp, young.body.reserve) == (:egg, 0, share)
 
     live_for(edit young, 1)
-    expect (young.stage, young.body.yolk, young.body.reserve) == (:larva, share, share)
+    expect (young.stage(), young.body.yolk, young.body.reserve) == (:larva, share, share)
     expect young.body.lamp > 0 and young.body.lines == [3, 3, 3] and young.body.growth == 0
     expect young.memory.last_catch is none and young.mood() != :feasting
   }
@@ -69,10 +69,10 @@ test "a larva that waited for room until it was dark can still breed, and its pu
   var too_late = copy worm
   live_for(edit too_late, 1, has_room: false)
   live_for(edit too_late, 1)
-  expect too_late.stage == :starved and too_late.body.spent.lost == 1000
+  expect too_late.stage() == :starved and too_late.body.spent.lost == 1000
 
   live_for(edit worm, 20)
-  expect worm.stage == :pupa and worm.body.lamp == 0
+  expect worm.stage() == :pupa and worm.body.lamp == 0
   live_for(edit worm, 10)
   expect worm.lay(0, 1, Drift {}, edit dice).map(egg => Int(egg.body.yolk)) == [334, 333, 333]
 }

@@ -15,12 +15,12 @@ type Target = creeping_larva | any_larva | pupa | adult | egg | dying_adult | ba
 
 fn Target.suits(self, worm: Glowworm) -> Bool {
   match self {
-    :creeping_larva => worm.stage == :larva and worm.mood() == :creeping
-    :any_larva | :bare_rock => worm.stage == :larva
-    :pupa => worm.stage == :pupa
-    :adult => worm.stage == :adult
-    :egg => worm.stage == :egg
-    :dying_adult => worm.stage == :adult and worm.seconds >= 8
+    :creeping_larva => worm.stage() == :larva and worm.mood() == :creeping
+    :any_larva | :bare_rock => worm.stage() == :larva
+    :pupa => worm.stage() == :pupa
+    :adult => worm.stage() == :adult
+    :egg => worm.stage() == :egg
+    :dying_adult => worm.life is :adult(8 | 9, _)
   }
 }
 

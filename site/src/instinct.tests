@@ -2,25 +2,26 @@ import random
 import ./body { Energy, Spending }
 import ./helpers { spot }
 
-type Life { memory: Memory, body: Body, dice: Rng }
+// A larva with no cave around it.
+type Loner { memory: Memory, body: Body, dice: Rng }
 
-fn Life.new(nature: Nature, yolk: Energy, seed: u8 = 1) -> Life {
-  Life { memory: Memory(nature), body: Body(spot(500, 200), yolk), dice: random.new(seed) }
+fn Loner.new(nature: Nature, yolk: Energy, seed: u8 = 1) -> Loner {
+  Loner { memory: Memory(nature), body: Body(spot(500, 200), yolk), dice: random.new(seed) }
 }
 
-fn Life.fast(edit self, seconds: Int) {
+fn Loner.fast(edit self, seconds: Int) {
   for _ in 0..seconds { @memory.live(edit @body, edit @dice) }
 }
 
-fn Life.eat(edit self) {
+fn Loner.eat(edit self) {
   @body.eat()
   @memory.note_catch(@body.spot)
 }
 
-fn Life.mood(self) -> Mood { @memory.mood(@body) }
+fn Loner.mood(self) -> Mood { @memory.mood(@body) }
 
 test "recent meals make a brighter lamp than the same reserve does without them" {
-  var fed = Life(:weaver, 200), unfed = Life(:weaver, 720)
+  var fed = Loner(:weaver, 200), unfed = Loner(:weaver, 720)
   fed.eat()
   fed.eat()
   fed.fast(1)
@@ -30,7 +31,7 @@ test "recent meals make a brighter lamp than the same reserve does without them"
 }
 
 test "a hungry beacon turns up its lamp, and a hungry weaver spins more line" {
-  var beacon = Life(:beacon, 900), weaver = Life(:weaver, 900)
+  var beacon = Loner(:beacon, 900), weaver = Loner(:weaver, 900)
   beacon.fast(contentment)
   content_lamp = beacon.body.lamp
   expect beacon.body.lines[0] <= 12
@@ -44,42 +45,42 @@ test "a hungry beacon turns up its lamp, and a hungry weaver spins more line" {
 }
 
 test "a larva that keeps catching midges never moves" (nature: Nature, seed: u8) {
-  var life = Life(nature, 500, seed)
+  var loner = Loner(nature, 500, seed)
   for _ in 0..10 {
-    life.fast(30)
-    life.eat()
+    loner.fast(30)
+    loner.eat()
   }
 
-  expect life.body.spent.crawling == 0
+  expect loner.body.spent.crawling == 0
 }
 
 test "a larva that catches nothing creeps away, and leaves its long lines behind" {
-  var life = Life(:rover, 900)
-  life.fast(Nature.rover.patience - 1)
-  expect life.body.spot == spot(500, 200) and life.body.lines[0] > 10
+  var loner = Loner(:rover, 900)
+  loner.fast(Nature.rover.patience - 1)
+  expect loner.body.spot == spot(500, 200) and loner.body.lines[0] > 10
 
-  life.fast(4)
-  expect life.mood() == :creeping
-  expect life.body.spot != spot(500, 200) and life.body.lines[0] < 10
+  loner.fast(4)
+  expect loner.mood() == :creeping
+  expect loner.body.spot != spot(500, 200) and loner.body.lines[0] < 10
 }
 
 test "a catch on the way ends the journey" {
-  var life = Life(:rover, 900)
-  life.fast(Nature.rover.patience + 2)
-  life.eat()
-  caught_at = life.body.spot
-  life.fast(10)
-  expect life.mood() == :feasting and life.body.spot == caught_at
+  var loner = Loner(:rover, 900)
+  loner.fast(Nature.rover.patience + 2)
+  loner.eat()
+  caught_at = loner.body.spot
+  loner.fast(10)
+  expect loner.mood() == :feasting and loner.body.spot == caught_at
 }
 
 test "a starved larva goes dark, and one midge lights it again" (nature: Nature, seed: u8) {
-  var life = Life(nature, 300, seed)
-  life.fast(301)
-  expect life.mood() == :dark and life.body.lamp == 0
+  var loner = Loner(nature, 300, seed)
+  loner.fast(301)
+  expect loner.mood() == :dark and loner.body.lamp == 0
 
-  life.eat()
-  life.fast(1)
-  expect life.body.lamp > 1
+  loner.eat()
+  loner.fast(1)
+  expect loner.body.lamp > 1
 }
 
 // Where each of 300 rovers first sets out for, when it has had no luck at (500, 200).
@@ -117,13 +118,13 @@ test "a larva with no better place to remember explores all around it" {
 fn homecomings(has_caught_there: Bool) -> Int {
   var count = 0
   for seed in 0..200 {
-    var life = Life(:rover, 1000, u8(seed)), has_strayed = false
-    if has_caught_there { life.eat() }
+    var loner = Loner(:rover, 1000, u8(seed)), has_strayed = false
+    if has_caught_there { loner.eat() }
     for _ in 0..300 {
-      life.fast(1)
-      distance = life.body.spot.distance_to(spot(500, 200))
+      loner.fast(1)
+      distance = loner.body.spot.distance_to(spot(500, 200))
       if distance > 30 { has_strayed = true }
-      if has_strayed and distance <= 20 and life.memory.goal is none {
+      if has_strayed and distance <= 20 and loner.memory.goal is none {
         count += 1
         break
       }
@@ -139,30 +140,30 @@ test "larvae creep back to where they've caught something, far more often than b
 
 test "a rover gives up soonest and a weaver last, each just as its patience ends" {
   for (nature, seconds) in [(Nature.rover, 35), (:beacon, 75), (:weaver, 90)] {
-    var life = Life(nature, 1000)
-    life.fast(seconds - 1)
-    expect life.mood() != :creeping
-    life.fast(1)
-    expect life.mood() == :creeping
+    var loner = Loner(nature, 1000)
+    loner.fast(seconds - 1)
+    expect loner.mood() != :creeping
+    loner.fast(1)
+    expect loner.mood() == :creeping
   }
 }
 
 test "a larva gives the spot that it arrives at a fair trial" (seed: u8) {
-  var life = Life(:rover, 1000, seed)
-  life.fast(Nature.rover.patience)
-  goal = life.memory.goal else panic("it stayed")
-  life.fast(max(goal.distance_to(life.body.spot).ceil_div(stride), 1))
-  expect life.body.spot == goal and life.memory.goal is none
+  var loner = Loner(:rover, 1000, seed)
+  loner.fast(Nature.rover.patience)
+  goal = loner.memory.goal else panic("it stayed")
+  loner.fast(max(goal.distance_to(loner.body.spot).ceil_div(stride), 1))
+  expect loner.body.spot == goal and loner.memory.goal is none
 
-  life.fast(20)
-  expect life.body.spot == goal and life.memory.goal is none
+  loner.fast(20)
+  expect loner.body.spot == goal and loner.memory.goal is none
 }
 
 test "a nearly empty larva keeps a glimmer, and neither spins nor sets out" (nature: Nature) {
-  var life = Life(nature, poverty - 1)
-  life.memory.waited = nature.patience
-  life.fast(60)
-  expect life.mood() == :saving and life.body.spent == Spending { light: 59 }
+  var loner = Loner(nature, poverty - 1)
+  loner.memory.waited = nature.patience
+  loner.fast(60)
+  expect loner.mood() == :saving and loner.body.spent == Spending { light: 59 }
 }
 
 // The lamp that a contented weaver sets, with this reserve and this memory of meals.
@@ -181,14 +182,14 @@ test "the lamp rises with the reserve and with recent meals, but a traveler keep
 }
 
 test "a meal is half forgotten in half a minute" {
-  var life = Life(:weaver, 700)
-  life.eat()
-  life.fast(30)
-  expect 120 < life.memory.fullness < 150
+  var loner = Loner(:weaver, 700)
+  loner.eat()
+  loner.fast(30)
+  expect 120 < loner.memory.fullness < 150
 }
 
 test "a larva that's full of midges hardly bothers to spin" {
-  var full = Life(:weaver, 1000), unfed = Life(:weaver, 1000)
+  var full = Loner(:weaver, 1000), unfed = Loner(:weaver, 1000)
   for _ in 0..4 { full.eat() }
   full.fast(10)
   unfed.fast(10)
@@ -197,8 +198,8 @@ test "a larva that's full of midges hardly bothers to spin" {
 
 test "a larva sets out only if it has its travel fund" {
   reserve = each(travel_fund - 1, travel_fund)
-  var life = Life(:rover, reserve)
-  life.memory.waited = Nature.rover.patience
-  life.fast(1)
-  expect (life.mood() == :creeping) == (reserve == travel_fund)
+  var loner = Loner(:rover, reserve)
+  loner.memory.waited = Nature.rover.patience
+  loner.fast(1)
+  expect (loner.mood() == :creeping) == (reserve == travel_fund)
 }

@@ -45,5 +45,5 @@ pub fn amount(body: Body, entry: Entry) -> Int {
 pub fn total(body: Body, entries: [Entry]) -> Int { entries.sum(entry => amount(body, entry)) }
 
 pub proof fn adds_up(worm: Glowworm) {
-  claim total(worm.body, came_in) == total(worm.body, went_to(worm.stage))
+  claim total(worm.body, came_in) == total(worm.body, went_to(worm.stage()))
 }

@@ -10,7 +10,7 @@ import ./stars
 import ./world { World }
 
 fn stages_of(world: World, ids: [Int]) -> List<Stage> {
-  ids.map(id => world.colony.worms[id].stage)
+  ids.map(id => world.colony.worms[id].stage())
 }
 
 // Runs for this many seconds, during which these glowworms change stage only in the last step.
@@ -37,7 +37,7 @@ test "a pupa is an adult in 20 seconds and lays in 10 more, and its eggs hatch i
 
   run_to_change(edit world, 10, [id])
   eggs = [420, 421, 422]
-  expect stages_of(world, [id]) == [:bred] and world.colony.worms[id].first_egg == 420
+  expect world.colony.worms[id].life is :bred(_, 420)
   expect stages_of(world, eggs) == [:egg, :egg, :egg]
   for egg in eggs {
     expect (world.stars[egg].at - hung_at).length() <= 140 and threads_of(world, egg) == 0
@@ -51,7 +51,7 @@ test "a pupa is an adult in 20 seconds and lays in 10 more, and its eggs hatch i
 
 // Runs until an adult has laid, and returns where it settled. It's seen to fly all the way there.
 fn follow_flight(edit world: World, id: Size, stir: fn(edit World)) -> Vec2 {
-  while world.colony.worms[id].stage.is_alive {
+  while world.colony.worms[id].stage().is_alive {
     stir(edit world)
     was_at = copy world.stars[id].at
     world.step()
@@ -59,11 +59,16 @@ fn follow_flight(edit world: World, id: Size, stir: fn(edit World)) -> Vec2 {
     expect (at - was_at).length() < 8 and 0 < at.x < 1760 and 0 < at.y < 1000
   }
 
-  parent = world.colony.worms[id]
+  :bred(nest, _) = world.colony.worms[id].life else panic("it laid none")
   eggs = world.colony.worms.filter(egg => egg.parent == id)
-  expect eggs.size == 3 and eggs.all(egg => distance(egg.body.spot, parent.nest) <= 40)
-  expect (world.stars[id].at - place_of(parent.nest)).length() < 1
-  place_of(parent.nest)
+  expect eggs.size == 3 and eggs.all(egg => distance(egg.body.spot, nest) <= 40)
+  expect (world.stars[id].at - place_of(nest)).length() < 1
+  place_of(nest)
+}
+
+fn goal_of(world: World, id: Size) -> Vec2 {
+  :adult(_, goal) = world.colony.worms[id].life else panic("it isn't an adult")
+  place_of(goal)
 }
 
 fn distance(from: Spot, to: Spot) -> F32 { (place_of(to) - place_of(from)).length() }
@@ -85,7 +90,7 @@ test "a draft carries an adult downwind, by up to 300" {
 test "however hard and long the viewer blows, an adult is carried only 300" {
   var (world, id) = with_pupa_near(vec2(880, 200))
   run(edit world, 20s)
-  goal = place_of(world.colony.worms[id].nest)
+  goal = goal_of(world, id)
   nest =
     follow_flight(edit world, id, (edit cave) => cave.puff(copy cave.stars[id].at, vec2(900, 0)))
   expect (nest - goal - vec2(300, 0)).length() <= 1
@@ -94,9 +99,9 @@ test "however hard and long the viewer blows, an adult is carried only 300" {
 test "an adult that's blown against the right wall still lays three eggs on the roof" {
   var (world, id) = with_pupa_near(vec2(1736, 200))
   run(edit world, 20s)
-  goal = copy world.colony.worms[id].nest
+  goal = goal_of(world, id)
   world.send_draft(true)
-  expect follow_flight(edit world, id, (edit _) => {}) == vec2(1736, F32(goal.y))
+  expect follow_flight(edit world, id, (edit _) => {}) == vec2(1736, goal.y)
 }
 
 test "an adult that's blown down over the river comes back to the edge of the roof" {
@@ -111,13 +116,13 @@ test "an adult that's blown down over the river comes back to the edge of the ro
 fn check_scene(world: World) {
   worms = world.colony.worms
   ids = List.filled_by(worms.size, id => Size(id))
-  larvae = ids.filter(id => worms[id].stage == :larva)
+  larvae = ids.filter(id => worms[id].stage() == :larva)
   expect world.silk.threads.map(hanging => hanging.line)
     == larvae.flat_map(owner => [0, 1, 2].map(number => LineId { owner, number }))
-  expect world.seen.filter(id => worms[id].stage.is_alive)
-    == ids.filter(id => worms[id].stage.is_alive)
+  expect world.seen.filter(id => worms[id].stage().is_alive)
+    == ids.filter(id => worms[id].stage().is_alive)
   expect world.seen.size < world.colony.living.size + 50
-  expect world.seen.all(id => world.stars[id].stage == worms[id].stage)
+  expect world.seen.all(id => world.stars[id].stage == worms[id].stage())
 }
 
 test "feeding one side without end fills the cave as the other starves, and all is accounted for" {

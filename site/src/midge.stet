@@ -69,10 +69,10 @@ pub fn Midge.advance(
 
   // It's meant for the same larva for just as long as that is one, and never for another.
   claim every owner: Size {
-    (@meant_for == owner) == (old @meant_for == owner and colony.worms[owner].stage == :larva)
+    (@meant_for == owner) == (old @meant_for == owner and colony.worms[owner].stage() == :larva)
   }
 
-  if @meant_for is some(owner) and colony.worms[owner].stage == :larva {
+  if @meant_for is some(owner) and colony.worms[owner].stage() == :larva {
     // The cave's slow breathing counts as still air.
     @seek(approach.next_goal(silk, owner, @at, @age), air.blowing_at(weather.gusts, @at))
   } else {

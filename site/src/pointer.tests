@@ -165,7 +165,7 @@ test "a hold finds the nearest lamp within 20 pixels, lit or dark, however close
   pause_after(tab, edit world, 108)
   tab.set_gpu_drawing(false)
   tab.set_frame_rate(50)
-  dark = world.colony.worms.find_where(worm => worm.stage == :larva and worm.body.lamp == 0)
+  dark = world.colony.worms.find_where(worm => worm.stage() == :larva and worm.body.lamp == 0)
     else panic("none is dark")
   point_in_cave(tab, world.stars[dark].at)
   hold(tab)

@@ -16,28 +16,25 @@ pub fn Portrait.new(world: World, id: Size) -> Portrait {
   }
 }
 
-pub fn Portrait.title(self) -> Text { "{noun(@worm.stage)} {@id + 1}" }
+pub fn Portrait.title(self) -> Text { "{noun(@worm.stage())} {@id + 1}" }
 
 // What it's doing, or how it ended.
 pub fn Portrait.news(self) -> Text {
   claim (result == "Fully grown, and waiting for room")
-    == (@worm.is_waiting_for_room and @worm.body.reserve > 0)
-  claim if @worm.stage == :larva and @worm.body.reserve == 0 {
+    == (@worm.is_waiting_for_room() and @worm.body.reserve > 0)
+  claim if @worm.stage() == :larva and @worm.body.reserve == 0 {
     result == "Dark, until a midge comes"
   }
 
-  match @worm.stage {
-    :egg => "Waiting to hatch"
-    :larva if @worm.is_waiting_for_room and @worm.mood() != :dark =>
+  match @worm.life {
+    :egg(_) => "Waiting to hatch"
+    :larva(_, is_waiting_for_room) if is_waiting_for_room and @worm.mood() != :dark =>
       "Fully grown, and waiting for room"
-    :larva => doing(@worm.mood())
-    :pupa => "Hanging in its case"
-    :adult => "Flying, to lay its eggs"
+    :larva(_, _) => doing(@worm.mood())
+    :pupa(_) => "Hanging in its case"
+    :adult(_, _) => "Flying, to lay its eggs"
     :starved => "It starved in the dark"
-    :bred => {
-      first = (@worm.first_egg else panic("it laid none")) + 1
-      "It laid eggs {first}, {first + 1} and {first + 2}, and died"
-    }
+    :bred(_, first) => "It laid eggs {first + 1}, {first + 2} and {first + 3}, and died"
   }
 }
 

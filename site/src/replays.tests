@@ -44,7 +44,7 @@ test "cave 3, with a handful each second and a draft each half minute" {
   }
 
   expect counts_of(world, [:larva, :bred, :starved]) == [700, 140, 0]
-  expect larvae_in(world).count(id => world.colony.worms[id].is_waiting_for_room) == 256
+  expect larvae_in(world).count(id => world.colony.worms[id].is_waiting_for_room()) == 256
   expect takings_of(world) == (7265, 2443, 491_269)
   expect (world.swarm.midges.size, world.tangles.knots.size) == (179, 432)
   expect have_hardly_any_escaped(world)
@@ -68,20 +68,20 @@ test "cave 7, with larva 242 fed each second until it pupates" {
   var world = World(7), presses = 0, changes = List<(Int, Stage)>()
   for step in 0..2221 {
     if step % 60 == 0 and world.feed(241) == :released { presses += 1 }
-    before = copy world.colony.worms[241].stage
+    before = copy world.colony.worms[241].stage()
     world.step()
     worm = world.colony.worms[241]
-    if worm.stage == before { continue }
+    if worm.stage() == before { continue }
 
-    changes.push((step + 1, worm.stage))
-    if worm.stage == :pupa {
+    changes.push((step + 1, worm.stage()))
+    if worm.stage() == :pupa {
       expect (worm.body.meals, worm.body.reserve, worm.body.spent.spilled) == (7, 988, 220)
     }
   }
 
   expect presses == 8 and changes == [(421, :pupa), (1621, :adult), (2221, :bred)]
   eggs = world.colony.worms[420..]
-  expect eggs.all(egg => egg.stage == :egg and egg.parent == 241)
+  expect eggs.all(egg => egg.stage() == :egg and egg.parent == 241)
   expect eggs.map(egg => egg.body.spot) == [spot(575, 65), spot(552, 84), spot(591, 48)]
   expect eggs.map(egg => Int(egg.body.reserve)) == [643, 643, 642]
 }

@@ -40,7 +40,7 @@ pub fn Silk.thread(self, line: LineId) -> Thread { @find(line) else panic("it ha
 
 // Takes down the threads whose owners are no longer larvae, and returns them.
 pub fn Silk.drop_lines(edit self, colony: Colony) -> List<Offcut> {
-  claim every hanging in @threads { colony.worms[hanging.line.owner].stage == :larva }
+  claim every hanging in @threads { colony.worms[hanging.line.owner].stage() == :larva }
 
   dropped = @threads.filter(hanging => not colony.is_hanging(hanging.line))
   if not dropped.is_empty() { @threads.retain(hanging => colony.is_hanging(hanging.line)) }

@@ -13,7 +13,8 @@ fn plain_to_see(world: World, stage: Stage) -> List<Size> {
   found = world.seen.filter(id => {
     star = world.stars[id]
     star.stage == stage
-      and world.colony.worms[id].seconds >= 2
+      and world.colony.worms[id].life is :egg(age) | :pupa(age) | :adult(age, _)
+      and age >= 2
       and world.seen.count(other => (world.stars[other].at - star.at).length() < 16) == 1
   })
 
@@ -97,7 +98,7 @@ test "the hold, N and Watch find the living at every stage, and a child's card n
   var stages = Set<Stage>()
   while stages.size < 4 {
     tab.press("w")
-    stage = world.colony.worms[watched_in(tab) else panic("no card is open")].stage
+    stage = world.colony.worms[watched_in(tab) else panic("no card is open")].stage()
     expect stage.is_alive
     stages.add(stage)
   }

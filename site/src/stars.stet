@@ -3,6 +3,7 @@ import shading { Vec2, direction, mix, random, saturate }
 import ./air { Air }
 import ./flight { Flight }
 import ./glowworm { Glowworm, Stage }
+import ./roof { Spot }
 import ./space { step_seconds }
 
 const fading_seconds: F32 = 1.5
@@ -35,10 +36,10 @@ pub fn Star.new(id: Int, worm: Glowworm) -> Star {
     scale: space.scale_at(at),
     glow: F32(worm.body.lamp),
     seed: random(id),
-    stage: worm.stage,
+    stage: worm.stage(),
 
     // The founders are there from the start, and an egg fades in.
-    forms: Forms { larva: if worm.stage == :larva { 1 } else { 0 } },
+    forms: Forms { larva: if worm.stage() == :larva { 1 } else { 0 } },
   }
 }
 
@@ -46,7 +47,7 @@ pub fn Star.has_faded_away(self) -> Bool { not @stage.is_alive and @forms == For
 
 pub fn Star.follow(edit self, worm: Glowworm, air: Air) {
   @glow = mix(@glow, F32(worm.body.lamp), step_seconds * 2.5)
-  @stage = worm.stage
+  @stage = worm.stage()
   @forms = Forms {
     egg: fade(@forms.egg, @stage == :egg),
     larva: fade(@forms.larva, @stage == :larva),
@@ -54,12 +55,16 @@ pub fn Star.follow(edit self, worm: Glowworm, air: Air) {
     adult: fade(@forms.adult, @stage == :adult),
   }
 
-  if @stage == :adult { @fly(worm, air) } else if @stage != :bred { @creep(worm) }
+  match worm.life {
+    :adult(_, goal) => @fly(worm.body.spot, goal, air)
+    :bred(_, _) => {}
+    else => @creep(worm)
+  }
 }
 
-fn Star.fly(edit self, worm: Glowworm, air: Air) {
+fn Star.fly(edit self, hung_at: Spot, goal: Spot, air: Air) {
   @flight.advance(@at, air)
-  @at = @flight.place(worm, @seed)
+  @at = @flight.place(hung_at, goal, @seed)
   @scale = mix(@scale, adult_scale, step_seconds * 2)
 }
 

@@ -51,7 +51,7 @@ test "left alone for ten minutes, a cave keeps 300 shining while many pupate and
     expect shining_in(world).size >= 300
   }
 
-  expect world.colony.worms.count(worm => worm.stage is :pupa | :adult | :bred) >= 80
+  expect world.colony.worms.count(worm => worm.stage() is :pupa | :adult | :bred) >= 80
   expect count_at(world, :starved) >= 60
 }
 
@@ -91,7 +91,7 @@ test "in a colony that has gone wholly dark, stray midges relight some, and the 
   run(edit world, 4s)
   for id, worm in world.colony.worms {
     is_fed = worm.body.meals > 0
-    expect (worm.stage == :starved) == not is_fed
+    expect (worm.stage() == :starved) == not is_fed
     expect world.seen.has(id) == is_fed
     expect world.silk.threads.count(hanging => hanging.line.owner == id)
       == if is_fed { 3 } else { 0 }

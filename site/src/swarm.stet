@@ -125,7 +125,7 @@ fn Swarm.haul_in(edit self, edit colony: Colony, touch: Touch, curve: Curve, hos
   @morsels.push(Morsel { line: touch.line, curve, stuck_at: F32(touch.along) / 1000 })
 
   // It's only a theft from a larva that could still have caught it.
-  if host is some(loser) and loser != touch.line.owner and colony.worms[loser].stage == :larva {
+  if host is some(loser) and loser != touch.line.owner and colony.worms[loser].stage() == :larva {
     @stolen_from.get_or_insert(loser, 0) += 1
     @stolen_by.get_or_insert(touch.line.owner, 0) += 1
   }

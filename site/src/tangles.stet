@@ -54,8 +54,8 @@ spec fn Knot.joins_same_lines(self, other: Knot) -> Bool {
 }
 
 spec fn Knot.joins_larvae(self, colony: Colony) -> Bool {
-  colony.worms.get(@caught.owner)?.stage == :larva
-    and colony.worms.get(@holder.owner)?.stage == :larva
+  colony.worms.get(@caught.owner)?.stage() == :larva
+    and colony.worms.get(@holder.owner)?.stage() == :larva
 }
 
 // Each line that's in none of these knots has all the beads that it had.

@@ -17,7 +17,7 @@ fn somewhere_on_roof(edit hand: Rng) -> Vec2 {
   vec2(F32(hand.between(20, 860)), F32(hand.between(20, 190))) * 2
 }
 
-fn is_grown(worm: Glowworm) -> Bool { worm.stage == :larva and worm.body.growth == 1000 }
+fn is_grown(worm: Glowworm) -> Bool { worm.stage() == :larva and worm.body.growth == 1000 }
 
 // At 20 frames a second, Hurry takes 12 steps in each. The tab is paused before and after.
 fn hurry(tab: BrowserTab, edit world: World, seconds: Int) {
@@ -98,7 +98,7 @@ test "in a full cave, a grown larva's card says that it's waiting, except while 
   run(edit world, 2s)
   expect says(tab, waiting)
 
-  (lucky, until_room) = first_to(world, queue, worm => worm.stage == :pupa)
+  (lucky, until_room) = first_to(world, queue, worm => worm.stage() == :pupa)
   watch(tab, world, lucky)
   expect says(tab, waiting)
   hurry(tab, edit world, until_room)
@@ -115,7 +115,7 @@ type Onlooker { world: World, steps: Int = 0, refused: Set<Size> = Set() }
 
 fn Onlooker.check_card(self, id: Size) {
   (worm, news) = (@world.colony.worms[id], Portrait(@world, id).news())
-  if worm.stage != :larva {
+  if worm.stage() != :larva {
     expect news != waiting
   } else if worm.body.reserve == 0 {
     expect news == dark
@@ -135,7 +135,7 @@ fn Onlooker.watch_a_second(edit self) {
     @world.step()
     @steps += 1
     for id in grown {
-      if id % 60 == @steps % 60 and @world.colony.worms[id].stage == :larva { @refused.add(id) }
+      if id % 60 == @steps % 60 and @world.colony.worms[id].stage() == :larva { @refused.add(id) }
       @check_card(id)
     }
   }
@@ -151,7 +151,7 @@ test "as a cave fills and empties, a card says that it's waiting for just as lon
     onlooker.watch_a_second()
   }
 
-  endings = onlooker.refused.map(id => onlooker.world.colony.worms[id].stage)
+  endings = onlooker.refused.map(id => onlooker.world.colony.worms[id].stage())
   expect endings.has(:larva) and endings.has(:bred) and endings.has(:starved)
 }
 
@@ -160,5 +160,5 @@ test "left alone for ten minutes, cave 7 always has room, and no card says other
   var onlooker = Onlooker { world: World(7) }
   for _ in 0..600 { onlooker.watch_a_second() }
 
-  expect onlooker.refused.is_empty() and onlooker.world.colony.worms[202].stage == :bred
+  expect onlooker.refused.is_empty() and onlooker.world.colony.worms[202].stage() == :bred
 }

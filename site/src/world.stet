@@ -68,12 +68,12 @@ pub fn World.seconds(self) -> F64 { F64(@steps) / steps_per_second }
 // Each glowworm has its own step in the second, so that they don't all change together. An egg
 // keeps its parent's, so that its seconds count from the moment when it was laid.
 fn turn_of(id: Size, worm: Glowworm) -> Int {
-  timekeeper = if worm.stage == :egg { worm.parent else id } else { id }
+  timekeeper = if worm.stage() == :egg { worm.parent else id } else { id }
   timekeeper % steps_per_second
 }
 
 spec fn is_turn_of(id: Int, worm: Glowworm, step: Int) -> Bool {
-  if worm.stage == :egg and worm.parent is some(parent) {
+  if worm.stage() == :egg and worm.parent is some(parent) {
     parent % 60 == step % 60
   } else {
     id % 60 == step % 60
@@ -141,7 +141,7 @@ fn World.take_turns(edit self) {
   // Only the dead miss their turns, and a second would change nothing for them.
   prove every id in 0..@colony.worms.size {
     worm = @colony.worms[id]
-    if worm.stage.is_alive {
+    if worm.stage().is_alive {
       due.has(id) == is_turn_of(id, worm, @steps)
     } else {
       not due.has(id) and has_lived_some_second(worm, worm)
@@ -241,7 +241,7 @@ pub type FeedOutcome = released | air_is_full | not_a_larva
 
 // Releases one midge that's meant for a larva.
 pub fn World.feed(edit self, id: Size) -> ignorable FeedOutcome {
-  spec is_larva = (old @colony.worms)[id].stage == :larva
+  spec is_larva = (old @colony.worms)[id].stage() == :larva
   spec flying = old @swarm.midges.size
 
   claim (result == :released) == (is_larva and flying < 700)
@@ -257,7 +257,7 @@ pub fn World.feed(edit self, id: Size) -> ignorable FeedOutcome {
   // No glowworm gains anything until a line is touched.
   claim identical(@colony.worms, old @colony.worms)
 
-  if @colony.worms[id].stage != :larva { return :not_a_larva }
+  if @colony.worms[id].stage() != :larva { return :not_a_larva }
   if @swarm.midges.size == swarm.most_midges { return :air_is_full }
 
   @swarm.add_for(edit @colony, id, @silk)

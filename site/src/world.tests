@@ -39,7 +39,7 @@ test "each star glows as its lamp does, and each thread hangs from its larva wit
   expect world.silk.threads.size == larvae_in(world).size * 3
   for id, worm in world.colony.worms {
     expect (world.stars[id].glow - F32(worm.body.lamp)).abs() < 0.01
-    if worm.stage != :larva { continue }
+    if worm.stage() != :larva { continue }
 
     spot = space.place_of(worm.body.spot)
     for number in 0..3 {
