@@ -8,6 +8,7 @@ import ./glowworm { Drift, Glowworm, Stage, has_lived_a_second, has_only_fished 
 import ./instinct { Nature }
 import ./roof { Spot }
 
+// The claims write this out on purpose, so that a slip here can't change the rule as well.
 pub const most_glowworms = 700
 
 pub data LineId { owner: Size, number: LineNumber }

@@ -7,6 +7,8 @@ import ./body {
 import ./instinct { Memory, Mood, Nature }
 import ./roof { Spot }
 
+// The claims write these numbers out, as README.md gives them, and that's on purpose. If they named
+// the constants, a slip in one would change the rule along with the code, and still be proved.
 pub const clutch_size = 3
 pub const adult_seconds = 10
 const egg_seconds = 15

@@ -14,7 +14,8 @@ import ./stars { Star }
 import ./swarm { Swarm }
 import ./tangles { Tangles }
 
-// Each cave opens with this many larvae.
+// Each cave opens with this many larvae. The claims here write out their 420, 24, 60 and 700 on
+// purpose, so that a slip in a constant can't change the rule as well.
 pub const population = 420
 pub const handful = 24
 const patch_radius: F32 = 70
@@ -217,8 +218,8 @@ fn World.raise_midge(edit self) {
 // A handful of midges starts out evenly spread over the patch around a place. If they were
 // together, the nearest line would get them all. Returns false if there wasn't room for them all.
 pub fn World.release_midges(edit self, at: Vec2) -> ignorable Bool {
-  claim result == (@swarm.midges.size == old @swarm.midges.size + handful)
-  claim @swarm.midges.size == min(old @swarm.midges.size + handful, swarm.most_midges)
+  claim result == (@swarm.midges.size == old @swarm.midges.size + 24)
+  claim @swarm.midges.size == min(old @swarm.midges.size + 24, 700)
   claim identical(@colony.worms, old @colony.worms)
 
   has_room = @swarm.midges.size + handful <= swarm.most_midges
