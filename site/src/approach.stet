@@ -1,9 +1,10 @@
 // How a midge that's meant for one larva gets to its lines. It feeds the owner of the first thread
 // that it touches, as any midge does, so it has to find a way between the neighbors'.
 import math { tau }
-import shading { Vec2, direction, saturate, vec2 }
+import shading { Vec2, direction, vec2 }
 import ./body { line_count }
 import ./colony { LineId }
+import ./segment { Segment }
 import ./silk { Silk }
 import ./space { step_seconds }
 import ./thread { Thread, piece_count }
@@ -35,33 +36,8 @@ const longest_way: F32 = 40
 // No line is expected to keep its course for longer than this many seconds.
 const foresight: F32 = 1.2
 
-pub data Segment { from: Vec2, to: Vec2 }
-
-fn Segment.length(self) -> F32 { (@to - @from).length() }
-
-fn Segment.distance_to(self, at: Vec2) -> F32 {
-  span = @to - @from
-  along = saturate((at - @from).dot(span) / max(span.length_squared(), 0.0001))
-  (@from + span * along - at).length()
-}
-
-fn Segment.divides(self, other: Segment) -> Bool {
-  span = @to - @from
-  span.cross(other.from - @from) * span.cross(other.to - @from) < 0
-}
-
-// This is negative if they cross.
-fn Segment.gap_to(self, other: Segment) -> F32 {
-  if @divides(other) and other.divides(self) { return -1 }
-
-  min(
-    min(@distance_to(other.from), @distance_to(other.to)),
-    min(other.distance_to(@from), other.distance_to(@to)),
-  )
-}
-
 // How far ahead a midge looks, if it's to fly all the way along this.
-fn Segment.seconds(self) -> F32 { min(@length() / speed, foresight) }
+fn seconds_for(way: Segment) -> F32 { min(way.length() / speed, foresight) }
 
 fn piece_of(hanging: Thread, piece: Int) -> Segment {
   Segment { from: hanging.now.joint(piece), to: hanging.now.joint(piece + 1) }
@@ -80,7 +56,7 @@ fn Aim.new(hanging: Thread, along: F32) -> Aim {
 
 // The way to where it will be by the time that the midge is there.
 fn Aim.way_from(self, from: Vec2) -> Segment {
-  Segment { from, to: @at + @velocity * Segment { from, to: @at }.seconds() }
+  Segment { from, to: @at + @velocity * seconds_for(Segment { from, to: @at }) }
 }
 
 // A piece of a neighbor's line.
@@ -106,7 +82,7 @@ fn hazards_near(at: Vec2, silk: Silk, owner: Size) -> List<Hazard> {
 
 // By how much a way will miss the nearest hazard, up to a full berth.
 fn room_on(way: Segment, hazards: [Hazard]) -> F32 {
-  seconds = way.seconds()
+  seconds = seconds_for(way)
   var room = berth
   for hazard in hazards {
     as_seen_from_it = Segment { ..way, to: way.to - hazard.velocity * seconds }

@@ -5,9 +5,9 @@ import shading { direction, vec2 }
 import ./body { shortest_line }
 import ./caves { add_stray, cave_after }
 import ./colony { LineId }
-import ./contact { Move }
 import ./crossings { Crossing, crossings }
 import ./midge { Midge }
+import ./segment { Segment }
 import ./space { steps_per_second }
 import ./swarm { Swarm }
 import ./thread { Thread }
@@ -26,20 +26,20 @@ fn stir(edit world: World, step: Int, edit hand: Rng) {
 
 // The world's pieces overlap a little and it rounds, so only these crossings are sure to be
 // touches.
-fn sure_crossings(world: World, move: Move) -> List<Crossing> {
+fn sure_crossings(world: World, move: Segment) -> List<Crossing> {
   crossings(world.silk.threads, move, overhang: -0.001)
 }
 
-fn possible_crossings(world: World, move: Move) -> List<Crossing> {
+fn possible_crossings(world: World, move: Segment) -> List<Crossing> {
   crossings(world.silk.threads, move, overhang: 0.02)
 }
 
 // The move that a midge has just made, which has to be worked out again if it has gone. This is
 // none if it chose a new goal as it went, since that took the world's dice.
-fn last_move(world: World, before: Midge) -> Move? {
+fn last_move(world: World, before: Midge) -> Segment? {
   var ghost = before, dice = random.new(0)
   ghost.advance(world.colony, world.silk, world.stars, world.air, edit dice)
-  if ghost.attention > before.attention { none } else { Move { from: before.at, to: ghost.at } }
+  if ghost.attention > before.attention { none } else { Segment { from: before.at, to: ghost.at } }
 }
 
 // How many catches of each kind have been checked.
@@ -53,7 +53,7 @@ data Tally {
   meant_for_others: Int = 0,
 }
 
-fn Tally.check_catch(edit self, world: World, move: Move, winner: LineId) {
+fn Tally.check_catch(edit self, world: World, move: Segment, winner: LineId) {
   sure = sure_crossings(world, move)
   won_at = possible_crossings(world, move).filter(one => one.line == winner).map(one => one.moment)
   expect won_at.any(moment => sure.all(other => moment < other.moment + 0.002))
@@ -79,7 +79,7 @@ fn Tally.check_step(edit self, edit world: World) {
   var leavers = 0
   for flier in fliers {
     if places.get(flier.id) is some(to) {
-      expect sure_crossings(world, Move { from: flier.at, to }).is_empty()
+      expect sure_crossings(world, Segment { from: flier.at, to }).is_empty()
       continue
     }
 
@@ -150,7 +150,7 @@ test "a midge that's caught in the step when it picks a lamp feeds the first thr
     var ghost = copy alone.midges[0], dice = random.new(seed), same_dice = random.new(seed)
     ghost.fly(world.stars, world.colony.living, world.air.wind_at(at), edit same_dice)
     alone.fly(edit larvae, world.silk, world.stars, world.air, edit dice)
-    move = Move { from: at, to: ghost.at }
+    move = Segment { from: at, to: ghost.at }
     if alone.morsels.first() is some(morsel) {
       tally.check_catch(world, move, morsel.line)
       owner = morsel.line.owner
@@ -180,7 +180,7 @@ test "a line that a knot has just pulled is touched where it now is" {
       if sideways_move(hanging) < 0.05 { continue }
 
       at = hanging.before.point(0.999).mix(hanging.now.point(0.999), 0.95)
-      hovering = Move { from: at, to: at }
+      hovering = Segment { from: at, to: at }
       if crossings([hanging], hovering, overhang: -0.001).is_empty() { continue }
 
       expect world.silk.touches(hovering).any(touch => touch.line == line)

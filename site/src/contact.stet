@@ -1,13 +1,12 @@
-// Finds the threads that something touches as it moves.
+// Finds the threads that something touches as it moves. Whatever moves goes straight through
+// each step, so its move is a Segment.
 import shading { Vec2, saturate }
 import ./colony { Touch }
+import ./segment { Segment }
 import ./space
 import ./thread { Thread, piece_count }
 
 const column_count = 110
-
-// A straight move, which takes one step.
-pub data Move { from: Vec2, to: Vec2 }
 
 // For each narrow column of the cave, the threads that reach into it.
 pub type Columns { threads_in: List<List<Int>> }
@@ -51,7 +50,7 @@ pub fn Columns.sort(edit self, threads: [Thread]) {
 }
 
 // A thread that's in two of the columns that the move crosses is listed twice.
-pub fn Columns.touches(self, threads: [Thread], move: Move) -> List<Touch> {
+pub fn Columns.touches(self, threads: [Thread], move: Segment) -> List<Touch> {
   proved require @are_current(threads)
 
   var found = List<Touch>()
@@ -67,10 +66,10 @@ pub fn Columns.touches(self, threads: [Thread], move: Move) -> List<Touch> {
 }
 
 // The thread moves during the step too, so one that's blown across a hovering midge catches it.
-fn add_touches(edit found: List<Touch>, hanging: Thread, move: Move) {
+fn add_touches(edit found: List<Touch>, hanging: Thread, move: Segment) {
   for piece in 0..piece_count {
-    upper = Move { from: hanging.before.joint(piece), to: hanging.now.joint(piece) }
-    lower = Move { from: hanging.before.joint(piece + 1), to: hanging.now.joint(piece + 1) }
+    upper = Segment { from: hanging.before.joint(piece), to: hanging.now.joint(piece) }
+    lower = Segment { from: hanging.before.joint(piece + 1), to: hanging.now.joint(piece + 1) }
     (moment, down_piece) = crossing(move, upper, lower) else continue
     along = (F32(piece) + down_piece) / F32(piece_count)
     found.push(Touch { line: hanging.line, moment: millionths(moment), along: thousandths(along) })
@@ -82,13 +81,11 @@ fn thousandths(fraction: F32) -> Int { (fraction * 1000).to_int_clamped(0, 1000)
 // This is finer than the search for a crossing is, so it makes no ties of its own.
 fn millionths(fraction: F32) -> Int { (fraction * 1_000_000).to_int_clamped(0, 1_000_000) }
 
-fn Move.at(self, moment: F32) -> Vec2 { @from.mix(@to, moment) }
-
 // Which side of a piece's line a point is on, as they both move through a step. It's positive on
 // the left, and goes from `start` to `end` along a parabola, which bulges by `bow`.
 data Side { start: F32, end: F32, bow: F32 }
 
-fn Side.new(point: Move, upper: Move, lower: Move) -> Side {
+fn Side.new(point: Segment, upper: Segment, lower: Segment) -> Side {
   (old_piece, old_offset) = (lower.from - upper.from, point.from - upper.from)
   (new_piece, new_offset) = (lower.to - upper.to, point.to - upper.to)
   Side {
@@ -124,7 +121,7 @@ fn Side.change_between(self, early: F32, late: F32) -> F32? {
 // When a moving point first crosses the piece between two others, and how far along the piece it
 // is. A piece that's turning can pass the point and have it back on the same side by the end of the
 // step, so the two parts of the step are searched apart.
-fn crossing(point: Move, upper: Move, lower: Move) -> (F32, F32)? {
+fn crossing(point: Segment, upper: Segment, lower: Segment) -> (F32, F32)? {
   side = Side(point, upper, lower)
   turn = side.turning_moment()
   if side.change_between(0, turn) is some(first)
@@ -137,9 +134,9 @@ fn crossing(point: Move, upper: Move, lower: Move) -> (F32, F32)? {
 }
 
 // How far along the piece a point on its line is, or none if it's beyond an end.
-fn along_at(moment: F32, point: Move, upper: Move, lower: Move) -> F32? {
-  piece = lower.at(moment) - upper.at(moment)
-  along = (point.at(moment) - upper.at(moment)).dot(piece) / piece.length_squared()
+fn along_at(moment: F32, point: Segment, upper: Segment, lower: Segment) -> F32? {
+  piece = lower.point(moment) - upper.point(moment)
+  along = (point.point(moment) - upper.point(moment)).dot(piece) / piece.length_squared()
 
   // The pieces overlap a little, so that nothing slips through a joint.
   if -0.01 <= along <= 1.01 { saturate(along) } else { none }

@@ -12,7 +12,7 @@ fn thread_at(owner: Size, x: F32, y: F32) -> Thread {
 fn touches_of(threads: [Thread], from: Vec2, to: Vec2) -> List<Touch> {
   var columns = Columns()
   columns.sort(threads)
-  columns.touches(threads, Move { from, to })
+  columns.touches(threads, Segment { from, to })
 }
 
 test "touches say when in the move, and where on the thread, they happened" {
@@ -57,7 +57,7 @@ test "looking in columns finds the same touches as trying every thread" (seed: u
   from = vec2(F32(dice.between(-30, 100)), F32(dice.between(90, 250)))
   to = from + vec2(F32(dice.between(-40, 40)), F32(dice.between(-40, 40)))
   var everywhere = List<Touch>()
-  for hanging in threads { add_touches(edit everywhere, hanging, Move { from, to }) }
+  for hanging in threads { add_touches(edit everywhere, hanging, Segment { from, to }) }
 
   found = touches_of(threads, from, to)
   expect found.all(touch => everywhere.has(touch)) and everywhere.all(touch => found.has(touch))
@@ -82,16 +82,16 @@ test "a thread that's turning is still touched just under its anchor" {
   expect not touches_of([blown], vec2(400, 100.25), vec2(600, 100.25)).is_empty()
 }
 
-const hovering = Move { from: Vec2.zero(), to: Vec2.zero() }
+const hovering = Segment { from: Vec2.zero(), to: Vec2.zero() }
 
-fn Move.reversed(self) -> Move { Move { from: @to, to: @from } }
+fn reversed(move: Segment) -> Segment { Segment { from: move.to, to: move.from } }
 
 // It's in line with the midge when 30 t^2 - 31 t + 4 is 0, and over it only the first time.
 test "a piece that sweeps over a midge, and turns to have it on the same side again, touches it" {
-  upper = Move { from: vec2(-1, -2), to: vec2(3, 1) }
-  lower = Move { from: vec2(-1, 2), to: vec2(9, 2) }
+  upper = Segment { from: vec2(-1, -2), to: vec2(3, 1) }
+  lower = Segment { from: vec2(-1, 2), to: vec2(9, 2) }
   expect crossing(hovering, upper, lower) is some((early, _)) and (early - 0.1511).abs() < 0.001
-  expect crossing(hovering, upper.reversed(), lower.reversed()) is some((late, _))
+  expect crossing(hovering, reversed(upper), reversed(lower)) is some((late, _))
     and (late - 0.8489).abs() < 0.001
 }
 
@@ -99,7 +99,7 @@ test "a piece is first touched when the slow model says, however it tumbles" (se
   var dice = random.new(seed)
   [a, b, c, d] = List.filled_by(4, _ => vec2(F32(dice.normal()), F32(dice.normal())) * 5)
     else panic("there are four")
-  (upper, lower) = (Move { from: a, to: b }, Move { from: c, to: d })
+  (upper, lower) = (Segment { from: a, to: b }, Segment { from: c, to: d })
   found = crossing(hovering, upper, lower)
   if crossings.moments_over_origin(upper, lower, 0).first() is some(first) {
     expect found is some((moment, _)) and moment < first + 0.001

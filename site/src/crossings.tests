@@ -2,7 +2,7 @@
 // It tries every thread, and watches each piece of it through many slices of the step.
 import shading { Vec2 }
 import ./colony { LineId }
-import ./contact { Move }
+import ./segment { Segment }
 import ./thread { Curve, Thread, piece_count }
 
 const slices = 400
@@ -12,7 +12,7 @@ pub data Crossing { line: LineId, moment: F32 }
 
 // Each piece, and the step itself, is taken to run on past its ends by `overhang` of its length, or
 // to stop short of them if that's negative.
-pub fn crossings(threads: [Thread], move: Move, overhang: F32) -> List<Crossing> {
+pub fn crossings(threads: [Thread], move: Segment, overhang: F32) -> List<Crossing> {
   var found = List<Crossing>()
   leeway = (move.to - move.from).length() + 20
   for hanging in threads {
@@ -31,7 +31,7 @@ pub fn crossings(threads: [Thread], move: Move, overhang: F32) -> List<Crossing>
 }
 
 // When a piece whose ends make these moves passes over (0, 0).
-pub fn moments_over_origin(upper: Move, lower: Move, overhang: F32) -> List<F32> {
+pub fn moments_over_origin(upper: Segment, lower: Segment, overhang: F32) -> List<F32> {
   (least, most) = (
     upper.from.min(upper.to).min(lower.from).min(lower.to),
     upper.from.max(upper.to).max(lower.from).max(lower.to),
@@ -56,11 +56,11 @@ pub fn moments_over_origin(upper: Move, lower: Move, overhang: F32) -> List<F32>
   moments
 }
 
-fn place(move: Move, moment: F32) -> Vec2 { move.from + (move.to - move.from) * moment }
+fn place(move: Segment, moment: F32) -> Vec2 { move.from + (move.to - move.from) * moment }
 
 // How a joint moves, as it's seen by whatever is making the move.
-fn seen_from(move: Move, hanging: Thread, joint: Int) -> Move {
-  Move {
+fn seen_from(move: Segment, hanging: Thread, joint: Int) -> Segment {
+  Segment {
     from: offset_of(hanging.before, joint, move.from),
     to: offset_of(hanging.now, joint, move.to),
   }

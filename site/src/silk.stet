@@ -3,7 +3,8 @@ import shading { Vec2 }
 import ./air { Air }
 import ./body { line_count }
 import ./colony { Colony, LineId, Touch }
-import ./contact { Columns, Move }
+import ./contact { Columns }
+import ./segment { Segment }
 import ./stars { Star }
 import ./thread { Offcut, Thread }
 
@@ -50,7 +51,7 @@ pub fn Silk.drop_lines(edit self, colony: Colony) -> List<Offcut> {
 // No thread has moved since they were last sorted into columns.
 pub spec fn Silk.is_settled(self) -> Bool { @columns.are_current(@threads) }
 
-pub fn Silk.touches(self, move: Move) -> List<Touch> {
+pub fn Silk.touches(self, move: Segment) -> List<Touch> {
   proved require @is_settled()
 
   @columns.touches(@threads, move)

@@ -5,8 +5,8 @@ import shading { Vec2, vec2 }
 import ./air { Air }
 import ./body { shortest_line }
 import ./colony { Colony, LineId, Touch }
-import ./contact { Move }
 import ./midge { Midge }
+import ./segment { Segment }
 import ./silk { Silk }
 import ./space { step_seconds }
 import ./stars { Star }
@@ -100,7 +100,7 @@ pub fn Swarm.fly(
 
     from = flier.at
     flier.advance(colony, silk, stars, air, edit dice)
-    if colony.award(flier.id, silk.touches(Move { from, to: flier.at })) is some(touch) {
+    if colony.award(flier.id, silk.touches(Segment { from, to: flier.at })) is some(touch) {
       caught.push((flier.host(), touch))
     } else if flier.has_left() {
       colony.let_escape(flier.id)

@@ -3,7 +3,7 @@ import random { Rng }
 import ./air { Air }
 import ./body { line_count, shortest_line }
 import ./colony { Colony, LineId }
-import ./contact { Move }
+import ./segment { Segment }
 import ./silk { Silk }
 import ./space { step_seconds }
 import ./stars { Star }
@@ -32,8 +32,8 @@ pub fn Tangles.tie(edit self, silk: Silk, air: Air, edit dice: Rng) {
   if air.gusts.is_empty() { return }
 
   for hanging in silk.threads {
-    whip = Move { from: hanging.before.tip, to: hanging.now.tip }
-    if (whip.to - whip.from).length() < whipping_speed * step_seconds { continue }
+    whip = Segment { from: hanging.before.tip, to: hanging.now.tip }
+    if whip.length() < whipping_speed * step_seconds { continue }
     if @stuck.has(hanging.line) { continue }
 
     touch =

@@ -111,7 +111,7 @@ test "a line's tip is in one knot at a time, and can be caught again once it's f
 
 // Whether a midge that flies across the row at this height touches a line.
 fn Row.is_touched(self, line: LineId, y: F32) -> Bool {
-  @silk.touches(Move { from: vec2(450, y), to: vec2(550, y) }).any(touch => touch.line == line)
+  @silk.touches(Segment { from: vec2(450, y), to: vec2(550, y) }).any(touch => touch.line == line)
 }
 
 test "a line that has been cut from a knot catches nothing below its stub" {
