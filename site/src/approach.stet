@@ -1,16 +1,22 @@
-// How a midge that's meant for one larva gets to its lines. It feeds the owner of the first thread
-// that it touches, as any midge does, so it has to find a way between the neighbors'.
+// How a midge that's meant for one larva steers. It feeds the owner of the first thread that it
+// touches, as any midge does, so it has to find a way between the neighbors'.
 import math { tau }
-import shading { Vec2, direction, vec2 }
+import shading { Vec2, clamp, direction, vec2 }
 import ./body { line_count }
 import ./colony { LineId }
+import ./roaming { cruising_speed }
 import ./segment { Segment }
 import ./silk { Silk }
 import ./space { step_seconds }
 import ./thread { Thread, piece_count }
 
-// It flies this slowly, so that the viewer sees it arrive.
-pub const speed: F32 = 28
+// It flies this slowly, so that the viewer sees it arrive, but hurries if it wouldn't be there by
+// its `due_age`.
+const slow_speed: F32 = 28
+const due_age: F32 = 1.4
+
+// It doesn't flutter, and turns quickly, since a line is a small thing to hit.
+pub const agility: F32 = 12
 
 // It starts between these distances from the nearest of the lines, and this far within the walls.
 const least_gap: F32 = 23
@@ -36,8 +42,54 @@ const longest_way: F32 = 40
 // No line is expected to keep its course for longer than this many seconds.
 const foresight: F32 = 1.2
 
+// A way is judged by the room that it leaves, less this much for each unit of its length. So of two
+// that have as much room, the shorter is better.
+const length_weight: F32 = 0.01
+
+// Length counts for this much more, times the square of the midge's age, up to `most_impatience`.
+// Otherwise it might waver between two targets for ever.
+const impatience_weight: F32 = 0.1
+const most_impatience: F32 = 2
+
+// It's meant for the larva `owner`, and is making for `target`, on one of that larva's lines.
+pub data Approach { owner: Size, target: Vec2 }
+
+// Where a midge for this larva starts, how it's moving, and what it first makes for.
+pub fn set_out(silk: Silk, owner: Size) -> (Vec2, Vec2, Approach) {
+  way = first_way(silk, owner)
+  (
+    way.from,
+    (way.to - way.from).normalize_or_zero() * slow_speed,
+    Approach { owner, target: way.to },
+  )
+}
+
+// Chooses its target afresh. The older it is, the less it will go out of its way.
+pub fn Approach.reconsider(edit self, silk: Silk, at: Vec2, age: F32) {
+  hazards = hazards_near(at, silk, @owner)
+  aims = lines_of(silk, @owner).flat_map(hanging => {
+    aims_at_top(hanging)
+      + [aim_beside(hanging, at)]
+      + lower_points.map(along => Aim(hanging, along))
+  })
+
+  impatience = min(age * age, most_impatience) * impatience_weight
+  ways = aims.map(aim => aim.way_from(at))
+  @target = ways.max_by(way => merit(way, hazards) - way.length() * impatience)?.to
+    else panic("a larva has lines")
+}
+
+// It never flies faster than an ordinary midge.
+pub fn Approach.course(self, at: Vec2, age: F32) -> Vec2 {
+  ahead = @target - at
+  haste = clamp(ahead.length() / max(due_age - age, 0.4), slow_speed, cruising_speed)
+  ahead.normalize_or_zero() * haste
+}
+
+// ## Judging a way
+
 // How far ahead a midge looks, if it's to fly all the way along this.
-fn seconds_for(way: Segment) -> F32 { min(way.length() / speed, foresight) }
+fn seconds_for(way: Segment) -> F32 { min(way.length() / slow_speed, foresight) }
 
 fn piece_of(hanging: Thread, piece: Int) -> Segment {
   Segment { from: hanging.now.joint(piece), to: hanging.now.joint(piece + 1) }
@@ -93,8 +145,9 @@ fn room_on(way: Segment, hazards: [Hazard]) -> F32 {
   room
 }
 
-// Of two ways that have as much room, the shorter is better.
-fn merit(way: Segment, hazards: [Hazard]) -> F32 { room_on(way, hazards) - way.length() * 0.01 }
+fn merit(way: Segment, hazards: [Hazard]) -> F32 {
+  room_on(way, hazards) - way.length() * length_weight
+}
 
 fn lines_of(silk: Silk, owner: Size) -> List<Thread> {
   List.filled_by(line_count, number => silk.thread(LineId { owner, number }))
@@ -105,8 +158,16 @@ fn aims_at_top(hanging: Thread) -> List<Aim> {
   List.filled_by(4, k => Aim(hanging, top * (F32(k) + 0.5) / 4))
 }
 
-// Where a midge for this larva starts, and what it first makes for.
-pub fn first_way(silk: Silk, owner: Size) -> Segment {
+// The point that's about level with a midge, which can then cross the line and not follow it.
+fn aim_beside(hanging: Thread, from: Vec2) -> Aim {
+  down = hanging.now.tip - hanging.now.anchor
+  along = (from - hanging.now.anchor).dot(down) / max(down.length_squared(), 0.0001)
+  Aim(hanging, along.clamp(0.1, 0.9))
+}
+
+// ## Choosing where to start
+
+fn first_way(silk: Silk, owner: Size) -> Segment {
   lines = lines_of(silk, owner)
   pieces = lines.flat_map(hanging => List.filled_by(piece_count, piece => piece_of(hanging, piece)))
   hazards = hazards_near(lines[1].now.anchor, silk, owner)
@@ -139,27 +200,4 @@ fn back_off(from: Vec2, outward: Vec2, pieces: [Segment]) -> Vec2 {
 
 fn is_in_plain_sight(at: Vec2) -> Bool {
   wall_gap <= at.x <= space.width - wall_gap and wall_gap <= at.y
-}
-
-// The point that's about level with a midge, which can then cross the line and not follow it.
-fn aim_beside(hanging: Thread, from: Vec2) -> Aim {
-  down = hanging.now.tip - hanging.now.anchor
-  along = (from - hanging.now.anchor).dot(down) / max(down.length_squared(), 0.0001)
-  Aim(hanging, along.clamp(0.1, 0.9))
-}
-
-// What a midge that's on its way to this larva makes for now. The older it is, the less it will go
-// out of its way, or it might waver between two goals for ever.
-pub fn next_goal(silk: Silk, owner: Size, from: Vec2, age: F32) -> Vec2 {
-  hazards = hazards_near(from, silk, owner)
-  aims = lines_of(silk, owner).flat_map(hanging => {
-    aims_at_top(hanging)
-      + [aim_beside(hanging, from)]
-      + lower_points.map(along => Aim(hanging, along))
-  })
-
-  impatience = min(age * age, 2) * 0.1
-  ways = aims.map(aim => aim.way_from(from))
-  ways.max_by(way => merit(way, hazards) - way.length() * impatience)?.to
-    else panic("a larva has lines")
 }

@@ -34,12 +34,20 @@ fn possible_crossings(world: World, move: Segment) -> List<Crossing> {
   crossings(world.silk.threads, move, overhang: 0.02)
 }
 
+fn attention_of(flier: Midge) -> F32 {
+  if flier.errand is :roaming(whim) { whim.attention } else { 0 }
+}
+
 // The move that a midge has just made, which has to be worked out again if it has gone. This is
 // none if it chose a new goal as it went, since that took the world's dice.
 fn last_move(world: World, before: Midge) -> Segment? {
   var ghost = before, dice = random.new(0)
   ghost.advance(world.colony, world.silk, world.stars, world.air, edit dice)
-  if ghost.attention > before.attention { none } else { Segment { from: before.at, to: ghost.at } }
+  if attention_of(ghost) > attention_of(before) {
+    none
+  } else {
+    Segment { from: before.at, to: ghost.at }
+  }
 }
 
 // How many catches of each kind have been checked.
@@ -95,7 +103,7 @@ fn Tally.check_step(edit self, edit world: World) {
     if move is some(known) { @check_catch(world, known, winner) }
     expect world.colony.beads(winner) == shortest_line
     meals[winner.owner] += 1
-    if flier.meant_for is some(owner) {
+    if flier.meant_for() is some(owner) {
       if owner == winner.owner { @as_meant += 1 } else { @meant_for_others += 1 }
     }
   }
@@ -148,7 +156,7 @@ test "a midge that's caught in the step when it picks a lamp feeds the first thr
     alone.add(edit larvae, at, direction(F32(hand.below(7))) * 260)
 
     var ghost = copy alone.midges[0], dice = random.new(seed), same_dice = random.new(seed)
-    ghost.fly(world.stars, world.colony.living, world.air.wind_at(at), edit same_dice)
+    ghost.roam(world.stars, world.colony.living, world.air.wind_at(at), edit same_dice)
     alone.fly(edit larvae, world.silk, world.stars, world.air, edit dice)
     move = Segment { from: at, to: ghost.at }
     if alone.morsels.first() is some(morsel) {

@@ -49,7 +49,7 @@ test "Feed ends a pause and sends larva 242 one midge, which is drawn, and is th
 
   expect figure(tab, 2) == unfed.swarm.midges.size + 1 > midges
   skip(tab, 0s)
-  sent = world.swarm.midges.first_where(flier => flier.meant_for == 241) else panic("it has gone")
+  sent = world.swarm.midges.first_where(flier => flier.meant_for() == 241) else panic("it has gone")
   expect is_amber_near(tab, sent.at)
 
   tab.set_gpu_drawing(false)

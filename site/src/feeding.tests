@@ -49,7 +49,7 @@ test "five midges that are on their way at once all get there, as the lines are 
     run(edit world, 100ms)
   }
 
-  expect world.swarm.midges.count(flier => flier.meant_for == 241) == 5
+  expect world.swarm.midges.count(flier => flier.meant_for() == 241) == 5
   run(edit world, 1900ms)
   expect world.colony.worms[241].body.meals == 5
 }
@@ -77,11 +77,12 @@ test "larva 373 of cave 7 starves 218.2 seconds in, unless it's fed in time" {
 // It has chosen a lamp or a place to stray to, and goes on just as another midge would from there.
 fn check_flies_on(world: World, sent: Midge) {
   var freed = find(world, sent) else panic("it has gone"), dice = random.new(1)
-  expect freed.meant_for is none and freed.attention > 0 and freed.goal != sent.goal
+  :approaching(plan) = sent.errand else panic("it wasn't sent to a larva")
+  expect freed.errand is :roaming(whim) and whim.attention > 0 and whim.goal != plan.target
 
   var ordinary = copy freed, same_dice = random.new(1)
   for _ in 0..10 * steps_per_second {
-    ordinary.fly(world.stars, world.colony.living, world.air.wind_at(ordinary.at), edit same_dice)
+    ordinary.roam(world.stars, world.colony.living, world.air.wind_at(ordinary.at), edit same_dice)
     freed.advance(world.colony, world.silk, world.stars, world.air, edit dice)
   }
 

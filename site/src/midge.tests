@@ -1,4 +1,5 @@
 import random
+import shading { vec2 }
 import ./helpers { star_at }
 
 // Where each of 300 midges from the middle of the river is after eight seconds.
@@ -7,7 +8,7 @@ fn arrivals(stars: [Star]) -> List<Vec2> {
   living = Set.of(List.filled_by(stars.size, id => Size(id)))
   for id in 0..300 {
     var flier = Midge(id, vec2(880, 740), Vec2.zero())
-    for _ in 0..8 * space.steps_per_second { flier.fly(stars, living, Vec2.zero(), edit dice) }
+    for _ in 0..8 * space.steps_per_second { flier.roam(stars, living, Vec2.zero(), edit dice) }
     places.push(flier.at)
   }
 
@@ -47,15 +48,19 @@ test "a draft carries a midge along" {
   var blown = Midge(0, vec2(880, 600), Vec2.zero()), calm = copy blown
   var dice = random.new(1), same_dice = random.new(1)
   for _ in 0..space.steps_per_second / 2 {
-    blown.fly([], Set(), vec2(-300, 0), edit dice)
-    calm.fly([], Set(), Vec2.zero(), edit same_dice)
+    blown.roam([], Set(), vec2(-300, 0), edit dice)
+    calm.roam([], Set(), Vec2.zero(), edit same_dice)
   }
 
   expect blown.at.x < calm.at.x - 50
 }
 
 test "a midge is a lamp's guest only once it's near" {
-  bound = Midge { ..Midge(0, vec2(500, 400), Vec2.zero()), goal: vec2(500, 100), lure: 7 }
+  bound = Midge {
+    ..Midge(0, vec2(500, 400), Vec2.zero()),
+    errand: :roaming(Roaming { goal: vec2(500, 100), lure: 7 }),
+  }
+
   expect bound.host() is none and Midge { ..bound, at: vec2(500, 200) }.host() == 7
 }
 

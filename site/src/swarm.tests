@@ -1,6 +1,7 @@
 import random
 import ./body { shortest_line }
 import ./helpers { live_out, meals_in, spot }
+import ./roaming { Roaming }
 
 type Corner { colony: Colony, stars: List<Star>, silk: Silk, swarm: Swarm, dice: Rng }
 
@@ -21,7 +22,7 @@ fn Corner.run(edit self, steps: Int) {
 
 fn Corner.lure_to_bright_one(edit self) {
   for edit flier in @swarm.midges {
-    (flier.lure, flier.goal, flier.attention) = (some(0), @stars[0].at, 5)
+    flier.errand = :roaming(Roaming { goal: @stars[0].at, lure: 0, attention: 5 })
   }
 }
 

@@ -249,7 +249,7 @@ pub fn World.feed(edit self, id: Size) -> ignorable FeedOutcome {
   claim (result == :air_is_full) == (is_larva and flying == 700)
   claim if result == :released {
     @swarm.midges.size == flying + 1
-      and @swarm.midges[flying].meant_for == id
+      and @swarm.midges[flying].meant_for() == id
       and identical(@swarm.midges[..flying], old @swarm.midges[..])
   } else {
     identical(self, old self)
