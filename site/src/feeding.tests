@@ -108,7 +108,7 @@ test "only a larva can be fed" {
   ] {
     run(edit world, time)
     before = copy world.swarm.midges
-    expect world.colony.worms[fed].stage() == stage and world.feed(fed) == :not_a_larva
+    expect world.colony.worms[fed].stage() == stage and world.feed(fed) is none
     expect world.swarm.midges == before
   }
 }

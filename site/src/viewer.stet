@@ -5,7 +5,7 @@ import ./census { Census }
 import ./chart { Chart }
 import ./portrait { Portrait }
 import ./space
-import ./world { World }
+import ./world { Release, World }
 
 const step_ms = 1000.0 / space.steps_per_second
 const visiting_zoom: F32 = 4
@@ -159,18 +159,16 @@ fn watch(world: World, id: Size) {
 }
 
 fn release(edit world: World, at: Vec2) {
-  if not world.release_midges(at) { note_full_air() }
+  note_release(world.release_midges(at))
   @has_released = true
-  resume()
 }
 
 fn feed(edit world: World, id: Size) {
-  match world.feed(id) {
-    :released => {}
-    :air_is_full => note_full_air()
-    :not_a_larva => return
-  }
+  if world.feed(id) is some(outcome) { note_release(outcome) }
+}
 
+fn note_release(outcome: Release) {
+  if outcome == :air_is_full { note_full_air() }
   resume()
 }
 

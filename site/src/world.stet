@@ -215,10 +215,13 @@ fn World.raise_midge(edit self) {
 
 // ## What the viewer can do
 
+// The air is full if there wasn't room for all of the midges that the viewer asked for.
+pub type Release = released | air_is_full
+
 // A handful of midges starts out evenly spread over the patch around a place. If they were
-// together, the nearest line would get them all. Returns false if there wasn't room for them all.
-pub fn World.release_midges(edit self, at: Vec2) -> ignorable Bool {
-  claim result == (@swarm.midges.size == old @swarm.midges.size + 24)
+// together, the nearest line would get them all.
+pub fn World.release_midges(edit self, at: Vec2) -> ignorable Release {
+  claim (result == :released) == (@swarm.midges.size == old @swarm.midges.size + 24)
   claim @swarm.midges.size == min(old @swarm.midges.size + 24, 700)
   claim identical(@colony.worms, old @colony.worms)
 
@@ -235,13 +238,11 @@ pub fn World.release_midges(edit self, at: Vec2) -> ignorable Bool {
 
   if at.y > space.water_y { @ripples.push(Ripple { at, size: 190 }) }
 
-  has_room
+  if has_room { :released } else { :air_is_full }
 }
 
-pub type FeedOutcome = released | air_is_full | not_a_larva
-
-// Releases one midge that's meant for a larva.
-pub fn World.feed(edit self, id: Size) -> ignorable FeedOutcome {
+// Releases one midge that's meant for a larva. This is none for any other glowworm.
+pub fn World.feed(edit self, id: Size) -> ignorable Release? {
   spec is_larva = (old @colony.worms)[id].stage() == :larva
   spec flying = old @swarm.midges.size
 
@@ -258,7 +259,7 @@ pub fn World.feed(edit self, id: Size) -> ignorable FeedOutcome {
   // No glowworm gains anything until a line is touched.
   claim identical(@colony.worms, old @colony.worms)
 
-  if @colony.worms[id].stage() != :larva { return :not_a_larva }
+  if @colony.worms[id].stage() != :larva { return none }
   if @swarm.midges.size == swarm.most_midges { return :air_is_full }
 
   @swarm.add_for(edit @colony, id, @silk)
