@@ -80,11 +80,13 @@ pub fn Midge.advance(
 pub fn Midge.roam(edit self, stars: [Star], living: Set<Size>, wind: Vec2, edit dice: Rng) {
   claim @id == old @id
 
-  var whim = if @errand is :roaming(so_far) { so_far } else { Roaming(@at) }
+  if @errand is not :roaming(_) { @errand = :roaming(Roaming(@at)) }
   @age += step_seconds
-  whim.reconsider(@at, @age, stars, living, edit dice)
-  @steer(whim.course(@at) + whim.flutter(@id, @at, @age) + wind, roaming.agility)
-  @errand = :roaming(whim)
+  if edit @errand is :roaming(whim) {
+    whim.reconsider(@at, @age, stars, living, edit dice)
+    wanted = whim.course(@at) + whim.flutter(@id, @at, @age) + wind
+    @steer(wanted, roaming.agility)
+  }
 }
 
 // The greater its `agility`, the sooner it's flying as it wants to.
