@@ -2,12 +2,8 @@ import shading { Vec2, vec2 }
 import test_tabs { BoundingBox, BrowserTab, css, open_tab, wait }
 import ./chart
 import ./glowworm { Stage }
+import ./tabs { blue_along, color_in_cave, colors_around, drag_in_cave, eel_in, figures, hints, hints_in, hold_in_cave, is_amber_near, is_paused, lilac_in, loner_in, midges_in, open_cave, open_window, pause_after, skip, tangles_in, tap_in_cave, twin }
 import ./portrait
-import ./tabs {
-  blue_along, color_in_cave, colors_around, drag_in_cave, eel_in, figure, figures, hints,
-  hold_in_cave, is_amber_near, lilac_in, loner_in, open_cave, open_window, pause_after, skip,
-  tap_in_cave, twin,
-}
 
 with test_tabs
 
@@ -131,16 +127,16 @@ test "the buttons and keys release midges, send drafts and pause, and the hint g
   set_time_limit(10m)
   tab = open_cave()
   tab.set_gpu_drawing(false)
-  expect tab.texts(css(".hint span")) == hints
+  expect hints_in(tab) == hints
 
   tab.click("Release midges")
   wait(20ms)
-  expect 74 <= figure(tab, 2) <= 75
-  expect tab.texts(css(".hint span")) == hints[1..]
+  expect 74 <= midges_in(tab) <= 75
+  expect hints_in(tab) == hints[1..]
 
   tab.press("d")
   wait(3s)
-  expect figure(tab, 3) > 30 and tab.texts(css(".hint span")) == hints[2..]
+  expect tangles_in(tab) > 30 and hints_in(tab) == hints[2..]
 
   for key in ["n", "escape"] { tab.press(key) }
   expect tab.count(css(".hint")) == 0 and tab.count(css("aside")) == 0
@@ -148,7 +144,7 @@ test "the buttons and keys release midges, send drafts and pause, and the hint g
   tab.click("Pause")
   paused_at = figures(tab)
   wait(2s)
-  expect figures(tab) == paused_at and tab.attribute("Pause", "aria-pressed") == "true"
+  expect figures(tab) == paused_at and is_paused(tab)
 
   tab.press("m")
   wait(1s)
@@ -284,7 +280,7 @@ test "a pinch magnifies the cave, and neither blows nor releases anything" {
     expect color_in_cave(tab, held + (star.at - held) * 3).b > 220
   }
 
-  expect tab.texts(css(".hint span")) == hints and figure(tab, 2) == 50
+  expect hints_in(tab) == hints and midges_in(tab) == 50
 }
 
 test "the chart joins bright lamps with lines, and names them where they are" {

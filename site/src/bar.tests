@@ -2,7 +2,7 @@
 import random
 import test_tabs { BoundingBox, BrowserTab, css, wait }
 import ./controls { Action }
-import ./tabs { contains, figure, is_paused, open_paused, press_pixel, watched_in }
+import ./tabs { contains, is_paused, midges_in, open_paused, press_pixel, tangles_in, watched_in }
 
 with test_tabs
 
@@ -11,13 +11,13 @@ fn buttons_in(tab: BrowserTab) -> List<BoundingBox> { tab.bounding_boxes(css(".t
 // Taps one pixel twice, a second apart. It's this far from the left edge of a button.
 fn tap_twice(tab: BrowserTab, button: BoundingBox, across: F64, is_finger: Bool) {
   for _ in 0..2 {
-    press_pixel(tab, button.x + across, button.y + button.height / 2.0, is_finger)
+    press_pixel(tab, button.x + across, button.y + button.height / 2.0, is_finger: is_finger)
     wait(1s)
   }
 }
 
-fn is_unstirred(tab: BrowserTab) -> Bool {
-  is_paused(tab) and figure(tab, 2) == 50 and figure(tab, 3) == 0
+fn is_paused_as_it_opened(tab: BrowserTab) -> Bool {
+  is_paused(tab) and midges_in(tab) == 50 and tangles_in(tab) == 0
 }
 
 test "a second tap on Watch at (148, 629) shows another larva, and sends no draft" {
@@ -25,9 +25,9 @@ test "a second tap on Watch at (148, 629) shows another larva, and sends no draf
   tab = open_paused(7, 375, 667, has_touch_screen: true)
   var seen = Set<Int>()
   for _ in 0..2 {
-    press_pixel(tab, 148.0, 629.0, true)
+    press_pixel(tab, 148.0, 629.0, is_finger: true)
     wait(1s)
-    expect is_unstirred(tab)
+    expect is_paused_as_it_opened(tab)
     seen.add(watched_in(tab) else panic("no card is open"))
   }
 
@@ -51,13 +51,13 @@ test "two taps at either edge of Watch only watch, and two on Zoom out only zoom
     watch = tab.bounding_box("Watch a larva")
     tap_twice(tab, watch, if is_left { 2.0 } else { watch.width - 2.0 }, is_finger)
     wait(4s)
-    expect watched_in(tab) is not none and is_unstirred(tab)
+    expect watched_in(tab) is not none and is_paused_as_it_opened(tab)
     expect buttons_in(tab) == buttons and contains(window, tab.bounding_box(css(".tools")))
 
     zoom_out = tab.bounding_box("Zoom out")
     tap_twice(tab, zoom_out, if is_left { 2.0 } else { zoom_out.width - 2.0 }, is_finger)
     wait(1s)
-    expect is_unstirred(tab) and buttons_in(tab) == buttons
+    expect is_paused_as_it_opened(tab) and buttons_in(tab) == buttons
     expect tab.bounding_boxes(css(".names li")).map(name => name.y) == widest.map(name => name.y)
     tab.press("escape")
   }
@@ -92,7 +92,7 @@ test "whatever the viewer does, and whatever the cave does, no button of the bar
   }
 
   // The figures beside the bar have grown longer meanwhile.
-  expect figure(tab, 2) >= 100 and figure(tab, 3) >= 100
+  expect midges_in(tab) >= 100 and tangles_in(tab) >= 100
   for k, (width, height) in windows {
     tab.resize(width, height)
     expect buttons_in(tab) == places[k]

@@ -2,10 +2,7 @@ import random
 import shading { Vec2, vec2 }
 import test_tabs { BoundingBox, BrowserTab, css, wait }
 import ./camera { Camera }
-import ./tabs {
-  contains, feast, figure, figures, hold, hold_in_cave, numbers_in, open_cave, open_paused,
-  pause_after, point_in_cave, press_pixel, twin, watched_in,
-}
+import ./tabs { contains, feast, figures, hold, hold_in_cave, midges_in, numbers_in, open_cave, open_paused, pause_after, point_in_cave, press_pixel, twin, watched_in }
 import ./world { World }
 
 with test_tabs
@@ -389,7 +386,7 @@ test "on a phone, each hatchling's card shows its buttons and sums, and a tap on
   visit.tab.tap("Feed")
   wait(100ms)
   for _ in 0..6 { visit.world.step() }
-  expect figure(visit.tab, 2) == visit.world.swarm.midges.size + 1
+  expect midges_in(visit.tab) == visit.world.swarm.midges.size + 1
 }
 
 fn Visit.is_card_at_foot(self) -> Bool {
@@ -463,7 +460,7 @@ test "whatever the viewer does, a card scrolls to its top just when it shows ano
         tab,
         150.0,
         if visit.card().y > 150.0 { 100.0 } else { 260.0 },
-        true,
+        is_finger: true,
         time: 550ms,
       )
       else => tab.press(["f", "m", "d", "c", "h", "p", "0", "left", "right"][hand.below(9)])

@@ -1,7 +1,7 @@
 import shading { Vec2 }
 import test_tabs { BoundingBox, BrowserTab, css, wait }
 import ./camera { Camera }
-import ./tabs { eel_in, figure, hold_in_cave, open_cave, open_window, twin, watched_in }
+import ./tabs { eel_in, hold_in_cave, is_paused, midges_in, open_cave, open_window, tangles_in, twin, watched_in }
 
 with test_tabs
 
@@ -44,7 +44,7 @@ test "the cave stays paused while P is held" {
   tab = open_window(1, 880, 500)
   tab.key_down("p")
   tab.key_repeat("p")
-  expect tab.attribute("Pause", "aria-pressed") == "true"
+  expect is_paused(tab)
 }
 
 // The guide is left out, since no key reaches the cave once it's open.
@@ -109,7 +109,7 @@ test "the keys alone can pick out a larva, and tangle its patch" {
 
   tab.press("b")
   wait(1s)
-  expect figure(tab, 3) > 0
+  expect tangles_in(tab) > 0
 }
 
 test "the keys reach every part of the roof, and N goes through all that's in view from the left" {
@@ -165,10 +165,10 @@ test "a tap on a side's mark goes through to the cave" {
   set_time_limit(10m)
   tab = open_window(7, 375, 667, has_touch_screen: true)
   for side in [".side-mark.left", ".side-mark.right"] {
-    (mark, before) = (tab.bounding_box(css(side)), figure(tab, 2))
+    (mark, before) = (tab.bounding_box(css(side)), midges_in(tab))
     tab.finger_down(css("canvas"), mark.x + mark.width / 2.0, mark.y + mark.height / 2.0)
     tab.finger_up()
     wait(17ms)
-    expect figure(tab, 2) > before + 15
+    expect midges_in(tab) > before + 15
   }
 }

@@ -1,9 +1,6 @@
 // Feeding one larva, on the page. The page numbers glowworms from 1, and these ids are from 0.
 import test_tabs { BrowserTab, css, wait }
-import ./tabs {
-  figure, hints, hold_in_cave, is_amber_near, is_paused, numbers_in, open_paused, pause_after, skip,
-  twin, watched_in,
-}
+import ./tabs { hints, hints_in, hold_in_cave, is_amber_near, is_paused, midges_in, numbers_in, open_paused, pause_after, skip, twin, watched_in }
 import ./world { World }
 
 with test_tabs
@@ -33,7 +30,7 @@ test "Feed ends a pause and sends larva 242 one midge, which is drawn, and is th
   expect tab.texts(css("aside h2")) == ["Larva 242"]
   expect numbers_in(tab, "Energy kept or gone")[0] == world.colony.worms[241].body.reserve
 
-  midges = figure(tab, 2)
+  midges = midges_in(tab)
   tab.click("Feed")
   wait(250ms)
   expect not is_paused(tab) and tab.has_text(css("aside .catches"), "It has eaten 0 midges.")
@@ -47,7 +44,7 @@ test "Feed ends a pause and sends larva 242 one midge, which is drawn, and is th
     unfed.step()
   }
 
-  expect figure(tab, 2) == unfed.swarm.midges.size + 1 > midges
+  expect midges_in(tab) == unfed.swarm.midges.size + 1 > midges
   skip(tab, 0s)
   sent = world.swarm.midges.first_where(flier => flier.meant_for() == 241) else panic("it has gone")
   expect is_amber_near(tab, sent.at)
@@ -73,7 +70,7 @@ test "five presses of F all reach larva 242, whatever is watched after the last,
   tab.press(each("escape", "n"))
   wait(2s)
   for key in ["p", "escape"] { tab.press(key) }
-  expect tab.texts(css(".hint span")) == hints[..2]
+  expect hints_in(tab) == hints[..2]
 
   watch(tab, twin(7), 241)
   expect numbers_in(tab, "Energy that came in")[1] >= 5 * 260

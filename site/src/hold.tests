@@ -1,10 +1,10 @@
 // Which glowworm a hold picks, when things move under it.
 import random { Rng }
 import shading { Vec2, vec2 }
-import test_tabs { BrowserTab, css, wait }
+import test_tabs { css, wait }
 import ./camera { Camera }
 import ./glowworm { Glowworm }
-import ./tabs { feast, figure, open_window, pause_after, twin, watched_in }
+import ./tabs { feast, midges_in, open_window, pause_after, twin, watched_in }
 import ./world { World }
 
 with test_tabs
@@ -93,7 +93,7 @@ test "a hold watches what was nearest as it began, or failing that, what's neare
     for way in during { tab.press(way.key) }
 
     wait(200ms)
-    expect figure(tab, 2) == world.swarm.midges.size
+    expect midges_in(tab) == world.swarm.midges.size
     last = nearest_living(pixel, world, later)
     if first is some(id) and world.colony.living.has(id) {
       expect watched_in(tab) == id

@@ -3,25 +3,25 @@ import shading { vec2 }
 import test_tabs { BrowserTab, css, wait }
 import ./camera { Camera }
 import ./tabs {
-  eel_in, figure, hints, hold, is_paused, open_cave, open_paused, open_window, pause_after,
-  point_in_cave, press_pixel, tap_in_cave, twin, watched_in,
+  eel_in, hints, hints_in, hold, is_paused, let_go, midges_in, open_cave, open_paused, open_window,
+  pause_after, point_in_cave, press_down, press_pixel, tap_in_cave, twin, watched_in,
 }
 
 with test_tabs
 
 const canvas = css("canvas")
 
-// The hint names whichever of these the viewer hasn't done.
-fn is_unstirred(tab: BrowserTab) -> Bool {
+// The hint names whatever the viewer hasn't tried.
+fn has_tried_nothing(tab: BrowserTab) -> Bool {
   wait(20ms)
-  tab.texts(css(".hint span")) == hints
+  hints_in(tab) == hints
 }
 
 test "a right click is for the browser's menu, and releases no midges" {
   set_time_limit(10m)
   tab = open_window(1, 880, 500)
   tab.right_click(canvas)
-  expect is_unstirred(tab)
+  expect has_tried_nothing(tab)
 }
 
 test "a second finger that only rests on the screen doesn't make the first one blow" {
@@ -32,7 +32,7 @@ test "a second finger that only rests on the screen doesn't make the first one b
   tab.finger_up(finger: 2)
   tab.finger_move(canvas, 115.0, 100.0, finger: 1)
   tab.finger_up(finger: 1)
-  expect is_unstirred(tab)
+  expect has_tried_nothing(tab)
 }
 
 // Two fingers land, wander or rest, and leave in either order. The last may slide as it goes.
@@ -56,8 +56,7 @@ fn fumble(tab: BrowserTab, edit dice: Rng) {
 
 fn drag_with_shift(tab: BrowserTab, edit dice: Rng) {
   tab.key_down("shift")
-  tab.point_at(canvas, 10.0, 10.0)
-  tab.pointer_down()
+  press_down(tab, 10.0, 10.0)
   tab.point_at(canvas, across(edit dice), down(edit dice))
   tab.key_up("shift")
   tab.point_at(canvas, across(edit dice), down(edit dice))
@@ -82,7 +81,7 @@ test "only a tap or a drag of one pointer stirs the cave, whatever came before i
       else => fumble(tab, edit dice)
     }
 
-    expect is_unstirred(tab) and tab.count(css("aside")) == 0
+    expect has_tried_nothing(tab) and tab.count(css("aside")) == 0
   }
 
   tab.press("0")
@@ -92,7 +91,7 @@ test "only a tap or a drag of one pointer stirs the cave, whatever came before i
   tab.finger_up()
   tap_in_cave(tab, vec2(880, 650))
   wait(20ms)
-  expect tab.texts(css(".hint span")) == hints[2..] and tab.count(css("aside")) == 0
+  expect hints_in(tab) == hints[2..] and tab.count(css("aside")) == 0
 }
 
 // In this window, larva 274's lamp is at (94, 174).
@@ -102,17 +101,14 @@ test "a tap releases midges even right on a lamp, and opens no card then or late
   set_time_limit(10m)
   tab = sideways_phone()
   tab.click("Pause")
-  tab.point_at(canvas, 94.0, 174.0)
-  tab.pointer_down()
-  wait(480ms)
-  tab.pointer_up()
+  press_pixel(tab, 94.0, 174.0, time: 480ms)
   wait(17ms)
 
   // A few of the handful are caught at once.
   var world = twin(7)
   world.release_midges(vec2(880, 0) + vec2(94 - 333.5, 174) / 0.375)
   world.step()
-  expect figure(tab, 2) == world.swarm.midges.size > 70 and not is_paused(tab)
+  expect midges_in(tab) == world.swarm.midges.size > 70 and not is_paused(tab)
 
   wait(600ms)
   expect watched_in(tab) is none
@@ -123,22 +119,16 @@ test "a hold watches a lamp before the lift, releases nothing and leaves the cav
   is_finger = each(false, true)
   tab = sideways_phone()
   tab.click("Pause")
-  if is_finger {
-    tab.finger_down(canvas, 94.0, 174.0)
-  } else {
-    tab.point_at(canvas, 94.0, 174.0)
-    tab.pointer_down()
-  }
-
+  press_down(tab, 94.0, 174.0, is_finger: is_finger)
   wait(520ms)
   expect watched_in(tab) == 273
 
-  if is_finger { tab.finger_up() } else { tab.pointer_up() }
+  let_go(tab, is_finger: is_finger)
   wait(35ms)
-  expect watched_in(tab) == 273 and figure(tab, 2) == 50 and is_paused(tab)
+  expect watched_in(tab) == 273 and midges_in(tab) == 50 and is_paused(tab)
 
   tab.press("escape")
-  expect tab.texts(css(".hint span")) == hints[..2]
+  expect hints_in(tab) == hints[..2]
 }
 
 test "a hold takes half a second at any pace, and a finger may tremble" {
@@ -178,8 +168,7 @@ test "a hold finds the nearest lamp within 20 pixels, lit or dark, however close
     lamp = vec2(440, 250) + (lowest.at - vec2(880, 500)) * F32(zoom / 2.0)
     for (below, is_found) in [(21.0, false), (19.0, true)] {
       tab.press("escape")
-      tab.point_at(canvas, F64(lamp.x), F64(lamp.y) + below)
-      tab.pointer_down()
+      press_down(tab, F64(lamp.x), F64(lamp.y) + below)
       wait(520ms)
       expect watched_in(tab).map(id => world.stars[id].at)
         == if is_found { lowest.at } else { none }
@@ -203,11 +192,11 @@ test "a hold on larva 2 in the closest view opens its card, though it creeps awa
   tab.finger_move(canvas, 679.0, 380.0, finger: 2)
   for finger in [2, 1] { tab.finger_up(finger: finger) }
   tab.press("p")
-  press_pixel(tab, 329.0, 380.0, false, time: 600ms)
+  press_pixel(tab, 329.0, 380.0, time: 600ms)
   expect tab.texts(css("aside h2")) == ["Larva 2"]
   tab.press("escape")
   wait(17ms)
-  expect tab.texts(css(".hint span")) == hints[..2]
+  expect hints_in(tab) == hints[..2]
 }
 
 test "with Hurry, a hold opens the card of the larva that it began on, and not a neighbor's" {
@@ -215,7 +204,7 @@ test "with Hurry, a hold opens the card of the larva that it began on, and not a
   (x, y, title) = each((296.0, 426.0, "Larva 39"), (1549.0, 445.0, "Larva 11"))
   tab = open_paused(7, 1760, 1000)
   tab.press("h")
-  press_pixel(tab, x, y, false, time: 600ms)
+  press_pixel(tab, x, y, time: 600ms)
   expect tab.texts(css("aside h2")) == [title]
 }
 
@@ -225,16 +214,16 @@ test "a card that opens under a held finger isn't pressed by the lift, but is by
   (x, y, button) = each((277.0, 290.0, "Feed"), (322.0, 289.0, "Stop watching"))
   tab = open_paused(9, 375, 667, has_touch_screen: true)
   if button == "Feed" { tab.press("right") }
-  press_pixel(tab, x, y, true, time: time)
+  press_pixel(tab, x, y, is_finger: true, time: time)
   wait(35ms)
-  expect tab.texts(css("aside h2")) == ["Larva 264"] and is_paused(tab) and figure(tab, 2) == 50
+  expect tab.texts(css("aside h2")) == ["Larva 264"] and is_paused(tab) and midges_in(tab) == 50
 
   tab.tap(button)
   wait(17ms)
   if button == "Feed" {
     var world = twin(9)
     world.step()
-    expect figure(tab, 2) == world.swarm.midges.size + 1 and not is_paused(tab)
+    expect midges_in(tab) == world.swarm.midges.size + 1 and not is_paused(tab)
   } else {
     expect watched_in(tab) is none and is_paused(tab)
   }
@@ -244,26 +233,24 @@ test "a hold that's far from any lamp releases one handful, at the lift" {
   set_time_limit(10m)
   tab = sideways_phone()
   tab.click("Pause")
-  tab.point_at(canvas, 120.0, 290.0)
-  tab.pointer_down()
+  press_down(tab, 120.0, 290.0)
   wait(1s)
-  expect figure(tab, 2) == 50 and is_paused(tab)
+  expect midges_in(tab) == 50 and is_paused(tab)
 
   tab.pointer_up()
   wait(17ms)
-  expect 74 <= figure(tab, 2) <= 75 and watched_in(tab) is none
+  expect 74 <= midges_in(tab) <= 75 and watched_in(tab) is none
 }
 
 test "a drag from a lamp that comes to rest is only a draft" {
   set_time_limit(10m)
   tab = sideways_phone()
-  tab.point_at(canvas, 94.0, 174.0)
-  tab.pointer_down()
+  press_down(tab, 94.0, 174.0)
   tab.point_at(canvas, 194.0, 174.0)
   wait(1s)
   tab.pointer_up()
   wait(35ms)
-  expect tab.texts(css(".hint span")) == [hints[0], hints[2]] and watched_in(tab) is none
+  expect hints_in(tab) == [hints[0], hints[2]] and watched_in(tab) is none
 }
 
 test "a touch that the browser takes away is neither a hold nor a tap" {
@@ -272,7 +259,7 @@ test "a touch that the browser takes away is neither a hold nor a tap" {
   tab.finger_down(canvas, 94.0, 174.0)
   tab.cancel_touch()
   wait(600ms)
-  expect is_unstirred(tab)
+  expect has_tried_nothing(tab)
 }
 
 type Step = rest | drag | pinch
@@ -283,7 +270,7 @@ fn undo_deeds(tab: BrowserTab, midges: Int) -> List<Deed> {
   wait(20ms)
   var deeds = List<Deed>()
   if not is_paused(tab) {
-    deeds.push(if figure(tab, 2) > midges + 12 { :release } else { :blow })
+    deeds.push(if midges_in(tab) > midges + 12 { :release } else { :blow })
     tab.press("p")
   }
 
@@ -309,7 +296,7 @@ test "one press does one thing, which is the first that it sets out to do" {
     var x = 94.0, deeds = List<Deed>()
     tab.finger_down(canvas, x, y)
     for step in steps {
-      midges = figure(tab, 2)
+      midges = midges_in(tab)
       match step {
         :rest => wait(520ms)
         :drag => {
@@ -326,7 +313,7 @@ test "one press does one thing, which is the first that it sets out to do" {
       deeds += undo_deeds(tab, midges)
     }
 
-    before_lift = figure(tab, 2)
+    before_lift = midges_in(tab)
     tab.finger_up()
     deeds += undo_deeds(tab, before_lift)
     wanted: Deed = match steps.first_where(step => step != :rest or is_on_lamp) {
@@ -355,17 +342,11 @@ test "a press that begins on the cave presses no button that appears under it, h
     (x, y) = ((button.x + button.width / 2.0).floor(), (button.y + button.height / 2.0).floor())
     for time in [50ms, 450ms, 550ms, 1500ms] {
       tab.press("escape")
-      if is_finger {
-        tab.finger_down(canvas, x, y)
-      } else {
-        tab.point_at(canvas, x, y)
-        tab.pointer_down()
-      }
-
+      press_down(tab, x, y, is_finger: is_finger)
       tab.press("n")
       wait(time)
       expect tab.bounding_boxes(css("aside button")).has(button)
-      if is_finger { tab.finger_up() } else { tab.pointer_up() }
+      let_go(tab, is_finger: is_finger)
       wait(50ms)
       expect watched_in(tab) is not none and not is_any_button_pressed(tab)
 
@@ -377,7 +358,7 @@ test "a press that begins on the cave presses no button that appears under it, h
         for _ in 0..3 { world.step() }
       }
 
-      expect figure(tab, 2) == world.swarm.midges.size
+      expect midges_in(tab) == world.swarm.midges.size
     }
   }
 
@@ -397,8 +378,7 @@ test "a press that begins on the cave presses no button that it slides onto" {
       tab.finger_move(canvas, x, y)
       tab.finger_up()
     } else {
-      tab.point_at(canvas, x, 550.0)
-      tab.pointer_down()
+      press_down(tab, x, 550.0)
       tab.point_at(canvas, x, y)
       tab.pointer_up()
     }
@@ -411,8 +391,7 @@ test "a drag that has blown doesn't go on to move the view when Shift goes down"
   set_time_limit(10m)
   tab = open_window(1, 880, 500)
   for key in ["c", "+"] { tab.press(key) }
-  tab.point_at(canvas, 300.0, 200.0)
-  tab.pointer_down()
+  press_down(tab, 300.0, 200.0)
   tab.point_at(canvas, 400.0, 200.0)
   wait(20ms)
   tab.press("p")
@@ -420,7 +399,7 @@ test "a drag that has blown doesn't go on to move the view when Shift goes down"
   tab.key_down("shift")
   tab.point_at(canvas, 500.0, 200.0)
   tab.pointer_up()
-  expect eel_in(tab) == before and tab.texts(css(".hint span")) == [hints[0], hints[2]]
+  expect eel_in(tab) == before and hints_in(tab) == [hints[0], hints[2]]
 
   tab.pointer_down()
   tab.point_at(canvas, 400.0, 200.0)

@@ -12,7 +12,8 @@ pub fn open_cave(has_touch_screen: Bool = false) -> BrowserTab {
   open_window(1, 880, 500, has_touch_screen: has_touch_screen, is_drawing: true)
 }
 
-// Any cave in any window. It isn't drawn unless that's asked for, since drawing is slow.
+// Any cave in any window. Nothing is drawn unless that's asked for, not even the first frame, since
+// drawing takes longer than all the rest of a test.
 pub fn open_window(
   cave: Int,
   width: Int,
@@ -24,8 +25,8 @@ pub fn open_window(
   tab.add_gpu()
   if has_touch_screen { tab.add_touch_screen() }
   tab.resize(width, height)
-  tab.visit("/?cave={cave}")
   tab.set_gpu_drawing(is_drawing)
+  tab.visit("/?cave={cave}")
   wait(50ms)
   tab
 }
@@ -42,17 +43,25 @@ pub fn open_paused(
   tab
 }
 
-// Presses a pixel of the window for this long, whatever is there.
-pub fn press_pixel(tab: BrowserTab, x: F64, y: F64, is_finger: Bool, time: Duration = 0s) {
+// Puts a finger or the main button down on a pixel of the window, whatever is there.
+pub fn press_down(tab: BrowserTab, x: F64, y: F64, is_finger: Bool = false) {
   if is_finger {
     tab.finger_down(css("body"), x, y)
   } else {
     tab.point_at(css("body"), x, y)
     tab.pointer_down()
   }
+}
 
-  wait(time)
+pub fn let_go(tab: BrowserTab, is_finger: Bool = false) {
   if is_finger { tab.finger_up() } else { tab.pointer_up() }
+}
+
+// It's a tap, unless it's given a time.
+pub fn press_pixel(tab: BrowserTab, x: F64, y: F64, is_finger: Bool = false, time: Duration = 0s) {
+  press_down(tab, x, y, is_finger: is_finger)
+  wait(time)
+  let_go(tab, is_finger: is_finger)
 }
 
 pub fn contains(outer: BoundingBox, inner: BoundingBox) -> Bool {
@@ -144,10 +153,16 @@ fn is_lilac(color: TestColor) -> Bool { color.b > color.r > color.g and color.r 
 
 pub fn figures(tab: BrowserTab) -> List<Text> { tab.texts(css(".figures li")) }
 
-// The number at the start of one of the figures.
-pub fn figure(tab: BrowserTab, position: Int) -> Int {
-  figures(tab)[position].cut(' ').0.to_int() else panic("a figure has no number")
+pub fn midges_in(tab: BrowserTab) -> Int { figure_for(tab, "midge") }
+
+pub fn tangles_in(tab: BrowserTab) -> Int { figure_for(tab, "tangle") }
+
+fn figure_for(tab: BrowserTab, noun: Str) -> Int {
+  shown = figures(tab).first_where(figure => figure.contains(noun)) else panic("no {noun} is counted")
+  shown.cut(' ').0.to_int() else panic("{shown} has no number")
 }
+
+pub fn hints_in(tab: BrowserTab) -> List<Text> { tab.texts(css(".hint span")) }
 
 pub const hints: List<Text> = [
   "Tap to release midges.",

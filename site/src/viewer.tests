@@ -1,5 +1,5 @@
-import test_tabs { BrowserTab, css, role, wait }
-import ./tabs { figure, is_paused, open_window }
+import test_tabs { BrowserTab, css, wait }
+import ./tabs { is_paused, midges_in, open_window, press_pixel }
 
 with test_tabs
 
@@ -10,11 +10,7 @@ fn says_air_is_full(tab: BrowserTab) -> Bool {
 }
 
 // Taps low on the river, from where no midge reaches a line for some seconds.
-fn tap_river(tab: BrowserTab) {
-  tab.point_at(css("canvas"), 60.0, 360.0)
-  tab.pointer_down()
-  tab.pointer_up()
-}
+fn tap_river(tab: BrowserTab) { press_pixel(tab, 60.0, 360.0) }
 
 // A cave with exactly this many midges flying.
 fn cave_with(midges: Int) -> BrowserTab {
@@ -22,7 +18,7 @@ fn cave_with(midges: Int) -> BrowserTab {
   for _ in 0..(midges - 50) / 24 { tap_river(tab) }
   for _ in 0..300 {
     wait(16ms)
-    if figure(tab, 2) == midges { return tab }
+    if midges_in(tab) == midges { return tab }
   }
 
   panic("the river never brought it to {midges}")
@@ -34,7 +30,7 @@ test "a release that the cap cuts short is announced, until two seconds after th
   expect not says_air_is_full(tab)
   tap_river(tab)
   wait(17ms)
-  expect figure(tab, 2) == 700 and says_air_is_full(tab)
+  expect midges_in(tab) == 700 and says_air_is_full(tab)
 
   // The two seconds are the viewer's, and an open card doesn't hide it.
   wait(1s)
@@ -51,13 +47,13 @@ test "a handful that just fits isn't announced, and nor is the river's midge tha
   tab = cave_with(676)
   tap_river(tab)
   wait(17ms)
-  expect figure(tab, 2) == 700
+  expect midges_in(tab) == 700
   for _ in 0..4 {
     expect not says_air_is_full(tab)
     wait(250ms)
   }
 
-  expect figure(tab, 2) == 700
+  expect midges_in(tab) == 700
   tap_river(tab)
   wait(17ms)
   expect says_air_is_full(tab)
@@ -67,13 +63,13 @@ test "Feed adds the 700th midge and says nothing, but then says that the air is 
   set_time_limit(10m)
   tab = cave_with(699)
   for key in ["p", "n"] { tab.press(key) }
-  expect figure(tab, 2) == 699
+  expect midges_in(tab) == 699
   tab.click("Feed")
   wait(17ms)
-  expect figure(tab, 2) == 700 and not says_air_is_full(tab)
+  expect midges_in(tab) == 700 and not says_air_is_full(tab)
 
   tab.press("p")
   tab.click("Feed")
   wait(17ms)
-  expect figure(tab, 2) == 700 and says_air_is_full(tab) and not is_paused(tab)
+  expect midges_in(tab) == 700 and says_air_is_full(tab) and not is_paused(tab)
 }
