@@ -1,15 +1,14 @@
+// Taps, drags and pinches, and that a press does just one thing. hold.tests has the hold itself.
 import random { Rng }
-import shading { vec2 }
 import test_tabs { BrowserTab, css, wait }
-import ./camera { Camera }
+import ./caves { run }
 import ./tabs {
-  eel_in, hints, hints_in, hold, is_paused, let_go, midges_in, open_cave, open_paused, open_window,
-  pause_after, point_in_cave, press_down, press_pixel, tap_in_cave, twin, watched_in,
+  canvas, eel_in, hints, hints_in, is_paused, let_go, midges_in, open_paused, open_window,
+  press_down, press_pixel, sideways_phone, watched_in,
 }
+import ./visit { Visit }
 
 with test_tabs
-
-const canvas = css("canvas")
 
 // The hint names whatever the viewer hasn't tried.
 fn has_tried_nothing(tab: BrowserTab) -> Bool {
@@ -69,8 +68,7 @@ fn down(edit dice: Rng) -> F64 { F64(dice.between(50, 350)) }
 
 test "only a tap or a drag of one pointer stirs the cave, whatever came before it" {
   set_time_limit(10m)
-  tab = open_cave(has_touch_screen: true)
-  tab.set_gpu_drawing(false)
+  tab = open_window(1, 880, 500, has_touch_screen: true)
   var dice = random.new(1)
   for _ in 0..60 {
     match dice.below(8) {
@@ -89,157 +87,43 @@ test "only a tap or a drag of one pointer stirs the cave, whatever came before i
   tab.finger_down(canvas, 100.0, 400.0)
   tab.finger_move(canvas, 200.0, 400.0)
   tab.finger_up()
-  tap_in_cave(tab, vec2(880, 650))
+  press_pixel(tab, 440.0, 325.0)
   wait(20ms)
   expect hints_in(tab) == hints[2..] and tab.count(css("aside")) == 0
 }
 
-// In this window, larva 274's lamp is at (94, 174).
-fn sideways_phone() -> BrowserTab { open_window(7, 667, 375, has_touch_screen: true) }
-
 test "a tap releases midges even right on a lamp, and opens no card then or later" {
   set_time_limit(10m)
-  tab = sideways_phone()
-  tab.click("Pause")
-  press_pixel(tab, 94.0, 174.0, time: 480ms)
-  wait(17ms)
+  var visit = Visit(7, 667, 375, has_touch_screen: true)
+  visit.tap(94.0, 174.0, time: 480ms)
+  visit.pass(17ms)
 
   // A few of the handful are caught at once.
-  var world = twin(7)
-  world.release_midges(vec2(880, 0) + vec2(94 - 333.5, 174) / 0.375)
-  world.step()
-  expect midges_in(tab) == world.swarm.midges.size > 70 and not is_paused(tab)
+  expect midges_in(visit.tab) == visit.world.swarm.midges.size > 70 and not is_paused(visit.tab)
 
   wait(600ms)
-  expect watched_in(tab) is none
-}
-
-test "a hold watches a lamp before the lift, releases nothing and leaves the cave paused" {
-  set_time_limit(10m)
-  is_finger = each(false, true)
-  tab = sideways_phone()
-  tab.click("Pause")
-  press_down(tab, 94.0, 174.0, is_finger: is_finger)
-  wait(520ms)
-  expect watched_in(tab) == 273
-
-  let_go(tab, is_finger: is_finger)
-  wait(35ms)
-  expect watched_in(tab) == 273 and midges_in(tab) == 50 and is_paused(tab)
-
-  tab.press("escape")
-  expect hints_in(tab) == hints[..2]
-}
-
-test "a hold takes half a second at any pace, and a finger may tremble" {
-  set_time_limit(10m)
-  tab = sideways_phone()
-  for key in ["p", "p", "h"] {
-    tab.press(key)
-    tab.finger_down(canvas, 94.0, 174.0)
-    wait(240ms)
-    tab.finger_move(canvas, 95.0, 175.0)
-    wait(240ms)
-    expect watched_in(tab) is none
-    wait(40ms)
-    expect watched_in(tab) is not none
-    tab.finger_up()
-    tab.press("escape")
-  }
-}
-
-test "a hold finds the nearest lamp within 20 pixels, lit or dark, however close the view is" {
-  set_time_limit(10m)
-  tab = open_cave()
-  var world = twin()
-  pause_after(tab, edit world, 108)
-  tab.set_gpu_drawing(false)
-  tab.set_frame_rate(50)
-  dark = world.colony.worms.find_where(worm => worm.stage() == :larva and worm.body.lamp == 0)
-    else panic("none is dark")
-  point_in_cave(tab, world.stars[dark].at)
-  hold(tab)
-  expect watched_in(tab) == dark
-
-  // Nothing else is near the places that are just below the lowest lamp in the middle of the cave.
-  lowest = world.stars.filter(star => (star.at.x - 880).abs() < 200).max_by(star => star.at.y)
-    else panic("the middle is bare")
-  for zoom in [1.0, 2.0] {
-    lamp = vec2(440, 250) + (lowest.at - vec2(880, 500)) * F32(zoom / 2.0)
-    for (below, is_found) in [(21.0, false), (19.0, true)] {
-      tab.press("escape")
-      press_down(tab, F64(lamp.x), F64(lamp.y) + below)
-      wait(520ms)
-      expect watched_in(tab).map(id => world.stars[id].at)
-        == if is_found { lowest.at } else { none }
-
-      // It slips as it lifts, so that no midges end the pause.
-      tab.point_at(canvas, F64(lamp.x) + 15.0, F64(lamp.y) + below)
-      tab.pointer_up()
-    }
-
-    tab.press("+")
-  }
-}
-
-test "a hold on larva 2 in the closest view opens its card, though it creeps away" {
-  set_time_limit(10m)
-  tab = open_paused(7, 1760, 1000)
-
-  // A test's wheel can only zoom about the middle, so this pinches about the lamp.
-  tab.finger_down(canvas, 329.0, 380.0, finger: 1)
-  tab.finger_down(canvas, 379.0, 380.0, finger: 2)
-  tab.finger_move(canvas, 679.0, 380.0, finger: 2)
-  for finger in [2, 1] { tab.finger_up(finger: finger) }
-  tab.press("p")
-  press_pixel(tab, 329.0, 380.0, time: 600ms)
-  expect tab.texts(css("aside h2")) == ["Larva 2"]
-  tab.press("escape")
-  wait(17ms)
-  expect hints_in(tab) == hints[..2]
-}
-
-test "with Hurry, a hold opens the card of the larva that it began on, and not a neighbor's" {
-  set_time_limit(10m)
-  (x, y, title) = each((296.0, 426.0, "Larva 39"), (1549.0, 445.0, "Larva 11"))
-  tab = open_paused(7, 1760, 1000)
-  tab.press("h")
-  press_pixel(tab, x, y, time: 600ms)
-  expect tab.texts(css("aside h2")) == [title]
+  expect watched_in(visit.tab) is none
 }
 
 test "a card that opens under a held finger isn't pressed by the lift, but is by the next tap" {
   set_time_limit(10m)
   time = each(600ms, 1500ms)
   (x, y, button) = each((277.0, 290.0, "Feed"), (322.0, 289.0, "Stop watching"))
-  tab = open_paused(9, 375, 667, has_touch_screen: true)
+  var visit = Visit(9, 375, 667, has_touch_screen: true)
+  tab = copy visit.tab
   if button == "Feed" { tab.press("right") }
   press_pixel(tab, x, y, is_finger: true, time: time)
   wait(35ms)
   expect tab.texts(css("aside h2")) == ["Larva 264"] and is_paused(tab) and midges_in(tab) == 50
 
   tab.tap(button)
-  wait(17ms)
   if button == "Feed" {
-    var world = twin(9)
-    world.step()
-    expect midges_in(tab) == world.swarm.midges.size + 1 and not is_paused(tab)
+    visit.pass(17ms)
+    expect midges_in(tab) == visit.world.swarm.midges.size + 1 and not is_paused(tab)
   } else {
+    wait(17ms)
     expect watched_in(tab) is none and is_paused(tab)
   }
-}
-
-test "a hold that's far from any lamp releases one handful, at the lift" {
-  set_time_limit(10m)
-  tab = sideways_phone()
-  tab.click("Pause")
-  press_down(tab, 120.0, 290.0)
-  wait(1s)
-  expect midges_in(tab) == 50 and is_paused(tab)
-
-  tab.pointer_up()
-  wait(17ms)
-  expect 74 <= midges_in(tab) <= 75 and watched_in(tab) is none
 }
 
 test "a drag from a lamp that comes to rest is only a draft" {
@@ -333,10 +217,9 @@ fn is_any_button_pressed(tab: BrowserTab) -> Bool { tab.count(css("button:focus"
 test "a press that begins on the cave presses no button that appears under it, however long it is" {
   set_time_limit(20m)
   is_finger = each(true, false)
-  tab = open_paused(9, 375, 667, has_touch_screen: is_finger)
-  tab.set_frame_rate(20)
-  var world = twin(9), lens = Camera()
-  lens.resize(F32(375) / 667)
+  var visit = Visit(9, 375, 667, has_touch_screen: is_finger)
+  visit.set_frame_rate(20)
+  tab = copy visit.tab
   tab.press("n")
   for button in tab.bounding_boxes(css("aside button")) {
     (x, y) = ((button.x + button.width / 2.0).floor(), (button.y + button.height / 2.0).floor())
@@ -354,11 +237,11 @@ test "a press that begins on the cave presses no button that appears under it, h
       expect time >= 500ms or not is_paused(tab)
       if not is_paused(tab) {
         tab.press("p")
-        world.release_midges(lens.place_at(vec2(F32(x / 375.0), F32(y / 667.0))))
-        for _ in 0..3 { world.step() }
+        visit.world.release_midges(visit.place_at(x, y))
+        run(edit visit.world, 50ms)
       }
 
-      expect midges_in(tab) == world.swarm.midges.size
+      expect midges_in(tab) == visit.world.swarm.midges.size
     }
   }
 

@@ -104,28 +104,6 @@ test "the hold, N and Watch find the living at every stage, and a child's card n
   }
 }
 
-test "a hold that begins on an adult watches it, though it flies on" {
-  set_time_limit(20m)
-  tab = open_cave()
-  var world = twin()
-  tab.set_gpu_drawing(false)
-  feast(tab, edit world)
-  pause_after(tab, edit world, 30)
-  tab.set_gpu_drawing(false)
-
-  // By the end of the hold it's out of reach of the pointer, which is 40 in this window.
-  var later = copy world
-  for _ in 0..3 * 60 { later.step() }
-  id = world.seen.first_where(id => {
-    (star, flown) = (world.stars[id], later.stars[id])
-    star.stage == :adult and flown.stage == :adult and (flown.at - star.at).length() > 45
-  }) else panic("no adult suits")
-
-  tab.press("h")
-  hold_in_cave(tab, world.stars[id].at)
-  expect watched_in(tab) == id
-}
-
 test "when a watched larva starves, it and its ring go, and its card stays as it was" {
   set_time_limit(30m)
   tab = open_cave()

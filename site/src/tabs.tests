@@ -8,6 +8,8 @@ import ./world { World }
 // The window has the cave's own shape, so all of the cave shows.
 const pixels_per_unit = 0.5
 
+pub const canvas = css("canvas")
+
 pub fn open_cave(has_touch_screen: Bool = false) -> BrowserTab {
   open_window(1, 880, 500, has_touch_screen: has_touch_screen, is_drawing: true)
 }
@@ -42,6 +44,9 @@ pub fn open_paused(
   tab.press("p")
   tab
 }
+
+// In this window, larva 274's lamp is at (94, 174).
+pub fn sideways_phone() -> BrowserTab { open_window(7, 667, 375, has_touch_screen: true) }
 
 // Puts a finger or the main button down on a pixel of the window, whatever is there.
 pub fn press_down(tab: BrowserTab, x: F64, y: F64, is_finger: Bool = false) {

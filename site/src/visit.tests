@@ -128,8 +128,8 @@ pub fn Visit.place_at(self, x: F64, y: F64) -> Vec2 {
 // ## What the viewer does
 
 // This ends a pause.
-pub fn Visit.tap(edit self, x: F64, y: F64) {
-  press_pixel(@tab, x, y)
+pub fn Visit.tap(edit self, x: F64, y: F64, time: Duration = 0s) {
+  press_pixel(@tab, x, y, time: time)
   @world.release_midges(@place_at(x, y))
 }
 
