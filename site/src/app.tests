@@ -1,96 +1,14 @@
-import shading { Vec2, vec2 }
+import shading { vec2 }
 import test_tabs { BoundingBox, BrowserTab, css, open_tab, wait }
 import ./chart
 import ./glowworm { Stage }
-import ./tabs { blue_along, color_in_cave, colors_around, drag_in_cave, eel_in, figures, hints, hints_in, hold_in_cave, is_amber_near, is_paused, lilac_in, loner_in, midges_in, open_cave, open_window, pause_after, skip, tangles_in, tap_in_cave, twin }
+import ./tabs {
+  color_in_cave, eel_in, figures, hints, hints_in, hold_in_cave, is_paused, midges_in, open_cave,
+  open_window, pause_after, skip, tangles_in, twin,
+}
 import ./portrait
 
 with test_tabs
-
-test "each larva's lamp shines blue where it clings, on dark rock" {
-  set_time_limit(10m)
-  tab = open_cave()
-  stars = World(1).stars
-  for star in stars[..12] {
-    color = color_in_cave(tab, star.at)
-    expect color.b > 220 and color.b > color.r
-  }
-
-  wall = color_in_cave(tab, vec2(60, 690))
-  expect 5 < wall.b < 70
-  expect color_in_cave(tab, vec2(1040, 690)).b > wall.b + 50
-}
-
-test "a larva's line hangs below it, and ends where its beads do" {
-  set_time_limit(10m)
-  tab = open_cave()
-  world = World(1)
-  line = world.silk.threads[loner_in(world) * 3].now
-  lit = blue_along(tab, line, Vec2.zero())
-  expect lit > blue_along(tab, line, vec2(4, 0)) + 20
-  expect lit > blue_along(tab, line, vec2(-4, 0)) + 20
-  expect lit > blue_along(tab, line, (line.tip - line.anchor) * 0.7) + 20
-}
-
-test "midges show as amber sparks, where the world has them" {
-  set_time_limit(10m)
-  tab = open_cave()
-  world = twin()
-  for flier in world.swarm.midges[..6] {
-    expect is_amber_near(tab, flier.at) and not is_amber_near(tab, flier.at + vec2(20, 0))
-  }
-}
-
-test "the river mirrors the brightest lamps, each below its own" {
-  set_time_limit(10m)
-  tab = open_cave()
-  lamps = World(1).stars.filter(star => 350 < star.at.x < 1450).sorted_by(star => -star.glow)
-  images = lamps[..16].map(star => vec2(star.at.x, 720 + (720 - star.at.y) / 2.7))
-  on_images = images.sum(at => Int(color_in_cave(tab, at).b)) / 16
-  beside_them = images.sum(at => Int(color_in_cave(tab, at + vec2(12, 0)).b)) / 16
-  expect on_images > 130 and on_images > beside_them + 35
-}
-
-test "a tap on the river scatters a handful of midges, and sends a ring across the water" {
-  set_time_limit(10m)
-  tab = open_cave()
-  at = vec2(1000, 800)
-  var world = twin()
-  world.release_midges(at)
-  for _ in 0..8 { world.step() }
-  released = world.swarm.midges.filter(flier => 50 <= flier.id < 74)
-  expect released.count(flier => is_amber_near(tab, flier.at)) < 3
-  tap_in_cave(tab, at)
-  skip(tab, 100ms)
-  expect released.count(flier => is_amber_near(tab, flier.at)) == 24
-
-  calm = colors_around(tab, at + vec2(48, 0), vec2(16, 4)).count(color => color.b > 110)
-  skip(tab, 1100ms)
-  expect colors_around(tab, at + vec2(48, 0), vec2(16, 4)).count(color => color.b > 110) > calm + 15
-}
-
-test "a drag tangles the threads that it passes, which turn lilac, and leaves the rest alone" {
-  set_time_limit(10m)
-  tab = open_cave()
-  (dragged, spared) = (vec2(760, 170), vec2(1400, 330))
-  expect lilac_in(tab, dragged) < 2
-
-  drag_in_cave(tab, vec2(500, 170), 8)
-  skip(tab, 1500ms)
-  expect lilac_in(tab, dragged) > 8
-  expect lilac_in(tab, spared) < 2
-}
-
-test "a drag through empty air shows as streaks of spray" {
-  set_time_limit(10m)
-  tab = open_cave()
-  (center, size) = (vec2(400, 620), vec2(110, 110))
-  before = colors_around(tab, center, size).count(color => color.g > 55)
-
-  drag_in_cave(tab, vec2(150, 620), 5)
-  skip(tab, 100ms)
-  expect colors_around(tab, center, size).count(color => color.g > 55) > before + 3
-}
 
 test "the figures count what the world has, and Hurry runs it six times as fast" {
   set_time_limit(20m)
@@ -197,45 +115,6 @@ test "a hold on a lamp rings that larva and shows its accounts" {
   tab.click("Stop watching")
   wait(35ms)
   expect tab.count(css("aside")) == 0 and color_in_cave(tab, on_ring).r < 100
-}
-
-test "a dark larva shows a body but no lamp, and a catch flares on its line" {
-  set_time_limit(20m)
-  tab = open_cave()
-  var world = twin()
-  pause_after(tab, edit world, 132)
-  dark = world.stars.filter(
-    star => star.stage == :larva
-      and star.glow < 0.01
-      and world.stars.all(other => other.glow < 0.01 or (other.at - star.at).length() > 25)
-  )
-  expect dark.size > 2
-  for star in dark { expect color_in_cave(tab, star.at).b < 150 }
-
-  // Its body is still there, paler than the rock.
-  body = dark.max_by(star => star.scale) else panic("none is dark")
-  middle = body.at + body.heading * (body.scale * 2.5)
-  expect color_in_cave(tab, middle).r > color_in_cave(tab, middle - vec2(0, 7)).r + 15
-
-  fresh = world.swarm.morsels.filter(morsel => morsel.age < 0.5)
-  expect fresh.size > 2
-  for morsel in fresh {
-    expect color_in_cave(tab, world.silk.thread(morsel.line).now.point(morsel.stuck_at)).r > 170
-  }
-}
-
-test "silk that's cut from a tangle is seen falling to the river" {
-  set_time_limit(10m)
-  tab = open_cave()
-  var world = twin()
-  tab.click("Send a draft")
-  world.send_draft(true)
-  pause_after(tab, edit world, 18)
-  falling = world.scraps.filter(scrap => 560 < scrap.curve.tip.y < 700 and scrap.length > 10)
-  expect falling.size > 3
-  lit = falling.sum(scrap => Int(color_in_cave(tab, scrap.curve.point(0.8)).r))
-  beside = falling.sum(scrap => Int(color_in_cave(tab, scrap.curve.point(0.8) + vec2(0, -40)).r))
-  expect lit > beside + falling.size * 25
 }
 
 test "Watch flies in to a larva, and Zoom out comes back" {

@@ -36,6 +36,20 @@ pub fn shining_in(world: World) -> List<Size> {
   larvae_in(world).filter(id => world.colony.worms[id].body.lamp > 0)
 }
 
+// Those at a stage that have finished fading in, and have no other near enough to hide them.
+pub fn plain_to_see(world: World, stage: Stage) -> List<Size> {
+  found = world.seen.filter(id => {
+    star = world.stars[id]
+    star.stage == stage
+      and world.colony.worms[id].life is :egg(age) | :pupa(age) | :adult(age, _)
+      and age >= 2
+      and world.seen.count(other => (world.stars[other].at - star.at).length() < 16) == 1
+  })
+
+  expect not found.is_empty()
+  found
+}
+
 // ## Fixtures
 
 // A midge that starts at this very place, which needn't be in the cave.

@@ -1,7 +1,9 @@
 import shading { Vec2 }
 import test_tabs { BoundingBox, BrowserTab, css, wait }
 import ./camera { Camera }
-import ./tabs { eel_in, hold_in_cave, is_paused, midges_in, open_cave, open_window, tangles_in, twin, watched_in }
+import ./tabs {
+  eel_in, hold_in_cave, is_paused, midges_in, open_cave, open_window, tangles_in, twin, watched_in,
+}
 
 with test_tabs
 

@@ -1,6 +1,9 @@
 // Feeding one larva, on the page. The page numbers glowworms from 1, and these ids are from 0.
 import test_tabs { BrowserTab, css, wait }
-import ./tabs { hints, hints_in, hold_in_cave, is_amber_near, is_paused, midges_in, numbers_in, open_paused, pause_after, skip, twin, watched_in }
+import ./tabs {
+  hints, hints_in, hold_in_cave, is_amber_near, is_paused, midges_in, numbers_in, open_paused,
+  pause_after, skip, twin, watched_in,
+}
 import ./world { World }
 
 with test_tabs

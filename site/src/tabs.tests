@@ -2,7 +2,6 @@
 import shading { Vec2, vec2 }
 import test_tabs { BoundingBox, BrowserTab, TestColor, css, open_blank_tab, wait }
 import ./camera { Camera }
-import ./thread
 import ./world { World }
 
 // The window has the cave's own shape, so all of the cave shows.
@@ -11,24 +10,31 @@ const pixels_per_unit = 0.5
 pub const canvas = css("canvas")
 
 pub fn open_cave(has_touch_screen: Bool = false) -> BrowserTab {
-  open_window(1, 880, 500, has_touch_screen: has_touch_screen, is_drawing: true)
+  tab = open_blank_tab()
+  tab.add_gpu()
+  if has_touch_screen { tab.add_touch_screen() }
+  tab.resize(880, 500)
+  tab.visit("/?cave=1")
+  wait(50ms)
+  tab
 }
 
-// Any cave in any window. Nothing is drawn unless that's asked for, not even the first frame, since
-// drawing takes longer than all the rest of a test.
+// Any cave in any window. Drawing takes longer than all the rest of a test, so it's turned off. A
+// tab that `is_for_pictures` draws just its first frame, which is when the rock is surveyed.
 pub fn open_window(
   cave: Int,
   width: Int,
   height: Int,
   has_touch_screen: Bool = false,
-  is_drawing: Bool = false,
+  is_for_pictures: Bool = false,
 ) -> BrowserTab {
   tab = open_blank_tab()
   tab.add_gpu()
   if has_touch_screen { tab.add_touch_screen() }
   tab.resize(width, height)
-  tab.set_gpu_drawing(is_drawing)
+  tab.set_gpu_drawing(is_for_pictures)
   tab.visit("/?cave={cave}")
+  tab.set_gpu_drawing(false)
   wait(50ms)
   tab
 }
@@ -80,20 +86,6 @@ pub fn color_in_cave(tab: BrowserTab, at: Vec2) -> TestColor {
   tab.color_at(css("canvas"), F64(at.x) * pixels_per_unit, F64(at.y) * pixels_per_unit)
 }
 
-// A larva whose lines hang well clear of anyone else's.
-pub fn loner_in(world: World) -> Int {
-  world.stars.find_where(star => {
-    star.scale > 1.2
-      and star.glow > 3
-      and world.stars.count(other => (other.at - star.at).length() < 70) == 1
-  }) else panic("every larva has a neighbor")
-}
-
-// The average blue down the lower half of a curve, after it's been moved by `shift`.
-pub fn blue_along(tab: BrowserTab, curve: thread.Curve, shift: Vec2) -> Int {
-  [4, 5, 6, 7].sum(joint => Int(color_in_cave(tab, curve.joint(joint) + shift).b)) / 4
-}
-
 // Whether anything within a few pixels has a midge's warm color.
 pub fn is_amber_near(tab: BrowserTab, at: Vec2) -> Bool {
   [vec2(0, 0), vec2(0, -2), vec2(0, 2), vec2(-2, 0), vec2(2, 0)].any(
@@ -131,30 +123,7 @@ pub fn hold_in_cave(tab: BrowserTab, at: Vec2) {
   hold(tab)
 }
 
-// Drags to the right, by 50 units in each stride.
-pub fn drag_in_cave(tab: BrowserTab, from: Vec2, strides: Int) {
-  tab.set_gpu_drawing(false)
-  point_in_cave(tab, from)
-  tab.pointer_down()
-  for k in 1..=strides {
-    wait(50ms)
-    point_in_cave(tab, from + vec2(F32(k) * 50, 0))
-  }
-
-  tab.pointer_up()
-}
-
-// The colors at 12 by 12 places, which are spread over a box.
-pub fn colors_around(tab: BrowserTab, center: Vec2, size: Vec2) -> List<TestColor> {
-  List.filled_by(
-    144,
-    k => color_in_cave(tab, center + (vec2(F32(k % 12), F32(k / 12)) / 11 - 0.5) * size),
-  )
-}
-
 fn is_amber(color: TestColor) -> Bool { color.r > 110 and color.r > color.b }
-
-fn is_lilac(color: TestColor) -> Bool { color.b > color.r > color.g and color.r > 60 }
 
 pub fn figures(tab: BrowserTab) -> List<Text> { tab.texts(css(".figures li")) }
 
@@ -163,7 +132,8 @@ pub fn midges_in(tab: BrowserTab) -> Int { figure_for(tab, "midge") }
 pub fn tangles_in(tab: BrowserTab) -> Int { figure_for(tab, "tangle") }
 
 fn figure_for(tab: BrowserTab, noun: Str) -> Int {
-  shown = figures(tab).first_where(figure => figure.contains(noun)) else panic("no {noun} is counted")
+  shown =
+    figures(tab).first_where(figure => figure.contains(noun)) else panic("no {noun} is counted")
   shown.cut(' ').0.to_int() else panic("{shown} has no number")
 }
 
@@ -212,13 +182,6 @@ pub fn pause_after(tab: BrowserTab, edit world: World, seconds: Int) {
   tab.set_gpu_drawing(true)
   wait(35ms)
   for _ in 0..seconds * 60 { world.step() }
-}
-
-// How many pixels are lilac in six whole rows of a box, which no thread can hang between.
-pub fn lilac_in(tab: BrowserTab, center: Vec2) -> Int {
-  List
-    .filled_by(600, k => center + vec2(F32(k % 100) * 2 - 100, F32(k / 100) * 22 - 55))
-    .count(at => is_lilac(color_in_cave(tab, at)))
 }
 
 // Fills the air of a paused cave, so that some larvae pupate in the first few seconds.

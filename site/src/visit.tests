@@ -22,17 +22,37 @@ pub fn Visit.new(
   width: Int,
   height: Int,
   has_touch_screen: Bool = false,
-  is_drawing: Bool = false,
+  is_for_pictures: Bool = false,
 ) -> Visit {
-  tab = open_window(cave, width, height, has_touch_screen: has_touch_screen, is_drawing: is_drawing)
-  tab.set_gpu_drawing(false)
+  tab = open_window(
+    cave,
+    width,
+    height,
+    has_touch_screen: has_touch_screen,
+    is_for_pictures: is_for_pictures,
+  )
   tab.press("p")
   var lens = Camera()
   lens.resize(F32(width) / F32(height))
   Visit { tab, world: cave_after(50ms, cave: cave), lens, width, height }
 }
 
+// The window has the cave's own shape, as `color_in_cave` needs.
+pub fn Visit.for_pictures(cave: Int, has_touch_screen: Bool = false) -> Visit {
+  Visit(cave, 880, 500, has_touch_screen: has_touch_screen, is_for_pictures: true)
+}
+
+// Draws one frame, which stays on the canvas until the next is drawn.
+pub fn Visit.draw(self) {
+  @tab.set_gpu_drawing(true)
+  wait(@frame_time())
+  @tab.set_gpu_drawing(false)
+}
+
 // ## Time
+
+// It's rounded up, so that a frame always comes in this time.
+fn Visit.frame_time(self) -> Duration { 1ms * 1000.ceil_div(@frame_rate) }
 
 // Fewer frames make a long test quicker. Change it only while the cave is paused.
 pub fn Visit.set_frame_rate(edit self, per_second: Int) {
@@ -111,7 +131,7 @@ pub fn Visit.finish_glide(edit self) {
 
 pub fn Visit.resize(edit self, width: Int, height: Int) {
   @tab.resize(width, height)
-  wait(1s / @frame_rate + 1ms)
+  wait(@frame_time())
   (@width, @height) = (width, height)
   @lens.resize(F32(width) / F32(height))
 }
@@ -133,6 +153,12 @@ pub fn Visit.tap(edit self, x: F64, y: F64, time: Duration = 0s) {
   @world.release_midges(@place_at(x, y))
 }
 
+// A visit's first draft is to the right. This ends a pause.
+pub fn Visit.send_first_draft(edit self) {
+  @tab.click("Send a draft")
+  @world.send_draft(true)
+}
+
 // Fills the air, so that some larvae pupate in the first few seconds. This ends a pause.
 pub fn Visit.feast(edit self) {
   for _ in 0..20 {
@@ -144,7 +170,7 @@ pub fn Visit.feast(edit self) {
 // Presses a place for just over half a second. The twin stands still meanwhile.
 pub fn Visit.hold_at(self, place: Vec2) {
   (x, y) = @pixel_of(place)
-  press_pixel(@tab, x, y, time: 500ms + 1s / @frame_rate + 4ms)
+  press_pixel(@tab, x, y, time: 503ms + @frame_time())
 }
 
 // Opens a glowworm's card, by a hold on it.
