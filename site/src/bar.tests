@@ -1,8 +1,13 @@
-// The bar's buttons stay where they are.
+// The bar of buttons, which stay where they are.
 import random
+import shading { vec2 }
 import test_tabs { BoundingBox, BrowserTab, css, wait }
 import ./controls { Action }
-import ./tabs { contains, is_paused, midges_in, open_paused, press_pixel, tangles_in, watched_in }
+import ./tabs {
+  canvas, color_in_cave, contains, is_paused, midges_in, open_paused, press_pixel, tangles_in,
+  watched_in,
+}
+import ./visit { Visit }
 
 with test_tabs
 
@@ -96,5 +101,43 @@ test "whatever the viewer does, and whatever the cave does, no button of the bar
   for k, (width, height) in windows {
     tab.resize(width, height)
     expect buttons_in(tab) == places[k]
+  }
+}
+
+// ## What else the bar shows
+
+test "Watch flies in to a larva, and Zoom out comes back" {
+  set_time_limit(10m)
+  visit = Visit.for_pictures(1)
+  tab = visit.tab
+  expect tab.is_disabled("Zoom out")
+  tab.click("Watch a larva")
+  wait(1520ms)
+  visit.draw()
+  star = visit.world.stars[visit.watched()]
+  center = (star.at + vec2(0, 25)).max(vec2(220, 125)).min(vec2(1540, 875))
+  expect color_in_cave(tab, vec2(880, 500) + (star.at - center) * 4).b > 220
+
+  tab.click("Zoom out")
+  wait(1520ms)
+  visit.draw()
+  expect color_in_cave(tab, star.at).b > 200 and color_in_cave(tab, vec2(1040, 690)).b > 140
+  expect tab.is_disabled("Zoom out")
+
+  tab.press("+")
+  expect tab.is_enabled("Zoom out")
+}
+
+test "the controls fit a phone, even when it has zoomed in" {
+  set_time_limit(10m)
+  var visit = Visit.for_pictures(1)
+  visit.resize(360, 700)
+  tab = visit.tab
+  tab.scroll_by(canvas, 0.0, -200.0)
+  visit.draw()
+  expect tab.is_enabled("Zoom out")
+  for part in [".tools", ".figures", "h1"] {
+    box = tab.bounding_box(css(part))
+    expect box.x >= 0.0 and box.x + box.width <= 360.0 and box.y + box.height <= 700.0
   }
 }

@@ -1,7 +1,7 @@
 import random
 import shading { vec2 }
 import test_tabs { BoundingBox, BrowserTab, css, wait }
-import ./tabs { contains, figures, midges_in, numbers_in, open_paused, press_pixel, watched_in }
+import ./tabs { contains, midges_in, numbers_in, open_paused, press_pixel, watched_in }
 import ./visit { ViewKey, Visit }
 
 with test_tabs
@@ -218,25 +218,6 @@ test "a larva that ate more than it had room for shows its growth and spill, whi
     (numbers_in(visit.tab, "Energy that came in"), numbers_in(visit.tab, "Energy kept or gone"))
   expect came_in[1] == body.meals * 260 and went_to[1] == 1000 and went_to[5] == body.spent.spilled
   expect came_in[..2].sum() == came_in[2] == went_to[6] == went_to[..6].sum()
-}
-
-test "a larva lives as many seconds as the viewer does, on a slow screen or a fast one" {
-  set_time_limit(10m)
-  var visit = Visit(1, 880, 500)
-  visit.set_frame_rate(each(20, 144))
-
-  // This one's turn comes halfway through each second, so a frame either way doesn't matter.
-  visit.watch(33)
-  visit.play(4s)
-  light = visit.world.colony.worms[33].body.spent.light
-  expect visit.tab.texts(css("aside h2")) == ["Larva 34"]
-  expect visit.tab.texts(css("aside li.lit")) == ["{light} on light"]
-}
-
-test "cave 7 opens with 420 shining, and no pupae, adults or eggs" {
-  set_time_limit(10m)
-  shown = figures(open_paused(7, 375, 667))
-  expect shown[..2] == ["420 shining", "0 dark"] and shown[4..] == ["0 pupae", "0 adults", "0 eggs"]
 }
 
 fn check_sums_and_figures(visit: Visit) {

@@ -1,4 +1,7 @@
+import test_tabs { css, wait }
 import ./helpers { star_at }
+import ./tabs { color_in_cave, eel_in }
+import ./visit { Visit }
 
 // Five bright lamps in a row, with a dim one among them and another bright one far away.
 fn row() -> List<Star> {
@@ -60,4 +63,30 @@ test "the dead are never joined, even in the frame when they die, or with a glow
     expect chart.constellations.flat_map(constellation => constellation.members).sorted()
       == [1, 2, 3, 4]
   }
+}
+
+test "the chart joins bright lamps with lines, and names them where they are" with test_tabs {
+  set_time_limit(10m)
+  visit = Visit.for_pictures(1)
+  visit.draw()
+  (tab, world) = (visit.tab, visit.world)
+  var sky = Chart()
+  sky.advance(world.stars, 1)
+  middles = sky.ink.keys().map(link => world.stars[link.from].at.mix(world.stars[link.to].at, 0.5))
+  before = middles.sum(at => Int(color_in_cave(tab, at).r))
+
+  tab.click("Star chart")
+  wait(1s)
+  visit.draw()
+  expect middles.size > 20
+    and middles.sum(at => Int(color_in_cave(tab, at).r)) > before + middles.size * 50
+  expect tab.texts(css(".names li")) == sky.constellations.map(named => named.name)
+  label = eel_in(tab)
+  expect (label.x + label.width / 2 - F64(sky.constellations[0].label_at.x) / 2).abs() < 1.0
+  expect (label.y - F64(sky.constellations[0].label_at.y) / 2).abs() < 1.0
+
+  tab.press("c")
+  visit.draw()
+  expect tab.count(css(".names li")) == 0
+    and middles.sum(at => Int(color_in_cave(tab, at).r)) == before
 }

@@ -3,8 +3,8 @@ import random { Rng }
 import test_tabs { BrowserTab, css, wait }
 import ./caves { run }
 import ./tabs {
-  canvas, eel_in, hints, hints_in, is_paused, let_go, midges_in, open_paused, open_window,
-  press_down, press_pixel, sideways_phone, watched_in,
+  canvas, color_in_cave, eel_in, hints, hints_in, is_paused, let_go, midges_in, open_paused,
+  open_window, press_down, press_pixel, sideways_phone, watched_in,
 }
 import ./visit { Visit }
 
@@ -287,4 +287,26 @@ test "a drag that has blown doesn't go on to move the view when Shift goes down"
   tab.pointer_down()
   tab.point_at(canvas, 400.0, 200.0)
   expect eel_in(tab) != before and is_paused(tab)
+}
+
+test "a pinch magnifies the cave, and neither blows nor releases anything" {
+  set_time_limit(10m)
+  visit = Visit.for_pictures(1, has_touch_screen: true)
+  tab = visit.tab
+  tab.finger_down(canvas, 400.0, 100.0, finger: 1)
+  tab.finger_down(canvas, 450.0, 100.0, finger: 2)
+  tab.finger_move(canvas, 550.0, 100.0, finger: 2)
+  tab.finger_up(finger: 2)
+  tab.finger_up(finger: 1)
+  visit.draw()
+
+  // The first finger stayed on (800, 200), and the fingers ended three times as far apart.
+  held = vec2(800, 200)
+  near = visit.world.stars.filter(star => (star.at - held).length() < 60)
+  expect near.size > 5
+  for star in near {
+    expect color_in_cave(tab, held + (star.at - held) * 3).b > 220
+  }
+
+  expect hints_in(tab) == hints and midges_in(tab) == 50
 }
