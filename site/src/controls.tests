@@ -1,9 +1,7 @@
-import shading { Vec2 }
 import test_tabs { BoundingBox, BrowserTab, css, wait }
 import ./camera { Camera }
-import ./tabs {
-  eel_in, hold_in_cave, is_paused, midges_in, open_cave, open_window, tangles_in, twin, watched_in,
-}
+import ./tabs { eel_in, is_paused, midges_in, open_window, press_pixel, tangles_in, watched_in }
+import ./visit { Visit }
 
 with test_tabs
 
@@ -25,10 +23,10 @@ fn tour(tab: BrowserTab) -> List<BoundingBox> {
 
 test "each key moves the view in the same way, whichever button has the focus" {
   set_time_limit(10m)
-  tab = open_cave()
-  tab.set_gpu_drawing(false)
-  for key in ["p", "c"] { tab.press(key) }
-  hold_in_cave(tab, twin().stars[0].at)
+  visit = Visit(1, 880, 500)
+  tab = visit.tab
+  tab.press("c")
+  visit.watch(0)
   views = tour(tab)
   for k in 1..views.size { expect views[k] != views[k - 1] }
 
@@ -52,8 +50,7 @@ test "the cave stays paused while P is held" {
 // The guide is left out, since no key reaches the cave once it's open.
 test "a shortcut that's held does nothing more than it did when it was pressed" {
   set_time_limit(10m)
-  tab = open_cave()
-  tab.set_gpu_drawing(false)
+  tab = open_window(1, 880, 500)
   for action in Action.all.filter(action => action != :explain) {
     tab.key_down(action.key)
     wait(20ms)
@@ -69,24 +66,10 @@ test "a shortcut that's held does nothing more than it did when it was pressed" 
   }
 }
 
-// Brings a place as near to the middle of the closest view as the keys can.
-fn steer_to(tab: BrowserTab, place: Vec2) -> Camera {
-  var lens = Camera()
-  middle = vec2(0.5, 0.5)
-  for _ in 0..3 {
-    tab.press("+")
-    lens.drag(middle, middle, 2)
-  }
-
-  for (key, way) in [("left", vec2(-1, 0)), ("right", vec2(1, 0)), ("up", vec2(0, -1))] {
-    for _ in 0..40 {
-      if (lens.in_window(place) - middle).dot(way) < 0.1 { break }
-      tab.press(key)
-      lens.drag(middle, middle - way / 10, 1)
-    }
-  }
-
-  lens
+// Brings a glowworm as near to the middle of the closest view as the keys can.
+fn close_in_on(edit visit: Visit, id: Int) {
+  visit.move_view([:closer, :closer, :closer])
+  visit.steer(copy visit.world.stars[id].at, to: vec2(0.5, 0.5), slack: 0.1)
 }
 
 // The larvae that N goes through, until it comes round again.
@@ -103,10 +86,9 @@ fn round_of_larvae(tab: BrowserTab) -> List<Int> {
 
 test "the keys alone can pick out a larva, and tangle its patch" {
   set_time_limit(10m)
-  tab = open_cave()
-  tab.set_gpu_drawing(false)
-  tab.press("p")
-  _ = steer_to(tab, twin().stars[0].at)
+  var visit = Visit(1, 880, 500)
+  tab = copy visit.tab
+  close_in_on(edit visit, 0)
   expect round_of_larvae(tab).has(0)
 
   tab.press("b")
@@ -116,22 +98,22 @@ test "the keys alone can pick out a larva, and tangle its patch" {
 
 test "the keys reach every part of the roof, and N goes through all that's in view from the left" {
   set_time_limit(10m)
-  tab = open_cave()
-  tab.set_gpu_drawing(false)
-  tab.press("p")
-  stars = twin().stars
+  var visit = Visit(1, 880, 500)
+  tab = copy visit.tab
+  stars = copy visit.world.stars
   ids = List.filled_by(stars.size, id => id).sorted_by(id => stars[id].at.x)
   for way in [vec2(-1, 0), vec2(1, 0), vec2(0, 1), vec2(-1, -2), vec2(1, -2)] {
     farthest = ids.max_by(id => stars[id].at.dot(way)) else panic("there are no larvae")
-    lens = steer_to(tab, stars[farthest].at)
+    close_in_on(edit visit, farthest)
     in_view = ids.filter(id => {
-      at = lens.in_window(stars[id].at)
+      at = visit.lens.in_window(stars[id].at)
       0 <= at.x <= 1 and 0 <= at.y <= 1
     })
 
     expect in_view.has(farthest) and round_of_larvae(tab) == in_view
     for key in ["escape", "0"] { tab.press(key) }
     wait(3s)
+    visit.lens = Camera()
   }
 }
 
@@ -168,8 +150,7 @@ test "a tap on a side's mark goes through to the cave" {
   tab = open_window(7, 375, 667, has_touch_screen: true)
   for side in [".side-mark.left", ".side-mark.right"] {
     (mark, before) = (tab.bounding_box(css(side)), midges_in(tab))
-    tab.finger_down(css("canvas"), mark.x + mark.width / 2.0, mark.y + mark.height / 2.0)
-    tab.finger_up()
+    press_pixel(tab, mark.x + mark.width / 2.0, mark.y + mark.height / 2.0, is_finger: true)
     wait(17ms)
     expect midges_in(tab) > before + 15
   }

@@ -1,12 +1,16 @@
-// Feeding one larva, in whole caves. The page numbers glowworms from 1, and these ids are from 0.
+// Feeding one larva, in whole caves and on the page. The page numbers glowworms from 1, and these
+// ids are from 0.
 import random
 import shading { Vec2, direction, vec2 }
+import test_tabs { BrowserTab, css, wait }
 import ./caves { add_stray, cave_after, dark_in, grow_up, larvae_in, run, with_pupa_near }
 import ./colony { LineId }
 import ./glowworm { Stage }
 import ./helpers { spot }
 import ./midge { Midge }
 import ./space { steps_per_second }
+import ./tabs { hints, hints_in, is_amber_near, is_paused, midges_in, numbers_in }
+import ./visit { Visit }
 import ./world { World }
 
 // Feeds a larva, and returns the one midge that this adds.
@@ -218,4 +222,108 @@ test "midges that follow each other closely are on time too, though each catch h
   world = cave_after(215s)
   some_larvae = larvae_in(world).filter(id => id % 4 == 0)
   expect deliveries_to(world, some_larvae, presses: 5).stolen * 50 <= some_larvae.size * 5
+}
+
+// ## On the page
+
+test "Feed ends a pause and sends larva 242 one midge, which is drawn, and is then in its sums"
+    with test_tabs {
+  set_time_limit(10m)
+  var visit = Visit.for_pictures(7), unfed = copy visit.world
+  tab = copy visit.tab
+  visit.watch(241)
+  expect tab.texts(css("aside h2")) == ["Larva 242"]
+  expect numbers_in(tab, "Energy kept or gone")[0] == visit.world.colony.worms[241].body.reserve
+
+  midges = midges_in(tab)
+  tab.click("Feed")
+  visit.world.feed(241)
+  visit.pass(250ms)
+  expect not is_paused(tab) and tab.has_text(css("aside .catches"), "It has eaten 0 midges.")
+
+  // The river may have added some too.
+  tab.press("p")
+  run(edit unfed, 250ms)
+  expect midges_in(tab) == unfed.swarm.midges.size + 1 > midges
+  visit.draw()
+  sent = visit.world.swarm.midges.first_where(flier => flier.meant_for() == 241)
+    else panic("it has gone")
+  expect is_amber_near(tab, sent.at)
+
+  visit.play(1750ms)
+  expect tab.has_text(css("aside .catches"), "It has eaten 1 midge.")
+  (came_in, went_to) =
+    (numbers_in(tab, "Energy that came in"), numbers_in(tab, "Energy kept or gone"))
+  expect came_in[1] == 260 and came_in[..2].sum() == came_in[2] == went_to[6] == went_to[..6].sum()
+}
+
+test "five presses of F all reach larva 242, whatever is watched after the last, and keep the hint"
+    with test_tabs {
+  set_time_limit(10m)
+  visit = Visit(7, 880, 500)
+  tab = visit.tab
+  visit.watch(241)
+  for press in 0..5 {
+    if press > 0 { wait(1s) }
+    tab.press("f")
+  }
+
+  tab.press(each("escape", "n"))
+  wait(2s)
+  for key in ["p", "escape"] { tab.press(key) }
+  expect hints_in(tab) == hints[..2]
+
+  visit.watch(241)
+  expect numbers_in(tab, "Energy that came in")[1] >= 5 * 260
+  expect numbers_in(tab, "Energy kept or gone")[1] > 0
+}
+
+test "larva 373 is saved by a midge at 215 seconds, but starves with one on its way at 218"
+    with test_tabs {
+  set_time_limit(20m)
+  (fed_at, is_saved) = each((215, true), (218, false))
+  var visit = Visit(7, 880, 500)
+  tab = copy visit.tab
+  visit.skip(fed_at)
+  visit.watch(372)
+  expect tab.texts(css("aside .doing")) == ["Dark, until a midge comes"]
+
+  tab.click("Feed")
+  wait(1s * (219 - fed_at))
+  expect tab.is_visible("Feed") == is_saved
+  expect tab.is_visible("It starved in the dark") != is_saved
+  expect tab.has_text(css("aside .catches"), "It has eaten 0 midges.") != is_saved
+  expect (tab.texts(css("aside dd"))[2] != "0") == is_saved
+}
+
+// In a paused cave, nothing changes unless a key changes it.
+fn check_cannot_feed(tab: BrowserTab) {
+  before = tab.screen()
+  tab.press("f")
+  wait(100ms)
+  expect not tab.is_visible("Feed") and is_paused(tab) and tab.screen() == before
+}
+
+test "only a living larva's card has the button, and otherwise F does nothing" with test_tabs {
+  set_time_limit(20m)
+  var visit = Visit(7, 880, 500)
+  tab = copy visit.tab
+  check_cannot_feed(tab)
+
+  visit.skip(50)
+  visit.watch(202)
+  expect tab.texts(css("aside h2")) == ["Larva 203"] and tab.is_visible("Feed")
+  for (seconds, title, is_dead) in [
+    (10, "Pupa 203", false), (20, "Adult 203", false), (10, "Adult 203", true),
+  ] {
+    visit.skip(seconds)
+    expect tab.texts(css("aside h2")) == [title]
+    expect tab.has_text(css("aside .doing"), "and died") == is_dead
+    check_cannot_feed(tab)
+  }
+
+  tab.press("escape")
+  visit.watch(420)
+  expect tab.texts(css("aside h2")) == ["Egg 421"]
+  check_cannot_feed(tab)
 }

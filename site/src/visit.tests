@@ -61,7 +61,8 @@ pub fn Visit.set_frame_rate(edit self, per_second: Int) {
 }
 
 // How many of the cave's seconds Hurry fits into one of the viewer's. A frame takes 12 steps at
-// most.
+// most. Where that limit bites, every wait has to be a whole number of frames, or a key that's
+// pressed between two would bring an extra frame, and the tab would run ahead of its twin.
 fn Visit.hurried_speed(self) -> Int { min(6, 12 * @frame_rate / 60) }
 
 // Lets the viewer's time pass, in a cave that's already running.
@@ -170,7 +171,7 @@ pub fn Visit.feast(edit self) {
 // Presses a place for just over half a second. The twin stands still meanwhile.
 pub fn Visit.hold_at(self, place: Vec2) {
   (x, y) = @pixel_of(place)
-  press_pixel(@tab, x, y, time: 503ms + @frame_time())
+  press_pixel(@tab, x, y, time: 500ms + @frame_time())
 }
 
 // Opens a glowworm's card, by a hold on it.

@@ -1,12 +1,12 @@
 // What the card says of a grown larva that finds no room.
 import random { Rng }
 import shading { Vec2, vec2 }
-import test_tabs { BrowserTab, css, wait }
-import ./camera { Camera }
-import ./caves { run }
+import test_tabs { BrowserTab, css }
+import ./caves { larvae_in, run }
 import ./glowworm { Glowworm }
 import ./portrait { Portrait }
-import ./tabs { contains, hold_in_cave, open_paused, tap_in_cave, twin, watched_in }
+import ./tabs { contains }
+import ./visit { Visit }
 import ./world { World }
 
 const waiting = "Fully grown, and waiting for room"
@@ -19,12 +19,8 @@ fn somewhere_on_roof(edit hand: Rng) -> Vec2 {
 
 fn is_grown(worm: Glowworm) -> Bool { worm.stage() == :larva and worm.body.growth == 1000 }
 
-// At 20 frames a second, Hurry takes 12 steps in each. The tab is paused before and after.
-fn hurry(tab: BrowserTab, edit world: World, seconds: Int) {
-  tab.press("h")
-  wait(250ms * seconds)
-  tab.press("p")
-  run(edit world, 1s * seconds)
+fn grown_in(world: World) -> List<Size> {
+  larvae_in(world).filter(id => is_grown(world.colony.worms[id]))
 }
 
 // The first of some grown larvae to come to something, and how many seconds that takes.
@@ -37,45 +33,38 @@ fn first_to(take world: World, ids: [Size], has_come: fn(Glowworm) -> Bool) -> (
   panic("none does in ten minutes")
 }
 
-fn watch(tab: BrowserTab, world: World, id: Size) {
-  tab.press("escape")
-  hold_in_cave(tab, world.stars[id].at)
-  wait(30ms)
-  expect watched_in(tab) == id
-}
-
 fn says(tab: BrowserTab, words: Str) -> Bool { tab.texts(css("aside .doing")) == [words] }
 
 test "in a full cave, a grown larva's card says that it's waiting, except while it's dark"
     with test_tabs {
   set_time_limit(30m)
-  tab = open_paused(7, 880, 500, has_touch_screen: true)
-  tab.set_frame_rate(20)
-  var world = twin(7), hand = random.new(1)
+  var visit = Visit(7, 880, 500, has_touch_screen: true), hand = random.new(1)
+  visit.set_frame_rate(20)
+  tab = copy visit.tab
+
+  // At this frame rate, Hurry makes a second of each 250 milliseconds.
   tab.press("h")
   for _ in 0..120 {
-    at = somewhere_on_roof(edit hand)
-    tap_in_cave(tab, at)
-    world.release_midges(Camera().place_at(at / vec2(1760, 1000)))
-    wait(250ms)
-    run(edit world, 1s)
+    pixel = somewhere_on_roof(edit hand) / 2
+    visit.tap(F64(pixel.x), F64(pixel.y))
+    visit.pass(250ms, is_hurried: true)
   }
 
   tab.press("p")
-  grown = world.colony.living.keys().filter(id => is_grown(world.colony.worms[id]))
-  hurry(tab, edit world, 1)
-  queue = grown.filter(id => is_grown(world.colony.worms[id]))
+  grown = grown_in(visit.world)
+  visit.skip(1)
+  queue = grown.filter(id => is_grown(visit.world.colony.worms[id]))
   expect queue.size > 50
 
   // The one with the longest sums, and one whose parent is named too, fit a phone.
-  fattest = queue.max_by(id => world.colony.worms[id].body.meals) else panic("none waits")
+  fattest = queue.max_by(id => visit.world.colony.worms[id].body.meals) else panic("none waits")
   youngest = queue.max() else panic("none waits")
-  expect world.colony.worms[youngest].parent is not none
+  expect visit.world.colony.worms[youngest].parent is not none
   for id in [fattest, youngest] {
-    watch(tab, world, id)
+    tab.press("escape")
+    visit.watch(id)
     for (width, height) in [(375, 667), (667, 375), (880, 500)] {
-      tab.resize(width, height)
-      wait(50ms)
+      visit.resize(width, height)
       card = tab.bounding_box(css("aside"))
       expect says(tab, waiting) and tab.is_visible("Feed")
       expect tab.bounding_boxes(css("aside :is(h2, button, .doing, li)"))
@@ -83,29 +72,32 @@ test "in a full cave, a grown larva's card says that it's waiting, except while 
     }
   }
 
-  (unlucky, until_dark) = first_to(world, queue, worm => is_grown(worm) and worm.body.reserve == 0)
-  watch(tab, world, unlucky)
+  (unlucky, until_dark) =
+    first_to(visit.world, queue, worm => is_grown(worm) and worm.body.reserve == 0)
+  tab.press("escape")
+  visit.watch(unlucky)
   for _ in 0..until_dark {
     expect says(tab, waiting)
-    hurry(tab, edit world, 1)
+    visit.skip(1)
   }
 
   expect says(tab, dark)
   tab.tap("Feed")
-  wait(2s)
+  visit.world.feed(unlucky)
+  visit.pass(2s)
   tab.press("p")
-  world.feed(unlucky)
-  run(edit world, 2s)
   expect says(tab, waiting)
 
-  (lucky, until_room) = first_to(world, queue, worm => worm.stage() == :pupa)
-  watch(tab, world, lucky)
+  (lucky, until_room) = first_to(visit.world, queue, worm => worm.stage() == :pupa)
+  tab.press("escape")
+  visit.watch(lucky)
   expect says(tab, waiting)
-  hurry(tab, edit world, until_room)
+  visit.skip(until_room)
   expect says(tab, "Hanging in its case")
 
   // That place has been taken, so the rest wait on.
-  watch(tab, world, fattest)
+  tab.press("escape")
+  visit.watch(fattest)
   expect says(tab, waiting)
 }
 
@@ -124,14 +116,10 @@ fn Onlooker.check_card(self, id: Size) {
   }
 }
 
-fn Onlooker.grown(self) -> List<Size> {
-  @world.colony.living.keys().filter(id => is_grown(@world.colony.worms[id]))
-}
-
 // Checks the cards of the grown after every step, and everyone's at the end.
 fn Onlooker.watch_a_second(edit self) {
   for _ in 0..60 {
-    grown = @grown()
+    grown = grown_in(@world)
     @world.step()
     @steps += 1
     for id in grown {
