@@ -4,8 +4,8 @@ import shading { vec2 }
 import test_tabs { BoundingBox, BrowserTab, css, wait }
 import ./controls { Action }
 import ./tabs {
-  canvas, color_in_cave, contains, is_paused, midges_in, open_paused, press_pixel, tangles_in,
-  watched_in,
+  canvas, color_in_cave, contains, eel_in, is_paused, midges_in, open_paused, press_pixel,
+  tangles_in, watched_in,
 }
 import ./visit { Visit }
 
@@ -19,6 +19,10 @@ fn tap_twice(tab: BrowserTab, button: BoundingBox, across: F64, is_finger: Bool)
     press_pixel(tab, button.x + across, button.y + button.height / 2.0, is_finger: is_finger)
     wait(1s)
   }
+}
+
+fn tap_middle(tab: BrowserTab, box: BoundingBox) {
+  press_pixel(tab, box.x + box.width / 2.0, box.y + box.height / 2.0, is_finger: true)
 }
 
 fn is_paused_as_it_opened(tab: BrowserTab) -> Bool {
@@ -66,6 +70,27 @@ test "two taps at either edge of Watch only watch, and two on Zoom out only zoom
     expect tab.bounding_boxes(css(".names li")).map(name => name.y) == widest.map(name => name.y)
     tab.press("escape")
   }
+}
+
+test "the dimmed Zoom out keeps its taps, but a card that has closed leaves them to the cave" {
+  set_time_limit(10m)
+  tab = open_paused(7, 375, 667, has_touch_screen: true)
+  tab.press("c")
+  wait(100ms)
+  (buttons, view) = (buttons_in(tab), eel_in(tab))
+  expect tab.is_disabled("Zoom out")
+  tap_middle(tab, tab.bounding_box("Zoom out"))
+  wait(1s)
+  expect buttons_in(tab) == buttons and eel_in(tab) == view and is_paused_as_it_opened(tab)
+
+  tab.press("n")
+  close = tab.bounding_box("Stop watching")
+  tap_middle(tab, close)
+  wait(1s)
+  expect watched_in(tab) is none and is_paused_as_it_opened(tab)
+
+  tap_middle(tab, close)
+  expect not is_paused(tab) and midges_in(tab) == 74
 }
 
 // There's a window on each side of each width at which the styles change.

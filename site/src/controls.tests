@@ -155,3 +155,14 @@ test "a tap on a side's mark goes through to the cave" {
     expect midges_in(tab) > before + 15
   }
 }
+
+test "B and D share one turn of the wind, so a puff goes right and then a draft goes left" {
+  set_time_limit(10m)
+  var visit = Visit(7, 880, 500)
+  for key in ["b", "d"] { visit.tab.press(key) }
+  visit.world.puff(vec2(780, 500), vec2(400, 0))
+  visit.world.send_draft(false)
+  visit.pass(6s)
+  expect (tangles_in(visit.tab), midges_in(visit.tab)) == (427, 64)
+  expect (visit.world.tangles.knots.size, visit.world.swarm.midges.size) == (427, 64)
+}

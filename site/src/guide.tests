@@ -1,6 +1,6 @@
 // The guide that About opens.
-import test_tabs { css }
-import ./tabs { open_window }
+import test_tabs { css, wait }
+import ./tabs { is_paused, midges_in, open_paused, open_window, tangles_in, watched_in }
 
 with test_tabs
 
@@ -18,4 +18,20 @@ test "the guide explains the cave and lists the keys" {
 
   tab.click("Back to the cave")
   expect not tab.is_visible("Every star is a hungry larva")
+}
+
+test "no key reaches the cave while the guide is open, and Escape closes it before the card" {
+  set_time_limit(10m)
+  tab = open_paused(7, 880, 500)
+  tab.press("n")
+  tab.click("About this cave")
+  for key in ["m", "d"] { tab.press(key) }
+  wait(1s)
+
+  tab.press("escape")
+  expect not tab.is_visible("Every star is a hungry larva")
+  expect tab.texts(css("aside h2")) == ["Larva 340"]
+  tab.press("escape")
+  expect watched_in(tab) is none
+  expect is_paused(tab) and midges_in(tab) == 50 and tangles_in(tab) == 0
 }
