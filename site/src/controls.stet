@@ -7,6 +7,9 @@ import widgets/tooltips { Tooltips }
 import ./card { Card }
 import ./census { Census }
 import ./guide { Guide }
+import ./hint { Hint }
+import ./notice { Notice }
+import ./pace
 import ./viewer
 
 // `blow` and `watch_next` have no buttons, since they stand in for a drag and a hold. The button
@@ -41,8 +44,8 @@ fn perform(action: Action) {
     :feed => viewer.feed_watched()
     :chart => viewer.toggle_chart()
     :pull_back => viewer.pull_back()
-    :hurry => viewer.toggle_pace(:hurried)
-    :pause => viewer.toggle_pace(:paused)
+    :hurry => pace.toggle(:hurried)
+    :pause => pace.toggle(:paused)
     :explain => @is_explaining = true
   }
 }
@@ -75,9 +78,7 @@ pub view Controls() {
     <card.Room/>
     <hgroup>
       <h1>"A Ceiling of Hungry Stars"</h1>
-      <p class="notice" role="status">
-        if viewer.is_air_full { <span>"The air is full of midges."</span> }
-      </p>
+      <Notice/>
       if viewer.counted is some(figures) { <Figures figures={figures}/> }
     </hgroup>
     // Every button is always here, since one that came or went would move the others.
@@ -87,8 +88,10 @@ pub view Controls() {
       <Tool action={:visit}><Icon name={icons.eye}/></Tool>
       <Tool action={:pull_back} is_idle={not @is_close}><Icon name={icons.zoom_out}/></Tool>
       <Tool action={:chart} is_on={viewer.sky is not none}><Icon name={icons.waypoints}/></Tool>
-      <Tool action={:hurry} is_on={viewer.pace == :hurried}><Icon name={icons.fast_forward}/></Tool>
-      <Tool action={:pause} is_on={viewer.pace == :paused}><Icon name={icons.pause}/></Tool>
+      <Tool action={:hurry} is_on={pace.current == :hurried}>
+        <Icon name={icons.fast_forward}/>
+      </Tool>
+      <Tool action={:pause} is_on={pace.current == :paused}><Icon name={icons.pause}/></Tool>
       <Tool action={:explain}><Icon name={icons.info}/></Tool>
     </div>
   </footer>
@@ -120,17 +123,6 @@ view SideMarks() {
     <div class="side-mark right" role="img" aria-label="More larvae to the right">
       <Icon name={icons.chevron_right}/>
     </div>
-  }
-}
-
-// It names only what the viewer hasn't tried yet.
-view Hint() {
-  if not (viewer.has_released and viewer.has_blown and viewer.has_watched) {
-    <p class="hint">
-      if not viewer.has_released { <span>"Tap to release midges."</span> }
-      if not viewer.has_blown { <span>"Drag to send a draft."</span> }
-      if not viewer.has_watched { <span>"Hold a lamp to read its larva."</span> }
-    </p>
   }
 }
 

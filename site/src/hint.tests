@@ -1,4 +1,3 @@
-// The hint, which names what the viewer hasn't tried yet.
 import test_tabs { css, wait }
 import ./tabs { figures, hints, hints_in, is_paused, midges_in, open_window, tangles_in }
 

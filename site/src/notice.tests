@@ -1,4 +1,3 @@
-// The notice that the air is full.
 import test_tabs { BrowserTab, css, wait }
 import ./tabs { is_paused, midges_in, open_window, press_pixel }
 

@@ -1,4 +1,3 @@
-// How fast the cave's time runs.
 import test_tabs { BrowserTab, css, wait }
 import ./caves { run }
 import ./tabs { midges_in, open_paused, tangles_in }

@@ -3,11 +3,12 @@ import shading { Vec2, vec2 }
 import ./camera { Camera }
 import ./census { Census }
 import ./chart { Chart }
+import ./hint
+import ./notice
+import ./pace
 import ./portrait { Portrait }
-import ./space
 import ./world { Release, World }
 
-const step_ms = 1000.0 / space.steps_per_second
 const visiting_zoom: F32 = 4
 const breath_speed: F32 = 400
 
@@ -21,30 +22,18 @@ pub type Wish =
   | visit_any
   | watch_next
 
-pub table Pace | times: F64 {
-  paused       | 0.0
-  natural      | 1.0
-  hurried      | 6.0
-}
-
 data Sighting { id: Size, at: Vec2 }
 
 var wishes: List<Wish> = []
-var unspent_ms = step_ms / 4.0
 var last_draft_was_rightward = false
 
 // Where each living glowworm was in the last frame.
 var sightings: List<Sighting> = []
 
 pub var lens = Camera()
-pub var pace = Pace.natural
 pub var counted: Census? = none
 pub var watched: Portrait? = none
 pub var sky: Chart? = none
-pub var has_released = false
-pub var has_blown = false
-pub var has_watched = false
-pub var is_air_full = false
 
 pub live has_glowworms_to_left = @sightings.any(one => @lens.in_window(one.at).x < 0)
 pub live has_glowworms_to_right = @sightings.any(one => @lens.in_window(one.at).x > 1)
@@ -85,10 +74,6 @@ pub fn toggle_chart() {
   @sky = if @sky is none { Chart() } else { none }
 }
 
-pub fn toggle_pace(other: Pace) {
-  @pace = if @pace == other { :natural } else { other }
-}
-
 pub fn drag_view(from: Vec2, to: Vec2, scale: F32) { @lens.drag(from, to, scale) }
 
 pub fn pull_back() { @lens.pull_back() }
@@ -97,18 +82,12 @@ pub fn pull_back() { @lens.pull_back() }
 pub fn advance(edit world: World, elapsed_ms: F64, aspect: F32) {
   for wish in replace(edit @wishes, []) { grant(edit world, wish) }
 
-  // Steps are all the same length. A hidden tab gets no frames, and a slow machine mustn't fall
-  // ever further behind, so there's a limit to how many one frame takes.
-  gap_ms = min(elapsed_ms, 4.0 * step_ms)
-  @unspent_ms += min(gap_ms * @pace.times, 12.0 * step_ms)
-  while @unspent_ms >= step_ms {
-    world.step()
-    @unspent_ms -= step_ms
-  }
+  frame_ms = pace.frame_length(elapsed_ms)
+  for _ in 0..pace.spend(frame_ms) { world.step() }
 
   @lens.resize(aspect)
-  @lens.advance(F32(gap_ms / 1000.0))
-  if edit @sky is some(shown) { shown.advance(world.stars, F32(gap_ms / 1000.0)) }
+  @lens.advance(F32(frame_ms / 1000.0))
+  if edit @sky is some(shown) { shown.advance(world.stars, F32(frame_ms / 1000.0)) }
   @sightings = world.colony.living.map(id => Sighting { id, at: world.stars[id].at })
 
   @counted = Census(world)
@@ -155,12 +134,12 @@ fn watch_next(world: World) {
 
 fn watch(world: World, id: Size) {
   @watched = Portrait(world, id)
-  @has_watched = true
+  hint.note_tried(:watch)
 }
 
 fn release(edit world: World, at: Vec2) {
   note_release(world.release_midges(at))
-  @has_released = true
+  hint.note_tried(:release)
 }
 
 fn feed(edit world: World, id: Size) {
@@ -168,24 +147,11 @@ fn feed(edit world: World, id: Size) {
 }
 
 fn note_release(outcome: Release) {
-  if outcome == :air_is_full { note_full_air() }
-  resume()
-}
-
-action note_full_air() {
-  restart if running
-
-  @is_air_full = true
-  await sleep(2s)
-  @is_air_full = false
+  if outcome == :air_is_full { notice.say_air_is_full() }
+  pace.resume()
 }
 
 fn note_draft() {
-  @has_blown = true
-  resume()
-}
-
-// Whoever stirs a paused cave wants to see what happens.
-fn resume() {
-  if @pace == :paused { @pace = :natural }
+  hint.note_tried(:blow)
+  pace.resume()
 }
