@@ -5,10 +5,13 @@ import graphics
 import router
 import ./card
 import ./controls { Controls }
+import ./pace
 import ./paint/marks { Mark }
 import ./paint/painter { Painter }
 import ./pointer
 import ./viewer
+import ./watching
+import ./wishes
 import ./world { World }
 
 var artist: Painter? = none
@@ -33,7 +36,7 @@ task find_gpu {
 fn choose_cave() -> Int { router.query("cave")?.to_int() else Random.below(1_000_000) }
 
 fn ring_on(world: World) -> Mark? {
-  seen = try viewer.watched
+  seen = try watching.watched
   if seen.worm.stage().is_alive { marks.around(world.stars[seen.id]) } else { none }
 }
 
@@ -44,6 +47,16 @@ fn marks_on(world: World) -> List<Mark> {
   wanted
 }
 
+// Brings the world and the page up to date, for a frame that comes this long after the last.
+fn advance(edit world: World, elapsed_ms: F64, aspect: F32) {
+  wishes.grant_all(edit world)
+  frame_ms = pace.frame_length(elapsed_ms)
+  for _ in 0..pace.spend(frame_ms) { world.step() }
+
+  viewer.follow(world, F32(frame_ms / 1000.0), aspect)
+  watching.follow(world)
+}
+
 fn play(canvas: HTMLCanvasElement) {
   var world = World(choose_cave())
   var last_frame = await Window.next_frame()
@@ -51,11 +64,8 @@ fn play(canvas: HTMLCanvasElement) {
     now = await Window.next_frame()
     if edit @artist is some(painter) {
       graphics.resize_to_display(canvas, most_pixels: 3_000_000)
-      viewer.advance(
-        edit world,
-        now - last_frame,
-        F32(max(canvas.width, 1)) / F32(max(canvas.height, 1)),
-      )
+      aspect = F32(max(canvas.width, 1)) / F32(max(canvas.height, 1))
+      advance(edit world, now - last_frame, aspect)
       painter.paint(canvas, world, viewer.lens.view(), marks_on(world))
     }
 

@@ -8,6 +8,8 @@ import ./paint/marks { Mark }
 import ./placement { Box }
 import ./portrait { Portrait }
 import ./viewer
+import ./watching
+import ./wishes
 
 // The card keeps this many pixels from the ring, which allows for the width of its stroke.
 const clearance: F32 = 3
@@ -16,7 +18,7 @@ var place: Box? = none
 
 // Call this in each frame, with the ring that it shows. The dead have a card but no ring.
 pub fn keep_clear_of(ring: Mark?) {
-  @place = if viewer.watched is none { none } else { next_place(ring) }
+  @place = if watching.watched is none { none } else { next_place(ring) }
 }
 
 fn next_place(ring: Mark?) -> Box? {
@@ -85,12 +87,12 @@ pub view Card(seen: Portrait) {
           class="feed small"
           data-tip="Send it a midge"
           data-tip-keys="F"
-          on.click={viewer.feed_watched()}
+          on.click={wishes.feed_watched()}
         >
           "Feed"
         </button>
       }
-      <button class="ghost icon small" aria-label="Stop watching" on.click={viewer.stop_watching()}>
+      <button class="ghost icon small" aria-label="Stop watching" on.click={watching.stop()}>
         <Icon name={icons.x}/>
       </button>
     </header>

@@ -11,6 +11,8 @@ import ./hint { Hint }
 import ./notice { Notice }
 import ./pace
 import ./viewer
+import ./watching
+import ./wishes
 
 // `blow` and `watch_next` have no buttons, since they stand in for a drag and a hold. The button
 // for `feed` is on the card.
@@ -36,12 +38,12 @@ var is_explaining = false
 
 fn perform(action: Action) {
   match action {
-    :release => viewer.release_in_view()
-    :draft => viewer.wish_for(:draft)
-    :blow => viewer.blow_in_view()
-    :visit => viewer.wish_for(:visit_any)
-    :watch_next => viewer.wish_for(:watch_next)
-    :feed => viewer.feed_watched()
+    :release => wishes.release_in_view()
+    :draft => wishes.add(:draft)
+    :blow => wishes.blow_in_view()
+    :visit => wishes.add(:visit_any)
+    :watch_next => wishes.add(:watch_next)
+    :feed => wishes.feed_watched()
     :chart => viewer.toggle_chart()
     :pull_back => viewer.pull_back()
     :hurry => pace.toggle(:hurried)
@@ -54,7 +56,7 @@ pub fn press_key(event: KeyEvent) {
   if @listener.press(event, commands) is some(action) {
     if not event.repeat { perform(action) }
   } else if event.key == "Escape" {
-    viewer.stop_watching()
+    watching.stop()
   } else {
     move_view(event)
   }
@@ -72,7 +74,7 @@ pub view Controls() {
   live is_close = viewer.lens.is_close()
 
   <Names/>
-  if viewer.watched is some(seen) { <Card seen={seen}/> } else { <Hint/> }
+  if watching.watched is some(seen) { <Card seen={seen}/> } else { <Hint/> }
   <SideMarks/>
   <footer>
     <card.Room/>
@@ -114,12 +116,12 @@ view Names() {
 }
 
 view SideMarks() {
-  if viewer.has_glowworms_to_left {
+  if watching.has_glowworms_to_left {
     <div class="side-mark left" role="img" aria-label="More larvae to the left">
       <Icon name={icons.chevron_left}/>
     </div>
   }
-  if viewer.has_glowworms_to_right {
+  if watching.has_glowworms_to_right {
     <div class="side-mark right" role="img" aria-label="More larvae to the right">
       <Icon name={icons.chevron_right}/>
     </div>

@@ -3,6 +3,8 @@
 import shading { Vec2, vec2 }
 import extra/gestures { Motion, Pointers }
 import ./viewer
+import ./watching
+import ./wishes
 
 // A drag makes a puff each time it has gone this many pixels.
 const puff_spacing = 22.0
@@ -67,18 +69,18 @@ action time_hold() {
 
 fn glowworm_under(event: PointerEvent) -> Size? {
   pixel_size = viewer.lens.view().size.y / F32(max(event.height, 1.0))
-  viewer.glowworm_within(in_cave(event), hold_reach * pixel_size)
+  watching.glowworm_within(in_cave(event), hold_reach * pixel_size)
 }
 
 fn complete_hold() {
   began = @still_press.take() else return
-  chosen = if @first_pressed is some(id) and viewer.is_alive(id) {
+  chosen = if @first_pressed is some(id) and watching.is_alive(id) {
     id
   } else {
     glowworm_under(began) else return
   }
 
-  if settle_on(:watch) { viewer.wish_for(:watch(chosen)) }
+  if settle_on(:watch) { wishes.add(:watch(chosen)) }
 }
 
 pub fn move(event: PointerEvent) {
@@ -100,7 +102,7 @@ pub fn lift(event: PointerEvent) {
   }
 
   @still_press = none
-  if settle_on(:release) { viewer.wish_for(:release(in_cave(event))) }
+  if settle_on(:release) { wishes.add(:release(in_cave(event))) }
 }
 
 pub fn cancel(event: PointerEvent) {
@@ -131,6 +133,6 @@ fn blow(event: PointerEvent) {
   stroke = in_cave(event) - in_cave(last)
   seconds = F32(max(event.time_stamp - last.time_stamp, 8.0) / 1000.0)
   velocity = stroke.normalize_or_zero() * (gentlest + stroke.length() / seconds * 0.3)
-  viewer.wish_for(:puff(in_cave(event), velocity))
+  wishes.add(:puff(in_cave(event), velocity))
   @last_puff = event
 }
