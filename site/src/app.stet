@@ -84,9 +84,7 @@ view Page() {
       on.pointermove={pointer.move(event)}
       on.pointerup={pointer.lift(event)}
       on.pointercancel={pointer.cancel(event)}
-      // Left to itself, a browser makes a touch into a click or a long press on whatever is under
-      // the finger by then, which may be a card that has just opened.
-      on.touchstart={event.prevent_default()}
+      on.touchstart={pointer.keep_from_clicking(event)}
       on.contextmenu={pointer.keep_menu_shut(event)}
       on.wheel={pointer.turn_wheel(event)}
     ></canvas>

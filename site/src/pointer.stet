@@ -21,24 +21,22 @@ const hold_reach: F32 = 20
 
 type Deed = release | watch | blow | move_view
 
-var pointers = Pointers.new()
-var last_puff: PointerEvent? = none
+// A press that has stayed still, and so may yet become a hold. `first_under` is the glowworm that
+// was under it as it began, which may move during the hold, and so may the view.
+data Hold { began: PointerEvent, first_under: Size? }
 
-// How the press began, for as long as it may yet become a hold.
-var still_press: PointerEvent? = none
-
-// The glowworm that was under the press as it began. It may move during a hold, and so may the
-// view.
-var first_pressed: Size? = none
-
-// A press lasts until every finger has lifted, and does only the first thing that it sets out to.
-var deed: Deed? = none
+// A press lasts until every finger has lifted, and does only the first deed that it sets out to.
+// `last_puff` is where it last blew or where it began, for as long as it may blow.
+type Press { deed: Deed? = none, hold: Hold? = none, last_puff: PointerEvent? = none }
 
 // Returns false if the press has already done something else.
-fn settle_on(wanted: Deed) -> Bool {
+fn Press.settle_on(edit self, wanted: Deed) -> Bool {
   if @deed is none { @deed = wanted }
   @deed == wanted
 }
+
+var pointers = Pointers.new()
+var latest = Press {}
 
 fn in_window(x: F64, y: F64, event: PointerEvent) -> Vec2 {
   vec2(F32(x / max(event.width, 1.0)), F32(y / max(event.height, 1.0)))
@@ -50,13 +48,12 @@ pub fn press(event: PointerEvent) {
   if event.button != main_button { return }
   @pointers.press(event)
   if @pointers.count() == 1 {
-    (@deed, @last_puff, @still_press) = (none, event, event)
-    @first_pressed = glowworm_under(event)
+    hold = Hold { began: event, first_under: glowworm_under(event) }
+    @latest = Press { hold, last_puff: event }
     time_hold()
   } else {
     // A second finger makes it a pinch, even if neither has moved yet.
-    _ = settle_on(:move_view)
-    (@last_puff, @still_press) = (none, none)
+    @latest = Press { deed: @latest.deed else :move_view }
   }
 }
 
@@ -73,21 +70,21 @@ fn glowworm_under(event: PointerEvent) -> Size? {
 }
 
 fn complete_hold() {
-  began = @still_press.take() else return
-  chosen = if @first_pressed is some(id) and watching.is_alive(id) {
+  hold = @latest.hold.take() else return
+  chosen = if hold.first_under is some(id) and watching.is_alive(id) {
     id
   } else {
-    glowworm_under(began) else return
+    glowworm_under(hold.began) else return
   }
 
-  if settle_on(:watch) { wishes.add(:watch(chosen)) }
+  if @latest.settle_on(:watch) { wishes.add(:watch(chosen)) }
 }
 
 pub fn move(event: PointerEvent) {
   motion = @pointers.move(event) else return
-  @still_press = none
+  @latest.hold = none
   if motion.pointer_count > 1 or event.shift {
-    if settle_on(:move_view) { move_view(motion, event) }
+    if @latest.settle_on(:move_view) { move_view(motion, event) }
   } else {
     blow(event)
   }
@@ -97,18 +94,23 @@ pub fn lift(event: PointerEvent) {
   if not @pointers.lift(event) { return }
 
   // A busy page may hear of the lift before its timer has gone off.
-  if @still_press is some(began) and event.time_stamp - began.time_stamp >= F64(hold_time.ms()) {
+  if @latest.hold is some(hold)
+      and event.time_stamp - hold.began.time_stamp >= F64(hold_time.ms()) {
     complete_hold()
   }
 
-  @still_press = none
-  if settle_on(:release) { wishes.add(:release(in_cave(event))) }
+  @latest.hold = none
+  if @latest.settle_on(:release) { wishes.add(:release(in_cave(event))) }
 }
 
 pub fn cancel(event: PointerEvent) {
   @pointers.cancel(event)
-  @still_press = none
+  @latest.hold = none
 }
+
+// Left to itself, a browser makes a touch into a click or a long press on whatever is under the
+// finger by then, which may be a card that has just opened.
+pub fn keep_from_clicking(event: BasicEvent) { event.prevent_default() }
 
 // Some browsers open their menu under a finger that's held.
 pub fn keep_menu_shut(event: PointerEvent) {
@@ -126,13 +128,13 @@ fn move_view(motion: Motion, event: PointerEvent) {
 }
 
 fn blow(event: PointerEvent) {
-  last = @last_puff else return
+  last = @latest.last_puff else return
   if (event.x - last.x).hypot(event.y - last.y) < puff_spacing { return }
-  if not settle_on(:blow) { return }
+  if not @latest.settle_on(:blow) { return }
 
   stroke = in_cave(event) - in_cave(last)
   seconds = F32(max(event.time_stamp - last.time_stamp, 8.0) / 1000.0)
   velocity = stroke.normalize_or_zero() * (gentlest + stroke.length() / seconds * 0.3)
   wishes.add(:puff(in_cave(event), velocity))
-  @last_puff = event
+  @latest.last_puff = event
 }
