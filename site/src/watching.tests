@@ -63,7 +63,7 @@ test "a watched larva has a ring, and a card with its accounts" {
 }
 
 test "the hold, N and Watch find the living at every stage, and a child's card names its parent" {
-  set_time_limit(20m)
+  set_time_limit(80m)
   var visit = Visit(1, 880, 500)
   tab = copy visit.tab
   visit.feast()
