@@ -100,7 +100,7 @@ pub fn Colony.settle(edit self, spot: Spot, yolk: Energy, nature: Nature, waited
 pub fn Colony.glow(self) -> Int { @living.map(id => Int(@worms[id].body.lamp)).sum() }
 
 // Only a living larva has lines.
-pub fn Colony.is_hanging(self, line: LineId) -> Bool { @worms[line.owner].stage() == :larva }
+pub fn Colony.is_hanging(self, line: LineId) -> Bool { @worms[line.owner].life is :larva(_, _) }
 
 // Returns the new midge's number.
 pub fn Colony.register_midge(edit self) -> Int {

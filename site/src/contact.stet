@@ -67,13 +67,17 @@ pub fn Columns.touches(self, threads: [Thread], move: Segment) -> List<Touch> {
 
 // The thread moves during the step too, so one that's blown across a hovering midge catches it.
 fn add_touches(edit found: List<Touch>, hanging: Thread, move: Segment) {
+  var lower = move_of_joint(hanging, 0)
   for piece in 0..piece_count {
-    upper = Segment { from: hanging.before.joint(piece), to: hanging.now.joint(piece) }
-    lower = Segment { from: hanging.before.joint(piece + 1), to: hanging.now.joint(piece + 1) }
+    upper = replace(edit lower, move_of_joint(hanging, piece + 1))
     (moment, down_piece) = crossing(move, upper, lower) else continue
     along = (F32(piece) + down_piece) / F32(piece_count)
     found.push(Touch { line: hanging.line, moment: millionths(moment), along: thousandths(along) })
   }
+}
+
+fn move_of_joint(hanging: Thread, joint: Int) -> Segment {
+  Segment { from: hanging.before.joint(joint), to: hanging.now.joint(joint) }
 }
 
 fn thousandths(fraction: F32) -> Int { (fraction * 1000).to_int_clamped(0, 1000) }

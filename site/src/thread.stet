@@ -35,9 +35,11 @@ fn Curve.below(self, along: F32) -> Curve {
   Curve { anchor: @point(along), bend: @bend.mix(@tip, along), tip: @tip }
 }
 
-// The corners of a box that the whole curve is inside.
-fn Curve.least(self) -> Vec2 { @anchor.min(@bend).min(@tip) }
-fn Curve.most(self) -> Vec2 { @anchor.max(@bend).max(@tip) }
+// The sides of a box that the whole curve is inside.
+fn Curve.left(self) -> F32 { min(min(@anchor.x, @bend.x), @tip.x) }
+fn Curve.right(self) -> F32 { max(max(@anchor.x, @bend.x), @tip.x) }
+fn Curve.top(self) -> F32 { min(min(@anchor.y, @bend.y), @tip.y) }
+fn Curve.bottom(self) -> F32 { max(max(@anchor.y, @bend.y), @tip.y) }
 
 // A length of thread that has come off its larva.
 pub data Offcut { owner: Size, curve: Curve, length: F32 }
@@ -102,13 +104,13 @@ pub fn Thread.as_offcut(self) -> Offcut {
 
 // The least and the greatest x that any of it has had during this step.
 pub fn Thread.span(self) -> (F32, F32) {
-  (min(@before.least().x, @now.least().x) - margin, max(@before.most().x, @now.most().x) + margin)
+  (min(@before.left(), @now.left()) - margin, max(@before.right(), @now.right()) + margin)
 }
 
 // Whether any of it may have been between these heights during this step.
 pub fn Thread.reaches_between(self, top: F32, bottom: F32) -> Bool {
-  top <= max(@before.most().y, @now.most().y) + margin
-    and bottom >= min(@before.least().y, @now.least().y) - margin
+  top <= max(@before.bottom(), @now.bottom()) + margin
+    and bottom >= min(@before.top(), @now.top()) - margin
 }
 
 // Where a drop would be after another step, if nothing held it.

@@ -69,7 +69,7 @@ pub fn World.seconds(self) -> F64 { F64(@steps) / steps_per_second }
 // Each glowworm has its own step in the second, so that they don't all change together. An egg
 // keeps its parent's, so that its seconds count from the moment when it was laid.
 fn turn_of(id: Size, worm: Glowworm) -> Int {
-  timekeeper = if worm.stage() == :egg { worm.parent else id } else { id }
+  timekeeper = if worm.life is :egg(_) { worm.parent else id } else { id }
   timekeeper % steps_per_second
 }
 
