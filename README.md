@@ -8,7 +8,7 @@ It's written in Stet, and needs a browser that has WebGPU.
 
     stet run      # serves it at http://127.0.0.1:8080
     stet prove    # proves the claims, in about a minute
-    stet test     # runs the tests, in about half an hour, since the GPU is drawn in software
+    stet test     # runs the tests, in up to 40 minutes, since the GPU is drawn in software
 
 Each visit finds a new colony, unless the address names one, as `/?cave=7` does. You can also look into a cave without a browser. This counts what cave 7 opens with:
 
